@@ -1,0 +1,50 @@
+// The store's rules: how long a customer has to return something, and what each condition earns.
+import json { Json }
+import time { Date }
+
+pub type Days = Int where it >= 0
+pub type Percent = Int where 0 <= it <= 100
+pub type Amount = Decimal(2)
+pub type Money = Amount where it >= 0
+
+// What a timely return earns, once it has been inspected.
+pub type Outcome =
+  | accept                   // what the customer asked for
+  | refund_percent(Percent)  // this share of the price, whatever they asked for
+  | send_back                // nothing, and the goods go back to them
+
+pub data Policy {
+  window_days: Days,
+  category_window_days: Map<Text, Days> = Map(),
+  outcomes: Map<Text, Outcome>,  // by inspection grade
+}
+
+pub Policy is Json
+
+// Refuses an unknown field, since a misspelled one would silently change what customers get.
+pub fn parse(source: [u8]) -> Policy { json.decode_strict<Policy>(source) }
+
+pub fn Policy.window_days_for(self, category: Text?) -> Days {
+  name = category else return @window_days
+  @category_window_days.get(name) else @window_days
+}
+
+// The time in which a return has to be handed over. It includes its last day.
+pub data Window { opened: Date, days: Days }
+
+pub fn Window.covers(self, date: Date) -> Bool {
+  claim result == (date.day_number() <= @opened.day_number() + @days)
+
+  time.days_between(@opened, date) <= @days
+}
+
+// Returns none if the window outlasts the calendar.
+pub fn Window.last_day(self) -> Date? { @opened.plus_days(@days) }
+
+// Half a cent is rounded up, in the customer's favor.
+pub fn share(price: Money, percent: Percent) -> Money {
+  claim result.units == (price.units * percent + 50) / 100
+  claim result <= price
+
+  price.mul_div(percent, 100, :half_up) else panic("a share is no more than the price")
+}

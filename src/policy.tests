@@ -1,0 +1,37 @@
+import ./helpers { day }
+
+test "a policy is read from JSON" {
+  policy = parse("""
+    \{"window_days": 30, "category_window_days": \{"electronics": 14},
+     "outcomes": \{"new": "accept", "worn": \{"refund_percent": 70}, "broken": "send_back"}}
+    """)
+  expect policy.window_days_for("electronics") == 14
+  expect policy.window_days_for("books") == 30 and policy.window_days_for(none) == 30
+  expect policy.outcomes.values() == [:accept, :refund_percent(70), :send_back]
+}
+
+test "a mistake in a policy is refused" {
+  source = each(
+    `{"window_days": -1, "outcomes": {}}`,
+    `{"window_days": 30, "outcomes": {"worn": {"refund_percent": 101}}}`,
+    `{"window_days": 30, "outcomes": {"worn": "burn"}}`,
+    `{"window_days": 30, "outcomes": {}, "category_days": {}}`,
+  )
+  expect parse(source) fails json.Error { .. }
+}
+
+test "a window includes its last day" {
+  window = Window { opened: day(0), days: 30 }
+  expect window.covers(day(30)) and not window.covers(day(31))
+  expect window.last_day() == day(30)
+}
+
+test "a window can outlast the calendar" {
+  window = Window { opened: day(0), days: Int.max_value() }
+  expect window.covers(day(2_000_000)) and window.last_day() is none
+}
+
+expect share(19.99, 100) == 19.99
+expect share(19.99, 50) == 10.00
+expect share(0.01, 49) == 0.00
+expect share(Amount.units(Int.max_value()), 100).units == Int.max_value()
