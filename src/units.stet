@@ -1,0 +1,212 @@
+// The life of one purchased unit. Every decision about a customer's money or goods is made here.
+import time { Date }
+import ./policy { Amount, Money, Outcome, Window, share }
+
+pub type State =
+  | kept  // the customer has what they bought
+  | returning(Return)
+  | refunded(Money)
+  | rejected(grade: Text)  // sent back for its condition
+
+// One unit's part in an authorized return.
+pub data Return {
+  id: Text,
+  handed_over: Date? = none,  // the earliest that's known
+  stage: Stage = :awaited,
+}
+
+pub type Stage =
+  | awaited
+  | missing(box: Text)   // this box came without it
+  | received(box: Text)  // and not yet inspected
+  | sent_back_late
+  | reopened  // sent back as late, before a scan showed that it wasn't
+
+// Something that happens to a unit.
+pub type Change =
+  | authorize(return_id: Text)
+  | hand_over(return_id: Text, date: Date)
+  | arrive(return_id: Text, box: Text, sku: Text)
+  | miss(return_id: Text, box: Text)
+  | inspect(box: Text, grade: Text, outcome: Outcome)
+
+// Something that staff have to do about a unit.
+pub type Action = refund(Money, Reason) | send_back(sku: Text, Reason)
+
+pub type Reason = graded(Text) | late
+
+pub type Unit {
+  pub readonly order: Text,
+  pub readonly number: Int,  // counts from 1 within its order
+  pub readonly price: Money,
+  pub readonly sku: Text,
+  pub readonly window: Window,
+  pub readonly state: State = :kept,
+  pub readonly times_received: Size = 0,
+}
+  claim @state is not :refunded(_) or @refunded() <= @price
+
+pub fn Unit.new(order: Str, number: Int, sku: Str, price: Money, window: Window) -> Unit {
+  Unit { order, number, price, sku, window }
+}
+
+// What the customer has been given back for this unit.
+pub fn Unit.refunded(self) -> Money {
+  if @state is :refunded(amount) { amount } else { 0.00 }
+}
+
+// Whether the goods are in the store's hands, and not the customer's or the carrier's.
+pub fn Unit.is_in_store(self) -> Bool {
+  @state is :refunded(_) | :returning(Return { stage: :received(_), .. })
+}
+
+// Whether the unit is on a return that was handed over within its window.
+pub fn Unit.is_timely(self) -> Bool {
+  @state is :returning(Return { handed_over: some(date), .. }) and @window.covers(date)
+}
+
+pub fn Unit.is_on(self, return_id: Str) -> Bool {
+  @state is :returning(current) and current.id == return_id
+}
+
+// Whether a box with this return's label may hold the unit.
+pub fn Unit.is_expected_on(self, return_id: Str) -> Bool {
+  @is_on(return_id)
+    and @state is :returning(Return { stage: :awaited | :missing(_) | :reopened, .. })
+}
+
+pub fn Unit.is_free_to_return(self) -> Bool { @state is :kept | :rejected(_) }
+
+pub fn Unit.allows(self, today: Date, change: Change) -> Bool {
+  // Nothing more can happen to a refunded unit.
+  claim if @state is :refunded(_) { not result }
+
+  match change {
+    :authorize(_) => @is_free_to_return() and @window.covers(today)
+    :hand_over(return_id, _) => @is_on(return_id)
+    :arrive(return_id, _, sku) => @is_expected_on(return_id) and sku == @sku
+    :miss(return_id, _) =>
+      @state is :returning(Return { stage: :awaited, .. }) and @is_on(return_id)
+    :inspect(box, _, _) =>
+      @state is :returning(Return { stage: :received(its_box), .. }) and its_box == box
+  }
+}
+
+// Moves the unit to its next state, and returns what staff have to do about it.
+pub fn Unit.apply(edit self, today: Date, change: Change) -> List<Action> {
+  require @allows(today, change)
+
+  spec before = old self
+
+  // The actions account for every change in who has the money, and who has the goods.
+  claim result.sum(cents_out) == @refunded().units - before.refunded().units
+  claim result.sum(items_out) == items_sent(self) - items_sent(before)
+  claim @price == before.price
+
+  // Only the right item, under the right label, counts as received.
+  claim if @state is :returning(Return { stage: :received(_), .. }) and not before.is_in_store() {
+    change is :arrive(return_id, _, sku)
+      and sku == before.sku
+      and before.state is :returning(current)
+      and current.id == return_id
+  }
+
+  // Only received goods earn anything.
+  claim if result.any(action => action is :refund(_, _)) {
+    change is :inspect(box, _, _)
+      and before.state is :returning(Return { stage: :received(its_box), .. })
+      and its_box == box
+  }
+
+  // A handover in the window makes a return timely, and nothing undoes that.
+  claim if change is :hand_over(_, date) and before.window.covers(date) { @is_timely() }
+  claim if before.is_timely() and change is not :inspect(_, _, _) { @is_timely() }
+
+  // A timely return gets its grade's outcome, whatever today's date is, and a late one gets
+  // nothing.
+  claim if change is :inspect(_, grade, outcome) {
+    if not before.is_timely() {
+      result.has(:send_back(before.sku, :late)) and @refunded() == 0.00
+    } else {
+      match outcome {
+        :accept => @state == :refunded(@price)
+        :refund_percent(percent) => @state == :refunded(share(@price, percent))
+        :send_back => result.has(:send_back(before.sku, :graded(grade))) and @refunded() == 0.00
+      }
+    }
+  }
+
+  match change {
+    :authorize(id) => @state = :returning(Return { id })
+    :hand_over(_, date) => @hand_over(date)
+    :arrive(_, box, _) => {
+      @move_to(:received(box))
+      @times_received += 1
+    }
+    :miss(_, box) => @move_to(:missing(box))
+    :inspect(_, grade, outcome) => return @settle(grade, outcome)
+  }
+
+  []
+}
+
+// The money that an action gives the customer.
+pub spec fn cents_out(action: Action) -> Int {
+  match action {
+    :refund(amount, _) => amount.units
+    :send_back(_, _) => 0
+  }
+}
+
+// The goods that an action gives the customer.
+pub spec fn items_out(action: Action) -> Int {
+  if action is :send_back(_, _) { 1 } else { 0 }
+}
+
+// How many items must have been sent out for this unit since it was bought: one for each that came
+// in, except for one that's still in the store.
+pub spec fn items_sent(unit: Unit) -> Int {
+  unit.times_received - if unit.is_in_store() { 1 } else { 0 }
+}
+
+fn Unit.current_return(self) -> Return {
+  :returning(current) = @state else panic("the unit is on a return")
+  current
+}
+
+fn Unit.move_to(edit self, take stage: Stage) {
+  @state = :returning(Return { ..@current_return(), stage })
+}
+
+fn Unit.hand_over(edit self, date: Date) {
+  var current = @current_return()
+  if current.handed_over is some(earlier) and earlier.day_number() <= date.day_number() { return }
+  current.handed_over = date
+  if current.stage is :sent_back_late and @window.covers(date) { current.stage = :reopened }
+  @state = :returning(current)
+}
+
+// Lateness is judged here and not on arrival, so that a scan that's reported late has longer to
+// come.
+fn Unit.settle(edit self, grade: Str, outcome: Outcome) -> List<Action> {
+  if not @is_timely() {
+    @move_to(:sent_back_late)
+    return [:send_back(@sku, :late)]
+  }
+
+  match outcome {
+    :accept => @close_with_refund(@price, grade)
+    :refund_percent(percent) => @close_with_refund(share(@price, percent), grade)
+    :send_back => {
+      @state = :rejected(grade)
+      [:send_back(@sku, :graded(grade))]
+    }
+  }
+}
+
+fn Unit.close_with_refund(edit self, amount: Money, grade: Str) -> List<Action> {
+  require amount <= @price
+
+  @state = :refunded(amount)
+  if amount == 0.00 { [] } else { [:refund(amount, :graded(grade))] }
+}

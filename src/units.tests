@@ -1,0 +1,54 @@
+import ./helpers { day }
+
+// A 20.00 shirt, whose window closes on day 30, and which is on return R.
+fn shirt_on_return() -> Unit {
+  var unit = Unit.new("A", 1, "shirt", 20.00, Window { opened: day(0), days: 30 })
+  _ = unit.apply(day(5), :authorize("R"))
+  unit
+}
+
+fn Unit.arrive_and_inspect(edit self, date: Date, outcome: Outcome) -> List<Action> {
+  expect @apply(date, :arrive("R", "B", @sku)) == []
+  @apply(date, :inspect("B", "grade", outcome))
+}
+
+test "a handover on the window's last day is timely, years later" {
+  var unit = shirt_on_return()
+  _ = unit.apply(day(30), :hand_over("R", day(30)))
+  _ = unit.apply(day(900), :hand_over("R", day(900)))
+  expect unit.arrive_and_inspect(day(900), :accept) == [:refund(20.00, :graded("grade"))]
+  expect unit.state == :refunded(20.00) and not unit.allows(day(6), :authorize("S"))
+}
+
+test "a handover on the next day is late" {
+  var unit = shirt_on_return()
+  _ = unit.apply(day(31), :hand_over("R", day(31)))
+  expect unit.arrive_and_inspect(day(32), :accept) == [:send_back("shirt", :late)]
+  expect not unit.is_expected_on("R")
+}
+
+test "a scan that's reported after the goods were sent back reopens the return" {
+  var unit = shirt_on_return()
+  expect unit.arrive_and_inspect(day(35), :accept) == [:send_back("shirt", :late)]
+  expect unit.apply(day(36), :hand_over("R", day(29))) == []
+  expect unit.arrive_and_inspect(day(50), :accept) == [:refund(20.00, :graded("grade"))]
+}
+
+test "a grade can earn a share of the price, or nothing" {
+  (outcome, actions): (Outcome, List<Action>) = each(
+    (:refund_percent(70), [:refund(14.00, :graded("grade"))]),
+    (:refund_percent(0), []),
+    (:send_back, [:send_back("shirt", :graded("grade"))]),
+  )
+  var unit = shirt_on_return()
+  _ = unit.apply(day(6), :hand_over("R", day(6)))
+  expect unit.arrive_and_inspect(day(9), outcome) == actions
+  expect unit.is_free_to_return() == (outcome is :send_back)
+}
+
+test "only the right item under the right label can arrive" {
+  unit = shirt_on_return()
+  expect not unit.allows(day(9), :arrive("R", "B", "brick"))
+  expect not unit.allows(day(9), :arrive("S", "B", "shirt"))
+  expect not unit.allows(day(9), :inspect("B", "new", :accept))
+}
