@@ -1,0 +1,72 @@
+// The units, and every instruction that has been given about them. A unit can only change here, so
+// the two can't disagree, whatever the tracker asks for.
+import time { Date }
+import ./units { Action, Change, Unit, cents_out, items_out, items_sent }
+
+// A unit's position in the ledger.
+pub type UnitId = Size
+
+pub data Instruction { date: Date, task: Task }
+
+pub type Task = for_unit(UnitId, Action) | send_back_unmatched(Unmatched)
+
+// Goods that came in a box, and that no authorization was waiting for.
+pub data Unmatched { box: Text, return_id: Text?, sku: Text, quantity: Int }
+
+pub type Ledger {
+  pub readonly units: List<Unit> = [],
+  pub readonly instructions: List<Instruction> = [],
+}
+  // The instructions for a unit add up to just the money and the goods that its state says.
+  claim every id in 0..@units.size { cents_paid(@instructions, id) == @units[id].refunded().units }
+  claim every id in 0..@units.size { items_shipped(@instructions, id) == items_sent(@units[id]) }
+  claim every instruction in @instructions {
+    instruction.task is not :for_unit(_, _)
+      or (instruction.task is :for_unit(id, _) and id < @units.size)
+  }
+
+  // No unit is dropped or repriced, and no instruction is changed or withdrawn.
+  claim every method {
+    @units.size >= old @units.size
+      and (every id in 0..old @units.size { @units[id].price == (old @units)[id].price })
+      and @instructions.size >= old @instructions.size
+      and @instructions[..old @instructions.size] == old @instructions
+  }
+
+// What the instructions give the customer for one unit.
+pub spec fn cents_paid(instructions: [Instruction], id: Int) -> Int {
+  instructions.sum(each => if each.task is :for_unit(its_id, action) and its_id == id {
+    cents_out(action)
+  } else {
+    0
+  })
+}
+
+pub spec fn items_shipped(instructions: [Instruction], id: Int) -> Int {
+  instructions.sum(each => if each.task is :for_unit(its_id, action) and its_id == id {
+    items_out(action)
+  } else {
+    0
+  })
+}
+
+pub fn Ledger.add(edit self, take unit: Unit) -> UnitId {
+  require unit.state is :kept and unit.times_received == 0
+
+  @units.push(unit)
+  @units.size - 1
+}
+
+pub fn Ledger.apply(edit self, id: UnitId, today: Date, change: Change) {
+  require id < @units.size and @units[id].allows(today, change)
+
+  for action in @units[id].apply(today, change) {
+    @instructions.push(Instruction { date: today, task: :for_unit(id, action) })
+  }
+}
+
+pub fn Ledger.send_back_unmatched(edit self, today: Date, take goods: Unmatched) {
+  claim @units == old @units
+
+  @instructions.push(Instruction { date: today, task: :send_back_unmatched(goods) })
+}
