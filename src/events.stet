@@ -1,0 +1,52 @@
+// The entries of a store's log. In a file, each is one line of JSON.
+import json { Json }
+import time { Date }
+import ./policy { Money }
+
+pub type Name = Text where not it.is_empty(), "can't be empty"
+pub type Quantity = Int where it >= 1
+
+pub type Event = order(Order) | request(Request) | scan(Scan) | box(Parcel) | inspection(Inspection)
+
+pub Event is Json { tag = :member("type") }
+
+pub data Order { date: Date, order: Name, items: List<OrderItem> }
+
+// The price is what was paid for each one.
+pub data OrderItem { sku: Name, price: Money, quantity: Quantity = 1, category: Text? = none }
+
+pub data Request { date: Date, return_id: Name, order: Name, items: List<RequestItem> }
+
+pub Request is Json { return_id as "return" }
+
+pub data RequestItem {
+  sku: Name,
+  quantity: Quantity = 1,
+  unit: Int? = none,  // which of the order's units is meant, if it has several of this SKU
+}
+
+// Carriers may report a scan days afterward. Then `scanned` is the day that it was really made.
+pub data Scan { date: Date, return_id: Name, scanned: Date? = none }
+
+pub Scan is Json { return_id as "return" }
+
+// A box that was received. It has no return if it came without a label.
+pub data Parcel { date: Date, box: Name, return_id: Name? = none, items: Map<Text, Quantity> }
+
+pub Parcel is Json { return_id as "return" }
+
+pub data Inspection { date: Date, box: Name, sku: Name, grade: Name, quantity: Quantity = 1 }
+
+// Refuses an unknown field, since a misspelled one would silently change what a customer gets.
+pub fn parse(line: [u8]) -> Event { json.decode_strict<Event>(line) }
+
+// The day on which the event was written in the log.
+pub fn Event.date(self) -> Date {
+  match self {
+    :order(order) => order.date
+    :request(request) => request.date
+    :scan(scan) => scan.date
+    :box(parcel) => parcel.date
+    :inspection(inspection) => inspection.date
+  }
+}
