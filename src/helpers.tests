@@ -1,7 +1,40 @@
 import time { Date }
+import ./events { Event, Order, OrderItem, Quantity, Request, RequestItem, Scan }
+import ./policy { Policy }
 
 // Tests count days from the start of 2026.
 pub fn day(number: Int) -> Date {
   first = Date.of(2026, 1, 1) else panic("that's a date")
   first.plus_days(number) else panic("tests stay inside the calendar")
+}
+
+pub fn store_policy() -> Policy {
+  Policy {
+    window_days: 30,
+    category_window_days: Map.of_pairs([("electronics", 14)]),
+    outcomes: Map.of_pairs([
+      ("new", :accept),
+      ("worn", :refund_percent(70)),
+      ("broken", :send_back),
+    ]),
+  }
+}
+
+// Order A, on day 0. Units 1 and 2 are shirts, and unit 3 is a radio, which has a shorter window.
+pub fn purchase() -> Event {
+  shirts = OrderItem { sku: "shirt", price: 20.00, quantity: 2 }
+  radio = OrderItem { sku: "radio", price: 50.00, category: "electronics" }
+  :order(Order { date: day(0), order: "A", items: [shirts, radio] })
+}
+
+pub fn request_for(on: Int, return_id: Str, items: [RequestItem]) -> Event {
+  :request(Request { date: day(on), return_id, order: "A", items })
+}
+
+pub fn request(on: Int, return_id: Str, sku: Str, quantity: Quantity = 1) -> Event {
+  request_for(on, return_id, [RequestItem { sku, quantity }])
+}
+
+pub fn scan(on: Int, return_id: Str, scanned: Int? = none) -> Event {
+  :scan(Scan { date: day(on), return_id, scanned: scanned.map(number => day(number)) })
 }

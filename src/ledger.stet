@@ -50,6 +50,8 @@ pub spec fn items_shipped(instructions: [Instruction], id: Int) -> Int {
   })
 }
 
+pub fn Ledger.new() -> Ledger { Ledger {} }
+
 pub fn Ledger.add(edit self, take unit: Unit) -> UnitId {
   require unit.state is :kept and unit.times_received == 0
 

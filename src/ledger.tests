@@ -2,7 +2,7 @@ import ./helpers { day }
 import ./policy { Window }
 
 test "an instruction names its unit, and leaves the others alone" {
-  var ledger = Ledger {}
+  var ledger = Ledger.new()
   window = Window { opened: day(0), days: 30 }
   shirt = ledger.add(Unit.new("A", 1, "shirt", 20.00, window))
   hat = ledger.add(Unit.new("A", 2, "hat", 8.00, window))
