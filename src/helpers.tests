@@ -1,5 +1,7 @@
 import time { Date }
-import ./events { Event, Order, OrderItem, Quantity, Request, RequestItem, Scan }
+import ./events {
+  Event, Inspection, Order, OrderItem, Parcel, Quantity, Request, RequestItem, Scan,
+}
 import ./policy { Policy }
 
 // Tests count days from the start of 2026.
@@ -37,4 +39,14 @@ pub fn request(on: Int, return_id: Str, sku: Str, quantity: Quantity = 1) -> Eve
 
 pub fn scan(on: Int, return_id: Str, scanned: Int? = none) -> Event {
   :scan(Scan { date: day(on), return_id, scanned: scanned.map(number => day(number)) })
+}
+
+pub fn box(on: Int, name: Str, return_id: Text?, sku: Str, quantity: Quantity = 1) -> Event {
+  var items = Map<Text, Quantity>()
+  items[sku] = quantity
+  :box(Parcel { date: day(on), box: name, return_id, items })
+}
+
+pub fn inspection(on: Int, box_name: Str, sku: Str, grade: Str, quantity: Quantity = 1) -> Event {
+  :inspection(Inspection { date: day(on), box: box_name, sku, grade, quantity })
 }

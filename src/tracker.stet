@@ -1,7 +1,7 @@
 // Follows a store's log, and works out which units each event is about.
 import time { Date }
-import ./events { Event, Order, Request, RequestItem, Scan }
-import ./ledger { Ledger, UnitId }
+import ./events { Event, Inspection, Order, Parcel, Request, RequestItem, Scan }
+import ./ledger { Ledger, UnitId, Unmatched }
 import ./policy { Policy, Window }
 import ./units { Unit }
 
@@ -13,7 +13,11 @@ pub type Tracker {
   orders: Map<Text, List<UnitId>> = Map(),
   returns: Map<Text, List<UnitId>> = Map(),
   scans_before_request: Map<Text, Date> = Map(),
+  boxes: Map<Text, Map<Text, Uninspected>> = Map(),  // by box, and then by SKU
 }
+
+// What's left to inspect of one SKU in one box.
+type Uninspected { matched: Deque<UnitId>, unmatched: Int }
 
 // Something that staff should know about a return, though there's nothing to pay or ship.
 pub data Notice { date: Date, return_id: Text, about: Oddity }
@@ -32,7 +36,11 @@ pub type Mistake =
   | out_of_order(latest: Date)
   | repeated_order(Text)
   | repeated_return(Text)
+  | repeated_box(Text)
   | scanned_in_future
+  | unknown_box(Text)
+  | unknown_grade(Text)
+  | not_in_box(box: Text, sku: Text, left: Int)
 
 Mistake is Shown {
   fn text(self) -> Text {
@@ -40,7 +48,11 @@ Mistake is Shown {
       :out_of_order(latest) => "dates can't go back, and the log has reached {latest}"
       :repeated_order(id) => "order {id} is already in the log"
       :repeated_return(id) => "return {id} is already in the log"
+      :repeated_box(id) => "box {id} is already in the log"
       :scanned_in_future => "a scan can't be logged before it's made"
+      :unknown_box(id) => "box {id} hasn't been received"
+      :unknown_grade(grade) => "the policy has no outcome for the grade {grade}"
+      :not_in_box(box, sku, left) => "box {box} has {left} of {sku} left to inspect"
     }
   }
 }
@@ -58,7 +70,8 @@ pub fn Tracker.record(edit self, event: Event) fails Mistake {
     :order(order) => @add_order(order)
     :request(request) => @authorize(request)
     :scan(scan) => @note_scan(scan)
-    :box(_) | :inspection(_) => {}
+    :box(parcel) => @receive(parcel)
+    :inspection(inspection) => @inspect(inspection)
   }
 }
 
@@ -70,7 +83,13 @@ fn Tracker.find_mistake(self, event: Event) -> Mistake? {
       return :repeated_return(request.return_id)
     }
     :scan(scan) => if scan.scanned is some(date) and date > scan.date { return :scanned_in_future }
-    :box(_) | :inspection(_) => {}
+    :box(parcel) => if @boxes.has(parcel.box) { return :repeated_box(parcel.box) }
+    :inspection(Inspection { box, sku, grade, quantity, .. }) => {
+      contents = @boxes.get(box) else return :unknown_box(box)
+      if not @policy.outcomes.has(grade) { return :unknown_grade(grade) }
+      left = contents.get(sku).map(goods => goods.matched.size + goods.unmatched) else 0
+      if quantity > left { return :not_in_box(box, sku, left) }
+    }
   }
 
   none
@@ -156,6 +175,64 @@ fn Tracker.hand_over(edit self, return_id: Str, date: Date) {
   for id in @returns[return_id] {
     if @ledger.units[id].is_on(return_id) { @ledger.apply(id, @today, :hand_over(return_id, date)) }
   }
+}
+
+// Matches a box's contents to the return on its label. Whatever is left over is sent back.
+fn Tracker.receive(edit self, parcel: Parcel) {
+  var contents = Map<Text, Uninspected>()
+  for sku, quantity in parcel.items {
+    contents[sku] = Uninspected { matched: Deque(), unmatched: quantity }
+  }
+
+  if parcel.return_id is some(return_id) and @returns.has(return_id) {
+    // A box that's here has been handed over, whether or not anyone scanned it.
+    @hand_over(return_id, @today)
+    for id in @expected_units(return_id) {
+      sku = copy @ledger.units[id].sku
+      if edit contents.get(sku) is some(goods) and goods.unmatched > 0 {
+        goods.unmatched -= 1
+        goods.matched.push_back(id)
+        @ledger.apply(id, @today, :arrive(return_id, parcel.box, sku))
+      } else if @ledger.units[id].allows(@today, :miss(return_id, parcel.box)) {
+        @ledger.apply(id, @today, :miss(return_id, parcel.box))
+      }
+    }
+  }
+
+  for sku, goods in contents {
+    if goods.unmatched == 0 { continue }
+    unmatched = Unmatched {
+      box: parcel.box,
+      return_id: parcel.return_id,
+      sku,
+      quantity: goods.unmatched,
+    }
+
+    @ledger.send_back_unmatched(@today, unmatched)
+  }
+
+  @boxes[parcel.box] = contents
+}
+
+// If a box is short, the units that come first here are taken to be in it. That favors the
+// customer.
+fn Tracker.expected_units(self, return_id: Str) -> List<UnitId> {
+  expected = @returns[return_id].filter(id => @ledger.units[id].is_expected_on(return_id))
+  expected.sorted_by(id => not @ledger.units[id].is_timely())
+}
+
+// Grades go to the matched units first. A grade for unmatched goods earns nothing.
+fn Tracker.inspect(edit self, inspection: Inspection) {
+  outcome = @policy.outcomes[inspection.grade]
+  edit goods = @boxes[inspection.box][inspection.sku]
+  var left: Int = inspection.quantity
+  while left > 0 {
+    id = goods.matched.pop_front() else break
+    @ledger.apply(id, @today, :inspect(inspection.box, inspection.grade, outcome))
+    left -= 1
+  }
+
+  goods.unmatched -= left
 }
 
 fn Tracker.notify(edit self, return_id: Str, take about: Oddity) {

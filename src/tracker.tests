@@ -1,4 +1,5 @@
-import ./helpers { day, purchase, request, request_for, scan, store_policy }
+import ./ledger { Task }
+import ./helpers { box, day, inspection, purchase, request, request_for, scan, store_policy }
 
 // Follows a log that begins with `purchase`.
 fn track(log: [Event]) -> Tracker {
@@ -9,6 +10,7 @@ fn track(log: [Event]) -> Tracker {
 }
 
 fn Tracker.unit(self, number: Int) -> Unit { @ledger.units[number - 1] }
+fn Tracker.tasks(self) -> List<Task> { @ledger.instructions.map(each => each.task) }
 fn Tracker.oddities(self) -> List<Oddity> { @notices.map(notice => notice.about) }
 
 test "a request is authorized as far as the order and its windows allow" {
@@ -64,4 +66,86 @@ test "a mistake in the log is refused" {
   expect tracker.record(scan(4, "R")) fails :out_of_order(_)
   expect tracker.record(scan(6, "R", scanned: 7)) fails :scanned_in_future
   expect tracker.today == day(5)
+}
+
+test "a box that arrives in the window needs no scan" {
+  tracker = track([
+    request(1, "R", "shirt"),
+    box(30, "B", "R", "shirt"),
+    inspection(60, "B", "shirt", "worn"),
+  ])
+  expect tracker.tasks() == [:for_unit(0, :refund(14.00, :graded("worn")))]
+}
+
+test "a scan that's reported after a late box, but before its inspection, makes it timely" {
+  tracker = track([
+    request(1, "R", "shirt"),
+    box(40, "B", "R", "shirt"),
+    scan(41, "R", scanned: 29),
+    inspection(42, "B", "shirt", "new"),
+  ])
+  expect tracker.unit(1).state == :refunded(20.00)
+}
+
+test "a short box settles what came, and the rest can follow" {
+  var tracker = track([
+    request(1, "R", "shirt", 2),
+    box(5, "B", "R", "shirt"),
+    inspection(6, "B", "shirt", "new"),
+  ])
+  expect tracker.tasks() == [:for_unit(0, :refund(20.00, :graded("new")))]
+  expect tracker.unit(2).state is :returning(current) and current.stage == :missing("B")
+
+  tracker.record(box(50, "C", "R", "shirt"))
+  tracker.record(inspection(51, "C", "shirt", "new"))
+  expect tracker.unit(2).state == :refunded(20.00)
+}
+
+test "the wrong item, or a wrong or missing label, earns nothing at any grade" {
+  (return_id, sku): (Text?, Text) =
+    each(("R", "brick"), ("R", "radio"), ("S", "shirt"), (none, "shirt"))
+  tracker =
+    track([request(1, "R", "shirt"), box(5, "B", return_id, sku), inspection(6, "B", sku, "new")])
+  expect tracker.tasks()
+    == [:send_back_unmatched(Unmatched { box: "B", return_id, sku, quantity: 1 })]
+  expect tracker.unit(1).is_expected_on("R")
+}
+
+test "a box with more than was authorized earns one refund, and the label can't be used again" {
+  tracker = track([
+    request(1, "R", "shirt"),
+    box(5, "B", "R", "shirt", 2),
+    inspection(6, "B", "shirt", "new", 2),
+    box(7, "C", "R", "shirt"),
+    inspection(8, "C", "shirt", "new"),
+  ])
+  expect tracker.tasks() == [
+    :send_back_unmatched(Unmatched { box: "B", return_id: "R", sku: "shirt", quantity: 1 }),
+    :for_unit(0, :refund(20.00, :graded("new"))),
+    :send_back_unmatched(Unmatched { box: "C", return_id: "R", sku: "shirt", quantity: 1 }),
+  ]
+}
+
+test "a rejected unit can be returned again, but only under its new label" {
+  tracker = track([
+    request(1, "R", "radio"),
+    box(2, "B", "R", "radio"),
+    inspection(3, "B", "radio", "broken"),
+    request(9, "S", "radio"),
+    box(10, "C", "R", "radio"),
+  ])
+  expect tracker.tasks()[0] == :for_unit(2, :send_back("radio", :graded("broken")))
+  expect tracker.tasks()[1] is :send_back_unmatched(_)
+  expect tracker.unit(3).is_expected_on("S") and not tracker.unit(3).is_timely()
+}
+
+test "an inspection has to be of something that's waiting for one" {
+  var tracker = track([request(1, "R", "shirt"), box(5, "B", "R", "shirt")])
+  expect tracker.record(box(6, "B", "R", "shirt")) fails :repeated_box("B")
+  expect tracker.record(inspection(6, "C", "shirt", "new")) fails :unknown_box("C")
+  expect tracker.record(inspection(6, "B", "shirt", "mint")) fails :unknown_grade("mint")
+  expect tracker.record(inspection(6, "B", "radio", "new")) fails :not_in_box("B", "radio", 0)
+  expect tracker.record(inspection(6, "B", "shirt", "new", 2)) fails :not_in_box("B", "shirt", 1)
+  tracker.record(inspection(6, "B", "shirt", "new"))
+  expect tracker.record(inspection(6, "B", "shirt", "new")) fails :not_in_box("B", "shirt", 0)
 }
