@@ -65,7 +65,7 @@ pub fn Tracker.record(edit self, event: Event) fails Mistake {
   claim if fails { identical(self, old self) }
 
   if @find_mistake(event) is some(mistake) { fail mistake }
-  @today = event.date()
+  @advance_to(event.date())
   match event {
     :order(order) => @add_order(order)
     :request(request) => @authorize(request)
@@ -75,8 +75,16 @@ pub fn Tracker.record(edit self, event: Event) fails Mistake {
   }
 }
 
+// Lets time pass without an event.
+pub fn Tracker.advance_to(edit self, date: Date) fails Mistake {
+  claim fails == (date < old @today)
+  claim if fails { identical(self, old self) }
+
+  if date < @today { fail :out_of_order(@today) }
+  @today = date
+}
+
 fn Tracker.find_mistake(self, event: Event) -> Mistake? {
-  if event.date() < @today { return :out_of_order(@today) }
   match event {
     :order(order) => if @orders.has(order.order) { return :repeated_order(order.order) }
     :request(request) => if @returns.has(request.return_id) {

@@ -1,0 +1,97 @@
+// Puts a tracker's findings into words.
+import unicode
+import ./ledger { Instruction, Unmatched }
+import ./tracker { Notice, Tracker }
+import ./units { Reason, Return, Unit }
+
+// Leaves out the first `done` instructions, which staff have already carried out.
+pub fn format(tracker: Tracker, done: Size = 0) -> Text {
+  var to_do = List<List<Text>>()
+  for index, instruction in tracker.ledger.instructions {
+    if index >= done {
+      to_do.push(instruction_row(index + 1, instruction, tracker.ledger.units))
+    }
+  }
+
+  sections = [
+    "As of {tracker.today}\n",
+    section("Instructions", to_do),
+    section("Units", tracker.ledger.units.map(unit_row)),
+    section("Notices", tracker.notices.map(notice_row)),
+  ]
+  sections.join("\n")
+}
+
+fn section(title: Str, rows: [List<Text>]) -> Text {
+  if rows.is_empty() { "{title}: none\n" } else { "{title}\n{unicode.format_table(rows, [])}" }
+}
+
+fn unit_name(unit: Unit) -> Text { "{unit.order}/{unit.number}" }
+
+fn instruction_row(number: Int, instruction: Instruction, all_units: [Unit]) -> List<Text> {
+  (subject, deed, why) = match instruction.task {
+    :for_unit(id, action) => {
+      name = unit_name(all_units[id])
+      match action {
+        :refund(amount, reason) => (name, "refund {amount}", explain(reason))
+        :send_back(sku, reason) => (name, "send back {sku}", explain(reason))
+      }
+    }
+    :send_back_unmatched(goods) =>
+      ("box {goods.box}", "send back {goods.quantity} x {goods.sku}", explain_unmatched(goods))
+  }
+
+  ["{number}", "{instruction.date}", subject, deed, why]
+}
+
+fn explain(reason: Reason) -> Text {
+  match reason {
+    :graded(grade) => "graded {grade}"
+    :late => "handed over late"
+  }
+}
+
+fn explain_unmatched(goods: Unmatched) -> Text {
+  if goods.return_id is some(id) { "not expected on {id}" } else { "no return label" }
+}
+
+fn unit_row(unit: Unit) -> List<Text> {
+  (standing, detail): (Text, Text) = match unit.state {
+    :kept => ("kept", window_end(unit))
+    :returning(current) => return_standing(unit, current)
+    :refunded(amount) => ("refunded", "{amount} of {unit.price}")
+    :rejected(grade) => ("sent back", "graded {grade}")
+  }
+
+  [unit_name(unit), unit.sku, standing, detail]
+}
+
+fn window_end(unit: Unit) -> Text {
+  if unit.window.last_day() is some(last) { "window ends {last}" } else { "window never ends" }
+}
+
+fn return_standing(unit: Unit, current: Return) -> (Text, Text) {
+  timing = match current.handed_over {
+    none => "not handed over, {window_end(unit)}"
+    some(_) if unit.is_timely() => "timely"
+    some(_) => "late"
+  }
+
+  detail = "{current.id}, {timing}"
+  match current.stage {
+    :awaited => (if current.handed_over is none { "authorized" } else { "in transit" }, detail)
+    :missing(box) => ("missing", "{detail}, not in box {box}")
+    :received(box) => ("received", "{detail}, in box {box}")
+    :sent_back_late => ("sent back", detail)
+    :reopened => ("reopened", "{detail} after all, but was sent back")
+  }
+}
+
+fn notice_row(notice: Notice) -> List<Text> {
+  message = match notice.about {
+    :declined(sku, quantity, why) => "declined {quantity} x {sku}: {why.message}"
+    :scan_without_request => "scanned before any request"
+  }
+
+  ["{notice.date}", notice.return_id, message]
+}
