@@ -22,7 +22,8 @@ pub Request is Json { return_id as "return" }
 pub data RequestItem {
   sku: Name,
   quantity: Quantity = 1,
-  unit: Int? = none,  // which of the order's units is meant, if it has several of this SKU
+  unit: Int? = none,           // which of the order's units is meant, if it has several of this SKU
+  exchange_for: Name? = none,  // the SKU that the customer wants in place of a refund
 }
 
 // Carriers may report a scan days afterward. Then `scanned` is the day that it was really made.

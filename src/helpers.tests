@@ -37,6 +37,10 @@ pub fn request(on: Int, return_id: Str, sku: Str, quantity: Quantity = 1) -> Eve
   request_for(on, return_id, [RequestItem { sku, quantity }])
 }
 
+pub fn exchange(on: Int, return_id: Str, sku: Str, wanted: Str) -> Event {
+  request_for(on, return_id, [RequestItem { sku, exchange_for: wanted }])
+}
+
 pub fn scan(on: Int, return_id: Str, scanned: Int? = none) -> Event {
   :scan(Scan { date: day(on), return_id, scanned: scanned.map(number => day(number)) })
 }

@@ -2,7 +2,7 @@
 import json
 import server/scenarios { CommandResult, run_command, start_command }
 import ./events { Event }
-import ./helpers { box, inspection, purchase, request, scan, store_policy }
+import ./helpers { box, exchange, inspection, purchase, request, scan, store_policy }
 
 fn with_tool(scene: fn()) {
   rules = json.encode(store_policy())
@@ -42,7 +42,7 @@ test "the report has the instructions, each unit's standing and the notices" wit
 
     Units
     A/1  shirt  refunded  14.00 of 20.00
-    A/2  shirt  missing   R, timely, not in box B
+    A/2  shirt  missing   R for a refund, timely, not in box B
     A/3  radio  kept      window ends 2026-01-15
 
     Notices
@@ -54,6 +54,22 @@ test "the report has the instructions, each unit's standing and the notices" wit
       == CommandResult { stdout: expected }
     expect run_command("policy - --today 2026-01-10 --done 1", input: log).stdout
       .contains("Instructions\n2  2026-01-06  A/1  refund 14.00  graded worn\n\n")
+  })
+}
+
+test "the report shows what a unit was exchanged for" with scenarios {
+  log = log_of([
+    exchange(1, "R", "radio", "clock"),
+    box(2, "B", "R", "radio"),
+    inspection(3, "B", "radio", "new"),
+    exchange(4, "S", "clock", "lamp"),
+  ])
+  with_tool(() => {
+    printed = run_command("policy --today 2026-01-10", input: log).stdout
+    expect printed.contains("A/3  replace with clock  graded new")
+    expect printed.contains(
+      "radio > clock  authorized  S for lamp, not handed over, window ends 2026-01-18"
+    )
   })
 }
 

@@ -34,6 +34,7 @@ fn instruction_row(number: Int, instruction: Instruction, all_units: [Unit]) -> 
       name = unit_name(all_units[id])
       match action {
         :refund(amount, reason) => (name, "refund {amount}", explain(reason))
+        :replace(sku, reason) => (name, "replace with {sku}", explain(reason))
         :send_back(sku, reason) => (name, "send back {sku}", explain(reason))
       }
     }
@@ -58,12 +59,15 @@ fn explain_unmatched(goods: Unmatched) -> Text {
 fn unit_row(unit: Unit) -> List<Text> {
   (standing, detail): (Text, Text) = match unit.state {
     :kept => ("kept", window_end(unit))
+    :replaced => ("replaced", window_end(unit))
     :returning(current) => return_standing(unit, current)
     :refunded(amount) => ("refunded", "{amount} of {unit.price}")
     :rejected(grade) => ("sent back", "graded {grade}")
   }
 
-  [unit_name(unit), unit.sku, standing, detail]
+  var chain = ""
+  for sku in unit.earlier_skus { chain.add("{sku} > ") }
+  [unit_name(unit), chain + unit.sku, standing, detail]
 }
 
 fn window_end(unit: Unit) -> Text {
@@ -77,7 +81,12 @@ fn return_standing(unit: Unit, current: Return) -> (Text, Text) {
     some(_) => "late"
   }
 
-  detail = "{current.id}, {timing}"
+  wish: Text = match current.wish {
+    :refund => "for a refund"
+    :exchange(sku) => "for {sku}"
+  }
+
+  detail = "{current.id} {wish}, {timing}"
   match current.stage {
     :awaited => (if current.handed_over is none { "authorized" } else { "in transit" }, detail)
     :missing(box) => ("missing", "{detail}, not in box {box}")

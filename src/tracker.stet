@@ -3,7 +3,7 @@ import time { Date }
 import ./events { Event, Inspection, Order, Parcel, Request, RequestItem, Scan }
 import ./ledger { Ledger, UnitId, Unmatched }
 import ./policy { Policy, Window }
-import ./units { Unit }
+import ./units { Unit, Wish }
 
 pub type Tracker {
   policy: Policy,
@@ -125,7 +125,11 @@ fn Tracker.authorize(edit self, request: Request) {
   // Items that name a unit go first, so that the others can't take it.
   for item in request.items.sorted_by(item => item.unit is none) {
     chosen = @choose_units(request.order, item)
-    for id in chosen { @ledger.apply(id, @today, :authorize(request.return_id)) }
+    wish: Wish = if item.exchange_for is some(sku) { :exchange(sku) } else { :refund }
+    for id in chosen {
+      @ledger.apply(id, @today, :authorize(request.return_id, wish))
+    }
+
     authorized.extend(chosen)
     if chosen.size < item.quantity {
       why = @why_declined(request.order, item)

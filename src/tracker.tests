@@ -1,5 +1,7 @@
 import ./ledger { Task }
-import ./helpers { box, day, inspection, purchase, request, request_for, scan, store_policy }
+import ./helpers {
+  box, day, exchange, inspection, purchase, request, request_for, scan, store_policy,
+}
 
 // Follows a log that begins with `purchase`.
 fn track(log: [Event]) -> Tracker {
@@ -148,4 +150,45 @@ test "an inspection has to be of something that's waiting for one" {
   expect tracker.record(inspection(6, "B", "shirt", "new", 2)) fails :not_in_box("B", "shirt", 1)
   tracker.record(inspection(6, "B", "shirt", "new"))
   expect tracker.record(inspection(6, "B", "shirt", "new")) fails :not_in_box("B", "shirt", 0)
+}
+
+test "exchanges are followed into further returns, and end in one refund of the first price" {
+  tracker = track([
+    exchange(10, "R", "radio", "clock"),
+    box(12, "B", "R", "radio"),
+    inspection(13, "B", "radio", "new"),
+    request(14, "again", "radio"),
+    exchange(27, "S", "clock", "lamp"),
+    box(27, "C", "S", "clock"),
+    inspection(28, "C", "clock", "new"),
+    request(42, "T", "lamp"),
+    box(42, "D", "T", "lamp"),
+    inspection(43, "D", "lamp", "new"),
+  ])
+  expect tracker.tasks() == [
+    :for_unit(2, :replace("clock", :graded("new"))),
+    :for_unit(2, :replace("lamp", :graded("new"))),
+    :for_unit(2, :refund(50.00, :graded("new"))),
+  ]
+  expect tracker.unit(3).earlier_skus == ["radio", "clock"]
+  expect tracker.oddities() == [:declined("radio", 1, :not_in_order)]
+}
+
+test "an exchange whose grade earns a share is refunded that share, and not replaced" {
+  tracker = track([
+    exchange(1, "R", "radio", "clock"),
+    box(2, "B", "R", "radio"),
+    inspection(3, "B", "radio", "worn"),
+  ])
+  expect tracker.tasks() == [:for_unit(2, :refund(35.00, :graded("worn")))]
+}
+
+test "of an original and a replacement that are alike, the one with more time is returned" {
+  tracker = track([
+    request_for(1, "R", [RequestItem { sku: "shirt", unit: 2, exchange_for: "shirt" }]),
+    box(9, "B", "R", "shirt"),
+    inspection(10, "B", "shirt", "new"),
+    request(29, "S", "shirt"),
+  ])
+  expect tracker.unit(1).state == :kept and tracker.unit(2).is_on("S")
 }

@@ -3,7 +3,8 @@ import time { Date }
 import ./policy { Amount, Money, Outcome, Window, share }
 
 pub type State =
-  | kept  // the customer has what they bought
+  | kept      // the customer has what they bought
+  | replaced  // the customer has a live replacement
   | returning(Return)
   | refunded(Money)
   | rejected(grade: Text)  // sent back for its condition
@@ -11,9 +12,12 @@ pub type State =
 // One unit's part in an authorized return.
 pub data Return {
   id: Text,
+  wish: Wish,
   handed_over: Date? = none,  // the earliest that's known
   stage: Stage = :awaited,
 }
+
+pub type Wish = refund | exchange(sku: Text)
 
 pub type Stage =
   | awaited
@@ -24,14 +28,14 @@ pub type Stage =
 
 // Something that happens to a unit.
 pub type Change =
-  | authorize(return_id: Text)
+  | authorize(return_id: Text, Wish)
   | hand_over(return_id: Text, date: Date)
   | arrive(return_id: Text, box: Text, sku: Text)
   | miss(return_id: Text, box: Text)
   | inspect(box: Text, grade: Text, outcome: Outcome)
 
 // Something that staff have to do about a unit.
-pub type Action = refund(Money, Reason) | send_back(sku: Text, Reason)
+pub type Action = refund(Money, Reason) | replace(sku: Text, Reason) | send_back(sku: Text, Reason)
 
 pub type Reason = graded(Text) | late
 
@@ -39,7 +43,8 @@ pub type Unit {
   pub readonly order: Text,
   pub readonly number: Int,  // counts from 1 within its order
   pub readonly price: Money,
-  pub readonly sku: Text,
+  pub readonly sku: Text,                      // of its latest replacement, if it has had one
+  pub readonly earlier_skus: List<Text> = [],  // what it was before each exchange
   pub readonly window: Window,
   pub readonly state: State = :kept,
   pub readonly times_received: Size = 0,
@@ -65,6 +70,11 @@ pub fn Unit.is_timely(self) -> Bool {
   @state is :returning(Return { handed_over: some(date), .. }) and @window.covers(date)
 }
 
+// What the customer asked for, if the unit is on a return.
+pub fn Unit.wish(self) -> Wish? {
+  if @state is :returning(current) { current.wish } else { none }
+}
+
 pub fn Unit.is_on(self, return_id: Str) -> Bool {
   @state is :returning(current) and current.id == return_id
 }
@@ -75,14 +85,14 @@ pub fn Unit.is_expected_on(self, return_id: Str) -> Bool {
     and @state is :returning(Return { stage: :awaited | :missing(_) | :reopened, .. })
 }
 
-pub fn Unit.is_free_to_return(self) -> Bool { @state is :kept | :rejected(_) }
+pub fn Unit.is_free_to_return(self) -> Bool { @state is :kept | :replaced | :rejected(_) }
 
 pub fn Unit.allows(self, today: Date, change: Change) -> Bool {
   // Nothing more can happen to a refunded unit.
   claim if @state is :refunded(_) { not result }
 
   match change {
-    :authorize(_) => @is_free_to_return() and @window.covers(today)
+    :authorize(_, _) => @is_free_to_return() and @window.covers(today)
     :hand_over(return_id, _) => @is_on(return_id)
     :arrive(return_id, _, sku) => @is_expected_on(return_id) and sku == @sku
     :miss(return_id, _) =>
@@ -101,6 +111,7 @@ pub fn Unit.apply(edit self, today: Date, change: Change) -> List<Action> {
   // The actions account for every change in who has the money, and who has the goods.
   claim result.sum(cents_out) == @refunded().units - before.refunded().units
   claim result.sum(items_out) == items_sent(self) - items_sent(before)
+  claim @times_received == before.times_received + if change is :arrive(_, _, _) { 1 } else { 0 }
   claim @price == before.price
 
   // Only the right item, under the right label, counts as received.
@@ -112,7 +123,7 @@ pub fn Unit.apply(edit self, today: Date, change: Change) -> List<Action> {
   }
 
   // Only received goods earn anything.
-  claim if result.any(action => action is :refund(_, _)) {
+  claim if result.any(action => action is :refund(_, _) | :replace(_, _)) {
     change is :inspect(box, _, _)
       and before.state is :returning(Return { stage: :received(its_box), .. })
       and its_box == box
@@ -129,6 +140,12 @@ pub fn Unit.apply(edit self, today: Date, change: Change) -> List<Action> {
       result.has(:send_back(before.sku, :late)) and @refunded() == 0.00
     } else {
       match outcome {
+        :accept if before.wish() is some(:exchange(sku)) => result.has(
+          :replace(sku, :graded(grade))
+        )
+          and @state is :replaced
+          and @sku == sku
+          and @window.opened == today
         :accept => @state == :refunded(@price)
         :refund_percent(percent) => @state == :refunded(share(@price, percent))
         :send_back => result.has(:send_back(before.sku, :graded(grade))) and @refunded() == 0.00
@@ -137,14 +154,14 @@ pub fn Unit.apply(edit self, today: Date, change: Change) -> List<Action> {
   }
 
   match change {
-    :authorize(id) => @state = :returning(Return { id })
+    :authorize(id, wish) => @state = :returning(Return { id, wish })
     :hand_over(_, date) => @hand_over(date)
     :arrive(_, box, _) => {
       @move_to(:received(box))
       @times_received += 1
     }
     :miss(_, box) => @move_to(:missing(box))
-    :inspect(_, grade, outcome) => return @settle(grade, outcome)
+    :inspect(_, grade, outcome) => return @settle(today, grade, outcome)
   }
 
   []
@@ -154,13 +171,13 @@ pub fn Unit.apply(edit self, today: Date, change: Change) -> List<Action> {
 pub spec fn cents_out(action: Action) -> Int {
   match action {
     :refund(amount, _) => amount.units
-    :send_back(_, _) => 0
+    :replace(_, _) | :send_back(_, _) => 0
   }
 }
 
 // The goods that an action gives the customer.
 pub spec fn items_out(action: Action) -> Int {
-  if action is :send_back(_, _) { 1 } else { 0 }
+  if action is :replace(_, _) | :send_back(_, _) { 1 } else { 0 }
 }
 
 // How many items must have been sent out for this unit since it was bought: one for each that came
@@ -188,13 +205,14 @@ fn Unit.hand_over(edit self, date: Date) {
 
 // Lateness is judged here and not on arrival, so that a scan that's reported late has longer to
 // come.
-fn Unit.settle(edit self, grade: Str, outcome: Outcome) -> List<Action> {
+fn Unit.settle(edit self, today: Date, grade: Str, outcome: Outcome) -> List<Action> {
   if not @is_timely() {
     @move_to(:sent_back_late)
     return [:send_back(@sku, :late)]
   }
 
   match outcome {
+    :accept if @wish() is some(:exchange(sku)) => @exchange_for(sku, today, grade)
     :accept => @close_with_refund(@price, grade)
     :refund_percent(percent) => @close_with_refund(share(@price, percent), grade)
     :send_back => {
@@ -202,6 +220,15 @@ fn Unit.settle(edit self, grade: Str, outcome: Outcome) -> List<Action> {
       [:send_back(@sku, :graded(grade))]
     }
   }
+}
+
+// The replacement takes the unit's place, with a new window, and can be returned in its turn.
+fn Unit.exchange_for(edit self, sku: Str, today: Date, grade: Str) -> List<Action> {
+  @earlier_skus.push(@sku)
+  @sku = sku
+  @window.opened = today
+  @state = :replaced
+  [:replace(sku, :graded(grade))]
 }
 
 fn Unit.close_with_refund(edit self, amount: Money, grade: Str) -> List<Action> {

@@ -3,7 +3,7 @@ import ./helpers { day }
 // A 20.00 shirt, whose window closes on day 30, and which is on return R.
 fn shirt_on_return() -> Unit {
   var unit = Unit.new("A", 1, "shirt", 20.00, Window { opened: day(0), days: 30 })
-  _ = unit.apply(day(5), :authorize("R"))
+  _ = unit.apply(day(5), :authorize("R", :refund))
   unit
 }
 
@@ -17,7 +17,7 @@ test "a handover on the window's last day is timely, years later" {
   _ = unit.apply(day(30), :hand_over("R", day(30)))
   _ = unit.apply(day(900), :hand_over("R", day(900)))
   expect unit.arrive_and_inspect(day(900), :accept) == [:refund(20.00, :graded("grade"))]
-  expect unit.state == :refunded(20.00) and not unit.allows(day(6), :authorize("S"))
+  expect unit.state == :refunded(20.00) and not unit.allows(day(6), :authorize("S", :refund))
 }
 
 test "a handover on the next day is late" {
