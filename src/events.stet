@@ -15,7 +15,13 @@ pub data Order { date: Date, order: Name, items: List<OrderItem> }
 // The price is what was paid for each one.
 pub data OrderItem { sku: Name, price: Money, quantity: Quantity = 1, category: Text? = none }
 
-pub data Request { date: Date, return_id: Name, order: Name, items: List<RequestItem> }
+pub data Request {
+  date: Date,
+  return_id: Name,
+  order: Name,
+  items: List<RequestItem>,
+  early_refund: Bool = false,  // refund now, without waiting for the goods
+}
 
 pub Request is Json { return_id as "return" }
 

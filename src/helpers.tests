@@ -14,6 +14,7 @@ pub fn store_policy() -> Policy {
   Policy {
     window_days: 30,
     category_window_days: Map.of_pairs([("electronics", 14)]),
+    grace_days: 10,
     outcomes: Map.of_pairs([
       ("new", :accept),
       ("worn", :refund_percent(70)),
@@ -35,6 +36,16 @@ pub fn request_for(on: Int, return_id: Str, items: [RequestItem]) -> Event {
 
 pub fn request(on: Int, return_id: Str, sku: Str, quantity: Quantity = 1) -> Event {
   request_for(on, return_id, [RequestItem { sku, quantity }])
+}
+
+pub fn early_request(on: Int, return_id: Str, sku: Str) -> Event {
+  :request(Request {
+    date: day(on),
+    return_id,
+    order: "A",
+    items: [RequestItem { sku }],
+    early_refund: true,
+  })
 }
 
 pub fn exchange(on: Int, return_id: Str, sku: Str, wanted: Str) -> Event {

@@ -2,7 +2,7 @@
 import json
 import server/scenarios { CommandResult, run_command, start_command }
 import ./events { Event }
-import ./helpers { box, exchange, inspection, purchase, request, scan, store_policy }
+import ./helpers { box, early_request, exchange, inspection, purchase, request, scan, store_policy }
 
 fn with_tool(scene: fn()) {
   rules = json.encode(store_policy())
@@ -70,6 +70,17 @@ test "the report shows what a unit was exchanged for" with scenarios {
     expect printed.contains(
       "radio > clock  authorized  S for lamp, not handed over, window ends 2026-01-18"
     )
+  })
+}
+
+test "an early refund is charged again by the date alone" with scenarios {
+  log = log_of([early_request(1, "R", "radio")])
+  with_tool(() => {
+    expect run_command("policy --today 2026-01-25", input: log).stdout
+      .contains("authorized  R refunded early")
+    printed = run_command("policy --today 2026-03-01", input: log).stdout
+    expect printed.contains("2  2026-01-26  A/3  charge again 50.00  the goods never came")
+    expect printed.contains("A/3  radio  never came")
   })
 }
 

@@ -16,6 +16,7 @@ pub type Outcome =
 pub data Policy {
   window_days: Days,
   category_window_days: Map<Text, Days> = Map(),
+  grace_days: Days,  // how long after a window closes the store still waits for the goods
   outcomes: Map<Text, Outcome>,  // by inspection grade
 }
 
@@ -40,6 +41,18 @@ pub fn Window.covers(self, date: Date) -> Bool {
 
 // Returns none if the window outlasts the calendar.
 pub fn Window.last_day(self) -> Date? { @opened.plus_days(@days) }
+
+// Whether the grace after the window has run out too.
+pub fn Window.is_past_grace(self, grace: Days, date: Date) -> Bool {
+  claim result == (date.day_number() > @opened.day_number() + @days + grace)
+
+  not @covers(date) and time.days_between(@opened, date) - @days > grace
+}
+
+// Returns none if that's beyond the calendar.
+pub fn Window.first_day_past_grace(self, grace: Days) -> Date? {
+  (try (try @last_day()).plus_days(grace)).plus_days(1)
+}
 
 // Half a cent is rounded up, in the customer's favor.
 pub fn share(price: Money, percent: Percent) -> Money {

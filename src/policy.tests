@@ -2,7 +2,7 @@ import ./helpers { day }
 
 test "a policy is read from JSON" {
   policy = parse("""
-    \{"window_days": 30, "category_window_days": \{"electronics": 14},
+    \{"window_days": 30, "category_window_days": \{"electronics": 14}, "grace_days": 10,
      "outcomes": \{"new": "accept", "worn": \{"refund_percent": 70}, "broken": "send_back"}}
     """)
   expect policy.window_days_for("electronics") == 14
@@ -12,10 +12,10 @@ test "a policy is read from JSON" {
 
 test "a mistake in a policy is refused" {
   source = each(
-    `{"window_days": -1, "outcomes": {}}`,
-    `{"window_days": 30, "outcomes": {"worn": {"refund_percent": 101}}}`,
-    `{"window_days": 30, "outcomes": {"worn": "burn"}}`,
-    `{"window_days": 30, "outcomes": {}, "category_days": {}}`,
+    `{"window_days": -1, "grace_days": 10, "outcomes": {}}`,
+    `{"window_days": 30, "grace_days": 10, "outcomes": {"worn": {"refund_percent": 101}}}`,
+    `{"window_days": 30, "grace_days": 10, "outcomes": {"worn": "burn"}}`,
+    `{"window_days": 30, "grace_days": 10, "outcomes": {}, "category_days": {}}`,
   )
   expect parse(source) fails json.Error { .. }
 }
@@ -29,6 +29,13 @@ test "a window includes its last day" {
 test "a window can outlast the calendar" {
   window = Window { opened: day(0), days: Int.max_value() }
   expect window.covers(day(2_000_000)) and window.last_day() is none
+}
+
+test "the grace includes its last day, and can outlast the calendar" {
+  window = Window { opened: day(0), days: 30 }
+  expect not window.is_past_grace(10, day(40)) and window.is_past_grace(10, day(41))
+  expect window.first_day_past_grace(10) == day(41)
+  expect window.first_day_past_grace(Int.max_value()) is none
 }
 
 expect share(19.99, 100) == 19.99

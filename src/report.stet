@@ -35,6 +35,7 @@ fn instruction_row(number: Int, instruction: Instruction, all_units: [Unit]) -> 
       match action {
         :refund(amount, reason) => (name, "refund {amount}", explain(reason))
         :replace(sku, reason) => (name, "replace with {sku}", explain(reason))
+        :charge_again(amount, reason) => (name, "charge again {amount}", explain(reason))
         :send_back(sku, reason) => (name, "send back {sku}", explain(reason))
       }
     }
@@ -47,8 +48,10 @@ fn instruction_row(number: Int, instruction: Instruction, all_units: [Unit]) -> 
 
 fn explain(reason: Reason) -> Text {
   match reason {
+    :early => "early, before the goods came"
     :graded(grade) => "graded {grade}"
     :late => "handed over late"
+    :never_came => "the goods never came"
   }
 }
 
@@ -83,6 +86,7 @@ fn return_standing(unit: Unit, current: Return) -> (Text, Text) {
 
   wish: Text = match current.wish {
     :refund => "for a refund"
+    :early_refund => "refunded early"
     :exchange(sku) => "for {sku}"
   }
 
@@ -91,6 +95,7 @@ fn return_standing(unit: Unit, current: Return) -> (Text, Text) {
     :awaited => (if current.handed_over is none { "authorized" } else { "in transit" }, detail)
     :missing(box) => ("missing", "{detail}, not in box {box}")
     :received(box) => ("received", "{detail}, in box {box}")
+    :never_came => ("never came", detail)
     :sent_back_late => ("sent back", detail)
     :reopened => ("reopened", "{detail} after all, but was sent back")
   }

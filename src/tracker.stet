@@ -3,7 +3,7 @@ import time { Date }
 import ./events { Event, Inspection, Order, Parcel, Request, RequestItem, Scan }
 import ./ledger { Ledger, UnitId, Unmatched }
 import ./policy { Policy, Window }
-import ./units { Unit, Wish }
+import ./units { Change, Unit, Wish }
 
 pub type Tracker {
   policy: Policy,
@@ -14,6 +14,7 @@ pub type Tracker {
   returns: Map<Text, List<UnitId>> = Map(),
   scans_before_request: Map<Text, Date> = Map(),
   boxes: Map<Text, Map<Text, Uninspected>> = Map(),  // by box, and then by SKU
+  deadlines: Heap<(Date, UnitId)> = Heap(),  // when to give up on each unit, if it's still awaited
 }
 
 // What's left to inspect of one SKU in one box.
@@ -75,14 +76,23 @@ pub fn Tracker.record(edit self, event: Event) fails Mistake {
   }
 }
 
-// Lets time pass without an event.
+// Lets time pass, and gives up on the goods that are overdue by then.
 pub fn Tracker.advance_to(edit self, date: Date) fails Mistake {
   claim fails == (date < old @today)
   claim if fails { identical(self, old self) }
 
   if date < @today { fail :out_of_order(@today) }
+  while @deadlines.peek() is some((due, id)) and due <= date {
+    change = Change.give_up(@policy.grace_days)
+    if @ledger.units[id].allows(due, change) { @ledger.apply(id, due, change) }
+    @deadlines.pop(is_earlier)
+  }
+
   @today = date
 }
+
+// Ties go by unit, so that instructions get the same numbers in every run.
+fn is_earlier(a: (Date, UnitId), b: (Date, UnitId)) -> Bool { a < b }
 
 fn Tracker.find_mistake(self, event: Event) -> Mistake? {
   match event {
@@ -125,9 +135,11 @@ fn Tracker.authorize(edit self, request: Request) {
   // Items that name a unit go first, so that the others can't take it.
   for item in request.items.sorted_by(item => item.unit is none) {
     chosen = @choose_units(request.order, item)
-    wish: Wish = if item.exchange_for is some(sku) { :exchange(sku) } else { :refund }
     for id in chosen {
-      @ledger.apply(id, @today, :authorize(request.return_id, wish))
+      @ledger.apply(id, @today, :authorize(request.return_id, wish_for(request, item)))
+      if @ledger.units[id].window.first_day_past_grace(@policy.grace_days) is some(date) {
+        @deadlines.push((date, id), is_earlier)
+      }
     }
 
     authorized.extend(chosen)
@@ -141,6 +153,11 @@ fn Tracker.authorize(edit self, request: Request) {
   if @scans_before_request.swap_remove(request.return_id) is some(date) {
     @hand_over(request.return_id, date)
   }
+}
+
+fn wish_for(request: Request, item: RequestItem) -> Wish {
+  if item.exchange_for is some(sku) { return :exchange(sku) }
+  if request.early_refund { :early_refund } else { :refund }
 }
 
 fn is_meant(item: RequestItem, unit: Unit) -> Bool {
@@ -230,7 +247,9 @@ fn Tracker.receive(edit self, parcel: Parcel) {
 // customer.
 fn Tracker.expected_units(self, return_id: Str) -> List<UnitId> {
   expected = @returns[return_id].filter(id => @ledger.units[id].is_expected_on(return_id))
-  expected.sorted_by(id => not @ledger.units[id].is_timely())
+  expected.sorted_by(
+    id => (not @ledger.units[id].is_timely(), not @ledger.units[id].has_early_refund())
+  )
 }
 
 // Grades go to the matched units first. A grade for unmatched goods earns nothing.

@@ -1,6 +1,6 @@
 import ./ledger { Task }
 import ./helpers {
-  box, day, exchange, inspection, purchase, request, request_for, scan, store_policy,
+  box, day, early_request, exchange, inspection, purchase, request, request_for, scan, store_policy,
 }
 
 // Follows a log that begins with `purchase`.
@@ -191,4 +191,68 @@ test "of an original and a replacement that are alike, the one with more time is
     request(29, "S", "shirt"),
   ])
   expect tracker.unit(1).state == :kept and tracker.unit(2).is_on("S")
+}
+
+test "an early refund is charged again once, after the grace, and is due again if the goods come" {
+  var tracker = track([early_request(1, "R", "shirt"), scan(30, "R")])
+  tracker.advance_to(day(40))
+  expect tracker.tasks() == [:for_unit(0, :refund(20.00, :early))]
+
+  tracker.advance_to(day(41))
+  expect tracker.tasks()[1..] == [:for_unit(0, :charge_again(20.00, :never_came))]
+
+  tracker.record(box(400, "B", "R", "shirt"))
+  tracker.record(inspection(401, "B", "shirt", "new"))
+  expect tracker.tasks()[2..] == [:for_unit(0, :refund(20.00, :graded("new")))]
+}
+
+test "an inspection takes back what an early refund gave too much" {
+  (arrival, grade, tasks): (Int, Text, List<Task>) = each(
+    (5, "new", []),
+    (5, "worn", [:for_unit(0, :charge_again(6.00, :graded("worn")))]),
+    (
+      5,
+      "broken",
+      [
+        :for_unit(0, :send_back("shirt", :graded("broken"))),
+        :for_unit(0, :charge_again(20.00, :graded("broken"))),
+      ],
+    ),
+    (
+      31,
+      "new",
+      [:for_unit(0, :send_back("shirt", :late)), :for_unit(0, :charge_again(20.00, :late))],
+    ),
+  )
+
+  // The customer isn't charged for the warehouse's delay.
+  tracker = track([
+    early_request(1, "R", "shirt"),
+    box(arrival, "B", "R", "shirt"),
+    inspection(90, "B", "shirt", grade),
+  ])
+  expect tracker.tasks()[1..] == tasks
+}
+
+test "a box with the wrong thing doesn't cover an early refund" {
+  var tracker = track([
+    early_request(1, "R", "radio"),
+    box(3, "B", "R", "brick"),
+    inspection(4, "B", "brick", "new"),
+  ])
+  tracker.advance_to(day(25))
+  expect tracker.tasks()[2..] == [:for_unit(2, :charge_again(50.00, :never_came))]
+}
+
+test "an earlier return's deadline doesn't cut short the replacement's" {
+  var tracker = track([
+    exchange(10, "R", "radio", "clock"),
+    box(12, "B", "R", "radio"),
+    inspection(13, "B", "radio", "new"),
+    early_request(20, "S", "clock"),
+  ])
+  tracker.advance_to(day(37))
+  expect tracker.unit(3).has_early_refund()
+  tracker.advance_to(day(38))
+  expect tracker.tasks()[2..] == [:for_unit(2, :charge_again(50.00, :never_came))]
 }

@@ -1,6 +1,6 @@
 // The life of one purchased unit. Every decision about a customer's money or goods is made here.
 import time { Date }
-import ./policy { Amount, Money, Outcome, Window, share }
+import ./policy { Days, Money, Outcome, Window, share }
 
 pub type State =
   | kept      // the customer has what they bought
@@ -17,12 +17,13 @@ pub data Return {
   stage: Stage = :awaited,
 }
 
-pub type Wish = refund | exchange(sku: Text)
+pub type Wish = refund | early_refund | exchange(sku: Text)
 
 pub type Stage =
   | awaited
   | missing(box: Text)   // this box came without it
   | received(box: Text)  // and not yet inspected
+  | never_came           // the store has stopped waiting, though it still takes the goods
   | sent_back_late
   | reopened  // sent back as late, before a scan showed that it wasn't
 
@@ -33,11 +34,16 @@ pub type Change =
   | arrive(return_id: Text, box: Text, sku: Text)
   | miss(return_id: Text, box: Text)
   | inspect(box: Text, grade: Text, outcome: Outcome)
+  | give_up(grace: Days)
 
 // Something that staff have to do about a unit.
-pub type Action = refund(Money, Reason) | replace(sku: Text, Reason) | send_back(sku: Text, Reason)
+pub type Action =
+  | refund(Money, Reason)
+  | replace(sku: Text, Reason)
+  | send_back(sku: Text, Reason)
+  | charge_again(Money, Reason)
 
-pub type Reason = graded(Text) | late
+pub type Reason = early | graded(Text) | late | never_came
 
 pub type Unit {
   pub readonly order: Text,
@@ -49,7 +55,10 @@ pub type Unit {
   pub readonly state: State = :kept,
   pub readonly times_received: Size = 0,
 }
-  claim @state is not :refunded(_) or @refunded() <= @price
+  claim @refunded() <= @price
+
+  // An early refund only stands while the goods are awaited, or are waiting to be inspected.
+  claim if @has_early_refund() { @is_awaited() or @is_in_store() }
 
 pub fn Unit.new(order: Str, number: Int, sku: Str, price: Money, window: Window) -> Unit {
   Unit { order, number, price, sku, window }
@@ -57,7 +66,15 @@ pub fn Unit.new(order: Str, number: Int, sku: Str, price: Money, window: Window)
 
 // What the customer has been given back for this unit.
 pub fn Unit.refunded(self) -> Money {
-  if @state is :refunded(amount) { amount } else { 0.00 }
+  if @state is :refunded(amount) { amount } else if @has_early_refund() { @price } else { 0.00 }
+}
+
+pub fn Unit.has_early_refund(self) -> Bool {
+  @state is :returning(Return { wish: :early_refund, .. })
+}
+
+pub fn Unit.is_awaited(self) -> Bool {
+  @state is :returning(Return { stage: :awaited | :missing(_), .. })
 }
 
 // Whether the goods are in the store's hands, and not the customer's or the carrier's.
@@ -82,7 +99,7 @@ pub fn Unit.is_on(self, return_id: Str) -> Bool {
 // Whether a box with this return's label may hold the unit.
 pub fn Unit.is_expected_on(self, return_id: Str) -> Bool {
   @is_on(return_id)
-    and @state is :returning(Return { stage: :awaited | :missing(_) | :reopened, .. })
+    and @state is :returning(Return { stage: :awaited | :missing(_) | :never_came | :reopened, .. })
 }
 
 pub fn Unit.is_free_to_return(self) -> Bool { @state is :kept | :replaced | :rejected(_) }
@@ -99,6 +116,7 @@ pub fn Unit.allows(self, today: Date, change: Change) -> Bool {
       @state is :returning(Return { stage: :awaited, .. }) and @is_on(return_id)
     :inspect(box, _, _) =>
       @state is :returning(Return { stage: :received(its_box), .. }) and its_box == box
+    :give_up(grace) => @is_awaited() and @window.is_past_grace(grace, today)
   }
 }
 
@@ -122,8 +140,13 @@ pub fn Unit.apply(edit self, today: Date, change: Change) -> List<Action> {
       and current.id == return_id
   }
 
-  // Only received goods earn anything.
-  claim if result.any(action => action is :refund(_, _) | :replace(_, _)) {
+  // A refund is never added to another.
+  claim result.count(action => action is :refund(_, _))
+    <= if before.refunded() == 0.00 { 1 } else { 0 }
+
+  // Apart from an early refund that staff have granted, only received goods earn anything.
+  claim if result.any(action => action is :refund(_, _) | :replace(_, _))
+      and change is not :authorize(_, :early_refund) {
     change is :inspect(box, _, _)
       and before.state is :returning(Return { stage: :received(its_box), .. })
       and its_box == box
@@ -153,8 +176,21 @@ pub fn Unit.apply(edit self, today: Date, change: Change) -> List<Action> {
     }
   }
 
+  // An early refund stands until the goods are inspected, or the store gives up on them.
+  claim if change is :authorize(_, :early_refund) { @refunded() == @price }
+  claim if change is :give_up(_) { @refunded() == 0.00 }
+  claim if result.any(action => action is :charge_again(_, _)) {
+    before.has_early_refund() and not @has_early_refund() and match change {
+      :give_up(grace) => not before.is_in_store() and before.window.is_past_grace(grace, today)
+      else => change is :inspect(_, _, _)
+    }
+  }
+
   match change {
-    :authorize(id, wish) => @state = :returning(Return { id, wish })
+    :authorize(id, wish) => {
+      @state = :returning(Return { id, wish })
+      return @pay_difference(0.00, :early)
+    }
     :hand_over(_, date) => @hand_over(date)
     :arrive(_, box, _) => {
       @move_to(:received(box))
@@ -162,6 +198,11 @@ pub fn Unit.apply(edit self, today: Date, change: Change) -> List<Action> {
     }
     :miss(_, box) => @move_to(:missing(box))
     :inspect(_, grade, outcome) => return @settle(today, grade, outcome)
+    :give_up(_) => {
+      advanced = @refunded()
+      @leave_unpaid(:never_came)
+      return @pay_difference(advanced, :never_came)
+    }
   }
 
   []
@@ -171,6 +212,7 @@ pub fn Unit.apply(edit self, today: Date, change: Change) -> List<Action> {
 pub spec fn cents_out(action: Action) -> Int {
   match action {
     :refund(amount, _) => amount.units
+    :charge_again(amount, _) => -amount.units
     :replace(_, _) | :send_back(_, _) => 0
   }
 }
@@ -192,6 +234,8 @@ fn Unit.current_return(self) -> Return {
 }
 
 fn Unit.move_to(edit self, take stage: Stage) {
+  require stage is :missing(_) | :received(_)
+
   @state = :returning(Return { ..@current_return(), stage })
 }
 
@@ -206,34 +250,49 @@ fn Unit.hand_over(edit self, date: Date) {
 // Lateness is judged here and not on arrival, so that a scan that's reported late has longer to
 // come.
 fn Unit.settle(edit self, today: Date, grade: Str, outcome: Outcome) -> List<Action> {
-  if not @is_timely() {
-    @move_to(:sent_back_late)
-    return [:send_back(@sku, :late)]
-  }
-
+  advanced = @refunded()
+  reason: Reason = if @is_timely() { :graded(grade) } else { :late }
+  var actions = List<Action>()
   match outcome {
-    :accept if @wish() is some(:exchange(sku)) => @exchange_for(sku, today, grade)
-    :accept => @close_with_refund(@price, grade)
-    :refund_percent(percent) => @close_with_refund(share(@price, percent), grade)
+    _ if reason is :late => {
+      @leave_unpaid(:sent_back_late)
+      actions.push(:send_back(@sku, reason))
+    }
+    :accept if @wish() is some(:exchange(sku)) => {
+      actions.push(:replace(sku, reason))
+      @exchange_for(sku, today)
+    }
+    :accept => @state = :refunded(@price)
+    :refund_percent(percent) => @state = :refunded(share(@price, percent))
     :send_back => {
       @state = :rejected(grade)
-      [:send_back(@sku, :graded(grade))]
+      actions.push(:send_back(@sku, reason))
     }
   }
+
+  actions + @pay_difference(advanced, reason)
 }
 
 // The replacement takes the unit's place, with a new window, and can be returned in its turn.
-fn Unit.exchange_for(edit self, sku: Str, today: Date, grade: Str) -> List<Action> {
+fn Unit.exchange_for(edit self, sku: Str, today: Date) {
   @earlier_skus.push(@sku)
   @sku = sku
   @window.opened = today
   @state = :replaced
-  [:replace(sku, :graded(grade))]
 }
 
-fn Unit.close_with_refund(edit self, amount: Money, grade: Str) -> List<Action> {
-  require amount <= @price
+// Takes back any early refund. If the goods do come later, they earn an ordinary one.
+fn Unit.leave_unpaid(edit self, take stage: Stage) {
+  var current = @current_return()
+  if current.wish is :early_refund { current.wish = :refund }
+  current.stage = stage
+  @state = :returning(current)
+}
 
-  @state = :refunded(amount)
-  if amount == 0.00 { [] } else { [:refund(amount, :graded(grade))] }
+// The refund or the charge that takes the customer from what they had to what they're due now.
+fn Unit.pay_difference(self, had: Money, reason: Reason) -> List<Action> {
+  due = @refunded()
+  if due > had { return [:refund(due - had, reason)] }
+  if due < had { return [:charge_again(had - due, reason)] }
+  []
 }

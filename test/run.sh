@@ -18,7 +18,7 @@ expect_text() {
   grep -qF -- "$2" "$1" || { echo "expected '$2' in $1, but got: $(cat "$1")"; exit 1; }
 }
 
-echo '{"window_days": 30, "outcomes": {"new": "accept"}}' > policy.json
+echo '{"window_days": 30, "grace_days": 10, "outcomes": {"new": "accept"}}' > policy.json
 cat > log.jsonl <<'END'
 {"date":"2026-01-01","type":"order","order":"A","items":[{"sku":"hat","price":8.50}]}
 {"date":"2026-01-20","type":"request","return":"R","order":"A","items":[{"sku":"hat"}]}
