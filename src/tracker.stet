@@ -23,7 +23,10 @@ type Uninspected { matched: Deque<UnitId>, unmatched: Int }
 // Something that staff should know about a return, though there's nothing to pay or ship.
 pub data Notice { date: Date, return_id: Text, about: Oddity }
 
-pub type Oddity = declined(sku: Text, quantity: Int, why: Decline) | scan_without_request
+pub type Oddity =
+  | declined(sku: Text, quantity: Int, why: Decline)
+  | scan_without_request
+  | reopened(sku: Text)
 
 pub table Decline | message: Str {
   unknown_order   | "there's no such order"
@@ -201,8 +204,13 @@ fn Tracker.note_scan(edit self, scan: Scan) {
 }
 
 fn Tracker.hand_over(edit self, return_id: Str, date: Date) {
-  for id in @returns[return_id] {
-    if @ledger.units[id].is_on(return_id) { @ledger.apply(id, @today, :hand_over(return_id, date)) }
+  for id in copy @returns[return_id] {
+    if not @ledger.units[id].is_on(return_id) { continue }
+    was_expected = @ledger.units[id].is_expected_on(return_id)
+    @ledger.apply(id, @today, :hand_over(return_id, date))
+    if not was_expected and @ledger.units[id].is_expected_on(return_id) {
+      @notify(return_id, :reopened(@ledger.units[id].sku))
+    }
   }
 }
 

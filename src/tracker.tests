@@ -256,3 +256,18 @@ test "an earlier return's deadline doesn't cut short the replacement's" {
   tracker.advance_to(day(38))
   expect tracker.tasks()[2..] == [:for_unit(2, :charge_again(50.00, :never_came))]
 }
+
+test "staff are told when goods that they sent back as late turn out to be timely" {
+  tracker = track([
+    request(1, "R", "shirt"),
+    box(40, "B", "R", "shirt"),
+    inspection(40, "B", "shirt", "new"),
+    scan(41, "R", scanned: 31),
+    scan(42, "R", scanned: 30),
+    box(43, "B again", "R", "shirt"),
+    inspection(43, "B again", "shirt", "new"),
+  ])
+  expect tracker.notices == [Notice { date: day(42), return_id: "R", about: :reopened("shirt") }]
+  expect tracker.tasks()
+    == [:for_unit(0, :send_back("shirt", :late)), :for_unit(0, :refund(20.00, :graded("new")))]
+}
