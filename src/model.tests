@@ -1,0 +1,310 @@
+// Compares the tracker with a slow, plain model of the store's rules, on logs of a small, busy
+// store. The model shares no logic with the tracker: it searches whole lists, a day at a time.
+import random
+import time
+import ./events { Event, Order, OrderItem, Parcel, Quantity, Request, RequestItem }
+import ./helpers { box, day, inspection, scan, store_policy }
+import ./ledger { Instruction }
+import ./policy { Amount }
+import ./tracker { Tracker }
+import ./units { Unit }
+
+type Place = customer | expected | written_off | warehouse | returned_late | finished
+
+data Item {
+  order: Text,
+  number: Int,
+  sku: Text,
+  cents: Int,
+  days: Int,
+  last_day: Int,
+  place: Place = :customer,
+  return_id: Text = "",
+  turn: Int = 0,  // an item that was authorized earlier has a lower one
+  wants: Text? = none,
+  paid: Int = 0,
+}
+
+// One physical thing in a box, and the item that it was taken for.
+data Thing { box: Text, sku: Text, item: Int? }
+
+data Model {
+  today: Int = 0,
+  items: List<Item> = [],
+  turns: Int = 0,
+  known_returns: List<Text> = [],
+  handovers: List<(Text, Int)> = [],
+  uninspected: List<Thing> = [],
+  said: List<Text> = [],
+}
+
+fn Model.say(edit self, what: Str) { @said.push("{day(@today)} {what}") }
+
+fn Model.set_paid(edit self, at: Int, cents: Int) {
+  if cents != @items[at].paid { @say("{at} pay {cents - @items[at].paid}") }
+  @items[at].paid = cents
+}
+
+fn Model.is_timely(self, at: Int) -> Bool {
+  @handovers.any(((id, on)) => id == @items[at].return_id and on <= @items[at].last_day)
+}
+
+fn Model.next_day(edit self) {
+  @today += 1
+  for at in 0..@items.size {
+    if @items[at].place is :expected and @today > @items[at].last_day + 10 {
+      @items[at].place = :written_off
+      @set_paid(at, 0)
+    }
+  }
+}
+
+fn Model.positions(self) -> List<Int> { List.filled_by(@items.size, at => at) }
+
+fn Model.order(edit self, order: Order) {
+  for line in order.items {
+    days = if line.category == "electronics" { 14 } else { 30 }
+    for _ in 0..line.quantity {
+      number = @items.count(item => item.order == order.order) + 1
+      cents = line.price.units
+      @items.push(Item {
+        order: order.order,
+        number,
+        sku: line.sku,
+        cents,
+        days,
+        last_day: @today + days,
+      })
+    }
+  }
+}
+
+fn Model.request(edit self, request: Request) {
+  @known_returns.push(request.return_id)
+  named = request.items.filter(line => line.unit is not none)
+  for line in named + request.items.filter(line => line.unit is none) {
+    for _ in 0..line.quantity {
+      free = @positions().filter(at => {
+        item = @items[at]
+        item.order == request.order
+          and item.sku == line.sku
+          and (line.unit else item.number) == item.number
+          and item.place is :customer
+          and @today <= item.last_day
+      })
+
+      chosen = free.min_by(at => (-@items[at].last_day, at)) else break
+      @turns += 1
+      @items[chosen] = Item {
+        ..@items[chosen],
+        place: :expected,
+        return_id: request.return_id,
+        turn: @turns,
+        wants: line.exchange_for,
+      }
+
+      if request.early_refund and line.exchange_for is none {
+        @set_paid(chosen, @items[chosen].cents)
+      }
+    }
+  }
+}
+
+fn Model.scan(edit self, return_id: Str, on: Int) {
+  @handovers.push((return_id, on))
+  for at in 0..@items.size {
+    if @items[at].place is :returned_late and @is_timely(at) { @items[at].place = :written_off }
+  }
+}
+
+fn Model.box(edit self, parcel: Parcel) {
+  label = parcel.return_id else "no label"
+  if @known_returns.has(label) { @handovers.push((label, @today)) }
+  for sku, quantity in parcel.items {
+    var extra = 0
+    for _ in 0..quantity {
+      fitting = @positions().filter(at => {
+        item = @items[at]
+        item.return_id == label and item.sku == sku and item.place is :expected | :written_off
+      })
+
+      found: Int? =
+        fitting.min_by(at => (not @is_timely(at), @items[at].paid == 0, @items[at].turn))
+      if found is some(at) { @items[at].place = :warehouse } else { extra += 1 }
+      @uninspected.push(Thing { box: parcel.box, sku, item: found })
+    }
+
+    if extra > 0 { @say("{parcel.box} unmatched {extra} {sku}") }
+  }
+}
+
+fn Model.inspect_one(edit self, box: Str, sku: Str, grade: Str) {
+  first =
+    @uninspected.find_where(thing => thing.box == box and thing.sku == sku) else panic("it's there")
+  at = @uninspected.remove(first).item else return
+  item = @items[at]
+  if not @is_timely(at) or grade == "broken" {
+    @items[at].place = if @is_timely(at) { :customer } else { :returned_late }
+    @say("{at} send back {sku}")
+    @set_paid(at, 0)
+  } else if grade == "new" and item.wants is some(wanted) {
+    @items[at] = Item { ..item, sku: wanted, place: :customer, last_day: @today + item.days }
+    @say("{at} replace {wanted}")
+  } else {
+    @items[at].place = :finished
+    @set_paid(at, if grade == "new" { item.cents } else { (item.cents * 7 + 5) / 10 })
+  }
+}
+
+fn Model.record(edit self, event: Event) {
+  match event {
+    :order(order) => @order(order)
+    :request(request) => @request(request)
+    :scan(seen) => @scan(seen.return_id, time.days_between(day(0), seen.scanned else seen.date))
+    :box(parcel) => @box(parcel)
+    :inspection(graded) => for _ in 0..graded.quantity {
+      @inspect_one(graded.box, graded.sku, graded.grade)
+    }
+  }
+}
+
+fn pick(edit rng: random.Rng, words: [Str]) -> Text { words[rng.below(words.size)] }
+fn any_sku(edit rng: random.Rng) -> Text { pick(edit rng, ["shirt", "hat"]) }
+fn any_quantity(edit rng: random.Rng) -> Quantity { 1 + rng.below(2) }
+
+// Mostly names something recent, so that returns get a long way, but sometimes one that's unknown.
+fn recent(edit rng: random.Rng, prefix: Str, count: Int) -> Text {
+  number = if rng.below(5) == 0 { rng.below(count + 1) } else { count - 1 - rng.below(2) }
+  "{prefix}{number}"
+}
+
+fn any_order_item(edit rng: random.Rng) -> OrderItem {
+  OrderItem {
+    sku: any_sku(edit rng),
+    price: Amount.units(1 + rng.below(3000)),
+    quantity: any_quantity(edit rng),
+    category: pick(edit rng, ["electronics", "clothes"]),
+  }
+}
+
+fn any_request_item(edit rng: random.Rng) -> RequestItem {
+  RequestItem {
+    sku: any_sku(edit rng),
+    quantity: any_quantity(edit rng),
+    unit: if rng.below(5) == 0 { 1 + rng.below(3) } else { none },
+    exchange_for: if rng.below(2) == 0 { any_sku(edit rng) } else { none },
+  }
+}
+
+fn Model.any_event(self, edit rng: random.Rng, step: Int) -> Event {
+  date = day(@today)
+  orders = @items.count(item => item.number == 1)
+  returns = @known_returns.size
+  match rng.below(12) {
+    0 => :order(Order {
+      date,
+      order: "A{orders}",
+      items: List.filled_by(2, _ => any_order_item(edit rng)),
+    })
+    1..=2 if @items.last_where(item => item.place is :customer) is some(item) => :request(Request {
+      date,
+      return_id: "R{returns}",
+      order: item.order,
+      early_refund: rng.below(2) == 0,
+      items: [RequestItem { ..any_request_item(edit rng), sku: item.sku }],
+    })
+    1..=3 => :request(Request {
+      date,
+      return_id: "R{returns}",
+      order: recent(edit rng, "A", orders),
+      early_refund: rng.below(2) == 0,
+      items: List.filled_by(1 + rng.below(2), _ => any_request_item(edit rng)),
+    })
+    4 if @items.last_where(item => item.place is :returned_late) is some(item) =>
+      scan(@today, item.return_id, scanned: item.last_day + rng.below(2))
+    4..=5 => scan(@today, recent(edit rng, "R", returns), scanned: @today - rng.below(20))
+    6..=9 if not @uninspected.is_empty() => {
+      thing = @uninspected[rng.below(@uninspected.size)]
+      alike = @uninspected.count(other => other.box == thing.box and other.sku == thing.sku)
+      grade = pick(edit rng, ["new", "new", "worn", "broken"])
+      inspection(@today, thing.box, thing.sku, grade, 1 + rng.below(alike))
+    }
+    6..=9 if @items.last_where(item => item.place is :expected) is some(item) =>
+      box(@today, "B{step}", item.return_id, item.sku)
+    else => {
+      var items = Map<Text, Quantity>()
+      for _ in 0..rng.below(4) { items.put(any_sku(edit rng), any_quantity(edit rng)) }
+      label: Text? = if rng.below(9) == 0 { none } else { recent(edit rng, "R", returns) }
+      :box(Parcel { date, box: "B{step}", return_id: label, items })
+    }
+  }
+}
+
+fn in_model_words(instruction: Instruction) -> Text {
+  what = match instruction.task {
+    :for_unit(id, :refund(amount, _)) => "{id} pay {amount.units}"
+    :for_unit(id, :charge_again(amount, _)) => "{id} pay {-amount.units}"
+    :for_unit(id, :replace(sku, _)) => "{id} replace {sku}"
+    :for_unit(id, :send_back(sku, _)) => "{id} send back {sku}"
+    :send_back_unmatched(goods) => "{goods.box} unmatched {goods.quantity} {goods.sku}"
+  }
+
+  "{instruction.date} {what}"
+}
+
+fn place_of(unit: Unit) -> Place {
+  match unit.state {
+    :kept | :replaced | :rejected(_) => :customer
+    :refunded(_) => :finished
+    :returning(current) => match current.stage {
+      :awaited | :missing(_) => :expected
+      :never_came | :reopened => :written_off
+      :received(_) => :warehouse
+      :sent_back_late => :returned_late
+    }
+  }
+}
+
+// Returns the tracker, after checking it against the model at every step.
+fn compare(seed: u64) -> Tracker {
+  var rng = random.new(seed), model = Model {}
+  var tracker = Tracker.new(store_policy()), daily = Tracker.new(store_policy())
+  for step in 0..80 {
+    quiet_days = if rng.below(8) == 0 { rng.below(25) } else { rng.below(2) }
+    for _ in 0..quiet_days {
+      model.next_day()
+      daily.advance_to(day(model.today))
+    }
+
+    event = model.any_event(edit rng, step)
+    model.record(event)
+    tracker.record(event)
+    daily.record(event)
+    expect tracker.ledger.instructions.map(in_model_words) == model.said
+    expect tracker.ledger.units.map(unit => (unit.sku, place_of(unit)))
+      == model.items.map(item => (item.sku, item.place))
+  }
+
+  // Asking for a report between events changes no instruction, and no instruction's number.
+  expect daily.ledger.instructions == tracker.ledger.instructions
+  tracker
+}
+
+test "the tracker agrees with a plain model" (seed: u64) { _ = compare(seed) }
+
+test "the generated logs reach the rare cases" {
+  var has_chain = false, has_reopened = false, has_refund_after_charge = false
+  for seed in 0..200 {
+    tracker = compare(u64(seed))
+    has_chain = has_chain or tracker.ledger.units.any(unit => unit.earlier_skus.size >= 2)
+    has_reopened = has_reopened or tracker.notices.any(notice => notice.about is :reopened(_))
+    for instruction in tracker.ledger.instructions {
+      if instruction.task is :for_unit(id, :charge_again(_, :never_came))
+          and tracker.ledger.units[id].state is :refunded(_) {
+        has_refund_after_charge = true
+      }
+    }
+  }
+
+  expect (has_chain, has_reopened, has_refund_after_charge) == (true, true, true)
+}
