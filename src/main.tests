@@ -140,3 +140,14 @@ test "a reader that goes away ends the tool with 141" with scenarios {
     expect process.wait_for_exit(1m) == 141
   })
 }
+
+const example_policy: [u8] = embed "../example/policy.json"
+const example_log: [u8] = embed "../example/log.jsonl"
+const example_report: [u8] = embed "../example/report.txt"
+
+test "the example gives its report" with scenarios {
+  scenarios.run(main, autostart: false, files: [("policy", example_policy)], () => {
+    expect run_command("policy --today 2026-02-22", input: example_log).stdout.bytes
+      == example_report
+  })
+}

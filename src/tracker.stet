@@ -30,7 +30,7 @@ pub type Oddity =
 
 pub table Decline | message: Str {
   unknown_order   | "there's no such order"
-  not_in_order    | "the order has no such item"
+  not_in_order    | "the order has no such item, or it was exchanged"
   window_closed   | "the window has closed"
   none_left       | "there are no more to return"
 }
