@@ -16,6 +16,9 @@ pub type Tracker {
   boxes: Map<Text, Map<Text, Uninspected>> = Map(),  // by box, and then by SKU
   deadlines: Heap<(Date, UnitId)> = Heap(),  // when to give up on each unit, if it's still awaited
 }
+  // No event, and no passing of time, drops a unit or changes an instruction.
+  claim every method { @ledger.units.size >= old @ledger.units.size }
+  claim every method { @ledger.instructions.starts_with(old @ledger.instructions) }
 
 // What's left to inspect of one SKU in one box.
 type Uninspected { matched: Deque<UnitId>, unmatched: Int }
