@@ -20,3 +20,25 @@
 5. An early refund whose goods never came is charged again, once, and nobody is charged for more
    than they were refunded.
 6. An instruction that staff may have carried out is never changed or withdrawn as the log grows.
+
+## Other rules that a user would notice
+- A request is authorized as far as it can be, and the rest is declined in a notice. A unit can't be
+  on two returns, and a return can't be canceled or amended.
+- Of several units alike, a request takes those whose windows close last, and then the lowest numbers.
+- A unit that was sent back for its grade can be returned again, under a new request in its window.
+- A box's arrival counts as a handover on that day, so a drop-off needs no scan.
+- A scan for an unknown return gives a notice, and counts if that return is requested later.
+- Lateness is judged at inspection, by the scans that have been logged by then.
+- Goods are matched only to the return on their box's label, and the rest are sent back at once.
+  Log a box that holds two returns as two boxes.
+- A short box is taken to hold the timely units first, and of those the ones that were refunded early.
+- If a box holds more of a SKU than was authorized, the first grades go to the authorized units.
+- `early_refund` doesn't apply to an item that's being exchanged.
+- If an early refund's goods are sent back, or earn only a share, the difference is charged again.
+  Goods that are waiting to be inspected are never charged for.
+- An exchange whose grade earns a share is refunded that share, and isn't replaced.
+- A share is rounded to the cent, with half a cent going to the customer. No instruction is given
+  for an amount of zero.
+- A repeated order, return or box id is a mistake in the log. So is an unknown field or grade, a scan
+  that's logged before it was made, or an inspection of goods that aren't waiting for one.
+- Ids, SKUs, categories and grades are compared exactly as they're spelled.
