@@ -10,6 +10,8 @@
   refund whose goods never came. If they do come, the refund is due again.
 - **What if an exchange is for something dearer or cheaper?** Every exchange is even. The unit keeps
   the price that was paid for it, and its window's length.
+- **Is there a largest quantity?** The spec gives none, so none is set. Each unit has its own record,
+  so an order line mistyped in the hundreds of millions runs out of memory and gives no report.
 
 ## Rules that must always hold
 1. Every unit that was bought is in exactly one state, and none is ever lost from the books.
