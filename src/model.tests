@@ -5,7 +5,7 @@ import time
 import ./events { Event, Order, OrderItem, Parcel, Quantity, Request, RequestItem }
 import ./helpers { box, day, inspection, scan, store_policy }
 import ./ledger { Instruction }
-import ./policy { Amount }
+import ./policy { Amount, Days, Outcome, Policy }
 import ./tracker { Tracker }
 import ./units { Unit }
 
@@ -29,6 +29,7 @@ data Item {
 data Thing { box: Text, sku: Text, item: Int? }
 
 data Model {
+  policy: Policy,
   today: Int = 0,
   items: List<Item> = [],
   turns: Int = 0,
@@ -52,7 +53,7 @@ fn Model.is_timely(self, at: Int) -> Bool {
 fn Model.next_day(edit self) {
   @today += 1
   for at in 0..@items.size {
-    if @items[at].place is :expected and @today > @items[at].last_day + 10 {
+    if @items[at].place is :expected and @today > @items[at].last_day + @policy.grace_days {
       @items[at].place = :written_off
       @set_paid(at, 0)
     }
@@ -63,7 +64,11 @@ fn Model.positions(self) -> List<Int> { List.filled_by(@items.size, at => at) }
 
 fn Model.order(edit self, order: Order) {
   for line in order.items {
-    days = if line.category == "electronics" { 14 } else { 30 }
+    var days = @policy.window_days
+    for category, its_days in @policy.category_window_days {
+      if line.category == category { days = its_days }
+    }
+
     for _ in 0..line.quantity {
       number = @items.count(item => item.order == order.order) + 1
       cents = line.price.units
@@ -143,16 +148,18 @@ fn Model.inspect_one(edit self, box: Str, sku: Str, grade: Str) {
     @uninspected.find_where(thing => thing.box == box and thing.sku == sku) else panic("it's there")
   at = @uninspected.remove(first).item else return
   item = @items[at]
-  if not @is_timely(at) or grade == "broken" {
+  outcome = @policy.outcomes[grade]
+  if not @is_timely(at) or outcome is :send_back {
     @items[at].place = if @is_timely(at) { :customer } else { :returned_late }
     @say("{at} send back {sku}")
     @set_paid(at, 0)
-  } else if grade == "new" and item.wants is some(wanted) {
+  } else if outcome is :accept and item.wants is some(wanted) {
     @items[at] = Item { ..item, sku: wanted, place: :customer, last_day: @today + item.days }
     @say("{at} replace {wanted}")
   } else {
     @items[at].place = :finished
-    @set_paid(at, if grade == "new" { item.cents } else { (item.cents * 7 + 5) / 10 })
+    percent = if outcome is :refund_percent(share) { share } else { 100 }
+    @set_paid(at, (item.cents * percent + 50) / 100)
   }
 }
 
@@ -172,6 +179,39 @@ fn pick(edit rng: random.Rng, words: [Str]) -> Text { words[rng.below(words.size
 fn any_sku(edit rng: random.Rng) -> Text { pick(edit rng, ["shirt", "hat"]) }
 fn any_quantity(edit rng: random.Rng) -> Quantity { 1 + rng.below(2) }
 
+// Mostly short enough to run out during a log.
+fn any_days(edit rng: random.Rng) -> Days {
+  match rng.below(8) {
+    0 => 0
+    1 => rng.below(400)
+    else => rng.below(50)
+  }
+}
+
+fn any_outcome(edit rng: random.Rng) -> Outcome {
+  match rng.below(8) {
+    0 => :refund_percent(100 * rng.below(2))
+    1..=2 => :refund_percent(rng.below(101))
+    3..=4 => :send_back
+    else => :accept
+  }
+}
+
+fn any_policy(edit rng: random.Rng) -> Policy {
+  var outcomes = Map<Text, Outcome>(), category_window_days = Map<Text, Days>()
+  for grade in ["new", "worn", "broken"] { outcomes[grade] = any_outcome(edit rng) }
+  for category in ["electronics", "clothes"] {
+    if rng.below(3) > 0 { category_window_days[category] = any_days(edit rng) }
+  }
+
+  Policy {
+    window_days: any_days(edit rng),
+    category_window_days,
+    grace_days: any_days(edit rng),
+    outcomes,
+  }
+}
+
 // Mostly names something recent, so that returns get a long way, but sometimes one that's unknown.
 fn recent(edit rng: random.Rng, prefix: Str, count: Int) -> Text {
   number = if rng.below(5) == 0 { rng.below(count + 1) } else { count - 1 - rng.below(2) }
@@ -183,7 +223,7 @@ fn any_order_item(edit rng: random.Rng) -> OrderItem {
     sku: any_sku(edit rng),
     price: Amount.units(1 + rng.below(3000)),
     quantity: any_quantity(edit rng),
-    category: pick(edit rng, ["electronics", "clothes"]),
+    category: if rng.below(5) == 0 { none } else { pick(edit rng, ["electronics", "clothes"]) },
   }
 }
 
@@ -266,9 +306,9 @@ fn place_of(unit: Unit) -> Place {
 }
 
 // Returns the tracker, after checking it against the model at every step.
-fn compare(seed: u64) -> Tracker {
-  var rng = random.new(seed), model = Model {}
-  var tracker = Tracker.new(store_policy()), daily = Tracker.new(store_policy())
+fn compare(policy: Policy, seed: u64) -> Tracker {
+  var rng = random.new(seed), model = Model { policy }
+  var tracker = Tracker.new(policy), daily = Tracker.new(policy)
   for step in 0..80 {
     quiet_days = if rng.below(8) == 0 { rng.below(25) } else { rng.below(2) }
     for _ in 0..quiet_days {
@@ -290,12 +330,17 @@ fn compare(seed: u64) -> Tracker {
   tracker
 }
 
-test "the tracker agrees with a plain model" (seed: u64) { _ = compare(seed) }
+test "the tracker agrees with a plain model" (seed: u64) { _ = compare(store_policy(), seed) }
+
+test "the tracker agrees with the model under any policy" (policy_seed: u64, seed: u64) {
+  var rng = random.new(policy_seed)
+  _ = compare(any_policy(edit rng), seed)
+}
 
 test "the generated logs reach the rare cases" {
   var has_chain = false, has_reopened = false, has_refund_after_charge = false
   for seed in 0..200 {
-    tracker = compare(u64(seed))
+    tracker = compare(store_policy(), u64(seed))
     has_chain = has_chain or tracker.ledger.units.any(unit => unit.earlier_skus.size >= 2)
     has_reopened = has_reopened or tracker.notices.any(notice => notice.about is :reopened(_))
     for instruction in tracker.ledger.instructions {

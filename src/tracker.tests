@@ -4,8 +4,10 @@ import ./helpers {
 }
 
 // Follows a log that begins with `purchase`.
-fn track(log: [Event]) -> Tracker {
-  var tracker = Tracker.new(store_policy())
+fn track(log: [Event]) -> Tracker { track_under(store_policy(), log) }
+
+fn track_under(rules: Policy, log: [Event]) -> Tracker {
+  var tracker = Tracker.new(rules)
   tracker.record(purchase())
   for event in log { tracker.record(event) }
   tracker
@@ -270,4 +272,35 @@ test "staff are told when goods that they sent back as late turn out to be timel
   expect tracker.notices == [Notice { date: day(42), return_id: "R", about: :reopened("shirt") }]
   expect tracker.tasks()
     == [:for_unit(0, :send_back("shirt", :late)), :for_unit(0, :refund(20.00, :graded("new")))]
+}
+
+test "an early refund is charged again on the day after the policy's own grace" {
+  grace_days = each(0, 3, 400)
+  var tracker =
+    track_under(Policy { ..store_policy(), grace_days }, [early_request(1, "R", "shirt")])
+  tracker.advance_to(day(30 + grace_days))
+  expect tracker.unit(1).has_early_refund()
+  tracker.advance_to(day(31 + grace_days))
+  expect tracker.tasks()[1..] == [:for_unit(0, :charge_again(20.00, :never_came))]
+}
+
+test "a category's window can be longer than the store's, and a replacement's is as long" {
+  rules = Policy { ..store_policy(), category_window_days: Map.of_pairs([("electronics", 500)]) }
+  tracker = track_under(rules, [
+    exchange(500, "R", "radio", "clock"),
+    box(500, "B", "R", "radio"),
+    inspection(501, "B", "radio", "new"),
+  ])
+  expect tracker.tasks() == [:for_unit(2, :replace("clock", :graded("new")))]
+  expect tracker.unit(3).window.last_day() == day(1001)
+}
+
+test "a window or a grace that outlasts the calendar never runs out" {
+  rules = each(
+    Policy { ..store_policy(), window_days: Int.max_value() },
+    Policy { ..store_policy(), grace_days: Int.max_value() },
+  )
+  var tracker = track_under(rules, [early_request(1, "R", "shirt")])
+  tracker.advance_to(Date { year: 9999, month: 12, day: 31 })
+  expect tracker.tasks() == [:for_unit(0, :refund(20.00, :early))]
 }
