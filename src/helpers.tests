@@ -38,12 +38,12 @@ pub fn request(on: Int, return_id: Str, sku: Str, quantity: Quantity = 1) -> Eve
   request_for(on, return_id, [RequestItem { sku, quantity }])
 }
 
-pub fn early_request(on: Int, return_id: Str, sku: Str) -> Event {
+pub fn early_request(on: Int, return_id: Str, sku: Str, quantity: Quantity = 1) -> Event {
   :request(Request {
     date: day(on),
     return_id,
     order: "A",
-    items: [RequestItem { sku }],
+    items: [RequestItem { sku, quantity }],
     early_refund: true,
   })
 }

@@ -6,10 +6,17 @@ import ./events { Event, Order, OrderItem, Parcel, Quantity, Request, RequestIte
 import ./helpers { box, day, inspection, scan, store_policy }
 import ./ledger { Instruction }
 import ./policy { Amount, Days, Outcome, Policy }
-import ./tracker { Tracker }
-import ./units { Unit }
+import ./tracker { Decline, Notice, Oddity, Tracker }
+import ./units { Reason, Unit }
 
-type Place = customer | expected | written_off | warehouse | returned_late | finished
+type Place =
+  | customer(how: Text)
+  | expected(not_in_box: Text?)
+  | written_off
+  | warehouse(box: Text)
+  | returned_late
+  | reopened
+  | finished
 
 data Item {
   order: Text,
@@ -18,7 +25,7 @@ data Item {
   cents: Int,
   days: Int,
   last_day: Int,
-  place: Place = :customer,
+  place: Place = :customer("bought"),
   return_id: Text = "",
   turn: Int = 0,  // an item that was authorized earlier has a lower one
   wants: Text? = none,
@@ -37,12 +44,17 @@ data Model {
   handovers: List<(Text, Int)> = [],
   uninspected: List<Thing> = [],
   said: List<Text> = [],
+  notices: List<Notice> = [],
 }
 
 fn Model.say(edit self, what: Str) { @said.push("{day(@today)} {what}") }
 
-fn Model.set_paid(edit self, at: Int, cents: Int) {
-  if cents != @items[at].paid { @say("{at} pay {cents - @items[at].paid}") }
+fn Model.notify(edit self, return_id: Str, about: Oddity) {
+  @notices.push(Notice { date: day(@today), return_id, about })
+}
+
+fn Model.set_paid(edit self, at: Int, cents: Int, why: Str) {
+  if cents != @items[at].paid { @say("{at} pay {cents - @items[at].paid}, {why}") }
   @items[at].paid = cents
 }
 
@@ -53,9 +65,9 @@ fn Model.is_timely(self, at: Int) -> Bool {
 fn Model.next_day(edit self) {
   @today += 1
   for at in 0..@items.size {
-    if @items[at].place is :expected and @today > @items[at].last_day + @policy.grace_days {
+    if @items[at].place is :expected(_) and @today > @items[at].last_day + @policy.grace_days {
       @items[at].place = :written_off
-      @set_paid(at, 0)
+      @set_paid(at, 0, "never came")
     }
   }
 }
@@ -84,41 +96,64 @@ fn Model.order(edit self, order: Order) {
   }
 }
 
+table why_none_is_free(has_order: Bool, has_item: Bool, is_with_customer: Bool) -> Decline {
+  false | _     | _     => :unknown_order
+  _     | false | _     => :not_in_order
+  _     | _     | false => :none_left
+  _     | _     | _     => :window_closed
+}
+
 fn Model.request(edit self, request: Request) {
   @known_returns.push(request.return_id)
   named = request.items.filter(line => line.unit is not none)
   for line in named + request.items.filter(line => line.unit is none) {
-    for _ in 0..line.quantity {
-      free = @positions().filter(at => {
+    for done in 0..line.quantity {
+      meant = @positions().filter(at => {
         item = @items[at]
         item.order == request.order
           and item.sku == line.sku
           and (line.unit else item.number) == item.number
-          and item.place is :customer
-          and @today <= item.last_day
       })
 
-      chosen = free.min_by(at => (-@items[at].last_day, at)) else break
+      held = meant.filter(at => @items[at].place is :customer(_))
+      free = held.filter(at => @today <= @items[at].last_day)
+      chosen = free.min_by(at => (-@items[at].last_day, at)) else {
+        why = why_none_is_free(
+          @items.any(item => item.order == request.order),
+          not meant.is_empty(),
+          not held.is_empty(),
+        )
+        @notify(request.return_id, :declined(line.sku, line.quantity - done, why))
+        break
+      }
+
       @turns += 1
       @items[chosen] = Item {
         ..@items[chosen],
-        place: :expected,
+        place: :expected(none),
         return_id: request.return_id,
         turn: @turns,
         wants: line.exchange_for,
       }
 
       if request.early_refund and line.exchange_for is none {
-        @set_paid(chosen, @items[chosen].cents)
+        @set_paid(chosen, @items[chosen].cents, "early")
       }
     }
   }
 }
 
 fn Model.scan(edit self, return_id: Str, on: Int) {
+  if not @known_returns.has(return_id) and not @handovers.any(((id, _)) => id == return_id) {
+    @notify(return_id, :scan_without_request)
+  }
+
   @handovers.push((return_id, on))
-  for at in 0..@items.size {
-    if @items[at].place is :returned_late and @is_timely(at) { @items[at].place = :written_off }
+  for at in @positions().sorted_by(each => @items[each].turn) {
+    if @items[at].place is :returned_late and @is_timely(at) {
+      @items[at].place = :reopened
+      @notify(return_id, :reopened(@items[at].sku))
+    }
   }
 }
 
@@ -130,16 +165,24 @@ fn Model.box(edit self, parcel: Parcel) {
     for _ in 0..quantity {
       fitting = @positions().filter(at => {
         item = @items[at]
-        item.return_id == label and item.sku == sku and item.place is :expected | :written_off
+        item.return_id == label
+          and item.sku == sku
+          and item.place is :expected(_) | :written_off | :reopened
       })
 
       found: Int? =
         fitting.min_by(at => (not @is_timely(at), @items[at].paid == 0, @items[at].turn))
-      if found is some(at) { @items[at].place = :warehouse } else { extra += 1 }
+      if found is some(at) { @items[at].place = :warehouse(parcel.box) } else { extra += 1 }
       @uninspected.push(Thing { box: parcel.box, sku, item: found })
     }
 
-    if extra > 0 { @say("{parcel.box} unmatched {extra} {sku}") }
+    if extra > 0 { @say("{parcel.box} unmatched {extra} {sku}, {label}") }
+  }
+
+  for edit item in @items {
+    if item.return_id == label and item.place is :expected(none) {
+      item.place = :expected(parcel.box)
+    }
   }
 }
 
@@ -149,17 +192,24 @@ fn Model.inspect_one(edit self, box: Str, sku: Str, grade: Str) {
   at = @uninspected.remove(first).item else return
   item = @items[at]
   outcome = @policy.outcomes[grade]
+  why: Text = if @is_timely(at) { "graded {grade}" } else { "late" }
   if not @is_timely(at) or outcome is :send_back {
-    @items[at].place = if @is_timely(at) { :customer } else { :returned_late }
-    @say("{at} send back {sku}")
-    @set_paid(at, 0)
+    @items[at].place = if @is_timely(at) { :customer(why) } else { :returned_late }
+    @say("{at} send back {sku}, {why}")
+    @set_paid(at, 0, why)
   } else if outcome is :accept and item.wants is some(wanted) {
-    @items[at] = Item { ..item, sku: wanted, place: :customer, last_day: @today + item.days }
-    @say("{at} replace {wanted}")
+    @items[at] = Item {
+      ..item,
+      sku: wanted,
+      place: :customer("exchanged"),
+      last_day: @today + item.days,
+    }
+
+    @say("{at} replace {wanted}, {why}")
   } else {
     @items[at].place = :finished
     percent = if outcome is :refund_percent(share) { share } else { 100 }
-    @set_paid(at, (item.cents * percent + 50) / 100)
+    @set_paid(at, (item.cents * percent + 50) / 100, why)
   }
 }
 
@@ -221,7 +271,7 @@ fn recent(edit rng: random.Rng, prefix: Str, count: Int) -> Text {
 fn any_order_item(edit rng: random.Rng) -> OrderItem {
   OrderItem {
     sku: any_sku(edit rng),
-    price: Amount.units(1 + rng.below(3000)),
+    price: Amount.units(if rng.below(5) == 0 { rng.below(2) } else { 1 + rng.below(3000) }),
     quantity: any_quantity(edit rng),
     category: if rng.below(5) == 0 { none } else { pick(edit rng, ["electronics", "clothes"]) },
   }
@@ -246,13 +296,15 @@ fn Model.any_event(self, edit rng: random.Rng, step: Int) -> Event {
       order: "A{orders}",
       items: List.filled_by(2, _ => any_order_item(edit rng)),
     })
-    1..=2 if @items.last_where(item => item.place is :customer) is some(item) => :request(Request {
-      date,
-      return_id: "R{returns}",
-      order: item.order,
-      early_refund: rng.below(2) == 0,
-      items: [RequestItem { ..any_request_item(edit rng), sku: item.sku }],
-    })
+    1..=2 if @items.last_where(item => item.place is :customer(_)) is some(item) => :request(
+      Request {
+        date,
+        return_id: "R{returns}",
+        order: item.order,
+        early_refund: rng.below(2) == 0,
+        items: [RequestItem { ..any_request_item(edit rng), sku: item.sku }],
+      }
+    )
     1..=3 => :request(Request {
       date,
       return_id: "R{returns}",
@@ -269,7 +321,7 @@ fn Model.any_event(self, edit rng: random.Rng, step: Int) -> Event {
       grade = pick(edit rng, ["new", "new", "worn", "broken"])
       inspection(@today, thing.box, thing.sku, grade, 1 + rng.below(alike))
     }
-    6..=9 if @items.last_where(item => item.place is :expected) is some(item) =>
+    6..=9 if @items.last_where(item => item.place is :expected(_)) is some(item) =>
       box(@today, "B{step}", item.return_id, item.sku)
     else => {
       var items = Map<Text, Quantity>()
@@ -280,13 +332,31 @@ fn Model.any_event(self, edit rng: random.Rng, step: Int) -> Event {
   }
 }
 
+fn reason_in_model_words(reason: Reason) -> Text {
+  match reason {
+    :early => "early"
+    :graded(grade) => "graded {grade}"
+    :late => "late"
+    :never_came => "never came"
+  }
+}
+
 fn in_model_words(instruction: Instruction) -> Text {
   what = match instruction.task {
-    :for_unit(id, :refund(amount, _)) => "{id} pay {amount.units}"
-    :for_unit(id, :charge_again(amount, _)) => "{id} pay {-amount.units}"
-    :for_unit(id, :replace(sku, _)) => "{id} replace {sku}"
-    :for_unit(id, :send_back(sku, _)) => "{id} send back {sku}"
-    :send_back_unmatched(goods) => "{goods.box} unmatched {goods.quantity} {goods.sku}"
+    :for_unit(id, action) => {
+      (deed, why) = match action {
+        :refund(amount, reason) => ("pay {amount.units}", reason)
+        :charge_again(amount, reason) => ("pay {-amount.units}", reason)
+        :replace(sku, reason) => ("replace {sku}", reason)
+        :send_back(sku, reason) => ("send back {sku}", reason)
+      }
+
+      "{id} {deed}, {reason_in_model_words(why)}"
+    }
+    :send_back_unmatched(goods) => {
+      label = goods.return_id else "no label"
+      "{goods.box} unmatched {goods.quantity} {goods.sku}, {label}"
+    }
   }
 
   "{instruction.date} {what}"
@@ -294,14 +364,29 @@ fn in_model_words(instruction: Instruction) -> Text {
 
 fn place_of(unit: Unit) -> Place {
   match unit.state {
-    :kept | :replaced | :rejected(_) => :customer
+    :kept => :customer("bought")
+    :replaced => :customer("exchanged")
+    :rejected(grade) => :customer("graded {grade}")
     :refunded(_) => :finished
     :returning(current) => match current.stage {
-      :awaited | :missing(_) => :expected
-      :never_came | :reopened => :written_off
-      :received(_) => :warehouse
+      :awaited => :expected(none)
+      :missing(name) => :expected(name)
+      :never_came => :written_off
+      :received(name) => :warehouse(name)
       :sent_back_late => :returned_late
+      :reopened => :reopened
     }
+  }
+}
+
+fn Model.expect_same(self, at: Int, unit: Unit) {
+  item = @items[at]
+  expect (unit.order, unit.number, unit.sku, place_of(unit))
+    == (item.order, item.number, item.sku, item.place)
+  expect unit.price.units == item.cents and unit.refunded().units == item.paid
+  expect unit.window.last_day() == day(item.last_day)
+  if unit.state is :returning(current) {
+    expect current.id == item.return_id and unit.is_timely() == @is_timely(at)
   }
 }
 
@@ -321,8 +406,9 @@ fn compare(policy: Policy, seed: u64) -> Tracker {
     tracker.record(event)
     daily.record(event)
     expect tracker.ledger.instructions.map(in_model_words) == model.said
-    expect tracker.ledger.units.map(unit => (unit.sku, place_of(unit)))
-      == model.items.map(item => (item.sku, item.place))
+    expect tracker.notices == model.notices
+    expect tracker.ledger.units.size == model.items.size
+    for at, unit in tracker.ledger.units { model.expect_same(at, unit) }
   }
 
   // Asking for a report between events changes no instruction, and no instruction's number.
@@ -338,18 +424,41 @@ test "the tracker agrees with the model under any policy" (policy_seed: u64, see
 }
 
 test "the generated logs reach the rare cases" {
-  var has_chain = false, has_reopened = false, has_refund_after_charge = false
+  var reached = Set<Text>()
   for seed in 0..200 {
     tracker = compare(store_policy(), u64(seed))
-    has_chain = has_chain or tracker.ledger.units.any(unit => unit.earlier_skus.size >= 2)
-    has_reopened = has_reopened or tracker.notices.any(notice => notice.about is :reopened(_))
+    for unit in tracker.ledger.units {
+      if unit.earlier_skus.size >= 2 { reached.add("exchanged twice") }
+      if unit.price == 0.00 and unit.state is :refunded(_) { reached.add("free") }
+      if place_of(unit) is :expected(some(_)) { reached.add("missing") }
+    }
+
+    for notice in tracker.notices {
+      match notice.about {
+        :declined(_, _, why) => reached.add(why.name)
+        :scan_without_request => reached.add("scanned first")
+        :reopened(_) => reached.add("reopened")
+      }
+    }
+
     for instruction in tracker.ledger.instructions {
       if instruction.task is :for_unit(id, :charge_again(_, :never_came))
           and tracker.ledger.units[id].state is :refunded(_) {
-        has_refund_after_charge = true
+        reached.add("refunded after a charge")
       }
     }
   }
 
-  expect (has_chain, has_reopened, has_refund_after_charge) == (true, true, true)
+  expect reached.keys().sorted() == [
+    "exchanged twice",
+    "free",
+    "missing",
+    "none_left",
+    "not_in_order",
+    "refunded after a charge",
+    "reopened",
+    "scanned first",
+    "unknown_order",
+    "window_closed",
+  ]
 }

@@ -259,7 +259,7 @@ fn Tracker.receive(edit self, parcel: Parcel) {
 fn Tracker.expected_units(self, return_id: Str) -> List<UnitId> {
   expected = @returns[return_id].filter(id => @ledger.units[id].is_expected_on(return_id))
   expected.sorted_by(
-    id => (not @ledger.units[id].is_timely(), not @ledger.units[id].has_early_refund())
+    id => (not @ledger.units[id].is_timely(), @ledger.units[id].refunded() == 0.00)
   )
 }
 

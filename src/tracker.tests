@@ -1,3 +1,4 @@
+import ./events { OrderItem }
 import ./ledger { Task }
 import ./helpers {
   box, day, early_request, exchange, inspection, purchase, request, request_for, scan, store_policy,
@@ -303,4 +304,14 @@ test "a window or a grace that outlasts the calendar never runs out" {
   var tracker = track_under(rules, [early_request(1, "R", "shirt")])
   tracker.advance_to(Date { year: 9999, month: 12, day: 31 })
   expect tracker.tasks() == [:for_unit(0, :refund(20.00, :early))]
+}
+
+test "a short box holds the unit that was refunded early, and not a free one that's alike" {
+  hats = [OrderItem { sku: "hat", price: 0.00 }, OrderItem { sku: "hat", price: 8.00 }]
+  var tracker = Tracker.new(store_policy())
+  tracker.record(:order(Order { date: day(0), order: "A", items: hats }))
+  tracker.record(early_request(1, "R", "hat", 2))
+  tracker.record(box(2, "B", "R", "hat"))
+  tracker.advance_to(day(90))
+  expect tracker.tasks() == [:for_unit(1, :refund(8.00, :early))]
 }
