@@ -3,6 +3,8 @@
 ## Open questions about the spec
 - **When does a window start?** The log has no deliveries, so it starts on the order's date, and a
   replacement's starts on the day that it's ordered.
+- **Does a scan from before the window opened count?** No. The customer didn't have the goods yet, so
+  it's taken for a stray or mistyped scan and ignored. If its date was wrong, log the scan again.
 - **Who grants an early refund?** The log has no payments, so staff mark it on the request.
 - **Is a return timely, or a parcel?** The return. One handover in the window covers all of its
   boxes, even a second one that's sent after the window has closed.
@@ -34,6 +36,7 @@
 - Goods are matched only to the return on their box's label, and the rest are sent back at once.
   Log a box that holds two returns as two boxes.
 - A short box is taken to hold the timely units first, and of those the ones that were refunded early.
+  A free unit doesn't count as refunded.
 - If a box holds more of a SKU than was authorized, the first grades go to the authorized units.
 - `early_refund` doesn't apply to an item that's being exchanged.
 - If an early refund's goods are sent back, or earn only a share, the difference is charged again.

@@ -59,7 +59,8 @@ fn Model.set_paid(edit self, at: Int, cents: Int, why: Str) {
 }
 
 fn Model.is_timely(self, at: Int) -> Bool {
-  @handovers.any(((id, on)) => id == @items[at].return_id and on <= @items[at].last_day)
+  item = @items[at]
+  @handovers.any(((id, on)) => id == item.return_id and 0 <= item.last_day - on <= item.days)
 }
 
 fn Model.next_day(edit self) {

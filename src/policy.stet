@@ -30,13 +30,13 @@ pub fn Policy.window_days_for(self, category: Text?) -> Days {
   @category_window_days.get(name) else @window_days
 }
 
-// The time in which a return has to be handed over. It includes its last day.
+// The time in which a return has to be handed over. It includes its first day and its last.
 pub data Window { opened: Date, days: Days }
 
 pub fn Window.covers(self, date: Date) -> Bool {
-  claim result == (date.day_number() <= @opened.day_number() + @days)
+  claim result == (@opened.day_number() <= date.day_number() <= @opened.day_number() + @days)
 
-  time.days_between(@opened, date) <= @days
+  0 <= time.days_between(@opened, date) <= @days
 }
 
 // Returns none if the window outlasts the calendar.
@@ -46,7 +46,8 @@ pub fn Window.last_day(self) -> Date? { @opened.plus_days(@days) }
 pub fn Window.is_past_grace(self, grace: Days, date: Date) -> Bool {
   claim result == (date.day_number() > @opened.day_number() + @days + grace)
 
-  not @covers(date) and time.days_between(@opened, date) - @days > grace
+  elapsed = time.days_between(@opened, date)
+  elapsed > @days and elapsed - @days > grace
 }
 
 // Returns none if that's beyond the calendar.

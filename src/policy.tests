@@ -20,8 +20,9 @@ test "a mistake in a policy is refused" {
   expect parse(source) fails json.Error { .. }
 }
 
-test "a window includes its last day" {
+test "a window includes its first day and its last" {
   window = Window { opened: day(0), days: 30 }
+  expect window.covers(day(0)) and not window.covers(day(-1))
   expect window.covers(day(30)) and not window.covers(day(31))
   expect window.last_day() == day(30)
 }

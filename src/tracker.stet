@@ -199,11 +199,12 @@ fn Tracker.note_scan(edit self, scan: Scan) {
   date = scan.scanned else scan.date
   if @returns.has(scan.return_id) { return @hand_over(scan.return_id, date) }
 
-  // The request may be a few lines further on, and then this scan still has to count.
-  if not @scans_before_request.has(scan.return_id) {
-    @scans_before_request[scan.return_id] = date
-    @notify(scan.return_id, :scan_without_request)
-  }
+  // The request may be a few lines further on, and then this scan still has to count. The latest is
+  // enough to keep: a request is only authorized in the window, so no earlier scan is too late.
+  known = copy @scans_before_request.get(scan.return_id)
+  if known is some(latest) and latest.day_number() >= date.day_number() { return }
+  @scans_before_request[scan.return_id] = date
+  if known is none { @notify(scan.return_id, :scan_without_request) }
 }
 
 fn Tracker.hand_over(edit self, return_id: Str, date: Date) {

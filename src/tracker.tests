@@ -315,3 +315,31 @@ test "a short box holds the unit that was refunded early, and not a free one tha
   tracker.advance_to(day(90))
   expect tracker.tasks() == [:for_unit(1, :refund(8.00, :early))]
 }
+
+test "a scan from before the order doesn't make a late return timely" {
+  tracker = track([
+    request(1, "R", "shirt"),
+    scan(2, "R", scanned: -1),
+    box(200, "B", "R", "shirt"),
+    inspection(201, "B", "shirt", "new"),
+  ])
+  expect tracker.tasks() == [:for_unit(0, :send_back("shirt", :late))]
+}
+
+test "a stray scan from before a replacement was sent isn't its handover" {
+  tracker = track([
+    exchange(1, "R", "radio", "clock"),
+    scan(2, "S"),
+    box(3, "B", "R", "radio"),
+    inspection(3, "B", "radio", "new"),
+    request(4, "S", "clock"),
+  ])
+  expect tracker.unit(3).state is :returning(current) and current.handed_over is none
+}
+
+test "a scan from before the order doesn't hide one in the window, whichever is logged first" {
+  (first, second) = each((-1, 0), (0, -1))
+  var log: List<Event> = [scan(1, "R", scanned: first), scan(1, "R", scanned: second)]
+  log.insert(each(0..=2), request(1, "R", "shirt"))
+  expect track(log).unit(1).is_timely()
+}

@@ -13,7 +13,7 @@ pub type State =
 pub data Return {
   id: Text,
   wish: Wish,
-  handed_over: Date? = none,  // the earliest that's known
+  handed_over: Date? = none,  // the earliest that's known, since the window opened
   stage: Stage = :awaited,
 }
 
@@ -59,6 +59,11 @@ pub type Unit {
 
   // An early refund only stands while the goods are awaited, or are waiting to be inspected.
   claim if @has_early_refund() { @is_awaited() or @is_in_store() }
+
+  // A scan from before the window opened is never kept, where it could hide one in the window.
+  claim if @state is :returning(Return { handed_over: some(date), .. }) {
+    date.day_number() >= @window.opened.day_number()
+  }
 
 pub fn Unit.new(order: Str, number: Int, sku: Str, price: Money, window: Window) -> Unit {
   Unit { order, number, price, sku, window }
@@ -240,6 +245,8 @@ fn Unit.move_to(edit self, take stage: Stage) {
 }
 
 fn Unit.hand_over(edit self, date: Date) {
+  // The customer didn't have the goods yet, so that scan was of something else.
+  if date.day_number() < @window.opened.day_number() { return }
   var current = @current_return()
   if current.handed_over is some(earlier) and earlier.day_number() <= date.day_number() { return }
   current.handed_over = date
