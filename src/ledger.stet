@@ -1,7 +1,7 @@
 // The units, and every instruction that has been given about them. A unit can only change here, so
 // the two can't disagree, whatever the tracker asks for.
 import time { Date }
-import ./units { Action, Change, Unit, cents_out, items_out, items_sent }
+import ./units { Action, Change, Unit, cents_out, is_same_purchase, items_out, items_sent }
 
 // A unit's position in the ledger.
 pub type UnitId = Size
@@ -25,10 +25,11 @@ pub type Ledger {
       or (instruction.task is :for_unit(id, _) and id < @units.size)
   }
 
-  // No unit is dropped or repriced, and no instruction is changed or withdrawn.
+  // No unit is dropped, repriced or given a window of another length, and no instruction is changed
+  // or withdrawn.
   claim every method {
     @units.size >= old @units.size
-      and (every id in 0..old @units.size { @units[id].price == (old @units)[id].price })
+      and (every id in 0..old @units.size { is_same_purchase(@units[id], (old @units)[id]) })
       and @instructions.size >= old @instructions.size
       and @instructions[..old @instructions.size] == old @instructions
   }

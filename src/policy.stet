@@ -26,8 +26,19 @@ pub Policy is Json
 pub fn parse(source: [u8]) -> Policy { json.decode_strict<Policy>(source) }
 
 pub fn Policy.window_days_for(self, category: Text?) -> Days {
+  claim result == @promised_days(category)
+
   name = category else return @window_days
   @category_window_days.get(name) else @window_days
+}
+
+// A category's own window applies whether it's shorter than the store's or longer.
+pub spec fn Policy.promised_days(self, category: Text?) -> Int {
+  if category is some(name) and @category_window_days.has(name) {
+    @category_window_days[name]
+  } else {
+    @window_days
+  }
 }
 
 // The time in which a return has to be handed over. It includes its first day and its last.

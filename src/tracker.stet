@@ -1,9 +1,9 @@
 // Follows a store's log, and works out which units each event is about.
 import time { Date }
-import ./events { Event, Inspection, Order, Parcel, Request, RequestItem, Scan }
+import ./events { Event, Inspection, Order, OrderItem, Parcel, Request, RequestItem, Scan }
 import ./ledger { Ledger, UnitId, Unmatched }
 import ./policy { Policy, Window }
-import ./units { Change, Unit, Wish }
+import ./units { Change, Unit, Wish, is_same_purchase }
 
 pub type Tracker {
   policy: Policy,
@@ -19,6 +19,14 @@ pub type Tracker {
   // No event, and no passing of time, drops a unit or changes an instruction.
   claim every method { @ledger.units.size >= old @ledger.units.size }
   claim every method { @ledger.instructions.starts_with(old @ledger.instructions) }
+
+  // Nor does it change the policy, or a unit's order, number, price or length of window.
+  claim every method { identical(@policy, old @policy) }
+  claim every method {
+    every id, unit in old @ledger.units {
+      @ledger.units.get(id) is some(now) and is_same_purchase(now, unit)
+    }
+  }
 
 // What's left to inspect of one SKU in one box.
 type Uninspected { matched: Deque<UnitId>, unmatched: Int }
@@ -64,12 +72,24 @@ Mistake is Shown {
   }
 }
 
-pub fn Tracker.new(take policy: Policy) -> Tracker { Tracker { policy } }
+pub fn Tracker.new(take policy: Policy) -> Tracker {
+  claim identical(result.policy, policy)
+
+  Tracker { policy }
+}
 
 // Takes the log's next event. Events have to come in order of date, since one that's slipped in
 // earlier could change an instruction that staff have carried out.
 pub fn Tracker.record(edit self, event: Event) fails Mistake {
   claim if fails { identical(self, old self) }
+
+  // An order adds just the units that were bought, each with its price and the policy's window. No
+  // other event adds any.
+  claim if succeeds and event is :order(order) {
+    terms_of(@ledger.units[old @ledger.units.size..]) == terms_sold(@policy, order, order.items)
+  } else {
+    @ledger.units.size == old @ledger.units.size
+  }
 
   if @find_mistake(event) is some(mistake) { fail mistake }
   @advance_to(event.date())
@@ -119,14 +139,53 @@ fn Tracker.find_mistake(self, event: Event) -> Mistake? {
   none
 }
 
+spec data Terms { order: Text, sku: Text, cents: Int, opened: Date, days: Int }
+
+spec fn terms_of(bought: [Unit]) -> [Terms] {
+  bought.map(unit => Terms {
+    order: unit.order,
+    sku: unit.sku,
+    cents: unit.price.units,
+    opened: unit.window.opened,
+    days: unit.window.days,
+  })
+}
+
+spec fn terms_sold(rules: Policy, order: Order, items: [OrderItem]) -> [Terms] {
+  items.flat_map(item => copies(line_terms(rules, order, item), item.quantity))
+}
+
+spec fn line_terms(rules: Policy, order: Order, item: OrderItem) -> Terms {
+  Terms {
+    order: order.order,
+    sku: item.sku,
+    cents: item.price.units,
+    opened: order.date,
+    days: rules.promised_days(item.category),
+  }
+}
+
+spec fn copies(terms: Terms, count: Int) -> [Terms] { range_list(0, count).map(_ => terms) }
+
 fn Tracker.add_order(edit self, order: Order) {
+  spec first = old @ledger.units.size
+  claim terms_of(@ledger.units[first..]) == terms_sold(@policy, order, order.items)
+
   var ids = List<UnitId>()
-  for item in order.items {
+  for line, item in order.items {
+    invariant first <= @ledger.units.size
+    invariant terms_of(@ledger.units[first..]) == terms_sold(@policy, order, order.items[..line])
+
     window = Window { opened: order.date, days: @policy.window_days_for(item.category) }
 
     // With this, a quantity that can't fit in memory fails at once, and doesn't fill it first.
     ids.reserve(item.quantity)
-    for _ in 0..item.quantity {
+    for added in 0..item.quantity {
+      invariant first <= @ledger.units.size
+      invariant terms_of(@ledger.units[first..])
+        == terms_sold(@policy, order, order.items[..line])
+          + copies(line_terms(@policy, order, item), added)
+
       ids.push(@ledger.add(Unit.new(order.order, ids.size + 1, item.sku, item.price, window)))
     }
   }

@@ -135,7 +135,12 @@ pub fn Unit.apply(edit self, today: Date, change: Change) -> List<Action> {
   claim result.sum(cents_out) == @refunded().units - before.refunded().units
   claim result.sum(items_out) == items_sent(self) - items_sent(before)
   claim @times_received == before.times_received + if change is :arrive(_, _, _) { 1 } else { 0 }
-  claim @price == before.price
+  claim is_same_purchase(self, before)
+
+  // Only an exchange changes the item or starts a new window.
+  claim if not result.any(action => action is :replace(_, _)) {
+    @sku == before.sku and @window == before.window
+  }
 
   // Only the right item, under the right label, counts as received.
   claim if @state is :returning(Return { stage: :received(_), .. }) and not before.is_in_store() {
@@ -211,6 +216,14 @@ pub fn Unit.apply(edit self, today: Date, change: Change) -> List<Action> {
   }
 
   []
+}
+
+// What never changes about a unit, through any number of exchanges.
+pub spec fn is_same_purchase(a: Unit, b: Unit) -> Bool {
+  a.order == b.order
+    and a.number == b.number
+    and a.price == b.price
+    and a.window.days == b.window.days
 }
 
 // The money that an action gives the customer.
