@@ -63,6 +63,18 @@ pub fn Ledger.add(edit self, take unit: Unit) -> UnitId {
 pub fn Ledger.apply(edit self, id: UnitId, today: Date, change: Change) {
   require id < @units.size and @units[id].allows(today, change)
 
+  spec before = (old @units)[id]
+  claim @units.size == old @units.size
+  claim every other, unit in @units { other == id or unit == (old @units)[other] }
+
+  // Only a request starts a wait, and giving up ends it.
+  claim if @units[id].is_awaited() {
+    @units[id].window == before.window
+      and (before.is_awaited() or change is :authorize(_, _) and before.window.covers(today))
+  }
+
+  claim if change is :give_up(_) { @units[id] == before.given_up() }
+
   for action in @units[id].apply(today, change) {
     @instructions.push(Instruction { date: today, task: :for_unit(id, action) })
   }

@@ -61,8 +61,18 @@ pub fn Window.is_past_grace(self, grace: Days, date: Date) -> Bool {
   elapsed > @days and elapsed - @days > grace
 }
 
+// The number of the first day past the grace.
+pub spec fn Window.deadline(self, grace: Days) -> Int { @opened.day_number() + @days + grace + 1 }
+
+pub const last_day_number = 2_932_896  // 9999-12-31, where the calendar ends
+
 // Returns none if that's beyond the calendar.
 pub fn Window.first_day_past_grace(self, grace: Days) -> Date? {
+  claim match result {
+    some(first) => first.day_number() == @deadline(grace)
+    none => @deadline(grace) > last_day_number
+  }
+
   (try (try @last_day()).plus_days(grace)).plus_days(1)
 }
 

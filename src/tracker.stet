@@ -2,7 +2,7 @@
 import time { Date }
 import ./events { Event, Inspection, Order, OrderItem, Parcel, Request, RequestItem, Scan }
 import ./ledger { Ledger, UnitId, Unmatched }
-import ./policy { Policy, Window }
+import ./policy { Days, Policy, Window, last_day_number }
 import ./units { Change, Unit, Wish, is_same_purchase }
 
 pub type Tracker {
@@ -27,6 +27,11 @@ pub type Tracker {
       @ledger.units.get(id) is some(now) and is_same_purchase(now, unit)
     }
   }
+
+  // The store never waits for goods beyond the policy's grace.
+  claim every unit in @ledger.units { not unit.is_overdue(@policy.grace_days, @today) }
+  claim has_deadlines(@ledger.units, @policy.grace_days, @deadlines.items())
+  claim is_heap(@deadlines.items(), is_earlier)
 
 // What's left to inspect of one SKU in one box.
 type Uninspected { matched: Deque<UnitId>, unmatched: Int }
@@ -107,14 +112,68 @@ pub fn Tracker.advance_to(edit self, date: Date) fails Mistake {
   claim fails == (date < old @today)
   claim if fails { identical(self, old self) }
 
+  // It gives up on all that's past the policy's grace, and touches nothing else.
+  spec grace = old @policy.grace_days
+  claim @ledger.units.size == old @ledger.units.size
+  claim if succeeds {
+    @today == date and every id, unit in old @ledger.units {
+      @ledger.units[id] == if unit.is_overdue(grace, date) { unit.given_up() } else { unit }
+    }
+  }
+
+  // It does so as of the day after the grace, however much later the report is asked for.
+  claim before Ledger.apply(books, id, on, _) {
+    if books.units.get(id) is some(unit) { on.day_number() == unit.window.deadline(grace) }
+  }
+
+  proof time.epoch_day_is_monotonic(date, @today)
   if date < @today { fail :out_of_order(@today) }
   while @deadlines.peek() is some((due, id)) and due <= date {
+    invariant is_heap(@deadlines.items(), is_earlier)
+    invariant has_deadlines(@ledger.units, grace, @deadlines.items())
+    invariant @ledger.units.size == old @ledger.units.size
+    invariant every at, unit in old @ledger.units {
+      @ledger.units[at] == unit
+        or unit.is_overdue(grace, date) and @ledger.units[at] == unit.given_up()
+    }
+
+    proof first_deadline_is_earliest(@deadlines.items())
+    proof time.epoch_day_is_monotonic(date, due)
     change = Change.give_up(@policy.grace_days)
     if @ledger.units[id].allows(due, change) { @ledger.apply(id, due, change) }
+    spec pending = @deadlines.items()
+    prove has_deadlines(@ledger.units, grace, pending)
+    prove not @ledger.units[id].is_overdue(grace, due)
     @deadlines.pop(is_earlier)
+    prove every deadline in pending { deadline == (due, id) or @deadlines.items().has(deadline) }
+  }
+
+  proof first_deadline_is_earliest(@deadlines.items())
+  prove every deadline in @deadlines.items() { deadline.0.day_number() > date.day_number() } by {
+    if @deadlines.size > 0 { time.epoch_day_is_monotonic(date, @deadlines.items()[0].0) }
   }
 
   @today = date
+}
+
+// Each unit that's awaited has a deadline, unless its grace outlasts the calendar.
+spec fn has_deadlines(all_units: [Unit], grace: Days, deadlines: [(Date, UnitId)]) -> Bool {
+  every id, unit in all_units {
+    if unit.is_awaited() and unit.window.deadline(grace) <= last_day_number {
+      any deadline in deadlines {
+        deadline.0.day_number() == unit.window.deadline(grace) and deadline.1 == id
+      }
+    }
+  }
+}
+
+proof fn first_deadline_is_earliest(deadlines: [(Date, UnitId)]) {
+  require is_heap(deadlines, is_earlier)
+
+  claim every deadline in deadlines { deadlines[0].0.day_number() <= deadline.0.day_number() } by {
+    heap_root_is_minimum(deadlines, is_earlier)
+    time.epoch_day_is_monotonic(deadline.0, deadlines[0].0)
+  }
 }
 
 // Ties go by unit, so that instructions get the same numbers in every run.

@@ -226,6 +226,17 @@ pub spec fn is_same_purchase(a: Unit, b: Unit) -> Bool {
     and a.window.days == b.window.days
 }
 
+pub spec fn Unit.is_overdue(self, grace: Days, date: Date) -> Bool {
+  @is_awaited() and date.day_number() >= @window.deadline(grace)
+}
+
+// The unit once the store has stopped waiting for it, and has taken back any early refund.
+pub spec fn Unit.given_up(self) -> Unit {
+  :returning(current) = @state else return self
+  wish: Wish = if current.wish is :early_refund { :refund } else { current.wish }
+  Unit { ..self, state: :returning(Return { ..current, wish, stage: :never_came }) }
+}
+
 // The money that an action gives the customer.
 pub spec fn cents_out(action: Action) -> Int {
   match action {
