@@ -67,6 +67,10 @@ pub fn Ledger.apply(edit self, id: UnitId, today: Date, change: Change) {
   claim @units.size == old @units.size
   claim every other, unit in @units { other == id or unit == (old @units)[other] }
 
+  claim if change is :hand_over(_, _) | :arrive(_, _, _) | :miss(_, _) {
+    @instructions == old @instructions
+  }
+
   // Only a request starts a wait, and giving up ends it.
   claim if @units[id].is_awaited() {
     @units[id].window == before.window
@@ -74,6 +78,25 @@ pub fn Ledger.apply(edit self, id: UnitId, today: Date, change: Change) {
   }
 
   claim if change is :give_up(_) { @units[id] == before.given_up() }
+
+  // Only a request puts a unit on a return, and only an inspection takes it off.
+  claim match change {
+    :authorize(return_id, _) => @units[id].return_id() == return_id
+    :inspect(_, _, _) =>
+      @units[id].return_id() is none or @units[id].return_id() == before.return_id()
+    else => @units[id].return_id() == before.return_id()
+  }
+
+  // Only its arrival puts a unit in a box, where it stays until it's inspected.
+  claim match change {
+    :arrive(_, box, _) => @units[id].box() == box
+    :inspect(_, _, _) => @units[id].box() is none
+    else => @units[id].box() == before.box()
+  }
+
+  claim if change is not :inspect(_, _, _) {
+    @units[id].sku == before.sku and @units[id].window == before.window
+  }
 
   for action in @units[id].apply(today, change) {
     @instructions.push(Instruction { date: today, task: :for_unit(id, action) })

@@ -3,6 +3,10 @@ import time { Date }
 import ./events { Event, Inspection, Order, OrderItem, Parcel, Request, RequestItem, Scan }
 import ./ledger { Ledger, UnitId, Unmatched }
 import ./policy { Days, Policy, Window, last_day_number }
+import ./rules {
+  are_from, copies, count_received, count_unmatched, is_accounted_for, line_terms, none_came_in,
+  terms_of, terms_sold,
+}
 import ./units { Change, Unit, Wish, is_same_purchase }
 
 pub type Tracker {
@@ -32,6 +36,9 @@ pub type Tracker {
   claim every unit in @ledger.units { not unit.is_overdue(@policy.grace_days, @today) }
   claim has_deadlines(@ledger.units, @policy.grace_days, @deadlines.items())
   claim is_heap(@deadlines.items(), is_earlier)
+
+  // No unit of a return can be overlooked by its scans or its boxes.
+  claim lists_every_unit(@returns, @ledger.units)
 
 // What's left to inspect of one SKU in one box.
 type Uninspected { matched: Deque<UnitId>, unmatched: Int }
@@ -96,6 +103,14 @@ pub fn Tracker.record(edit self, event: Event) fails Mistake {
     @ledger.units.size == old @ledger.units.size
   }
 
+  // Only a box brings a unit in, and all that a box holds is either received or sent back.
+  claim if succeeds and event is :box(parcel) {
+    are_from(parcel, old @ledger.units, @ledger.units)
+      and is_accounted_for(parcel, old @ledger, @ledger)
+  } else {
+    none_came_in(old @ledger.units, @ledger.units)
+  }
+
   if @find_mistake(event) is some(mistake) { fail mistake }
   @advance_to(event.date())
   match event {
@@ -121,7 +136,13 @@ pub fn Tracker.advance_to(edit self, date: Date) fails Mistake {
     }
   }
 
-  // It does so as of the day after the grace, however much later the report is asked for.
+  claim every sku: Text {
+    count_received(@ledger.units, sku) == count_received(old @ledger.units, sku)
+      and count_unmatched(@ledger.instructions, sku)
+        == count_unmatched(old @ledger.instructions, sku)
+  }
+
+  // It gives up as of the day after the grace, however much later the report is asked for.
   claim before Ledger.apply(books, id, on, _) {
     if books.units.get(id) is some(unit) { on.day_number() == unit.window.deadline(grace) }
   }
@@ -129,6 +150,10 @@ pub fn Tracker.advance_to(edit self, date: Date) fails Mistake {
   proof time.epoch_day_is_monotonic(date, @today)
   if date < @today { fail :out_of_order(@today) }
   while @deadlines.peek() is some((due, id)) and due <= date {
+    invariant every sku: Text {
+      count_unmatched(@ledger.instructions, sku) == count_unmatched(old @ledger.instructions, sku)
+    }
+
     invariant is_heap(@deadlines.items(), is_earlier)
     invariant has_deadlines(@ledger.units, grace, @deadlines.items())
     invariant @ledger.units.size == old @ledger.units.size
@@ -198,37 +223,12 @@ fn Tracker.find_mistake(self, event: Event) -> Mistake? {
   none
 }
 
-spec data Terms { order: Text, sku: Text, cents: Int, opened: Date, days: Int }
-
-spec fn terms_of(bought: [Unit]) -> [Terms] {
-  bought.map(unit => Terms {
-    order: unit.order,
-    sku: unit.sku,
-    cents: unit.price.units,
-    opened: unit.window.opened,
-    days: unit.window.days,
-  })
-}
-
-spec fn terms_sold(rules: Policy, order: Order, items: [OrderItem]) -> [Terms] {
-  items.flat_map(item => copies(line_terms(rules, order, item), item.quantity))
-}
-
-spec fn line_terms(rules: Policy, order: Order, item: OrderItem) -> Terms {
-  Terms {
-    order: order.order,
-    sku: item.sku,
-    cents: item.price.units,
-    opened: order.date,
-    days: rules.promised_days(item.category),
-  }
-}
-
-spec fn copies(terms: Terms, count: Int) -> [Terms] { range_list(0, count).map(_ => terms) }
-
 fn Tracker.add_order(edit self, order: Order) {
   spec first = old @ledger.units.size
   claim terms_of(@ledger.units[first..]) == terms_sold(@policy, order, order.items)
+  claim every id, unit in @ledger.units {
+    if id < first { unit == (old @ledger.units)[id] } else { unit.state is :kept }
+  }
 
   var ids = List<UnitId>()
   for line, item in order.items {
@@ -254,11 +254,16 @@ fn Tracker.add_order(edit self, order: Order) {
 
 // Authorizes as much of the request as it can, and declines the rest.
 fn Tracker.authorize(edit self, request: Request) {
-  var authorized = List<UnitId>()
+  proved require not @returns.has(request.return_id)
+
+  claim none_came_in(old @ledger.units, @ledger.units)
+
+  @returns[request.return_id] = []
 
   // Items that name a unit go first, so that the others can't take it.
   for item in request.items.sorted_by(item => item.unit is none) {
     chosen = @choose_units(request.order, item)
+    @returns[request.return_id].extend(chosen)
     for id in chosen {
       @ledger.apply(id, @today, :authorize(request.return_id, wish_for(request, item)))
       if @ledger.units[id].window.first_day_past_grace(@policy.grace_days) is some(date) {
@@ -266,14 +271,12 @@ fn Tracker.authorize(edit self, request: Request) {
       }
     }
 
-    authorized.extend(chosen)
     if chosen.size < item.quantity {
       why = @why_declined(request.order, item)
       @notify(request.return_id, :declined(item.sku, item.quantity - chosen.size, why))
     }
   }
 
-  @returns[request.return_id] = authorized
   if @scans_before_request.swap_remove(request.return_id) is some(date) {
     @hand_over(request.return_id, date)
   }
@@ -326,7 +329,16 @@ fn Tracker.note_scan(edit self, scan: Scan) {
 }
 
 fn Tracker.hand_over(edit self, return_id: Str, date: Date) {
+  claim @ledger.instructions == old @ledger.instructions
+  claim is_unmoved(old @ledger.units, @ledger.units)
+  claim every sku: Text {
+    count_received(@ledger.units, sku) == count_received(old @ledger.units, sku)
+  }
+
   for id in copy @returns[return_id] {
+    invariant @ledger.instructions == old @ledger.instructions
+    invariant is_unmoved(old @ledger.units, @ledger.units)
+
     if not @ledger.units[id].is_on(return_id) { continue }
     was_expected = @ledger.units[id].is_expected_on(return_id)
     @ledger.apply(id, @today, :hand_over(return_id, date))
@@ -336,29 +348,139 @@ fn Tracker.hand_over(edit self, return_id: Str, date: Date) {
   }
 }
 
+spec fn are_on_same_returns(before: [Unit], after: [Unit]) -> Bool {
+  after.size == before.size and every id, was in before {
+    after[id].sku == was.sku
+      and after[id].window == was.window
+      and after[id].return_id() == was.return_id()
+  }
+}
+
+spec fn is_unmoved(before: [Unit], after: [Unit]) -> Bool {
+  are_on_same_returns(before, after) and every id, was in before { after[id].box() == was.box() }
+}
+
+spec fn lists_every_unit(returns: Map<Text, List<UnitId>>, all_units: [Unit]) -> Bool {
+  every id, unit in all_units {
+    if unit.return_id() is some(return_id) { returns.get(return_id) is some(ids) and ids.has(id) }
+  }
+}
+
+spec fn left_over(contents: Map<Text, Uninspected>, sku: Text) -> Int {
+  if contents.get(sku) is some(goods) { goods.unmatched } else { 0 }
+}
+
 // Matches a box's contents to the return on its label. Whatever is left over is sent back.
 fn Tracker.receive(edit self, parcel: Parcel) {
-  var contents = Map<Text, Uninspected>()
-  for sku, quantity in parcel.items {
-    contents[sku] = Uninspected { matched: Deque(), unmatched: quantity }
-  }
+  claim are_from(parcel, old @ledger.units, @ledger.units)
+  claim is_accounted_for(parcel, old @ledger, @ledger)
 
+  var contents = unpack(parcel)
   if parcel.return_id is some(return_id) and @returns.has(return_id) {
     // A box that's here has been handed over, whether or not anyone scanned it.
     @hand_over(return_id, @today)
-    for id in @expected_units(return_id) {
-      sku = copy @ledger.units[id].sku
-      if edit contents.get(sku) is some(goods) and goods.unmatched > 0 {
-        goods.unmatched -= 1
-        goods.matched.push_back(id)
-        @ledger.apply(id, @today, :arrive(return_id, parcel.box, sku))
-      } else if @ledger.units[id].allows(@today, :miss(return_id, parcel.box)) {
-        @ledger.apply(id, @today, :miss(return_id, parcel.box))
+    @match_units(parcel, return_id, edit contents)
+  }
+
+  @send_back_left_over(parcel, contents)
+  @boxes[parcel.box] = contents
+}
+
+fn unpack(parcel: Parcel) -> Map<Text, Uninspected> {
+  claim every sku: Text { left_over(result, sku) == (parcel.items.get(sku) else 0) }
+
+  var contents = Map<Text, Uninspected>()
+  for sku, quantity in parcel.items {
+    invariant every each: Text {
+      left_over(contents, each) == if _rest.has(each) { 0 } else { parcel.items.get(each) else 0 }
+    }
+
+    contents[sku] = Uninspected { matched: Deque(), unmatched: quantity }
+  }
+
+  contents
+}
+
+fn Tracker.match_units(
+  edit self,
+  parcel: Parcel,
+  return_id: Str,
+  edit contents: Map<Text, Uninspected>,
+) {
+  proved require parcel.return_id is some(label) and label == return_id
+  proved require every sku: Text { left_over(contents, sku) == (parcel.items.get(sku) else 0) }
+
+  claim are_from(parcel, old @ledger.units, @ledger.units)
+  claim is_tallied(parcel, contents, old @ledger, @ledger)
+  claim every unit in @ledger.units {
+    if unit.is_expected_on(return_id) { left_over(contents, unit.sku) == 0 }
+  }
+
+  expected = @expected_units(return_id)
+  for at, id in expected {
+    invariant are_on_same_returns(old @ledger.units, @ledger.units)
+    invariant are_from(parcel, old @ledger.units, @ledger.units)
+    invariant every each: Text { left_over(contents, each) <= (parcel.items.get(each) else 0) }
+    invariant is_tallied(parcel, contents, old @ledger, @ledger)
+    invariant every other, unit in @ledger.units {
+      if unit.is_expected_on(return_id) {
+        expected[at..].has(other) or left_over(contents, unit.sku) == 0
+      }
+    }
+
+    spec before = @ledger.units
+    sku = copy @ledger.units[id].sku
+    if edit contents.get(sku) is some(goods) and goods.unmatched > 0 {
+      goods.unmatched -= 1
+      goods.matched.push_back(id)
+      @ledger.apply(id, @today, :arrive(return_id, parcel.box, sku))
+      prove before[id].box() is none
+      prove @ledger.units == before.with_item_at(id, @ledger.units[id])
+      prove every each: Text {
+        count_received(@ledger.units, each)
+          == count_received(before, each) + Int(each == before[id].sku)
+      }
+    } else if @ledger.units[id].allows(@today, :miss(return_id, parcel.box)) {
+      @ledger.apply(id, @today, :miss(return_id, parcel.box))
+      prove @ledger.units == before.with_item_at(id, @ledger.units[id])
+      prove every each: Text {
+        count_received(@ledger.units, each) == count_received(before, each)
       }
     }
   }
+}
+
+// All that the box held has been received or is left over, and none has been sent back yet.
+spec fn is_tallied(
+  parcel: Parcel,
+  contents: Map<Text, Uninspected>,
+  before: Ledger,
+  now: Ledger,
+) -> Bool {
+  every sku: Text {
+    left_over(contents, sku) >= 0
+      and count_received(now.units, sku)
+          - count_received(before.units, sku)
+          + left_over(contents, sku)
+        == (parcel.items.get(sku) else 0)
+      and count_unmatched(now.instructions, sku) == count_unmatched(before.instructions, sku)
+  }
+}
+
+fn Tracker.send_back_left_over(edit self, parcel: Parcel, contents: Map<Text, Uninspected>) {
+  claim @ledger.units == old @ledger.units
+  claim every sku: Text {
+    count_unmatched(@ledger.instructions, sku)
+      == count_unmatched(old @ledger.instructions, sku) + left_over(contents, sku)
+  }
 
   for sku, goods in contents {
+    invariant every each: Text {
+      count_unmatched(@ledger.instructions, each)
+        == count_unmatched(old @ledger.instructions, each)
+          + if _rest.has(each) { 0 } else { left_over(contents, each) }
+    }
+
     if goods.unmatched == 0 { continue }
     unmatched = Unmatched {
       box: parcel.box,
@@ -369,13 +491,15 @@ fn Tracker.receive(edit self, parcel: Parcel) {
 
     @ledger.send_back_unmatched(@today, unmatched)
   }
-
-  @boxes[parcel.box] = contents
 }
 
 // If a box is short, the units that come first here are taken to be in it. That favors the
 // customer.
 fn Tracker.expected_units(self, return_id: Str) -> List<UnitId> {
+  claim every id, unit in @ledger.units {
+    if unit.is_expected_on(return_id) { result.has(id) }
+  }
+
   expected = @returns[return_id].filter(id => @ledger.units[id].is_expected_on(return_id))
   expected.sorted_by(
     id => (not @ledger.units[id].is_timely(), @ledger.units[id].refunded() == 0.00)

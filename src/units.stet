@@ -226,6 +226,15 @@ pub spec fn is_same_purchase(a: Unit, b: Unit) -> Bool {
     and a.window.days == b.window.days
 }
 
+pub spec fn Unit.return_id(self) -> Text? {
+  if @state is :returning(current) { current.id } else { none }
+}
+
+// The box in which the unit is waiting to be inspected.
+pub spec fn Unit.box(self) -> Text? {
+  if @state is :returning(Return { stage: :received(box), .. }) { box } else { none }
+}
+
 pub spec fn Unit.is_overdue(self, grace: Days, date: Date) -> Bool {
   @is_awaited() and date.day_number() >= @window.deadline(grace)
 }

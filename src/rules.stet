@@ -1,0 +1,79 @@
+// What each line of the log should do to the books. The tracker's claims are stated in these terms,
+// and none of this is ever run.
+import time { Date }
+import ./events { Order, OrderItem, Parcel }
+import ./ledger { Instruction, Ledger }
+import ./policy { Policy }
+import ./units { Unit }
+
+// The terms on which one unit was sold.
+pub spec data Terms { order: Text, sku: Text, cents: Int, opened: Date, days: Int }
+
+pub spec fn terms_of(bought: [Unit]) -> [Terms] {
+  bought.map(unit => Terms {
+    order: unit.order,
+    sku: unit.sku,
+    cents: unit.price.units,
+    opened: unit.window.opened,
+    days: unit.window.days,
+  })
+}
+
+pub spec fn terms_sold(rules: Policy, order: Order, items: [OrderItem]) -> [Terms] {
+  items.flat_map(item => copies(line_terms(rules, order, item), item.quantity))
+}
+
+pub spec fn line_terms(rules: Policy, order: Order, item: OrderItem) -> Terms {
+  Terms {
+    order: order.order,
+    sku: item.sku,
+    cents: item.price.units,
+    opened: order.date,
+    days: rules.promised_days(item.category),
+  }
+}
+
+pub spec fn copies(terms: Terms, count: Int) -> [Terms] { range_list(0, count).map(_ => terms) }
+
+pub spec fn none_came_in(before: [Unit], after: [Unit]) -> Bool {
+  every id, unit in after {
+    unit.box() is none or (id < before.size and before[id].box() == unit.box())
+  }
+}
+
+// Each unit that has come in was expected on the box's label, and is of a SKU that the box held.
+pub spec fn are_from(parcel: Parcel, before: [Unit], after: [Unit]) -> Bool {
+  after.size == before.size and every id, was in before {
+    after[id].box() == was.box()
+      or (after[id].box() == parcel.box
+        and parcel.items.has(was.sku)
+        and parcel.return_id is some(label)
+        and was.is_on(label)
+        and was.box() is none)
+  }
+}
+
+pub spec fn count_received(all_units: [Unit], sku: Text) -> Int {
+  all_units.count(unit => unit.sku == sku and unit.box() is not none)
+}
+
+pub spec fn count_unmatched(instructions: [Instruction], sku: Text) -> Int {
+  instructions.sum(each => if each.task is :send_back_unmatched(goods) and goods.sku == sku {
+    goods.quantity
+  } else {
+    0
+  })
+}
+
+// For each SKU, those received and those sent back add up to what the box held, and none is sent
+// back while its return still expects one.
+pub spec fn is_accounted_for(parcel: Parcel, before: Ledger, after: Ledger) -> Bool {
+  every sku: Text {
+    received = count_received(after.units, sku) - count_received(before.units, sku)
+    unmatched = count_unmatched(after.instructions, sku) - count_unmatched(before.instructions, sku)
+    is_short = parcel.return_id is some(label)
+      and after.units.any(unit => unit.sku == sku and unit.is_expected_on(label))
+    received + unmatched == (parcel.items.get(sku) else 0)
+      and if is_short { unmatched == 0 } else { unmatched >= 0 }
+  }
+}
