@@ -82,9 +82,16 @@ pub fn Ledger.apply(edit self, id: UnitId, today: Date, change: Change) {
   // Only a request puts a unit on a return, and only an inspection takes it off.
   claim match change {
     :authorize(return_id, _) => @units[id].return_id() == return_id
-    :inspect(_, _, _) =>
-      @units[id].return_id() is none or @units[id].return_id() == before.return_id()
+    :inspect(_, _, _) => @units[id].return_id()
+      == if before.is_timely() { none } else { before.return_id() }
     else => @units[id].return_id() == before.return_id()
+  }
+
+  // A handover in the window, and nothing else, makes a unit timely until it leaves its return.
+  claim @units[id].is_timely() == match change {
+    :authorize(_, _) | :inspect(_, _, _) => false
+    :hand_over(_, date) => before.is_timely() or before.window.covers(date)
+    else => before.is_timely()
   }
 
   // Only its arrival puts a unit in a box, where it stays until it's inspected.

@@ -1,9 +1,9 @@
 // What each line of the log should do to the books. The tracker's claims are stated in these terms,
 // and none of this is ever run.
 import time { Date }
-import ./events { Order, OrderItem, Parcel }
+import ./events { Event, Order, OrderItem, Parcel, Scan }
 import ./ledger { Instruction, Ledger }
-import ./policy { Policy }
+import ./policy { Policy, Window }
 import ./units { Unit }
 
 // The terms on which one unit was sold.
@@ -75,5 +75,24 @@ pub spec fn is_accounted_for(parcel: Parcel, before: Ledger, after: Ledger) -> B
       and after.units.any(unit => unit.sku == sku and unit.is_expected_on(label))
     received + unmatched == (parcel.items.get(sku) else 0)
       and if is_short { unmatched == 0 } else { unmatched >= 0 }
+  }
+}
+
+pub spec fn made_on(scan: Scan) -> Date { scan.scanned else scan.date }
+
+pub spec fn is_scanned_in(scan: Scan, return_id: Text, window: Window) -> Bool {
+  scan.return_id == return_id and window.covers(made_on(scan))
+}
+
+// Whether the event shows that a return was handed over in the window. A request brings in the
+// scans that were logged ahead of it.
+pub spec fn shows_handover(event: Event, earlier: [Scan], return_id: Text, window: Window) -> Bool {
+  match event {
+    :scan(scan) => is_scanned_in(scan, return_id, window)
+    :box(parcel) =>
+      parcel.return_id is some(label) and label == return_id and window.covers(parcel.date)
+    :request(request) => request.return_id == return_id
+      and any scan in earlier { is_scanned_in(scan, return_id, window) }
+    :order(_) | :inspection(_) => false
   }
 }

@@ -4,8 +4,8 @@ import ./events { Event, Inspection, Order, OrderItem, Parcel, Request, RequestI
 import ./ledger { Ledger, UnitId, Unmatched }
 import ./policy { Days, Policy, Window, last_day_number }
 import ./rules {
-  are_from, copies, count_received, count_unmatched, is_accounted_for, line_terms, none_came_in,
-  terms_of, terms_sold,
+  are_from, copies, count_received, count_unmatched, is_accounted_for, is_scanned_in, line_terms,
+  made_on, none_came_in, shows_handover, terms_of, terms_sold,
 }
 import ./units { Change, Unit, Wish, is_same_purchase }
 
@@ -19,6 +19,7 @@ pub type Tracker {
   scans_before_request: Map<Text, Date> = Map(),
   boxes: Map<Text, Map<Text, Uninspected>> = Map(),  // by box, and then by SKU
   deadlines: Heap<(Date, UnitId)> = Heap(),  // when to give up on each unit, if it's still awaited
+  scans: ProofOnly<List<Scan>> = proof_only([]),  // all that have been logged
 }
   // No event, and no passing of time, drops a unit or changes an instruction.
   claim every method { @ledger.units.size >= old @ledger.units.size }
@@ -39,6 +40,17 @@ pub type Tracker {
 
   // No unit of a return can be overlooked by its scans or its boxes.
   claim lists_every_unit(@returns, @ledger.units)
+
+  // For a return that hasn't been requested, the date that's kept is that of its latest scan.
+  claim every return_id, date in @scans_before_request {
+    any scan in @scans { scan.return_id == return_id and made_on(scan) == date }
+  }
+  claim every scan in @scans {
+    made_on(scan).day_number() <= @today.day_number()
+      and (@returns.has(scan.return_id)
+        or @scans_before_request.get(scan.return_id) is some(latest)
+          and made_on(scan).day_number() <= latest.day_number())
+  }
 
 // What's left to inspect of one SKU in one box.
 type Uninspected { matched: Deque<UnitId>, unmatched: Int }
@@ -111,12 +123,33 @@ pub fn Tracker.record(edit self, event: Event) fails Mistake {
     none_came_in(old @ledger.units, @ledger.units)
   }
 
+  // A unit on a return is timely if the log shows a handover in its window, and only then.
+  claim if succeeds {
+    every id, was in old @ledger.units {
+      @ledger.units[id].is_timely()
+        == (@ledger.units[id].return_id() is some(return_id)
+          and (was.is_timely() or shows_handover(event, old @scans, return_id, was.window)))
+    }
+  }
+
+  claim @scans == if succeeds and event is :scan(scan) { old @scans + [scan] } else { old @scans }
+
+  // It stays timely until it's inspected, however much time passes.
+  claim if event is not :inspection(_) {
+    every id, was in old @ledger.units {
+      if was.is_timely() { @ledger.units[id].is_timely() }
+    }
+  }
+
   if @find_mistake(event) is some(mistake) { fail mistake }
   @advance_to(event.date())
   match event {
     :order(order) => @add_order(order)
     :request(request) => @authorize(request)
-    :scan(scan) => @note_scan(scan)
+    :scan(scan) => {
+      proof time.epoch_day_is_monotonic(scan.date, made_on(scan))
+      @note_scan(scan)
+    }
     :box(parcel) => @receive(parcel)
     :inspection(inspection) => @inspect(inspection)
   }
@@ -257,14 +290,56 @@ fn Tracker.authorize(edit self, request: Request) {
   proved require not @returns.has(request.return_id)
 
   claim none_came_in(old @ledger.units, @ledger.units)
+  claim @ledger.units.size == old @ledger.units.size
+  claim every id, was in old @ledger.units {
+    @ledger.units[id].is_timely()
+      == (was.is_timely()
+        or @ledger.units[id].is_on(request.return_id)
+          and any scan in @scans { is_scanned_in(scan, request.return_id, was.window) })
+  }
+
+  @authorize_items(request)
+  if @scans_before_request.swap_remove(request.return_id) is some(date) {
+    @hand_over(request.return_id, date)
+  }
+}
+
+// Each unit is as it was, or has just been put on this return, in its window.
+spec fn are_kept_or_authorized(
+  before: [Unit],
+  after: [Unit],
+  return_id: Text,
+  today: Date,
+) -> Bool {
+  after.size == before.size and every id, was in before {
+    after[id] == was
+      or (was.is_free_to_return()
+        and was.window.covers(today)
+        and after[id].window == was.window
+        and after[id].sku == was.sku
+        and after[id].return_id() == return_id
+        and after[id].box() is none
+        and not after[id].is_timely())
+  }
+}
+
+fn Tracker.authorize_items(edit self, request: Request) {
+  proved require not @returns.has(request.return_id)
+
+  claim @returns.has(request.return_id)
+  claim are_kept_or_authorized(old @ledger.units, @ledger.units, request.return_id, @today)
 
   @returns[request.return_id] = []
 
   // Items that name a unit go first, so that the others can't take it.
   for item in request.items.sorted_by(item => item.unit is none) {
+    invariant are_kept_or_authorized(old @ledger.units, @ledger.units, request.return_id, @today)
+
     chosen = @choose_units(request.order, item)
     @returns[request.return_id].extend(chosen)
     for id in chosen {
+      invariant are_kept_or_authorized(old @ledger.units, @ledger.units, request.return_id, @today)
+
       @ledger.apply(id, @today, :authorize(request.return_id, wish_for(request, item)))
       if @ledger.units[id].window.first_day_past_grace(@policy.grace_days) is some(date) {
         @deadlines.push((date, id), is_earlier)
@@ -275,10 +350,6 @@ fn Tracker.authorize(edit self, request: Request) {
       why = @why_declined(request.order, item)
       @notify(request.return_id, :declined(item.sku, item.quantity - chosen.size, why))
     }
-  }
-
-  if @scans_before_request.swap_remove(request.return_id) is some(date) {
-    @hand_over(request.return_id, date)
   }
 }
 
@@ -317,7 +388,10 @@ fn Tracker.why_declined(self, order: Str, item: RequestItem) -> Decline {
 }
 
 fn Tracker.note_scan(edit self, scan: Scan) {
+  proved require made_on(scan).day_number() <= @today.day_number()
+
   date = scan.scanned else scan.date
+  @scans = proof_only(@scans + [scan])
   if @returns.has(scan.return_id) { return @hand_over(scan.return_id, date) }
 
   // The request may be a few lines further on, and then this scan still has to count. The latest is
@@ -335,7 +409,20 @@ fn Tracker.hand_over(edit self, return_id: Str, date: Date) {
     count_received(@ledger.units, sku) == count_received(old @ledger.units, sku)
   }
 
-  for id in copy @returns[return_id] {
+  claim every id, was in old @ledger.units {
+    @ledger.units[id].is_timely()
+      == (was.is_timely() or was.is_on(return_id) and was.window.covers(date))
+  }
+
+  ids = copy @returns[return_id]
+  for at, id in ids {
+    invariant every other, was in old @ledger.units {
+      @ledger.units.get(other) is some(unit)
+        and unit.is_timely()
+          == (was.is_timely()
+            or ids[..at].has(other) and was.is_on(return_id) and was.window.covers(date))
+    }
+
     invariant @ledger.instructions == old @ledger.instructions
     invariant is_unmoved(old @ledger.units, @ledger.units)
 
@@ -374,6 +461,12 @@ spec fn left_over(contents: Map<Text, Uninspected>, sku: Text) -> Int {
 fn Tracker.receive(edit self, parcel: Parcel) {
   claim are_from(parcel, old @ledger.units, @ledger.units)
   claim is_accounted_for(parcel, old @ledger, @ledger)
+  claim every id, was in old @ledger.units {
+    @ledger.units[id].return_id() == was.return_id()
+      and @ledger.units[id].is_timely()
+        == (was.is_timely()
+          or parcel.return_id is some(label) and was.is_on(label) and was.window.covers(@today))
+  }
 
   var contents = unpack(parcel)
   if parcel.return_id is some(return_id) and @returns.has(return_id) {
@@ -411,6 +504,8 @@ fn Tracker.match_units(
   proved require every sku: Text { left_over(contents, sku) == (parcel.items.get(sku) else 0) }
 
   claim are_from(parcel, old @ledger.units, @ledger.units)
+  claim are_on_same_returns(old @ledger.units, @ledger.units)
+  claim every id, was in old @ledger.units { @ledger.units[id].is_timely() == was.is_timely() }
   claim is_tallied(parcel, contents, old @ledger, @ledger)
   claim every unit in @ledger.units {
     if unit.is_expected_on(return_id) { left_over(contents, unit.sku) == 0 }
@@ -419,6 +514,10 @@ fn Tracker.match_units(
   expected = @expected_units(return_id)
   for at, id in expected {
     invariant are_on_same_returns(old @ledger.units, @ledger.units)
+    invariant every other, was in old @ledger.units {
+      @ledger.units[other].is_timely() == was.is_timely()
+    }
+
     invariant are_from(parcel, old @ledger.units, @ledger.units)
     invariant every each: Text { left_over(contents, each) <= (parcel.items.get(each) else 0) }
     invariant is_tallied(parcel, contents, old @ledger, @ledger)

@@ -166,6 +166,11 @@ pub fn Unit.apply(edit self, today: Date, change: Change) -> List<Action> {
   claim if change is :hand_over(_, date) and before.window.covers(date) { @is_timely() }
   claim if before.is_timely() and change is not :inspect(_, _, _) { @is_timely() }
 
+  // Nothing else makes one timely.
+  claim if @is_timely() and not before.is_timely() {
+    change is :hand_over(_, date) and before.window.covers(date)
+  }
+
   // A timely return gets its grade's outcome, whatever today's date is, and a late one gets
   // nothing.
   claim if change is :inspect(_, grade, outcome) {
