@@ -4,7 +4,7 @@ import time { Date }
 import ./events { Event, Order, OrderItem, Parcel, Scan }
 import ./ledger { Instruction, Ledger }
 import ./policy { Policy, Window }
-import ./units { Unit }
+import ./units { Change, Unit }
 
 // The terms on which one unit was sold.
 pub spec data Terms { order: Text, sku: Text, cents: Int, opened: Date, days: Int }
@@ -94,5 +94,29 @@ pub spec fn shows_handover(event: Event, earlier: [Scan], return_id: Text, windo
     :request(request) => request.return_id == return_id
       and any scan in earlier { is_scanned_in(scan, return_id, window) }
     :order(_) | :inspection(_) => false
+  }
+}
+
+// Whether the event and the policy are grounds for this change to the unit.
+pub spec fn is_called_for(rules: Policy, event: Event, unit: Unit, change: Change) -> Bool {
+  match change {
+    :authorize(return_id, wish) => event is :request(request)
+      and request.return_id == return_id
+      and request.order == unit.order
+      and any item in request.items {
+        item.sku == unit.sku and (item.unit else unit.number) == unit.number and match wish {
+          :exchange(sku) => item.exchange_for is some(wanted) and wanted == sku
+          :early_refund => item.exchange_for is none and request.early_refund
+          :refund => item.exchange_for is none and not request.early_refund
+        }
+      }
+    :inspect(box, grade, outcome) => event is :inspection(inspection)
+      and inspection.box == box
+      and inspection.sku == unit.sku
+      and inspection.grade == grade
+      and rules.outcomes.get(grade) == outcome
+    :give_up(grace) => grace == rules.grace_days
+    :arrive(_, _, _) | :miss(_, _) => event is :box(_)
+    :hand_over(_, _) => event is :scan(_) | :box(_) | :request(_)
   }
 }

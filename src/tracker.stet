@@ -4,8 +4,8 @@ import ./events { Event, Inspection, Order, OrderItem, Parcel, Request, RequestI
 import ./ledger { Ledger, UnitId, Unmatched }
 import ./policy { Days, Policy, Window, last_day_number }
 import ./rules {
-  are_from, copies, count_received, count_unmatched, is_accounted_for, is_scanned_in, line_terms,
-  made_on, none_came_in, shows_handover, terms_of, terms_sold,
+  are_from, copies, count_received, count_unmatched, is_accounted_for, is_called_for, is_scanned_in,
+  line_terms, made_on, none_came_in, shows_handover, terms_of, terms_sold,
 }
 import ./units { Change, Unit, Wish, is_same_purchase }
 
@@ -40,6 +40,12 @@ pub type Tracker {
 
   // No unit of a return can be overlooked by its scans or its boxes.
   claim lists_every_unit(@returns, @ledger.units)
+
+  // A request can't reach another order's units, nor a grade a unit of another SKU.
+  claim every order, ids in @orders {
+    every id in ids { id < @ledger.units.size and @ledger.units[id].order == order }
+  }
+  claim every box, contents in @boxes { is_filed_by_sku(box, contents, @ledger.units) }
 
   // For a return that hasn't been requested, the date that's kept is that of its latest scan.
   claim every return_id, date in @scans_before_request {
@@ -106,6 +112,29 @@ pub fn Tracker.new(take policy: Policy) -> Tracker {
 // earlier could change an instruction that staff have carried out.
 pub fn Tracker.record(edit self, event: Event) fails Mistake {
   claim if fails { identical(self, old self) }
+
+  // Only these mistakes refuse an order, a request, a scan or a box. Being late isn't one.
+  claim if event is not :inspection(_) {
+    fails
+      == (event.date() < old @today or match event {
+        :order(order) => (old @orders).has(order.order)
+        :request(request) => (old @returns).has(request.return_id)
+        :scan(scan) => made_on(scan) > scan.date
+        :box(parcel) => (old @boxes).has(parcel.box)
+        :inspection(_) => false
+      })
+  }
+
+  claim if succeeds { @today == event.date() }
+
+  // A unit is only authorized as a request asks, settled by the policy's outcome for a grade of its
+  // own box and SKU, and given up on by the policy's grace. The ledger makes no change that a unit
+  // doesn't allow.
+  claim before Ledger.apply(books, id, on, change) {
+    if books.units.get(id) is some(unit) and unit.allows(on, change) {
+      is_called_for(old @policy, event, unit, change)
+    }
+  }
 
   // An order adds just the units that were bought, each with its price and the policy's window. No
   // other event adds any.
@@ -176,8 +205,9 @@ pub fn Tracker.advance_to(edit self, date: Date) fails Mistake {
   }
 
   // It gives up as of the day after the grace, however much later the report is asked for.
-  claim before Ledger.apply(books, id, on, _) {
-    if books.units.get(id) is some(unit) { on.day_number() == unit.window.deadline(grace) }
+  claim before Ledger.apply(books, id, on, change) {
+    change == :give_up(grace)
+      and if books.units.get(id) is some(unit) { on.day_number() == unit.window.deadline(grace) }
   }
 
   proof time.epoch_day_is_monotonic(date, @today)
@@ -326,6 +356,12 @@ spec fn are_kept_or_authorized(
 fn Tracker.authorize_items(edit self, request: Request) {
   proved require not @returns.has(request.return_id)
 
+  claim before Ledger.apply(books, id, _, change) {
+    if books.units.get(id) is some(unit) {
+      is_called_for(old @policy, :request(request), unit, change)
+    }
+  }
+
   claim @returns.has(request.return_id)
   claim are_kept_or_authorized(old @ledger.units, @ledger.units, request.return_id, @today)
 
@@ -364,6 +400,12 @@ fn is_meant(item: RequestItem, unit: Unit) -> Bool {
 
 // Of several alike, takes those whose windows close last, so that the customer has the most time.
 fn Tracker.choose_units(self, order: Str, item: RequestItem) -> List<UnitId> {
+  claim every id in result {
+    id < @ledger.units.size
+      and @ledger.units[id].order == order
+      and is_meant(item, @ledger.units[id])
+  }
+
   ids = @orders.get(order) else return []
   var chosen = ids.filter(id => {
     unit = @ledger.units[id]
@@ -403,6 +445,7 @@ fn Tracker.note_scan(edit self, scan: Scan) {
 }
 
 fn Tracker.hand_over(edit self, return_id: Str, date: Date) {
+  claim before Ledger.apply(_, _, _, change) { change is :hand_over(_, _) }
   claim @ledger.instructions == old @ledger.instructions
   claim is_unmoved(old @ledger.units, @ledger.units)
   claim every sku: Text {
@@ -453,12 +496,22 @@ spec fn lists_every_unit(returns: Map<Text, List<UnitId>>, all_units: [Unit]) ->
   }
 }
 
+spec fn is_filed_by_sku(box: Text, contents: Map<Text, Uninspected>, all_units: [Unit]) -> Bool {
+  every sku, goods in contents {
+    every id in goods.matched.items() {
+      id < all_units.size and (all_units[id].box() != box or all_units[id].sku == sku)
+    }
+  }
+}
+
 spec fn left_over(contents: Map<Text, Uninspected>, sku: Text) -> Int {
   if contents.get(sku) is some(goods) { goods.unmatched } else { 0 }
 }
 
 // Matches a box's contents to the return on its label. Whatever is left over is sent back.
 fn Tracker.receive(edit self, parcel: Parcel) {
+  proved require not @boxes.has(parcel.box)
+
   claim are_from(parcel, old @ledger.units, @ledger.units)
   claim is_accounted_for(parcel, old @ledger, @ledger)
   claim every id, was in old @ledger.units {
@@ -481,6 +534,7 @@ fn Tracker.receive(edit self, parcel: Parcel) {
 
 fn unpack(parcel: Parcel) -> Map<Text, Uninspected> {
   claim every sku: Text { left_over(result, sku) == (parcel.items.get(sku) else 0) }
+  claim every _, goods in result { goods.matched.size == 0 }
 
   var contents = Map<Text, Uninspected>()
   for sku, quantity in parcel.items {
@@ -502,7 +556,11 @@ fn Tracker.match_units(
 ) {
   proved require parcel.return_id is some(label) and label == return_id
   proved require every sku: Text { left_over(contents, sku) == (parcel.items.get(sku) else 0) }
+  proved require every _, goods in contents { goods.matched.size == 0 }
+  proved require not @boxes.has(parcel.box)
 
+  claim before Ledger.apply(_, _, _, change) { change is :arrive(_, _, _) | :miss(_, _) }
+  claim is_filed_by_sku(parcel.box, contents, @ledger.units)
   claim are_from(parcel, old @ledger.units, @ledger.units)
   claim are_on_same_returns(old @ledger.units, @ledger.units)
   claim every id, was in old @ledger.units { @ledger.units[id].is_timely() == was.is_timely() }
@@ -516,6 +574,12 @@ fn Tracker.match_units(
     invariant are_on_same_returns(old @ledger.units, @ledger.units)
     invariant every other, was in old @ledger.units {
       @ledger.units[other].is_timely() == was.is_timely()
+    }
+
+    invariant every each, filed in contents {
+      every other in filed.matched.items() {
+        other < old @ledger.units.size and (old @ledger.units)[other].sku == each
+      }
     }
 
     invariant are_from(parcel, old @ledger.units, @ledger.units)
@@ -605,13 +669,39 @@ fn Tracker.expected_units(self, return_id: Str) -> List<UnitId> {
   )
 }
 
+spec fn are_kept_or_settled(before: [Unit], after: [Unit]) -> Bool {
+  after.size == before.size and every id, was in before {
+    after[id] == was
+      or (was.box() is not none
+        and after[id].box() is none
+        and not after[id].is_timely()
+        and after[id].return_id() == if was.is_timely() { none } else { was.return_id() })
+  }
+}
+
 // Grades go to the matched units first. A grade for unmatched goods earns nothing.
 fn Tracker.inspect(edit self, inspection: Inspection) {
+  claim are_kept_or_settled(old @ledger.units, @ledger.units)
+  claim before Ledger.apply(books, id, on, change) {
+    if books.units.get(id) is some(unit) and unit.allows(on, change) {
+      is_called_for(old @policy, :inspection(inspection), unit, change)
+    }
+  }
+
   outcome = @policy.outcomes[inspection.grade]
   edit goods = @boxes[inspection.box][inspection.sku]
   var left: Int = inspection.quantity
   while left > 0 {
+    invariant are_kept_or_settled(old @ledger.units, @ledger.units)
+    invariant every other in goods.matched.items() {
+      other < @ledger.units.size
+        and (@ledger.units[other].box() != inspection.box
+          or @ledger.units[other].sku == inspection.sku)
+    }
+
     id = goods.matched.pop_front() else break
+    prove id < @ledger.units.size
+      and (@ledger.units[id].box() != inspection.box or @ledger.units[id].sku == inspection.sku)
     @ledger.apply(id, @today, :inspect(inspection.box, inspection.grade, outcome))
     left -= 1
   }
