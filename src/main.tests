@@ -84,6 +84,77 @@ test "an early refund is charged again by the date alone" with scenarios {
   })
 }
 
+test "the report says what was sent back, and why" with scenarios {
+  log = log_of([
+    request(1, "R", "shirt"),
+    request(1, "S", "shirt"),
+    request(1, "T", "radio"),
+    box(2, "B", "T", "radio"),
+    inspection(2, "B", "radio", "broken"),
+    box(31, "C", "R", "shirt"),
+    box(31, "D", "S", "shirt"),
+    inspection(31, "C", "shirt", "new"),
+    inspection(31, "D", "shirt", "new"),
+    scan(32, "S", scanned: 30),
+  ])
+  expected = """
+    As of 2026-03-01
+
+    Instructions
+    1  2026-01-03  A/3  send back radio  graded broken
+    2  2026-02-01  A/1  send back shirt  handed over late
+    3  2026-02-01  A/2  send back shirt  handed over late
+
+    Units
+    A/1  shirt  sent back  R for a refund, late
+    A/2  shirt  reopened   S for a refund, timely after all, but was sent back
+    A/3  radio  sent back  graded broken
+
+    Notices
+    2026-02-02  S  shirt was sent back as late, but was timely: take it in as a new box
+
+    """
+  with_tool(() => {
+    expect run_command("policy --today 2026-03-01", input: log)
+      == CommandResult { stdout: expected }
+  })
+}
+
+test "the report shows a live replacement, and goods that are waiting to be inspected"
+    with scenarios {
+  log = log_of([
+    exchange(1, "R", "radio", "clock"),
+    request(1, "S", "shirt"),
+    box(2, "B", "R", "radio"),
+    box(2, "C", "S", "shirt"),
+    inspection(3, "B", "radio", "new"),
+  ])
+  expected = """
+    A/1  shirt          received  S for a refund, timely, in box C
+    A/2  shirt          kept      window ends 2026-01-31
+    A/3  radio > clock  replaced  window ends 2026-01-18
+    """
+  with_tool(() => {
+    expect run_command("policy --today 2026-01-10", input: log).stdout.contains(expected)
+  })
+}
+
+test "a line that contradicts the log is refused, with the reason" with scenarios {
+  (event, message): (Event, Text) = each(
+    (scan(1, "R"), "dates can't go back, and the log has reached 2026-01-03"),
+    (request(2, "R", "radio"), "return R is already in the log"),
+    (box(2, "B", "R", "shirt"), "box B is already in the log"),
+    (scan(2, "R", scanned: 3), "a scan can't be logged before it's made"),
+    (inspection(2, "C", "shirt", "new"), "box C hasn't been received"),
+    (inspection(2, "B", "shirt", "mint"), "the policy has no outcome for the grade mint"),
+    (inspection(2, "B", "shirt", "new", 2), "box B has 1 of shirt left to inspect"),
+  )
+  log = log_of([request(1, "R", "shirt"), box(2, "B", "R", "shirt"), event])
+  with_tool(() => {
+    expect run_command("policy --today 2026-01-10", input: log) == refusal("line 4: {message}")
+  })
+}
+
 test "an empty log has nothing to report" with scenarios {
   expected = "As of 2026-01-10\n\nInstructions: none\n\nUnits: none\n\nNotices: none\n"
   with_tool(() => {
