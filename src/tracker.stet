@@ -9,6 +9,8 @@ import ./rules {
 }
 import ./units { Change, Unit, Wish, is_same_purchase }
 
+part tracker_proofs
+
 pub type Tracker {
   policy: Policy,
   pub readonly today: Date = Date { year: 0, month: 1, day: 1 },
@@ -244,26 +246,6 @@ pub fn Tracker.advance_to(edit self, date: Date) fails Mistake {
   @today = date
 }
 
-// Each unit that's awaited has a deadline, unless its grace outlasts the calendar.
-spec fn has_deadlines(all_units: [Unit], grace: Days, deadlines: [(Date, UnitId)]) -> Bool {
-  every id, unit in all_units {
-    if unit.is_awaited() and unit.window.deadline(grace) <= last_day_number {
-      any deadline in deadlines {
-        deadline.0.day_number() == unit.window.deadline(grace) and deadline.1 == id
-      }
-    }
-  }
-}
-
-proof fn first_deadline_is_earliest(deadlines: [(Date, UnitId)]) {
-  require is_heap(deadlines, is_earlier)
-
-  claim every deadline in deadlines { deadlines[0].0.day_number() <= deadline.0.day_number() } by {
-    heap_root_is_minimum(deadlines, is_earlier)
-    time.epoch_day_is_monotonic(deadline.0, deadlines[0].0)
-  }
-}
-
 // Ties go by unit, so that instructions get the same numbers in every run.
 fn is_earlier(a: (Date, UnitId), b: (Date, UnitId)) -> Bool { a < b }
 
@@ -331,25 +313,6 @@ fn Tracker.authorize(edit self, request: Request) {
   @authorize_items(request)
   if @scans_before_request.swap_remove(request.return_id) is some(date) {
     @hand_over(request.return_id, date)
-  }
-}
-
-// Each unit is as it was, or has just been put on this return, in its window.
-spec fn are_kept_or_authorized(
-  before: [Unit],
-  after: [Unit],
-  return_id: Text,
-  today: Date,
-) -> Bool {
-  after.size == before.size and every id, was in before {
-    after[id] == was
-      or (was.is_free_to_return()
-        and was.window.covers(today)
-        and after[id].window == was.window
-        and after[id].sku == was.sku
-        and after[id].return_id() == return_id
-        and after[id].box() is none
-        and not after[id].is_timely())
   }
 }
 
@@ -478,36 +441,6 @@ fn Tracker.hand_over(edit self, return_id: Str, date: Date) {
   }
 }
 
-spec fn are_on_same_returns(before: [Unit], after: [Unit]) -> Bool {
-  after.size == before.size and every id, was in before {
-    after[id].sku == was.sku
-      and after[id].window == was.window
-      and after[id].return_id() == was.return_id()
-  }
-}
-
-spec fn is_unmoved(before: [Unit], after: [Unit]) -> Bool {
-  are_on_same_returns(before, after) and every id, was in before { after[id].box() == was.box() }
-}
-
-spec fn lists_every_unit(returns: Map<Text, List<UnitId>>, all_units: [Unit]) -> Bool {
-  every id, unit in all_units {
-    if unit.return_id() is some(return_id) { returns.get(return_id) is some(ids) and ids.has(id) }
-  }
-}
-
-spec fn is_filed_by_sku(box: Text, contents: Map<Text, Uninspected>, all_units: [Unit]) -> Bool {
-  every sku, goods in contents {
-    every id in goods.matched.items() {
-      id < all_units.size and (all_units[id].box() != box or all_units[id].sku == sku)
-    }
-  }
-}
-
-spec fn left_over(contents: Map<Text, Uninspected>, sku: Text) -> Int {
-  if contents.get(sku) is some(goods) { goods.unmatched } else { 0 }
-}
-
 // Matches a box's contents to the return on its label. Whatever is left over is sent back.
 fn Tracker.receive(edit self, parcel: Parcel) {
   proved require not @boxes.has(parcel.box)
@@ -613,23 +546,6 @@ fn Tracker.match_units(
   }
 }
 
-// All that the box held has been received or is left over, and none has been sent back yet.
-spec fn is_tallied(
-  parcel: Parcel,
-  contents: Map<Text, Uninspected>,
-  before: Ledger,
-  now: Ledger,
-) -> Bool {
-  every sku: Text {
-    left_over(contents, sku) >= 0
-      and count_received(now.units, sku)
-          - count_received(before.units, sku)
-          + left_over(contents, sku)
-        == (parcel.items.get(sku) else 0)
-      and count_unmatched(now.instructions, sku) == count_unmatched(before.instructions, sku)
-  }
-}
-
 fn Tracker.send_back_left_over(edit self, parcel: Parcel, contents: Map<Text, Uninspected>) {
   claim @ledger.units == old @ledger.units
   claim every sku: Text {
@@ -667,16 +583,6 @@ fn Tracker.expected_units(self, return_id: Str) -> List<UnitId> {
   expected.sorted_by(
     id => (not @ledger.units[id].is_timely(), @ledger.units[id].refunded() == 0.00)
   )
-}
-
-spec fn are_kept_or_settled(before: [Unit], after: [Unit]) -> Bool {
-  after.size == before.size and every id, was in before {
-    after[id] == was
-      or (was.box() is not none
-        and after[id].box() is none
-        and not after[id].is_timely()
-        and after[id].return_id() == if was.is_timely() { none } else { was.return_id() })
-  }
 }
 
 // Grades go to the matched units first. A grade for unmatched goods earns nothing.

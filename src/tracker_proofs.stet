@@ -1,0 +1,98 @@
+// The terms and the lemma that the tracker's proofs use for its private indexes and its steps.
+part of tracker
+
+// Each unit that's awaited has a deadline, unless its grace outlasts the calendar.
+spec fn has_deadlines(all_units: [Unit], grace: Days, deadlines: [(Date, UnitId)]) -> Bool {
+  every id, unit in all_units {
+    if unit.is_awaited() and unit.window.deadline(grace) <= last_day_number {
+      any deadline in deadlines {
+        deadline.0.day_number() == unit.window.deadline(grace) and deadline.1 == id
+      }
+    }
+  }
+}
+
+proof fn first_deadline_is_earliest(deadlines: [(Date, UnitId)]) {
+  require is_heap(deadlines, is_earlier)
+
+  claim every deadline in deadlines { deadlines[0].0.day_number() <= deadline.0.day_number() } by {
+    heap_root_is_minimum(deadlines, is_earlier)
+    time.epoch_day_is_monotonic(deadline.0, deadlines[0].0)
+  }
+}
+
+// Each unit is as it was, or has just been put on this return, in its window.
+spec fn are_kept_or_authorized(
+  before: [Unit],
+  after: [Unit],
+  return_id: Text,
+  today: Date,
+) -> Bool {
+  after.size == before.size and every id, was in before {
+    after[id] == was
+      or (was.is_free_to_return()
+        and was.window.covers(today)
+        and after[id].window == was.window
+        and after[id].sku == was.sku
+        and after[id].return_id() == return_id
+        and after[id].box() is none
+        and not after[id].is_timely())
+  }
+}
+
+spec fn are_on_same_returns(before: [Unit], after: [Unit]) -> Bool {
+  after.size == before.size and every id, was in before {
+    after[id].sku == was.sku
+      and after[id].window == was.window
+      and after[id].return_id() == was.return_id()
+  }
+}
+
+spec fn is_unmoved(before: [Unit], after: [Unit]) -> Bool {
+  are_on_same_returns(before, after) and every id, was in before { after[id].box() == was.box() }
+}
+
+spec fn lists_every_unit(returns: Map<Text, List<UnitId>>, all_units: [Unit]) -> Bool {
+  every id, unit in all_units {
+    if unit.return_id() is some(return_id) { returns.get(return_id) is some(ids) and ids.has(id) }
+  }
+}
+
+spec fn is_filed_by_sku(box: Text, contents: Map<Text, Uninspected>, all_units: [Unit]) -> Bool {
+  every sku, goods in contents {
+    every id in goods.matched.items() {
+      id < all_units.size and (all_units[id].box() != box or all_units[id].sku == sku)
+    }
+  }
+}
+
+spec fn left_over(contents: Map<Text, Uninspected>, sku: Text) -> Int {
+  if contents.get(sku) is some(goods) { goods.unmatched } else { 0 }
+}
+
+// All that the box held has been received or is left over, and none has been sent back yet.
+spec fn is_tallied(
+  parcel: Parcel,
+  contents: Map<Text, Uninspected>,
+  before: Ledger,
+  now: Ledger,
+) -> Bool {
+  every sku: Text {
+    left_over(contents, sku) >= 0
+      and count_received(now.units, sku)
+          - count_received(before.units, sku)
+          + left_over(contents, sku)
+        == (parcel.items.get(sku) else 0)
+      and count_unmatched(now.instructions, sku) == count_unmatched(before.instructions, sku)
+  }
+}
+
+spec fn are_kept_or_settled(before: [Unit], after: [Unit]) -> Bool {
+  after.size == before.size and every id, was in before {
+    after[id] == was
+      or (was.box() is not none
+        and after[id].box() is none
+        and not after[id].is_timely()
+        and after[id].return_id() == if was.is_timely() { none } else { was.return_id() })
+  }
+}
