@@ -60,6 +60,11 @@ pub type Unit {
   // An early refund only stands while the goods are awaited, or are waiting to be inspected.
   claim if @has_early_refund() { @is_awaited() or @is_in_store() }
 
+  // A timely unit is never left standing as late.
+  claim if @is_timely() {
+    @state is not :returning(Return { stage: :sent_back_late, .. })
+  }
+
   // A scan from before the window opened is never kept, where it could hide one in the window.
   claim if @state is :returning(Return { handed_over: some(date), .. }) {
     date.day_number() >= @window.opened.day_number()
@@ -103,6 +108,9 @@ pub fn Unit.is_on(self, return_id: Str) -> Bool {
 
 // Whether a box with this return's label may hold the unit.
 pub fn Unit.is_expected_on(self, return_id: Str) -> Bool {
+  // Whatever has happened meanwhile, the store takes a timely unit that it doesn't have.
+  claim if @is_on(return_id) and @is_timely() { result == not @is_in_store() }
+
   @is_on(return_id)
     and @state is :returning(Return { stage: :awaited | :missing(_) | :never_came | :reopened, .. })
 }
@@ -328,6 +336,8 @@ fn Unit.exchange_for(edit self, sku: Str, today: Date) {
 
 // Takes back any early refund. If the goods do come later, they earn an ordinary one.
 fn Unit.leave_unpaid(edit self, take stage: Stage) {
+  proved require if stage is :sent_back_late { not @is_timely() }
+
   var current = @current_return()
   if current.wish is :early_refund { current.wish = :refund }
   current.stage = stage
