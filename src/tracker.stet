@@ -277,6 +277,10 @@ fn Tracker.add_order(edit self, order: Order) {
 
   var ids = List<UnitId>()
   for line, item in order.items {
+    invariant every id in ids {
+      id < @ledger.units.size and @ledger.units[id].order == order.order
+    }
+
     invariant first <= @ledger.units.size
     invariant terms_of(@ledger.units[first..]) == terms_sold(@policy, order, order.items[..line])
 
@@ -285,6 +289,10 @@ fn Tracker.add_order(edit self, order: Order) {
     // With this, a quantity that can't fit in memory fails at once, and doesn't fill it first.
     ids.reserve(item.quantity)
     for added in 0..item.quantity {
+      invariant every id in ids {
+        id < @ledger.units.size and @ledger.units[id].order == order.order
+      }
+
       invariant first <= @ledger.units.size
       invariant terms_of(@ledger.units[first..])
         == terms_sold(@policy, order, order.items[..line])

@@ -15,10 +15,7 @@ spec fn has_deadlines(all_units: [Unit], grace: Days, deadlines: [(Date, UnitId)
 proof fn first_deadline_is_earliest(deadlines: [(Date, UnitId)]) {
   require is_heap(deadlines, is_earlier)
 
-  claim every deadline in deadlines { deadlines[0].0.day_number() <= deadline.0.day_number() } by {
-    heap_root_is_minimum(deadlines, is_earlier)
-    time.epoch_day_is_monotonic(deadline.0, deadlines[0].0)
-  }
+  claim every deadline in deadlines { deadlines[0].0.day_number() <= deadline.0.day_number() }
 }
 
 // Each unit is as it was, or has just been put on this return, in its window.
