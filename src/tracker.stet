@@ -492,7 +492,7 @@ fn unpack(parcel: Parcel) -> Map<Text, Uninspected> {
 fn Tracker.match_units(
   edit self,
   parcel: Parcel,
-  return_id: Str,
+  return_id: Text,  // a Str would be copied for each unit
   edit contents: Map<Text, Uninspected>,
 ) {
   proved require parcel.return_id is some(label) and label == return_id

@@ -291,10 +291,11 @@ fn Unit.move_to(edit self, take stage: Stage) {
 }
 
 fn Unit.hand_over(edit self, date: Date) {
-  // The customer didn't have the goods yet, so that scan was of something else.
-  if date.day_number() < @window.opened.day_number() { return }
   var current = @current_return()
   if current.handed_over is some(earlier) and earlier.day_number() <= date.day_number() { return }
+
+  // The customer didn't have the goods yet, so that scan was of something else.
+  if date.day_number() < @window.opened.day_number() { return }
   current.handed_over = date
   if current.stage is :sent_back_late and @window.covers(date) { current.stage = :reopened }
   @state = :returning(current)
