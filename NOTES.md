@@ -20,10 +20,12 @@
 2. A unit ends with at most one refund or one live replacement, never both, and nobody gets back
    more than they paid.
 3. A return that's handed to the carrier within its window stays timely, however late it arrives.
+   Nothing else makes a return timely.
 4. Goods that match no authorization never earn a refund or a replacement.
 5. An early refund whose goods never came is charged again, once, and nobody is charged for more
    than they were refunded.
 6. An instruction that staff may have carried out is never changed or withdrawn as the log grows.
+7. The windows, the grace and the outcomes are those of the policy that was given.
 
 ## Other rules that a user would notice
 - A request is authorized as far as it can be, and the rest is declined in a notice. A unit can't be
