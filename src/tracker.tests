@@ -343,3 +343,17 @@ test "a scan from before the order doesn't hide one in the window, whichever is 
   log.insert(each(0..=2), request(1, "R", "shirt"))
   expect track(log).unit(1).is_timely()
 }
+
+test "a short box isn't sent back as late because its scan was logged after it" {
+  both = [RequestItem { sku: "shirt", unit: 1 }, RequestItem { sku: "shirt", unit: 2 }]
+  tracker = track([
+    request_for(1, "R", [RequestItem { sku: "shirt", unit: 2, exchange_for: "shirt" }]),
+    box(9, "B", "R", "shirt"),
+    inspection(9, "B", "shirt", "new"),  // Unit 2's window now ends on day 39.
+    request_for(19, "S", both),
+    box(40, "C", "S", "shirt"),
+    scan(40, "S", scanned: 35),
+    inspection(41, "C", "shirt", "new"),
+  ])
+  expect tracker.tasks()[1..] == [:for_unit(1, :refund(20.00, :graded("new")))]
+}
