@@ -1,5 +1,7 @@
+import random
 import ./events { OrderItem }
 import ./ledger { Task }
+import ./policy { Money }
 import ./helpers {
   box, day, early_request, exchange, inspection, purchase, request, request_for, scan, store_policy,
 }
@@ -356,4 +358,68 @@ test "a short box isn't sent back as late because its scan was logged after it" 
     inspection(41, "C", "shirt", "new"),
   ])
   expect tracker.tasks()[1..] == [:for_unit(1, :refund(20.00, :graded("new")))]
+}
+
+// An order of like hats, each with its own window, which all go on return R on day 10. Some are
+// free, some are replacements, and they're asked for in any order and on any terms.
+fn like_hats_on_a_return(edit rng: random.Rng) -> Tracker {
+  var rules = store_policy(), hats = List<OrderItem>(), wanted = List<RequestItem>()
+  var exchanged = List<RequestItem>()
+  for unit in 1..=2 + rng.below(3) {
+    rules.category_window_days["{unit}"] = 10 + rng.below(30)
+    price: Money = if rng.below(4) == 0 { 0.00 } else { 8.00 }
+    hats.push(OrderItem { sku: "hat", price, category: "{unit}" })
+    if rng.below(3) == 0 {
+      exchanged.push(RequestItem { sku: "hat", unit, exchange_for: "hat" })
+    }
+
+    wanted.push(RequestItem {
+      sku: "hat",
+      unit: if rng.below(2) == 0 { unit } else { none },
+      exchange_for: if rng.below(3) == 0 { "cap" } else { none },
+    })
+  }
+
+  var tracker = Tracker.new(rules)
+  tracker.record(:order(Order { date: day(0), order: "A", items: hats }))
+  if not exchanged.is_empty() {
+    tracker.record(request_for(5, "first", exchanged))
+    tracker.record(box(9, "first", "first", "hat", exchanged.size))
+    tracker.record(inspection(9, "first", "hat", "new", exchanged.size))
+  }
+
+  rng.shuffle(edit wanted)
+  early_refund = rng.below(2) == 0
+  tracker.record(:request(Request {
+    date: day(10),
+    return_id: "R",
+    order: "A",
+    items: wanted,
+    early_refund,
+  }))
+
+  tracker
+}
+
+test "goods that were handed over in time aren't left as late, whenever the scan is logged" (
+  seed: u64,
+) {
+  var rng = random.new(seed)
+  var tracker = like_hats_on_a_return(edit rng)
+  handed_over = 10 + rng.below(40)
+  arrived = handed_over + rng.below(30)
+  in_box = 1 + rng.below(tracker.ledger.units.size)
+  in_time = tracker.ledger.units.count(unit => unit.window.covers(day(handed_over)))
+
+  var log: List<Event> = [
+    box(arrived, "B", "R", "hat", in_box),
+    inspection(arrived, "B", "hat", "new", in_box),
+  ]
+  log.insert(each(0..=2), scan(arrived, "R", scanned: handed_over))
+  for event in log { tracker.record(event) }
+
+  left_as_late = tracker.ledger.units.count(
+    unit => unit.state is :returning(current) and current.stage is :sent_back_late
+  )
+  expect left_as_late == max(in_box - in_time, 0)
 }
