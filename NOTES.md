@@ -37,8 +37,8 @@
 - Lateness is judged at inspection, by the scans that have been logged by then.
 - Goods are matched only to the return on their box's label, and the rest are sent back at once.
   Log a box that holds two returns as two boxes.
-- A short box is taken to hold the timely units first, and of those the ones that were refunded early.
-  A free unit doesn't count as refunded.
+- A short box is taken to hold the timely units first, and then those whose windows closed last. Ties
+  go to a unit that was refunded early (a free one doesn't count), and then to the first authorized.
 - If a box holds more of a SKU than was authorized, the first grades go to the authorized units.
 - `early_refund` doesn't apply to an item that's being exchanged.
 - If an early refund's goods are sent back, or earn only a share, the difference is charged again.

@@ -171,8 +171,13 @@ fn Model.box(edit self, parcel: Parcel) {
           and item.place is :expected(_) | :written_off | :reopened
       })
 
-      found: Int? =
-        fitting.min_by(at => (not @is_timely(at), @items[at].paid == 0, @items[at].turn))
+      timely = fitting.filter(at => @is_timely(at))
+      found: Int? = if timely.is_empty() {
+        fitting.min_by(at => (-@items[at].last_day, @items[at].paid == 0, @items[at].turn))
+      } else {
+        timely.min_by(at => (@items[at].paid == 0, @items[at].turn))
+      }
+
       if found is some(at) { @items[at].place = :warehouse(parcel.box) } else { extra += 1 }
       @uninspected.push(Thing { box: parcel.box, sku, item: found })
     }

@@ -53,6 +53,11 @@ pub fn Window.covers(self, date: Date) -> Bool {
 // Returns none if the window outlasts the calendar.
 pub fn Window.last_day(self) -> Date? { @opened.plus_days(@days) }
 
+// This is 0 on the window's last day, and negative before it.
+pub fn Window.days_since_closing(self, date: Date) -> Int {
+  time.days_between(@opened, date) - @days
+}
+
 // Whether the grace after the window has run out too.
 pub fn Window.is_past_grace(self, grace: Days, date: Date) -> Bool {
   claim result == (date.day_number() > @opened.day_number() + @days + grace)

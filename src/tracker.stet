@@ -383,11 +383,7 @@ fn Tracker.choose_units(self, order: Str, item: RequestItem) -> List<UnitId> {
     is_meant(item, unit) and unit.is_free_to_return() and unit.window.covers(@today)
   })
 
-  chosen.sort_by(id => {
-    window = @ledger.units[id].window
-    time.days_between(window.opened, @today) - window.days
-  })
-
+  chosen.sort_by(id => @ledger.units[id].window.days_since_closing(@today))
   chosen.truncate(min(chosen.size, item.quantity))
   chosen
 }
@@ -580,17 +576,20 @@ fn Tracker.send_back_left_over(edit self, parcel: Parcel, contents: Map<Text, Un
   }
 }
 
-// If a box is short, the units that come first here are taken to be in it. That favors the
-// customer.
+// If a box is short, the units that come first here are taken to be in it. After the timely ones
+// come those whose windows closed last, since a scan that's still to be logged may fall in those
+// windows alone. Ties go to a unit that was refunded early, which spares the customer a charge.
 fn Tracker.expected_units(self, return_id: Str) -> List<UnitId> {
   claim every id, unit in @ledger.units {
     if unit.is_expected_on(return_id) { result.has(id) }
   }
 
   expected = @returns[return_id].filter(id => @ledger.units[id].is_expected_on(return_id))
-  expected.sorted_by(
-    id => (not @ledger.units[id].is_timely(), @ledger.units[id].refunded() == 0.00)
-  )
+  expected.sorted_by(id => {
+    unit = @ledger.units[id]
+    days_late = if unit.is_timely() { 0 } else { unit.window.days_since_closing(@today) }
+    (days_late, unit.refunded() == 0.00)
+  })
 }
 
 // Grades go to the matched units first. A grade for unmatched goods earns nothing.
