@@ -1,0 +1,19 @@
+// Uses the library as another project does, through its one public module.
+import ../returns { Tracker }
+
+const example_policy: [u8] = embed "../example/policy.json"
+const example_log: [u8] = embed "../example/log.jsonl"
+const example_report: [u8] = embed "../example/report.txt"
+
+test "a caller gets the example's report, and can read its data and its mistakes" {
+  var tracker = Tracker.new(returns.parse_policy(example_policy))
+  log = example_log.utf8() else panic("the example is text")
+  for line in log.lines() { tracker.record(returns.parse_event(line)) }
+  tracker.advance_to(tracker.today.plus_days(1) else panic("that's a date"))
+
+  expect returns.format_report(tracker).bytes == example_report
+  expect tracker.ledger.units[0].state == returns.State.refunded(14.00)
+  expect tracker.record(returns.parse_event(log.lines()[0])) fails returns.Mistake.repeated_order(
+    "A"
+  )
+}
