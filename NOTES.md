@@ -1,13 +1,25 @@
 # Notes
 
 ## Open questions about the spec
+- **What happens when the store changes its policy?** The new one is applied to the whole log, so
+  instructions that were carried out can change, and `--done` can then hide or repeat one. For now
+  a log has to keep its policy. The alternative is a policy with dated versions.
+- **Which of two like items with different prices came back?** Price plays no part. If hats of 5.00
+  and 50.00 were both refunded early and one comes, it's the first authorized, so the customer may be
+  charged the 50.00. A request can name its `unit`, but a box or a grade can't. The alternative is
+  to take the dearest, or the cheapest.
+- **Does a scan from before the request count?** Yes, if it's in the window. But if it's logged after
+  a late, short box, and is older than a replacement on that return, the box may already be matched
+  to the replacement, and is then sent back as late. The alternative is to match again at inspection.
 - **When does a window start?** The log has no deliveries, so it starts on the order's date, and a
   replacement's starts on the day that it's ordered.
 - **Does a scan from before the window opened count?** No. The customer didn't have the goods yet, so
-  it's taken for a stray or mistyped scan and ignored. If its date was wrong, log the scan again.
+  it's taken for a stray or mistyped scan and ignored, with no notice. If its date was wrong, log the
+  scan again.
 - **Who grants an early refund?** The log has no payments, so staff mark it on the request.
 - **Is a return timely, or a parcel?** The return. One handover in the window covers all of its
-  boxes, even a second one that's sent after the window has closed.
+  boxes, even a second one that's sent after the window has closed. So an empty box in the window
+  keeps the return open for good. The alternative is a tracking number on each scan and box.
 - **Who pays for a parcel that the carrier lost?** The customer is charged again, as for any early
   refund whose goods never came. If they do come, the refund is due again.
 - **What if an exchange is for something dearer or cheaper?** Every exchange is even. The unit keeps
@@ -33,7 +45,8 @@
 - Of several units alike, a request takes those whose windows close last, and then the lowest numbers.
 - A unit that was sent back for its grade can be returned again, under a new request in its window.
 - A box's arrival counts as a handover on that day, so a drop-off needs no scan.
-- A scan for an unknown return gives a notice, and counts if that return is requested later.
+- A scan for an unknown return gives a notice, and counts if that return is requested later. A box
+  for one is sent back, so log a drop-off's request before its box.
 - Lateness is judged at inspection, by the scans that have been logged by then.
 - Goods are matched only to the return on their box's label, and the rest are sent back at once.
   Log a box that holds two returns as two boxes.
