@@ -8,22 +8,12 @@
   and 50.00 were both refunded early and one comes, it's the first authorized, so the customer may be
   charged the 50.00. A request can name its `unit`, but a box or a grade can't. The alternative is
   to take the dearest, or the cheapest.
-- **Does a scan from before the request count?** Yes, if it's in the window. But if it's logged after
-  a late, short box, and is older than a replacement on that return, the box may already be matched
-  to the replacement, and is then sent back as late. The alternative is to match again at inspection.
-- **When does a window start?** The log has no deliveries, so it starts on the order's date, and a
-  replacement's starts on the day that it's ordered.
+- **Should a box be matched again at inspection?** If a scan is logged after a late, short box, and
+  is older than a replacement on that return, the box may already be matched to the replacement, and
+  is then sent back as late.
 - **Does a scan from before the window opened count?** No. The customer didn't have the goods yet, so
   it's taken for a stray or mistyped scan and ignored, with no notice. If its date was wrong, log the
   scan again.
-- **Who grants an early refund?** The log has no payments, so staff mark it on the request.
-- **Is a return timely, or a parcel?** The return. One handover in the window covers all of its
-  boxes, even a second one that's sent after the window has closed. So an empty box in the window
-  keeps the return open for good. The alternative is a tracking number on each scan and box.
-- **Who pays for a parcel that the carrier lost?** The customer is charged again, as for any early
-  refund whose goods never came. If they do come, the refund is due again.
-- **What if an exchange is for something dearer or cheaper?** Every exchange is even. The unit keeps
-  the price that was paid for it, and its window's length.
 - **Is there a largest quantity?** The spec gives none, so none is set. Each unit has its own record,
   so an order line mistyped in the hundreds of millions runs out of memory and gives no report.
 
@@ -40,11 +30,17 @@
 7. The windows, the grace and the outcomes are those of the policy that was given.
 
 ## Other rules that a user would notice
+- A window starts on the order's date, and a replacement's on the day that it's ordered.
+- Staff grant an early refund, by marking it on the request.
+- Every exchange is even. The unit keeps the price that was paid for it.
 - A request is authorized as far as it can be, and the rest is declined in a notice. A unit can't be
   on two returns, and a return can't be canceled or amended.
 - Of several units alike, a request takes those whose windows close last, and then the lowest numbers.
 - A unit that was sent back for its grade can be returned again, under a new request in its window.
 - A box's arrival counts as a handover on that day, so a drop-off needs no scan.
+- A return is timely as a whole. One handover in the window covers all of its boxes, even if the
+  first was empty and the next is sent after the window has closed.
+- A scan from before the request counts, if it's in the window.
 - A scan for an unknown return gives a notice, and counts if that return is requested later. A box
   for one is sent back, so log a drop-off's request before its box.
 - Lateness is judged at inspection, by the scans that have been logged by then.
@@ -56,6 +52,7 @@
 - `early_refund` doesn't apply to an item that's being exchanged.
 - If an early refund's goods are sent back, or earn only a share, the difference is charged again.
   Goods that are waiting to be inspected are never charged for.
+- A lost parcel's early refund is charged again. If the goods do come, the refund is due again.
 - An exchange whose grade earns a share is refunded that share, and isn't replaced.
 - A share is rounded to the cent, with half a cent going to the customer. No instruction is given
   for an amount of zero.
