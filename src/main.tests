@@ -180,6 +180,29 @@ test "bad input gives its line, and no report" with scenarios {
   })
 }
 
+test "a quantity above 100,000, or an empty SKU in a box, is refused with its line" with scenarios {
+  (fields, message): (Text, Text) = each(
+    (
+      `"type":"order","order":"B","items":[{"sku":"hat","price":20,"quantity":4006381333931}]`,
+      `"items[0].quantity": must be 1 to 100000`,
+    ),
+    (
+      `"type":"request","return":"R","order":"A","items":[{"sku":"hat","quantity":100001}]`,
+      `"items[0].quantity": must be 1 to 100000`,
+    ),
+    (`"type":"box","box":"B","items":{"hat":100001}`, `"items.*": must be 1 to 100000`),
+    (
+      `"type":"inspection","box":"B","sku":"hat","grade":"new","quantity":100001`,
+      `"quantity": must be 1 to 100000`,
+    ),
+    (`"type":"box","box":"B","items":{"":1}`, `"items.*": its name can't be empty`),
+  )
+  log = log_of([]) + `{"date":"2026-01-01",` + fields + "}"
+  with_tool(() => {
+    expect run_command("policy --today 2026-01-10", input: log) == refusal("line 2: {message}")
+  })
+}
+
 test "a name in the log can't forge a line of the report" with scenarios {
   log = log_of([box(1, "B\n2  refund", none, "hat")])
   with_tool(() => {
