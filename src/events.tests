@@ -36,6 +36,25 @@ test "a malformed line is refused" {
   expect parse(line) fails json.Error { .. }
 }
 
+fn is_read(fields: Str) -> Bool {
+  _ = parse(`{"date":"2026-01-01",` + fields + "}") catch _ { return false }
+  true
+}
+
+// Each kind of line that counts goods, with the words SKU and COUNT to be replaced.
+const counting_lines: List<Text> = [
+  `"type":"order","order":"A","items":[{"sku":SKU,"price":1,"quantity":COUNT}]`,
+  `"type":"request","return":"R","order":"A","items":[{"sku":SKU,"quantity":COUNT}]`,
+  `"type":"box","box":"B","items":{SKU:COUNT}`,
+  `"type":"inspection","box":"B","sku":SKU,"grade":"new","quantity":COUNT`,
+]
+
+test "goods are read just if they have a SKU, and there are 1 to 100,000" (sku: Text, number: Int) {
+  count = each(number, 1, 100_000, 100_001)
+  fields = each(counting_lines).replace("COUNT", "{count}").replace("SKU", json.quote(sku))
+  expect is_read(fields) == (sku != "" and 1 <= count <= 100_000)
+}
+
 test "an event reads back as it was written" (event: Event) {
   expect parse(json.encode(event)) == event
 }
