@@ -14,8 +14,6 @@
 - **Does a scan from before the window opened count?** No. The customer didn't have the goods yet, so
   it's taken for a stray or mistyped scan and ignored, with no notice. If its date was wrong, log the
   scan again.
-- **Is there a largest quantity?** The spec gives none, so none is set. Each unit has its own record,
-  so an order line mistyped in the hundreds of millions runs out of memory and gives no report.
 
 ## Rules that must always hold
 1. Every unit that was bought is in exactly one state, and none is ever lost from the books.

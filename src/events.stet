@@ -4,7 +4,7 @@ import time { Date }
 import ./policy { Money }
 
 pub type Name = Text where not it.is_empty(), "can't be empty"
-pub type Quantity = Int where it >= 1
+pub type Quantity = Int where 1 <= it <= 100_000
 
 pub type Event = order(Order) | request(Request) | scan(Scan) | box(Parcel) | inspection(Inspection)
 
@@ -38,7 +38,7 @@ pub data Scan { date: Date, return_id: Name, scanned: Date? = none }
 pub Scan is Json { return_id as "return" }
 
 // A box that was received. It has no return if it came without a label.
-pub data Parcel { date: Date, box: Name, return_id: Name? = none, items: Map<Text, Quantity> }
+pub data Parcel { date: Date, box: Name, return_id: Name? = none, items: Map<Name, Quantity> }
 
 pub Parcel is Json { return_id as "return" }
 

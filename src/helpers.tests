@@ -1,6 +1,6 @@
 import time { Date }
 import ./events {
-  Event, Inspection, Order, OrderItem, Parcel, Quantity, Request, RequestItem, Scan,
+  Event, Inspection, Name, Order, OrderItem, Parcel, Quantity, Request, RequestItem, Scan,
 }
 import ./policy { Policy }
 
@@ -57,7 +57,7 @@ pub fn scan(on: Int, return_id: Str, scanned: Int? = none) -> Event {
 }
 
 pub fn box(on: Int, name: Str, return_id: Text?, sku: Str, quantity: Quantity = 1) -> Event {
-  var items = Map<Text, Quantity>()
+  var items = Map<Name, Quantity>()
   items[sku] = quantity
   :box(Parcel { date: day(on), box: name, return_id, items })
 }

@@ -2,7 +2,7 @@
 // store. The model shares no logic with the tracker: it searches whole lists, a day at a time.
 import random
 import time
-import ./events { Event, Order, OrderItem, Parcel, Quantity, Request, RequestItem }
+import ./events { Event, Name, Order, OrderItem, Parcel, Quantity, Request, RequestItem }
 import ./helpers { box, day, inspection, scan, store_policy }
 import ./ledger { Instruction }
 import ./policy { Amount, Days, Outcome, Policy }
@@ -330,7 +330,7 @@ fn Model.any_event(self, edit rng: random.Rng, step: Int) -> Event {
     6..=9 if @items.last_where(item => item.place is :expected(_)) is some(item) =>
       box(@today, "B{step}", item.return_id, item.sku)
     else => {
-      var items = Map<Text, Quantity>()
+      var items = Map<Name, Quantity>()
       for _ in 0..rng.below(4) { items.put(any_sku(edit rng), any_quantity(edit rng)) }
       label: Text? = if rng.below(9) == 0 { none } else { recent(edit rng, "R", returns) }
       :box(Parcel { date, box: "B{step}", return_id: label, items })

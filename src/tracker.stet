@@ -285,9 +285,6 @@ fn Tracker.add_order(edit self, order: Order) {
     invariant terms_of(@ledger.units[first..]) == terms_sold(@policy, order, order.items[..line])
 
     window = Window { opened: order.date, days: @policy.window_days_for(item.category) }
-
-    // With this, a quantity that can't fit in memory fails at once, and doesn't fill it first.
-    ids.reserve(item.quantity)
     for added in 0..item.quantity {
       invariant every id in ids {
         id < @ledger.units.size and @ledger.units[id].order == order.order
