@@ -203,6 +203,14 @@ test "a quantity above 100,000, or an empty SKU in a box, is refused with its li
   })
 }
 
+test "an unknown field is reported on the log's line alone" with scenarios {
+  log = log_of([]) + `{"colour":"red","type":"order","date":"2026-01-01","order":"B","items":[]}`
+  with_tool(() => {
+    expect run_command("policy --today 2026-01-10", input: log)
+      == refusal("line 2: the name at column 2 isn't allowed here")
+  })
+}
+
 test "a name in the log can't forge a line of the report" with scenarios {
   log = log_of([box(1, "B\n2  refund", none, "hat")])
   with_tool(() => {
