@@ -235,6 +235,19 @@ test "a damaged log is reported on or refused, and never crashes" (position: u16
   })
 }
 
+test "wherever a line is damaged, a refusal names that line and no other" (position: u16)
+    with scenarios {
+  good = each(purchase(), request(1, "R", "shirt"), scan(3, "R", 2), box(4, "B", "R", "shirt"))
+  var line = json.encode(good)
+  line.insert(Int(position) % line.size, each("x", `"`, `"x":1,`))
+  with_tool(() => {
+    ran = run_command("policy --today 2026-12-31", input: "\n{line}")
+    if ran.exit_code != 0 {
+      expect ran.stderr.starts_with("returns: line 2: ") and ran.stderr.count("line ") == 1
+    }
+  })
+}
+
 test "a reader that goes away ends the tool with 141" with scenarios {
   with_tool(() => {
     process = start_command("policy empty")
