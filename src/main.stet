@@ -31,7 +31,11 @@ fn follow_log(edit tracker: Tracker, path: Path?, today: Date) {
   io.reader_or_stdin(path).each_line(line => {
     line_number += 1
     if line.trim().is_empty() { return }
-    event = events.parse(line) catch e { fail BadInput { message: "line {line_number}: {e}" } }
+    event = events.parse(line) catch e {
+      // The JSON reader is given one line at a time, so it takes each for the first.
+      reason = "{e}".replace("line 1: ", "")
+      fail BadInput { message: "line {line_number}: {reason}" }
+    }
 
     // A mistyped year would otherwise close every window.
     if event.date() > today {
