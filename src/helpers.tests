@@ -2,7 +2,7 @@ import time { Date }
 import ./events {
   Event, Inspection, Name, Order, OrderItem, Parcel, Quantity, Request, RequestItem, Scan,
 }
-import ./policy { Policy }
+import ./policy { Money, Policy }
 
 // Tests count days from the start of 2026.
 pub fn day(number: Int) -> Date {
@@ -28,6 +28,11 @@ pub fn purchase() -> Event {
   shirts = OrderItem { sku: "shirt", price: 20.00, quantity: 2 }
   radio = OrderItem { sku: "radio", price: 50.00, category: "electronics" }
   :order(Order { date: day(0), order: "A", items: [shirts, radio] })
+}
+
+// An order on day 0, with a hat at each price.
+pub fn order_of_hats(order: Str, prices: [Money]) -> Event {
+  :order(Order { date: day(0), order, items: prices.map(price => OrderItem { sku: "hat", price }) })
 }
 
 pub fn request_for(on: Int, return_id: Str, items: [RequestItem]) -> Event {

@@ -2,7 +2,9 @@
 import json
 import server/scenarios { CommandResult, run_command, start_command }
 import ./events { Event }
-import ./helpers { box, early_request, exchange, inspection, purchase, request, scan, store_policy }
+import ./helpers {
+  box, early_request, exchange, inspection, order_of_hats, purchase, request, scan, store_policy,
+}
 
 fn with_tool(scene: fn()) {
   rules = json.encode(store_policy())
@@ -14,12 +16,10 @@ fn with_tool(scene: fn()) {
   )
 }
 
+fn lines_of(entries: [Event]) -> Text { entries.map(event => "{json.encode(event)}\n").join("") }
+
 // A log that begins with `purchase`.
-fn log_of(entries: [Event]) -> Text {
-  var text = "{json.encode(purchase())}\n"
-  for event in entries { text.add("{json.encode(event)}\n") }
-  text
-}
+fn log_of(entries: [Event]) -> Text { lines_of([purchase()]) + lines_of(entries) }
 
 fn refusal(message: Str) -> CommandResult {
   CommandResult { exit_code: 1, stderr: "returns: {message}\n" }
@@ -136,6 +136,33 @@ test "the report shows a live replacement, and goods that are waiting to be insp
     """
   with_tool(() => {
     expect run_command("policy --today 2026-01-10", input: log).stdout.contains(expected)
+  })
+}
+
+test "a scan with a mistyped year doesn't count, and gives a notice" with scenarios {
+  log = lines_of([
+    order_of_hats("A", [20.00]),
+    request(4, "R1", "hat"),
+    scan(29, "R1", scanned: 28 - 365),
+    box(35, "X1", "R1", "hat"),
+    inspection(35, "X1", "hat", "new"),
+  ])
+  expected = """
+    As of 2026-02-05
+
+    Instructions
+    1  2026-02-05  A/1  send back hat  handed over late
+
+    Units
+    A/1  hat  sent back  R1 for a refund, late
+
+    Notices
+    2026-01-30  R1  scan of 2025-01-29 is before the window opened
+
+    """
+  with_tool(() => {
+    expect run_command("policy --today 2026-02-05", input: log)
+      == CommandResult { stdout: expected }
   })
 }
 
