@@ -423,3 +423,19 @@ test "goods that were handed over in time aren't left as late, whenever the scan
   )
   expect left_as_late == max(in_box - in_time, 0)
 }
+
+test "a scan that's too early for any unit of its return gives one notice" (seed: u64) {
+  var rng = random.new(seed)
+  var tracker = like_hats_on_a_return(edit rng)
+  for name in ["B", "C"][..rng.below(3)] {
+    tracker.record(box(10, name, "R", "hat"))
+    tracker.record(inspection(10, name, "hat", "new"))
+  }
+
+  scanned = each(-365, -1, 0, 8, 9, 10)
+  is_too_early =
+    tracker.ledger.units.any(unit => unit.is_on("R") and day(scanned) < unit.window.opened)
+  known = tracker.notices.size
+  tracker.record(scan(10, "R", scanned))
+  expect tracker.notices.size - known == if is_too_early { 1 } else { 0 }
+}
