@@ -11,9 +11,6 @@
 - **Should a box be matched again at inspection?** If a scan is logged after a late, short box, and
   is older than a replacement on that return, the box may already be matched to the replacement, and
   is then sent back as late.
-- **Does a scan from before the window opened count?** No. The customer didn't have the goods yet, so
-  it's taken for a stray or mistyped scan and ignored, with no notice. If its date was wrong, log the
-  scan again.
 
 ## Rules that must always hold
 1. Every unit that was bought is in exactly one state, and none is ever lost from the books.
@@ -39,6 +36,8 @@
 - A return is timely as a whole. One handover in the window covers all of its boxes, even if the
   first was empty and the next is sent after the window has closed.
 - A scan from before the request counts, if it's in the window.
+- A scan doesn't count for a unit whose window hadn't opened. If its return is known and still has
+  such a unit, the scan gives one notice. If its date was wrong, log the scan again.
 - A scan for an unknown return gives a notice, and counts if that return is requested later. A box
   for one is sent back, so log a drop-off's request before its box.
 - Lateness is judged at inspection, by the scans that have been logged by then.

@@ -149,6 +149,13 @@ fn Model.scan(edit self, return_id: Str, on: Int) {
     @notify(return_id, :scan_without_request)
   }
 
+  still_on = @items.filter(
+    item => item.return_id == return_id and item.place is not :customer(_) | :finished
+  )
+  if still_on.any(item => on < item.last_day - item.days) {
+    @notify(return_id, :scan_before_window(day(on)))
+  }
+
   @handovers.push((return_id, on))
   for at in @positions().sorted_by(each => @items[each].turn) {
     if @items[at].place is :returned_late and @is_timely(at) {
@@ -443,6 +450,7 @@ test "the generated logs reach the rare cases" {
       match notice.about {
         :declined(_, _, why) => reached.add(why.name)
         :scan_without_request => reached.add("scanned first")
+        :scan_before_window(_) => reached.add("scanned too early")
         :reopened(_) => reached.add("reopened")
       }
     }
@@ -464,6 +472,7 @@ test "the generated logs reach the rare cases" {
     "refunded after a charge",
     "reopened",
     "scanned first",
+    "scanned too early",
     "unknown_order",
     "window_closed",
   ]

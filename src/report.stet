@@ -105,6 +105,7 @@ fn notice_row(notice: Notice) -> List<Text> {
   message = match notice.about {
     :declined(sku, quantity, why) => "declined {quantity} x {sku}: {why.message}"
     :scan_without_request => "scanned before any request"
+    :scan_before_window(date) => "scan of {date} is before the window opened"
     :reopened(sku) => "{sku} was sent back as late, but was timely: take it in as a new box"
   }
 

@@ -69,6 +69,7 @@ pub data Notice { date: Date, return_id: Text, about: Oddity }
 pub type Oddity =
   | declined(sku: Text, quantity: Int, why: Decline)
   | scan_without_request
+  | scan_before_window(scanned: Date)
   | reopened(sku: Text)
 
 pub table Decline | message: Str {
@@ -398,7 +399,13 @@ fn Tracker.note_scan(edit self, scan: Scan) {
 
   date = scan.scanned else scan.date
   @scans = proof_only(@scans + [scan])
-  if @returns.has(scan.return_id) { return @hand_over(scan.return_id, date) }
+  if @returns.has(scan.return_id) {
+    if @is_before_a_window(scan.return_id, date) {
+      @notify(scan.return_id, :scan_before_window(date))
+    }
+
+    return @hand_over(scan.return_id, date)
+  }
 
   // The request may be a few lines further on, and then this scan still has to count. The latest is
   // enough to keep: a request is only authorized in the window, so no earlier scan is too late.
@@ -406,6 +413,13 @@ fn Tracker.note_scan(edit self, scan: Scan) {
   if known is some(latest) and latest.day_number() >= date.day_number() { return }
   @scans_before_request[scan.return_id] = date
   if known is none { @notify(scan.return_id, :scan_without_request) }
+}
+
+fn Tracker.is_before_a_window(self, return_id: Str, date: Date) -> Bool {
+  @returns[return_id].any(id => {
+    unit = @ledger.units[id]
+    date < unit.window.opened and unit.is_on(return_id)
+  })
 }
 
 fn Tracker.hand_over(edit self, return_id: Str, date: Date) {
