@@ -166,6 +166,34 @@ test "a scan with a mistyped year doesn't count, and gives a notice" with scenar
   })
 }
 
+test "of two like items, the cheaper is charged again when only one comes" with scenarios {
+  log = lines_of([
+    order_of_hats("A", [5.00, 50.00]),
+    early_request(4, "R1", "hat", 2),
+    box(8, "X1", "R1", "hat"),
+    inspection(8, "X1", "hat", "new"),
+  ])
+  expected = """
+    As of 2026-02-11
+
+    Instructions
+    1  2026-01-05  A/1  refund 5.00        early, before the goods came
+    2  2026-01-05  A/2  refund 50.00       early, before the goods came
+    3  2026-02-11  A/1  charge again 5.00  the goods never came
+
+    Units
+    A/1  hat  never came  R1 for a refund, timely
+    A/2  hat  refunded    50.00 of 50.00
+
+    Notices: none
+
+    """
+  with_tool(() => {
+    expect run_command("policy --today 2026-02-11", input: log)
+      == CommandResult { stdout: expected }
+  })
+}
+
 test "a line that contradicts the log is refused, with the reason" with scenarios {
   (event, message): (Event, Text) = each(
     (scan(1, "R"), "dates can't go back, and the log has reached 2026-01-03"),
