@@ -1,9 +1,10 @@
 import random
 import ./events { OrderItem }
 import ./ledger { Task }
-import ./policy { Money }
+import ./policy { Amount, Money }
 import ./helpers {
-  box, day, early_request, exchange, inspection, purchase, request, request_for, scan, store_policy,
+  box, day, early_request, exchange, inspection, order_of_hats, purchase, request, request_for,
+  scan, store_policy,
 }
 
 // Follows a log that begins with `purchase`.
@@ -438,4 +439,26 @@ test "a scan that's too early for any unit of its return gives one notice" (seed
   known = tracker.notices.size
   tracker.record(scan(10, "R", scanned))
   expect tracker.notices.size - known == if is_too_early { 1 } else { 0 }
+}
+
+test "of like items, the customer is refunded for the dearest that could have come" (seed: u64) {
+  var rng = random.new(seed)
+  prices: List<Money> = List.filled_by(2 + rng.below(4), _ => Amount.units(500 * rng.below(5)))
+  in_box = 1 + rng.below(prices.size)
+  as_new = 1 + rng.below(in_box)
+
+  var tracker = Tracker.new(store_policy())
+  tracker.record(order_of_hats("A", prices))
+  tracker.record(
+    each(request(1, "R", "hat", prices.size), early_request(1, "R", "hat", prices.size))
+  )
+  tracker.record(box(2, "B", "R", "hat", in_box))
+  tracker.record(inspection(3, "B", "hat", "new", as_new))
+  if as_new < in_box {
+    tracker.record(inspection(3, "B", "hat", "broken", in_box - as_new))
+  }
+
+  tracker.advance_to(day(90))
+  expect tracker.ledger.units.sum(unit => unit.refunded().units)
+    == prices.sorted().last_items(as_new).sum(price => price.units)
 }
