@@ -4,10 +4,6 @@
 - **What happens when the store changes its policy?** The new one is applied to the whole log, so
   instructions that were carried out can change, and `--done` can then hide or repeat one. For now
   a log has to keep its policy. The alternative is a policy with dated versions.
-- **Which of two like items with different prices came back?** Price plays no part. If hats of 5.00
-  and 50.00 were both refunded early and one comes, it's the first authorized, so the customer may be
-  charged the 50.00. A request can name its `unit`, but a box or a grade can't. The alternative is
-  to take the dearest, or the cheapest.
 - **Should a box be matched again at inspection?** If a scan is logged after a late, short box, and
   is older than a replacement on that return, the box may already be matched to the replacement, and
   is then sent back as late.
@@ -44,7 +40,8 @@
 - Goods are matched only to the return on their box's label, and the rest are sent back at once.
   Log a box that holds two returns as two boxes.
 - A short box is taken to hold the timely units first, and then those whose windows closed last. Ties
-  go to a unit that was refunded early (a free one doesn't count), and then to the first authorized.
+  go to a unit that was refunded early (a free one doesn't count), then to the dearest, and then to
+  the first authorized. Grades go in that same order.
 - If a box holds more of a SKU than was authorized, the first grades go to the authorized units.
 - `early_refund` doesn't apply to an item that's being exchanged.
 - If an early refund's goods are sent back, or earn only a share, the difference is charged again.

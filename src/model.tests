@@ -32,6 +32,8 @@ data Item {
   paid: Int = 0,
 }
 
+fn Item.tie_break(self) -> (Bool, Int, Int) { (@paid == 0, -@cents, @turn) }
+
 // One physical thing in a box, and the item that it was taken for.
 data Thing { box: Text, sku: Text, item: Int? }
 
@@ -180,9 +182,9 @@ fn Model.box(edit self, parcel: Parcel) {
 
       timely = fitting.filter(at => @is_timely(at))
       found: Int? = if timely.is_empty() {
-        fitting.min_by(at => (-@items[at].last_day, @items[at].paid == 0, @items[at].turn))
+        fitting.min_by(at => (-@items[at].last_day, @items[at].tie_break()))
       } else {
-        timely.min_by(at => (@items[at].paid == 0, @items[at].turn))
+        timely.min_by(at => @items[at].tie_break())
       }
 
       if found is some(at) { @items[at].place = :warehouse(parcel.box) } else { extra += 1 }

@@ -589,7 +589,8 @@ fn Tracker.send_back_left_over(edit self, parcel: Parcel, contents: Map<Text, Un
 
 // If a box is short, the units that come first here are taken to be in it. After the timely ones
 // come those whose windows closed last, since a scan that's still to be logged may fall in those
-// windows alone. Ties go to a unit that was refunded early, which spares the customer a charge.
+// windows alone. Ties go to a unit that was refunded early, which spares the customer a charge,
+// then to the dearest, and then to the first authorized.
 fn Tracker.expected_units(self, return_id: Str) -> List<UnitId> {
   claim every id, unit in @ledger.units {
     if unit.is_expected_on(return_id) { result.has(id) }
@@ -599,7 +600,7 @@ fn Tracker.expected_units(self, return_id: Str) -> List<UnitId> {
   expected.sorted_by(id => {
     unit = @ledger.units[id]
     days_late = if unit.is_timely() { 0 } else { unit.window.days_since_closing(@today) }
-    (days_late, unit.refunded() == 0.00)
+    (days_late, unit.refunded() == 0.00, -unit.price.units)
   })
 }
 
