@@ -1,10 +1,11 @@
 // These tests run the real main on a simulated machine.
 import json
 import server/scenarios { CommandResult, run_command, start_command }
-import ./events { Event }
+import ./events { Event, Request }
 import ./helpers {
   box, early_request, exchange, inspection, order_of_hats, purchase, request, scan, store_policy,
 }
+import ./policy { Policy }
 
 fn with_tool(scene: fn()) {
   rules = json.encode(store_policy())
@@ -194,6 +195,66 @@ test "of two like items, the cheaper is charged again when only one comes" with 
   })
 }
 
+// Orders A and B, of a hat each, with new terms between them. Both are refunded early.
+fn log_with_new_terms() -> Text {
+  outcomes = `{"new":"accept","worn":{"refund_percent":50},"stained":"send_back"}`
+  terms = `{"window_days":60,"grace_days":0,"outcomes":` + outcomes + "}"
+  :request(second) = early_request(4, "R2", "hat") else panic("that's a request")
+  lines_of([order_of_hats("A", [20.00])])
+    + `{"type":"policy","date":"2026-01-01","terms":`
+    + terms
+    + "}\n"
+    + lines_of([
+      order_of_hats("B", [20.00]),
+      early_request(4, "R1", "hat"),
+      :request(Request { ..second, order: "B" }),
+    ])
+}
+
+test "each order has the window and the grace of its own terms" with scenarios {
+  log = log_with_new_terms()
+  expected = """
+    Instructions
+    1  2026-01-05  A/1  refund 20.00        early, before the goods came
+    2  2026-01-05  B/1  refund 20.00        early, before the goods came
+    3  2026-02-11  A/1  charge again 20.00  the goods never came
+    4  2026-03-03  B/1  charge again 20.00  the goods never came
+
+    Units
+    A/1  hat  never came  R1 for a refund, not handed over, window ends 2026-01-31
+    B/1  hat  never came  R2 for a refund, not handed over, window ends 2026-03-02
+    """
+  with_tool(() => {
+    expect run_command("policy --today 2026-03-03", input: log).stdout.contains(expected)
+  })
+}
+
+fn log_with_grades(first: Str, second: Str) -> Text {
+  log_with_new_terms() + lines_of([
+    box(8, "X1", "R1", "hat"),
+    box(8, "X2", "R2", "hat"),
+    inspection(8, "X1", "hat", first),
+    inspection(8, "X2", "hat", second),
+  ])
+}
+
+test "each order has the grades and the outcomes of its own terms" with scenarios {
+  expected = """
+    3  2026-01-09  A/1  charge again 6.00   graded worn
+    4  2026-01-09  B/1  charge again 10.00  graded worn
+
+    Units
+    """
+  with_tool(() => {
+    command = "policy --today 2026-01-09"
+    expect run_command(command, input: log_with_grades("worn", "worn")).stdout.contains(expected)
+    expect run_command(command, input: log_with_grades("stained", "worn"))
+      == refusal("line 8: the terms of order A have no outcome for the grade stained")
+    expect run_command(command, input: log_with_grades("worn", "broken"))
+      == refusal("line 9: the terms of order B have no outcome for the grade broken")
+  })
+}
+
 test "a line that contradicts the log is refused, with the reason" with scenarios {
   (event, message): (Event, Text) = each(
     (scan(1, "R"), "dates can't go back, and the log has reached 2026-01-03"),
@@ -318,6 +379,16 @@ const example_report: [u8] = embed "../example/report.txt"
 test "the example gives its report" with scenarios {
   scenarios.run(main, autostart: false, files: [("policy", example_policy)], () => {
     expect run_command("policy --today 2026-02-22", input: example_log).stdout.bytes
+      == example_report
+  })
+}
+
+test "a longer grace doesn't repeat or renumber the example's charge" with scenarios {
+  terms = json.encode(Policy { ..store_policy(), grace_days: 40 })
+  var lines = example_log.utf8_lossy().lines().map(line => "{line}")
+  lines.insert(2, `{"type":"policy","date":"2026-01-06","terms":` + terms + "}")
+  with_tool(() => {
+    expect run_command("policy --today 2026-02-22", input: lines.join("\n")).stdout.bytes
       == example_report
   })
 }
