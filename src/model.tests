@@ -1,5 +1,6 @@
 // Compares the tracker with a slow, plain model of the store's rules, on logs of a small, busy
 // store. The model shares no logic with the tracker: it searches whole lists, a day at a time.
+import json
 import random
 import time
 import ./events { Event, Name, Order, OrderItem, Parcel, Quantity, Request, RequestItem }
@@ -253,6 +254,10 @@ fn any_days(edit rng: random.Rng) -> Days {
   }
 }
 
+fn any_quiet_days(edit rng: random.Rng) -> Int {
+  if rng.below(8) == 0 { rng.below(25) } else { rng.below(2) }
+}
+
 fn any_outcome(edit rng: random.Rng) -> Outcome {
   match rng.below(8) {
     0 => :refund_percent(100 * rng.below(2))
@@ -410,8 +415,7 @@ fn compare(policy: Policy, seed: u64) -> Tracker {
   var rng = random.new(seed), model = Model { policy }
   var tracker = Tracker.new(policy), daily = Tracker.new(policy)
   for step in 0..80 {
-    quiet_days = if rng.below(8) == 0 { rng.below(25) } else { rng.below(2) }
-    for _ in 0..quiet_days {
+    for _ in 0..any_quiet_days(edit rng) {
       model.next_day()
       daily.advance_to(day(model.today))
     }
@@ -478,4 +482,44 @@ test "the generated logs reach the rare cases" {
     "unknown_order",
     "window_closed",
   ]
+}
+
+fn any_log(policy: Policy, seed: u64) -> List<Event> {
+  var rng = random.new(seed), model = Model { policy }, log = List<Event>()
+  for step in 0..80 {
+    for _ in 0..any_quiet_days(edit rng) { model.next_day() }
+    event = model.any_event(edit rng, step)
+    model.record(event)
+    log.push(event)
+  }
+
+  log
+}
+
+fn instructions_for_first(count: Int, tracker: Tracker) -> List<Instruction> {
+  tracker.ledger.instructions.filter(each => each.task is :for_unit(id, _) and id < count)
+}
+
+test "new terms change nothing for the orders that were logged before them" (seed: u64) {
+  var rng = random.new(seed)
+  opening = any_policy(edit rng)
+  terms = json.encode(any_policy(edit rng))
+  log = any_log(opening, seed)
+  change_at = rng.below(log.size)
+
+  var unchanged = Tracker.new(opening), changed = Tracker.new(opening), earlier = 0
+  for at, event in log {
+    if at == change_at {
+      earlier = changed.ledger.units.size
+      changed.record(
+        events.parse(`{"type":"policy","date":"` + "{event.date()}" + `","terms":` + terms + "}")
+      )
+    }
+
+    unchanged.record(event)
+    changed.record(event)
+    expect changed.ledger.units[..earlier] == unchanged.ledger.units[..earlier]
+  }
+
+  expect instructions_for_first(earlier, changed) == instructions_for_first(earlier, unchanged)
 }
