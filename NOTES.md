@@ -1,9 +1,6 @@
 # Notes
 
 ## Open questions about the spec
-- **What happens when the store changes its policy?** The new one is applied to the whole log, so
-  instructions that were carried out can change, and `--done` can then hide or repeat one. For now
-  a log has to keep its policy. The alternative is a policy with dated versions.
 - **Should a box be matched again at inspection?** If a scan is logged after a late, short box, and
   is older than a replacement on that return, the box may already be matched to the replacement, and
   is then sent back as late.
@@ -18,7 +15,8 @@
 5. An early refund whose goods never came is charged again, once, and nobody is charged for more
    than they were refunded.
 6. An instruction that staff may have carried out is never changed or withdrawn as the log grows.
-7. The windows, the grace and the outcomes are those of the policy that was given.
+7. An order's windows, grace and outcomes are those of the terms in force when it was logged. New
+   terms never change an instruction, a window or an outcome for an order that was logged before them.
 
 ## Other rules that a user would notice
 - A window starts on the order's date, and a replacement's on the day that it's ordered.

@@ -21,6 +21,7 @@ pub type Amount = policy.Amount
 pub type Money = policy.Money
 pub type Outcome = policy.Outcome
 pub type Policy = policy.Policy
+pub type PolicyId = policy.PolicyId
 pub type Window = policy.Window
 
 pub type Name = events.Name
@@ -33,6 +34,7 @@ pub type RequestItem = events.RequestItem
 pub type Scan = events.Scan
 pub type Parcel = events.Parcel
 pub type Inspection = events.Inspection
+pub type NewTerms = events.NewTerms
 
 pub type Tracker = tracker.Tracker
 pub type Notice = tracker.Notice

@@ -1,12 +1,18 @@
 // The entries of a store's log. In a file, each is one line of JSON.
 import json { Json }
 import time { Date }
-import ./policy { Money }
+import ./policy { Money, Policy }
 
 pub type Name = Text where not it.is_empty(), "can't be empty"
 pub type Quantity = Int where 1 <= it <= 100_000
 
-pub type Event = order(Order) | request(Request) | scan(Scan) | box(Parcel) | inspection(Inspection)
+pub type Event =
+  | order(Order)
+  | request(Request)
+  | scan(Scan)
+  | box(Parcel)
+  | inspection(Inspection)
+  | policy(NewTerms)
 
 pub Event is Json { tag = :member("type") }
 
@@ -44,6 +50,9 @@ pub Parcel is Json { return_id as "return" }
 
 pub data Inspection { date: Date, box: Name, sku: Name, grade: Name, quantity: Quantity = 1 }
 
+// The terms govern the orders that are logged after this.
+pub data NewTerms { date: Date, terms: Policy }
+
 // Refuses an unknown field, since a misspelled one would silently change what a customer gets.
 pub fn parse(line: [u8]) -> Event { json.decode_strict<Event>(line) }
 
@@ -55,5 +64,6 @@ pub fn Event.date(self) -> Date {
     :scan(scan) => scan.date
     :box(parcel) => parcel.date
     :inspection(inspection) => inspection.date
+    :policy(new) => new.date
   }
 }

@@ -32,6 +32,8 @@ test "a malformed line is refused" {
     `{"date":"2026-01-01","type":"box","box":"B","items":{"hat":1,"hat":2}}`,
     `{"date":"2026-01-01","type":"order","order":"A","items":[{"sku":"hat","price":-1}]}`,
     `{"date":"2026-01-01","type":"order","order":"A","items":[{"sku":"hat","price":1.999}]}`,
+    `{"date":"2026-01-01","type":"policy","terms":{"grace_days":40}}`,
+    `{"date":"2026-01-01","type":"policy","terms":{"window_days":1,"grace_days":1,"outcomes":{},"x":1}}`,
   )
   expect parse(line) fails json.Error { .. }
 }

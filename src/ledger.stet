@@ -25,8 +25,8 @@ pub type Ledger {
       or (instruction.task is :for_unit(id, _) and id < @units.size)
   }
 
-  // No unit is dropped, repriced or given a window of another length, and no instruction is changed
-  // or withdrawn.
+  // No unit is dropped, repriced, or given another policy or length of window, and no instruction
+  // is changed or withdrawn.
   claim every method {
     @units.size >= old @units.size
       and (every id in 0..old @units.size { is_same_purchase(@units[id], (old @units)[id]) })

@@ -1,9 +1,8 @@
 // Compares the tracker with a slow, plain model of the store's rules, on logs of a small, busy
 // store. The model shares no logic with the tracker: it searches whole lists, a day at a time.
-import json
 import random
 import time
-import ./events { Event, Name, Order, OrderItem, Parcel, Quantity, Request, RequestItem }
+import ./events { Event, Name, NewTerms, Order, OrderItem, Parcel, Quantity, Request, RequestItem }
 import ./helpers { box, day, inspection, scan, store_policy }
 import ./ledger { Instruction }
 import ./policy { Amount, Days, Outcome, Policy }
@@ -24,6 +23,7 @@ data Item {
   number: Int,
   sku: Text,
   cents: Int,
+  terms: Policy,
   days: Int,
   last_day: Int,
   place: Place = :customer("bought"),
@@ -40,6 +40,7 @@ data Thing { box: Text, sku: Text, item: Int? }
 
 data Model {
   policy: Policy,
+  former_grades: List<Text> = [],
   today: Int = 0,
   items: List<Item> = [],
   turns: Int = 0,
@@ -69,7 +70,8 @@ fn Model.is_timely(self, at: Int) -> Bool {
 fn Model.next_day(edit self) {
   @today += 1
   for at in 0..@items.size {
-    if @items[at].place is :expected(_) and @today > @items[at].last_day + @policy.grace_days {
+    if @items[at].place is :expected(_)
+        and @today > @items[at].last_day + @items[at].terms.grace_days {
       @items[at].place = :written_off
       @set_paid(at, 0, "never came")
     }
@@ -93,6 +95,7 @@ fn Model.order(edit self, order: Order) {
         number,
         sku: line.sku,
         cents,
+        terms: @policy,
         days,
         last_day: @today + days,
       })
@@ -207,7 +210,7 @@ fn Model.inspect_one(edit self, box: Str, sku: Str, grade: Str) {
     @uninspected.find_where(thing => thing.box == box and thing.sku == sku) else panic("it's there")
   at = @uninspected.remove(first).item else return
   item = @items[at]
-  outcome = @policy.outcomes[grade]
+  outcome = item.terms.outcomes[grade]
   why: Text = if @is_timely(at) { "graded {grade}" } else { "late" }
   if not @is_timely(at) or outcome is :send_back {
     @items[at].place = if @is_timely(at) { :customer(why) } else { :returned_late }
@@ -238,7 +241,21 @@ fn Model.record(edit self, event: Event) {
     :inspection(graded) => for _ in 0..graded.quantity {
       @inspect_one(graded.box, graded.sku, graded.grade)
     }
+    :policy(new) => {
+      @former_grades.extend(@policy.outcomes.keys())
+      @policy = new.terms
+    }
   }
+}
+
+// The generated logs have no other mistake than a wrong grade.
+fn Model.refuses(self, event: Event) -> Bool {
+  :inspection(graded) = event else return false
+  things = @uninspected.filter(thing => thing.box == graded.box and thing.sku == graded.sku)
+  things[..graded.quantity].any(thing => match thing.item {
+    some(at) => not @items[at].terms.outcomes.has(graded.grade)
+    none => not @policy.outcomes.has(graded.grade) and not @former_grades.has(graded.grade)
+  })
 }
 
 fn pick(edit rng: random.Rng, words: [Str]) -> Text { words[rng.below(words.size)] }
@@ -267,9 +284,11 @@ fn any_outcome(edit rng: random.Rng) -> Outcome {
   }
 }
 
+const grades: List<Text> = ["new", "worn", "broken", "stained"]
+
 fn any_policy(edit rng: random.Rng) -> Policy {
   var outcomes = Map<Text, Outcome>(), category_window_days = Map<Text, Days>()
-  for grade in ["new", "worn", "broken"] { outcomes[grade] = any_outcome(edit rng) }
+  for grade in grades { outcomes[grade] = any_outcome(edit rng) }
   for category in ["electronics", "clothes"] {
     if rng.below(3) > 0 { category_window_days[category] = any_days(edit rng) }
   }
@@ -310,6 +329,12 @@ fn Model.any_event(self, edit rng: random.Rng, step: Int) -> Event {
   date = day(@today)
   orders = @items.count(item => item.number == 1)
   returns = @known_returns.size
+  if rng.below(25) == 0 {
+    var terms = any_policy(edit rng)
+    terms.outcomes.swap_remove(grades[rng.below(grades.size)])
+    return :policy(NewTerms { date, terms })
+  }
+
   match rng.below(12) {
     0 => :order(Order {
       date,
@@ -338,7 +363,7 @@ fn Model.any_event(self, edit rng: random.Rng, step: Int) -> Event {
     6..=9 if not @uninspected.is_empty() => {
       thing = @uninspected[rng.below(@uninspected.size)]
       alike = @uninspected.count(other => other.box == thing.box and other.sku == thing.sku)
-      grade = pick(edit rng, ["new", "new", "worn", "broken"])
+      grade = pick(edit rng, ["new", "new", "new", "worn", "broken", "stained"])
       inspection(@today, thing.box, thing.sku, grade, 1 + rng.below(alike))
     }
     6..=9 if @items.last_where(item => item.place is :expected(_)) is some(item) =>
@@ -421,6 +446,11 @@ fn compare(policy: Policy, seed: u64) -> Tracker {
     }
 
     event = model.any_event(edit rng, step)
+    if model.refuses(event) {
+      expect tracker.record(event) fails :unknown_grade(_) | :grade_not_in_terms(_, _)
+      continue
+    }
+
     model.record(event)
     tracker.record(event)
     daily.record(event)
@@ -431,6 +461,7 @@ fn compare(policy: Policy, seed: u64) -> Tracker {
   }
 
   // Asking for a report between events changes no instruction, and no instruction's number.
+  tracker.advance_to(day(model.today))
   expect daily.ledger.instructions == tracker.ledger.instructions
   tracker
 }
@@ -448,6 +479,7 @@ test "the generated logs reach the rare cases" {
     tracker = compare(store_policy(), u64(seed))
     for unit in tracker.ledger.units {
       if unit.earlier_skus.size >= 2 { reached.add("exchanged twice") }
+      if unit.policy > 0 and unit.state is :refunded(_) { reached.add("under new terms") }
       if unit.price == 0.00 and unit.state is :refunded(_) { reached.add("free") }
       if place_of(unit) is :expected(some(_)) { reached.add("missing") }
     }
@@ -479,6 +511,7 @@ test "the generated logs reach the rare cases" {
     "reopened",
     "scanned first",
     "scanned too early",
+    "under new terms",
     "unknown_order",
     "window_closed",
   ]
@@ -489,6 +522,7 @@ fn any_log(policy: Policy, seed: u64) -> List<Event> {
   for step in 0..80 {
     for _ in 0..any_quiet_days(edit rng) { model.next_day() }
     event = model.any_event(edit rng, step)
+    if model.refuses(event) { continue }
     model.record(event)
     log.push(event)
   }
@@ -503,7 +537,7 @@ fn instructions_for_first(count: Int, tracker: Tracker) -> List<Instruction> {
 test "new terms change nothing for the orders that were logged before them" (seed: u64) {
   var rng = random.new(seed)
   opening = any_policy(edit rng)
-  terms = json.encode(any_policy(edit rng))
+  terms = any_policy(edit rng)
   log = any_log(opening, seed)
   change_at = rng.below(log.size)
 
@@ -511,9 +545,7 @@ test "new terms change nothing for the orders that were logged before them" (see
   for at, event in log {
     if at == change_at {
       earlier = changed.ledger.units.size
-      changed.record(
-        events.parse(`{"type":"policy","date":"` + "{event.date()}" + `","terms":` + terms + "}")
-      )
+      changed.record(:policy(NewTerms { date: event.date(), terms }))
     }
 
     unchanged.record(event)

@@ -22,6 +22,9 @@ pub data Policy {
 
 pub Policy is Json
 
+// The opening policy is 0, and each policy line in the log takes the next number.
+pub type PolicyId = Size
+
 // Refuses an unknown field, since a misspelled one would silently change what customers get.
 pub fn parse(source: [u8]) -> Policy { json.decode_strict<Policy>(source) }
 

@@ -3,11 +3,11 @@
 import time { Date }
 import ./events { Event, Order, OrderItem, Parcel, Scan }
 import ./ledger { Instruction, Ledger }
-import ./policy { Policy, Window }
+import ./policy { Days, Policy, Window }
 import ./units { Change, Unit }
 
 // The terms on which one unit was sold.
-pub spec data Terms { order: Text, sku: Text, cents: Int, opened: Date, days: Int }
+pub spec data Terms { order: Text, sku: Text, cents: Int, opened: Date, days: Int, policy: Int }
 
 pub spec fn terms_of(bought: [Unit]) -> [Terms] {
   bought.map(unit => Terms {
@@ -16,24 +16,43 @@ pub spec fn terms_of(bought: [Unit]) -> [Terms] {
     cents: unit.price.units,
     opened: unit.window.opened,
     days: unit.window.days,
+    policy: unit.policy,
   })
 }
 
-pub spec fn terms_sold(rules: Policy, order: Order, items: [OrderItem]) -> [Terms] {
-  items.flat_map(item => copies(line_terms(rules, order, item), item.quantity))
+pub spec fn terms_sold(policies: [Policy], order: Order, items: [OrderItem]) -> [Terms] {
+  items.flat_map(item => copies(line_terms(policies, order, item), item.quantity))
 }
 
-pub spec fn line_terms(rules: Policy, order: Order, item: OrderItem) -> Terms {
+// An order is sold under the latest policy.
+pub spec fn line_terms(policies: [Policy], order: Order, item: OrderItem) -> Terms {
   Terms {
     order: order.order,
     sku: item.sku,
     cents: item.price.units,
     opened: order.date,
-    days: rules.promised_days(item.category),
+    days: if policies.last() is some(latest) { latest.promised_days(item.category) } else { 0 },
+    policy: policies.size - 1,
   }
 }
 
 pub spec fn copies(terms: Terms, count: Int) -> [Terms] { range_list(0, count).map(_ => terms) }
+
+pub spec fn grace_for(policies: [Policy], unit: Unit) -> Days {
+  if policies.get(unit.policy) is some(own) { own.grace_days } else { 0 }
+}
+
+// Each unit that's past its own grace has been given up on, and the others are as they were.
+pub spec fn only_time_has_passed(
+  policies: [Policy],
+  before: [Unit],
+  after: [Unit],
+  date: Date,
+) -> Bool {
+  after.size == before.size and every id, was in before {
+    after[id] == if was.is_overdue(grace_for(policies, was), date) { was.given_up() } else { was }
+  }
+}
 
 pub spec fn none_came_in(before: [Unit], after: [Unit]) -> Bool {
   every id, unit in after {
@@ -93,12 +112,12 @@ pub spec fn shows_handover(event: Event, earlier: [Scan], return_id: Text, windo
       parcel.return_id is some(label) and label == return_id and window.covers(parcel.date)
     :request(request) => request.return_id == return_id
       and any scan in earlier { is_scanned_in(scan, return_id, window) }
-    :order(_) | :inspection(_) => false
+    :order(_) | :inspection(_) | :policy(_) => false
   }
 }
 
-// Whether the event and the policy are grounds for this change to the unit.
-pub spec fn is_called_for(rules: Policy, event: Event, unit: Unit, change: Change) -> Bool {
+// Whether the event and the unit's own policy are grounds for this change to it.
+pub spec fn is_called_for(policies: [Policy], event: Event, unit: Unit, change: Change) -> Bool {
   match change {
     :authorize(return_id, wish) => event is :request(request)
       and request.return_id == return_id
@@ -114,8 +133,9 @@ pub spec fn is_called_for(rules: Policy, event: Event, unit: Unit, change: Chang
       and inspection.box == box
       and inspection.sku == unit.sku
       and inspection.grade == grade
-      and rules.outcomes.get(grade) == outcome
-    :give_up(grace) => grace == rules.grace_days
+      and policies.get(unit.policy) is some(own)
+      and own.outcomes.get(grade) == outcome
+    :give_up(grace) => grace == grace_for(policies, unit)
     :arrive(_, _, _) | :miss(_, _) => event is :box(_)
     :hand_over(_, _) => event is :scan(_) | :box(_) | :request(_)
   }

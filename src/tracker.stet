@@ -2,17 +2,18 @@
 import time { Date }
 import ./events { Event, Inspection, Order, OrderItem, Parcel, Request, RequestItem, Scan }
 import ./ledger { Ledger, UnitId, Unmatched }
-import ./policy { Days, Policy, Window, last_day_number }
+import ./policy { Policy, Window, last_day_number }
 import ./rules {
-  are_from, copies, count_received, count_unmatched, is_accounted_for, is_called_for, is_scanned_in,
-  line_terms, made_on, none_came_in, shows_handover, terms_of, terms_sold,
+  are_from, copies, count_received, count_unmatched, grace_for, is_accounted_for, is_called_for,
+  is_scanned_in, line_terms, made_on, none_came_in, only_time_has_passed, shows_handover, terms_of,
+  terms_sold,
 }
 import ./units { Change, Unit, Wish, is_same_purchase }
 
 part tracker_proofs
 
 pub type Tracker {
-  policy: Policy,
+  policies: List<Policy>,  // by PolicyId
   pub readonly today: Date = Date { year: 0, month: 1, day: 1 },
   pub readonly ledger: Ledger = Ledger.new(),
   pub readonly notices: List<Notice> = [],
@@ -27,17 +28,19 @@ pub type Tracker {
   claim every method { @ledger.units.size >= old @ledger.units.size }
   claim every method { @ledger.instructions.starts_with(old @ledger.instructions) }
 
-  // Nor does it change the policy, or a unit's order, number, price or length of window.
-  claim every method { identical(@policy, old @policy) }
+  // Nor does it change a unit's order, number, price, policy or length of window.
   claim every method {
     every id, unit in old @ledger.units {
       @ledger.units.get(id) is some(now) and is_same_purchase(now, unit)
     }
   }
 
-  // The store never waits for goods beyond the policy's grace.
-  claim every unit in @ledger.units { not unit.is_overdue(@policy.grace_days, @today) }
-  claim has_deadlines(@ledger.units, @policy.grace_days, @deadlines.items())
+  claim @policies.size > 0
+  claim every unit in @ledger.units { unit.policy < @policies.size }
+
+  // The store never waits for goods beyond their own grace.
+  claim every unit in @ledger.units { not unit.is_overdue(grace_for(@policies, unit), @today) }
+  claim has_deadlines(@ledger.units, @policies, @deadlines.items())
   claim is_heap(@deadlines.items(), is_earlier)
 
   // No unit of a return can be overlooked by its scans or its boxes.
@@ -88,6 +91,7 @@ pub type Mistake =
   | scanned_in_future
   | unknown_box(Text)
   | unknown_grade(Text)
+  | grade_not_in_terms(order: Text, grade: Text)
   | not_in_box(box: Text, sku: Text, left: Int)
 
 Mistake is Shown {
@@ -100,15 +104,17 @@ Mistake is Shown {
       :scanned_in_future => "a scan can't be logged before it's made"
       :unknown_box(id) => "box {id} hasn't been received"
       :unknown_grade(grade) => "the policy has no outcome for the grade {grade}"
+      :grade_not_in_terms(order, grade) =>
+        "the terms of order {order} have no outcome for the grade {grade}"
       :not_in_box(box, sku, left) => "box {box} has {left} of {sku} left to inspect"
     }
   }
 }
 
 pub fn Tracker.new(take policy: Policy) -> Tracker {
-  claim identical(result.policy, policy)
+  claim identical(result.policies, [policy])
 
-  Tracker { policy }
+  Tracker { policies: [policy] }
 }
 
 // Takes the log's next event. Events have to come in order of date, since one that's slipped in
@@ -116,7 +122,8 @@ pub fn Tracker.new(take policy: Policy) -> Tracker {
 pub fn Tracker.record(edit self, event: Event) fails Mistake {
   claim if fails { identical(self, old self) }
 
-  // Only these mistakes refuse an order, a request, a scan or a box. Being late isn't one.
+  // Only these mistakes refuse an order, a request, a scan, a box or new terms. Being late isn't
+  // one.
   claim if event is not :inspection(_) {
     fails
       == (event.date() < old @today or match event {
@@ -124,25 +131,34 @@ pub fn Tracker.record(edit self, event: Event) fails Mistake {
         :request(request) => (old @returns).has(request.return_id)
         :scan(scan) => made_on(scan) > scan.date
         :box(parcel) => (old @boxes).has(parcel.box)
-        :inspection(_) => false
+        :inspection(_) | :policy(_) => false
       })
   }
 
   claim if succeeds { @today == event.date() }
 
-  // A unit is only authorized as a request asks, settled by the policy's outcome for a grade of its
-  // own box and SKU, and given up on by the policy's grace. The ledger makes no change that a unit
+  // New terms are filed after the earlier ones, which never change, and they touch no unit.
+  claim identical(
+    @policies,
+    if succeeds and event is :policy(new) { old @policies + [new.terms] } else { old @policies },
+  )
+  claim if succeeds and event is :policy(_) {
+    only_time_has_passed(old @policies, old @ledger.units, @ledger.units, @today)
+  }
+
+  // A unit is only authorized as a request asks, settled by its policy's outcome for a grade of its
+  // own box and SKU, and given up on by its policy's grace. The ledger makes no change that a unit
   // doesn't allow.
   claim before Ledger.apply(books, id, on, change) {
     if books.units.get(id) is some(unit) and unit.allows(on, change) {
-      is_called_for(old @policy, event, unit, change)
+      is_called_for(old @policies, event, unit, change)
     }
   }
 
-  // An order adds just the units that were bought, each with its price and the policy's window. No
-  // other event adds any.
+  // An order adds just the units that were bought, each with its price, the latest policy and that
+  // policy's window. No other event adds any.
   claim if succeeds and event is :order(order) {
-    terms_of(@ledger.units[old @ledger.units.size..]) == terms_sold(@policy, order, order.items)
+    terms_of(@ledger.units[old @ledger.units.size..]) == terms_sold(@policies, order, order.items)
   } else {
     @ledger.units.size == old @ledger.units.size
   }
@@ -184,6 +200,7 @@ pub fn Tracker.record(edit self, event: Event) fails Mistake {
     }
     :box(parcel) => @receive(parcel)
     :inspection(inspection) => @inspect(inspection)
+    :policy(new) => @policies.push(new.terms)
   }
 }
 
@@ -192,13 +209,11 @@ pub fn Tracker.advance_to(edit self, date: Date) fails Mistake {
   claim fails == (date < old @today)
   claim if fails { identical(self, old self) }
 
-  // It gives up on all that's past the policy's grace, and touches nothing else.
-  spec grace = old @policy.grace_days
+  // It gives up on all that's past its grace, and touches nothing else.
+  claim identical(@policies, old @policies)
   claim @ledger.units.size == old @ledger.units.size
   claim if succeeds {
-    @today == date and every id, unit in old @ledger.units {
-      @ledger.units[id] == if unit.is_overdue(grace, date) { unit.given_up() } else { unit }
-    }
+    @today == date and only_time_has_passed(@policies, old @ledger.units, @ledger.units, date)
   }
 
   claim every sku: Text {
@@ -209,8 +224,10 @@ pub fn Tracker.advance_to(edit self, date: Date) fails Mistake {
 
   // It gives up as of the day after the grace, however much later the report is asked for.
   claim before Ledger.apply(books, id, on, change) {
-    change == :give_up(grace)
-      and if books.units.get(id) is some(unit) { on.day_number() == unit.window.deadline(grace) }
+    change is :give_up(grace)
+      and if books.units.get(id) is some(unit) {
+        grace == grace_for(old @policies, unit) and on.day_number() == unit.window.deadline(grace)
+      }
   }
 
   proof time.epoch_day_is_monotonic(date, @today)
@@ -221,19 +238,21 @@ pub fn Tracker.advance_to(edit self, date: Date) fails Mistake {
     }
 
     invariant is_heap(@deadlines.items(), is_earlier)
-    invariant has_deadlines(@ledger.units, grace, @deadlines.items())
+    invariant has_deadlines(@ledger.units, @policies, @deadlines.items())
     invariant @ledger.units.size == old @ledger.units.size
     invariant every at, unit in old @ledger.units {
       @ledger.units[at] == unit
-        or unit.is_overdue(grace, date) and @ledger.units[at] == unit.given_up()
+        or unit.is_overdue(grace_for(@policies, unit), date)
+          and @ledger.units[at] == unit.given_up()
     }
 
     proof first_deadline_is_earliest(@deadlines.items())
     proof time.epoch_day_is_monotonic(date, due)
-    change = Change.give_up(@policy.grace_days)
+    grace = @policy_for(id).grace_days
+    change = Change.give_up(grace)
     if @ledger.units[id].allows(due, change) { @ledger.apply(id, due, change) }
     spec pending = @deadlines.items()
-    prove has_deadlines(@ledger.units, grace, pending)
+    prove has_deadlines(@ledger.units, @policies, pending)
     prove not @ledger.units[id].is_overdue(grace, due)
     @deadlines.pop(is_earlier)
     prove every deadline in pending { deadline == (due, id) or @deadlines.items().has(deadline) }
@@ -250,6 +269,8 @@ pub fn Tracker.advance_to(edit self, date: Date) fails Mistake {
 // Ties go by unit, so that instructions get the same numbers in every run.
 fn is_earlier(a: (Date, UnitId), b: (Date, UnitId)) -> Bool { a < b }
 
+fn Tracker.policy_for(self, id: UnitId) -> read Policy { @policies[@ledger.units[id].policy] }
+
 fn Tracker.find_mistake(self, event: Event) -> Mistake? {
   match event {
     :order(order) => if @orders.has(order.order) { return :repeated_order(order.order) }
@@ -260,10 +281,17 @@ fn Tracker.find_mistake(self, event: Event) -> Mistake? {
     :box(parcel) => if @boxes.has(parcel.box) { return :repeated_box(parcel.box) }
     :inspection(Inspection { box, sku, grade, quantity, .. }) => {
       contents = @boxes.get(box) else return :unknown_box(box)
-      if not @policy.outcomes.has(grade) { return :unknown_grade(grade) }
-      left = contents.get(sku).map(goods => goods.matched.size + goods.unmatched) else 0
+      if not @policies.any(each => each.outcomes.has(grade)) { return :unknown_grade(grade) }
+      goods = contents.get(sku) else return :not_in_box(box, sku, 0)
+      left = goods.matched.size + goods.unmatched
       if quantity > left { return :not_in_box(box, sku, left) }
+
+      // A return's units are all of one order, so the first speaks for the rest.
+      if goods.matched.first() is some(id) and not @policy_for(id).outcomes.has(grade) {
+        return :grade_not_in_terms(@ledger.units[id].order, grade)
+      }
     }
+    :policy(_) => {}
   }
 
   none
@@ -271,11 +299,12 @@ fn Tracker.find_mistake(self, event: Event) -> Mistake? {
 
 fn Tracker.add_order(edit self, order: Order) {
   spec first = old @ledger.units.size
-  claim terms_of(@ledger.units[first..]) == terms_sold(@policy, order, order.items)
+  claim terms_of(@ledger.units[first..]) == terms_sold(@policies, order, order.items)
   claim every id, unit in @ledger.units {
     if id < first { unit == (old @ledger.units)[id] } else { unit.state is :kept }
   }
 
+  latest = @policies.size - 1
   var ids = List<UnitId>()
   for line, item in order.items {
     invariant every id in ids {
@@ -283,9 +312,9 @@ fn Tracker.add_order(edit self, order: Order) {
     }
 
     invariant first <= @ledger.units.size
-    invariant terms_of(@ledger.units[first..]) == terms_sold(@policy, order, order.items[..line])
+    invariant terms_of(@ledger.units[first..]) == terms_sold(@policies, order, order.items[..line])
 
-    window = Window { opened: order.date, days: @policy.window_days_for(item.category) }
+    window = Window { opened: order.date, days: @policies[latest].window_days_for(item.category) }
     for added in 0..item.quantity {
       invariant every id in ids {
         id < @ledger.units.size and @ledger.units[id].order == order.order
@@ -293,10 +322,11 @@ fn Tracker.add_order(edit self, order: Order) {
 
       invariant first <= @ledger.units.size
       invariant terms_of(@ledger.units[first..])
-        == terms_sold(@policy, order, order.items[..line])
-          + copies(line_terms(@policy, order, item), added)
+        == terms_sold(@policies, order, order.items[..line])
+          + copies(line_terms(@policies, order, item), added)
 
-      ids.push(@ledger.add(Unit.new(order.order, ids.size + 1, item.sku, item.price, window)))
+      unit = Unit.new(order.order, ids.size + 1, item.sku, item.price, window, latest)
+      ids.push(@ledger.add(unit))
     }
   }
 
@@ -327,7 +357,7 @@ fn Tracker.authorize_items(edit self, request: Request) {
 
   claim before Ledger.apply(books, id, _, change) {
     if books.units.get(id) is some(unit) {
-      is_called_for(old @policy, :request(request), unit, change)
+      is_called_for(old @policies, :request(request), unit, change)
     }
   }
 
@@ -346,7 +376,7 @@ fn Tracker.authorize_items(edit self, request: Request) {
       invariant are_kept_or_authorized(old @ledger.units, @ledger.units, request.return_id, @today)
 
       @ledger.apply(id, @today, :authorize(request.return_id, wish_for(request, item)))
-      if @ledger.units[id].window.first_day_past_grace(@policy.grace_days) is some(date) {
+      if @ledger.units[id].window.first_day_past_grace(@policy_for(id).grace_days) is some(date) {
         @deadlines.push((date, id), is_earlier)
       }
     }
@@ -609,11 +639,10 @@ fn Tracker.inspect(edit self, inspection: Inspection) {
   claim are_kept_or_settled(old @ledger.units, @ledger.units)
   claim before Ledger.apply(books, id, on, change) {
     if books.units.get(id) is some(unit) and unit.allows(on, change) {
-      is_called_for(old @policy, :inspection(inspection), unit, change)
+      is_called_for(old @policies, :inspection(inspection), unit, change)
     }
   }
 
-  outcome = @policy.outcomes[inspection.grade]
   edit goods = @boxes[inspection.box][inspection.sku]
   var left: Int = inspection.quantity
   while left > 0 {
@@ -627,6 +656,7 @@ fn Tracker.inspect(edit self, inspection: Inspection) {
     id = goods.matched.pop_front() else break
     prove id < @ledger.units.size
       and (@ledger.units[id].box() != inspection.box or @ledger.units[id].sku == inspection.sku)
+    outcome = @policies[@ledger.units[id].policy].outcomes[inspection.grade]
     @ledger.apply(id, @today, :inspect(inspection.box, inspection.grade, outcome))
     left -= 1
   }

@@ -1,5 +1,5 @@
 import random
-import ./events { OrderItem }
+import ./events { NewTerms, OrderItem }
 import ./ledger { Task }
 import ./policy { Amount, Money }
 import ./helpers {
@@ -297,6 +297,39 @@ test "a category's window can be longer than the store's, and a replacement's is
   ])
   expect tracker.tasks() == [:for_unit(2, :replace("clock", :graded("new")))]
   expect tracker.unit(3).window.last_day() == day(1001)
+}
+
+fn new_terms(on: Int, terms: Policy) -> Event { :policy(NewTerms { date: day(on), terms }) }
+
+fn strict_policy() -> Policy {
+  Policy { window_days: 0, grace_days: 0, outcomes: Map.of_pairs([("stained", :send_back)]) }
+}
+
+test "a replacement keeps its order's window, grace and outcomes" {
+  var tracker = track([
+    new_terms(0, strict_policy()),
+    exchange(1, "R", "radio", "clock"),
+    box(2, "B", "R", "radio"),
+    inspection(3, "B", "radio", "new"),
+    early_request(17, "S", "clock"),
+    scan(17, "S"),
+    box(27, "C", "S", "clock"),
+  ])
+  expect tracker.record(inspection(28, "C", "clock", "stained")) fails :grade_not_in_terms(
+    "A",
+    "stained",
+  )
+  tracker.record(inspection(28, "C", "clock", "worn"))
+  expect tracker.tasks()[2..] == [:for_unit(2, :charge_again(15.00, :graded("worn")))]
+}
+
+test "unmatched goods may have any grade that's been named so far" {
+  var tracker = track([request(1, "R", "shirt"), box(2, "B", "R", "shirt", 3)])
+  expect tracker.record(inspection(2, "B", "shirt", "stained")) fails :unknown_grade("stained")
+  tracker.record(new_terms(2, strict_policy()))
+  expect tracker.record(inspection(2, "B", "shirt", "stained", 2)) fails :grade_not_in_terms(_, _)
+  for grade in ["new", "stained", "worn"] { tracker.record(inspection(2, "B", "shirt", grade)) }
+  expect tracker.tasks()[1..] == [:for_unit(0, :refund(20.00, :graded("new")))]
 }
 
 test "a window or a grace that outlasts the calendar never runs out" {

@@ -2,12 +2,11 @@
 part of tracker
 
 // Each unit that's awaited has a deadline, unless its grace outlasts the calendar.
-spec fn has_deadlines(all_units: [Unit], grace: Days, deadlines: [(Date, UnitId)]) -> Bool {
+spec fn has_deadlines(all_units: [Unit], policies: [Policy], deadlines: [(Date, UnitId)]) -> Bool {
   every id, unit in all_units {
-    if unit.is_awaited() and unit.window.deadline(grace) <= last_day_number {
-      any deadline in deadlines {
-        deadline.0.day_number() == unit.window.deadline(grace) and deadline.1 == id
-      }
+    due = unit.window.deadline(grace_for(policies, unit))
+    if unit.is_awaited() and due <= last_day_number {
+      any deadline in deadlines { deadline.0.day_number() == due and deadline.1 == id }
     }
   }
 }

@@ -1,6 +1,6 @@
 // The life of one purchased unit. Every decision about a customer's money or goods is made here.
 import time { Date }
-import ./policy { Days, Money, Outcome, Window, share }
+import ./policy { Days, Money, Outcome, PolicyId, Window, share }
 
 pub type State =
   | kept      // the customer has what they bought
@@ -49,6 +49,7 @@ pub type Unit {
   pub readonly order: Text,
   pub readonly number: Int,  // counts from 1 within its order
   pub readonly price: Money,
+  pub readonly policy: PolicyId,               // the one in force when its order was logged
   pub readonly sku: Text,                      // of its latest replacement, if it has had one
   pub readonly earlier_skus: List<Text> = [],  // what it was before each exchange
   pub readonly window: Window,
@@ -70,8 +71,15 @@ pub type Unit {
     date.day_number() >= @window.opened.day_number()
   }
 
-pub fn Unit.new(order: Str, number: Int, sku: Str, price: Money, window: Window) -> Unit {
-  Unit { order, number, price, sku, window }
+pub fn Unit.new(
+  order: Str,
+  number: Int,
+  sku: Str,
+  price: Money,
+  window: Window,
+  policy: PolicyId = 0,
+) -> Unit {
+  Unit { order, number, price, policy, sku, window }
 }
 
 // What the customer has been given back for this unit.
@@ -236,6 +244,7 @@ pub spec fn is_same_purchase(a: Unit, b: Unit) -> Bool {
   a.order == b.order
     and a.number == b.number
     and a.price == b.price
+    and a.policy == b.policy
     and a.window.days == b.window.days
 }
 
