@@ -255,6 +255,66 @@ test "each order has the grades and the outcomes of its own terms" with scenario
   })
 }
 
+// Two hats, of which A/1 is a replacement from Jan 10, and then the request for both.
+fn original_and_replacement(both: Event) -> List<Event> {
+  [
+    order_of_hats("A", [20.00, 20.00]),
+    exchange(4, "R1", "hat", "hat"),
+    box(9, "X1", "R1", "hat"),
+    inspection(9, "X1", "hat", "new"),
+    both,
+  ]
+}
+
+test "timely goods are refunded, whether their box or their scan is logged first" with scenarios {
+  var entries = original_and_replacement(request(11, "R2", "hat", 2))
+  entries.extend([box(45, "X2", "R2", "hat"), inspection(45, "X2", "hat", "new")])
+  entries.insert(each(5, 6), scan(45, "R2", scanned: 7))
+  expected = """
+    As of 2026-02-15
+
+    Instructions
+    1  2026-01-10  A/1  replace with hat  graded new
+    2  2026-02-15  A/2  refund 20.00      graded new
+
+    Units
+    A/1  hat > hat  missing   R2 for a refund, late, not in box X2
+    A/2  hat        refunded  20.00 of 20.00
+
+    Notices
+    2026-02-15  R2  scan of 2026-01-08 is before the window opened
+
+    """
+  with_tool(() => {
+    expect run_command("policy --today 2026-02-15", input: lines_of(entries))
+      == CommandResult { stdout: expected }
+  })
+}
+
+test "a unit that loses its goods after its grace is charged again that day" with scenarios {
+  log = lines_of(original_and_replacement(early_request(11, "R2", "hat", 2))) + lines_of([
+    box(45, "X2", "R2", "hat"),
+    scan(45, "R2", scanned: 7),
+    inspection(51, "X2", "hat", "new"),
+  ])
+  expected = """
+    Instructions
+    1  2026-01-10  A/1  replace with hat    graded new
+    2  2026-01-12  A/1  refund 20.00        early, before the goods came
+    3  2026-01-12  A/2  refund 20.00        early, before the goods came
+    4  2026-02-11  A/2  charge again 20.00  the goods never came
+    5  2026-02-21  A/1  charge again 20.00  the goods never came
+    6  2026-02-21  A/2  refund 20.00        graded new
+
+    Units
+    A/1  hat > hat  never came  R2 for a refund, late
+    A/2  hat        refunded    20.00 of 20.00
+    """
+  with_tool(() => {
+    expect run_command("policy --today 2026-02-21", input: log).stdout.contains(expected)
+  })
+}
+
 test "a line that contradicts the log is refused, with the reason" with scenarios {
   (event, message): (Event, Text) = each(
     (scan(1, "R"), "dates can't go back, and the log has reached 2026-01-03"),
