@@ -116,6 +116,13 @@ pub spec fn shows_handover(event: Event, earlier: [Scan], return_id: Text, windo
   }
 }
 
+// Whether no timely unit of this one's SKU, on its return, has yet to come.
+pub spec fn has_none_timely_to_come(all_units: [Unit], like: Unit) -> Bool {
+  like.return_id() is some(return_id) and every unit in all_units {
+    not (unit.sku == like.sku and unit.is_timely() and unit.is_expected_on(return_id))
+  }
+}
+
 // Whether the event and the unit's own policy are grounds for this change to it.
 pub spec fn is_called_for(policies: [Policy], event: Event, unit: Unit, change: Change) -> Bool {
   match change {

@@ -4,9 +4,9 @@ import ./events { Event, Inspection, Order, OrderItem, Parcel, Request, RequestI
 import ./ledger { Ledger, UnitId, Unmatched }
 import ./policy { Policy, Window, last_day_number }
 import ./rules {
-  are_from, copies, count_received, count_unmatched, grace_for, is_accounted_for, is_called_for,
-  is_scanned_in, line_terms, made_on, none_came_in, only_time_has_passed, shows_handover, terms_of,
-  terms_sold,
+  are_from, copies, count_received, count_unmatched, grace_for, has_none_timely_to_come,
+  is_accounted_for, is_called_for, is_scanned_in, line_terms, made_on, none_came_in,
+  only_time_has_passed, shows_handover, terms_of, terms_sold,
 }
 import ./units { Change, Unit, Wish, is_same_purchase }
 
@@ -152,6 +152,15 @@ pub fn Tracker.record(edit self, event: Event) fails Mistake {
   claim before Ledger.apply(books, id, on, change) {
     if books.units.get(id) is some(unit) and unit.allows(on, change) {
       is_called_for(old @policies, event, unit, change)
+    }
+  }
+
+  // No goods are sent back as late while a timely unit that they could be has yet to come.
+  claim before Ledger.apply(books, id, on, change) {
+    if books.units.get(id) is some(unit)
+        and unit.allows(on, change)
+        and change is :inspect(_, _, _) {
+      unit.is_timely() or has_none_timely_to_come(books.units, unit)
     }
   }
 

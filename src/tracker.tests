@@ -495,3 +495,40 @@ test "of like items, the customer is refunded for the dearest that could have co
   expect tracker.ledger.units.sum(unit => unit.refunded().units)
     == prices.sorted().last_items(as_new).sum(price => price.units)
 }
+
+test "no goods go back as late while a timely unit has yet to come, in any order of lines" (
+  seed: u64,
+) {
+  var rng = random.new(seed)
+  var tracker = like_hats_on_a_return(edit rng), today = 10 + rng.below(50)
+  var uninspected = List<Text>(), inspected = 0
+  known = tracker.ledger.instructions.size
+  for step in 0..12 {
+    today += rng.below(4)
+    given = tracker.ledger.instructions.size
+    match rng.below(3) {
+      0 => tracker.record(
+        scan(today, "R", scanned: rng.below(if rng.below(2) == 0 { 10 } else { today }))
+      )
+      1 if not uninspected.is_empty() => {
+        tracker.record(
+          inspection(today, uninspected.remove(rng.below(uninspected.size)), "hat", "new")
+        )
+        inspected += 1
+      }
+      else => {
+        tracker.record(box(today, "B{step}", "R", "hat"))
+        uninspected.push("B{step}")
+      }
+    }
+
+    if tracker.tasks()[given..].any(task => task is :for_unit(_, :send_back(_, :late))) {
+      expect not tracker.ledger.units.any(unit => unit.is_timely() and unit.is_expected_on("R"))
+    }
+
+    // Each hat that's inspected settles one unit at most.
+    settled = tracker.ledger.units.count(unit => not unit.is_on("R"))
+      + tracker.tasks()[known..].count(task => task is :for_unit(_, :send_back(_, :late)))
+    expect settled <= inspected
+  }
+}
