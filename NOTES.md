@@ -1,9 +1,7 @@
 # Notes
 
 ## Open questions about the spec
-- **Should a box be matched again at inspection?** If a scan is logged after a late, short box, and
-  is older than a replacement on that return, the box may already be matched to the replacement, and
-  is then sent back as late.
+None.
 
 ## Rules that must always hold
 1. Every unit that was bought is in exactly one state, and none is ever lost from the books.
@@ -17,6 +15,9 @@
 6. An instruction that staff may have carried out is never changed or withdrawn as the log grows.
 7. An order's windows, grace and outcomes are those of the terms in force when it was logged. New
    terms never change an instruction, a window or an outcome for an order that was logged before them.
+8. No goods are sent back as late while a timely unit of their SKU on their return has yet to come.
+9. However a box is matched, each item in it settles at most one unit, and no instruction already
+   given is changed.
 
 ## Other rules that a user would notice
 - A window starts on the order's date, and a replacement's on the day that it's ordered.
@@ -34,7 +35,10 @@
   such a unit, the scan gives one notice. If its date was wrong, log the scan again.
 - A scan for an unknown return gives a notice, and counts if that return is requested later. A box
   for one is sent back, so log a drop-off's request before its box.
-- Lateness is judged at inspection, by the scans that have been logged by then.
+- Lateness is judged at inspection, by the scans that have been logged by then. Goods that were
+  taken for a late unit settle a timely one that has yet to come, chosen as for a short box. The late
+  unit is then missing. If its grace has run out, it never came, and any early refund is charged again
+  that day.
 - Goods are matched only to the return on their box's label, and the rest are sent back at once.
   Log a box that holds two returns as two boxes.
 - A short box is taken to hold the timely units first, and then those whose windows closed last. Ties

@@ -67,14 +67,16 @@ pub fn Ledger.apply(edit self, id: UnitId, today: Date, change: Change) {
   claim @units.size == old @units.size
   claim every other, unit in @units { other == id or unit == (old @units)[other] }
 
-  claim if change is :hand_over(_, _) | :arrive(_, _, _) | :miss(_, _) {
+  claim if change is :hand_over(_, _) | :arrive(_, _, _) | :miss(_, _) | :unmatch(_) {
     @instructions == old @instructions
   }
 
-  // Only a request starts a wait, and giving up ends it.
+  // Only a request or the loss of its goods starts a wait, and giving up ends it.
   claim if @units[id].is_awaited() {
     @units[id].window == before.window
-      and (before.is_awaited() or change is :authorize(_, _) and before.window.covers(today))
+      and (before.is_awaited()
+        or change is :unmatch(_)
+        or change is :authorize(_, _) and before.window.covers(today))
   }
 
   claim if change is :give_up(_) { @units[id] == before.given_up() }
@@ -94,10 +96,10 @@ pub fn Ledger.apply(edit self, id: UnitId, today: Date, change: Change) {
     else => before.is_timely()
   }
 
-  // Only its arrival puts a unit in a box, where it stays until it's inspected.
+  // Only its arrival puts a unit in a box, where it stays until it's inspected or unmatched.
   claim match change {
     :arrive(_, box, _) => @units[id].box() == box
-    :inspect(_, _, _) => @units[id].box() is none
+    :inspect(_, _, _) | :unmatch(_) => @units[id].box() is none
     else => @units[id].box() == before.box()
   }
 

@@ -3,7 +3,7 @@
 import random
 import time
 import ./events { Event, Name, NewTerms, Order, OrderItem, Parcel, Quantity, Request, RequestItem }
-import ./helpers { box, day, inspection, scan, store_policy }
+import ./helpers { box, day, inspection, request_for, scan, store_policy }
 import ./ledger { Instruction }
 import ./policy { Amount, Days, Outcome, Policy }
 import ./tracker { Decline, Notice, Oddity, Tracker }
@@ -69,12 +69,14 @@ fn Model.is_timely(self, at: Int) -> Bool {
 
 fn Model.next_day(edit self) {
   @today += 1
-  for at in 0..@items.size {
-    if @items[at].place is :expected(_)
-        and @today > @items[at].last_day + @items[at].terms.grace_days {
-      @items[at].place = :written_off
-      @set_paid(at, 0, "never came")
-    }
+  for at in 0..@items.size { @write_off_if_overdue(at) }
+}
+
+fn Model.write_off_if_overdue(edit self, at: Int) {
+  if @items[at].place is :expected(_)
+      and @today > @items[at].last_day + @items[at].terms.grace_days {
+    @items[at].place = :written_off
+    @set_paid(at, 0, "never came")
   }
 }
 
@@ -171,19 +173,22 @@ fn Model.scan(edit self, return_id: Str, on: Int) {
   }
 }
 
+fn Model.yet_to_come(self, label: Str, sku: Str) -> List<Int> {
+  @positions().filter(at => {
+    item = @items[at]
+    item.return_id == label
+      and item.sku == sku
+      and item.place is :expected(_) | :written_off | :reopened
+  })
+}
+
 fn Model.box(edit self, parcel: Parcel) {
   label = parcel.return_id else "no label"
   if @known_returns.has(label) { @handovers.push((label, @today)) }
   for sku, quantity in parcel.items {
     var extra = 0
     for _ in 0..quantity {
-      fitting = @positions().filter(at => {
-        item = @items[at]
-        item.return_id == label
-          and item.sku == sku
-          and item.place is :expected(_) | :written_off | :reopened
-      })
-
+      fitting = @yet_to_come(label, sku)
       timely = fitting.filter(at => @is_timely(at))
       found: Int? = if timely.is_empty() {
         fitting.min_by(at => (-@items[at].last_day, @items[at].tie_break()))
@@ -205,10 +210,21 @@ fn Model.box(edit self, parcel: Parcel) {
   }
 }
 
+// Goods that were taken for a late item are a timely one's, if one has yet to come.
+fn Model.owner_at_inspection(edit self, first: Int, box: Str) -> Int {
+  if @is_timely(first) { return first }
+  taken_for = @items[first]
+  timely = @yet_to_come(taken_for.return_id, taken_for.sku).filter(at => @is_timely(at))
+  owner = timely.min_by(at => @items[at].tie_break()) else return first
+  @items[first].place = :expected(box)
+  @write_off_if_overdue(first)
+  owner
+}
+
 fn Model.inspect_one(edit self, box: Str, sku: Str, grade: Str) {
   first =
     @uninspected.find_where(thing => thing.box == box and thing.sku == sku) else panic("it's there")
-  at = @uninspected.remove(first).item else return
+  at = @owner_at_inspection(@uninspected.remove(first).item else return, box)
   item = @items[at]
   outcome = item.terms.outcomes[grade]
   why: Text = if @is_timely(at) { "graded {grade}" } else { "late" }
@@ -435,6 +451,13 @@ fn Model.expect_same(self, at: Int, unit: Unit) {
   }
 }
 
+fn Model.expect_agreement(self, tracker: Tracker) {
+  expect tracker.ledger.instructions.map(in_model_words) == @said
+  expect tracker.notices == @notices
+  expect tracker.ledger.units.size == @items.size
+  for at, unit in tracker.ledger.units { @expect_same(at, unit) }
+}
+
 // Returns the tracker, after checking it against the model at every step.
 fn compare(policy: Policy, seed: u64) -> Tracker {
   var rng = random.new(seed), model = Model { policy }
@@ -454,10 +477,7 @@ fn compare(policy: Policy, seed: u64) -> Tracker {
     model.record(event)
     tracker.record(event)
     daily.record(event)
-    expect tracker.ledger.instructions.map(in_model_words) == model.said
-    expect tracker.notices == model.notices
-    expect tracker.ledger.units.size == model.items.size
-    for at, unit in tracker.ledger.units { model.expect_same(at, unit) }
+    model.expect_agreement(tracker)
   }
 
   // Asking for a report between events changes no instruction, and no instruction's number.
@@ -471,6 +491,69 @@ test "the tracker agrees with a plain model" (seed: u64) { _ = compare(store_pol
 test "the tracker agrees with the model under any policy" (policy_seed: u64, seed: u64) {
   var rng = random.new(policy_seed)
   _ = compare(any_policy(edit rng), seed)
+}
+
+// Like hats, of which some are replacements, go on one return and come late. Its scans are often
+// older than the replacements, and are logged among its boxes and grades.
+fn late_return_of_hats(edit rng: random.Rng) -> List<Event> {
+  hats = List.filled_by(3 + rng.below(4), _ => OrderItem {
+    sku: "hat",
+    price: Amount.units(500 * rng.below(4)),
+    category: if rng.below(3) == 0 { "electronics" } else { none },
+  })
+
+  exchanged = 1 + rng.below(hats.size - 1)
+  wanted = List.filled_by(hats.size, _ => RequestItem {
+    sku: "hat",
+    exchange_for: if rng.below(4) == 0 { "cap" } else { none },
+  })
+
+  var log: List<Event> = [
+    :order(Order { date: day(0), order: "A", items: hats }),
+    request_for(1, "first", [RequestItem { sku: "hat", quantity: exchanged, exchange_for: "hat" }]),
+    box(9, "first", "first", "hat", exchanged),
+    inspection(9, "first", "hat", "new", exchanged),
+    :request(Request {
+      date: day(10),
+      return_id: "R",
+      order: "A",
+      items: wanted,
+      early_refund: rng.below(3) > 0,
+    }),
+  ]
+
+  var today = 15 + rng.below(35), waiting = List<Text>()
+  for step in 0..12 {
+    today += rng.below(4)
+    if waiting.is_empty() or rng.below(6) == 0 {
+      quantity = any_quantity(edit rng)
+      log.push(box(today, "B{step}", "R", "hat", quantity))
+      waiting.grow_by(quantity, "B{step}")
+    } else if rng.below(2) == 0 {
+      log.push(scan(today, "R", scanned: rng.below(if rng.below(4) == 0 { today } else { 9 })))
+    } else {
+      name = waiting[rng.below(waiting.size)]
+      quantity = 1 + rng.below(waiting.count(each => each == name))
+      for _ in 0..quantity {
+        _ = waiting.remove(waiting.find(name) else panic("it's there"))
+      }
+
+      log.push(inspection(today, name, "hat", pick(edit rng, ["new", "worn", "broken"]), quantity))
+    }
+  }
+
+  log
+}
+
+test "the tracker agrees with the model when scans are logged after their boxes" (seed: u64) {
+  var rng = random.new(seed)
+  var model = Model { policy: store_policy() }, tracker = Tracker.new(store_policy())
+  for event in late_return_of_hats(edit rng) {
+    while day(model.today) < event.date() { model.next_day() }
+    model.record(event)
+    tracker.record(event)
+    model.expect_agreement(tracker)
+  }
 }
 
 test "the generated logs reach the rare cases" {

@@ -143,7 +143,14 @@ pub spec fn is_called_for(policies: [Policy], event: Event, unit: Unit, change: 
       and policies.get(unit.policy) is some(own)
       and own.outcomes.get(grade) == outcome
     :give_up(grace) => grace == grace_for(policies, unit)
-    :arrive(_, _, _) | :miss(_, _) => event is :box(_)
+    :arrive(_, box, _) => event is :box(_)
+      or (event is :inspection(inspection)
+        and inspection.box == box
+        and inspection.sku == unit.sku
+        and unit.is_timely())
+    :miss(_, _) => event is :box(_)
+    :unmatch(box) =>
+      event is :inspection(inspection) and inspection.box == box and inspection.sku == unit.sku
     :hand_over(_, _) => event is :scan(_) | :box(_) | :request(_)
   }
 }

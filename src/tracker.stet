@@ -22,6 +22,7 @@ pub type Tracker {
   scans_before_request: Map<Text, Date> = Map(),
   boxes: Map<Text, Map<Text, Uninspected>> = Map(),  // by box, and then by SKU
   deadlines: Heap<(Date, UnitId)> = Heap(),  // when to give up on each unit, if it's still awaited
+  timely_to_come: Map<(Text, Text), Deque<UnitId>> = Map(),  // a cache for `take_timely_unit`
   scans: ProofOnly<List<Scan>> = proof_only([]),  // all that have been logged
 }
   // No event, and no passing of time, drops a unit or changes an instruction.
@@ -259,7 +260,11 @@ pub fn Tracker.advance_to(edit self, date: Date) fails Mistake {
     proof time.epoch_day_is_monotonic(date, due)
     grace = @policy_for(id).grace_days
     change = Change.give_up(grace)
-    if @ledger.units[id].allows(due, change) { @ledger.apply(id, due, change) }
+    if @ledger.units[id].allows(due, change) {
+      @ledger.apply(id, due, change)
+      @timely_to_come = Map()
+    }
+
     spec pending = @deadlines.items()
     prove has_deadlines(@ledger.units, @policies, pending)
     prove not @ledger.units[id].is_overdue(grace, due)
@@ -474,6 +479,7 @@ fn Tracker.hand_over(edit self, return_id: Str, date: Date) {
       == (was.is_timely() or was.is_on(return_id) and was.window.covers(date))
   }
 
+  @timely_to_come = Map()
   ids = copy @returns[return_id]
   for at, id in ids {
     invariant every other, was in old @ledger.units {
@@ -626,17 +632,21 @@ fn Tracker.send_back_left_over(edit self, parcel: Parcel, contents: Map<Text, Un
   }
 }
 
-// If a box is short, the units that come first here are taken to be in it. After the timely ones
-// come those whose windows closed last, since a scan that's still to be logged may fall in those
-// windows alone. Ties go to a unit that was refunded early, which spares the customer a charge,
-// then to the dearest, and then to the first authorized.
 fn Tracker.expected_units(self, return_id: Str) -> List<UnitId> {
   claim every id, unit in @ledger.units {
     if unit.is_expected_on(return_id) { result.has(id) }
   }
 
-  expected = @returns[return_id].filter(id => @ledger.units[id].is_expected_on(return_id))
-  expected.sorted_by(id => {
+  @line_up(return_id, unit => unit.is_expected_on(return_id))
+}
+
+// Some of a return's units, in the order that a short box is taken to hold them. After the timely
+// ones come those whose windows closed last, since a scan that's still to be logged may fall in
+// those windows alone. Ties go to a unit that was refunded early, which spares the customer a
+// charge, then to the dearest, and then to the first authorized.
+fn Tracker.line_up(self, return_id: Str, is_wanted: fn(Unit) -> Bool) -> List<UnitId> {
+  wanted = @returns[return_id].filter(id => is_wanted(@ledger.units[id]))
+  wanted.sorted_by(id => {
     unit = @ledger.units[id]
     days_late = if unit.is_timely() { 0 } else { unit.window.days_since_closing(@today) }
     (days_late, unit.refunded() == 0.00, -unit.price.units)
@@ -646,31 +656,49 @@ fn Tracker.expected_units(self, return_id: Str) -> List<UnitId> {
 // Grades go to the matched units first. A grade for unmatched goods earns nothing.
 fn Tracker.inspect(edit self, inspection: Inspection) {
   claim are_kept_or_settled(old @ledger.units, @ledger.units)
-  claim before Ledger.apply(books, id, on, change) {
-    if books.units.get(id) is some(unit) and unit.allows(on, change) {
-      is_called_for(old @policies, :inspection(inspection), unit, change)
-    }
-  }
 
-  edit goods = @boxes[inspection.box][inspection.sku]
   var left: Int = inspection.quantity
   while left > 0 {
-    invariant are_kept_or_settled(old @ledger.units, @ledger.units)
-    invariant every other in goods.matched.items() {
-      other < @ledger.units.size
-        and (@ledger.units[other].box() != inspection.box
-          or @ledger.units[other].sku == inspection.sku)
-    }
-
-    id = goods.matched.pop_front() else break
-    prove id < @ledger.units.size
-      and (@ledger.units[id].box() != inspection.box or @ledger.units[id].sku == inspection.sku)
-    outcome = @policies[@ledger.units[id].policy].outcomes[inspection.grade]
-    @ledger.apply(id, @today, :inspect(inspection.box, inspection.grade, outcome))
+    id = @boxes[inspection.box][inspection.sku].matched.pop_front() else break
+    @settle(id, inspection)
     left -= 1
   }
 
-  goods.unmatched -= left
+  @boxes[inspection.box][inspection.sku].unmatched -= left
+}
+
+// Grades one item. If the unit that it was taken for is late, it's a timely one instead, so long as
+// one has yet to come.
+fn Tracker.settle(edit self, taken_for: UnitId, inspection: Inspection) {
+  Inspection { box, sku, grade, .. } = inspection
+  var id = taken_for
+  if not @ledger.units[id].is_timely()
+      and @ledger.units[id].return_id() is some(return_id)
+      and @take_timely_unit(return_id, sku) is some(timely) {
+    @ledger.apply(id, @today, :unmatch(box))
+    give_up = Change.give_up(@policy_for(id).grace_days)
+    if @ledger.units[id].allows(@today, give_up) { @ledger.apply(id, @today, give_up) }
+    @ledger.apply(timely, @today, :arrive(return_id, box, sku))
+    id = timely
+  }
+
+  @ledger.apply(id, @today, :inspect(box, grade, @policy_for(id).outcomes[grade]))
+}
+
+// The next timely unit that has yet to come. The list is kept, so that a large return isn't
+// searched for each late item. A handover or giving up on a unit can change it, so those clear the
+// cache.
+fn Tracker.take_timely_unit(edit self, return_id: Text, sku: Text) -> UnitId? {
+  key = (return_id, sku)
+  if not @timely_to_come.has(key) {
+    ids = @line_up(
+      return_id,
+      unit => unit.sku == sku and unit.is_timely() and unit.is_expected_on(return_id),
+    )
+    @timely_to_come[key] = Deque.of(ids)
+  }
+
+  @timely_to_come[key].pop_front()
 }
 
 fn Tracker.notify(edit self, return_id: Str, take about: Oddity) {

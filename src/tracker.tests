@@ -1,6 +1,6 @@
 import random
 import ./events { NewTerms, OrderItem }
-import ./ledger { Task }
+import ./ledger { Instruction, Task }
 import ./policy { Amount, Money }
 import ./helpers {
   box, day, early_request, exchange, inspection, order_of_hats, purchase, request, request_for,
@@ -392,6 +392,71 @@ test "a short box isn't sent back as late because its scan was logged after it" 
     inspection(41, "C", "shirt", "new"),
   ])
   expect tracker.tasks()[1..] == [:for_unit(1, :refund(20.00, :graded("new")))]
+}
+
+test "a unit that loses its goods within its grace is missing until the grace runs out" {
+  var tracker = track([
+    exchange(1, "R", "shirt", "shirt"),
+    box(9, "B", "R", "shirt"),
+    inspection(9, "B", "shirt", "new"),  // Unit 1's window now ends on day 39.
+    early_request(10, "S", "shirt", 2),
+    box(40, "C", "S", "shirt"),
+    scan(40, "S", scanned: 8),
+    inspection(49, "C", "shirt", "new"),
+  ])
+  expect tracker.unit(1).state is :returning(current) and current.stage == :missing("C")
+  expect tracker.tasks()[3..] == [
+    :for_unit(1, :charge_again(20.00, :never_came)),
+    :for_unit(1, :refund(20.00, :graded("new"))),
+  ]
+
+  tracker.advance_to(day(90))
+  expect tracker.ledger.instructions[5..]
+    == [Instruction { date: day(50), task: :for_unit(0, :charge_again(20.00, :never_came)) }]
+}
+
+// Units 1 and 2 are replacements from day 9, and a late box on day 40 is taken to hold them. The
+// grace of the others ends that day. All are refunded early but unit 5, which is to be exchanged.
+fn two_hats_taken_for_replacements() -> Tracker {
+  var tracker = Tracker.new(store_policy())
+  tracker.record(order_of_hats("A", [1.00, 1.00, 9.00, 5.00, 8.00]))
+  tracker.record(request_for(1, "R", [
+    RequestItem { sku: "hat", quantity: 2, exchange_for: "hat" },
+  ]))
+  tracker.record(box(9, "B", "R", "hat", 2))
+  tracker.record(inspection(9, "B", "hat", "new", 2))
+  items: List<RequestItem> = [
+    RequestItem { sku: "hat", quantity: 4 },
+    RequestItem { sku: "hat", exchange_for: "cap" },
+  ]
+  tracker.record(:request(Request {
+    date: day(10),
+    return_id: "S",
+    order: "A",
+    items,
+    early_refund: true,
+  }))
+
+  tracker.record(box(40, "C", "S", "hat", 2))
+  tracker
+}
+
+test "a scan between two grades saves the second item" {
+  var tracker = two_hats_taken_for_replacements()
+  tracker.record(inspection(40, "C", "hat", "new"))
+  tracker.record(scan(40, "S", scanned: 8))
+  tracker.record(inspection(40, "C", "hat", "new"))
+  expect tracker.tasks().count(task => task is :for_unit(_, :send_back(_, :late))) == 1
+  expect tracker.unit(3).state == :refunded(9.00)
+}
+
+test "an early refund only wins the goods while it stands" {
+  (graded_on, settled, awaited) = each((40, 4, 5), (41, 5, 4))
+  var tracker = two_hats_taken_for_replacements()
+  tracker.record(scan(40, "S", scanned: 8))
+  tracker.record(inspection(40, "C", "hat", "new"))
+  tracker.record(inspection(graded_on, "C", "hat", "new"))
+  expect not tracker.unit(settled).is_on("S") and tracker.unit(awaited).is_expected_on("S")
 }
 
 // An order of like hats, each with its own window, which all go on return R on day 10. Some are

@@ -33,6 +33,7 @@ pub type Change =
   | hand_over(return_id: Text, date: Date)
   | arrive(return_id: Text, box: Text, sku: Text)
   | miss(return_id: Text, box: Text)
+  | unmatch(box: Text)  // what was taken for it in this box is another unit
   | inspect(box: Text, grade: Text, outcome: Outcome)
   | give_up(grace: Days)
 
@@ -110,6 +111,15 @@ pub fn Unit.wish(self) -> Wish? {
   if @state is :returning(current) { current.wish } else { none }
 }
 
+pub fn Unit.return_id(self) -> Text? {
+  if @state is :returning(current) { current.id } else { none }
+}
+
+// The box in which the unit is waiting to be inspected.
+pub fn Unit.box(self) -> Text? {
+  if @state is :returning(Return { stage: :received(box), .. }) { box } else { none }
+}
+
 pub fn Unit.is_on(self, return_id: Str) -> Bool {
   @state is :returning(current) and current.id == return_id
 }
@@ -137,6 +147,7 @@ pub fn Unit.allows(self, today: Date, change: Change) -> Bool {
       @state is :returning(Return { stage: :awaited, .. }) and @is_on(return_id)
     :inspect(box, _, _) =>
       @state is :returning(Return { stage: :received(its_box), .. }) and its_box == box
+    :unmatch(box) => @box() == box and not @is_timely()
     :give_up(grace) => @is_awaited() and @window.is_past_grace(grace, today)
   }
 }
@@ -150,7 +161,13 @@ pub fn Unit.apply(edit self, today: Date, change: Change) -> List<Action> {
   // The actions account for every change in who has the money, and who has the goods.
   claim result.sum(cents_out) == @refunded().units - before.refunded().units
   claim result.sum(items_out) == items_sent(self) - items_sent(before)
-  claim @times_received == before.times_received + if change is :arrive(_, _, _) { 1 } else { 0 }
+  claim @times_received
+    == before.times_received + match change {
+      :arrive(_, _, _) => 1
+      :unmatch(_) => -1
+      else => 0
+    }
+
   claim is_same_purchase(self, before)
 
   // Only an exchange changes the item or starts a new window.
@@ -228,6 +245,10 @@ pub fn Unit.apply(edit self, today: Date, change: Change) -> List<Action> {
       @times_received += 1
     }
     :miss(_, box) => @move_to(:missing(box))
+    :unmatch(box) => {
+      @move_to(:missing(box))
+      @times_received -= 1
+    }
     :inspect(_, grade, outcome) => return @settle(today, grade, outcome)
     :give_up(_) => {
       advanced = @refunded()
@@ -246,15 +267,6 @@ pub spec fn is_same_purchase(a: Unit, b: Unit) -> Bool {
     and a.price == b.price
     and a.policy == b.policy
     and a.window.days == b.window.days
-}
-
-pub spec fn Unit.return_id(self) -> Text? {
-  if @state is :returning(current) { current.id } else { none }
-}
-
-// The box in which the unit is waiting to be inspected.
-pub spec fn Unit.box(self) -> Text? {
-  if @state is :returning(Return { stage: :received(box), .. }) { box } else { none }
 }
 
 pub spec fn Unit.is_overdue(self, grace: Days, date: Date) -> Bool {
