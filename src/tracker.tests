@@ -415,6 +415,21 @@ test "a unit that loses its goods within its grace is missing until the grace ru
     == [Instruction { date: day(50), task: :for_unit(0, :charge_again(20.00, :never_came)) }]
 }
 
+test "the first grade goes to the timely unit in a box, though its scan was logged after the box" {
+  tracker = track([
+    exchange(1, "R", "shirt", "shirt"),
+    box(9, "B", "R", "shirt"),
+    inspection(9, "B", "shirt", "new"),
+    request(10, "S", "shirt", 2),
+    box(40, "C", "S", "shirt", 2),
+    scan(40, "S", scanned: 8),
+    inspection(40, "C", "shirt", "new"),
+    inspection(40, "C", "shirt", "broken"),
+  ])
+  expect tracker.tasks()[1..]
+    == [:for_unit(1, :refund(20.00, :graded("new"))), :for_unit(0, :send_back("shirt", :late))]
+}
+
 // Units 1 and 2 are replacements from day 9, and a late box on day 40 is taken to hold them. The
 // grace of the others ends that day. All are refunded early but unit 5, which is to be exchanged.
 fn two_hats_taken_for_replacements() -> Tracker {
