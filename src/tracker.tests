@@ -612,3 +612,22 @@ test "no goods go back as late while a timely unit has yet to come, in any order
     expect settled <= inspected
   }
 }
+
+test "a full box is graded alike, whether it or its scan is logged first" (seed: u64) {
+  var rng = random.new(seed)
+  var box_first = like_hats_on_a_return(edit rng), scan_first = copy box_first
+  arrived = 10 + rng.below(50)
+  count = box_first.ledger.units.size
+  parcel = box(arrived, "B", "R", "hat", count)
+  handover = scan(arrived, "R", scanned: rng.below(arrived))
+  for event in [parcel, handover] { box_first.record(event) }
+  for event in [handover, parcel] { scan_first.record(event) }
+
+  for _ in 0..count {
+    graded = inspection(arrived, "B", "hat", ["new", "worn", "broken"][rng.below(3)])
+    box_first.record(graded)
+    scan_first.record(graded)
+  }
+
+  expect box_first.tasks() == scan_first.tasks()
+}
