@@ -43,7 +43,8 @@ None.
   Log a box that holds two returns as two boxes.
 - A short box is taken to hold the timely units first, and then those whose windows closed last. Ties
   go to a unit that was refunded early (a free one doesn't count), then to the dearest, and then to
-  the first authorized. Grades go in that same order.
+  the first authorized. Grades go to the units in a box in that same order, by the scans that have
+  been logged by then.
 - If a box holds more of a SKU than was authorized, the first grades go to the authorized units.
 - `early_refund` doesn't apply to an item that's being exchanged.
 - If an early refund's goods are sent back, or earn only a share, the difference is charged again.

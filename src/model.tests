@@ -182,20 +182,23 @@ fn Model.yet_to_come(self, label: Str, sku: Str) -> List<Int> {
   })
 }
 
+// Which of these items comes first, in a short box or for a grade.
+fn Model.likeliest(self, fitting: [Int]) -> Int? {
+  timely = fitting.filter(at => @is_timely(at))
+  if timely.is_empty() {
+    fitting.min_by(at => (-@items[at].last_day, @items[at].tie_break()))
+  } else {
+    timely.min_by(at => @items[at].tie_break())
+  }
+}
+
 fn Model.box(edit self, parcel: Parcel) {
   label = parcel.return_id else "no label"
   if @known_returns.has(label) { @handovers.push((label, @today)) }
   for sku, quantity in parcel.items {
     var extra = 0
     for _ in 0..quantity {
-      fitting = @yet_to_come(label, sku)
-      timely = fitting.filter(at => @is_timely(at))
-      found: Int? = if timely.is_empty() {
-        fitting.min_by(at => (-@items[at].last_day, @items[at].tie_break()))
-      } else {
-        timely.min_by(at => @items[at].tie_break())
-      }
-
+      found = @likeliest(@yet_to_come(label, sku))
       if found is some(at) { @items[at].place = :warehouse(parcel.box) } else { extra += 1 }
       @uninspected.push(Thing { box: parcel.box, sku, item: found })
     }
@@ -215,15 +218,16 @@ fn Model.owner_at_inspection(edit self, first: Int, box: Str) -> Int {
   if @is_timely(first) { return first }
   taken_for = @items[first]
   timely = @yet_to_come(taken_for.return_id, taken_for.sku).filter(at => @is_timely(at))
-  owner = timely.min_by(at => @items[at].tie_break()) else return first
+  owner = @likeliest(timely) else return first
   @items[first].place = :expected(box)
   @write_off_if_overdue(first)
   owner
 }
 
 fn Model.inspect_one(edit self, box: Str, sku: Str, grade: Str) {
-  first =
-    @uninspected.find_where(thing => thing.box == box and thing.sku == sku) else panic("it's there")
+  here = @uninspected.filter(thing => thing.box == box and thing.sku == sku)
+  next = Thing { box, sku, item: @likeliest(here.filter_map(thing => thing.item)) }
+  first = @uninspected.find(next) else panic("it's there")
   at = @owner_at_inspection(@uninspected.remove(first).item else return, box)
   item = @items[at]
   outcome = item.terms.outcomes[grade]

@@ -443,13 +443,7 @@ fn Tracker.note_scan(edit self, scan: Scan) {
 
   date = scan.scanned else scan.date
   @scans = proof_only(@scans + [scan])
-  if @returns.has(scan.return_id) {
-    if @is_before_a_window(scan.return_id, date) {
-      @notify(scan.return_id, :scan_before_window(date))
-    }
-
-    return @hand_over(scan.return_id, date)
-  }
+  if @returns.has(scan.return_id) { return @apply_scan(scan.return_id, date) }
 
   // The request may be a few lines further on, and then this scan still has to count. The latest is
   // enough to keep: a request is only authorized in the window, so no earlier scan is too late.
@@ -459,11 +453,32 @@ fn Tracker.note_scan(edit self, scan: Scan) {
   if known is none { @notify(scan.return_id, :scan_without_request) }
 }
 
-fn Tracker.is_before_a_window(self, return_id: Str, date: Date) -> Bool {
-  @returns[return_id].any(id => {
-    unit = @ledger.units[id]
-    date < unit.window.opened and unit.is_on(return_id)
-  })
+fn Tracker.apply_scan(edit self, return_id: Str, date: Date) {
+  if @any_unit_on(return_id, unit => date < unit.window.opened) {
+    @notify(return_id, :scan_before_window(date))
+  }
+
+  is_news_for_a_box = @any_unit_on(
+    return_id,
+    unit => unit.is_in_store() and not unit.is_timely() and unit.window.covers(date),
+  )
+  @hand_over(return_id, date)
+  if is_news_for_a_box { @reorder_boxes(return_id) }
+}
+
+fn Tracker.any_unit_on(self, return_id: Str, is_wanted: fn(Unit) -> Bool) -> Bool {
+  @returns[return_id].any(id => is_wanted(@ledger.units[id]) and @ledger.units[id].is_on(return_id))
+}
+
+// Puts the units that are waiting in a return's boxes back in the order that grades go in. Each
+// joins the back of its queue as one leaves the front, until the whole queue has been replaced.
+fn Tracker.reorder_boxes(edit self, return_id: Str) {
+  for id in @line_up(return_id, unit => unit.is_on(return_id)) {
+    box = @ledger.units[id].box() else continue
+    edit matched = @boxes[box][@ledger.units[id].sku].matched
+    matched.pop_front()
+    matched.push_back(id)
+  }
 }
 
 fn Tracker.hand_over(edit self, return_id: Str, date: Date) {
