@@ -103,9 +103,11 @@ pub fn Ledger.apply(edit self, id: UnitId, today: Date, change: Change) {
     else => @units[id].box() == before.box()
   }
 
-  claim if change is not :inspect(_, _, _) {
+  claim if change is not :inspect(_, _, _) or not before.is_timely() {
     @units[id].sku == before.sku and @units[id].window == before.window
   }
+
+  claim @units[id].times_received == before.times_received + change.arrivals()
 
   for action in @units[id].apply(today, change) {
     @instructions.push(Instruction { date: today, task: :for_unit(id, action) })

@@ -116,10 +116,29 @@ pub spec fn shows_handover(event: Event, earlier: [Scan], return_id: Text, windo
   }
 }
 
-// Whether no timely unit of this one's SKU, on its return, has yet to come.
-pub spec fn has_none_timely_to_come(all_units: [Unit], like: Unit) -> Bool {
-  like.return_id() is some(return_id) and every unit in all_units {
-    not (unit.sku == like.sku and unit.is_timely() and unit.is_expected_on(return_id))
+// How many items have been received for these units, through all of their returns.
+pub spec fn count_arrivals(all_units: [Unit]) -> Int { all_units.sum(unit => unit.times_received) }
+
+// At an inspection, a late unit is only settled if no timely one of its SKU and return has yet to
+// come, and a unit only comes in where the box holds a late one of its SKU and return.
+pub spec fn is_rematched_fairly(all_units: [Unit], id: Int, today: Date, change: Change) -> Bool {
+  if all_units.get(id) is some(unit)
+      and unit.allows(today, change)
+      and unit.return_id() is some(label) {
+    match change {
+      :inspect(_, _, _) => unit.is_timely() or every other in all_units {
+        not (other.sku == unit.sku and other.is_timely() and other.is_expected_on(label))
+      }
+      :arrive(_, box, _) => any other in all_units {
+        other.sku == unit.sku
+          and not other.is_timely()
+          and other.is_on(label)
+          and other.box() == box
+      }
+      else => true
+    }
+  } else {
+    true
   }
 }
 

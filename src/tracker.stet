@@ -4,8 +4,8 @@ import ./events { Event, Inspection, Order, OrderItem, Parcel, Request, RequestI
 import ./ledger { Ledger, UnitId, Unmatched }
 import ./policy { Policy, Window, last_day_number }
 import ./rules {
-  are_from, copies, count_received, count_unmatched, grace_for, has_none_timely_to_come,
-  is_accounted_for, is_called_for, is_scanned_in, line_terms, made_on, none_came_in,
+  are_from, copies, count_arrivals, count_received, count_unmatched, grace_for, is_accounted_for,
+  is_called_for, is_rematched_fairly, is_scanned_in, line_terms, made_on, none_came_in,
   only_time_has_passed, shows_handover, terms_of, terms_sold,
 }
 import ./units { Change, Unit, Wish, is_same_purchase }
@@ -22,7 +22,7 @@ pub type Tracker {
   scans_before_request: Map<Text, Date> = Map(),
   boxes: Map<Text, Map<Text, Uninspected>> = Map(),  // by box, and then by SKU
   deadlines: Heap<(Date, UnitId)> = Heap(),  // when to give up on each unit, if it's still awaited
-  timely_to_come: Map<(Text, Text), Deque<UnitId>> = Map(),  // a cache for `take_timely_unit`
+  timely_to_come: Map<(Text, Text), Deque<UnitId>> = Map(),  // a cache, by return and SKU
   scans: ProofOnly<List<Scan>> = proof_only([]),  // all that have been logged
 }
   // No event, and no passing of time, drops a unit or changes an instruction.
@@ -41,7 +41,7 @@ pub type Tracker {
 
   // The store never waits for goods beyond their own grace.
   claim every unit in @ledger.units { not unit.is_overdue(grace_for(@policies, unit), @today) }
-  claim has_deadlines(@ledger.units, @policies, @deadlines.items())
+  claim has_deadlines(@ledger.units, @policies, @deadlines.items(), @today)
   claim is_heap(@deadlines.items(), is_earlier)
 
   // No unit of a return can be overlooked by its scans or its boxes.
@@ -52,6 +52,11 @@ pub type Tracker {
     every id in ids { id < @ledger.units.size and @ledger.units[id].order == order }
   }
   claim every box, contents in @boxes { is_filed_by_sku(box, contents, @ledger.units) }
+
+  // The cache never hides a timely unit that has yet to come.
+  claim every key, queue in @timely_to_come {
+    has_every_timely_unit(queue.items(), key.0, key.1, @ledger.units)
+  }
 
   // For a return that hasn't been requested, the date that's kept is that of its latest scan.
   claim every return_id, date in @scans_before_request {
@@ -158,11 +163,12 @@ pub fn Tracker.record(edit self, event: Event) fails Mistake {
 
   // No goods are sent back as late while a timely unit that they could be has yet to come.
   claim before Ledger.apply(books, id, on, change) {
-    if books.units.get(id) is some(unit)
-        and unit.allows(on, change)
-        and change is :inspect(_, _, _) {
-      unit.is_timely() or has_none_timely_to_come(books.units, unit)
-    }
+    if event is :inspection(_) { is_rematched_fairly(books.units, id, on, change) }
+  }
+
+  // An inspection only moves an item from one unit to another, so none is counted twice.
+  claim if event is :inspection(_) {
+    count_arrivals(@ledger.units) == count_arrivals(old @ledger.units)
   }
 
   // An order adds just the units that were bought, each with its price, the latest policy and that
@@ -222,6 +228,7 @@ pub fn Tracker.advance_to(edit self, date: Date) fails Mistake {
   // It gives up on all that's past its grace, and touches nothing else.
   claim identical(@policies, old @policies)
   claim @ledger.units.size == old @ledger.units.size
+  claim count_arrivals(@ledger.units) == count_arrivals(old @ledger.units)
   claim if succeeds {
     @today == date and only_time_has_passed(@policies, old @ledger.units, @ledger.units, date)
   }
@@ -248,7 +255,7 @@ pub fn Tracker.advance_to(edit self, date: Date) fails Mistake {
     }
 
     invariant is_heap(@deadlines.items(), is_earlier)
-    invariant has_deadlines(@ledger.units, @policies, @deadlines.items())
+    invariant has_deadlines(@ledger.units, @policies, @deadlines.items(), date)
     invariant @ledger.units.size == old @ledger.units.size
     invariant every at, unit in old @ledger.units {
       @ledger.units[at] == unit
@@ -258,7 +265,7 @@ pub fn Tracker.advance_to(edit self, date: Date) fails Mistake {
 
     proof first_deadline_is_earliest(@deadlines.items())
     proof time.epoch_day_is_monotonic(date, due)
-    grace = @policy_for(id).grace_days
+    grace = @policies[@ledger.units[id].policy].grace_days
     change = Change.give_up(grace)
     if @ledger.units[id].allows(due, change) {
       @ledger.apply(id, due, change)
@@ -266,7 +273,7 @@ pub fn Tracker.advance_to(edit self, date: Date) fails Mistake {
     }
 
     spec pending = @deadlines.items()
-    prove has_deadlines(@ledger.units, @policies, pending)
+    prove has_deadlines(@ledger.units, @policies, pending, date)
     prove not @ledger.units[id].is_overdue(grace, due)
     @deadlines.pop(is_earlier)
     prove every deadline in pending { deadline == (due, id) or @deadlines.items().has(deadline) }
@@ -282,8 +289,6 @@ pub fn Tracker.advance_to(edit self, date: Date) fails Mistake {
 
 // Ties go by unit, so that instructions get the same numbers in every run.
 fn is_earlier(a: (Date, UnitId), b: (Date, UnitId)) -> Bool { a < b }
-
-fn Tracker.policy_for(self, id: UnitId) -> read Policy { @policies[@ledger.units[id].policy] }
 
 fn Tracker.find_mistake(self, event: Event) -> Mistake? {
   match event {
@@ -301,8 +306,11 @@ fn Tracker.find_mistake(self, event: Event) -> Mistake? {
       if quantity > left { return :not_in_box(box, sku, left) }
 
       // A return's units are all of one order, so the first speaks for the rest.
-      if goods.matched.first() is some(id) and not @policy_for(id).outcomes.has(grade) {
-        return :grade_not_in_terms(@ledger.units[id].order, grade)
+      if goods.matched.first() is some(id) {
+        unit = @ledger.units[id]
+        if not @policies[unit.policy].outcomes.has(grade) {
+          return :grade_not_in_terms(unit.order, grade)
+        }
       }
     }
     :policy(_) => {}
@@ -390,7 +398,8 @@ fn Tracker.authorize_items(edit self, request: Request) {
       invariant are_kept_or_authorized(old @ledger.units, @ledger.units, request.return_id, @today)
 
       @ledger.apply(id, @today, :authorize(request.return_id, wish_for(request, item)))
-      if @ledger.units[id].window.first_day_past_grace(@policy_for(id).grace_days) is some(date) {
+      unit = @ledger.units[id]
+      if unit.window.first_day_past_grace(@policies[unit.policy].grace_days) is some(date) {
         @deadlines.push((date, id), is_earlier)
       }
     }
@@ -671,9 +680,17 @@ fn Tracker.line_up(self, return_id: Str, is_wanted: fn(Unit) -> Bool) -> List<Un
 // Grades go to the matched units first. A grade for unmatched goods earns nothing.
 fn Tracker.inspect(edit self, inspection: Inspection) {
   claim are_kept_or_settled(old @ledger.units, @ledger.units)
+  claim none_came_in(old @ledger.units, @ledger.units)
+  claim count_arrivals(@ledger.units) == count_arrivals(old @ledger.units)
+  claim before Ledger.apply(books, id, on, change) {
+    is_graded_fairly(old @policies, inspection, books.units, id, on, change)
+  }
 
   var left: Int = inspection.quantity
   while left > 0 {
+    invariant are_kept_or_settled(old @ledger.units, @ledger.units)
+    invariant count_arrivals(@ledger.units) == count_arrivals(old @ledger.units)
+
     id = @boxes[inspection.box][inspection.sku].matched.pop_front() else break
     @settle(id, inspection)
     left -= 1
@@ -682,38 +699,63 @@ fn Tracker.inspect(edit self, inspection: Inspection) {
   @boxes[inspection.box][inspection.sku].unmatched -= left
 }
 
-// Grades one item. If the unit that it was taken for is late, it's a timely one instead, so long as
-// one has yet to come.
+// Grades one item. If the unit that it was taken for is late, it settles a timely one instead, so
+// long as one has yet to come.
 fn Tracker.settle(edit self, taken_for: UnitId, inspection: Inspection) {
+  proved require taken_for < @ledger.units.size
+  proved require @ledger.units[taken_for].box() != inspection.box
+    or @ledger.units[taken_for].sku == inspection.sku
+
+  claim are_kept_or_settled(old @ledger.units, @ledger.units)
+  claim count_arrivals(@ledger.units) == count_arrivals(old @ledger.units)
+  claim before Ledger.apply(books, id, on, change) {
+    is_graded_fairly(old @policies, inspection, books.units, id, on, change)
+  }
+
   Inspection { box, sku, grade, .. } = inspection
   var id = taken_for
-  if not @ledger.units[id].is_timely()
+  if @ledger.units[id].allows(@today, :unmatch(box))
       and @ledger.units[id].return_id() is some(return_id)
-      and @take_timely_unit(return_id, sku) is some(timely) {
-    @ledger.apply(id, @today, :unmatch(box))
-    give_up = Change.give_up(@policy_for(id).grace_days)
-    if @ledger.units[id].allows(@today, give_up) { @ledger.apply(id, @today, give_up) }
+      and @next_timely_unit(return_id, sku) is some(timely) {
     @ledger.apply(timely, @today, :arrive(return_id, box, sku))
+    @ledger.apply(id, @today, :unmatch(box))
+    give_up = Change.give_up(@policies[@ledger.units[id].policy].grace_days)
+    if @ledger.units[id].allows(@today, give_up) { @ledger.apply(id, @today, give_up) }
     id = timely
   }
 
-  @ledger.apply(id, @today, :inspect(box, grade, @policy_for(id).outcomes[grade]))
+  outcome = @policies[@ledger.units[id].policy].outcomes[grade]
+  @ledger.apply(id, @today, :inspect(box, grade, outcome))
 }
 
-// The next timely unit that has yet to come. The list is kept, so that a large return isn't
-// searched for each late item. A handover or giving up on a unit can change it, so those clear the
-// cache.
-fn Tracker.take_timely_unit(edit self, return_id: Text, sku: Text) -> UnitId? {
+// The first timely unit that has yet to come. The queue is kept, so that a large return isn't
+// searched for each late item. A handover can add to it, and giving up on a unit can reorder it, so
+// those clear the cache.
+fn Tracker.next_timely_unit(edit self, return_id: Text, sku: Text) -> UnitId? {
+  claim match result {
+    some(id) => id < @ledger.units.size and is_timely_to_come(@ledger.units[id], return_id, sku)
+    none => every unit in @ledger.units { not is_timely_to_come(unit, return_id, sku) }
+  }
+
   key = (return_id, sku)
   if not @timely_to_come.has(key) {
-    ids = @line_up(
-      return_id,
-      unit => unit.sku == sku and unit.is_timely() and unit.is_expected_on(return_id),
-    )
+    ids = @line_up(return_id, unit => is_timely_to_come(unit, return_id, sku))
     @timely_to_come[key] = Deque.of(ids)
   }
 
-  @timely_to_come[key].pop_front()
+  edit queue = @timely_to_come[key]
+  while queue.first() is some(id) {
+    invariant has_every_timely_unit(queue.items(), return_id, sku, @ledger.units)
+
+    if is_timely_to_come(@ledger.units[id], return_id, sku) { return id }
+    queue.pop_front()
+  }
+
+  none
+}
+
+fn is_timely_to_come(unit: Unit, return_id: Text, sku: Text) -> Bool {
+  unit.is_timely() and unit.sku == sku and unit.is_expected_on(return_id)
 }
 
 fn Tracker.notify(edit self, return_id: Str, take about: Oddity) {

@@ -1,11 +1,18 @@
 // The terms and the lemma that the tracker's proofs use for its private indexes and its steps.
 part of tracker
 
-// Each unit that's awaited has a deadline, unless its grace outlasts the calendar.
-spec fn has_deadlines(all_units: [Unit], policies: [Policy], deadlines: [(Date, UnitId)]) -> Bool {
+// Each unit that's awaited, or may be again after `date`, has a deadline, unless its grace outlasts
+// the calendar.
+spec fn has_deadlines(
+  all_units: [Unit],
+  policies: [Policy],
+  deadlines: [(Date, UnitId)],
+  date: Date,
+) -> Bool {
   every id, unit in all_units {
     due = unit.window.deadline(grace_for(policies, unit))
-    if unit.is_awaited() and due <= last_day_number {
+    is_pending = unit.is_awaited() or (unit.return_id() is not none and due > date.day_number())
+    if is_pending and due <= last_day_number {
       any deadline in deadlines { deadline.0.day_number() == due and deadline.1 == id }
     }
   }
@@ -86,9 +93,37 @@ spec fn is_tallied(
 spec fn are_kept_or_settled(before: [Unit], after: [Unit]) -> Bool {
   after.size == before.size and every id, was in before {
     after[id] == was
-      or (was.box() is not none
+      or ((was.box() is not none or was.is_timely())
         and after[id].box() is none
         and not after[id].is_timely()
         and after[id].return_id() == if was.is_timely() { none } else { was.return_id() })
   }
+}
+
+spec fn has_every_timely_unit(
+  ids: [UnitId],
+  return_id: Text,
+  sku: Text,
+  all_units: [Unit],
+) -> Bool {
+  every id, unit in all_units {
+    if is_timely_to_come(unit, return_id, sku) { ids.has(id) }
+  }
+}
+
+// All that `record` claims of a change that an inspection makes.
+spec fn is_graded_fairly(
+  policies: [Policy],
+  inspection: Inspection,
+  all_units: [Unit],
+  id: Int,
+  today: Date,
+  change: Change,
+) -> Bool {
+  is_rematched_fairly(all_units, id, today, change)
+    and if all_units.get(id) is some(unit) and unit.allows(today, change) {
+      is_called_for(policies, :inspection(inspection), unit, change)
+    } else {
+      true
+    }
 }

@@ -161,13 +161,7 @@ pub fn Unit.apply(edit self, today: Date, change: Change) -> List<Action> {
   // The actions account for every change in who has the money, and who has the goods.
   claim result.sum(cents_out) == @refunded().units - before.refunded().units
   claim result.sum(items_out) == items_sent(self) - items_sent(before)
-  claim @times_received
-    == before.times_received + match change {
-      :arrive(_, _, _) => 1
-      :unmatch(_) => -1
-      else => 0
-    }
-
+  claim @times_received == before.times_received + change.arrivals()
   claim is_same_purchase(self, before)
 
   // Only an exchange changes the item or starts a new window.
@@ -278,6 +272,11 @@ pub spec fn Unit.given_up(self) -> Unit {
   :returning(current) = @state else return self
   wish: Wish = if current.wish is :early_refund { :refund } else { current.wish }
   Unit { ..self, state: :returning(Return { ..current, wish, stage: :never_came }) }
+}
+
+// What a change adds to the number of times that the unit has been received.
+pub spec fn Change.arrivals(self) -> Int {
+  if self is :arrive(_, _, _) { 1 } else if self is :unmatch(_) { -1 } else { 0 }
 }
 
 // The money that an action gives the customer.
