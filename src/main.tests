@@ -331,6 +331,17 @@ test "a line that contradicts the log is refused, with the reason" with scenario
   })
 }
 
+test "an empty box's id can't be used again" with scenarios {
+  log = """
+    \{"date":"2026-01-01","type":"box","box":"X1","items":\{}}
+    \{"date":"2026-01-01","type":"box","box":"X1","items":\{"hat":1}}
+    """
+  with_tool(() => {
+    expect run_command("policy --today 2026-01-01", input: log)
+      == refusal("line 2: box X1 is already in the log")
+  })
+}
+
 test "an empty log has nothing to report" with scenarios {
   expected = "As of 2026-01-10\n\nInstructions: none\n\nUnits: none\n\nNotices: none\n"
   with_tool(() => {

@@ -38,6 +38,11 @@ pub spec fn line_terms(policies: [Policy], order: Order, item: OrderItem) -> Ter
 
 pub spec fn copies(terms: Terms, count: Int) -> [Terms] { range_list(0, count).map(_ => terms) }
 
+// The ids on file afterward are those that were, and the one that was logged, if there is one.
+pub spec fn files_just<T>(before: Map<Text, T>, after: Map<Text, T>, logged: Text?) -> Bool {
+  every id: Text { after.has(id) == (before.has(id) or logged == id) }
+}
+
 pub spec fn grace_for(policies: [Policy], unit: Unit) -> Days {
   if policies.get(unit.policy) is some(own) { own.grace_days } else { 0 }
 }

@@ -4,9 +4,9 @@ import ./events { Event, Inspection, Order, OrderItem, Parcel, Request, RequestI
 import ./ledger { Ledger, UnitId, Unmatched }
 import ./policy { Policy, Window, last_day_number }
 import ./rules {
-  are_from, copies, count_arrivals, count_received, count_unmatched, grace_for, is_accounted_for,
-  is_called_for, is_rematched_fairly, is_scanned_in, line_terms, made_on, none_came_in,
-  only_time_has_passed, shows_handover, terms_of, terms_sold,
+  are_from, copies, count_arrivals, count_received, count_unmatched, files_just, grace_for,
+  is_accounted_for, is_called_for, is_rematched_fairly, is_scanned_in, line_terms, made_on,
+  none_came_in, only_time_has_passed, shows_handover, terms_of, terms_sold,
 }
 import ./units { Change, Unit, Wish, is_same_purchase }
 
@@ -119,6 +119,7 @@ Mistake is Shown {
 
 pub fn Tracker.new(take policy: Policy) -> Tracker {
   claim identical(result.policies, [policy])
+  claim result.orders.is_empty() and result.returns.is_empty() and result.boxes.is_empty()
 
   Tracker { policies: [policy] }
 }
@@ -139,6 +140,23 @@ pub fn Tracker.record(edit self, event: Event) fails Mistake {
         :box(parcel) => (old @boxes).has(parcel.box)
         :inspection(_) | :policy(_) => false
       })
+  }
+
+  // The ids on file are just those of the orders, returns and boxes that were logged.
+  claim if succeeds {
+    files_just(old @orders, @orders, if event is :order(order) { order.order } else { none })
+  }
+
+  claim if succeeds {
+    files_just(
+      old @returns,
+      @returns,
+      if event is :request(request) { request.return_id } else { none },
+    )
+  }
+
+  claim if succeeds {
+    files_just(old @boxes, @boxes, if event is :box(parcel) { parcel.box } else { none })
   }
 
   claim if succeeds { @today == event.date() }
@@ -227,6 +245,7 @@ pub fn Tracker.advance_to(edit self, date: Date) fails Mistake {
 
   // It gives up on all that's past its grace, and touches nothing else.
   claim identical(@policies, old @policies)
+  claim identical((@orders, @returns, @boxes), old (@orders, @returns, @boxes))
   claim @ledger.units.size == old @ledger.units.size
   claim count_arrivals(@ledger.units) == count_arrivals(old @ledger.units)
   claim if succeeds {
@@ -320,6 +339,8 @@ fn Tracker.find_mistake(self, event: Event) -> Mistake? {
 }
 
 fn Tracker.add_order(edit self, order: Order) {
+  claim files_just(old @orders, @orders, order.order)
+
   spec first = old @ledger.units.size
   claim terms_of(@ledger.units[first..]) == terms_sold(@policies, order, order.items)
   claim every id, unit in @ledger.units {
@@ -359,6 +380,7 @@ fn Tracker.add_order(edit self, order: Order) {
 fn Tracker.authorize(edit self, request: Request) {
   proved require not @returns.has(request.return_id)
 
+  claim files_just(old @returns, @returns, request.return_id)
   claim none_came_in(old @ledger.units, @ledger.units)
   claim @ledger.units.size == old @ledger.units.size
   claim every id, was in old @ledger.units {
@@ -383,7 +405,7 @@ fn Tracker.authorize_items(edit self, request: Request) {
     }
   }
 
-  claim @returns.has(request.return_id)
+  claim files_just(old @returns, @returns, request.return_id)
   claim are_kept_or_authorized(old @ledger.units, @ledger.units, request.return_id, @today)
 
   @returns[request.return_id] = []
@@ -450,6 +472,13 @@ fn Tracker.why_declined(self, order: Str, item: RequestItem) -> Decline {
 fn Tracker.note_scan(edit self, scan: Scan) {
   proved require made_on(scan).day_number() <= @today.day_number()
 
+  claim files_just(old @boxes, @boxes, none)
+  claim is_unmoved(old @ledger.units, @ledger.units)
+  claim every id, was in old @ledger.units {
+    @ledger.units[id].is_timely()
+      == (was.is_timely() or was.is_on(scan.return_id) and was.window.covers(made_on(scan)))
+  }
+
   date = scan.scanned else scan.date
   @scans = proof_only(@scans + [scan])
   if @returns.has(scan.return_id) { return @apply_scan(scan.return_id, date) }
@@ -482,6 +511,8 @@ fn Tracker.any_unit_on(self, return_id: Str, is_wanted: fn(Unit) -> Bool) -> Boo
 // Puts the units that are waiting in a return's boxes back in the order that grades go in. Each
 // joins the back of its queue as one leaves the front, until the whole queue has been replaced.
 fn Tracker.reorder_boxes(edit self, return_id: Str) {
+  claim files_just(old @boxes, @boxes, none)
+
   for id in @line_up(return_id, unit => unit.is_on(return_id)) {
     box = @ledger.units[id].box() else continue
     edit matched = @boxes[box][@ledger.units[id].sku].matched
@@ -529,6 +560,7 @@ fn Tracker.hand_over(edit self, return_id: Str, date: Date) {
 fn Tracker.receive(edit self, parcel: Parcel) {
   proved require not @boxes.has(parcel.box)
 
+  claim files_just(old @boxes, @boxes, parcel.box)
   claim are_from(parcel, old @ledger.units, @ledger.units)
   claim is_accounted_for(parcel, old @ledger, @ledger)
   claim every id, was in old @ledger.units {
@@ -680,6 +712,7 @@ fn Tracker.line_up(self, return_id: Str, is_wanted: fn(Unit) -> Bool) -> List<Un
 // Grades go to the matched units first. A grade for unmatched goods earns nothing.
 fn Tracker.inspect(edit self, inspection: Inspection) {
   claim are_kept_or_settled(old @ledger.units, @ledger.units)
+  claim files_just(old @boxes, @boxes, none)
   claim none_came_in(old @ledger.units, @ledger.units)
   claim count_arrivals(@ledger.units) == count_arrivals(old @ledger.units)
   claim before Ledger.apply(books, id, on, change) {
