@@ -228,10 +228,7 @@ pub fn Tracker.record(edit self, event: Event) fails Mistake {
   match event {
     :order(order) => @add_order(order)
     :request(request) => @authorize(request)
-    :scan(scan) => {
-      proof time.epoch_day_is_monotonic(scan.date, made_on(scan))
-      @note_scan(scan)
-    }
+    :scan(scan) => @note_scan(scan)
     :box(parcel) => @receive(parcel)
     :inspection(inspection) => @inspect(inspection)
     :policy(new) => @policies.push(new.terms)
@@ -275,7 +272,6 @@ pub fn Tracker.advance_to(edit self, date: Date) fails Mistake {
 
     invariant is_heap(@deadlines.items(), is_earlier)
     invariant has_deadlines(@ledger.units, @policies, @deadlines.items(), date)
-    invariant @ledger.units.size == old @ledger.units.size
     invariant every at, unit in old @ledger.units {
       @ledger.units[at] == unit
         or unit.is_overdue(grace_for(@policies, unit), date)
@@ -291,6 +287,7 @@ pub fn Tracker.advance_to(edit self, date: Date) fails Mistake {
       @timely_to_come = Map()
     }
 
+    // The one deadline that's dropped has been dealt with.
     spec pending = @deadlines.items()
     prove has_deadlines(@ledger.units, @policies, pending, date)
     prove not @ledger.units[id].is_overdue(grace, due)
@@ -298,6 +295,7 @@ pub fn Tracker.advance_to(edit self, date: Date) fails Mistake {
     prove every deadline in pending { deadline == (due, id) or @deadlines.items().has(deadline) }
   }
 
+  // The earliest deadline that's left is after `date`, so they all are, and nothing is overdue.
   proof first_deadline_is_earliest(@deadlines.items())
   prove every deadline in @deadlines.items() { deadline.0.day_number() > date.day_number() } by {
     if @deadlines.size > 0 { time.epoch_day_is_monotonic(date, @deadlines.items()[0].0) }
@@ -354,16 +352,10 @@ fn Tracker.add_order(edit self, order: Order) {
       id < @ledger.units.size and @ledger.units[id].order == order.order
     }
 
-    invariant first <= @ledger.units.size
     invariant terms_of(@ledger.units[first..]) == terms_sold(@policies, order, order.items[..line])
 
     window = Window { opened: order.date, days: @policies[latest].window_days_for(item.category) }
     for added in 0..item.quantity {
-      invariant every id in ids {
-        id < @ledger.units.size and @ledger.units[id].order == order.order
-      }
-
-      invariant first <= @ledger.units.size
       invariant terms_of(@ledger.units[first..])
         == terms_sold(@policies, order, order.items[..line])
           + copies(line_terms(@policies, order, item), added)
@@ -722,7 +714,6 @@ fn Tracker.inspect(edit self, inspection: Inspection) {
   var left: Int = inspection.quantity
   while left > 0 {
     invariant are_kept_or_settled(old @ledger.units, @ledger.units)
-    invariant count_arrivals(@ledger.units) == count_arrivals(old @ledger.units)
 
     id = @boxes[inspection.box][inspection.sku].matched.pop_front() else break
     @settle(id, inspection)
