@@ -1,7 +1,10 @@
 # Notes
 
 ## Open questions about the spec
-None.
+- **Should a later scan move goods between two timely units?** Today it doesn't: only goods that
+  would go back as late are matched again. Say that a late, short box is taken for a 5.00 replacement,
+  and a scan then makes both that and a 50.00 original timely. The box settles the 5.00, though with
+  the scan logged first it would settle the 50.00. The alternative is to choose afresh at each grade.
 
 ## Rules that must always hold
 1. Every unit that was bought is in exactly one state, and none is ever lost from the books.
@@ -32,13 +35,14 @@ None.
   first was empty and the next is sent after the window has closed.
 - A scan from before the request counts, if it's in the window.
 - A scan doesn't count for a unit whose window hadn't opened. If its return is known and still has
-  such a unit, the scan gives one notice. If its date was wrong, log the scan again.
+  such a unit, the scan gives one notice. A scan that's logged before its request doesn't give this
+  one. If its date was wrong, log the scan again.
 - A scan for an unknown return gives a notice, and counts if that return is requested later. A box
   for one is sent back, so log a drop-off's request before its box.
 - Lateness is judged at inspection, by the scans that have been logged by then. Goods that were
   taken for a late unit settle a timely one that has yet to come, chosen as for a short box. The late
   unit is then missing. If its grace has run out, it never came, and any early refund is charged again
-  that day.
+  that day. A unit that never came, or was reopened, counts as yet to come.
 - Goods are matched only to the return on their box's label, and the rest are sent back at once.
   Log a box that holds two returns as two boxes.
 - A short box is taken to hold the timely units first, and then those whose windows closed last. Ties
