@@ -410,12 +410,18 @@ fn Tracker.authorize_items(edit self, request: Request) {
     @returns[request.return_id].extend(chosen)
     for id in chosen {
       invariant are_kept_or_authorized(old @ledger.units, @ledger.units, request.return_id, @today)
+      invariant has_deadlines(@ledger.units, @policies, @deadlines.items(), @today)
 
+      spec pending = @deadlines.items()
       @ledger.apply(id, @today, :authorize(request.return_id, wish_for(request, item)))
       unit = @ledger.units[id]
       if unit.window.first_day_past_grace(@policies[unit.policy].grace_days) is some(date) {
         @deadlines.push((date, id), is_earlier)
+        prove @deadlines.items().has((date, id))
       }
+
+      // No other unit has lost its deadline. This step keeps the proof quick.
+      prove every deadline in pending { @deadlines.items().has(deadline) }
     }
 
     if chosen.size < item.quantity {
