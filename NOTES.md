@@ -1,10 +1,7 @@
 # Notes
 
 ## Open questions about the spec
-- **Should a later scan move goods between two timely units?** Today it doesn't: only goods that
-  would go back as late are matched again. Say that a late, short box is taken for a 5.00 replacement,
-  and a scan then makes both that and a 50.00 original timely. The box settles the 5.00, though with
-  the scan logged first it would settle the 50.00. The alternative is to choose afresh at each grade.
+None.
 
 ## Rules that must always hold
 1. Every unit that was bought is in exactly one state, and none is ever lost from the books.
@@ -18,9 +15,14 @@
 6. An instruction that staff may have carried out is never changed or withdrawn as the log grows.
 7. An order's windows, grace and outcomes are those of the terms in force when it was logged. New
    terms never change an instruction, a window or an outcome for an order that was logged before them.
+   A hold isn't one of an order's terms: a box takes it from the terms in force when the box is logged.
 8. No goods are sent back as late while a timely unit of their SKU on their return has yet to come.
 9. However a box is matched, each item in it settles at most one unit, and no instruction already
    given is changed.
+10. Every item that comes in a box is, at any time, exactly one of these: matched to one unit, held,
+    or sent back as unmatched.
+11. Held goods earn nothing until staff match them, and goods that were sent back can't be matched.
+12. A policy and a log with no `hold_days` hold nothing, and their report has no trace of holding.
 
 ## Other rules that a user would notice
 - A window starts on the order's date, and a replacement's on the day that it's ordered.
@@ -38,18 +40,31 @@
   such a unit, the scan gives one notice. A scan that's logged before its request doesn't give this
   one. If its date was wrong, log the scan again.
 - A scan for an unknown return gives a notice, and counts if that return is requested later. A box
-  for one is sent back, so log a drop-off's request before its box.
+  for one is unmatched, so log a drop-off's request before its box.
 - Lateness is judged at inspection, by the scans that have been logged by then. Goods that were
   taken for a late unit settle a timely one that has yet to come, chosen as for a short box. The late
   unit is then missing. If its grace has run out, it never came, and any early refund is charged again
   that day. A unit that never came, or was reopened, counts as yet to come.
-- Goods are matched only to the return on their box's label, and the rest are sent back at once.
-  Log a box that holds two returns as two boxes.
+- A later scan doesn't move goods between two timely units.
+- When a box is logged, its goods are matched only to the return on its label. The rest are held, or
+  with no `hold_days` are sent back at once. In that case, log a box that holds two returns as two boxes.
+- Holding stops no unit's grace. Holds that end on one day go back in the order held, after that day's
+  charges for goods that never came, and before its log lines. A hold that outlasts the calendar never ends.
+- Only a `match` line matches held goods, and a later request doesn't. The box then counts as a
+  handover on the day that it came, like a scan that's reported late, but with no notice about a window
+  that hadn't opened. If that reopens a unit, the same match can give it goods.
+- A match chooses units as for a short box, but never one whose window opened after the box came. The
+  return's other awaited units are then missing. What's left stays held, to the same last day.
 - A short box is taken to hold the timely units first, and then those whose windows closed last. Ties
   go to a unit that was refunded early (a free one doesn't count), then to the dearest, and then to
   the first authorized. Grades go to the units in a box in that same order, by the scans that have
-  been logged by then.
-- If a box holds more of a SKU than was authorized, the first grades go to the authorized units.
+  been logged by then, whatever their return. An inspection is refused if any unit that it reaches
+  has terms that lack its grade.
+- Grades go to a box's received units first, and then to its unmatched goods that have no grade. Held
+  goods keep theirs. Goods that were sent back with no grade can still be given one, which earns nothing.
+- For each SKU, in the box's order, a match takes graded goods first, in the order graded, and settles
+  them that day. If a unit's terms lack its item's grade, that grade is dropped, and the unit waits for
+  a new one. The next item's grade still goes to the next unit.
 - `early_refund` doesn't apply to an item that's being exchanged.
 - If an early refund's goods are sent back, or earn only a share, the difference is charged again.
   Goods that are waiting to be inspected are never charged for.
@@ -58,5 +73,7 @@
 - A share is rounded to the cent, with half a cent going to the customer. No instruction is given
   for an amount of zero.
 - A repeated order, return or box id is a mistake in the log. So is an unknown field or grade, a scan
-  that's logged before it was made, or an inspection of goods that aren't waiting for one.
+  that's logged before it was made, or an inspection of goods that aren't waiting for one. So is
+  a match or a release for a box with nothing held, and a match for an unknown return or that would
+  take nothing.
 - Ids, SKUs, categories and grades are compared exactly as they're spelled.
