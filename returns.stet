@@ -16,6 +16,7 @@ pub fn parse_event(line: [u8]) -> Event fails json.Error { events.parse(line) }
 pub fn format_report(books: Tracker, done: Size = 0) -> Text { report.format(books, done) }
 
 pub type Days = policy.Days
+pub type HoldDays = policy.HoldDays
 pub type Percent = policy.Percent
 pub type Amount = policy.Amount
 pub type Money = policy.Money
@@ -46,6 +47,7 @@ pub type UnitId = ledger.UnitId
 pub type Instruction = ledger.Instruction
 pub type Task = ledger.Task
 pub type Unmatched = ledger.Unmatched
+pub type HoldEnd = ledger.HoldEnd
 pub type Ledger = ledger.Ledger
 
 pub type State = units.State

@@ -23,6 +23,8 @@ pub fn store_policy() -> Policy {
   }
 }
 
+pub fn holding_policy() -> Policy { Policy { ..store_policy(), hold_days: 14 } }
+
 // Order A, on day 0. Units 1 and 2 are shirts, and unit 3 is a radio, which has a shorter window.
 pub fn purchase() -> Event {
   shirts = OrderItem { sku: "shirt", price: 20.00, quantity: 2 }
@@ -65,6 +67,10 @@ pub fn box(on: Int, name: Str, return_id: Text?, sku: Str, quantity: Quantity = 
   var items = Map<Name, Quantity>()
   items[sku] = quantity
   :box(Parcel { date: day(on), box: name, return_id, items })
+}
+
+pub fn mixed_box(on: Int, name: Str, return_id: Text?, items: List<(Name, Quantity)>) -> Event {
+  :box(Parcel { date: day(on), box: name, return_id, items: Map.of_pairs(items) })
 }
 
 pub fn inspection(on: Int, box_name: Str, sku: Str, grade: Str, quantity: Quantity = 1) -> Event {

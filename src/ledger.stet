@@ -8,7 +8,13 @@ pub type UnitId = Size
 
 pub data Instruction { date: Date, task: Task }
 
-pub type Task = for_unit(UnitId, Action) | send_back_unmatched(Unmatched)
+pub type Task =
+  | for_unit(UnitId, Action)
+  | send_back_unmatched(Unmatched)
+  | hold(Unmatched)
+  | send_back_held(Unmatched, HoldEnd)
+
+pub type HoldEnd = ran_out
 
 // Goods that came in a box, and that no authorization was waiting for.
 pub data Unmatched { box: Text, return_id: Text?, sku: Text, quantity: Int }
@@ -49,6 +55,26 @@ pub spec fn items_shipped(instructions: [Instruction], id: Int) -> Int {
   } else {
     0
   })
+}
+
+// How many items of one SKU went back from one box as unmatched, at once or after a hold.
+pub spec fn count_sent_back(instructions: [Instruction], box: Text, sku: Text) -> Int {
+  instructions.sum(each => match each.task {
+    :send_back_unmatched(goods) | :send_back_held(goods, _) => goods.count(box, sku)
+    :for_unit(_, _) | :hold(_) => 0
+  })
+}
+
+pub spec fn Unmatched.count(self, box: Text, sku: Text) -> Int {
+  if @box == box and @sku == sku { @quantity } else { 0 }
+}
+
+pub spec fn sends_back_no_more(before: [Instruction], after: [Instruction]) -> Bool {
+  every box: Text {
+    every sku: Text {
+      count_sent_back(after, box, sku) == count_sent_back(before, box, sku)
+    }
+  }
 }
 
 pub fn Ledger.new() -> Ledger { Ledger {} }
@@ -118,4 +144,16 @@ pub fn Ledger.send_back_unmatched(edit self, today: Date, take goods: Unmatched)
   claim @units == old @units
 
   @instructions.push(Instruction { date: today, task: :send_back_unmatched(goods) })
+}
+
+pub fn Ledger.hold(edit self, today: Date, take goods: Unmatched) {
+  claim @units == old @units
+
+  @instructions.push(Instruction { date: today, task: :hold(goods) })
+}
+
+pub fn Ledger.send_back_held(edit self, today: Date, take goods: Unmatched, why: HoldEnd) {
+  claim @units == old @units
+
+  @instructions.push(Instruction { date: today, task: :send_back_held(goods, why) })
 }

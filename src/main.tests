@@ -3,7 +3,8 @@ import json
 import server/scenarios { CommandResult, run_command, start_command }
 import ./events { Event, Request }
 import ./helpers {
-  box, early_request, exchange, inspection, order_of_hats, purchase, request, scan, store_policy,
+  box, early_request, exchange, holding_policy, mixed_box, inspection, order_of_hats, purchase,
+  request, scan, store_policy,
 }
 import ./policy { Policy }
 
@@ -12,7 +13,12 @@ fn with_tool(scene: fn()) {
   scenarios.run(
     main,
     autostart: false,
-    files: [("policy", rules), ("bad", "\{}"), ("empty", "")],
+    files: [
+      ("policy", rules),
+      ("holding", json.encode(holding_policy())),
+      ("bad", "\{}"),
+      ("empty", ""),
+    ],
     scene,
   )
 }
@@ -312,6 +318,63 @@ test "a unit that loses its goods after its grace is charged again that day" wit
     """
   with_tool(() => {
     expect run_command("policy --today 2026-02-21", input: log).stdout.contains(expected)
+  })
+}
+
+// Runs a log under the policy that holds goods for 14 days.
+fn run_holding(today: Str, entries: [Event]) -> CommandResult {
+  run_command("holding --today {today}", input: lines_of(entries))
+}
+
+// The rows of one section of a report, with a bar between columns.
+fn rows_of(ran: CommandResult, title: Str) -> List<Text> {
+  expect ran.exit_code == 0
+  (_, some(rest)) = ran.stdout.cut_text("\n{title}\n") else return []
+  rest.cut_text("\n\n").0.lines().map(row => {
+    row.split_text("  ").filter(cell => not cell.is_empty()).map(cell => cell.trim()).join(" | ")
+  })
+}
+
+// A hat is refunded early, and comes back worn on Jan 30, with no label.
+fn hat_with_no_label() -> List<Event> {
+  [
+    order_of_hats("A", [20.00]),
+    early_request(4, "R1", "hat"),
+    box(29, "X1", none, "hat"),
+    inspection(29, "X1", "hat", "worn"),
+  ]
+}
+
+test "unmatched goods are held to the hold's last day, and the grace runs on" with scenarios {
+  expected: List<Text> = [
+    "1 | 2026-01-05 | A/1 | refund 20.00 | early, before the goods came",
+    "2 | 2026-01-30 | box X1 | hold 1 x hat | no return label",
+    "3 | 2026-02-11 | A/1 | charge again 20.00 | the goods never came",
+    "4 | 2026-02-14 | box X1 | send back 1 x hat | the hold ended",
+  ]
+  (today, count) = each(("2026-01-30", 2), ("2026-02-13", 3), ("2026-02-14", 4))
+  with_tool(() => {
+    expect rows_of(run_holding(today, hat_with_no_label()), "Instructions") == expected[..count]
+  })
+}
+
+test "holds end after that day's charges, and before its log lines" with scenarios {
+  entries = [
+    order_of_hats("A", [20.00]),
+    early_request(4, "R1", "hat"),
+    box(25, "X1", none, "brick"),
+    mixed_box(26, "X2", none, [("sock", 2), ("brick", 1)]),
+    box(41, "X3", none, "sock"),
+  ]
+  with_tool(() => {
+    ran = run_holding("2026-02-11", entries)
+    expect rows_of(ran, "Instructions")[4..] == [
+      "5 | 2026-02-10 | box X1 | send back 1 x brick | the hold ended",
+      "6 | 2026-02-11 | A/1 | charge again 20.00 | the goods never came",
+      "7 | 2026-02-11 | box X2 | send back 2 x sock | the hold ended",
+      "8 | 2026-02-11 | box X2 | send back 1 x brick | the hold ended",
+      "9 | 2026-02-11 | box X3 | hold 1 x sock | no return label",
+    ]
   })
 }
 

@@ -3,8 +3,8 @@
 import random
 import time
 import ./events { Event, Name, NewTerms, Order, OrderItem, Parcel, Quantity, Request, RequestItem }
-import ./helpers { box, day, inspection, request_for, scan, store_policy }
-import ./ledger { Instruction }
+import ./helpers { box, day, inspection, request_for, scan, holding_policy, store_policy }
+import ./ledger { Instruction, Unmatched }
 import ./policy { Amount, Days, Outcome, Policy }
 import ./tracker { Decline, Notice, Oddity, Tracker }
 import ./units { Reason, Unit }
@@ -38,6 +38,9 @@ fn Item.tie_break(self) -> (Bool, Int, Int) { (@paid == 0, -@cents, @turn) }
 // One physical thing in a box, and the item that it was taken for.
 data Thing { box: Text, sku: Text, item: Int? }
 
+// One physical thing that's being held.
+data Stray { box: Text, label: Text, sku: Text, last_day: Int }
+
 data Model {
   policy: Policy,
   former_grades: List<Text> = [],
@@ -47,6 +50,7 @@ data Model {
   known_returns: List<Text> = [],
   handovers: List<(Text, Int)> = [],
   uninspected: List<Thing> = [],
+  held: List<Stray> = [],
   said: List<Text> = [],
   notices: List<Notice> = [],
 }
@@ -70,6 +74,17 @@ fn Model.is_timely(self, at: Int) -> Bool {
 fn Model.next_day(edit self) {
   @today += 1
   for at in 0..@items.size { @write_off_if_overdue(at) }
+  today = @today
+  @send_back_held(stray => stray.last_day < today, "ran_out")
+}
+
+fn Model.send_back_held(edit self, is_due: fn(Stray) -> Bool, why: Str) {
+  while @held.first_where(is_due) is some(found) {
+    (box, sku) = copy (found.box, found.sku)
+    count = @held.count(stray => stray.box == box and stray.sku == sku)
+    @say("{box} {why} {count} {sku}, {found.label}")
+    @held.retain(stray => stray.box != box or stray.sku != sku)
+  }
 }
 
 fn Model.write_off_if_overdue(edit self, at: Int) {
@@ -203,7 +218,13 @@ fn Model.box(edit self, parcel: Parcel) {
       @uninspected.push(Thing { box: parcel.box, sku, item: found })
     }
 
-    if extra > 0 { @say("{parcel.box} unmatched {extra} {sku}, {label}") }
+    if extra == 0 { continue }
+    if @policy.hold_days is some(days) {
+      @held.grow_by(extra, Stray { box: parcel.box, label, sku, last_day: @today + days })
+      @say("{parcel.box} hold {extra} {sku}, {label}")
+    } else {
+      @say("{parcel.box} unmatched {extra} {sku}, {label}")
+    }
   }
 
   for edit item in @items {
@@ -318,6 +339,7 @@ fn any_policy(edit rng: random.Rng) -> Policy {
     category_window_days,
     grace_days: any_days(edit rng),
     outcomes,
+    hold_days: if rng.below(3) == 0 { none } else { 1 + rng.below(30) },
   }
 }
 
@@ -418,13 +440,17 @@ fn in_model_words(instruction: Instruction) -> Text {
 
       "{id} {deed}, {reason_in_model_words(why)}"
     }
-    :send_back_unmatched(goods) => {
-      label = goods.return_id else "no label"
-      "{goods.box} unmatched {goods.quantity} {goods.sku}, {label}"
-    }
+    :send_back_unmatched(goods) => goods_in_model_words("unmatched", goods)
+    :hold(goods) => goods_in_model_words("hold", goods)
+    :send_back_held(goods, why) => goods_in_model_words(why.name, goods)
   }
 
   "{instruction.date} {what}"
+}
+
+fn goods_in_model_words(verb: Str, goods: Unmatched) -> Text {
+  label = goods.return_id else "no label"
+  "{goods.box} {verb} {goods.quantity} {goods.sku}, {label}"
 }
 
 fn place_of(unit: Unit) -> Place {
@@ -490,7 +516,9 @@ fn compare(policy: Policy, seed: u64) -> Tracker {
   tracker
 }
 
-test "the tracker agrees with a plain model" (seed: u64) { _ = compare(store_policy(), seed) }
+test "the tracker agrees with a plain model" (seed: u64) {
+  _ = compare(each(store_policy(), holding_policy()), seed)
+}
 
 test "the tracker agrees with the model under any policy" (policy_seed: u64, seed: u64) {
   var rng = random.new(policy_seed)

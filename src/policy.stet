@@ -3,6 +3,7 @@ import json { Json }
 import time { Date }
 
 pub type Days = Int where it >= 0
+pub type HoldDays = Int where 1 <= it <= 365
 pub type Percent = Int where 0 <= it <= 100
 pub type Amount = Decimal(2)
 pub type Money = Amount where it >= 0
@@ -18,6 +19,7 @@ pub data Policy {
   category_window_days: Map<Text, Days> = Map(),
   grace_days: Days,  // how long after a window closes the store still waits for the goods
   outcomes: Map<Text, Outcome>,  // by inspection grade
+  hold_days: HoldDays? = none,  // how long a box's unmatched goods are kept, if they are
 }
 
 pub Policy is Json

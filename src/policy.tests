@@ -20,6 +20,16 @@ test "a mistake in a policy is refused" {
   expect parse(source) fails json.Error { .. }
 }
 
+test "a hold is from 1 to 365 days" (number: Int) {
+  days = each(number, 0, 1, 365, 366)
+  source = `{"window_days": 30, "grace_days": 10, "outcomes": {}, "hold_days": ` + "{days}}"
+  if 1 <= days <= 365 {
+    expect parse(source).hold_days == days
+  } else {
+    expect parse(source) fails json.Error { .. }
+  }
+}
+
 test "a window includes its first day and its last" {
   window = Window { opened: day(0), days: 30 }
   expect window.covers(day(0)) and not window.covers(day(-1))

@@ -39,11 +39,16 @@ fn instruction_row(number: Int, instruction: Instruction, all_units: [Unit]) -> 
         :send_back(sku, reason) => (name, "send back {sku}", explain(reason))
       }
     }
-    :send_back_unmatched(goods) =>
-      ("box {goods.box}", "send back {goods.quantity} x {goods.sku}", explain_unmatched(goods))
+    :send_back_unmatched(goods) => about_box("send back", goods, explain_unmatched(goods))
+    :hold(goods) => about_box("hold", goods, explain_unmatched(goods))
+    :send_back_held(goods, :ran_out) => about_box("send back", goods, "the hold ended")
   }
 
   ["{number}", "{instruction.date}", subject, deed, why]
+}
+
+fn about_box(verb: Str, goods: Unmatched, why: Str) -> (Text, Text, Text) {
+  ("box {goods.box}", "{verb} {goods.quantity} x {goods.sku}", why)
 }
 
 fn explain(reason: Reason) -> Text {

@@ -2,7 +2,8 @@
 // and none of this is ever run.
 import time { Date }
 import ./events { Event, Order, OrderItem, Parcel, Scan }
-import ./ledger { Instruction, Ledger }
+import ./holds { Holds }
+import ./ledger { Ledger, count_sent_back }
 import ./policy { Days, Policy, Window }
 import ./units { Change, Unit }
 
@@ -81,24 +82,34 @@ pub spec fn count_received(all_units: [Unit], sku: Text) -> Int {
   all_units.count(unit => unit.sku == sku and unit.box() is not none)
 }
 
-pub spec fn count_unmatched(instructions: [Instruction], sku: Text) -> Int {
-  instructions.sum(each => if each.task is :send_back_unmatched(goods) and goods.sku == sku {
-    goods.quantity
-  } else {
-    0
-  })
+// A box's items of one SKU that no unit has, since they're held or were sent back.
+pub spec fn count_unmatched(books: Ledger, kept: Holds, box: Text, sku: Text) -> Int {
+  kept.count(box, sku) + count_sent_back(books.instructions, box, sku)
 }
 
-// For each SKU, those received and those sent back add up to what the box held, and none is sent
-// back while its return still expects one.
-pub spec fn is_accounted_for(parcel: Parcel, before: Ledger, after: Ledger) -> Bool {
-  every sku: Text {
-    received = count_received(after.units, sku) - count_received(before.units, sku)
-    unmatched = count_unmatched(after.instructions, sku) - count_unmatched(before.instructions, sku)
-    is_short = parcel.return_id is some(label)
-      and after.units.any(unit => unit.sku == sku and unit.is_expected_on(label))
-    received + unmatched == (parcel.items.get(sku) else 0)
-      and if is_short { unmatched == 0 } else { unmatched >= 0 }
+// For each SKU, those received, held and sent back add up to what the box had in it, and none is
+// unmatched while its return still expects one. No other box's count changes.
+pub spec fn is_accounted_for(
+  parcel: Parcel,
+  before: Ledger,
+  kept_before: Holds,
+  after: Ledger,
+  kept_after: Holds,
+) -> Bool {
+  every box: Text {
+    every sku: Text {
+      received = count_received(after.units, sku) - count_received(before.units, sku)
+      unmatched = count_unmatched(after, kept_after, box, sku)
+        - count_unmatched(before, kept_before, box, sku)
+      is_short = parcel.return_id is some(label)
+        and after.units.any(unit => unit.sku == sku and unit.is_expected_on(label))
+      if box == parcel.box {
+        received + unmatched == (parcel.items.get(sku) else 0)
+          and if is_short { unmatched == 0 } else { unmatched >= 0 }
+      } else {
+        unmatched == 0
+      }
+    }
   }
 }
 

@@ -1,7 +1,8 @@
 // Follows a store's log, and works out which units each event is about.
 import time { Date }
 import ./events { Event, Inspection, Order, OrderItem, Parcel, Request, RequestItem, Scan }
-import ./ledger { Ledger, UnitId, Unmatched }
+import ./holds { Holds }
+import ./ledger { Ledger, UnitId, Unmatched, sends_back_no_more }
 import ./policy { Policy, Window, last_day_number }
 import ./rules {
   are_from, copies, count_arrivals, count_received, count_unmatched, files_just, grace_for,
@@ -21,6 +22,7 @@ pub type Tracker {
   returns: Map<Text, List<UnitId>> = Map(),
   scans_before_request: Map<Text, Date> = Map(),
   boxes: Map<Text, Map<Text, Uninspected>> = Map(),  // by box, and then by SKU
+  holds: Holds = Holds.new(),
   deadlines: Heap<(Date, UnitId)> = Heap(),  // when to give up on each unit, if it's still awaited
   timely_to_come: Map<(Text, Text), Deque<UnitId>> = Map(),  // a cache, by return and SKU
   scans: ProofOnly<List<Scan>> = proof_only([]),  // all that have been logged
@@ -197,10 +199,10 @@ pub fn Tracker.record(edit self, event: Event) fails Mistake {
     @ledger.units.size == old @ledger.units.size
   }
 
-  // Only a box brings a unit in, and all that a box holds is either received or sent back.
+  // Only a box brings a unit in, and all that a box holds is received, held or sent back.
   claim if succeeds and event is :box(parcel) {
     are_from(parcel, old @ledger.units, @ledger.units)
-      and is_accounted_for(parcel, old @ledger, @ledger)
+      and is_accounted_for(parcel, old @ledger, old @holds, @ledger, @holds)
   } else {
     none_came_in(old @ledger.units, @ledger.units)
   }
@@ -235,12 +237,12 @@ pub fn Tracker.record(edit self, event: Event) fails Mistake {
   }
 }
 
-// Lets time pass, and gives up on the goods that are overdue by then.
+// Lets time pass. Gives up on the goods that are overdue by then, and ends the holds that run out.
 pub fn Tracker.advance_to(edit self, date: Date) fails Mistake {
   claim fails == (date < old @today)
   claim if fails { identical(self, old self) }
 
-  // It gives up on all that's past its grace, and touches nothing else.
+  // It gives up on all that's past its grace, and touches no other unit.
   claim identical(@policies, old @policies)
   claim identical((@orders, @returns, @boxes), old (@orders, @returns, @boxes))
   claim @ledger.units.size == old @ledger.units.size
@@ -251,8 +253,14 @@ pub fn Tracker.advance_to(edit self, date: Date) fails Mistake {
 
   claim every sku: Text {
     count_received(@ledger.units, sku) == count_received(old @ledger.units, sku)
-      and count_unmatched(@ledger.instructions, sku)
-        == count_unmatched(old @ledger.instructions, sku)
+  }
+
+  // Goods that leave a hold are sent back.
+  claim every box: Text {
+    every sku: Text {
+      count_unmatched(@ledger, @holds, box, sku)
+        == count_unmatched(old @ledger, old @holds, box, sku)
+    }
   }
 
   // It gives up as of the day after the grace, however much later the report is asked for.
@@ -265,11 +273,19 @@ pub fn Tracker.advance_to(edit self, date: Date) fails Mistake {
 
   proof time.epoch_day_is_monotonic(date, @today)
   if date < @today { fail :out_of_order(@today) }
-  while @deadlines.peek() is some((due, id)) and due <= date {
-    invariant every sku: Text {
-      count_unmatched(@ledger.instructions, sku) == count_unmatched(old @ledger.instructions, sku)
-    }
+  while @holds.first_end_by(date) is some(due) {
+    @give_up_through(due)  // A day's charges come before the holds that end on it.
+    @holds.end_first(edit @ledger)
+  }
 
+  @give_up_through(date)
+}
+
+fn Tracker.give_up_through(edit self, date: Date) {
+  proved require @today.day_number() <= date.day_number()
+
+  while @deadlines.peek() is some((due, id)) and due <= date {
+    invariant sends_back_no_more(old @ledger.instructions, @ledger.instructions)
     invariant is_heap(@deadlines.items(), is_earlier)
     invariant has_deadlines(@ledger.units, @policies, @deadlines.items(), date)
     invariant every at, unit in old @ledger.units {
@@ -554,13 +570,13 @@ fn Tracker.hand_over(edit self, return_id: Str, date: Date) {
   }
 }
 
-// Matches a box's contents to the return on its label. Whatever is left over is sent back.
+// Matches a box's contents to the return on its label. Whatever is left over is held or sent back.
 fn Tracker.receive(edit self, parcel: Parcel) {
   proved require not @boxes.has(parcel.box)
 
   claim files_just(old @boxes, @boxes, parcel.box)
   claim are_from(parcel, old @ledger.units, @ledger.units)
-  claim is_accounted_for(parcel, old @ledger, @ledger)
+  claim is_accounted_for(parcel, old @ledger, old @holds, @ledger, @holds)
   claim every id, was in old @ledger.units {
     @ledger.units[id].return_id() == was.return_id()
       and @ledger.units[id].is_timely()
@@ -575,7 +591,7 @@ fn Tracker.receive(edit self, parcel: Parcel) {
     @match_units(parcel, return_id, edit contents)
   }
 
-  @send_back_left_over(parcel, contents)
+  @set_aside_left_over(parcel, contents)
   @boxes[parcel.box] = contents
 }
 
@@ -660,18 +676,24 @@ fn Tracker.match_units(
   }
 }
 
-fn Tracker.send_back_left_over(edit self, parcel: Parcel, contents: Map<Text, Uninspected>) {
+fn Tracker.set_aside_left_over(edit self, parcel: Parcel, contents: Map<Text, Uninspected>) {
   claim @ledger.units == old @ledger.units
-  claim every sku: Text {
-    count_unmatched(@ledger.instructions, sku)
-      == count_unmatched(old @ledger.instructions, sku) + left_over(contents, sku)
+  claim every box: Text {
+    every sku: Text {
+      count_unmatched(@ledger, @holds, box, sku)
+        == count_unmatched(old @ledger, old @holds, box, sku)
+          + if box == parcel.box { left_over(contents, sku) } else { 0 }
+    }
   }
 
+  hold_days = @policies[@policies.size - 1].hold_days
   for sku, goods in contents {
-    invariant every each: Text {
-      count_unmatched(@ledger.instructions, each)
-        == count_unmatched(old @ledger.instructions, each)
-          + if _rest.has(each) { 0 } else { left_over(contents, each) }
+    invariant every box: Text {
+      every each: Text {
+        count_unmatched(@ledger, @holds, box, each)
+          == count_unmatched(old @ledger, old @holds, box, each)
+            + if box != parcel.box or _rest.has(each) { 0 } else { left_over(contents, each) }
+      }
     }
 
     if goods.unmatched == 0 { continue }
@@ -682,7 +704,10 @@ fn Tracker.send_back_left_over(edit self, parcel: Parcel, contents: Map<Text, Un
       quantity: goods.unmatched,
     }
 
-    @ledger.send_back_unmatched(@today, unmatched)
+    match hold_days {
+      some(days) => @holds.add(edit @ledger, Window { opened: @today, days }, unmatched)
+      none => @ledger.send_back_unmatched(@today, unmatched)
+    }
   }
 }
 

@@ -3,8 +3,8 @@ import ./events { NewTerms, OrderItem }
 import ./ledger { Instruction, Task }
 import ./policy { Amount, Money }
 import ./helpers {
-  box, day, early_request, exchange, inspection, order_of_hats, purchase, request, request_for,
-  scan, store_policy,
+  box, day, early_request, exchange, holding_policy, inspection, order_of_hats, purchase, request,
+  request_for, scan, store_policy,
 }
 
 // Follows a log that begins with `purchase`.
@@ -630,4 +630,22 @@ test "a full box is graded alike, whether it or its scan is logged first" (seed:
   }
 
   expect box_first.tasks() == scan_first.tasks()
+}
+
+test "a box keeps the hold of its own day's terms, and holds that end together go in the order held" {
+  var tracker = track_under(holding_policy(), [
+    box(1, "Z", none, "hat"),
+    new_terms(2, Policy { ..store_policy(), hold_days: 1 }),
+    box(2, "Y", none, "hat"),
+    box(14, "X", none, "hat"),
+    new_terms(14, store_policy()),
+  ])
+  tracker.advance_to(day(90))
+  ended = tracker.ledger.instructions.filter_map(each => if each.task is :send_back_held(goods, _) {
+    (each.date, goods.box)
+  } else {
+    none
+  })
+
+  expect ended == [(day(4), "Y"), (day(16), "Z"), (day(16), "X")]
 }

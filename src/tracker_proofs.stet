@@ -80,13 +80,12 @@ spec fn is_tallied(
   before: Ledger,
   now: Ledger,
 ) -> Bool {
-  every sku: Text {
+  sends_back_no_more(before.instructions, now.instructions) and every sku: Text {
     left_over(contents, sku) >= 0
       and count_received(now.units, sku)
           - count_received(before.units, sku)
           + left_over(contents, sku)
         == (parcel.items.get(sku) else 0)
-      and count_unmatched(now.instructions, sku) == count_unmatched(before.instructions, sku)
   }
 }
 
