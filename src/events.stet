@@ -13,6 +13,7 @@ pub type Event =
   | box(Parcel)
   | inspection(Inspection)
   | policy(NewTerms)
+  | release(Release)
 
 pub Event is Json { tag = :member("type") }
 
@@ -53,6 +54,9 @@ pub data Inspection { date: Date, box: Name, sku: Name, grade: Name, quantity: Q
 // The terms govern the orders that are logged after this.
 pub data NewTerms { date: Date, terms: Policy }
 
+// Sends back all that's held from a box.
+pub data Release { date: Date, box: Name }
+
 // Refuses an unknown field, since a misspelled one would silently change what a customer gets.
 pub fn parse(line: [u8]) -> Event { json.decode_strict<Event>(line) }
 
@@ -65,5 +69,6 @@ pub fn Event.date(self) -> Date {
     :box(parcel) => parcel.date
     :inspection(inspection) => inspection.date
     :policy(new) => new.date
+    :release(release) => release.date
   }
 }

@@ -1,6 +1,6 @@
 import time { Date }
 import ./events {
-  Event, Inspection, Name, Order, OrderItem, Parcel, Quantity, Request, RequestItem, Scan,
+  Event, Inspection, Name, Order, OrderItem, Parcel, Quantity, Release, Request, RequestItem, Scan,
 }
 import ./policy { Money, Policy }
 
@@ -75,4 +75,8 @@ pub fn mixed_box(on: Int, name: Str, return_id: Text?, items: List<(Name, Quanti
 
 pub fn inspection(on: Int, box_name: Str, sku: Str, grade: Str, quantity: Quantity = 1) -> Event {
   :inspection(Inspection { date: day(on), box: box_name, sku, grade, quantity })
+}
+
+pub fn release(on: Int, box_name: Str) -> Event {
+  :release(Release { date: day(on), box: box_name })
 }

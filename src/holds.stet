@@ -27,6 +27,12 @@ pub spec fn Holds.count(self, box: Text, sku: Text) -> Int {
   }
 }
 
+// Whether anything from this box will still be held on this date.
+pub fn Holds.has_goods(self, box: Str, date: Date) -> Bool {
+  hold = @by_box.get(box) else return false
+  not hold.period.is_past_grace(0, date) and hold.piles.any((_, pile) => pile.quantity > 0)
+}
+
 pub fn Holds.add(edit self, edit books: Ledger, period: Window, goods: Unmatched) {
   if not @by_box.has(goods.box) {
     if period.first_day_past_grace(0) is some(due) {

@@ -14,7 +14,7 @@ pub type Task =
   | hold(Unmatched)
   | send_back_held(Unmatched, HoldEnd)
 
-pub type HoldEnd = ran_out
+pub type HoldEnd = ran_out | released
 
 // Goods that came in a box, and that no authorization was waiting for.
 pub data Unmatched { box: Text, return_id: Text?, sku: Text, quantity: Int }

@@ -4,7 +4,7 @@ import server/scenarios { CommandResult, run_command, start_command }
 import ./events { Event, Request }
 import ./helpers {
   box, early_request, exchange, holding_policy, mixed_box, inspection, order_of_hats, purchase,
-  request, scan, store_policy,
+  release, request, scan, store_policy,
 }
 import ./policy { Policy }
 
@@ -375,6 +375,22 @@ test "holds end after that day's charges, and before its log lines" with scenari
       "8 | 2026-02-11 | box X2 | send back 1 x brick | the hold ended",
       "9 | 2026-02-11 | box X3 | hold 1 x sock | no return label",
     ]
+  })
+}
+
+test "a release sends back all that's held from a box, once" with scenarios {
+  entries = [mixed_box(0, "X1", "R1", [("sock", 2), ("brick", 1)]), box(0, "X2", none, "hat")]
+  with_tool(() => {
+    expect rows_of(run_holding("2026-01-16", entries + [release(14, "X1")]), "Instructions")[3..]
+      == [
+        "4 | 2026-01-15 | box X1 | send back 2 x sock | released",
+        "5 | 2026-01-15 | box X1 | send back 1 x brick | released",
+        "6 | 2026-01-16 | box X2 | send back 1 x hat | the hold ended",
+      ]
+    expect run_holding("2026-01-16", entries + [release(1, "X1"), release(1, "X1")])
+      == refusal("line 4: nothing is held from box X1")
+    expect run_holding("2026-01-16", entries + [release(15, "X1")])
+      == refusal("line 3: nothing is held from box X1")
   })
 }
 

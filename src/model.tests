@@ -2,8 +2,10 @@
 // store. The model shares no logic with the tracker: it searches whole lists, a day at a time.
 import random
 import time
-import ./events { Event, Name, NewTerms, Order, OrderItem, Parcel, Quantity, Request, RequestItem }
-import ./helpers { box, day, inspection, request_for, scan, holding_policy, store_policy }
+import ./events {
+  Event, Inspection, Name, NewTerms, Order, OrderItem, Parcel, Quantity, Request, RequestItem,
+}
+import ./helpers { box, day, inspection, release, request_for, scan, holding_policy, store_policy }
 import ./ledger { Instruction, Unmatched }
 import ./policy { Amount, Days, Outcome, Policy }
 import ./tracker { Decline, Notice, Oddity, Tracker }
@@ -286,12 +288,22 @@ fn Model.record(edit self, event: Event) {
       @former_grades.extend(@policy.outcomes.keys())
       @policy = new.terms
     }
+    :release(freed) => @send_back_held(stray => stray.box == freed.box, "released")
   }
 }
 
-// The generated logs have no other mistake than a wrong grade.
+fn Model.holds(self, box: Str) -> Bool { @held.any(stray => stray.box == box) }
+
+// The generated logs have no other mistakes than these.
 fn Model.refuses(self, event: Event) -> Bool {
-  :inspection(graded) = event else return false
+  match event {
+    :inspection(graded) => @lacks_grade(graded)
+    :release(freed) => not @holds(freed.box)
+    else => false
+  }
+}
+
+fn Model.lacks_grade(self, graded: Inspection) -> Bool {
   things = @uninspected.filter(thing => thing.box == graded.box and thing.sku == graded.sku)
   things[..graded.quantity].any(thing => match thing.item {
     some(at) => not @items[at].terms.outcomes.has(graded.grade)
@@ -367,6 +379,11 @@ fn any_request_item(edit rng: random.Rng) -> RequestItem {
   }
 }
 
+// Sometimes names a box that has nothing held, or that never came.
+fn Model.any_held_box(self, edit rng: random.Rng, step: Int) -> Text {
+  if rng.below(6) == 0 { "B{step - rng.below(15)}" } else { @held[rng.below(@held.size)].box }
+}
+
 fn Model.any_event(self, edit rng: random.Rng, step: Int) -> Event {
   date = day(@today)
   orders = @items.count(item => item.number == 1)
@@ -375,6 +392,10 @@ fn Model.any_event(self, edit rng: random.Rng, step: Int) -> Event {
     var terms = any_policy(edit rng)
     terms.outcomes.swap_remove(grades[rng.below(grades.size)])
     return :policy(NewTerms { date, terms })
+  }
+
+  if not @held.is_empty() and rng.below(20) == 0 {
+    return release(@today, @any_held_box(edit rng, step))
   }
 
   match rng.below(12) {
@@ -500,7 +521,11 @@ fn compare(policy: Policy, seed: u64) -> Tracker {
 
     event = model.any_event(edit rng, step)
     if model.refuses(event) {
-      expect tracker.record(event) fails :unknown_grade(_) | :grade_not_in_terms(_, _)
+      match event {
+        :release(_) => expect tracker.record(event) fails :nothing_held(_)
+        else => expect tracker.record(event) fails :unknown_grade(_) | :grade_not_in_terms(_, _)
+      }
+
       continue
     }
 
@@ -632,12 +657,13 @@ test "the generated logs reach the rare cases" {
   ]
 }
 
+// Staff leave held goods alone in this log, so that it's free of mistakes under other terms too.
 fn any_log(policy: Policy, seed: u64) -> List<Event> {
   var rng = random.new(seed), model = Model { policy }, log = List<Event>()
   for step in 0..80 {
     for _ in 0..any_quiet_days(edit rng) { model.next_day() }
     event = model.any_event(edit rng, step)
-    if model.refuses(event) { continue }
+    if event is :release(_) or model.refuses(event) { continue }
     model.record(event)
     log.push(event)
   }

@@ -42,6 +42,7 @@ fn instruction_row(number: Int, instruction: Instruction, all_units: [Unit]) -> 
     :send_back_unmatched(goods) => about_box("send back", goods, explain_unmatched(goods))
     :hold(goods) => about_box("hold", goods, explain_unmatched(goods))
     :send_back_held(goods, :ran_out) => about_box("send back", goods, "the hold ended")
+    :send_back_held(goods, :released) => about_box("send back", goods, "released")
   }
 
   ["{number}", "{instruction.date}", subject, deed, why]

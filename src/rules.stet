@@ -128,7 +128,7 @@ pub spec fn shows_handover(event: Event, earlier: [Scan], return_id: Text, windo
       parcel.return_id is some(label) and label == return_id and window.covers(parcel.date)
     :request(request) => request.return_id == return_id
       and any scan in earlier { is_scanned_in(scan, return_id, window) }
-    :order(_) | :inspection(_) | :policy(_) => false
+    :order(_) | :inspection(_) | :policy(_) | :release(_) => false
   }
 }
 

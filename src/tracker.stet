@@ -1,6 +1,6 @@
 // Follows a store's log, and works out which units each event is about.
 import time { Date }
-import ./events { Event, Inspection, Order, OrderItem, Parcel, Request, RequestItem, Scan }
+import ./events { Event, Inspection, Order, OrderItem, Parcel, Release, Request, RequestItem, Scan }
 import ./holds { Holds }
 import ./ledger { Ledger, UnitId, Unmatched, sends_back_no_more }
 import ./policy { Policy, Window, last_day_number }
@@ -101,6 +101,7 @@ pub type Mistake =
   | unknown_grade(Text)
   | grade_not_in_terms(order: Text, grade: Text)
   | not_in_box(box: Text, sku: Text, left: Int)
+  | nothing_held(box: Text)
 
 Mistake is Shown {
   fn text(self) -> Text {
@@ -115,6 +116,7 @@ Mistake is Shown {
       :grade_not_in_terms(order, grade) =>
         "the terms of order {order} have no outcome for the grade {grade}"
       :not_in_box(box, sku, left) => "box {box} has {left} of {sku} left to inspect"
+      :nothing_held(box) => "nothing is held from box {box}"
     }
   }
 }
@@ -131,8 +133,8 @@ pub fn Tracker.new(take policy: Policy) -> Tracker {
 pub fn Tracker.record(edit self, event: Event) fails Mistake {
   claim if fails { identical(self, old self) }
 
-  // Only these mistakes refuse an order, a request, a scan, a box or new terms. Being late isn't
-  // one.
+  // Only these mistakes refuse an order, a request, a scan, a box, new terms or a release. Being
+  // late isn't one.
   claim if event is not :inspection(_) {
     fails
       == (event.date() < old @today or match event {
@@ -140,6 +142,7 @@ pub fn Tracker.record(edit self, event: Event) fails Mistake {
         :request(request) => (old @returns).has(request.return_id)
         :scan(scan) => made_on(scan) > scan.date
         :box(parcel) => (old @boxes).has(parcel.box)
+        :release(release) => not (old @holds).has_goods(release.box, release.date)
         :inspection(_) | :policy(_) => false
       })
   }
@@ -234,6 +237,7 @@ pub fn Tracker.record(edit self, event: Event) fails Mistake {
     :box(parcel) => @receive(parcel)
     :inspection(inspection) => @inspect(inspection)
     :policy(new) => @policies.push(new.terms)
+    :release(release) => @holds.send_back(edit @ledger, release.box, @today, :released)
   }
 }
 
@@ -347,6 +351,9 @@ fn Tracker.find_mistake(self, event: Event) -> Mistake? {
       }
     }
     :policy(_) => {}
+    :release(Release { date, box }) => if not @holds.has_goods(box, date) {
+      return :nothing_held(box)
+    }
   }
 
   none
