@@ -20,6 +20,8 @@ pub type Tracker {
   pub readonly notices: List<Notice> = [],
   orders: Map<Text, List<UnitId>> = Map(),
   returns: Map<Text, List<UnitId>> = Map(),
+  turns: Map<UnitId, Size> = Map(),  // a unit that was authorized earlier has a lower one
+  next_turn: Size = 0,
   scans_before_request: Map<Text, Date> = Map(),
   boxes: Map<Text, Map<Text, Uninspected>> = Map(),  // by box, and then by SKU
   holds: Holds = Holds.new(),
@@ -342,9 +344,8 @@ fn Tracker.find_mistake(self, event: Event) -> Mistake? {
       left = goods.matched.size + goods.unmatched
       if quantity > left { return :not_in_box(box, sku, left) }
 
-      // A return's units are all of one order, so the first speaks for the rest.
-      if goods.matched.first() is some(id) {
-        unit = @ledger.units[id]
+      for at in 0..min(quantity, goods.matched.size) {
+        unit = @ledger.units[goods.matched[at]]
         if not @policies[unit.policy].outcomes.has(grade) {
           return :grade_not_in_terms(unit.order, grade)
         }
@@ -431,6 +432,7 @@ fn Tracker.authorize_items(edit self, request: Request) {
 
     chosen = @choose_units(request.order, item)
     @returns[request.return_id].extend(chosen)
+    @give_turns(chosen)
     for id in chosen {
       invariant are_kept_or_authorized(old @ledger.units, @ledger.units, request.return_id, @today)
       invariant has_deadlines(@ledger.units, @policies, @deadlines.items(), @today)
@@ -451,6 +453,13 @@ fn Tracker.authorize_items(edit self, request: Request) {
       why = @why_declined(request.order, item)
       @notify(request.return_id, :declined(item.sku, item.quantity - chosen.size, why))
     }
+  }
+}
+
+fn Tracker.give_turns(edit self, ids: [UnitId]) {
+  for id in ids {
+    @turns[id] = @next_turn
+    @next_turn += 1
   }
 }
 
@@ -517,28 +526,48 @@ fn Tracker.apply_scan(edit self, return_id: Str, date: Date) {
     @notify(return_id, :scan_before_window(date))
   }
 
-  is_news_for_a_box = @any_unit_on(
-    return_id,
-    unit => unit.is_in_store() and not unit.is_timely() and unit.window.covers(date),
-  )
+  @note_past_handover(return_id, date)
+}
+
+// A handover from before today may make a unit timely that's already waiting in a box.
+fn Tracker.note_past_handover(edit self, return_id: Str, date: Date) {
+  var affected = Set<Text>()
+  for id in @returns[return_id] {
+    unit = @ledger.units[id]
+    if not unit.is_timely()
+        and unit.window.covers(date)
+        and unit.is_on(return_id)
+        and unit.box() is some(box) {
+      affected.add(box)
+    }
+  }
+
   @hand_over(return_id, date)
-  if is_news_for_a_box { @reorder_boxes(return_id) }
+  for box in affected { @queue_for_grades(box, @empty_queues(box)) }
 }
 
 fn Tracker.any_unit_on(self, return_id: Str, is_wanted: fn(Unit) -> Bool) -> Bool {
   @returns[return_id].any(id => is_wanted(@ledger.units[id]) and @ledger.units[id].is_on(return_id))
 }
 
-// Puts the units that are waiting in a return's boxes back in the order that grades go in. Each
-// joins the back of its queue as one leaves the front, until the whole queue has been replaced.
-fn Tracker.reorder_boxes(edit self, return_id: Str) {
+// Returns the units that were waiting for a grade in this box.
+fn Tracker.empty_queues(edit self, box: Text) -> List<UnitId> {
   claim files_just(old @boxes, @boxes, none)
 
-  for id in @line_up(return_id, unit => unit.is_on(return_id)) {
-    box = @ledger.units[id].box() else continue
-    edit matched = @boxes[box][@ledger.units[id].sku].matched
-    matched.pop_front()
-    matched.push_back(id)
+  var waiting = List<UnitId>()
+  for _, edit goods in @boxes[box] {
+    waiting.append(replace(edit goods.matched, Deque()).into_list())
+  }
+
+  waiting
+}
+
+// Lines up a box's units in the order that grades go in, whatever their return.
+fn Tracker.queue_for_grades(edit self, box: Text, waiting: [UnitId]) {
+  claim files_just(old @boxes, @boxes, none)
+
+  for id in waiting.sorted_by(each => (@rank(each), @turns[each])) {
+    @boxes[box][@ledger.units[id].sku].matched.push_back(id)
   }
 }
 
@@ -726,17 +755,20 @@ fn Tracker.expected_units(self, return_id: Str) -> List<UnitId> {
   @line_up(return_id, unit => unit.is_expected_on(return_id))
 }
 
-// Some of a return's units, in the order that a short box is taken to hold them. After the timely
-// ones come those whose windows closed last, since a scan that's still to be logged may fall in
-// those windows alone. Ties go to a unit that was refunded early, which spares the customer a
-// charge, then to the dearest, and then to the first authorized.
+// Some of a return's units, in the order that a short box is taken to hold them. Ties go to the
+// first authorized.
 fn Tracker.line_up(self, return_id: Str, is_wanted: fn(Unit) -> Bool) -> List<UnitId> {
   wanted = @returns[return_id].filter(id => is_wanted(@ledger.units[id]))
-  wanted.sorted_by(id => {
-    unit = @ledger.units[id]
-    days_late = if unit.is_timely() { 0 } else { unit.window.days_since_closing(@today) }
-    (days_late, unit.refunded() == 0.00, -unit.price.units)
-  })
+  wanted.sorted_by(id => @rank(id))
+}
+
+// After the timely units come those whose windows closed last, since a scan that's still to be
+// logged may fall in those windows alone. Ties go to a unit that was refunded early, which spares
+// the customer a charge, and then to the dearest.
+fn Tracker.rank(self, id: UnitId) -> (Int, Bool, Int) {
+  unit = @ledger.units[id]
+  days_late = if unit.is_timely() { 0 } else { unit.window.days_since_closing(@today) }
+  (days_late, unit.refunded() == 0.00, -unit.price.units)
 }
 
 // Grades go to the matched units first. A grade for unmatched goods earns nothing.
