@@ -3,8 +3,8 @@ import time { Date }
 import ./ledger { HoldEnd, Ledger, Unmatched }
 import ./policy { Window }
 
-// What's held of one SKU from one box.
-pub data Pile { quantity: Size = 0 }
+// What's held of one SKU from one box. Some of the items may have grades, in the order graded.
+pub data Pile { quantity: Size = 0, grades: Deque<Text> = Deque() }
 
 // The period opens on the day that the box came. The piles are by SKU, in the box's order.
 pub data Hold { label: Text?, period: Window, piles: Map<Text, Pile> = Map() }
@@ -19,12 +19,9 @@ pub type Holds {
 
 pub fn Holds.new() -> Holds { Holds {} }
 
-pub spec fn Holds.count(self, box: Text, sku: Text) -> Int {
-  if @by_box.get(box) is some(hold) and hold.piles.get(sku) is some(pile) {
-    pile.quantity
-  } else {
-    0
-  }
+pub fn Holds.count(self, box: Text, sku: Text) -> Size {
+  hold = @by_box.get(box) else return 0
+  hold.piles.get(sku)?.quantity else 0
 }
 
 // Whether anything from this box will still be held on this date.
@@ -44,6 +41,20 @@ pub fn Holds.add(edit self, edit books: Ledger, period: Window, goods: Unmatched
 
   @by_box[goods.box].piles.get_or_insert(goods.sku, Pile {}).quantity += goods.quantity
   books.hold(period.opened, goods)
+}
+
+// Has held items keep a grade. Goods that were sent back keep none.
+pub fn Holds.grade(edit self, box: Text, sku: Text, grade: Text, count: Int) {
+  edit hold = @by_box.get(box) else return
+  edit pile = hold.piles.get(sku) else return
+  for _ in 0..count { pile.grades.push_back(grade) }
+}
+
+// Takes one item out of a hold, graded goods first. Returns its grade, if it has one.
+pub fn Holds.take_one(edit self, box: Text, sku: Text) -> Text? {
+  edit pile = @by_box[box].piles[sku]
+  pile.quantity -= 1
+  pile.grades.pop_front()
 }
 
 // The day on which the first hold ends, unless that's after this date.

@@ -73,7 +73,7 @@ pub type Tracker {
           and made_on(scan).day_number() <= latest.day_number())
   }
 
-// What's left to inspect of one SKU in one box.
+// What's left to inspect of one SKU in one box. The unmatched goods are held, or were sent back.
 type Uninspected { matched: Deque<UnitId>, unmatched: Int }
 
 // Something that staff should know about a return, though there's nothing to pay or ship.
@@ -771,7 +771,8 @@ fn Tracker.rank(self, id: UnitId) -> (Int, Bool, Int) {
   (days_late, unit.refunded() == 0.00, -unit.price.units)
 }
 
-// Grades go to the matched units first. A grade for unmatched goods earns nothing.
+// Grades go to the matched units first. A grade for unmatched goods earns nothing now, though held
+// goods keep it.
 fn Tracker.inspect(edit self, inspection: Inspection) {
   claim are_kept_or_settled(old @ledger.units, @ledger.units)
   claim files_just(old @boxes, @boxes, none)
@@ -791,6 +792,7 @@ fn Tracker.inspect(edit self, inspection: Inspection) {
   }
 
   @boxes[inspection.box][inspection.sku].unmatched -= left
+  @holds.grade(inspection.box, inspection.sku, inspection.grade, left)
 }
 
 // Grades one item. If the unit that it was taken for is late, it settles a timely one instead, so

@@ -649,3 +649,19 @@ test "a box keeps the hold of its own day's terms, and holds that end together g
 
   expect ended == [(day(4), "Y"), (day(16), "Z"), (day(16), "X")]
 }
+
+test "held goods keep the grades that the box's units leave over, in the order graded" {
+  var tracker = track_under(holding_policy(), [
+    request(1, "R", "shirt"),
+    box(2, "B", "R", "shirt", 4),
+    inspection(3, "B", "shirt", "worn", 2),
+    inspection(3, "B", "shirt", "new"),
+  ])
+  expect tracker.tasks()[1..] == [:for_unit(0, :refund(14.00, :graded("worn")))]
+  expect tracker.record(inspection(3, "B", "shirt", "new", 2)) fails :not_in_box("B", "shirt", 1)
+
+  expect tracker.holds.take_one("B", "shirt") == "worn"
+  expect tracker.holds.take_one("B", "shirt") == "new"
+  expect tracker.holds.take_one("B", "shirt") is none
+  expect tracker.holds.count("B", "shirt") == 0
+}
