@@ -36,6 +36,7 @@ pub type Scan = events.Scan
 pub type Parcel = events.Parcel
 pub type Inspection = events.Inspection
 pub type NewTerms = events.NewTerms
+pub type Match = events.Match
 pub type Release = events.Release
 
 pub type Tracker = tracker.Tracker

@@ -13,6 +13,7 @@ pub type Event =
   | box(Parcel)
   | inspection(Inspection)
   | policy(NewTerms)
+  | match(Match)
   | release(Release)
 
 pub Event is Json { tag = :member("type") }
@@ -54,6 +55,11 @@ pub data Inspection { date: Date, box: Name, sku: Name, grade: Name, quantity: Q
 // The terms govern the orders that are logged after this.
 pub data NewTerms { date: Date, terms: Policy }
 
+// Says whose a box is, so that its held goods go to that return.
+pub data Match { date: Date, box: Name, return_id: Name }
+
+pub Match is Json { return_id as "return" }
+
 // Sends back all that's held from a box.
 pub data Release { date: Date, box: Name }
 
@@ -69,6 +75,7 @@ pub fn Event.date(self) -> Date {
     :box(parcel) => parcel.date
     :inspection(inspection) => inspection.date
     :policy(new) => new.date
+    :match(found) => found.date
     :release(release) => release.date
   }
 }

@@ -20,6 +20,8 @@ test "each kind of line is read" {
     == :box(Parcel { date: day(4), box: "B", items: Map.of_pairs([("hat", 2)]) })
   expect parse(`{"date":"2026-01-06","type":"inspection","box":"B","sku":"hat","grade":"new"}`)
     == :inspection(Inspection { date: day(5), box: "B", sku: "hat", grade: "new" })
+  expect parse(`{"date":"2026-01-07","type":"match","box":"B","return":"R"}`)
+    == :match(Match { date: day(6), box: "B", return_id: "R" })
   expect parse(`{"date":"2026-01-07","type":"release","box":"B"}`)
     == :release(Release { date: day(6), box: "B" })
 }

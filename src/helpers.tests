@@ -1,6 +1,7 @@
 import time { Date }
 import ./events {
-  Event, Inspection, Name, Order, OrderItem, Parcel, Quantity, Release, Request, RequestItem, Scan,
+  Event, Inspection, Match, Name, Order, OrderItem, Parcel, Quantity, Release, Request, RequestItem,
+  Scan,
 }
 import ./policy { Money, Policy }
 
@@ -32,9 +33,13 @@ pub fn purchase() -> Event {
   :order(Order { date: day(0), order: "A", items: [shirts, radio] })
 }
 
-// An order on day 0, with a hat at each price.
-pub fn order_of_hats(order: Str, prices: [Money]) -> Event {
-  :order(Order { date: day(0), order, items: prices.map(price => OrderItem { sku: "hat", price }) })
+// An order with a hat at each price.
+pub fn order_of_hats(order: Str, prices: [Money], on: Int = 0) -> Event {
+  :order(Order {
+    date: day(on),
+    order,
+    items: prices.map(price => OrderItem { sku: "hat", price }),
+  })
 }
 
 pub fn request_for(on: Int, return_id: Str, items: [RequestItem]) -> Event {
@@ -43,6 +48,10 @@ pub fn request_for(on: Int, return_id: Str, items: [RequestItem]) -> Event {
 
 pub fn request(on: Int, return_id: Str, sku: Str, quantity: Quantity = 1) -> Event {
   request_for(on, return_id, [RequestItem { sku, quantity }])
+}
+
+pub fn hat_request(on: Int, return_id: Str, order: Str) -> Event {
+  :request(Request { date: day(on), return_id, order, items: [RequestItem { sku: "hat" }] })
 }
 
 pub fn early_request(on: Int, return_id: Str, sku: Str, quantity: Quantity = 1) -> Event {
@@ -75,6 +84,10 @@ pub fn mixed_box(on: Int, name: Str, return_id: Text?, items: List<(Name, Quanti
 
 pub fn inspection(on: Int, box_name: Str, sku: Str, grade: Str, quantity: Quantity = 1) -> Event {
   :inspection(Inspection { date: day(on), box: box_name, sku, grade, quantity })
+}
+
+pub fn match_box(on: Int, box_name: Str, return_id: Str) -> Event {
+  :match(Match { date: day(on), box: box_name, return_id })
 }
 
 pub fn release(on: Int, box_name: Str) -> Event {

@@ -3,8 +3,8 @@ import json
 import server/scenarios { CommandResult, run_command, start_command }
 import ./events { Event, Request }
 import ./helpers {
-  box, early_request, exchange, holding_policy, mixed_box, inspection, order_of_hats, purchase,
-  release, request, scan, store_policy,
+  box, early_request, exchange, hat_request, holding_policy, match_box, mixed_box, inspection,
+  order_of_hats, purchase, release, request, scan, store_policy,
 }
 import ./policy { Policy }
 
@@ -391,6 +391,155 @@ test "a release sends back all that's held from a box, once" with scenarios {
       == refusal("line 4: nothing is held from box X1")
     expect run_holding("2026-01-16", entries + [release(15, "X1")])
       == refusal("line 3: nothing is held from box X1")
+  })
+}
+
+test "a match settles graded goods that day, up to the hold's last" with scenarios {
+  with_tool(() => {
+    early = run_holding("2026-02-03", hat_with_no_label() + [match_box(33, "X1", "R1")])
+    expect rows_of(early, "Instructions")[2..]
+      == ["3 | 2026-02-03 | A/1 | charge again 6.00 | graded worn"]
+    expect rows_of(early, "Units") == ["A/1 | hat | refunded | 14.00 of 20.00"]
+
+    last = run_holding("2026-02-14", hat_with_no_label() + [match_box(43, "X1", "R1")])
+    expect rows_of(last, "Instructions")[2..] == [
+      "3 | 2026-02-11 | A/1 | charge again 20.00 | the goods never came",
+      "4 | 2026-02-13 | A/1 | refund 14.00 | graded worn",
+    ]
+    expect run_holding("2026-02-14", hat_with_no_label() + [match_box(44, "X1", "R1")])
+      == refusal("line 5: nothing is held from box X1")
+  })
+}
+
+fn box_of_two_returns() -> List<Event> {
+  [
+    order_of_hats("A", [20.00]),
+    order_of_hats("B", [50.00]),
+    hat_request(4, "R1", "A"),
+    hat_request(4, "R2", "B"),
+    mixed_box(8, "X1", "R1", [("hat", 2), ("brick", 1)]),
+  ]
+}
+
+test "a box's grades go to its units in the usual order, whatever their return" with scenarios {
+  entries = box_of_two_returns() + [
+    match_box(9, "X1", "R2"),
+    inspection(10, "X1", "hat", "new"),
+    inspection(10, "X1", "hat", "worn"),
+    release(11, "X1"),
+  ]
+  with_tool(() => {
+    expect rows_of(run_holding("2026-01-12", entries), "Instructions") == [
+      "1 | 2026-01-09 | box X1 | hold 1 x hat | not expected on R1",
+      "2 | 2026-01-09 | box X1 | hold 1 x brick | not expected on R1",
+      "3 | 2026-01-11 | B/1 | refund 50.00 | graded new",
+      "4 | 2026-01-11 | A/1 | refund 14.00 | graded worn",
+      "5 | 2026-01-12 | box X1 | send back 1 x brick | released",
+    ]
+    expect run_holding("2026-01-12", entries + [release(11, "X1")])
+      == refusal("line 10: nothing is held from box X1")
+    expect run_holding("2026-01-12", box_of_two_returns() + [match_box(9, "X1", "R1")])
+      == refusal("line 6: return R1 expects nothing that's held from box X1")
+  })
+}
+
+// A box for R1 comes before any request, and before order F.
+fn box_before_six_requests() -> List<Event> {
+  orders: List<Text> = ["A", "B", "C", "D", "E", "F"]
+  var entries = orders[..5].map(order => order_of_hats(order, [20.00]))
+  entries.extend([box(2, "X1", "R1", "hat"), order_of_hats("F", [20.00], on: 3)])
+  for at, order in orders { entries.push(hat_request(4, "R{at + 1}", order)) }
+  entries
+}
+
+test "a later request takes no held goods, and a later order can't be matched" with scenarios {
+  entries = box_before_six_requests()
+  with_tool(() => {
+    expect run_holding("2026-01-05", entries).stdout.count("authorized") == 6
+    expect run_holding("2026-01-05", entries + [match_box(4, "X1", "R6")])
+      == refusal("line 14: return R6 expects nothing that's held from box X1")
+    expect run_holding("2026-01-05", entries + [match_box(4, "X1", "R9")])
+      == refusal("line 14: return R9 hasn't been requested")
+  })
+}
+
+test "a matched box is late by the day that it came, unless a scan says otherwise" with scenarios {
+  (scans, instruction, timing): (List<Event>, Text, Text) = each(
+    ([], "send back hat | handed over late", "late"),
+    ([scan(29, "R1")], "refund 20.00 | graded new", "timely"),
+  )
+  var entries: List<Event> = [order_of_hats("A", [20.00, 20.00]), request(4, "R1", "hat", 2)]
+  entries.extend(scans)
+  entries.extend([
+    box(32, "X1", none, "hat"),
+    inspection(32, "X1", "hat", "new"),
+    match_box(34, "X1", "R1"),
+  ])
+  with_tool(() => {
+    ran = run_holding("2026-02-04", entries)
+    expect rows_of(ran, "Instructions")[1..] == ["2 | 2026-02-04 | A/1 | {instruction}"]
+    expect rows_of(ran, "Units")[1]
+      == "A/2 | hat | missing | R1 for a refund, {timing}, not in box X1"
+  })
+}
+
+// Box X1 is logged before terms that hold goods, and X2 after them.
+fn log_that_starts_holding(rest: [Event]) -> Text {
+  outcomes = `{"new":"accept","worn":{"refund_percent":50},"stained":"send_back"}`
+  lines_of([order_of_hats("A", [20.00]), request(4, "R1", "hat"), box(7, "X1", none, "hat")])
+    + `{"type":"policy","date":"2026-01-08","terms":`
+    + `{"window_days":60,"grace_days":0,"hold_days":5,"outcomes":`
+    + outcomes
+    + "}}\n"
+    + lines_of([box(7, "X2", none, "hat"), inspection(7, "X2", "hat", "stained")])
+    + lines_of(rest)
+}
+
+test "new terms hold goods for an earlier order, whose own terms then grade them" with scenarios {
+  command = "policy --today 2026-01-10"
+  with_tool(() => {
+    matched = run_command(command, input: log_that_starts_holding([match_box(8, "X2", "R1")]))
+    expect rows_of(matched, "Instructions") == [
+      "1 | 2026-01-08 | box X1 | send back 1 x hat | no return label",
+      "2 | 2026-01-08 | box X2 | hold 1 x hat | no return label",
+    ]
+    expect rows_of(matched, "Units")
+      == ["A/1 | hat | received | R1 for a refund, timely, in box X2"]
+
+    log = log_that_starts_holding([match_box(8, "X2", "R1"), inspection(9, "X2", "hat", "worn")])
+    expect rows_of(run_command(command, input: log), "Instructions")[2..]
+      == ["3 | 2026-01-10 | A/1 | refund 14.00 | graded worn"]
+    expect run_command(command, input: log_that_starts_holding([match_box(8, "X1", "R1")]))
+      == refusal("line 7: nothing is held from box X1")
+    for days in [0, 366] {
+      expect run_command(command, input: log.replace(`"hold_days":5`, `"hold_days":` + "{days}"))
+        == refusal(`line 4: "terms.hold_days": must be 1 to 365`)
+    }
+  })
+}
+
+fn three_hats_matched_to_two() -> List<Event> {
+  [
+    order_of_hats("A", [5.00, 50.00]),
+    request(4, "R1", "hat", 2),
+    box(8, "X1", none, "hat", 3),
+    inspection(8, "X1", "hat", "worn"),
+    match_box(9, "X1", "R1"),
+  ]
+}
+
+test "a match takes graded goods first, and the next grade goes to its other unit" with scenarios {
+  with_tool(() => {
+    matched = run_holding("2026-01-10", three_hats_matched_to_two())
+    expect rows_of(matched, "Instructions")[1..]
+      == ["2 | 2026-01-10 | A/2 | refund 35.00 | graded worn"]
+    expect rows_of(matched, "Units")[0]
+      == "A/1 | hat | received | R1 for a refund, timely, in box X1"
+
+    graded =
+      run_holding("2026-01-11", three_hats_matched_to_two() + [inspection(10, "X1", "hat", "new")])
+    expect rows_of(graded, "Instructions")[2..]
+      == ["3 | 2026-01-11 | A/1 | refund 5.00 | graded new"]
   })
 }
 

@@ -289,6 +289,7 @@ fn Model.record(edit self, event: Event) {
       @policy = new.terms
     }
     :release(freed) => @send_back_held(stray => stray.box == freed.box, "released")
+    :match(_) => panic("no match is generated")
   }
 }
 

@@ -55,6 +55,8 @@ pub fn Window.covers(self, date: Date) -> Bool {
   0 <= time.days_between(@opened, date) <= @days
 }
 
+pub fn Window.had_opened_by(self, date: Date) -> Bool { @opened.day_number() <= date.day_number() }
+
 // Returns none if the window outlasts the calendar.
 pub fn Window.last_day(self) -> Date? { @opened.plus_days(@days) }
 

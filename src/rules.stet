@@ -1,7 +1,7 @@
 // What each line of the log should do to the books. The tracker's claims are stated in these terms,
 // and none of this is ever run.
 import time { Date }
-import ./events { Event, Order, OrderItem, Parcel, Scan }
+import ./events { Event, Match, Order, OrderItem, Parcel, Scan }
 import ./holds { Holds }
 import ./ledger { Ledger, count_sent_back }
 import ./policy { Days, Policy, Window }
@@ -113,6 +113,14 @@ pub spec fn is_accounted_for(
   }
 }
 
+// Whether the match's return has a unit that some of the box's held goods could be.
+pub spec fn takes_something(all_units: [Unit], kept: Holds, found: Match) -> Bool {
+  kept.by_box.get(found.box) is some(hold) and any unit in all_units {
+    unit.could_have_come(found.return_id, hold.period.opened)
+      and kept.count(found.box, unit.sku) > 0
+  }
+}
+
 pub spec fn made_on(scan: Scan) -> Date { scan.scanned else scan.date }
 
 pub spec fn is_scanned_in(scan: Scan, return_id: Text, window: Window) -> Bool {
@@ -120,14 +128,23 @@ pub spec fn is_scanned_in(scan: Scan, return_id: Text, window: Window) -> Bool {
 }
 
 // Whether the event shows that a return was handed over in the window. A request brings in the
-// scans that were logged ahead of it.
-pub spec fn shows_handover(event: Event, earlier: [Scan], return_id: Text, window: Window) -> Bool {
+// scans that were logged ahead of it, and a match the day that its box came.
+pub spec fn shows_handover(
+  event: Event,
+  earlier: [Scan],
+  kept: Holds,
+  return_id: Text,
+  window: Window,
+) -> Bool {
   match event {
     :scan(scan) => is_scanned_in(scan, return_id, window)
     :box(parcel) =>
       parcel.return_id is some(label) and label == return_id and window.covers(parcel.date)
     :request(request) => request.return_id == return_id
       and any scan in earlier { is_scanned_in(scan, return_id, window) }
+    :match(found) => found.return_id == return_id
+      and kept.by_box.get(found.box) is some(hold)
+      and window.covers(hold.period.opened)
     :order(_) | :inspection(_) | :policy(_) | :release(_) => false
   }
 }
@@ -171,21 +188,24 @@ pub spec fn is_called_for(policies: [Policy], event: Event, unit: Unit, change: 
           :refund => item.exchange_for is none and not request.early_refund
         }
       }
-    :inspect(box, grade, outcome) => event is :inspection(inspection)
-      and inspection.box == box
-      and inspection.sku == unit.sku
-      and inspection.grade == grade
-      and policies.get(unit.policy) is some(own)
+    :inspect(box, grade, outcome) => policies.get(unit.policy) is some(own)
       and own.outcomes.get(grade) == outcome
+      and match event {
+        :inspection(inspection) =>
+          inspection.box == box and inspection.sku == unit.sku and inspection.grade == grade
+        :match(found) => found.box == box
+        else => false
+      }
     :give_up(grace) => grace == grace_for(policies, unit)
     :arrive(_, box, _) => event is :box(_)
+      or (event is :match(found) and found.box == box)
       or (event is :inspection(inspection)
         and inspection.box == box
         and inspection.sku == unit.sku
         and unit.is_timely())
-    :miss(_, _) => event is :box(_)
-    :unmatch(box) =>
-      event is :inspection(inspection) and inspection.box == box and inspection.sku == unit.sku
-    :hand_over(_, _) => event is :scan(_) | :box(_) | :request(_)
+    :miss(_, _) => event is :box(_) | :match(_)
+    :unmatch(box) => (event is :match(found) and found.box == box)
+      or (event is :inspection(inspection) and inspection.box == box and inspection.sku == unit.sku)
+    :hand_over(_, _) => event is :scan(_) | :box(_) | :request(_) | :match(_)
   }
 }

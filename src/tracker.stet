@@ -1,13 +1,15 @@
 // Follows a store's log, and works out which units each event is about.
 import time { Date }
-import ./events { Event, Inspection, Order, OrderItem, Parcel, Release, Request, RequestItem, Scan }
+import ./events {
+  Event, Inspection, Match, Order, OrderItem, Parcel, Release, Request, RequestItem, Scan,
+}
 import ./holds { Holds }
 import ./ledger { Ledger, UnitId, Unmatched, sends_back_no_more }
 import ./policy { Policy, Window, last_day_number }
 import ./rules {
   are_from, copies, count_arrivals, count_received, count_unmatched, files_just, grace_for,
   is_accounted_for, is_called_for, is_rematched_fairly, is_scanned_in, line_terms, made_on,
-  none_came_in, only_time_has_passed, shows_handover, terms_of, terms_sold,
+  none_came_in, only_time_has_passed, shows_handover, takes_something, terms_of, terms_sold,
 }
 import ./units { Change, Unit, Wish, is_same_purchase }
 
@@ -76,6 +78,9 @@ pub type Tracker {
 // What's left to inspect of one SKU in one box. The unmatched goods are held, or were sent back.
 type Uninspected { matched: Deque<UnitId>, unmatched: Int }
 
+// A held item that a match has given to a unit.
+type Taken { id: UnitId, sku: Text, grade: Text? }
+
 // Something that staff should know about a return, though there's nothing to pay or ship.
 pub data Notice { date: Date, return_id: Text, about: Oddity }
 
@@ -104,6 +109,8 @@ pub type Mistake =
   | grade_not_in_terms(order: Text, grade: Text)
   | not_in_box(box: Text, sku: Text, left: Int)
   | nothing_held(box: Text)
+  | unknown_return(Text)
+  | nothing_to_match(box: Text, return_id: Text)
 
 Mistake is Shown {
   fn text(self) -> Text {
@@ -119,6 +126,8 @@ Mistake is Shown {
         "the terms of order {order} have no outcome for the grade {grade}"
       :not_in_box(box, sku, left) => "box {box} has {left} of {sku} left to inspect"
       :nothing_held(box) => "nothing is held from box {box}"
+      :unknown_return(id) => "return {id} hasn't been requested"
+      :nothing_to_match(box, id) => "return {id} expects nothing that's held from box {box}"
     }
   }
 }
@@ -135,8 +144,8 @@ pub fn Tracker.new(take policy: Policy) -> Tracker {
 pub fn Tracker.record(edit self, event: Event) fails Mistake {
   claim if fails { identical(self, old self) }
 
-  // Only these mistakes refuse an order, a request, a scan, a box, new terms or a release. Being
-  // late isn't one.
+  // Only these mistakes refuse an order, a request, a scan, a box, new terms, a match or a
+  // release. Being late isn't one.
   claim if event is not :inspection(_) {
     fails
       == (event.date() < old @today or match event {
@@ -144,6 +153,8 @@ pub fn Tracker.record(edit self, event: Event) fails Mistake {
         :request(request) => (old @returns).has(request.return_id)
         :scan(scan) => made_on(scan) > scan.date
         :box(parcel) => (old @boxes).has(parcel.box)
+        :match(found) => not (old @holds).has_goods(found.box, found.date)
+          or not takes_something(old @ledger.units, old @holds, found)
         :release(release) => not (old @holds).has_goods(release.box, release.date)
         :inspection(_) | :policy(_) => false
       })
@@ -204,11 +215,12 @@ pub fn Tracker.record(edit self, event: Event) fails Mistake {
     @ledger.units.size == old @ledger.units.size
   }
 
-  // Only a box brings a unit in, and all that a box holds is received, held or sent back.
+  // Only a box or a match brings a unit in, and all that a box holds is received, held or sent
+  // back.
   claim if succeeds and event is :box(parcel) {
     are_from(parcel, old @ledger.units, @ledger.units)
       and is_accounted_for(parcel, old @ledger, old @holds, @ledger, @holds)
-  } else {
+  } else if fails or event is not :match(_) {
     none_came_in(old @ledger.units, @ledger.units)
   }
 
@@ -217,14 +229,15 @@ pub fn Tracker.record(edit self, event: Event) fails Mistake {
     every id, was in old @ledger.units {
       @ledger.units[id].is_timely()
         == (@ledger.units[id].return_id() is some(return_id)
-          and (was.is_timely() or shows_handover(event, old @scans, return_id, was.window)))
+          and (was.is_timely()
+            or shows_handover(event, old @scans, old @holds, return_id, was.window)))
     }
   }
 
   claim @scans == if succeeds and event is :scan(scan) { old @scans + [scan] } else { old @scans }
 
   // It stays timely until it's inspected, however much time passes.
-  claim if event is not :inspection(_) {
+  claim if event is not :inspection(_) | :match(_) {
     every id, was in old @ledger.units {
       if was.is_timely() { @ledger.units[id].is_timely() }
     }
@@ -239,6 +252,7 @@ pub fn Tracker.record(edit self, event: Event) fails Mistake {
     :box(parcel) => @receive(parcel)
     :inspection(inspection) => @inspect(inspection)
     :policy(new) => @policies.push(new.terms)
+    :match(found) => @match_box(found)
     :release(release) => @holds.send_back(edit @ledger, release.box, @today, :released)
   }
 }
@@ -352,6 +366,17 @@ fn Tracker.find_mistake(self, event: Event) -> Mistake? {
       }
     }
     :policy(_) => {}
+    :match(Match { date, box, return_id }) => {
+      if not @holds.has_goods(box, date) { return :nothing_held(box) }
+      if not @returns.has(return_id) { return :unknown_return(return_id) }
+      came = @holds.by_box[box].period.opened
+      if not @any_unit_on(
+        return_id,
+        unit => unit.could_have_come(return_id, came) and @holds.count(box, unit.sku) > 0,
+      ) {
+        return :nothing_to_match(box, return_id)
+      }
+    }
     :release(Release { date, box }) => if not @holds.has_goods(box, date) {
       return :nothing_held(box)
     }
@@ -745,6 +770,44 @@ fn Tracker.set_aside_left_over(edit self, parcel: Parcel, contents: Map<Text, Un
       none => @ledger.send_back_unmatched(@today, unmatched)
     }
   }
+}
+
+// Gives a box's held goods to a return, and settles those that have been graded.
+fn Tracker.match_box(edit self, found: Match) {
+  Match { date, box, return_id } = found
+  came = @holds.by_box[box].period.opened
+  @note_past_handover(return_id, came)
+
+  var waiting = @empty_queues(box)
+  taken = @take_held_goods(box, return_id, came)
+  for item in taken.sorted_by(
+    each => @boxes[box].position(each.sku) else panic("it's in the box")
+  ) {
+    if item.grade is none { @boxes[box][item.sku].unmatched -= 1 }
+    if item.grade is some(grade) and @policies[@ledger.units[item.id].policy].outcomes.has(grade) {
+      @settle(item.id, Inspection { date, box, sku: item.sku, grade })
+    } else {
+      waiting.push(item.id)
+    }
+  }
+
+  @queue_for_grades(box, waiting)
+}
+
+// Receives the units that the held goods are taken for. The return's others are missing.
+fn Tracker.take_held_goods(edit self, box: Text, return_id: Text, came: Date) -> List<Taken> {
+  var taken = List<Taken>()
+  for id in @expected_units(return_id) {
+    sku = copy @ledger.units[id].sku
+    if @ledger.units[id].window.had_opened_by(came) and @holds.count(box, sku) > 0 {
+      taken.push(Taken { id, sku, grade: @holds.take_one(box, sku) })
+      @ledger.apply(id, @today, :arrive(return_id, box, sku))
+    } else if @ledger.units[id].allows(@today, :miss(return_id, box)) {
+      @ledger.apply(id, @today, :miss(return_id, box))
+    }
+  }
+
+  taken
 }
 
 fn Tracker.expected_units(self, return_id: Str) -> List<UnitId> {
