@@ -40,6 +40,7 @@ pub type Match = events.Match
 pub type Release = events.Release
 
 pub type Tracker = tracker.Tracker
+pub type HeldGoods = tracker.HeldGoods
 pub type Notice = tracker.Notice
 pub type Oddity = tracker.Oddity
 pub type Decline = tracker.Decline

@@ -375,6 +375,7 @@ test "holds end after that day's charges, and before its log lines" with scenari
       "8 | 2026-02-11 | box X2 | send back 1 x brick | the hold ended",
       "9 | 2026-02-11 | box X3 | hold 1 x sock | no return label",
     ]
+    expect rows_of(ran, "Held") == ["X3 | 1 x sock | until 2026-02-25 | no return expects it"]
   })
 }
 
@@ -400,6 +401,7 @@ test "a match settles graded goods that day, up to the hold's last" with scenari
     expect rows_of(early, "Instructions")[2..]
       == ["3 | 2026-02-03 | A/1 | charge again 6.00 | graded worn"]
     expect rows_of(early, "Units") == ["A/1 | hat | refunded | 14.00 of 20.00"]
+    expect not early.stdout.contains("Held")
 
     last = run_holding("2026-02-14", hat_with_no_label() + [match_box(43, "X1", "R1")])
     expect rows_of(last, "Instructions")[2..] == [
@@ -540,6 +542,59 @@ test "a match takes graded goods first, and the next grade goes to its other uni
       run_holding("2026-01-11", three_hats_matched_to_two() + [inspection(10, "X1", "hat", "new")])
     expect rows_of(graded, "Instructions")[2..]
       == ["3 | 2026-01-11 | A/1 | refund 5.00 | graded new"]
+    for ran in [matched, graded] {
+      expect rows_of(ran, "Held") == ["X1 | 1 x hat | until 2026-01-23 | no return expects it"]
+    }
+  })
+}
+
+test "held goods are listed between the units and the notices" with scenarios {
+  expected = """
+    As of 2026-01-30
+
+    Instructions
+    1  2026-01-05  A/1     refund 20.00  early, before the goods came
+    2  2026-01-30  box X1  hold 1 x hat  no return label
+
+    Units
+    A/1  hat  authorized  R1 refunded early, not handed over, window ends 2026-01-31
+
+    Held
+    X1  1 x hat  until 2026-02-13  could be R1
+
+    Notices: none
+
+    """
+  with_tool(() => {
+    expect run_holding("2026-01-30", hat_with_no_label()) == CommandResult { stdout: expected }
+  })
+}
+
+test "each SKU that's held names the returns that could take it" with scenarios {
+  with_tool(() => {
+    expect rows_of(run_holding("2026-01-09", box_of_two_returns()), "Held") == [
+      "X1 | 1 x hat | until 2026-01-23 | could be R2",
+      "X1 | 1 x brick | until 2026-01-23 | no return expects it",
+    ]
+  })
+}
+
+test "a row names three returns at most: the label's, and then the latest" with scenarios {
+  (requests, owners) =
+    each((6, "R1, R5, R4 and 2 more"), (4, "R1, R4, R3 and 1 more"), (3, "R1, R3, R2"))
+  entries = box_before_six_requests()
+  with_tool(() => {
+    expect rows_of(run_holding("2026-01-05", entries[..7 + requests]), "Held")
+      == ["X1 | 1 x hat | until 2026-01-17 | could be {owners}"]
+  })
+}
+
+test "a hold that outlasts the calendar never ends" with scenarios {
+  (came, until) = each(("9999-12-17", "until 9999-12-31"), ("9999-12-18", "hold never ends"))
+  log = `{"type":"box","box":"X1","items":{"hat":1},"date":` + json.quote(came) + "}"
+  with_tool(() => {
+    expect rows_of(run_command("holding --today 9999-12-31", input: log), "Held")
+      == ["X1 | 1 x hat | {until} | no return expects it"]
   })
 }
 

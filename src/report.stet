@@ -1,8 +1,10 @@
 // Puts a tracker's findings into words.
 import unicode
 import ./ledger { Instruction, Unmatched }
-import ./tracker { Notice, Tracker }
+import ./tracker { HeldGoods, Notice, Tracker }
 import ./units { Reason, Return, Unit }
+
+const max_returns_named = 3
 
 // Leaves out the first `done` instructions, which staff have already carried out.
 pub fn format(tracker: Tracker, done: Size = 0) -> Text {
@@ -13,12 +15,14 @@ pub fn format(tracker: Tracker, done: Size = 0) -> Text {
     }
   }
 
-  sections = [
+  var sections: List<Text> = [
     "As of {tracker.today}\n",
     section("Instructions", to_do),
     section("Units", tracker.ledger.units.map(unit_row)),
-    section("Notices", tracker.notices.map(notice_row)),
   ]
+  held = tracker.held(max_returns_named)
+  if not held.is_empty() { sections.push(section("Held", held.map(held_row))) }
+  sections.push(section("Notices", tracker.notices.map(notice_row)))
   sections.join("\n")
 }
 
@@ -104,6 +108,21 @@ fn return_standing(unit: Unit, current: Return) -> (Text, Text) {
     :never_came => ("never came", detail)
     :sent_back_late => ("sent back", detail)
     :reopened => ("reopened", "{detail} after all, but was sent back")
+  }
+}
+
+fn held_row(goods: HeldGoods) -> List<Text> {
+  until: Text = if goods.last_day is some(last) { "until {last}" } else { "hold never ends" }
+  [goods.box, "{goods.quantity} x {goods.sku}", until, possible_owners(goods)]
+}
+
+fn possible_owners(goods: HeldGoods) -> Text {
+  if goods.could_be.is_empty() { return "no return expects it" }
+  named = goods.could_be.join(", ")
+  if goods.more_returns == 0 {
+    "could be {named}"
+  } else {
+    "could be {named} and {goods.more_returns} more"
   }
 }
 

@@ -13,7 +13,7 @@ import ./rules {
 }
 import ./units { Change, Unit, Wish, is_same_purchase }
 
-part tracker_proofs
+part tracker_held, tracker_proofs
 
 pub type Tracker {
   policies: List<Policy>,  // by PolicyId

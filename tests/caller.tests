@@ -17,3 +17,30 @@ test "a caller gets the example's report, and can read its data and its mistakes
     "A"
   )
 }
+
+test "a caller gets what's held as data, with every return that could take it" {
+  var terms = returns.parse_policy(example_policy)
+  terms.hold_days = 14
+  var tracker = Tracker.new(terms)
+  var log: List<Text> = [
+    `"type":"order","order":"A","items":[{"sku":"hat","price":20,"quantity":5}]`,
+    `"type":"box","box":"X1","return":"R2","items":{"hat":2}`,
+  ]
+  for number in 1..=5 {
+    log.push(`"type":"request","order":"A","items":[{"sku":"hat"}],"return":` + "\"R{number}\"")
+  }
+
+  for fields in log {
+    tracker.record(returns.parse_event(`{"date":"2026-01-01",` + fields + "}"))
+  }
+
+  expect tracker.held() == [
+    returns.HeldGoods {
+      box: "X1",
+      sku: "hat",
+      quantity: 2,
+      last_day: tracker.today.plus_days(14),
+      could_be: ["R2", "R5", "R4", "R3", "R1"],
+    },
+  ]
+}
