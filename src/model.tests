@@ -5,10 +5,12 @@ import time
 import ./events {
   Event, Inspection, Name, NewTerms, Order, OrderItem, Parcel, Quantity, Request, RequestItem,
 }
-import ./helpers { box, day, inspection, release, request_for, scan, holding_policy, store_policy }
+import ./helpers {
+  box, day, inspection, match_box, release, request_for, scan, holding_policy, store_policy,
+}
 import ./ledger { Instruction, Unmatched }
 import ./policy { Amount, Days, Outcome, Policy }
-import ./tracker { Decline, Notice, Oddity, Tracker }
+import ./tracker { Decline, HeldGoods, Notice, Oddity, Tracker }
 import ./units { Reason, Unit }
 
 type Place =
@@ -41,7 +43,7 @@ fn Item.tie_break(self) -> (Bool, Int, Int) { (@paid == 0, -@cents, @turn) }
 data Thing { box: Text, sku: Text, item: Int? }
 
 // One physical thing that's being held.
-data Stray { box: Text, label: Text, sku: Text, last_day: Int }
+data Stray { box: Text, label: Text, sku: Text, came: Int, last_day: Int, grade: Text? = none }
 
 data Model {
   policy: Policy,
@@ -181,6 +183,10 @@ fn Model.scan(edit self, return_id: Str, on: Int) {
     @notify(return_id, :scan_before_window(day(on)))
   }
 
+  @hand_over(return_id, on)
+}
+
+fn Model.hand_over(edit self, return_id: Str, on: Int) {
   @handovers.push((return_id, on))
   for at in @positions().sorted_by(each => @items[each].turn) {
     if @items[at].place is :returned_late and @is_timely(at) {
@@ -222,18 +228,87 @@ fn Model.box(edit self, parcel: Parcel) {
 
     if extra == 0 { continue }
     if @policy.hold_days is some(days) {
-      @held.grow_by(extra, Stray { box: parcel.box, label, sku, last_day: @today + days })
+      @held.grow_by(extra, Stray {
+        box: parcel.box,
+        label,
+        sku,
+        came: @today,
+        last_day: @today + days,
+      })
+
       @say("{parcel.box} hold {extra} {sku}, {label}")
     } else {
       @say("{parcel.box} unmatched {extra} {sku}, {label}")
     }
   }
 
+  @miss_the_rest(label, parcel.box)
+}
+
+fn Model.miss_the_rest(edit self, return_id: Str, box: Str) {
   for edit item in @items {
-    if item.return_id == label and item.place is :expected(none) {
-      item.place = :expected(parcel.box)
+    if item.return_id == return_id and item.place is :expected(none) { item.place = :expected(box) }
+  }
+}
+
+// Takes the held things one at a time. Those with grades are first in their box, as they were
+// graded.
+fn Model.match_box(edit self, box: Str, return_id: Str) {
+  strays = @held.filter(stray => stray.box == box)
+  @hand_over(return_id, strays[0].came)
+  var graded = List<(Int, Text)>()
+  for stray in strays {
+    fitting = @yet_to_come(return_id, stray.sku)
+      .filter(at => @items[at].last_day - @items[at].days <= stray.came)
+    at = @likeliest(fitting) else continue
+    @items[at].place = :warehouse(box)
+    _ = @held.remove(@held.find(stray) else panic("it's there"))
+    if stray.grade is none {
+      _ = @uninspected.remove(
+        @uninspected.find(Thing { box, sku: stray.sku, item: none }) else panic("it's there")
+      )
+    }
+
+    if stray.grade is some(grade) and @items[at].terms.outcomes.has(grade) {
+      graded.push((at, grade))
+    } else {
+      @uninspected.push(Thing { box, sku: stray.sku, item: at })
     }
   }
+
+  @miss_the_rest(return_id, box)
+  for (at, grade) in graded { @settle(@owner_at_inspection(at, box), grade) }
+}
+
+// Finds out by trying it.
+fn Model.left_after_match(self, box: Str, return_id: Str) -> List<Stray> {
+  var trial = copy self
+  trial.match_box(box, return_id)
+  trial.held
+}
+
+fn Model.held_goods(self) -> List<HeldGoods> {
+  var rows = List<HeldGoods>()
+  for stray in @held {
+    if rows.any(row => row.box == stray.box and row.sku == stray.sku) { continue }
+    quantity = count_like(@held, stray)
+    takers = @known_returns.reversed()
+      .filter(id => count_like(@left_after_match(stray.box, id), stray) < quantity)
+    could_be = takers.filter(id => id == stray.label) + takers.filter(id => id != stray.label)
+    rows.push(HeldGoods {
+      box: stray.box,
+      sku: stray.sku,
+      quantity,
+      last_day: day(stray.last_day),
+      could_be,
+    })
+  }
+
+  rows
+}
+
+fn count_like(strays: [Stray], like: Stray) -> Int {
+  strays.count(stray => stray.box == like.box and stray.sku == like.sku)
 }
 
 // Goods that were taken for a late item are a timely one's, if one has yet to come.
@@ -247,17 +322,27 @@ fn Model.owner_at_inspection(edit self, first: Int, box: Str) -> Int {
   owner
 }
 
-fn Model.inspect_one(edit self, box: Str, sku: Str, grade: Str) {
+// Removes the thing in a box that the next grade goes to. Returns the item that it was taken for.
+fn Model.next_to_grade(edit self, box: Str, sku: Str) -> Int? {
   here = @uninspected.filter(thing => thing.box == box and thing.sku == sku)
   next = Thing { box, sku, item: @likeliest(here.filter_map(thing => thing.item)) }
-  first = @uninspected.find(next) else panic("it's there")
-  at = @owner_at_inspection(@uninspected.remove(first).item else return, box)
+  @uninspected.remove(@uninspected.find(next) else panic("it's there")).item
+}
+
+fn Model.inspect_one(edit self, box: Str, sku: Str, grade: Str) {
+  if @next_to_grade(box, sku) is some(at) { return @settle(@owner_at_inspection(at, box), grade) }
+  edit stray = @held.first_where(each => each.box == box and each.sku == sku and each.grade is none)
+    else return
+  stray.grade = grade
+}
+
+fn Model.settle(edit self, at: Int, grade: Str) {
   item = @items[at]
   outcome = item.terms.outcomes[grade]
   why: Text = if @is_timely(at) { "graded {grade}" } else { "late" }
   if not @is_timely(at) or outcome is :send_back {
     @items[at].place = if @is_timely(at) { :customer(why) } else { :returned_late }
-    @say("{at} send back {sku}, {why}")
+    @say("{at} send back {item.sku}, {why}")
     @set_paid(at, 0, why)
   } else if outcome is :accept and item.wants is some(wanted) {
     @items[at] = Item {
@@ -289,7 +374,7 @@ fn Model.record(edit self, event: Event) {
       @policy = new.terms
     }
     :release(freed) => @send_back_held(stray => stray.box == freed.box, "released")
-    :match(_) => panic("no match is generated")
+    :match(found) => @match_box(found.box, found.return_id)
   }
 }
 
@@ -300,16 +385,23 @@ fn Model.refuses(self, event: Event) -> Bool {
   match event {
     :inspection(graded) => @lacks_grade(graded)
     :release(freed) => not @holds(freed.box)
+    :match(found) => not @holds(found.box) or @left_after_match(found.box, found.return_id) == @held
     else => false
   }
 }
 
 fn Model.lacks_grade(self, graded: Inspection) -> Bool {
-  things = @uninspected.filter(thing => thing.box == graded.box and thing.sku == graded.sku)
-  things[..graded.quantity].any(thing => match thing.item {
-    some(at) => not @items[at].terms.outcomes.has(graded.grade)
-    none => not @policy.outcomes.has(graded.grade) and not @former_grades.has(graded.grade)
-  })
+  var trial = copy self
+  for _ in 0..graded.quantity {
+    is_known = match trial.next_to_grade(graded.box, graded.sku) {
+      some(at) => @items[at].terms.outcomes.has(graded.grade)
+      none => @policy.outcomes.has(graded.grade) or @former_grades.has(graded.grade)
+    }
+
+    if not is_known { return true }
+  }
+
+  false
 }
 
 fn pick(edit rng: random.Rng, words: [Str]) -> Text { words[rng.below(words.size)] }
@@ -397,6 +489,10 @@ fn Model.any_event(self, edit rng: random.Rng, step: Int) -> Event {
 
   if not @held.is_empty() and rng.below(20) == 0 {
     return release(@today, @any_held_box(edit rng, step))
+  }
+
+  if not @held.is_empty() and rng.below(6) == 0 {
+    return match_box(@today, @any_held_box(edit rng, step), recent(edit rng, "R", returns))
   }
 
   match rng.below(12) {
@@ -510,6 +606,16 @@ fn Model.expect_agreement(self, tracker: Tracker) {
   for at, unit in tracker.ledger.units { @expect_same(at, unit) }
 }
 
+fn expect_refused(edit tracker: Tracker, event: Event) {
+  match event {
+    :release(_) => expect tracker.record(event) fails :nothing_held(_)
+    :match(_) => expect tracker.record(event) fails :nothing_held(_)
+      | :unknown_return(_)
+      | :nothing_to_match(_, _)
+    else => expect tracker.record(event) fails :unknown_grade(_) | :grade_not_in_terms(_, _)
+  }
+}
+
 // Returns the tracker, after checking it against the model at every step.
 fn compare(policy: Policy, seed: u64) -> Tracker {
   var rng = random.new(seed), model = Model { policy }
@@ -522,11 +628,7 @@ fn compare(policy: Policy, seed: u64) -> Tracker {
 
     event = model.any_event(edit rng, step)
     if model.refuses(event) {
-      match event {
-        :release(_) => expect tracker.record(event) fails :nothing_held(_)
-        else => expect tracker.record(event) fails :unknown_grade(_) | :grade_not_in_terms(_, _)
-      }
-
+      expect_refused(edit tracker, event)
       continue
     }
 
@@ -539,6 +641,7 @@ fn compare(policy: Policy, seed: u64) -> Tracker {
   // Asking for a report between events changes no instruction, and no instruction's number.
   tracker.advance_to(day(model.today))
   expect daily.ledger.instructions == tracker.ledger.instructions
+  expect tracker.held() == model.held_goods()
   tracker
 }
 
@@ -614,6 +717,102 @@ test "the tracker agrees with the model when scans are logged after their boxes"
   }
 }
 
+// Several orders go on returns around the ends of their windows, while large boxes with no label
+// are held, graded and matched. Some of the orders have other terms, or replacements.
+fn Model.any_sorting_event(self, edit rng: random.Rng, step: Int) -> Event {
+  date = day(@today)
+  returns = @known_returns.size
+  match rng.below(14) {
+    _ if step == 2 => :policy(NewTerms {
+      date,
+      terms: Policy { ..any_policy(edit rng), hold_days: @policy.hold_days },
+    })
+    _ if step < 5 => :order(Order {
+      date,
+      order: "A{@items.count(item => item.number == 1)}",
+      items: List.filled_by(3, _ => OrderItem {
+        ..any_order_item(edit rng),
+        price: Amount.units(500 * rng.below(3)),
+      }),
+    })
+    _ if step < 10 => :request(Request {
+      date,
+      return_id: "R{returns}",
+      order: "A{rng.below(4)}",
+      early_refund: rng.below(2) == 0,
+      items: List.filled_by(3, _ => any_request_item(edit rng)),
+    })
+    0..=1 => {
+      var items = Map<Name, Quantity>()
+      for _ in 0..2 { items.put(any_sku(edit rng), 1 + rng.below(5)) }
+      label: Text? = if rng.below(3) == 0 { "R{rng.below(returns)}" } else { none }
+      :box(Parcel { date, box: "B{step}", return_id: label, items })
+    }
+    2..=5 if not @held.is_empty() =>
+      match_box(@today, @any_held_box(edit rng, step), "R{rng.below(returns)}")
+    6..=9 if not @uninspected.is_empty() => {
+      thing = @uninspected[rng.below(@uninspected.size)]
+      inspection(@today, thing.box, thing.sku, grades[rng.below(grades.size)])
+    }
+    10 => scan(@today, "R{rng.below(returns)}", scanned: rng.below(@today + 1))
+    else => @any_event(edit rng, step)
+  }
+}
+
+// Returns the kinds of match that it came across.
+fn compare_sorting(seed: u64) -> Set<Text> {
+  var rng = random.new(seed), reached = Set<Text>()
+  policy = Policy {
+    ..holding_policy(),
+    window_days: 10 + rng.below(20),
+    hold_days: 1 + rng.below(40),
+  }
+
+  var model = Model { policy }, tracker = Tracker.new(policy)
+  for step in 0..60 {
+    for _ in 0..rng.below(3) { model.next_day() }
+    event = model.any_sorting_event(edit rng, step)
+    if model.refuses(event) {
+      expect_refused(edit tracker, event)
+      continue
+    }
+
+    before = copy model
+    model.record(event)
+    tracker.record(event)
+    model.expect_agreement(tracker)
+    if step % 4 == 0 { expect tracker.held() == model.held_goods() }
+    if event is :match(found) { reached.extend(model.kinds_of_match(before, found.box)) }
+  }
+
+  reached
+}
+
+fn Model.kinds_of_match(self, before: Model, box: Str) -> List<Text> {
+  var kinds = List<Text>()
+  waiting = @items.filter(item => item.place == :warehouse(box))
+  if waiting.any(item => item.order != waiting[0].order) { kinds.push("two orders in a box") }
+  if @notices.size > before.notices.size { kinds.push("reopened") }
+  if @uninspected.size > before.uninspected.size { kinds.push("grade dropped") }
+  for said in @said[before.said.size..] {
+    if said.ends_with("late") { kinds.push("late") }
+    if said.contains("replace") { kinds.push("replaced") }
+  }
+
+  kinds
+}
+
+test "the tracker agrees with the model when boxes are held and matched" (seed: u64) {
+  _ = compare_sorting(seed)
+}
+
+test "the generated matches reach the rare cases" {
+  var reached = Set<Text>()
+  for seed in 0..150 { reached.add_all(compare_sorting(u64(seed))) }
+  expect reached.keys().sorted()
+    == ["grade dropped", "late", "reopened", "replaced", "two orders in a box"]
+}
+
 test "the generated logs reach the rare cases" {
   var reached = Set<Text>()
   for seed in 0..200 {
@@ -664,7 +863,7 @@ fn any_log(policy: Policy, seed: u64) -> List<Event> {
   for step in 0..80 {
     for _ in 0..any_quiet_days(edit rng) { model.next_day() }
     event = model.any_event(edit rng, step)
-    if event is :release(_) or model.refuses(event) { continue }
+    if event is :match(_) | :release(_) or model.refuses(event) { continue }
     model.record(event)
     log.push(event)
   }
