@@ -3,8 +3,8 @@ import ./events { NewTerms, OrderItem }
 import ./ledger { Instruction, Task }
 import ./policy { Amount, Money }
 import ./helpers {
-  box, day, early_request, exchange, holding_policy, inspection, order_of_hats, purchase, request,
-  request_for, scan, store_policy,
+  box, day, early_request, exchange, hat_request, holding_policy, inspection, match_box,
+  order_of_hats, purchase, request, request_for, scan, store_policy,
 }
 
 // Follows a log that begins with `purchase`.
@@ -664,4 +664,57 @@ test "held goods keep the grades that the box's units leave over, in the order g
   expect tracker.holds.take_one("B", "shirt") == "new"
   expect tracker.holds.take_one("B", "shirt") is none
   expect tracker.holds.count("B", "shirt") == 0
+}
+
+test "held goods never go to a replacement that was sent after they came, timely though it is" {
+  var tracker = track_under(holding_policy(), [
+    box(8, "X", none, "shirt", 2),
+    inspection(8, "X", "shirt", "new", 2),
+    exchange(8, "R", "shirt", "shirt"),
+    box(9, "B", "R", "shirt"),
+    inspection(9, "B", "shirt", "new"),  // Unit 1's window now opens on day 9.
+    request(10, "S", "shirt", 2),
+    scan(10, "S"),
+    match_box(11, "X", "S"),
+  ])
+  expect tracker.tasks()[2..] == [:for_unit(1, :refund(20.00, :graded("new")))]
+  expect tracker.unit(1).state is :returning(current) and current.stage == :missing("X")
+  expect tracker.notices == []
+  expect tracker.held().map(row => (row.quantity, row.could_be.size)) == [(1, 0)]
+  expect tracker.record(match_box(11, "X", "S")) fails :nothing_to_match("X", "S")
+}
+
+test "a match that makes a unit timely in another box puts it first for that box's grades" {
+  all = [RequestItem { sku: "shirt", quantity: 2 }, RequestItem { sku: "radio" }]
+  tracker = track_under(Policy { ..store_policy(), hold_days: 60 }, [
+    exchange(1, "R", "shirt", "shirt"),
+    box(8, "X", none, "radio"),
+    box(9, "B", "R", "shirt"),
+    inspection(9, "B", "shirt", "new"),
+    request_for(10, "S", all),
+    box(40, "C", "S", "shirt", 2),
+    match_box(40, "X", "S"),
+    inspection(40, "C", "shirt", "new"),
+    inspection(40, "C", "shirt", "broken"),
+  ])
+  expect tracker.tasks()[2..]
+    == [:for_unit(1, :refund(20.00, :graded("new"))), :for_unit(0, :send_back("shirt", :late))]
+}
+
+test "an inspection is refused if any unit that it reaches has terms that lack the grade" {
+  var tracker = track_under(holding_policy(), [
+    order_of_hats("B", [50.00]),
+    new_terms(0, Policy { ..strict_policy(), hold_days: 1 }),
+    order_of_hats("C", [20.00]),
+    hat_request(0, "R", "B"),
+    hat_request(0, "S", "C"),
+    box(0, "X", "S", "hat", 2),
+    match_box(0, "X", "R"),
+  ])
+  expect tracker.record(inspection(0, "X", "hat", "new", 2)) fails :grade_not_in_terms("C", "new")
+  for grade in ["new", "stained"] { tracker.record(inspection(0, "X", "hat", grade)) }
+  expect tracker.tasks()[1..] == [
+    :for_unit(3, :refund(50.00, :graded("new"))),
+    :for_unit(4, :send_back("hat", :graded("stained"))),
+  ]
 }
