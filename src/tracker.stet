@@ -22,7 +22,7 @@ pub type Tracker {
   pub readonly notices: List<Notice> = [],
   orders: Map<Text, List<UnitId>> = Map(),
   returns: Map<Text, List<UnitId>> = Map(),
-  turns: Map<UnitId, Size> = Map(),  // a unit that was authorized earlier has a lower one
+  turns: List<Size> = [],  // by unit, and lower for one that was authorized earlier
   next_turn: Size = 0,
   scans_before_request: Map<Text, Date> = Map(),
   boxes: Map<Text, Map<Text, Uninspected>> = Map(),  // by box, and then by SKU
@@ -482,6 +482,7 @@ fn Tracker.authorize_items(edit self, request: Request) {
 }
 
 fn Tracker.give_turns(edit self, ids: [UnitId]) {
+  @turns.grow_to(@ledger.units.size, 0)
   for id in ids {
     @turns[id] = @next_turn
     @next_turn += 1
