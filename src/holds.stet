@@ -1,7 +1,7 @@
 // The unmatched goods that the store is keeping, in case staff can tell whose they are.
 import time { Date }
-import ./ledger { HoldEnd, Ledger, Unmatched }
-import ./policy { Window }
+import ./ledger { HoldEnd, Ledger, Unmatched, count_sent_back, sends_back_no_more }
+import ./policy { Window, last_day_number }
 
 // What's held of one SKU from one box. Some of the items may have grades, in the order graded.
 pub data Pile { quantity: Size = 0, grades: Deque<Text> = Deque() }
@@ -15,6 +15,104 @@ type Ending = (Date, Size, Text)
 pub type Holds {
   pub readonly by_box: Map<Text, Hold> = Map(),  // in the order held, even once they're empty
   endings: Heap<Ending> = Heap(),
+}
+  claim is_heap(@endings.items(), is_earlier)
+
+  // Each ending is on the day after its hold's last, and no goods are held without one.
+  claim every ending in @endings.items() {
+    @by_box.get(ending.2) is some(hold) and ending.0.day_number() == hold.period.deadline(0)
+  }
+  claim every box, hold in @by_box {
+    hold.is_open_ended()
+      or hold.piles.is_empty()
+      or any ending in @endings.items() { ending.2 == box }
+  }
+
+spec fn Hold.is_open_ended(self) -> Bool { @period.deadline(0) > last_day_number }
+
+pub spec fn Holds.period(self, box: Text) -> Window? {
+  if @by_box.get(box) is some(hold) { hold.period } else { none }
+}
+
+pub spec fn Holds.total(self, box: Text) -> Int {
+  if @by_box.get(box) is some(hold) { hold.piles.values().sum(pile => pile.quantity) } else { 0 }
+}
+
+pub spec fn Holds.has_grade(self, box: Text, sku: Text, grade: Text) -> Bool {
+  @by_box.get(box) is some(hold)
+    and hold.piles.get(sku) is some(pile)
+    and pile.grades.items().has(grade)
+}
+
+// A box's items of one SKU that no unit has, since they're held or were sent back.
+pub spec fn count_unmatched(books: Ledger, kept: Holds, box: Text, sku: Text) -> Int {
+  kept.count(box, sku) + count_sent_back(books.instructions, box, sku)
+}
+
+// Whatever has left a hold has been sent back, and nothing else has.
+pub spec fn are_still_unmatched(
+  before: Ledger,
+  kept_before: Holds,
+  after: Ledger,
+  kept_after: Holds,
+) -> Bool {
+  every box: Text {
+    every sku: Text {
+      count_unmatched(after, kept_after, box, sku) == count_unmatched(before, kept_before, box, sku)
+    }
+  }
+}
+
+// No hold has begun or has other dates, and none has gained goods.
+pub spec fn holds_no_more(before: Holds, after: Holds) -> Bool {
+  every box: Text {
+    after.period(box) == before.period(box)
+      and every sku: Text { after.count(box, sku) <= before.count(box, sku) }
+  }
+}
+
+pub spec fn has_no_new_grades(before: Holds, after: Holds) -> Bool {
+  every box: Text {
+    every sku: Text {
+      every grade: Text {
+        if after.has_grade(box, sku, grade) { before.has_grade(box, sku, grade) }
+      }
+    }
+  }
+}
+
+// The only grade that held goods have gained is this one.
+pub spec fn has_only_gained(
+  before: Holds,
+  after: Holds,
+  box: Text,
+  sku: Text,
+  grade: Text,
+) -> Bool {
+  every its_box: Text {
+    every its_sku: Text {
+      every its_grade: Text {
+        if after.has_grade(its_box, its_sku, its_grade) {
+          before.has_grade(its_box, its_sku, its_grade)
+            or (its_box == box and its_sku == sku and its_grade == grade)
+        }
+      }
+    }
+  }
+}
+
+// Each hold that lasts to this date is as it was.
+pub spec fn keeps_those_running(before: Holds, after: Holds, date: Date) -> Bool {
+  every box, hold in before.by_box {
+    hold.period.deadline(0) <= date.day_number()
+      or (after.by_box.get(box) is some(now) and identical(now, hold))
+  }
+}
+
+pub spec fn Holds.has_none_overdue(self, date: Date) -> Bool {
+  every _, hold in @by_box {
+    date.day_number() < hold.period.deadline(0) or hold.piles.is_empty()
+  }
 }
 
 pub fn Holds.new() -> Holds { Holds {} }
@@ -31,6 +129,24 @@ pub fn Holds.has_goods(self, box: Str, date: Date) -> Bool {
 }
 
 pub fn Holds.add(edit self, edit books: Ledger, period: Window, goods: Unmatched) {
+  proved require goods.quantity >= 0
+  proved require not @by_box.has(goods.box) or not @by_box[goods.box].piles.is_empty()
+
+  claim books.units == old books.units
+  claim @by_box.get(goods.box) is some(hold) and not hold.piles.is_empty()
+  claim sends_back_no_more(old books.instructions, books.instructions)
+  claim has_no_new_grades(old self, self)
+  claim every box: Text {
+    @period(box)
+      == if box == goods.box { (old self).period(box) else period } else { (old self).period(box) }
+  }
+
+  claim every box: Text {
+    every sku: Text {
+      @count(box, sku) == (old self).count(box, sku) + goods.count(box, sku)
+    }
+  }
+
   if not @by_box.has(goods.box) {
     if period.first_day_past_grace(0) is some(due) {
       @endings.push((due, @by_box.size, goods.box), is_earlier)
@@ -45,6 +161,14 @@ pub fn Holds.add(edit self, edit books: Ledger, period: Window, goods: Unmatched
 
 // Has held items keep a grade. Goods that were sent back keep none.
 pub fn Holds.grade(edit self, box: Text, sku: Text, grade: Text, count: Int) {
+  claim every its_box: Text {
+    @period(its_box) == (old self).period(its_box) and every its_sku: Text {
+      @count(its_box, its_sku) == (old self).count(its_box, its_sku)
+    }
+  }
+
+  claim has_only_gained(old self, self, box, sku, grade)
+
   edit hold = @by_box.get(box) else return
   edit pile = hold.piles.get(sku) else return
   for _ in 0..count { pile.grades.push_back(grade) }
@@ -52,6 +176,16 @@ pub fn Holds.grade(edit self, box: Text, sku: Text, grade: Text, count: Int) {
 
 // Takes one item out of a hold, graded goods first. Returns its grade, if it has one.
 pub fn Holds.take_one(edit self, box: Text, sku: Text) -> Text? {
+  claim holds_no_more(old self, self) and has_no_new_grades(old self, self)
+  claim if result is some(grade) { (old self).has_grade(box, sku, grade) }
+  claim @total(box) == (old self).total(box) - 1
+  claim every its_box: Text {
+    every its_sku: Text {
+      @count(its_box, its_sku)
+        == (old self).count(its_box, its_sku) - Int(its_box == box and its_sku == sku)
+    }
+  }
+
   edit pile = @by_box[box].piles[sku]
   pile.quantity -= 1
   pile.grades.pop_front()
@@ -59,25 +193,57 @@ pub fn Holds.take_one(edit self, box: Text, sku: Text) -> Text? {
 
 // The day on which the first hold ends, unless that's after this date.
 pub fn Holds.first_end_by(self, date: Date) -> Date? {
+  claim match result {
+    some(due) => due.day_number() <= date.day_number() and @ends_first_by(date)
+    none => @has_none_overdue(date)
+  }
+
   (due, _, _) = try @endings.peek()
-  if due <= date { due } else { none }
+  if due.day_number() <= date.day_number() { due } else { none }
+}
+
+pub spec fn Holds.ends_first_by(self, date: Date) -> Bool {
+  @endings.items().first() is some(ending) and ending.0.day_number() <= date.day_number()
 }
 
 // Sends back what's left of the hold that ends first.
 pub fn Holds.end_first(edit self, edit books: Ledger) {
-  (due, _, box) = @endings.pop(is_earlier) else panic("a hold has ended")
+  claim books.units == old books.units
+  claim are_still_unmatched(old books, old self, books, self)
+  claim holds_no_more(old self, self) and has_no_new_grades(old self, self)
+  claim every date: Date {
+    if (old self).ends_first_by(date) { keeps_those_running(old self, self, date) }
+  }
+
+  (due, _, box) = copy @endings.peek() else panic("a hold has ended")
   @send_back(edit books, box, due, :ran_out)
+  @endings.pop(is_earlier)
 }
 
 pub fn Holds.send_back(edit self, edit books: Ledger, box: Text, today: Date, why: HoldEnd) {
-  edit hold = @by_box[box]
-  for sku, pile in hold.piles {
-    if pile.quantity == 0 { continue }
-    goods = Unmatched { box, return_id: hold.label, sku, quantity: pile.quantity }
-    books.send_back_held(today, goods, why)
+  claim books.units == old books.units
+  claim are_still_unmatched(old books, old self, books, self)
+  claim holds_no_more(old self, self) and has_no_new_grades(old self, self)
+  claim @by_box.get(box) is some(hold) and hold.piles.is_empty()
+  claim every other, was in old @by_box {
+    other == box or (@by_box.get(other) is some(now) and identical(now, was))
   }
 
-  hold.piles = Map()
+  piles = replace(edit @by_box[box].piles, Map())
+  for sku, pile in piles {
+    invariant books.units == old books.units
+    invariant every its_box: Text {
+      every its_sku: Text {
+        count_sent_back(books.instructions, its_box, its_sku)
+          == count_sent_back(old books.instructions, its_box, its_sku)
+            + if its_box != box or _rest.has(its_sku) { 0 } else { (old self).count(box, its_sku) }
+      }
+    }
+
+    if pile.quantity == 0 { continue }
+    goods = Unmatched { box, return_id: @by_box[box].label, sku, quantity: pile.quantity }
+    books.send_back_held(today, goods, why)
+  }
 }
 
-fn is_earlier(a: Ending, b: Ending) -> Bool { (a.0, a.1) < (b.0, b.1) }
+fn is_earlier(a: Ending, b: Ending) -> Bool { (a.0.day_number(), a.1) < (b.0.day_number(), b.1) }

@@ -134,6 +134,7 @@ pub fn Ledger.apply(edit self, id: UnitId, today: Date, change: Change) {
   }
 
   claim @units[id].times_received == before.times_received + change.arrivals()
+  claim sends_back_no_more(old @instructions, @instructions)
 
   for action in @units[id].apply(today, change) {
     @instructions.push(Instruction { date: today, task: :for_unit(id, action) })

@@ -2,7 +2,7 @@
 // and none of this is ever run.
 import time { Date }
 import ./events { Event, Match, Order, OrderItem, Parcel, Scan }
-import ./holds { Holds }
+import ./holds { Holds, count_unmatched }
 import ./ledger { Ledger, count_sent_back }
 import ./policy { Days, Policy, Window }
 import ./units { Change, Unit }
@@ -82,11 +82,6 @@ pub spec fn count_received(all_units: [Unit], sku: Text) -> Int {
   all_units.count(unit => unit.sku == sku and unit.box() is not none)
 }
 
-// A box's items of one SKU that no unit has, since they're held or were sent back.
-pub spec fn count_unmatched(books: Ledger, kept: Holds, box: Text, sku: Text) -> Int {
-  kept.count(box, sku) + count_sent_back(books.instructions, box, sku)
-}
-
 // For each SKU, those received, held and sent back add up to what the box had in it, and none is
 // unmatched while its return still expects one. No other box's count changes.
 pub spec fn is_accounted_for(
@@ -118,6 +113,75 @@ pub spec fn takes_something(all_units: [Unit], kept: Holds, found: Match) -> Boo
   kept.by_box.get(found.box) is some(hold) and any unit in all_units {
     unit.could_have_come(found.return_id, hold.period.opened)
       and kept.count(found.box, unit.sku) > 0
+  }
+}
+
+// A box's unmatched goods are all held if the terms give a hold, which runs from the day that it
+// came, and otherwise none are. No other box's hold grows, or has other dates.
+pub spec fn is_held_by_terms(
+  parcel: Parcel,
+  terms: Policy,
+  before: Ledger,
+  kept_before: Holds,
+  after: Ledger,
+  kept_after: Holds,
+) -> Bool {
+  every box: Text {
+    if box == parcel.box and terms.hold_days is some(days) {
+      (kept_after.period(box) is none
+          or kept_after.period(box) == Window { opened: parcel.date, days })
+        and every sku: Text {
+          count_sent_back(after.instructions, box, sku)
+            == count_sent_back(before.instructions, box, sku)
+        }
+    } else {
+      kept_after.period(box) == kept_before.period(box)
+        and every sku: Text { kept_after.count(box, sku) <= kept_before.count(box, sku) }
+    }
+  }
+}
+
+// Each item that a match gives to a unit has left its box's hold, and none of that box's is sent
+// back. Other boxes' goods stay unmatched.
+pub spec fn is_taken_from_hold(
+  box: Text,
+  before: Ledger,
+  kept_before: Holds,
+  after: Ledger,
+  kept_after: Holds,
+) -> Bool {
+  count_arrivals(after.units) - count_arrivals(before.units)
+      == kept_before.total(box) - kept_after.total(box)
+    and every its_box: Text {
+      every sku: Text {
+        if its_box == box {
+          count_sent_back(after.instructions, box, sku)
+            == count_sent_back(before.instructions, box, sku)
+        } else {
+          count_unmatched(after, kept_after, its_box, sku)
+            == count_unmatched(before, kept_before, its_box, sku)
+        }
+      }
+    }
+}
+
+// A match only gives a unit goods of a SKU that was held from its box, and only settles one by a
+// grade that those goods had.
+pub spec fn draws_on_hold(
+  kept: Holds,
+  all_units: [Unit],
+  id: Int,
+  today: Date,
+  change: Change,
+) -> Bool {
+  if all_units.get(id) is some(unit) and unit.allows(today, change) {
+    match change {
+      :arrive(_, box, _) => kept.count(box, unit.sku) > 0
+      :inspect(box, grade, _) => kept.has_grade(box, unit.sku, grade)
+      else => true
+    }
+  } else {
+    true
   }
 }
 

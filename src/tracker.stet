@@ -3,13 +3,17 @@ import time { Date }
 import ./events {
   Event, Inspection, Match, Order, OrderItem, Parcel, Release, Request, RequestItem, Scan,
 }
-import ./holds { Holds }
+import ./holds {
+  Holds, are_still_unmatched, count_unmatched, has_no_new_grades, has_only_gained, holds_no_more,
+  keeps_those_running,
+}
 import ./ledger { Ledger, UnitId, Unmatched, sends_back_no_more }
 import ./policy { Policy, Window, last_day_number }
 import ./rules {
-  are_from, copies, count_arrivals, count_received, count_unmatched, files_just, grace_for,
-  is_accounted_for, is_called_for, is_rematched_fairly, is_scanned_in, line_terms, made_on,
-  none_came_in, only_time_has_passed, shows_handover, takes_something, terms_of, terms_sold,
+  are_from, copies, draws_on_hold, is_held_by_terms, is_taken_from_hold, count_arrivals,
+  count_received, files_just, grace_for, is_accounted_for, is_called_for, is_rematched_fairly,
+  is_scanned_in, line_terms, made_on, none_came_in, only_time_has_passed, shows_handover,
+  takes_something, terms_of, terms_sold,
 }
 import ./units { Change, Unit, Wish, is_same_purchase }
 
@@ -59,6 +63,8 @@ pub type Tracker {
   }
   claim every box, contents in @boxes { is_filed_by_sku(box, contents, @ledger.units) }
 
+  claim every box, _ in @holds.by_box { @boxes.has(box) }
+
   // The cache never hides a timely unit that has yet to come.
   claim every key, queue in @timely_to_come {
     has_every_timely_unit(queue.items(), key.0, key.1, @ledger.units)
@@ -76,7 +82,7 @@ pub type Tracker {
   }
 
 // What's left to inspect of one SKU in one box. The unmatched goods are held, or were sent back.
-type Uninspected { matched: Deque<UnitId>, unmatched: Int }
+type Uninspected { matched: Deque<UnitId>, unmatched: Size }
 
 // A held item that a match has given to a unit.
 type Taken { id: UnitId, sku: Text, grade: Text? }
@@ -135,6 +141,7 @@ Mistake is Shown {
 pub fn Tracker.new(take policy: Policy) -> Tracker {
   claim identical(result.policies, [policy])
   claim result.orders.is_empty() and result.returns.is_empty() and result.boxes.is_empty()
+  claim result.holds.by_box.is_empty()
 
   Tracker { policies: [policy] }
 }
@@ -199,7 +206,14 @@ pub fn Tracker.record(edit self, event: Event) fails Mistake {
 
   // No goods are sent back as late while a timely unit that they could be has yet to come.
   claim before Ledger.apply(books, id, on, change) {
-    if event is :inspection(_) { is_rematched_fairly(books.units, id, on, change) }
+    if event is :inspection(_) or change is :inspect(_, _, _) {
+      is_rematched_fairly(books.units, id, on, change)
+    }
+  }
+
+  // Goods that were sent back can't be matched, and a match makes up no grade.
+  claim before Ledger.apply(books, id, on, change) {
+    if event is :match(_) { draws_on_hold(old @holds, books.units, id, on, change) }
   }
 
   // An inspection only moves an item from one unit to another, so none is counted twice.
@@ -222,6 +236,37 @@ pub fn Tracker.record(edit self, event: Event) fails Mistake {
       and is_accounted_for(parcel, old @ledger, old @holds, @ledger, @holds)
   } else if fails or event is not :match(_) {
     none_came_in(old @ledger.units, @ledger.units)
+  }
+
+  // Only a box adds to what's held, by the latest terms, and only an inspection grades it.
+  claim if succeeds and event is :box(parcel) {
+    is_held_by_terms(
+      parcel,
+      @policies[@policies.size - 1],
+      old @ledger,
+      old @holds,
+      @ledger,
+      @holds,
+    )
+  } else {
+    holds_no_more(old @holds, @holds)
+  }
+
+  claim if event is :inspection(Inspection { box, sku, grade, .. }) {
+    has_only_gained(old @holds, @holds, box, sku, grade)
+  } else {
+    has_no_new_grades(old @holds, @holds)
+  }
+
+  // What leaves a hold goes to a unit by a match, or else is sent back.
+  claim if succeeds and event is :match(found) {
+    is_taken_from_hold(found.box, old @ledger, old @holds, @ledger, @holds)
+  } else if event is not :box(_) {
+    are_still_unmatched(old @ledger, old @holds, @ledger, @holds)
+  }
+
+  claim if succeeds and event is :release(release) {
+    every sku: Text { @holds.count(release.box, sku) == 0 }
   }
 
   // A unit on a return is timely if the log shows a handover in its window, and only then.
@@ -275,13 +320,11 @@ pub fn Tracker.advance_to(edit self, date: Date) fails Mistake {
     count_received(@ledger.units, sku) == count_received(old @ledger.units, sku)
   }
 
-  // Goods that leave a hold are sent back.
-  claim every box: Text {
-    every sku: Text {
-      count_unmatched(@ledger, @holds, box, sku)
-        == count_unmatched(old @ledger, old @holds, box, sku)
-    }
-  }
+  // It sends back what's left of each hold that has run out, and touches no other.
+  claim are_still_unmatched(old @ledger, old @holds, @ledger, @holds)
+  claim holds_no_more(old @holds, @holds) and has_no_new_grades(old @holds, @holds)
+  claim keeps_those_running(old @holds, @holds, date)
+  claim if succeeds { @holds.has_none_overdue(date) }
 
   // It gives up as of the day after the grace, however much later the report is asked for.
   claim before Ledger.apply(books, id, on, change) {
@@ -294,6 +337,17 @@ pub fn Tracker.advance_to(edit self, date: Date) fails Mistake {
   proof time.epoch_day_is_monotonic(date, @today)
   if date < @today { fail :out_of_order(@today) }
   while @holds.first_end_by(date) is some(due) {
+    invariant old @today.day_number() <= @today.day_number() <= date.day_number()
+    invariant only_time_has_passed(@policies, old @ledger.units, @ledger.units, @today)
+    invariant count_arrivals(@ledger.units) == count_arrivals(old @ledger.units)
+    invariant every sku: Text {
+      count_received(@ledger.units, sku) == count_received(old @ledger.units, sku)
+    }
+
+    invariant are_still_unmatched(old @ledger, old @holds, @ledger, @holds)
+    invariant holds_no_more(old @holds, @holds) and has_no_new_grades(old @holds, @holds)
+    invariant keeps_those_running(old @holds, @holds, date)
+
     @give_up_through(due)  // A day's charges come before the holds that end on it.
     @holds.end_first(edit @ledger)
   }
@@ -302,7 +356,21 @@ pub fn Tracker.advance_to(edit self, date: Date) fails Mistake {
 }
 
 fn Tracker.give_up_through(edit self, date: Date) {
-  proved require @today.day_number() <= date.day_number()
+  require @today.day_number() <= date.day_number()
+
+  claim @today == date and only_time_has_passed(@policies, old @ledger.units, @ledger.units, date)
+  claim count_arrivals(@ledger.units) == count_arrivals(old @ledger.units)
+  claim every sku: Text {
+    count_received(@ledger.units, sku) == count_received(old @ledger.units, sku)
+  }
+
+  claim sends_back_no_more(old @ledger.instructions, @ledger.instructions)
+  claim before Ledger.apply(books, id, on, change) {
+    change is :give_up(grace)
+      and if books.units.get(id) is some(unit) {
+        grace == grace_for(old @policies, unit) and on.day_number() == unit.window.deadline(grace)
+      }
+  }
 
   while @deadlines.peek() is some((due, id)) and due <= date {
     invariant sends_back_no_more(old @ledger.instructions, @ledger.instructions)
@@ -351,32 +419,9 @@ fn Tracker.find_mistake(self, event: Event) -> Mistake? {
     }
     :scan(scan) => if scan.scanned is some(date) and date > scan.date { return :scanned_in_future }
     :box(parcel) => if @boxes.has(parcel.box) { return :repeated_box(parcel.box) }
-    :inspection(Inspection { box, sku, grade, quantity, .. }) => {
-      contents = @boxes.get(box) else return :unknown_box(box)
-      if not @policies.any(each => each.outcomes.has(grade)) { return :unknown_grade(grade) }
-      goods = contents.get(sku) else return :not_in_box(box, sku, 0)
-      left = goods.matched.size + goods.unmatched
-      if quantity > left { return :not_in_box(box, sku, left) }
-
-      for at in 0..min(quantity, goods.matched.size) {
-        unit = @ledger.units[goods.matched[at]]
-        if not @policies[unit.policy].outcomes.has(grade) {
-          return :grade_not_in_terms(unit.order, grade)
-        }
-      }
-    }
+    :inspection(inspection) => return @find_inspection_mistake(inspection)
     :policy(_) => {}
-    :match(Match { date, box, return_id }) => {
-      if not @holds.has_goods(box, date) { return :nothing_held(box) }
-      if not @returns.has(return_id) { return :unknown_return(return_id) }
-      came = @holds.by_box[box].period.opened
-      if not @any_unit_on(
-        return_id,
-        unit => unit.could_have_come(return_id, came) and @holds.count(box, unit.sku) > 0,
-      ) {
-        return :nothing_to_match(box, return_id)
-      }
-    }
+    :match(found) => return @find_match_mistake(found)
     :release(Release { date, box }) => if not @holds.has_goods(box, date) {
       return :nothing_held(box)
     }
@@ -385,8 +430,42 @@ fn Tracker.find_mistake(self, event: Event) -> Mistake? {
   none
 }
 
+fn Tracker.find_inspection_mistake(self, inspection: Inspection) -> Mistake? {
+  Inspection { box, sku, grade, quantity, .. } = inspection
+  contents = @boxes.get(box) else return :unknown_box(box)
+  if not @policies.any(each => each.outcomes.has(grade)) { return :unknown_grade(grade) }
+  goods = contents.get(sku) else return :not_in_box(box, sku, 0)
+  left = goods.matched.size + goods.unmatched
+  if quantity > left { return :not_in_box(box, sku, left) }
+
+  for at in 0..min(quantity, goods.matched.size) {
+    unit = @ledger.units[goods.matched[at]]
+    if not @policies[unit.policy].outcomes.has(grade) {
+      return :grade_not_in_terms(unit.order, grade)
+    }
+  }
+
+  none
+}
+
+fn Tracker.find_match_mistake(self, found: Match) -> Mistake? {
+  claim (result is none)
+    == (@holds.has_goods(found.box, found.date) and takes_something(@ledger.units, @holds, found))
+
+  Match { date, box, return_id } = found
+  if not @holds.has_goods(box, date) { return :nothing_held(box) }
+  if not @returns.has(return_id) { return :unknown_return(return_id) }
+  came = @holds.by_box[box].period.opened
+  is_of_use = @any_unit_on(
+    return_id,
+    unit => unit.could_have_come(return_id, came) and @holds.count(box, unit.sku) > 0,
+  )
+  if is_of_use { none } else { :nothing_to_match(box, return_id) }
+}
+
 fn Tracker.add_order(edit self, order: Order) {
   claim files_just(old @orders, @orders, order.order)
+  claim @ledger.instructions == old @ledger.instructions
 
   spec first = old @ledger.units.size
   claim terms_of(@ledger.units[first..]) == terms_sold(@policies, order, order.items)
@@ -422,6 +501,7 @@ fn Tracker.authorize(edit self, request: Request) {
   proved require not @returns.has(request.return_id)
 
   claim files_just(old @returns, @returns, request.return_id)
+  claim sends_back_no_more(old @ledger.instructions, @ledger.instructions)
   claim none_came_in(old @ledger.units, @ledger.units)
   claim @ledger.units.size == old @ledger.units.size
   claim every id, was in old @ledger.units {
@@ -447,6 +527,7 @@ fn Tracker.authorize_items(edit self, request: Request) {
   }
 
   claim files_just(old @returns, @returns, request.return_id)
+  claim sends_back_no_more(old @ledger.instructions, @ledger.instructions)
   claim are_kept_or_authorized(old @ledger.units, @ledger.units, request.return_id, @today)
 
   @returns[request.return_id] = []
@@ -530,6 +611,7 @@ fn Tracker.note_scan(edit self, scan: Scan) {
 
   claim files_just(old @boxes, @boxes, none)
   claim is_unmoved(old @ledger.units, @ledger.units)
+  claim @ledger.instructions == old @ledger.instructions
   claim every id, was in old @ledger.units {
     @ledger.units[id].is_timely()
       == (was.is_timely() or was.is_on(scan.return_id) and was.window.covers(made_on(scan)))
@@ -557,6 +639,16 @@ fn Tracker.apply_scan(edit self, return_id: Str, date: Date) {
 
 // A handover from before today may make a unit timely that's already waiting in a box.
 fn Tracker.note_past_handover(edit self, return_id: Str, date: Date) {
+  claim before Ledger.apply(_, _, _, change) { change is :hand_over(_, _) }
+  claim files_just(old @boxes, @boxes, none)
+  claim @ledger.instructions == old @ledger.instructions
+  claim is_unmoved(old @ledger.units, @ledger.units)
+  claim count_arrivals(@ledger.units) == count_arrivals(old @ledger.units)
+  claim every id, was in old @ledger.units {
+    @ledger.units[id].is_timely()
+      == (was.is_timely() or was.is_on(return_id) and was.window.covers(date))
+  }
+
   var affected = Set<Text>()
   for id in @returns[return_id] {
     unit = @ledger.units[id]
@@ -579,6 +671,7 @@ fn Tracker.any_unit_on(self, return_id: Str, is_wanted: fn(Unit) -> Bool) -> Boo
 // Returns the units that were waiting for a grade in this box.
 fn Tracker.empty_queues(edit self, box: Text) -> List<UnitId> {
   claim files_just(old @boxes, @boxes, none)
+  claim has_empty_queues(@boxes, box)
 
   var waiting = List<UnitId>()
   for _, edit goods in @boxes[box] {
@@ -601,6 +694,7 @@ fn Tracker.hand_over(edit self, return_id: Str, date: Date) {
   claim before Ledger.apply(_, _, _, change) { change is :hand_over(_, _) }
   claim @ledger.instructions == old @ledger.instructions
   claim is_unmoved(old @ledger.units, @ledger.units)
+  claim count_arrivals(@ledger.units) == count_arrivals(old @ledger.units)
   claim every sku: Text {
     count_received(@ledger.units, sku) == count_received(old @ledger.units, sku)
   }
@@ -634,11 +728,20 @@ fn Tracker.hand_over(edit self, return_id: Str, date: Date) {
 
 // Matches a box's contents to the return on its label. Whatever is left over is held or sent back.
 fn Tracker.receive(edit self, parcel: Parcel) {
-  proved require not @boxes.has(parcel.box)
+  proved require not @boxes.has(parcel.box) and parcel.date == @today
 
   claim files_just(old @boxes, @boxes, parcel.box)
   claim are_from(parcel, old @ledger.units, @ledger.units)
   claim is_accounted_for(parcel, old @ledger, old @holds, @ledger, @holds)
+  claim is_held_by_terms(
+    parcel,
+    @policies[@policies.size - 1],
+    old @ledger,
+    old @holds,
+    @ledger,
+    @holds,
+  )
+  claim has_no_new_grades(old @holds, @holds)
   claim every id, was in old @ledger.units {
     @ledger.units[id].return_id() == was.return_id()
       and @ledger.units[id].is_timely()
@@ -653,8 +756,8 @@ fn Tracker.receive(edit self, parcel: Parcel) {
     @match_units(parcel, return_id, edit contents)
   }
 
-  @set_aside_left_over(parcel, contents)
   @boxes[parcel.box] = contents
+  @set_aside_left_over(parcel)
 }
 
 fn unpack(parcel: Parcel) -> Map<Text, Uninspected> {
@@ -738,18 +841,29 @@ fn Tracker.match_units(
   }
 }
 
-fn Tracker.set_aside_left_over(edit self, parcel: Parcel, contents: Map<Text, Uninspected>) {
+fn Tracker.set_aside_left_over(edit self, parcel: Parcel) {
+  proved require @boxes.has(parcel.box) and not @holds.by_box.has(parcel.box)
+  proved require parcel.date == @today
+
+  spec terms = (old @policies)[old @policies.size - 1]
   claim @ledger.units == old @ledger.units
+  claim is_held_by_terms(parcel, terms, old @ledger, old @holds, @ledger, @holds)
+  claim has_no_new_grades(old @holds, @holds)
   claim every box: Text {
     every sku: Text {
       count_unmatched(@ledger, @holds, box, sku)
         == count_unmatched(old @ledger, old @holds, box, sku)
-          + if box == parcel.box { left_over(contents, sku) } else { 0 }
+          + if box == parcel.box { left_over(@boxes[box], sku) } else { 0 }
     }
   }
 
   hold_days = @policies[@policies.size - 1].hold_days
+  contents = @boxes[parcel.box]
   for sku, goods in contents {
+    invariant @ledger.units == old @ledger.units
+    invariant not @holds.by_box.has(parcel.box) or not @holds.by_box[parcel.box].piles.is_empty()
+    invariant is_held_by_terms(parcel, terms, old @ledger, old @holds, @ledger, @holds)
+    invariant has_no_new_grades(old @holds, @holds)
     invariant every box: Text {
       every each: Text {
         count_unmatched(@ledger, @holds, box, each)
@@ -775,16 +889,41 @@ fn Tracker.set_aside_left_over(edit self, parcel: Parcel, contents: Map<Text, Un
 
 // Gives a box's held goods to a return, and settles those that have been graded.
 fn Tracker.match_box(edit self, found: Match) {
+  claim files_just(old @boxes, @boxes, none)
+  claim holds_no_more(old @holds, @holds) and has_no_new_grades(old @holds, @holds)
+  claim is_taken_from_hold(found.box, old @ledger, old @holds, @ledger, @holds)
+  claim before Ledger.apply(books, id, on, change) {
+    is_matched_fairly(old @policies, old @holds, found, books.units, id, on, change)
+  }
+
+  claim @ledger.units.size == old @ledger.units.size
+  claim every id, was in old @ledger.units {
+    @ledger.units[id].return_id() is none
+      or @ledger.units[id].return_id() == was.return_id()
+        and @ledger.units[id].is_timely()
+          == (was.is_timely()
+            or was.is_on(found.return_id)
+              and (old @holds).period(found.box) is some(period)
+              and was.window.covers(period.opened))
+  }
+
   Match { date, box, return_id } = found
   came = @holds.by_box[box].period.opened
   @note_past_handover(return_id, came)
 
   var waiting = @empty_queues(box)
   taken = @take_held_goods(box, return_id, came)
+  spec received = @ledger
   for item in taken.sorted_by(
     each => @boxes[box].position(each.sku) else panic("it's in the box")
   ) {
-    if item.grade is none { @boxes[box][item.sku].unmatched -= 1 }
+    invariant are_kept_or_settled(received.units, @ledger.units)
+    invariant count_arrivals(@ledger.units) == count_arrivals(received.units)
+    invariant sends_back_no_more(received.instructions, @ledger.instructions)
+    invariant files_just(old @boxes, @boxes, none)
+    invariant every each, contents in @boxes { is_filed_by_sku(each, contents, @ledger.units) }
+
+    if item.grade is none { @use_unmatched(box, item.sku, 1) }
     if item.grade is some(grade) and @policies[@ledger.units[item.id].policy].outcomes.has(grade) {
       @settle(item.id, Inspection { date, box, sku: item.sku, grade })
     } else {
@@ -797,14 +936,44 @@ fn Tracker.match_box(edit self, found: Match) {
 
 // Receives the units that the held goods are taken for. The return's others are missing.
 fn Tracker.take_held_goods(edit self, box: Text, return_id: Text, came: Date) -> List<Taken> {
+  proved require has_empty_queues(@boxes, box)
+
+  claim before Ledger.apply(books, id, on, change) {
+    (change is :miss(_, _) or change is :arrive(_, its_box, _) and its_box == box)
+      and draws_on_hold(old @holds, books.units, id, on, change)
+  }
+
+  claim @ledger.instructions == old @ledger.instructions
+  claim are_on_same_returns(old @ledger.units, @ledger.units)
+  claim every id, was in old @ledger.units { @ledger.units[id].is_timely() == was.is_timely() }
+  claim holds_no_more(old @holds, @holds) and has_no_new_grades(old @holds, @holds)
+  claim is_taken_from_hold(box, old @ledger, old @holds, @ledger, @holds)
+  claim every item in result { item.was_held(old @holds, box, @ledger.units) }
+
   var taken = List<Taken>()
   for id in @expected_units(return_id) {
+    invariant @ledger.instructions == old @ledger.instructions
+    invariant are_on_same_returns(old @ledger.units, @ledger.units)
+    invariant every other, was in old @ledger.units {
+      @ledger.units[other].is_timely() == was.is_timely()
+    }
+
+    invariant holds_no_more(old @holds, @holds) and has_no_new_grades(old @holds, @holds)
+    invariant is_taken_from_hold(box, old @ledger, old @holds, @ledger, @holds)
+    invariant every item in taken { item.was_held(old @holds, box, @ledger.units) }
+    invariant every each, contents in @boxes { is_filed_by_sku(each, contents, @ledger.units) }
+
+    spec before = @ledger.units
     sku = copy @ledger.units[id].sku
     if @ledger.units[id].window.had_opened_by(came) and @holds.count(box, sku) > 0 {
       taken.push(Taken { id, sku, grade: @holds.take_one(box, sku) })
       @ledger.apply(id, @today, :arrive(return_id, box, sku))
+      prove @ledger.units == before.with_item_at(id, @ledger.units[id])
+      prove count_arrivals(@ledger.units) == count_arrivals(before) + 1
     } else if @ledger.units[id].allows(@today, :miss(return_id, box)) {
       @ledger.apply(id, @today, :miss(return_id, box))
+      prove @ledger.units == before.with_item_at(id, @ledger.units[id])
+      prove count_arrivals(@ledger.units) == count_arrivals(before)
     }
   }
 
@@ -838,7 +1007,11 @@ fn Tracker.rank(self, id: UnitId) -> (Int, Bool, Int) {
 // Grades go to the matched units first. A grade for unmatched goods earns nothing now, though held
 // goods keep it.
 fn Tracker.inspect(edit self, inspection: Inspection) {
+  claim holds_no_more(old @holds, @holds)
+    and are_still_unmatched(old @ledger, old @holds, @ledger, @holds)
+  claim has_only_gained(old @holds, @holds, inspection.box, inspection.sku, inspection.grade)
   claim are_kept_or_settled(old @ledger.units, @ledger.units)
+  claim sends_back_no_more(old @ledger.instructions, @ledger.instructions)
   claim files_just(old @boxes, @boxes, none)
   claim none_came_in(old @ledger.units, @ledger.units)
   claim count_arrivals(@ledger.units) == count_arrivals(old @ledger.units)
@@ -855,8 +1028,15 @@ fn Tracker.inspect(edit self, inspection: Inspection) {
     left -= 1
   }
 
-  @boxes[inspection.box][inspection.sku].unmatched -= left
+  @use_unmatched(inspection.box, inspection.sku, left)
   @holds.grade(inspection.box, inspection.sku, inspection.grade, left)
+}
+
+// These items no longer wait for a grade as unmatched goods.
+fn Tracker.use_unmatched(edit self, box: Text, sku: Text, count: Int) {
+  claim files_just(old @boxes, @boxes, none)
+
+  @boxes[box][sku].unmatched -= count
 }
 
 // Grades one item. If the unit that it was taken for is late, it settles a timely one instead, so
@@ -867,6 +1047,7 @@ fn Tracker.settle(edit self, taken_for: UnitId, inspection: Inspection) {
     or @ledger.units[taken_for].sku == inspection.sku
 
   claim are_kept_or_settled(old @ledger.units, @ledger.units)
+  claim sends_back_no_more(old @ledger.instructions, @ledger.instructions)
   claim count_arrivals(@ledger.units) == count_arrivals(old @ledger.units)
   claim before Ledger.apply(books, id, on, change) {
     is_graded_fairly(old @policies, inspection, books.units, id, on, change)

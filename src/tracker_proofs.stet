@@ -126,3 +126,33 @@ spec fn is_graded_fairly(
       true
     }
 }
+
+// All that `record` claims of a change that a match makes.
+spec fn is_matched_fairly(
+  policies: [Policy],
+  kept: Holds,
+  found: Match,
+  all_units: [Unit],
+  id: Int,
+  today: Date,
+  change: Change,
+) -> Bool {
+  draws_on_hold(kept, all_units, id, today, change)
+    and (change is not :inspect(_, _, _) or is_rematched_fairly(all_units, id, today, change))
+    and if all_units.get(id) is some(unit) and unit.allows(today, change) {
+      is_called_for(policies, :match(found), unit, change)
+    } else {
+      true
+    }
+}
+
+spec fn has_empty_queues(boxes: Map<Text, Map<Text, Uninspected>>, box: Text) -> Bool {
+  boxes.get(box) is some(contents) and every _, goods in contents { goods.matched.size == 0 }
+}
+
+spec fn Taken.was_held(self, kept: Holds, box: Text, all_units: [Unit]) -> Bool {
+  @id < all_units.size
+    and all_units[@id].sku == @sku
+    and kept.count(box, @sku) > 0
+    and if @grade is some(grade) { kept.has_grade(box, @sku, grade) } else { true }
+}
