@@ -110,8 +110,10 @@ pub spec fn keeps_those_running(before: Holds, after: Holds, date: Date) -> Bool
 }
 
 pub spec fn Holds.has_none_overdue(self, date: Date) -> Bool {
-  every _, hold in @by_box {
-    date.day_number() < hold.period.deadline(0) or hold.piles.is_empty()
+  every box: Text {
+    if @period(box) is some(period) and period.deadline(0) <= date.day_number() {
+      every sku: Text { @count(box, sku) == 0 }
+    }
   }
 }
 
@@ -123,7 +125,12 @@ pub fn Holds.count(self, box: Text, sku: Text) -> Size {
 }
 
 // Whether anything from this box will still be held on this date.
-pub fn Holds.has_goods(self, box: Str, date: Date) -> Bool {
+pub fn Holds.has_goods(self, box: Text, date: Date) -> Bool {
+  claim result
+    == (@period(box) is some(period)
+      and date.day_number() < period.deadline(0)
+      and any sku: Text { @count(box, sku) > 0 })
+
   hold = @by_box.get(box) else return false
   not hold.period.is_past_grace(0, date) and hold.piles.any((_, pile) => pile.quantity > 0)
 }

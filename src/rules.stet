@@ -165,19 +165,22 @@ pub spec fn is_taken_from_hold(
     }
 }
 
-// A match only gives a unit goods of a SKU that was held from its box, and only settles one by a
-// grade that those goods had.
+// A match only touches its own return. It gives a unit goods if they're of a SKU that was held from
+// its box, and came after the unit's window opened. It settles one by a grade that those goods had.
 pub spec fn draws_on_hold(
   kept: Holds,
+  found: Match,
   all_units: [Unit],
   id: Int,
   today: Date,
   change: Change,
 ) -> Bool {
-  if all_units.get(id) is some(unit) and unit.allows(today, change) {
-    match change {
-      :arrive(_, box, _) => kept.count(box, unit.sku) > 0
-      :inspect(box, grade, _) => kept.has_grade(box, unit.sku, grade)
+  if all_units.get(id) is some(unit) and unit.allows(today, change) and change is not :give_up(_) {
+    unit.is_on(found.return_id) and match change {
+      :arrive(_, _, _) => kept.count(found.box, unit.sku) > 0
+        and kept.period(found.box) is some(period)
+        and unit.window.opened.day_number() <= period.opened.day_number()
+      :inspect(_, grade, _) => kept.has_grade(found.box, unit.sku, grade)
       else => true
     }
   } else {

@@ -57,6 +57,9 @@ pub type Tracker {
   // No unit of a return can be overlooked by its scans or its boxes.
   claim lists_every_unit(@returns, @ledger.units)
 
+  // So goods that were late for one unit can't have come before another's window opened.
+  claim windows_overlap(@ledger.units)
+
   // A request can't reach another order's units, nor a grade a unit of another SKU.
   claim every order, ids in @orders {
     every id in ids { id < @ledger.units.size and @ledger.units[id].order == order }
@@ -184,7 +187,7 @@ pub fn Tracker.record(edit self, event: Event) fails Mistake {
     files_just(old @boxes, @boxes, if event is :box(parcel) { parcel.box } else { none })
   }
 
-  claim if succeeds { @today == event.date() }
+  claim if succeeds { @today == event.date() and @holds.has_none_overdue(@today) }
 
   // New terms are filed after the earlier ones, which never change, and they touch no unit.
   claim identical(
@@ -213,7 +216,9 @@ pub fn Tracker.record(edit self, event: Event) fails Mistake {
 
   // Goods that were sent back can't be matched, and a match makes up no grade.
   claim before Ledger.apply(books, id, on, change) {
-    if event is :match(_) { draws_on_hold(old @holds, books.units, id, on, change) }
+    if event is :match(found) {
+      draws_on_hold(old @holds, found, books.units, id, on, change)
+    }
   }
 
   // An inspection only moves an item from one unit to another, so none is counted twice.
@@ -639,7 +644,10 @@ fn Tracker.apply_scan(edit self, return_id: Str, date: Date) {
 
 // A handover from before today may make a unit timely that's already waiting in a box.
 fn Tracker.note_past_handover(edit self, return_id: Str, date: Date) {
-  claim before Ledger.apply(_, _, _, change) { change is :hand_over(_, _) }
+  claim before Ledger.apply(_, _, _, change) {
+    change is :hand_over(its_return, _) and its_return == return_id
+  }
+
   claim files_just(old @boxes, @boxes, none)
   claim @ledger.instructions == old @ledger.instructions
   claim is_unmoved(old @ledger.units, @ledger.units)
@@ -691,7 +699,10 @@ fn Tracker.queue_for_grades(edit self, box: Text, waiting: [UnitId]) {
 }
 
 fn Tracker.hand_over(edit self, return_id: Str, date: Date) {
-  claim before Ledger.apply(_, _, _, change) { change is :hand_over(_, _) }
+  claim before Ledger.apply(_, _, _, change) {
+    change is :hand_over(its_return, _) and its_return == return_id
+  }
+
   claim @ledger.instructions == old @ledger.instructions
   claim is_unmoved(old @ledger.units, @ledger.units)
   claim count_arrivals(@ledger.units) == count_arrivals(old @ledger.units)
@@ -912,7 +923,7 @@ fn Tracker.match_box(edit self, found: Match) {
   @note_past_handover(return_id, came)
 
   var waiting = @empty_queues(box)
-  taken = @take_held_goods(box, return_id, came)
+  taken = @take_held_goods(found, came)
   spec received = @ledger
   for item in taken.sorted_by(
     each => @boxes[box].position(each.sku) else panic("it's in the box")
@@ -935,21 +946,23 @@ fn Tracker.match_box(edit self, found: Match) {
 }
 
 // Receives the units that the held goods are taken for. The return's others are missing.
-fn Tracker.take_held_goods(edit self, box: Text, return_id: Text, came: Date) -> List<Taken> {
-  proved require has_empty_queues(@boxes, box)
+fn Tracker.take_held_goods(edit self, found: Match, came: Date) -> List<Taken> {
+  proved require has_empty_queues(@boxes, found.box)
+  proved require @holds.period(found.box) is some(period) and period.opened == came
 
   claim before Ledger.apply(books, id, on, change) {
-    (change is :miss(_, _) or change is :arrive(_, its_box, _) and its_box == box)
-      and draws_on_hold(old @holds, books.units, id, on, change)
+    (change is :miss(_, _) or change is :arrive(_, its_box, _) and its_box == found.box)
+      and draws_on_hold(old @holds, found, books.units, id, on, change)
   }
 
   claim @ledger.instructions == old @ledger.instructions
   claim are_on_same_returns(old @ledger.units, @ledger.units)
   claim every id, was in old @ledger.units { @ledger.units[id].is_timely() == was.is_timely() }
   claim holds_no_more(old @holds, @holds) and has_no_new_grades(old @holds, @holds)
-  claim is_taken_from_hold(box, old @ledger, old @holds, @ledger, @holds)
-  claim every item in result { item.was_held(old @holds, box, @ledger.units) }
+  claim is_taken_from_hold(found.box, old @ledger, old @holds, @ledger, @holds)
+  claim every item in result { item.was_held(old @holds, found, came, @ledger.units) }
 
+  Match { box, return_id, .. } = found
   var taken = List<Taken>()
   for id in @expected_units(return_id) {
     invariant @ledger.instructions == old @ledger.instructions
@@ -960,7 +973,7 @@ fn Tracker.take_held_goods(edit self, box: Text, return_id: Text, came: Date) ->
 
     invariant holds_no_more(old @holds, @holds) and has_no_new_grades(old @holds, @holds)
     invariant is_taken_from_hold(box, old @ledger, old @holds, @ledger, @holds)
-    invariant every item in taken { item.was_held(old @holds, box, @ledger.units) }
+    invariant every item in taken { item.was_held(old @holds, found, came, @ledger.units) }
     invariant every each, contents in @boxes { is_filed_by_sku(each, contents, @ledger.units) }
 
     spec before = @ledger.units
@@ -1051,6 +1064,19 @@ fn Tracker.settle(edit self, taken_for: UnitId, inspection: Inspection) {
   claim count_arrivals(@ledger.units) == count_arrivals(old @ledger.units)
   claim before Ledger.apply(books, id, on, change) {
     is_graded_fairly(old @policies, inspection, books.units, id, on, change)
+  }
+
+  // Any other unit that it touches is on the return of a late one that was in the box.
+  claim before Ledger.apply(books, id, on, change) {
+    first = (old @ledger.units)[taken_for]
+    if books.units.get(id) is some(unit) and unit.allows(on, change) {
+      first.box() == inspection.box
+        and unit.return_id() == first.return_id()
+        and (change is not :arrive(_, _, _)
+          or not first.is_timely()
+            and unit.window.opened.day_number()
+              <= first.window.opened.day_number() + first.window.days)
+    }
   }
 
   Inspection { box, sku, grade, .. } = inspection

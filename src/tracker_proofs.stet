@@ -61,6 +61,17 @@ spec fn lists_every_unit(returns: Map<Text, List<UnitId>>, all_units: [Unit]) ->
   }
 }
 
+// A return's units were all in their windows on the day of its request.
+spec fn windows_overlap(all_units: [Unit]) -> Bool {
+  every a in all_units {
+    every b in all_units {
+      if a.return_id() is not none and a.return_id() == b.return_id() {
+        a.window.opened.day_number() <= b.window.opened.day_number() + b.window.days
+      }
+    }
+  }
+}
+
 spec fn is_filed_by_sku(box: Text, contents: Map<Text, Uninspected>, all_units: [Unit]) -> Bool {
   every sku, goods in contents {
     every id in goods.matched.items() {
@@ -137,7 +148,7 @@ spec fn is_matched_fairly(
   today: Date,
   change: Change,
 ) -> Bool {
-  draws_on_hold(kept, all_units, id, today, change)
+  draws_on_hold(kept, found, all_units, id, today, change)
     and (change is not :inspect(_, _, _) or is_rematched_fairly(all_units, id, today, change))
     and if all_units.get(id) is some(unit) and unit.allows(today, change) {
       is_called_for(policies, :match(found), unit, change)
@@ -150,9 +161,11 @@ spec fn has_empty_queues(boxes: Map<Text, Map<Text, Uninspected>>, box: Text) ->
   boxes.get(box) is some(contents) and every _, goods in contents { goods.matched.size == 0 }
 }
 
-spec fn Taken.was_held(self, kept: Holds, box: Text, all_units: [Unit]) -> Bool {
+spec fn Taken.was_held(self, kept: Holds, found: Match, came: Date, all_units: [Unit]) -> Bool {
   @id < all_units.size
     and all_units[@id].sku == @sku
-    and kept.count(box, @sku) > 0
-    and if @grade is some(grade) { kept.has_grade(box, @sku, grade) } else { true }
+    and all_units[@id].is_on(found.return_id)
+    and all_units[@id].window.had_opened_by(came)
+    and kept.count(found.box, @sku) > 0
+    and if @grade is some(grade) { kept.has_grade(found.box, @sku, grade) } else { true }
 }
