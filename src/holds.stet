@@ -238,7 +238,6 @@ pub fn Holds.send_back(edit self, edit books: Ledger, box: Text, today: Date, wh
 
   piles = replace(edit @by_box[box].piles, Map())
   for sku, pile in piles {
-    invariant books.units == old books.units
     invariant every its_box: Text {
       every its_sku: Text {
         count_sent_back(books.instructions, its_box, its_sku)

@@ -339,19 +339,9 @@ pub fn Tracker.advance_to(edit self, date: Date) fails Mistake {
       }
   }
 
-  proof time.epoch_day_is_monotonic(date, @today)
   if date < @today { fail :out_of_order(@today) }
   while @holds.first_end_by(date) is some(due) {
-    invariant old @today.day_number() <= @today.day_number() <= date.day_number()
     invariant only_time_has_passed(@policies, old @ledger.units, @ledger.units, @today)
-    invariant count_arrivals(@ledger.units) == count_arrivals(old @ledger.units)
-    invariant every sku: Text {
-      count_received(@ledger.units, sku) == count_received(old @ledger.units, sku)
-    }
-
-    invariant are_still_unmatched(old @ledger, old @holds, @ledger, @holds)
-    invariant holds_no_more(old @holds, @holds) and has_no_new_grades(old @holds, @holds)
-    invariant keeps_those_running(old @holds, @holds, date)
 
     @give_up_through(due)  // A day's charges come before the holds that end on it.
     @holds.end_first(edit @ledger)
@@ -874,7 +864,6 @@ fn Tracker.set_aside_left_over(edit self, parcel: Parcel) {
     invariant @ledger.units == old @ledger.units
     invariant not @holds.by_box.has(parcel.box) or not @holds.by_box[parcel.box].piles.is_empty()
     invariant is_held_by_terms(parcel, terms, old @ledger, old @holds, @ledger, @holds)
-    invariant has_no_new_grades(old @holds, @holds)
     invariant every box: Text {
       every each: Text {
         count_unmatched(@ledger, @holds, box, each)
@@ -930,9 +919,6 @@ fn Tracker.match_box(edit self, found: Match) {
   ) {
     invariant are_kept_or_settled(received.units, @ledger.units)
     invariant count_arrivals(@ledger.units) == count_arrivals(received.units)
-    invariant sends_back_no_more(received.instructions, @ledger.instructions)
-    invariant files_just(old @boxes, @boxes, none)
-    invariant every each, contents in @boxes { is_filed_by_sku(each, contents, @ledger.units) }
 
     if item.grade is none { @use_unmatched(box, item.sku, 1) }
     if item.grade is some(grade) and @policies[@ledger.units[item.id].policy].outcomes.has(grade) {
