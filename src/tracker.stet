@@ -948,6 +948,12 @@ fn Tracker.take_held_goods(edit self, found: Match, came: Date) -> List<Taken> {
   claim is_taken_from_hold(found.box, old @ledger, old @holds, @ledger, @holds)
   claim every item in result { item.was_held(old @holds, found, came, @ledger.units) }
 
+  // Each unit that comes in takes one item of its own SKU.
+  claim every sku: Text {
+    count_received(@ledger.units, sku) + @holds.count(found.box, sku)
+      == count_received(old @ledger.units, sku) + (old @holds).count(found.box, sku)
+  }
+
   Match { box, return_id, .. } = found
   var taken = List<Taken>()
   for id in @expected_units(return_id) {
@@ -961,6 +967,10 @@ fn Tracker.take_held_goods(edit self, found: Match, came: Date) -> List<Taken> {
     invariant is_taken_from_hold(box, old @ledger, old @holds, @ledger, @holds)
     invariant every item in taken { item.was_held(old @holds, found, came, @ledger.units) }
     invariant every each, contents in @boxes { is_filed_by_sku(each, contents, @ledger.units) }
+    invariant every each: Text {
+      count_received(@ledger.units, each) + @holds.count(box, each)
+        == count_received(old @ledger.units, each) + (old @holds).count(box, each)
+    }
 
     spec before = @ledger.units
     sku = copy @ledger.units[id].sku
@@ -969,10 +979,18 @@ fn Tracker.take_held_goods(edit self, found: Match, came: Date) -> List<Taken> {
       @ledger.apply(id, @today, :arrive(return_id, box, sku))
       prove @ledger.units == before.with_item_at(id, @ledger.units[id])
       prove count_arrivals(@ledger.units) == count_arrivals(before) + 1
+      prove before[id].box() is none
+      prove every each: Text {
+        count_received(@ledger.units, each)
+          == count_received(before, each) + Int(each == before[id].sku)
+      }
     } else if @ledger.units[id].allows(@today, :miss(return_id, box)) {
       @ledger.apply(id, @today, :miss(return_id, box))
       prove @ledger.units == before.with_item_at(id, @ledger.units[id])
       prove count_arrivals(@ledger.units) == count_arrivals(before)
+      prove every each: Text {
+        count_received(@ledger.units, each) == count_received(before, each)
+      }
     }
   }
 
