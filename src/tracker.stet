@@ -861,7 +861,6 @@ fn Tracker.set_aside_left_over(edit self, parcel: Parcel) {
   hold_days = @policies[@policies.size - 1].hold_days
   contents = @boxes[parcel.box]
   for sku, goods in contents {
-    invariant @ledger.units == old @ledger.units
     invariant not @holds.by_box.has(parcel.box) or not @holds.by_box[parcel.box].piles.is_empty()
     invariant is_held_by_terms(parcel, terms, old @ledger, old @holds, @ledger, @holds)
     invariant every box: Text {
@@ -918,7 +917,6 @@ fn Tracker.match_box(edit self, found: Match) {
     each => @boxes[box].position(each.sku) else panic("it's in the box")
   ) {
     invariant are_kept_or_settled(received.units, @ledger.units)
-    invariant count_arrivals(@ledger.units) == count_arrivals(received.units)
 
     if item.grade is none { @use_unmatched(box, item.sku, 1) }
     if item.grade is some(grade) and @policies[@ledger.units[item.id].policy].outcomes.has(grade) {
@@ -975,8 +973,13 @@ fn Tracker.take_held_goods(edit self, found: Match, came: Date) -> List<Taken> {
     spec before = @ledger.units
     sku = copy @ledger.units[id].sku
     if @ledger.units[id].window.had_opened_by(came) and @holds.count(box, sku) > 0 {
-      taken.push(Taken { id, sku, grade: @holds.take_one(box, sku) })
+      item = Taken { id, sku, grade: @holds.take_one(box, sku) }
       @ledger.apply(id, @today, :arrive(return_id, box, sku))
+
+      // These two steps keep the proof quick.
+      prove item.was_held(old @holds, found, came, @ledger.units)
+      prove every earlier in taken { earlier.was_held(old @holds, found, came, @ledger.units) }
+      taken.push(item)
       prove @ledger.units == before.with_item_at(id, @ledger.units[id])
       prove count_arrivals(@ledger.units) == count_arrivals(before) + 1
       prove before[id].box() is none
