@@ -16,6 +16,7 @@ None.
 7. An order's windows, grace and outcomes are those of the terms in force when it was logged. New
    terms never change an instruction, a window or an outcome for an order that was logged before them.
    A hold isn't one of an order's terms: a box takes it from the terms in force when the box is logged.
+   Orders that staff match to one box share its goods and its grades, and each is settled by its own terms.
 8. No goods are sent back as late while a timely unit of their SKU on their return has yet to come.
 9. However a box is matched, each item in it settles at most one unit, and no instruction already
    given is changed.
