@@ -1,7 +1,9 @@
 # Notes
 
 ## Open questions about the spec
-None.
+- What should a change to an exchange do to a unit that was refunded early? The ticket doesn't say, and
+  rule 2 forbids leaving the customer with both. For now the change is taken and the refund stands. It's
+  charged again when the replacement is ordered. The store could instead charge at once, or decline.
 
 ## Rules that must always hold
 1. Every unit that was bought is in exactly one state, and none is ever lost from the books.
@@ -24,13 +26,19 @@ None.
     or sent back as unmatched.
 11. Held goods earn nothing until staff match them, and goods that were sent back can't be matched.
 12. A policy and a log with no `hold_days` hold nothing, and their report has no trace of holding.
+13. A change touches only the units that it names, and never one that's been settled.
+14. A change never makes a unit timely or late, and never moves its window or its grace.
+15. A log with no change has no trace of changes in its report.
 
 ## Other rules that a user would notice
 - A window starts on the order's date, and a replacement's on the day that it's ordered.
 - Staff grant an early refund, by marking it on the request.
 - Every exchange is even. The unit keeps the price that was paid for it.
 - A request is authorized as far as it can be, and the rest is declined in a notice. A unit can't be
-  on two returns, and a return can't be canceled or amended.
+  on two returns, and a return can't be canceled, or gain or lose units. A change only alters what's
+  asked for them.
+- An accepted grade gives a unit what was asked for last, at an inspection or a match. Asking for the
+  same thing again does nothing, and a change that finds no unit gives only a notice.
 - Of several units alike, a request takes those whose windows close last, and then the lowest numbers.
 - A unit that was sent back for its grade can be returned again, under a new request in its window.
 - A box's arrival counts as a handover on that day, so a drop-off needs no scan.
@@ -66,7 +74,9 @@ None.
 - For each SKU, in the box's order, a match takes graded goods first, in the order graded, and settles
   them that day. If a unit's terms lack its item's grade, that grade is dropped, and the unit waits for
   a new one. The next item's grade still goes to the next unit.
-- `early_refund` doesn't apply to an item that's being exchanged.
+- `early_refund` doesn't apply to an item that the request exchanges, even if it's changed to a refund.
+- A change moves no money. An early refund stands through it, and is charged again in full if an accepted
+  grade then gives a replacement. Until then the unit still counts as refunded early in a short box.
 - If an early refund's goods are sent back, or earn only a share, the difference is charged again.
   Goods that are waiting to be inspected are never charged for.
 - A lost parcel's early refund is charged again. If the goods do come, the refund is due again.
@@ -76,5 +86,5 @@ None.
 - A repeated order, return or box id is a mistake in the log. So is an unknown field or grade, a scan
   that's logged before it was made, or an inspection of goods that aren't waiting for one. So is
   a match or a release for a box with nothing held, and a match for an unknown return or that would
-  take nothing.
+  take nothing. So is a change for an unknown return, but not for one whose request was all declined.
 - Ids, SKUs, categories and grades are compared exactly as they're spelled.
