@@ -98,6 +98,7 @@ fn return_standing(unit: Unit, current: Return) -> (Text, Text) {
     :refund => "for a refund"
     :early_refund => "refunded early"
     :exchange(sku) => "for {sku}"
+    :exchange_after_refund(sku) => "for {sku}, refunded early"
   }
 
   detail = "{current.id} {wish}, {timing}"

@@ -253,8 +253,10 @@ pub spec fn is_called_for(policies: [Policy], event: Event, unit: Unit, change: 
           :exchange(sku) => item.exchange_for is some(wanted) and wanted == sku
           :early_refund => item.exchange_for is none and request.early_refund
           :refund => item.exchange_for is none and not request.early_refund
+          :exchange_after_refund(_) => false
         }
       }
+    :ask_for(_, _) => false
     :inspect(box, grade, outcome) => policies.get(unit.policy) is some(own)
       and own.outcomes.get(grade) == outcome
       and match event {

@@ -17,7 +17,11 @@ pub data Return {
   stage: Stage = :awaited,
 }
 
-pub type Wish = refund | early_refund | exchange(sku: Text)
+pub type Wish =
+  | refund
+  | early_refund
+  | exchange(sku: Text)
+  | exchange_after_refund(sku: Text)  // asked for after an early refund, which still stands
 
 pub type Stage =
   | awaited
@@ -30,6 +34,7 @@ pub type Stage =
 // Something that happens to a unit.
 pub type Change =
   | authorize(return_id: Text, Wish)
+  | ask_for(return_id: Text, exchange_for: Text?)  // or with none, a refund
   | hand_over(return_id: Text, date: Date)
   | arrive(return_id: Text, box: Text, sku: Text)
   | miss(return_id: Text, box: Text)
@@ -89,7 +94,7 @@ pub fn Unit.refunded(self) -> Money {
 }
 
 pub fn Unit.has_early_refund(self) -> Bool {
-  @state is :returning(Return { wish: :early_refund, .. })
+  @state is :returning(Return { wish: :early_refund | :exchange_after_refund(_), .. })
 }
 
 pub fn Unit.is_awaited(self) -> Bool {
@@ -109,6 +114,11 @@ pub fn Unit.is_timely(self) -> Bool {
 // What the customer asked for, if the unit is on a return.
 pub fn Unit.wish(self) -> Wish? {
   if @state is :returning(current) { current.wish } else { none }
+}
+
+// The SKU that an accepted grade would replace the unit with.
+pub fn Unit.wanted_sku(self) -> Text? {
+  if @wish() is some(:exchange(sku) | :exchange_after_refund(sku)) { sku } else { none }
 }
 
 pub fn Unit.return_id(self) -> Text? {
@@ -149,7 +159,7 @@ pub fn Unit.allows(self, today: Date, change: Change) -> Bool {
 
   match change {
     :authorize(_, _) => @is_free_to_return() and @window.covers(today)
-    :hand_over(return_id, _) => @is_on(return_id)
+    :ask_for(return_id, _) | :hand_over(return_id, _) => @is_on(return_id)
     :arrive(return_id, _, sku) => @is_expected_on(return_id) and sku == @sku
     :miss(return_id, _) =>
       @state is :returning(Return { stage: :awaited, .. }) and @is_on(return_id)
@@ -213,9 +223,7 @@ pub fn Unit.apply(edit self, today: Date, change: Change) -> List<Action> {
       result.has(:send_back(before.sku, :late)) and @refunded() == 0.00
     } else {
       match outcome {
-        :accept if before.wish() is some(:exchange(sku)) => result.has(
-          :replace(sku, :graded(grade))
-        )
+        :accept if before.wanted_sku() is some(sku) => result.has(:replace(sku, :graded(grade)))
           and @state is :replaced
           and @sku == sku
           and @window.opened == today
@@ -241,6 +249,7 @@ pub fn Unit.apply(edit self, today: Date, change: Change) -> List<Action> {
       @state = :returning(Return { id, wish })
       return @pay_difference(0.00, :early)
     }
+    :ask_for(_, sku) => @ask_for(sku)
     :hand_over(_, date) => @hand_over(date)
     :arrive(_, box, _) => {
       @move_to(:received(box))
@@ -278,7 +287,11 @@ pub spec fn Unit.is_overdue(self, grace: Days, date: Date) -> Bool {
 // The unit once the store has stopped waiting for it, and has taken back any early refund.
 pub spec fn Unit.given_up(self) -> Unit {
   :returning(current) = @state else return self
-  wish: Wish = if current.wish is :early_refund { :refund } else { current.wish }
+  wish: Wish = match current.wish {
+    :refund | :early_refund => :refund
+    :exchange(sku) | :exchange_after_refund(sku) => :exchange(sku)
+  }
+
   Unit { ..self, state: :returning(Return { ..current, wish, stage: :never_came }) }
 }
 
@@ -318,6 +331,19 @@ fn Unit.move_to(edit self, take stage: Stage) {
   @state = :returning(Return { ..@current_return(), stage })
 }
 
+table wish_of(exchange_for: Text?, has_early_refund: Bool) -> Wish {
+  none      | false => :refund
+  none      | true  => :early_refund
+  some(sku) | false => :exchange(sku)
+  some(sku) | true  => :exchange_after_refund(sku)
+}
+
+// An early refund stands, since the customer may change their mind again before the goods come.
+fn Unit.ask_for(edit self, exchange_for: Text?) {
+  wish = wish_of(exchange_for, @has_early_refund())
+  @state = :returning(Return { ..@current_return(), wish })
+}
+
 fn Unit.hand_over(edit self, date: Date) {
   var current = @current_return()
   if current.handed_over is some(earlier) and earlier.day_number() <= date.day_number() { return }
@@ -340,7 +366,7 @@ fn Unit.settle(edit self, today: Date, grade: Str, outcome: Outcome) -> List<Act
       @leave_unpaid(:sent_back_late)
       actions.push(:send_back(@sku, reason))
     }
-    :accept if @wish() is some(:exchange(sku)) => {
+    :accept if @wanted_sku() is some(sku) => {
       actions.push(:replace(sku, reason))
       @exchange_for(sku, today)
     }
@@ -363,12 +389,12 @@ fn Unit.exchange_for(edit self, sku: Str, today: Date) {
   @state = :replaced
 }
 
-// Takes back any early refund. If the goods do come later, they earn an ordinary one.
+// Takes back any early refund. If the goods do come later, they still earn what was asked for.
 fn Unit.leave_unpaid(edit self, take stage: Stage) {
   proved require if stage is :sent_back_late { not @is_timely() }
 
   var current = @current_return()
-  if current.wish is :early_refund { current.wish = :refund }
+  current.wish = wish_of(@wanted_sku(), false)
   current.stage = stage
   @state = :returning(current)
 }
