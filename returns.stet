@@ -32,6 +32,7 @@ pub type Order = events.Order
 pub type OrderItem = events.OrderItem
 pub type Request = events.Request
 pub type RequestItem = events.RequestItem
+pub type NewWish = events.NewWish
 pub type Scan = events.Scan
 pub type Parcel = events.Parcel
 pub type Inspection = events.Inspection

@@ -9,6 +9,7 @@ pub type Quantity = Int where 1 <= it <= 100_000
 pub type Event =
   | order(Order)
   | request(Request)
+  | change(NewWish)
   | scan(Scan)
   | box(Parcel)
   | inspection(Inspection)
@@ -39,6 +40,17 @@ pub data RequestItem {
   unit: Int? = none,           // which of the order's units is meant, if it has several of this SKU
   exchange_for: Name? = none,  // the SKU that the customer wants in place of a refund
 }
+
+// Asks for something else in place of what was asked for the units that are still on a return.
+pub data NewWish {
+  date: Date,
+  return_id: Name,
+  sku: Name,
+  unit: Int? = none,           // the one unit that's meant, if it isn't all of this SKU
+  exchange_for: Name? = none,  // none asks for a refund
+}
+
+pub NewWish is Json { return_id as "return" }
 
 // Carriers may report a scan days afterward. Then `scanned` is the day that it was really made.
 pub data Scan { date: Date, return_id: Name, scanned: Date? = none }
@@ -71,6 +83,7 @@ pub fn Event.date(self) -> Date {
   match self {
     :order(order) => order.date
     :request(request) => request.date
+    :change(asked) => asked.date
     :scan(scan) => scan.date
     :box(parcel) => parcel.date
     :inspection(inspection) => inspection.date

@@ -14,6 +14,11 @@ test "each kind of line is read" {
       items: [RequestItem { sku: "hat" }],
     })
 
+  expect parse(
+    `{"type":"change","date":"2026-01-03","return":"R","sku":"hat","unit":2,"exchange_for":"cap"}`
+  ) == :change(NewWish { date: day(2), return_id: "R", sku: "hat", unit: 2, exchange_for: "cap" })
+  expect parse(`{"type":"change","date":"2026-01-03","return":"R","sku":"hat"}`)
+    == :change(NewWish { date: day(2), return_id: "R", sku: "hat" })
   expect parse(`{"date":"2026-01-04","type":"scan","return":"R","scanned":"2026-01-03"}`)
     == :scan(Scan { date: day(3), return_id: "R", scanned: day(2) })
   expect parse(`{"date":"2026-01-05","type":"box","box":"B","items":{"hat":2}}`)
@@ -32,6 +37,7 @@ test "a malformed line is refused" {
     `{"date":"2026-01-01","type":"scan","return":""}`,
     `{"date":"2026-01-01","type":"scan","return":"R","scaned":"2026-01-01"}`,
     `{"date":"2026-01-01","type":"gift"}`,
+    `{"date":"2026-01-01","type":"change","return":"R","sku":"hat","quantity":1}`,
     `{"date":"2026-01-01","type":"box","box":"B","items":{"hat":0}}`,
     `{"date":"2026-01-01","type":"box","box":"B","items":{"hat":1,"hat":2}}`,
     `{"date":"2026-01-01","type":"order","order":"A","items":[{"sku":"hat","price":-1}]}`,

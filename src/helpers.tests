@@ -1,7 +1,7 @@
 import time { Date }
 import ./events {
-  Event, Inspection, Match, Name, Order, OrderItem, Parcel, Quantity, Release, Request, RequestItem,
-  Scan,
+  Event, Inspection, Match, Name, NewWish, Order, OrderItem, Parcel, Quantity, Release, Request,
+  RequestItem, Scan,
 }
 import ./policy { Money, Policy }
 
@@ -66,6 +66,11 @@ pub fn early_request(on: Int, return_id: Str, sku: Str, quantity: Quantity = 1) 
 
 pub fn exchange(on: Int, return_id: Str, sku: Str, wanted: Str) -> Event {
   request_for(on, return_id, [RequestItem { sku, exchange_for: wanted }])
+}
+
+// With nothing wanted, it asks for a refund.
+pub fn change(on: Int, return_id: Str, sku: Str, wanted: Name?, unit: Int? = none) -> Event {
+  :change(NewWish { date: day(on), return_id, sku, unit, exchange_for: wanted })
 }
 
 pub fn scan(on: Int, return_id: Str, scanned: Int? = none) -> Event {

@@ -3,7 +3,8 @@
 import random
 import time
 import ./events {
-  Event, Inspection, Name, NewTerms, Order, OrderItem, Parcel, Quantity, Request, RequestItem,
+  Event, Inspection, Name, NewTerms, NewWish, Order, OrderItem, Parcel, Quantity, Request,
+  RequestItem,
 }
 import ./helpers {
   box, day, inspection, match_box, release, request_for, scan, holding_policy, store_policy,
@@ -169,6 +170,20 @@ fn Model.request(edit self, request: Request) {
       }
     }
   }
+}
+
+fn Model.change(edit self, asked: NewWish) {
+  var count = 0
+  for edit item in @items {
+    if item.place is :customer(_) | :finished { continue }
+    if (item.return_id, item.sku, item.number)
+        == (asked.return_id, asked.sku, asked.unit else item.number) {
+      item.wants = asked.exchange_for
+      count += 1
+    }
+  }
+
+  if count == 0 { @notify(asked.return_id, :nothing_to_change(asked.sku)) }
 }
 
 fn Model.scan(edit self, return_id: Str, on: Int) {
@@ -353,6 +368,7 @@ fn Model.settle(edit self, at: Int, grade: Str) {
     }
 
     @say("{at} replace {wanted}, {why}")
+    @set_paid(at, 0, why)
   } else {
     @items[at].place = :finished
     percent = if outcome is :refund_percent(share) { share } else { 100 }
@@ -364,6 +380,7 @@ fn Model.record(edit self, event: Event) {
   match event {
     :order(order) => @order(order)
     :request(request) => @request(request)
+    :change(asked) => @change(asked)
     :scan(seen) => @scan(seen.return_id, time.days_between(day(0), seen.scanned else seen.date))
     :box(parcel) => @box(parcel)
     :inspection(graded) => for _ in 0..graded.quantity {
@@ -827,6 +844,7 @@ test "the generated logs reach the rare cases" {
     for notice in tracker.notices {
       match notice.about {
         :declined(_, _, why) => reached.add(why.name)
+        :nothing_to_change(_) => reached.add("nothing to change")
         :scan_without_request => reached.add("scanned first")
         :scan_before_window(_) => reached.add("scanned too early")
         :reopened(_) => reached.add("reopened")

@@ -130,6 +130,7 @@ fn possible_owners(goods: HeldGoods) -> Text {
 fn notice_row(notice: Notice) -> List<Text> {
   message = match notice.about {
     :declined(sku, quantity, why) => "declined {quantity} x {sku}: {why.message}"
+    :nothing_to_change(sku) => "declined a change of {sku}: there's none to change"
     :scan_without_request => "scanned before any request"
     :scan_before_window(date) => "scan of {date} is before the window opened"
     :reopened(sku) => "{sku} was sent back as late, but was timely: take it in as a new box"

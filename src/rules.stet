@@ -1,7 +1,7 @@
 // What each line of the log should do to the books. The tracker's claims are stated in these terms,
 // and none of this is ever run.
 import time { Date }
-import ./events { Event, Match, Order, OrderItem, Parcel, Scan }
+import ./events { Event, Match, NewWish, Order, OrderItem, Parcel, Scan }
 import ./holds { Holds, count_unmatched }
 import ./ledger { Ledger, count_sent_back }
 import ./policy { Days, Policy, Window }
@@ -188,6 +188,13 @@ pub spec fn draws_on_hold(
   }
 }
 
+pub spec fn is_named_by(asked: NewWish, unit: Unit) -> Bool {
+  unit.state is :returning(current)
+    and current.id == asked.return_id
+    and unit.sku == asked.sku
+    and (asked.unit else unit.number) == unit.number
+}
+
 pub spec fn made_on(scan: Scan) -> Date { scan.scanned else scan.date }
 
 pub spec fn is_scanned_in(scan: Scan, return_id: Text, window: Window) -> Bool {
@@ -212,7 +219,7 @@ pub spec fn shows_handover(
     :match(found) => found.return_id == return_id
       and kept.by_box.get(found.box) is some(hold)
       and window.covers(hold.period.opened)
-    :order(_) | :inspection(_) | :policy(_) | :release(_) => false
+    :order(_) | :change(_) | :inspection(_) | :policy(_) | :release(_) => false
   }
 }
 
@@ -256,7 +263,8 @@ pub spec fn is_called_for(policies: [Policy], event: Event, unit: Unit, change: 
           :exchange_after_refund(_) => false
         }
       }
-    :ask_for(_, _) => false
+    :ask_for(_, wanted) =>
+      event is :change(asked) and is_named_by(asked, unit) and wanted == asked.exchange_for
     :inspect(box, grade, outcome) => policies.get(unit.policy) is some(own)
       and own.outcomes.get(grade) == outcome
       and match event {

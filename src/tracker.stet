@@ -1,7 +1,7 @@
 // Follows a store's log, and works out which units each event is about.
 import time { Date }
 import ./events {
-  Event, Inspection, Match, Order, OrderItem, Parcel, Release, Request, RequestItem, Scan,
+  Event, Inspection, Match, NewWish, Order, OrderItem, Parcel, Release, Request, RequestItem, Scan,
 }
 import ./holds {
   Holds, are_still_unmatched, count_unmatched, has_no_new_grades, has_only_gained, holds_no_more,
@@ -95,6 +95,7 @@ pub data Notice { date: Date, return_id: Text, about: Oddity }
 
 pub type Oddity =
   | declined(sku: Text, quantity: Int, why: Decline)
+  | nothing_to_change(sku: Text)
   | scan_without_request
   | scan_before_window(scanned: Date)
   | reopened(sku: Text)
@@ -154,13 +155,14 @@ pub fn Tracker.new(take policy: Policy) -> Tracker {
 pub fn Tracker.record(edit self, event: Event) fails Mistake {
   claim if fails { identical(self, old self) }
 
-  // Only these mistakes refuse an order, a request, a scan, a box, new terms, a match or a
-  // release. Being late isn't one.
+  // Only these mistakes refuse an order, a request, a change, a scan, a box, new terms, a match or
+  // a release. Being late isn't one.
   claim if event is not :inspection(_) {
     fails
       == (event.date() < old @today or match event {
         :order(order) => (old @orders).has(order.order)
         :request(request) => (old @returns).has(request.return_id)
+        :change(asked) => not (old @returns).has(asked.return_id)
         :scan(scan) => made_on(scan) > scan.date
         :box(parcel) => (old @boxes).has(parcel.box)
         :match(found) => not (old @holds).has_goods(found.box, found.date)
@@ -298,6 +300,7 @@ pub fn Tracker.record(edit self, event: Event) fails Mistake {
   match event {
     :order(order) => @add_order(order)
     :request(request) => @authorize(request)
+    :change(asked) => @change_wishes(asked)
     :scan(scan) => @note_scan(scan)
     :box(parcel) => @receive(parcel)
     :inspection(inspection) => @inspect(inspection)
@@ -411,6 +414,9 @@ fn Tracker.find_mistake(self, event: Event) -> Mistake? {
     :order(order) => if @orders.has(order.order) { return :repeated_order(order.order) }
     :request(request) => if @returns.has(request.return_id) {
       return :repeated_return(request.return_id)
+    }
+    :change(asked) => if not @returns.has(asked.return_id) {
+      return :unknown_return(asked.return_id)
     }
     :scan(scan) => if scan.scanned is some(date) and date > scan.date { return :scanned_in_future }
     :box(parcel) => if @boxes.has(parcel.box) { return :repeated_box(parcel.box) }
@@ -599,6 +605,20 @@ fn Tracker.why_declined(self, order: Str, item: RequestItem) -> Decline {
   meant = ids.filter(id => is_meant(item, @ledger.units[id]))
   if meant.is_empty() { return :not_in_order }
   if meant.any(id => @ledger.units[id].is_free_to_return()) { :window_closed } else { :none_left }
+}
+
+// A wish has no part in `rank`, so the units keep their places in every queue.
+fn Tracker.change_wishes(edit self, asked: NewWish) {
+  named = @returns[asked.return_id].filter(id => {
+    unit = @ledger.units[id]
+    (asked.unit is none or asked.unit == unit.number)
+      and unit.sku == asked.sku
+      and unit.is_on(asked.return_id)
+  })
+
+  if named.is_empty() { @notify(asked.return_id, :nothing_to_change(asked.sku)) }
+  change = Change.ask_for(asked.return_id, asked.exchange_for)
+  for id in named { @ledger.apply(id, @today, change) }
 }
 
 fn Tracker.note_scan(edit self, scan: Scan) {
