@@ -7,7 +7,7 @@ import ./events {
   RequestItem,
 }
 import ./helpers {
-  box, day, inspection, match_box, release, request_for, scan, holding_policy, store_policy,
+  box, change, day, inspection, match_box, release, request_for, scan, holding_policy, store_policy,
 }
 import ./ledger { Instruction, Unmatched }
 import ./policy { Amount, Days, Outcome, Policy }
@@ -401,6 +401,7 @@ fn Model.holds(self, box: Str) -> Bool { @held.any(stray => stray.box == box) }
 fn Model.refuses(self, event: Event) -> Bool {
   match event {
     :inspection(graded) => @lacks_grade(graded)
+    :change(asked) => not @known_returns.has(asked.return_id)
     :release(freed) => not @holds(freed.box)
     :match(found) => not @holds(found.box) or @left_after_match(found.box, found.return_id) == @held
     else => false
@@ -494,6 +495,20 @@ fn Model.any_held_box(self, edit rng: random.Rng, step: Int) -> Text {
   if rng.below(6) == 0 { "B{step - rng.below(15)}" } else { @held[rng.below(@held.size)].box }
 }
 
+// Mostly names an item by the last return that it was on, though it may have been settled since.
+fn Model.any_change(self, edit rng: random.Rng) -> Event {
+  unit: Int? = if rng.below(3) == 0 { rng.below(4) } else { none }
+  wanted: Name? = if rng.below(3) == 0 { none } else { any_sku(edit rng) }
+  requested = @items.filter(item => item.return_id != "")
+  if requested.is_empty() or rng.below(4) == 0 {
+    return_id = recent(edit rng, "R", @known_returns.size)
+    return change(@today, return_id, any_sku(edit rng), wanted, unit)
+  }
+
+  item = requested[rng.below(requested.size)]
+  change(@today, item.return_id, item.sku, wanted, unit)
+}
+
 fn Model.any_event(self, edit rng: random.Rng, step: Int) -> Event {
   date = day(@today)
   orders = @items.count(item => item.number == 1)
@@ -511,6 +526,8 @@ fn Model.any_event(self, edit rng: random.Rng, step: Int) -> Event {
   if not @held.is_empty() and rng.below(6) == 0 {
     return match_box(@today, @any_held_box(edit rng, step), recent(edit rng, "R", returns))
   }
+
+  if rng.below(9) == 0 { return @any_change(edit rng) }
 
   match rng.below(12) {
     0 => :order(Order {
@@ -545,6 +562,10 @@ fn Model.any_event(self, edit rng: random.Rng, step: Int) -> Event {
     }
     6..=9 if @items.last_where(item => item.place is :expected(_)) is some(item) =>
       box(@today, "B{step}", item.return_id, item.sku)
+    10
+      if rng.below(3) == 0
+        and @items.last_where(item => item.place is :written_off) is some(item) =>
+          box(@today, "B{step}", item.return_id, item.sku)
     else => {
       var items = Map<Name, Quantity>()
       for _ in 0..rng.below(4) { items.put(any_sku(edit rng), any_quantity(edit rng)) }
@@ -613,6 +634,7 @@ fn Model.expect_same(self, at: Int, unit: Unit) {
   expect unit.window.last_day() == day(item.last_day)
   if unit.state is :returning(current) {
     expect current.id == item.return_id and unit.is_timely() == @is_timely(at)
+    expect unit.wanted_sku() == item.wants
   }
 }
 
@@ -625,6 +647,7 @@ fn Model.expect_agreement(self, tracker: Tracker) {
 
 fn expect_refused(edit tracker: Tracker, event: Event) {
   match event {
+    :change(_) => expect tracker.record(event) fails :unknown_return(_)
     :release(_) => expect tracker.record(event) fails :nothing_held(_)
     :match(_) => expect tracker.record(event) fails :nothing_held(_)
       | :unknown_return(_)
@@ -637,7 +660,7 @@ fn expect_refused(edit tracker: Tracker, event: Event) {
 fn compare(policy: Policy, seed: u64) -> Tracker {
   var rng = random.new(seed), model = Model { policy }
   var tracker = Tracker.new(policy), daily = Tracker.new(policy)
-  for step in 0..80 {
+  for step in 0..90 {
     for _ in 0..any_quiet_days(edit rng) {
       model.next_day()
       daily.advance_to(day(model.today))
@@ -703,6 +726,11 @@ fn late_return_of_hats(edit rng: random.Rng) -> List<Event> {
   var today = 15 + rng.below(35), waiting = List<Text>()
   for step in 0..12 {
     today += rng.below(4)
+    if rng.below(4) == 0 {
+      instead: Name? = if rng.below(2) == 0 { "cap" } else { none }
+      log.push(change(today, "R", "hat", instead, unit: 1 + rng.below(hats.size)))
+    }
+
     if waiting.is_empty() or rng.below(6) == 0 {
       quantity = any_quantity(edit rng)
       log.push(box(today, "B{step}", "R", "hat", quantity))
@@ -739,7 +767,7 @@ test "the tracker agrees with the model when scans are logged after their boxes"
 fn Model.any_sorting_event(self, edit rng: random.Rng, step: Int) -> Event {
   date = day(@today)
   returns = @known_returns.size
-  match rng.below(14) {
+  match rng.below(15) {
     _ if step == 2 => :policy(NewTerms {
       date,
       terms: Policy { ..any_policy(edit rng), hold_days: @policy.hold_days },
@@ -772,6 +800,7 @@ fn Model.any_sorting_event(self, edit rng: random.Rng, step: Int) -> Event {
       inspection(@today, thing.box, thing.sku, grades[rng.below(grades.size)])
     }
     10 => scan(@today, "R{rng.below(returns)}", scanned: rng.below(@today + 1))
+    11 => @any_change(edit rng)
     else => @any_event(edit rng, step)
   }
 }
@@ -786,7 +815,7 @@ fn compare_sorting(seed: u64) -> Set<Text> {
   }
 
   var model = Model { policy }, tracker = Tracker.new(policy)
-  for step in 0..60 {
+  for step in 0..65 {
     for _ in 0..rng.below(3) { model.next_day() }
     event = model.any_sorting_event(edit rng, step)
     if model.refuses(event) {
@@ -816,6 +845,12 @@ fn Model.kinds_of_match(self, before: Model, box: Str) -> List<Text> {
     if said.contains("replace") { kinds.push("replaced") }
   }
 
+  for at, was in before.items {
+    if was.paid > 0 and @items[at].place == :customer("exchanged") {
+      kinds.push("replaced after an early refund")
+    }
+  }
+
   kinds
 }
 
@@ -826,8 +861,14 @@ test "the tracker agrees with the model when boxes are held and matched" (seed: 
 test "the generated matches reach the rare cases" {
   var reached = Set<Text>()
   for seed in 0..150 { reached.add_all(compare_sorting(u64(seed))) }
-  expect reached.keys().sorted()
-    == ["grade dropped", "late", "reopened", "replaced", "two orders in a box"]
+  expect reached.keys().sorted() == [
+    "grade dropped",
+    "late",
+    "reopened",
+    "replaced",
+    "replaced after an early refund",
+    "two orders in a box",
+  ]
 }
 
 test "the generated logs reach the rare cases" {
@@ -865,6 +906,7 @@ test "the generated logs reach the rare cases" {
     "missing",
     "none_left",
     "not_in_order",
+    "nothing to change",
     "refunded after a charge",
     "reopened",
     "scanned first",
@@ -878,7 +920,7 @@ test "the generated logs reach the rare cases" {
 // Staff leave held goods alone in this log, so that it's free of mistakes under other terms too.
 fn any_log(policy: Policy, seed: u64) -> List<Event> {
   var rng = random.new(seed), model = Model { policy }, log = List<Event>()
-  for step in 0..80 {
+  for step in 0..90 {
     for _ in 0..any_quiet_days(edit rng) { model.next_day() }
     event = model.any_event(edit rng, step)
     if event is :match(_) | :release(_) or model.refuses(event) { continue }

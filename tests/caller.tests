@@ -44,3 +44,19 @@ test "a caller gets what's held as data, with every return that could take it" {
     },
   ]
 }
+
+test "a caller records a change like any other event" {
+  var tracker = Tracker.new(returns.parse_policy(example_policy))
+  log = example_log.utf8() else panic("the example is text")
+  for line in log.lines() { tracker.record(returns.parse_event(line)) }
+
+  asked = returns.NewWish {
+    date: tracker.today,
+    return_id: "R5",
+    sku: "boots-9",
+    exchange_for: "boots-10",
+  }
+
+  tracker.record(:change(asked))
+  expect tracker.ledger.units[4].wish() == returns.Wish.exchange("boots-10")
+}
