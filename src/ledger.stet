@@ -93,7 +93,11 @@ pub fn Ledger.apply(edit self, id: UnitId, today: Date, change: Change) {
   claim @units.size == old @units.size
   claim every other, unit in @units { other == id or unit == (old @units)[other] }
 
-  claim if change is :hand_over(_, _) | :arrive(_, _, _) | :miss(_, _) | :unmatch(_) {
+  claim if change is :ask_for(_, _)
+      | :hand_over(_, _)
+      | :arrive(_, _, _)
+      | :miss(_, _)
+      | :unmatch(_) {
     @instructions == old @instructions
   }
 
@@ -106,6 +110,7 @@ pub fn Ledger.apply(edit self, id: UnitId, today: Date, change: Change) {
   }
 
   claim if change is :give_up(_) { @units[id] == before.given_up() }
+  claim if change is :ask_for(_, sku) { @units[id] == before.asking_for(sku) }
 
   // Only a request puts a unit on a return, and only an inspection takes it off.
   claim match change {

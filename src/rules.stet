@@ -195,6 +195,19 @@ pub spec fn is_named_by(asked: NewWish, unit: Unit) -> Bool {
     and (asked.unit else unit.number) == unit.number
 }
 
+// The day's charges come first. Then the units that a change names want what it asks for.
+pub spec fn has_changed_just_those_named(
+  policies: [Policy],
+  asked: NewWish,
+  before: [Unit],
+  after: [Unit],
+) -> Bool {
+  after.size == before.size and every id, was in before {
+    aged = if was.is_overdue(grace_for(policies, was), asked.date) { was.given_up() } else { was }
+    after[id] == if is_named_by(asked, was) { aged.asking_for(asked.exchange_for) } else { aged }
+  }
+}
+
 pub spec fn made_on(scan: Scan) -> Date { scan.scanned else scan.date }
 
 pub spec fn is_scanned_in(scan: Scan, return_id: Text, window: Window) -> Bool {

@@ -13,7 +13,7 @@ import ./rules {
   are_from, copies, draws_on_hold, is_held_by_terms, is_taken_from_hold, count_arrivals,
   count_received, files_just, grace_for, is_accounted_for, is_called_for, is_rematched_fairly,
   is_scanned_in, line_terms, made_on, none_came_in, only_time_has_passed, shows_handover,
-  takes_something, terms_of, terms_sold,
+  has_changed_just_those_named, is_named_by, takes_something, terms_of, terms_sold,
 }
 import ./units { Change, Unit, Wish, is_same_purchase }
 
@@ -198,6 +198,21 @@ pub fn Tracker.record(edit self, event: Event) fails Mistake {
   )
   claim if succeeds and event is :policy(_) {
     only_time_has_passed(old @policies, old @ledger.units, @ledger.units, @today)
+  }
+
+  // A change reaches every unit that it names, and no other.
+  claim if succeeds and event is :change(asked) {
+    has_changed_just_those_named(old @policies, asked, old @ledger.units, @ledger.units)
+  }
+
+  // It never touches a settled unit, moves a window, or makes a unit timely or late.
+  claim if event is :change(_) {
+    every id, was in old @ledger.units {
+      unit = @ledger.units[id]
+      (was.state is :returning(_) or unit == was)
+        and unit.window == was.window
+        and unit.is_timely() == was.is_timely()
+    }
   }
 
   // A unit is only authorized as a request asks, settled by its policy's outcome for a grade of its
@@ -609,6 +624,19 @@ fn Tracker.why_declined(self, order: Str, item: RequestItem) -> Decline {
 
 // A wish has no part in `rank`, so the units keep their places in every queue.
 fn Tracker.change_wishes(edit self, asked: NewWish) {
+  claim before Ledger.apply(books, id, _, change) {
+    if books.units.get(id) is some(unit) {
+      is_called_for(old @policies, :change(asked), unit, change)
+    }
+  }
+
+  claim @ledger.instructions == old @ledger.instructions
+  claim @ledger.units.size == old @ledger.units.size
+  claim every id, was in old @ledger.units {
+    @ledger.units[id]
+      == if is_named_by(asked, was) { was.asking_for(asked.exchange_for) } else { was }
+  }
+
   named = @returns[asked.return_id].filter(id => {
     unit = @ledger.units[id]
     (asked.unit is none or asked.unit == unit.number)
@@ -618,7 +646,15 @@ fn Tracker.change_wishes(edit self, asked: NewWish) {
 
   if named.is_empty() { @notify(asked.return_id, :nothing_to_change(asked.sku)) }
   change = Change.ask_for(asked.return_id, asked.exchange_for)
-  for id in named { @ledger.apply(id, @today, change) }
+  for at, id in named {
+    invariant @ledger.units.size == old @ledger.units.size
+    invariant every other, was in old @ledger.units {
+      @ledger.units[other]
+        == if named[..at].has(other) { was.asking_for(asked.exchange_for) } else { was }
+    }
+
+    @ledger.apply(id, @today, change)
+  }
 }
 
 fn Tracker.note_scan(edit self, scan: Scan) {

@@ -158,6 +158,7 @@ pub fn Unit.allows(self, today: Date, change: Change) -> Bool {
   claim if @state is :refunded(_) { not result }
 
   match change {
+    :authorize(_, :exchange_after_refund(_)) => false  // A new return has had no refund.
     :authorize(_, _) => @is_free_to_return() and @window.covers(today)
     :ask_for(return_id, _) | :hand_over(return_id, _) => @is_on(return_id)
     :arrive(return_id, _, sku) => @is_expected_on(return_id) and sku == @sku
@@ -186,6 +187,18 @@ pub fn Unit.apply(edit self, today: Date, change: Change) -> List<Action> {
   claim if not result.any(action => action is :replace(_, _)) {
     @sku == before.sku and @window == before.window
   }
+
+  // A unit wants what was asked for last. Asking moves no money or goods, and alters nothing else.
+  claim if change is :ask_for(_, sku) { result == [] and self == before.asking_for(sku) }
+  claim if change is not :authorize(_, _) | :ask_for(_, _) and @state is :returning(_) {
+    @wanted_sku() == before.wanted_sku()
+  }
+
+  // Asking for the same thing again does nothing.
+  claim if change is :ask_for(_, sku) and sku == before.wanted_sku() { self == before }
+
+  // Nobody who is sent a replacement keeps a refund too.
+  claim if result.any(action => action is :replace(_, _)) { @refunded() == 0.00 }
 
   // Only the right item, under the right label, counts as received.
   claim if @state is :returning(Return { stage: :received(_), .. }) and not before.is_in_store() {
@@ -293,6 +306,20 @@ pub spec fn Unit.given_up(self) -> Unit {
   }
 
   Unit { ..self, state: :returning(Return { ..current, wish, stage: :never_came }) }
+}
+
+// The unit once something else has been asked for it. Any early refund still stands.
+pub spec fn Unit.asking_for(self, exchange_for: Text?) -> Unit {
+  claim result.refunded() == @refunded() and result.is_timely() == @is_timely()
+  claim if @state is :returning(_) { result.wanted_sku() == exchange_for }
+
+  :returning(current) = @state else return self
+  wish: Wish = match exchange_for {
+    some(sku) => if @has_early_refund() { :exchange_after_refund(sku) } else { :exchange(sku) }
+    none => if @has_early_refund() { :early_refund } else { :refund }
+  }
+
+  Unit { ..self, state: :returning(Return { ..current, wish }) }
 }
 
 // What a change adds to the number of times that the unit has been received.

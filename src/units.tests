@@ -98,3 +98,8 @@ test "an exchange is still wanted once its early refund has been charged again" 
   _ = unit.apply(day(42), :hand_over("R", day(29)))
   expect unit.arrive_and_inspect(day(50), :accept) == [:replace("cap", :graded("grade"))]
 }
+
+test "a return can't begin as an exchange that's been refunded" {
+  unit = Unit.new("A", 1, "shirt", 20.00, Window { opened: day(0), days: 30 })
+  expect not unit.allows(day(5), :authorize("R", :exchange_after_refund("cap")))
+}
