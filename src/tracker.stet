@@ -622,7 +622,7 @@ fn Tracker.why_declined(self, order: Str, item: RequestItem) -> Decline {
   if meant.any(id => @ledger.units[id].is_free_to_return()) { :window_closed } else { :none_left }
 }
 
-// A wish has no part in `rank`, so the units keep their places in every queue.
+// This leaves each unit's `rank` as it was, so no queue needs reordering.
 fn Tracker.change_wishes(edit self, asked: NewWish) {
   claim before Ledger.apply(books, id, _, change) {
     if books.units.get(id) is some(unit) {
