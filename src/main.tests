@@ -485,6 +485,76 @@ test "a matched box is late by the day that it came, unless a scan says otherwis
   })
 }
 
+// Two returns come in one box with R1's label, after their windows, and it's matched to R2.
+fn late_box_of_two_returns(before_it_came: [Event]) -> List<Event> {
+  var entries: List<Event> = [
+    order_of_hats("A", [20.00]),
+    order_of_hats("B", [20.00]),
+    hat_request(4, "R1", "A"),
+    hat_request(4, "R2", "B"),
+  ]
+  entries.extend(before_it_came)
+  entries.extend([
+    box(33, "X1", "R1", "hat", 2),
+    inspection(33, "X1", "hat", "new", 2),
+    match_box(34, "X1", "R2"),
+  ])
+  entries
+}
+
+test "a scan of a box's label counts for the return that the box is matched to" with scenarios {
+  with_tool(() => {
+    ran = run_holding("2026-02-04", late_box_of_two_returns([scan(29, "R1")]))
+    expect rows_of(ran, "Instructions")[2..] == ["3 | 2026-02-04 | B/1 | refund 20.00 | graded new"]
+    expect rows_of(ran, "Notices") == []
+  })
+}
+
+test "a label's scan doesn't carry over if it's logged after the match" with scenarios {
+  with_tool(() => {
+    ran = run_holding("2026-02-04", late_box_of_two_returns([]) + [scan(34, "R1", scanned: 29)])
+    expect rows_of(ran, "Instructions")[2..]
+      == ["3 | 2026-02-04 | B/1 | send back hat | handed over late"]
+    expect rows_of(ran, "Units") == [
+      "A/1 | hat | reopened | R1 for a refund, timely after all, but was sent back",
+      "B/1 | hat | sent back | R2 for a refund, late",
+    ]
+    expect rows_of(ran, "Notices")
+      == ["2026-02-04 | R1 | hat was sent back as late, but was timely: take it in as a new box"]
+  })
+}
+
+test "the arrival of another box with the same label doesn't carry over" with scenarios {
+  with_tool(() => {
+    ran = run_holding("2026-02-04", late_box_of_two_returns([mixed_box(8, "X0", "R1", [])]))
+    expect rows_of(ran, "Instructions")[2..]
+      == ["3 | 2026-02-04 | B/1 | send back hat | handed over late"]
+  })
+}
+
+test "a scan of a declined label reopens a unit for the goods in its box" with scenarios {
+  entries: List<Event> = [
+    order_of_hats("A", [20.00]),
+    request(4, "R1", "hat"),
+    request(9, "R2", "hat"),
+    scan(29, "R2"),
+    box(32, "X0", "R1", "hat"),
+    inspection(32, "X0", "hat", "new"),
+    box(33, "X1", "R2", "hat"),
+    inspection(33, "X1", "hat", "new"),
+  ]
+  with_tool(() => {
+    expect rows_of(run_holding("2026-02-03", entries), "Held")
+      == ["X1 | 1 x hat | until 2026-02-17 | could be R1"]
+    ran = run_holding("2026-02-04", entries + [match_box(34, "X1", "R1")])
+    expect rows_of(ran, "Instructions") == [
+      "1 | 2026-02-02 | A/1 | send back hat | handed over late",
+      "2 | 2026-02-03 | box X1 | hold 1 x hat | not expected on R2",
+      "3 | 2026-02-04 | A/1 | refund 20.00 | graded new",
+    ]
+  })
+}
+
 // Box X1 is logged before terms that hold goods, and X2 after them.
 fn log_that_starts_holding(rest: [Event]) -> Text {
   outcomes = `{"new":"accept","worn":{"refund_percent":50},"stained":"send_back"}`
