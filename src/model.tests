@@ -53,6 +53,7 @@ data Model {
   items: List<Item> = [],
   turns: Int = 0,
   known_returns: List<Text> = [],
+  scans: List<(Text, Int)> = [],
   handovers: List<(Text, Int)> = [],
   uninspected: List<Thing> = [],
   held: List<Stray> = [],
@@ -198,11 +199,12 @@ fn Model.scan(edit self, return_id: Str, on: Int) {
     @notify(return_id, :scan_before_window(day(on)))
   }
 
-  @hand_over(return_id, on)
+  @scans.push((return_id, on))
+  @hand_over(return_id, [on])
 }
 
-fn Model.hand_over(edit self, return_id: Str, on: Int) {
-  @handovers.push((return_id, on))
+fn Model.hand_over(edit self, return_id: Str, days: [Int]) {
+  for on in days { @handovers.push((return_id, on)) }
   for at in @positions().sorted_by(each => @items[each].turn) {
     if @items[at].place is :returned_late and @is_timely(at) {
       @items[at].place = :reopened
@@ -270,7 +272,8 @@ fn Model.miss_the_rest(edit self, return_id: Str, box: Str) {
 // graded.
 fn Model.match_box(edit self, box: Str, return_id: Str) {
   strays = @held.filter(stray => stray.box == box)
-  @hand_over(return_id, strays[0].came)
+  scanned = @scans.filter(((id, on)) => id == strays[0].label and on <= strays[0].came)
+  @hand_over(return_id, scanned.map(((_, on)) => on) + [strays[0].came])
   var graded = List<(Int, Text)>()
   for stray in strays {
     fitting = @yet_to_come(return_id, stray.sku)
@@ -869,6 +872,71 @@ test "the generated matches reach the rare cases" {
     "replaced after an early refund",
     "two orders in a box",
   ]
+}
+
+// Like hats with various windows go on three returns, and come around the ends of those windows.
+// Their boxes' labels are often another return's, a declined one's (R3) or an unknown one's (R4).
+fn Model.any_mislabeled_event(self, edit rng: random.Rng, step: Int) -> Event {
+  date = day(@today)
+  label = "R{rng.below(5)}"
+  match rng.below(8) {
+    _ if step < 6 and step % 2 == 0 => :order(Order {
+      date,
+      order: "A{step / 2}",
+      items: List.filled_by(3, _ => OrderItem { ..any_order_item(edit rng), sku: "hat" }),
+    })
+    _ if step < 7 => :request(Request {
+      date,
+      return_id: "R{step / 2}",
+      order: "A{step / 2}",
+      items: [RequestItem { sku: "hat", quantity: 3 }],
+    })
+    0 => scan(@today, label, scanned: rng.below(@today + 1))
+    1..=2 if not @held.is_empty() =>
+      match_box(@today, @any_held_box(edit rng, step), "R{rng.below(3)}")
+    1..=5 if not @uninspected.is_empty() =>
+      inspection(@today, @uninspected[rng.below(@uninspected.size)].box, "hat", "new")
+    _ if @today <= 20 => scan(@today, label, scanned: rng.below(@today + 1))
+    else => box(@today, "B{step}", label, "hat", any_quantity(edit rng))
+  }
+}
+
+// Returns how many units were reopened by a match, though its box came after their windows.
+fn compare_mislabeled(seed: u64) -> Int {
+  policy = Policy { ..holding_policy(), window_days: 18 }
+  var rng = random.new(seed), model = Model { policy }, tracker = Tracker.new(policy), reopened = 0
+  for step in 0..45 {
+    for _ in 0..rng.below(4) { model.next_day() }
+    event = model.any_mislabeled_event(edit rng, step)
+    if model.refuses(event) {
+      expect_refused(edit tracker, event)
+      continue
+    }
+
+    before = copy model
+    model.record(event)
+    tracker.record(event)
+    model.expect_agreement(tracker)
+    expect tracker.held() == model.held_goods()
+    if event is :match(found)
+        and before.held.first_where(each => each.box == found.box) is some(stray) {
+      for at, was in before.items {
+        if was.place is :returned_late and model.is_timely(at) and was.last_day < stray.came {
+          reopened += 1
+        }
+      }
+    }
+  }
+
+  reopened
+}
+
+test "the tracker agrees with the model when boxes have other returns' labels" (seed: u64) {
+  _ = compare_mislabeled(seed)
+}
+
+test "the generated labels' scans reopen some units" {
+  expect List.filled_by(60, seed => compare_mislabeled(u64(seed))).sum() > 0
 }
 
 test "the generated logs reach the rare cases" {

@@ -2,7 +2,7 @@
 // and none of this is ever run.
 import time { Date }
 import ./events { Event, Match, NewWish, Order, OrderItem, Parcel, Scan }
-import ./holds { Holds, count_unmatched }
+import ./holds { Hold, Holds, count_unmatched }
 import ./ledger { Ledger, count_sent_back }
 import ./policy { Days, Policy, Window }
 import ./units { Change, Unit }
@@ -108,11 +108,17 @@ pub spec fn is_accounted_for(
   }
 }
 
-// Whether the match's return has a unit that some of the box's held goods could be.
-pub spec fn takes_something(all_units: [Unit], kept: Holds, found: Match) -> Bool {
+// Whether the match's return has a unit that some of the box's held goods could be. One that was
+// sent back as late only counts if the match would reopen it.
+pub spec fn takes_something(all_units: [Unit], scans: [Scan], kept: Holds, found: Match) -> Bool {
   kept.by_box.get(found.box) is some(hold) and any unit in all_units {
-    unit.could_have_come(found.return_id, hold.period.opened)
+    unit.is_on(found.return_id)
       and kept.count(found.box, unit.sku) > 0
+      and if unit.is_sent_back_late() {
+        is_handed_over_in(hold, scans, unit.window)
+      } else {
+        unit.is_expected_on(found.return_id) and unit.window.had_opened_by(hold.period.opened)
+      }
   }
 }
 
@@ -214,8 +220,17 @@ pub spec fn is_scanned_in(scan: Scan, return_id: Text, window: Window) -> Bool {
   scan.return_id == return_id and window.covers(made_on(scan))
 }
 
+// Whether a held box came in the window, or its label was scanned in it by the day that it came.
+pub spec fn is_handed_over_in(hold: Hold, scans: [Scan], window: Window) -> Bool {
+  came = hold.period.opened
+  window.covers(came)
+    or hold.label is some(label) and any scan in scans {
+      is_scanned_in(scan, label, window) and made_on(scan).day_number() <= came.day_number()
+    }
+}
+
 // Whether the event shows that a return was handed over in the window. A request brings in the
-// scans that were logged ahead of it, and a match the day that its box came.
+// scans that were logged ahead of it, and a match the handovers of its box.
 pub spec fn shows_handover(
   event: Event,
   earlier: [Scan],
@@ -231,7 +246,7 @@ pub spec fn shows_handover(
       and any scan in earlier { is_scanned_in(scan, return_id, window) }
     :match(found) => found.return_id == return_id
       and kept.by_box.get(found.box) is some(hold)
-      and window.covers(hold.period.opened)
+      and is_handed_over_in(hold, earlier, window)
     :order(_) | :change(_) | :inspection(_) | :policy(_) | :release(_) => false
   }
 }

@@ -13,7 +13,8 @@ import ./rules {
   are_from, copies, draws_on_hold, is_held_by_terms, is_taken_from_hold, count_arrivals,
   count_received, files_just, grace_for, is_accounted_for, is_called_for, is_rematched_fairly,
   is_scanned_in, line_terms, made_on, none_came_in, only_time_has_passed, shows_handover,
-  has_changed_just_those_named, is_named_by, takes_something, terms_of, terms_sold,
+  has_changed_just_those_named, is_handed_over_in, is_named_by, takes_something, terms_of,
+  terms_sold,
 }
 import ./units { Change, Unit, Wish, is_same_purchase }
 
@@ -166,7 +167,7 @@ pub fn Tracker.record(edit self, event: Event) fails Mistake {
         :scan(scan) => made_on(scan) > scan.date
         :box(parcel) => (old @boxes).has(parcel.box)
         :match(found) => not (old @holds).has_goods(found.box, found.date)
-          or not takes_something(old @ledger.units, old @holds, found)
+          or not takes_something(old @ledger.units, old @scans, old @holds, found)
         :release(release) => not (old @holds).has_goods(release.box, release.date)
         :inspection(_) | :policy(_) => false
       })
@@ -298,6 +299,21 @@ pub fn Tracker.record(edit self, event: Event) fails Mistake {
         == (@ledger.units[id].return_id() is some(return_id)
           and (was.is_timely()
             or shows_handover(event, old @scans, old @holds, return_id, was.window)))
+    }
+  }
+
+  // No unit that a match could give goods to is left late if the box's label has a scan in its
+  // window, whenever that was made.
+  claim if succeeds
+      and event is :match(found)
+      and (old @holds).by_box.get(found.box) is some(hold) {
+    every id, was in old @ledger.units {
+      if @ledger.units[id].is_on(found.return_id)
+          and was.window.had_opened_by(hold.period.opened)
+          and hold.label is some(label)
+          and any scan in old @scans { is_scanned_in(scan, label, was.window) } {
+        @ledger.units[id].is_timely()
+      }
     }
   }
 
@@ -466,7 +482,8 @@ fn Tracker.find_inspection_mistake(self, inspection: Inspection) -> Mistake? {
 
 fn Tracker.find_match_mistake(self, found: Match) -> Mistake? {
   claim (result is none)
-    == (@holds.has_goods(found.box, found.date) and takes_something(@ledger.units, @holds, found))
+    == (@holds.has_goods(found.box, found.date)
+      and takes_something(@ledger.units, @scans, @holds, found))
 
   Match { date, box, return_id } = found
   if not @holds.has_goods(box, date) { return :nothing_held(box) }
@@ -958,8 +975,8 @@ fn Tracker.match_box(edit self, found: Match) {
         and @ledger.units[id].is_timely()
           == (was.is_timely()
             or was.is_on(found.return_id)
-              and (old @holds).period(found.box) is some(period)
-              and was.window.covers(period.opened))
+              and (old @holds).by_box.get(found.box) is some(hold)
+              and is_handed_over_in(hold, @scans, was.window))
   }
 
   Match { date, box, return_id } = found

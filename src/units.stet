@@ -101,6 +101,10 @@ pub fn Unit.is_awaited(self) -> Bool {
   @state is :returning(Return { stage: :awaited | :missing(_), .. })
 }
 
+pub fn Unit.is_sent_back_late(self) -> Bool {
+  @state is :returning(Return { stage: :sent_back_late, .. })
+}
+
 // Whether the goods are in the store's hands, and not the customer's or the carrier's.
 pub fn Unit.is_in_store(self) -> Bool {
   @state is :refunded(_) | :returning(Return { stage: :received(_), .. })
