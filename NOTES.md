@@ -10,7 +10,7 @@
 2. A unit ends with at most one refund or one live replacement, never both, and nobody gets back
    more than they paid.
 3. A return that's handed to the carrier within its window stays timely, however late it arrives.
-   Nothing else makes a return timely.
+   Nothing else makes a return timely. A box that's matched to it brings its label's scans.
 4. Goods that match no authorization never earn a refund or a replacement.
 5. An early refund whose goods never came is charged again, once, and nobody is charged for more
    than they were refunded.
@@ -29,6 +29,7 @@
 13. A change touches only the units that it names, and never one that's been settled.
 14. A change never makes a unit timely or late, and never moves its window or its grace.
 15. A log with no change has no trace of changes in its report.
+16. Matched goods never go back as late if their box's label already had a scan in their unit's window.
 
 ## Other rules that a user would notice
 - A window starts on the order's date, and a replacement's on the day that it's ordered.
@@ -59,9 +60,11 @@
   with no `hold_days` are sent back at once. In that case, log a box that holds two returns as two boxes.
 - Holding stops no unit's grace. Holds that end on one day go back in the order held, after that day's
   charges for goods that never came, and before its log lines. A hold that outlasts the calendar never ends.
-- Only a `match` line matches held goods, and a later request doesn't. The box then counts as a
-  handover on the day that it came, like a scan that's reported late, but with no notice about a window
-  that hadn't opened. If that reopens a unit, the same match can give it goods.
+- Only a `match` line matches held goods, and a later request doesn't. The day that the box came, and
+  its label's scans up to then, count like scans that are reported late, but with no notice about a
+  window that hadn't opened. If that reopens a unit, the same match can give it goods.
+- Nothing else carries over from a box's label: not another box's arrival, and not a scan that the
+  label's return itself only gained by a match.
 - A match chooses units as for a short box, but never one whose window opened after the box came. The
   return's other awaited units are then missing. What's left stays held, to the same last day.
 - A short box is taken to hold the timely units first, and then those whose windows closed last. Ties

@@ -34,6 +34,10 @@ pub spec fn Holds.period(self, box: Text) -> Window? {
   if @by_box.get(box) is some(hold) { hold.period } else { none }
 }
 
+pub spec fn Holds.label(self, box: Text) -> Text? {
+  if @by_box.get(box) is some(hold) { hold.label } else { none }
+}
+
 pub spec fn Holds.total(self, box: Text) -> Int {
   if @by_box.get(box) is some(hold) { hold.piles.values().sum(pile => pile.quantity) } else { 0 }
 }
@@ -63,10 +67,11 @@ pub spec fn are_still_unmatched(
   }
 }
 
-// No hold has begun or has other dates, and none has gained goods.
+// No hold has begun, or has other dates or another label, and none has gained goods.
 pub spec fn holds_no_more(before: Holds, after: Holds) -> Bool {
   every box: Text {
     after.period(box) == before.period(box)
+      and after.label(box) == before.label(box)
       and every sku: Text { after.count(box, sku) <= before.count(box, sku) }
   }
 }
@@ -149,6 +154,15 @@ pub fn Holds.add(edit self, edit books: Ledger, period: Window, goods: Unmatched
   }
 
   claim every box: Text {
+    @label(box)
+      == if box == goods.box and not (old @by_box).has(box) {
+        goods.return_id
+      } else {
+        (old self).label(box)
+      }
+  }
+
+  claim every box: Text {
     every sku: Text {
       @count(box, sku) == (old self).count(box, sku) + goods.count(box, sku)
     }
@@ -169,9 +183,11 @@ pub fn Holds.add(edit self, edit books: Ledger, period: Window, goods: Unmatched
 // Has held items keep a grade. Goods that were sent back keep none.
 pub fn Holds.grade(edit self, box: Text, sku: Text, grade: Text, count: Int) {
   claim every its_box: Text {
-    @period(its_box) == (old self).period(its_box) and every its_sku: Text {
-      @count(its_box, its_sku) == (old self).count(its_box, its_sku)
-    }
+    @period(its_box) == (old self).period(its_box)
+      and @label(its_box) == (old self).label(its_box)
+      and every its_sku: Text {
+        @count(its_box, its_sku) == (old self).count(its_box, its_sku)
+      }
   }
 
   claim has_only_gained(old self, self, box, sku, grade)

@@ -55,6 +55,24 @@ pub fn Window.covers(self, date: Date) -> Bool {
   0 <= time.days_between(@opened, date) <= @days
 }
 
+pub fn Window.covers_any(self, dates: [Date]) -> Bool { dates.any(date => @covers(date)) }
+
+// The earliest of these dates that isn't before the window opened.
+pub fn Window.first_since_opening(self, dates: [Date]) -> Date? {
+  claim @covers_any(dates) == (result is some(date) and @covers(date))
+
+  var first: Date? = none
+  for at, date in dates {
+    invariant if first is some(found) { @had_opened_by(found) }
+    invariant @covers_any(dates[..at]) == (first is some(found) and @covers(found))
+
+    if first is some(earlier) and earlier.day_number() <= date.day_number() { continue }
+    if @had_opened_by(date) { first = date }
+  }
+
+  first
+}
+
 pub fn Window.had_opened_by(self, date: Date) -> Bool { @opened.day_number() <= date.day_number() }
 
 // Returns none if the window outlasts the calendar.

@@ -123,7 +123,8 @@ pub spec fn takes_something(all_units: [Unit], scans: [Scan], kept: Holds, found
 }
 
 // A box's unmatched goods are all held if the terms give a hold, which runs from the day that it
-// came, and otherwise none are. No other box's hold grows, or has other dates.
+// came and keeps its label, and otherwise none are. No other box's hold grows, or has other dates
+// or another label.
 pub spec fn is_held_by_terms(
   parcel: Parcel,
   terms: Policy,
@@ -135,13 +136,15 @@ pub spec fn is_held_by_terms(
   every box: Text {
     if box == parcel.box and terms.hold_days is some(days) {
       (kept_after.period(box) is none
-          or kept_after.period(box) == Window { opened: parcel.date, days })
+          or kept_after.period(box) == Window { opened: parcel.date, days }
+            and kept_after.label(box) == parcel.return_id)
         and every sku: Text {
           count_sent_back(after.instructions, box, sku)
             == count_sent_back(before.instructions, box, sku)
         }
     } else {
       kept_after.period(box) == kept_before.period(box)
+        and kept_after.label(box) == kept_before.label(box)
         and every sku: Text { kept_after.count(box, sku) <= kept_before.count(box, sku) }
     }
   }

@@ -4,8 +4,8 @@ import ./events {
   Event, Inspection, Match, NewWish, Order, OrderItem, Parcel, Release, Request, RequestItem, Scan,
 }
 import ./holds {
-  Holds, are_still_unmatched, count_unmatched, has_no_new_grades, has_only_gained, holds_no_more,
-  keeps_those_running,
+  Hold, Holds, are_still_unmatched, count_unmatched, has_no_new_grades, has_only_gained,
+  holds_no_more, keeps_those_running,
 }
 import ./ledger { Ledger, UnitId, Unmatched, sends_back_no_more }
 import ./policy { Policy, Window, last_day_number }
@@ -29,7 +29,7 @@ pub type Tracker {
   returns: Map<Text, List<UnitId>> = Map(),
   turns: List<Size> = [],  // by unit, and lower for one that was authorized earlier
   next_turn: Size = 0,
-  scans_before_request: Map<Text, Date> = Map(),
+  scan_dates: Map<Text, Set<Date>> = Map(),          // by label, whether or not its return is known
   boxes: Map<Text, Map<Text, Uninspected>> = Map(),  // by box, and then by SKU
   holds: Holds = Holds.new(),
   deadlines: Heap<(Date, UnitId)> = Heap(),  // when to give up on each unit, if it's still awaited
@@ -74,15 +74,16 @@ pub type Tracker {
     has_every_timely_unit(queue.items(), key.0, key.1, @ledger.units)
   }
 
-  // For a return that hasn't been requested, the date that's kept is that of its latest scan.
-  claim every return_id, date in @scans_before_request {
-    any scan in @scans { scan.return_id == return_id and made_on(scan) == date }
+  // The dates that are kept for a label are just those of its scans.
+  claim every label, dates in @scan_dates {
+    every date in dates {
+      any scan in @scans { scan.return_id == label and made_on(scan) == date }
+    }
   }
   claim every scan in @scans {
     made_on(scan).day_number() <= @today.day_number()
-      and (@returns.has(scan.return_id)
-        or @scans_before_request.get(scan.return_id) is some(latest)
-          and made_on(scan).day_number() <= latest.day_number())
+      and @scan_dates.get(scan.return_id) is some(dates)
+      and dates.has(made_on(scan))
   }
 
 // What's left to inspect of one SKU in one box. The unmatched goods are held, or were sent back.
@@ -489,11 +490,26 @@ fn Tracker.find_match_mistake(self, found: Match) -> Mistake? {
   if not @holds.has_goods(box, date) { return :nothing_held(box) }
   if not @returns.has(return_id) { return :unknown_return(return_id) }
   came = @holds.by_box[box].period.opened
+  handovers = @handovers_of(@holds.by_box[box])
   is_of_use = @any_unit_on(
     return_id,
-    unit => unit.could_have_come(return_id, came) and @holds.count(box, unit.sku) > 0,
+    unit => unit.could_have_come(return_id, came, handovers) and @holds.count(box, unit.sku) > 0,
   )
   if is_of_use { none } else { :nothing_to_match(box, return_id) }
+}
+
+// The days on which a match counts a held box as handed over: the day that it came, and those on
+// which its label had been scanned by then.
+fn Tracker.handovers_of(self, hold: Hold) -> List<Date> {
+  claim every date in result { date.day_number() <= hold.period.opened.day_number() }
+  claim every window: Window {
+    window.covers_any(result) == is_handed_over_in(hold, @scans, window)
+  }
+
+  came = hold.period.opened
+  label = hold.label else return [came]
+  scanned = @scan_dates.get(label) else return [came]
+  scanned.keys().filter(date => date.day_number() <= came.day_number()) + [came]
 }
 
 fn Tracker.add_order(edit self, order: Order) {
@@ -545,9 +561,23 @@ fn Tracker.authorize(edit self, request: Request) {
   }
 
   @authorize_items(request)
-  if @scans_before_request.swap_remove(request.return_id) is some(date) {
-    @hand_over(request.return_id, date)
+
+  // The latest scan is enough: a request is only authorized in the window, so none is too late.
+  if @latest_scan(request.return_id) is some(date) { @hand_over(request.return_id, [date]) }
+}
+
+fn Tracker.latest_scan(self, label: Text) -> Date? {
+  claim if result is some(date) {
+    any scan in @scans { scan.return_id == label and made_on(scan) == date }
   }
+
+  claim every scan in @scans {
+    if scan.return_id == label {
+      result is some(date) and made_on(scan).day_number() <= date.day_number()
+    }
+  }
+
+  (try @scan_dates.get(label)).keys().max_by(date => date.day_number())
 }
 
 fn Tracker.authorize_items(edit self, request: Request) {
@@ -677,6 +707,7 @@ fn Tracker.change_wishes(edit self, asked: NewWish) {
 fn Tracker.note_scan(edit self, scan: Scan) {
   proved require made_on(scan).day_number() <= @today.day_number()
 
+  claim @scans == old @scans + [scan]
   claim files_just(old @boxes, @boxes, none)
   claim is_unmoved(old @ledger.units, @ledger.units)
   claim @ledger.instructions == old @ledger.instructions
@@ -687,14 +718,12 @@ fn Tracker.note_scan(edit self, scan: Scan) {
 
   date = scan.scanned else scan.date
   @scans = proof_only(@scans + [scan])
-  if @returns.has(scan.return_id) { return @apply_scan(scan.return_id, date) }
 
-  // The request may be a few lines further on, and then this scan still has to count. The latest is
-  // enough to keep: a request is only authorized in the window, so no earlier scan is too late.
-  known = copy @scans_before_request.get(scan.return_id)
-  if known is some(latest) and latest.day_number() >= date.day_number() { return }
-  @scans_before_request[scan.return_id] = date
-  if known is none { @notify(scan.return_id, :scan_without_request) }
+  // The scan counts again at a later request for its return, or a match of a box with its label.
+  is_first = not @scan_dates.has(scan.return_id)
+  @scan_dates.get_or_insert(scan.return_id, Set()).add(date)
+  if @returns.has(scan.return_id) { return @apply_scan(scan.return_id, date) }
+  if is_first { @notify(scan.return_id, :scan_without_request) }
 }
 
 fn Tracker.apply_scan(edit self, return_id: Str, date: Date) {
@@ -702,11 +731,11 @@ fn Tracker.apply_scan(edit self, return_id: Str, date: Date) {
     @notify(return_id, :scan_before_window(date))
   }
 
-  @note_past_handover(return_id, date)
+  @note_past_handovers(return_id, [date])
 }
 
 // A handover from before today may make a unit timely that's already waiting in a box.
-fn Tracker.note_past_handover(edit self, return_id: Str, date: Date) {
+fn Tracker.note_past_handovers(edit self, return_id: Str, dates: [Date]) {
   claim before Ledger.apply(_, _, _, change) {
     change is :hand_over(its_return, _) and its_return == return_id
   }
@@ -717,21 +746,21 @@ fn Tracker.note_past_handover(edit self, return_id: Str, date: Date) {
   claim count_arrivals(@ledger.units) == count_arrivals(old @ledger.units)
   claim every id, was in old @ledger.units {
     @ledger.units[id].is_timely()
-      == (was.is_timely() or was.is_on(return_id) and was.window.covers(date))
+      == (was.is_timely() or was.is_on(return_id) and was.window.covers_any(dates))
   }
 
   var affected = Set<Text>()
   for id in @returns[return_id] {
     unit = @ledger.units[id]
     if not unit.is_timely()
-        and unit.window.covers(date)
+        and unit.window.covers_any(dates)
         and unit.is_on(return_id)
         and unit.box() is some(box) {
       affected.add(box)
     }
   }
 
-  @hand_over(return_id, date)
+  @hand_over(return_id, dates)
   for box in affected { @queue_for_grades(box, @empty_queues(box)) }
 }
 
@@ -761,7 +790,7 @@ fn Tracker.queue_for_grades(edit self, box: Text, waiting: [UnitId]) {
   }
 }
 
-fn Tracker.hand_over(edit self, return_id: Str, date: Date) {
+fn Tracker.hand_over(edit self, return_id: Str, dates: [Date]) {
   claim before Ledger.apply(_, _, _, change) {
     change is :hand_over(its_return, _) and its_return == return_id
   }
@@ -775,7 +804,7 @@ fn Tracker.hand_over(edit self, return_id: Str, date: Date) {
 
   claim every id, was in old @ledger.units {
     @ledger.units[id].is_timely()
-      == (was.is_timely() or was.is_on(return_id) and was.window.covers(date))
+      == (was.is_timely() or was.is_on(return_id) and was.window.covers_any(dates))
   }
 
   @timely_to_come = Map()
@@ -785,13 +814,14 @@ fn Tracker.hand_over(edit self, return_id: Str, date: Date) {
       @ledger.units.get(other) is some(unit)
         and unit.is_timely()
           == (was.is_timely()
-            or ids[..at].has(other) and was.is_on(return_id) and was.window.covers(date))
+            or ids[..at].has(other) and was.is_on(return_id) and was.window.covers_any(dates))
     }
 
     invariant @ledger.instructions == old @ledger.instructions
     invariant is_unmoved(old @ledger.units, @ledger.units)
 
     if not @ledger.units[id].is_on(return_id) { continue }
+    date = @ledger.units[id].window.first_since_opening(dates) else continue
     was_expected = @ledger.units[id].is_expected_on(return_id)
     @ledger.apply(id, @today, :hand_over(return_id, date))
     if not was_expected and @ledger.units[id].is_expected_on(return_id) {
@@ -826,7 +856,7 @@ fn Tracker.receive(edit self, parcel: Parcel) {
   var contents = unpack(parcel)
   if parcel.return_id is some(return_id) and @returns.has(return_id) {
     // A box that's here has been handed over, whether or not anyone scanned it.
-    @hand_over(return_id, @today)
+    @hand_over(return_id, [@today])
     @match_units(parcel, return_id, edit contents)
   }
 
@@ -981,7 +1011,7 @@ fn Tracker.match_box(edit self, found: Match) {
 
   Match { date, box, return_id } = found
   came = @holds.by_box[box].period.opened
-  @note_past_handover(return_id, came)
+  @note_past_handovers(return_id, @handovers_of(@holds.by_box[box]))
 
   var waiting = @empty_queues(box)
   taken = @take_held_goods(found, came)

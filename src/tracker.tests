@@ -749,3 +749,33 @@ test "a change doesn't put off the charge for an early refund whose goods never 
     == [Instruction { date: day(25), task: :for_unit(2, :charge_again(50.00, :never_came)) }]
   expect tracker.unit(3).wish() == :refund
 }
+
+test "returns that a label's scan would reopen take their place among those that goods could be" {
+  var tracker = Tracker.new(holding_policy())
+  for number in 1..=5 { tracker.record(order_of_hats("A{number}", [20.00])) }
+  for number in 1..=5 { tracker.record(hat_request(4, "R{number}", "A{number}")) }
+  tracker.record(scan(29, "unknown"))
+  for number in [2, 4] {
+    tracker.record(box(32, "X{number}", "R{number}", "hat"))
+    tracker.record(inspection(32, "X{number}", "hat", "new"))
+  }
+
+  for event in [box(33, "Y", "unknown", "hat"), box(33, "Z", none, "hat")] { tracker.record(event) }
+  expect tracker.held(3).map(row => (row.could_be.join(" "), row.more_returns))
+    == [("R5 R4 R3", 2), ("R5 R3 R1", 0)]
+}
+
+test "a scan that a match carried over to a return doesn't carry on by that return's label" {
+  var tracker = Tracker.new(holding_policy())
+  for name in ["A", "B"] { tracker.record(order_of_hats(name, [20.00])) }
+  for name in ["A", "B"] { tracker.record(hat_request(4, name, name)) }
+  log = [
+    scan(29, "unknown"),
+    box(33, "X", "unknown", "hat"),
+    match_box(33, "X", "A"),
+    box(34, "Y", "A", "hat"),
+    match_box(34, "Y", "B"),
+  ]
+  for event in log { tracker.record(event) }
+  expect tracker.ledger.units.map(unit => unit.is_timely()) == [true, false]
+}

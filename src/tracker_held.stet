@@ -15,27 +15,34 @@ pub data HeldGoods {
 // A return's position among those requested.
 type ReturnNumber = Size
 
+// The returns that could take one SKU from the boxes of one day. Each list has the latest first.
+type Takers {
+  of_any_box: Set<ReturnNumber> = Set(),
+  // The rest that have units that were sent back as late, by those units' windows.
+  if_scanned_in: Map<List<Window>, List<ReturnNumber>> = Map(),
+}
+
 // In the order held.
 pub fn Tracker.held(self, max_returns: Size? = none) -> List<HeldGoods> {
   if not @holds.by_box.any((box, _) => @holds.has_goods(box, @today)) { return [] }
   open_units = @open_units_by_sku()
 
   // The boxes of one day have the same takers for a SKU, so many boxes don't mean many searches.
-  var rows = List<HeldGoods>(), takers_by_sku = Map<Text, Set<ReturnNumber>>(), came = @today
+  var rows = List<HeldGoods>(), takers_by_sku = Map<Text, Takers>(), came = @today
   for box, hold in @holds.by_box {
     if hold.period.opened != came { takers_by_sku = Map() }
     came = hold.period.opened
     for sku, pile in hold.piles {
       if pile.quantity == 0 { continue }
       takers = takers_by_sku.get_or_insert_by(sku, () => @takers(open_units.get(sku) else [], came))
-      could_be = @name_takers(takers, hold.label, max_returns else takers.size)
+      (could_be, more_returns) = @name_takers(takers, hold, max_returns else @returns.size)
       rows.push(HeldGoods {
         box,
         sku,
         quantity: pile.quantity,
         last_day: hold.period.last_day(),
         could_be,
-        more_returns: takers.size - could_be.size,
+        more_returns,
       })
     }
   }
@@ -58,29 +65,53 @@ fn Tracker.open_units_by_sku(self) -> Map<Text, List<(ReturnNumber, UnitId)>> {
   by_sku
 }
 
-// The returns of those units that could have come on this day, in the units' order.
-fn Tracker.takers(self, candidates: [(ReturnNumber, UnitId)], came: Date) -> Set<ReturnNumber> {
-  var found = Set<ReturnNumber>()
+// Sorts out the returns of these units, for goods that came on this day.
+fn Tracker.takers(self, candidates: [(ReturnNumber, UnitId)], came: Date) -> Takers {
+  var takers = Takers {}, late_windows = Map<ReturnNumber, List<Window>>()
   for (number, id) in candidates {
-    if @ledger.units[id].could_have_come(@returns.key_at(number), came) { found.add(number) }
+    unit = @ledger.units[id]
+    if unit.could_have_come(@returns.key_at(number), came, [came]) {
+      takers.of_any_box.add(number)
+    } else if unit.is_sent_back_late() {
+      late_windows.get_or_insert(number, []).push_unique(unit.window)
+    }
   }
 
-  found
+  for number, windows in late_windows {
+    if not takers.of_any_box.has(number) {
+      takers.if_scanned_in.get_or_insert(windows, []).push(number)
+    }
+  }
+
+  takers
 }
 
-fn Tracker.name_takers(self, takers: Set<ReturnNumber>, label: Text?, limit: Size) -> List<Text> {
+// Names up to `limit` of the returns that could take goods from this box, and counts the rest.
+fn Tracker.name_takers(self, takers: Takers, hold: Hold, limit: Size) -> (List<Text>, Size) {
+  var count = takers.of_any_box.size
+  var latest = List.filled_by(min(limit, count), at => takers.of_any_box.key_at(at))
+  handovers = @handovers_of(hold)
+  for windows, numbers in takers.if_scanned_in {
+    if windows.any(window => window.covers_any(handovers)) {
+      count += numbers.size
+      latest.extend(numbers.first_items(limit))
+    }
+  }
+
+  // The label's own return has had its scans, so they can't reopen any of its units now.
   var names = List<Text>()
   if limit > 0
-      and label is some(id)
+      and hold.label is some(id)
       and @returns.position(id) is some(number)
-      and takers.has(number) {
+      and takers.of_any_box.has(number) {
     names.push(id)
   }
 
-  for number in takers {
+  for number in latest.sorted_by(each => -each) {
     if names.size == limit { break }
-    if label != @returns.key_at(number) { names.push(@returns.key_at(number)) }
+    if hold.label != @returns.key_at(number) { names.push(@returns.key_at(number)) }
   }
 
-  names
+  more = count - names.size
+  (names, more)
 }

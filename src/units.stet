@@ -147,11 +147,11 @@ pub fn Unit.is_expected_on(self, return_id: Str) -> Bool {
     and @state is :returning(Return { stage: :awaited | :missing(_) | :never_came | :reopened, .. })
 }
 
-// Whether a match could give the unit goods that came on this day. The match counts as a handover
-// then, which may reopen the unit.
-pub fn Unit.could_have_come(self, return_id: Str, came: Date) -> Bool {
+// Whether a match could give the unit goods that came on this day. The match counts their box's
+// handovers, which may reopen the unit.
+pub fn Unit.could_have_come(self, return_id: Str, came: Date, handovers: [Date]) -> Bool {
   if not @is_on(return_id) { return false }
-  if @state is :returning(Return { stage: :sent_back_late, .. }) { return @window.covers(came) }
+  if @is_sent_back_late() { return @window.covers_any(handovers) }
   @is_expected_on(return_id) and @window.had_opened_by(came)
 }
 
