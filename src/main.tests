@@ -940,6 +940,50 @@ test "a quantity above 100,000, or an empty SKU in a box, is refused with its li
   })
 }
 
+const padded =
+  "can't begin or end with white space, a control character or an invisible format character"
+
+test "a name with a stray character at either end is refused with its line" with scenarios {
+  (fields, place): (Text, Text) = each(
+    (`"type":"box","box":"X1","return":"R1","items":{"hat ":1}`, `"items.*": its name`),
+    (`"type":"box","box":"X1","return":"R1","items":{"hat\u200e":1}`, `"items.*": its name`),
+    (`"type":"scan","return":" R1"`, `"return":`),
+    (`"type":"box","box":"X1\t","return":"R1","items":{"hat":1}`, `"box":`),
+    (`"type":"change","return":"R1","sku":"hat","exchange_for":"cap\u00a0"`, `"exchange_for":`),
+    (
+      `"type":"order","order":"B","items":[{"sku":"hat","price":20,"category":"electronics "}]`,
+      `"items[0].category":`,
+    ),
+    (
+      `"type":"policy","terms":{"window_days":30,"grace_days":10,"outcomes":{"new ":"accept"}}`,
+      `"terms.outcomes.*": its name`,
+    ),
+  )
+  log = lines_of([order_of_hats("A", [20.00]), request(4, "R1", "hat")])
+    + `{"date":"2026-01-09",`
+    + fields
+    + "}"
+  with_tool(() => {
+    expect run_command("holding --today 2026-01-10", input: log)
+      == refusal("line 3: {place} {padded}")
+  })
+}
+
+test "a policy file with a stray space in a grade is refused" with scenarios {
+  with_tool(() => {
+    scenarios.write_file("spaced", json.encode(holding_policy()).replace(`"new"`, `"new "`))
+    expect run_command("spaced empty") == refusal(`policy: "outcomes.*": its name ` + padded)
+  })
+}
+
+test "a name can have a space inside it, and a category can be empty" with scenarios {
+  log = `{"date":"2026-01-01","type":"order","order":"A 1","items":[{"sku":"red hat","price":20,"category":""}]}`
+  with_tool(() => {
+    expect rows_of(run_command("holding --today 2026-01-10", input: log), "Units")
+      == ["A 1/1 | red hat | kept | window ends 2026-01-31"]
+  })
+}
+
 test "an unknown field is reported on the log's line alone" with scenarios {
   log = log_of([]) + `{"colour":"red","type":"order","date":"2026-01-01","order":"B","items":[]}`
   with_tool(() => {
