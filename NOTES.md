@@ -90,4 +90,4 @@
   that's logged before it was made, or an inspection of goods that aren't waiting for one. So is
   a match or a release for a box with nothing held, and a match for an unknown return or that would
   take nothing. So is a change for an unknown return, but not for one whose request was all declined.
-- Ids, SKUs, categories and grades are compared exactly as they're spelled.
+- Ids, SKUs, categories and grades are compared exactly as they're spelled. A category can be empty.

@@ -4,6 +4,7 @@ pub module
 import json
 import ./src/events
 import ./src/ledger
+import ./src/names
 import ./src/policy
 import ./src/report
 import ./src/tracker
@@ -25,7 +26,9 @@ pub type Policy = policy.Policy
 pub type PolicyId = policy.PolicyId
 pub type Window = policy.Window
 
-pub type Name = events.Name
+pub type Name = names.Name
+pub type Trimmed = names.Trimmed
+
 pub type Quantity = events.Quantity
 pub type Event = events.Event
 pub type Order = events.Order

@@ -1,9 +1,9 @@
 // The entries of a store's log. In a file, each is one line of JSON.
 import json { Json }
 import time { Date }
+import ./names { Name, Trimmed }
 import ./policy { Money, Policy }
 
-pub type Name = Text where not it.is_empty(), "can't be empty"
 pub type Quantity = Int where 1 <= it <= 100_000
 
 pub type Event =
@@ -22,7 +22,7 @@ pub Event is Json { tag = :member("type") }
 pub data Order { date: Date, order: Name, items: List<OrderItem> }
 
 // The price is what was paid for each one.
-pub data OrderItem { sku: Name, price: Money, quantity: Quantity = 1, category: Text? = none }
+pub data OrderItem { sku: Name, price: Money, quantity: Quantity = 1, category: Trimmed? = none }
 
 pub data Request {
   date: Date,

@@ -1,8 +1,9 @@
 import time { Date }
 import ./events {
-  Event, Inspection, Match, Name, NewWish, Order, OrderItem, Parcel, Quantity, Release, Request,
+  Event, Inspection, Match, NewWish, Order, OrderItem, Parcel, Quantity, Release, Request,
   RequestItem, Scan,
 }
+import ./names { Name }
 import ./policy { Money, Policy }
 
 // Tests count days from the start of 2026.

@@ -3,13 +3,13 @@
 import random
 import time
 import ./events {
-  Event, Inspection, Name, NewTerms, NewWish, Order, OrderItem, Parcel, Quantity, Request,
-  RequestItem,
+  Event, Inspection, NewTerms, NewWish, Order, OrderItem, Parcel, Quantity, Request, RequestItem,
 }
 import ./helpers {
   box, change, day, inspection, match_box, release, request_for, scan, holding_policy, store_policy,
 }
 import ./ledger { Instruction, Unmatched }
+import ./names { Name, Trimmed }
 import ./policy { Amount, Days, Outcome, Policy }
 import ./tracker { Decline, HeldGoods, Notice, Oddity, Tracker }
 import ./units { Reason, Unit }
@@ -454,7 +454,7 @@ fn any_outcome(edit rng: random.Rng) -> Outcome {
 const grades: List<Text> = ["new", "worn", "broken", "stained"]
 
 fn any_policy(edit rng: random.Rng) -> Policy {
-  var outcomes = Map<Text, Outcome>(), category_window_days = Map<Text, Days>()
+  var outcomes = Map<Trimmed, Outcome>(), category_window_days = Map<Trimmed, Days>()
   for grade in grades { outcomes[grade] = any_outcome(edit rng) }
   for category in ["electronics", "clothes"] {
     if rng.below(3) > 0 { category_window_days[category] = any_days(edit rng) }

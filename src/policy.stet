@@ -1,6 +1,7 @@
 // The store's rules: how long a customer has to return something, and what each condition earns.
 import json { Json }
 import time { Date }
+import ./names { Trimmed }
 
 pub type Days = Int where it >= 0
 pub type HoldDays = Int where 1 <= it <= 365
@@ -16,9 +17,9 @@ pub type Outcome =
 
 pub data Policy {
   window_days: Days,
-  category_window_days: Map<Text, Days> = Map(),
+  category_window_days: Map<Trimmed, Days> = Map(),
   grace_days: Days,  // how long after a window closes the store still waits for the goods
-  outcomes: Map<Text, Outcome>,  // by inspection grade
+  outcomes: Map<Trimmed, Outcome>,  // by inspection grade
   hold_days: HoldDays? = none,  // how long a box's unmatched goods are kept, if they are
 }
 
