@@ -900,6 +900,36 @@ test "an empty log has nothing to report" with scenarios {
   })
 }
 
+test "a report for a future date is marked as a forecast, even in an unknown time zone"
+    with scenarios {
+  setting = each("", "TZ=Nowhere/Land ")
+  log = lines_of([order_of_hats("A", [20.00]), early_request(4, "R1", "hat")])
+  expected = """
+    Forecast for 2099-12-01: carry nothing out
+
+    Instructions
+    1  2026-01-05  A/1  refund 20.00        early, before the goods came
+    2  2026-02-11  A/1  charge again 20.00  the goods never came
+
+    Units
+    A/1  hat  never came  R1 for a refund, not handed over, window ends 2026-01-31
+
+    Notices: none
+
+    """
+  with_tool(() => {
+    expect run_command("{setting}holding --today 2099-12-01", input: log)
+      == CommandResult { stdout: expected }
+  })
+}
+
+test "an unknown time zone still needs --today" with scenarios {
+  with_tool(() => {
+    ran = run_command("TZ=Nowhere/Land policy empty")
+    expect ran.exit_code == 2 and ran.stdout == "" and ran.stderr.ends_with("; pass --today\n")
+  })
+}
+
 test "bad input gives its line, and no report" with scenarios {
   with_tool(() => {
     command = "policy --today 2026-01-10"
