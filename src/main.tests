@@ -923,6 +923,34 @@ test "a report for a future date is marked as a forecast, even in an unknown tim
   })
 }
 
+// Each with its hours ahead of UTC. An unknown zone counts as UTC.
+const zones: List<(Text, Int)> = [("UTC", 0), ("AAA-14", 14), ("AAA+12", -12), ("Nowhere/Land", 0)]
+
+test "only a date that has come gets a report to act on, at any hour and in any zone" (hours: u8)
+    with scenarios {
+  (zone_name, hours_ahead) = each(zones)
+  with_tool(() => {
+    scenarios.move_clock(1h * Int(hours))
+    local = time.date(Clock.now() + 1h * hours_ahead)
+    for days in [-400, -1, 0, 1, 400] {
+      date = local.plus_days(days) else panic("that's a date")
+      heading: Text = if days > 0 {
+        "Forecast for {date}: carry nothing out"
+      } else {
+        "As of {date}"
+      }
+
+      expect run_command("TZ={zone_name} policy empty --today {date}") == CommandResult {
+        stdout: "{heading}\n\nInstructions: none\n\nUnits: none\n\nNotices: none\n",
+      }
+    }
+
+    if zone_name != "Nowhere/Land" {
+      expect run_command("TZ={zone_name} policy empty").stdout.starts_with("As of {local}\n")
+    }
+  })
+}
+
 test "an unknown time zone still needs --today" with scenarios {
   with_tool(() => {
     ran = run_command("TZ=Nowhere/Land policy empty")
