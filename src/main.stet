@@ -14,7 +14,7 @@ import ./tracker { Tracker }
 data Options {
   policy: cli.File,
   log: cli.FileOrDash?,
-  today: Date?,    // the date to report on, if it isn't the local date
+  today: Date?,    // the date to report on, if not the local date; a later one gives a forecast
   done: Size = 0,  // leave out instructions 1 to N, which have been carried out
 }
 
@@ -50,9 +50,15 @@ fn follow_log(edit tracker: Tracker, path: Path?, today: Date) {
 
 fn local_date() -> Date { zone.local(system.time_zone()).to_local(Clock.now()).date }
 
+fn is_in_future(date: Date) -> Bool {
+  now = local_date() catch zone.UnknownZone(_) { time.date(Clock.now()) }
+  date > now
+}
+
 fn make_report(options: Options) -> Text {
   source = io.read(options.policy.path())
   rules = policy.parse(source) catch e { fail BadInput { message: "policy: {e}" } }
+  is_forecast = options.today is some(date) and is_in_future(date)
   var tracker = Tracker.new(rules)
   follow_log(edit tracker, options.log?.path(), options.today else local_date())
 
@@ -64,7 +70,7 @@ fn make_report(options: Options) -> Text {
     }
   }
 
-  report.format(tracker, options.done)
+  report.format(tracker, options.done, is_forecast)
 }
 
 fn report_error(exit_code: u8, message: Str) -> u8 {

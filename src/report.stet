@@ -7,7 +7,7 @@ import ./units { Reason, Return, Unit }
 const max_returns_named = 3
 
 // Leaves out the first `done` instructions, which staff have already carried out.
-pub fn format(tracker: Tracker, done: Size = 0) -> Text {
+pub fn format(tracker: Tracker, done: Size = 0, is_forecast: Bool = false) -> Text {
   var to_do = List<List<Text>>()
   for index, instruction in tracker.ledger.instructions {
     if index >= done {
@@ -16,7 +16,11 @@ pub fn format(tracker: Tracker, done: Size = 0) -> Text {
   }
 
   var sections: List<Text> = [
-    "As of {tracker.today}\n",
+    if is_forecast {
+      "Forecast for {tracker.today}: carry nothing out\n"
+    } else {
+      "As of {tracker.today}\n"
+    },
     section("Instructions", to_do),
     section("Units", tracker.ledger.units.map(unit_row)),
   ]
