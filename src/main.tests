@@ -201,6 +201,44 @@ test "of two like items, the cheaper is charged again when only one comes" with 
   })
 }
 
+test "a request for a hat takes the paid one and not the free one, unless it names that"
+    with scenarios {
+  (unit, instructions, standings): (Int?, List<Text>, List<Text>) = each(
+    (
+      none,
+      ["1 | 2026-01-09 | A/2 | refund 20.00 | graded new"],
+      ["A/1 | hat | kept | window ends 2026-01-31", "A/2 | hat | refunded | 20.00 of 20.00"],
+    ),
+    (1, [], ["A/1 | hat | refunded | 0.00 of 0.00", "A/2 | hat | kept | window ends 2026-01-31"]),
+  )
+  entries: List<Event> = [
+    order_of_hats("A", [0.00, 20.00]),
+    request_for(4, "R1", [RequestItem { sku: "hat", unit }]),
+    box(8, "X1", "R1", "hat"),
+    inspection(8, "X1", "hat", "new"),
+  ]
+  with_tool(() => {
+    ran = run_holding("2026-01-09", entries)
+    expect rows_of(ran, "Instructions") == instructions
+    expect rows_of(ran, "Units") == standings
+  })
+}
+
+test "an item takes the dearest units, and its instructions go by their numbers" with scenarios {
+  entries: List<Event> = [
+    order_of_hats("A", [5.00, 20.00, 50.00]),
+    early_request(4, "R1", "hat", 2),
+  ]
+  with_tool(() => {
+    ran = run_holding("2026-01-05", entries)
+    expect rows_of(ran, "Instructions") == [
+      "1 | 2026-01-05 | A/2 | refund 20.00 | early, before the goods came",
+      "2 | 2026-01-05 | A/3 | refund 50.00 | early, before the goods came",
+    ]
+    expect rows_of(ran, "Units")[0] == "A/1 | hat | kept | window ends 2026-01-31"
+  })
+}
+
 // Orders A and B, of a hat each, with new terms between them. Both are refunded early.
 fn log_with_new_terms() -> Text {
   outcomes = `{"new":"accept","worn":{"refund_percent":50},"stained":"send_back"}`

@@ -199,6 +199,21 @@ test "of an original and a replacement that are alike, the one with more time is
   expect tracker.unit(1).state == :kept and tracker.unit(2).is_on("S")
 }
 
+test "an exchange takes the dearest too, but a cheaper unit with more time comes first" {
+  var tracker = Tracker.new(store_policy())
+  log = [
+    order_of_hats("A", [5.00, 20.00, 20.00, 50.00]),
+    request_for(1, "R", [RequestItem { sku: "hat", unit: 1, exchange_for: "hat" }]),
+    box(9, "B", "R", "hat"),
+    inspection(9, "B", "hat", "new"),
+    exchange(10, "S", "hat", "cap"),
+    exchange(10, "T", "hat", "cap"),
+    exchange(10, "U", "hat", "cap"),
+  ]
+  for event in log { tracker.record(event) }
+  expect tracker.ledger.units.map(unit => unit.return_id() else "kept") == ["S", "U", "kept", "T"]
+}
+
 test "an early refund is charged again once, after the grace, and is due again if the goods come" {
   var tracker = track([early_request(1, "R", "shirt"), scan(30, "R")])
   tracker.advance_to(day(40))
