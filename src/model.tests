@@ -137,6 +137,7 @@ fn Model.request(edit self, request: Request) {
   @known_returns.push(request.return_id)
   named = request.items.filter(line => line.unit is not none)
   for line in named + request.items.filter(line => line.unit is none) {
+    var taken = List<Int>()
     for done in 0..line.quantity {
       meant = @positions().filter(at => {
         item = @items[at]
@@ -145,9 +146,9 @@ fn Model.request(edit self, request: Request) {
           and (line.unit else item.number) == item.number
       })
 
-      held = meant.filter(at => @items[at].place is :customer(_))
+      held = meant.filter(at => @items[at].place is :customer(_) and not taken.has(at))
       free = held.filter(at => @today <= @items[at].last_day)
-      chosen = free.min_by(at => (-@items[at].last_day, at)) else {
+      chosen = free.min_by(at => (-@items[at].last_day, -@items[at].cents, at)) else {
         why = why_none_is_free(
           @items.any(item => item.order == request.order),
           not meant.is_empty(),
@@ -157,6 +158,10 @@ fn Model.request(edit self, request: Request) {
         break
       }
 
+      taken.push(chosen)
+    }
+
+    for chosen in taken.sorted_by(at => (-@items[at].last_day, at)) {
       @turns += 1
       @items[chosen] = Item {
         ..@items[chosen],

@@ -1,7 +1,7 @@
 // What each line of the log should do to the books. The tracker's claims are stated in these terms,
 // and none of this is ever run.
 import time { Date }
-import ./events { Event, Match, NewWish, Order, OrderItem, Parcel, Scan }
+import ./events { Event, Match, NewWish, Order, OrderItem, Parcel, Request, Scan }
 import ./holds { Hold, Holds, count_unmatched }
 import ./ledger { Ledger, count_sent_back }
 import ./policy { Days, Policy, Window }
@@ -195,6 +195,26 @@ pub spec fn draws_on_hold(
   } else {
     true
   }
+}
+
+// No unit that the request put on its return, without naming it, is cheaper than a like one that's
+// still returnable until the same day.
+pub spec fn passes_over_none_dearer(request: Request, all_units: [Unit]) -> Bool {
+  every taken in all_units {
+    is_named = any item in request.items { item.sku == taken.sku and item.unit == taken.number }
+    if taken.is_on(request.return_id) and not is_named {
+      every left in all_units { not is_better_choice(left, taken, request.date) }
+    }
+  }
+}
+
+pub spec fn is_better_choice(left: Unit, taken: Unit, today: Date) -> Bool {
+  left.order == taken.order
+    and left.sku == taken.sku
+    and left.is_free_to_return()
+    and left.window.covers(today)
+    and left.window.deadline(0) == taken.window.deadline(0)
+    and left.price > taken.price
 }
 
 pub spec fn is_named_by(asked: NewWish, unit: Unit) -> Bool {

@@ -13,8 +13,8 @@ import ./rules {
   are_from, copies, draws_on_hold, is_held_by_terms, is_taken_from_hold, count_arrivals,
   count_received, files_just, grace_for, is_accounted_for, is_called_for, is_rematched_fairly,
   is_scanned_in, line_terms, made_on, none_came_in, only_time_has_passed, shows_handover,
-  has_changed_just_those_named, is_handed_over_in, is_named_by, takes_something, terms_of,
-  terms_sold,
+  has_changed_just_those_named, is_handed_over_in, is_named_by, passes_over_none_dearer,
+  takes_something, terms_of, terms_sold,
 }
 import ./units { Change, Unit, Wish, is_same_purchase }
 
@@ -200,6 +200,11 @@ pub fn Tracker.record(edit self, event: Event) fails Mistake {
   )
   claim if succeeds and event is :policy(_) {
     only_time_has_passed(old @policies, old @ledger.units, @ledger.units, @today)
+  }
+
+  // Without `unit`, a request never passes over a dearer, like unit with the same last day.
+  claim if succeeds and event is :request(request) {
+    passes_over_none_dearer(request, @ledger.units)
   }
 
   // A change reaches every unit that it names, and no other.
