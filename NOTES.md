@@ -30,6 +30,7 @@
 14. A change never makes a unit timely or late, and never moves its window or its grace.
 15. A log with no change has no trace of changes in its report.
 16. Matched goods never go back as late if their box's label already had a scan in their unit's window.
+17. Without `unit`, a request never passes over a dearer, like unit that's returnable until the same day.
 
 ## Other rules that a user would notice
 - A window starts on the order's date, and a replacement's on the day that it's ordered.
@@ -40,7 +41,8 @@
   asked for them.
 - An accepted grade gives a unit what was asked for last, at an inspection or a match. Asking for the
   same thing again does nothing, and a change that finds no unit gives only a notice.
-- Of several units alike, a request takes those whose windows close last, and then the lowest numbers.
+- Each item of a request chooses its units in turn, and those with `unit` go first. The units that one
+  item takes are authorized by latest window and then lowest number, whatever their prices.
 - A unit that was sent back for its grade can be returned again, under a new request in its window.
 - A box's arrival counts as a handover on that day, so a drop-off needs no scan.
 - A return is timely as a whole. One handover in the window covers all of its boxes, even if the

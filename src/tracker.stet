@@ -13,8 +13,8 @@ import ./rules {
   are_from, copies, draws_on_hold, is_held_by_terms, is_taken_from_hold, count_arrivals,
   count_received, files_just, grace_for, is_accounted_for, is_called_for, is_rematched_fairly,
   is_scanned_in, line_terms, made_on, none_came_in, only_time_has_passed, shows_handover,
-  has_changed_just_those_named, is_handed_over_in, is_named_by, passes_over_none_dearer,
-  takes_something, terms_of, terms_sold,
+  has_changed_just_those_named, is_handed_over_in, is_better_choice, is_named_by,
+  passes_over_none_dearer, takes_something, terms_of, terms_sold,
 }
 import ./units { Change, Unit, Wish, is_same_purchase }
 
@@ -60,6 +60,9 @@ pub type Tracker {
 
   // So goods that were late for one unit can't have come before another's window opened.
   claim windows_overlap(@ledger.units)
+
+  // No unit of an order can be overlooked by a request.
+  claim every id, unit in @ledger.units { @orders.get(unit.order) is some(ids) and ids.has(id) }
 
   // A request can't reach another order's units, nor a grade a unit of another SKU.
   claim every order, ids in @orders {
@@ -518,6 +521,8 @@ fn Tracker.handovers_of(self, hold: Hold) -> List<Date> {
 }
 
 fn Tracker.add_order(edit self, order: Order) {
+  proved require not @orders.has(order.order)
+
   claim files_just(old @orders, @orders, order.order)
   claim @ledger.instructions == old @ledger.instructions
 
@@ -534,10 +539,18 @@ fn Tracker.add_order(edit self, order: Order) {
       id < @ledger.units.size and @ledger.units[id].order == order.order
     }
 
+    invariant every id in first..@ledger.units.size {
+      ids.has(id) and @ledger.units[id].order == order.order
+    }
+
     invariant terms_of(@ledger.units[first..]) == terms_sold(@policies, order, order.items[..line])
 
     window = Window { opened: order.date, days: @policies[latest].window_days_for(item.category) }
     for added in 0..item.quantity {
+      invariant every id in first..@ledger.units.size {
+        ids.has(id) and @ledger.units[id].order == order.order
+      }
+
       invariant terms_of(@ledger.units[first..])
         == terms_sold(@policies, order, order.items[..line])
           + copies(line_terms(@policies, order, item), added)
@@ -552,8 +565,9 @@ fn Tracker.add_order(edit self, order: Order) {
 
 // Authorizes as much of the request as it can, and declines the rest.
 fn Tracker.authorize(edit self, request: Request) {
-  proved require not @returns.has(request.return_id)
+  proved require not @returns.has(request.return_id) and request.date == @today
 
+  claim passes_over_none_dearer(request, @ledger.units)
   claim files_just(old @returns, @returns, request.return_id)
   claim sends_back_no_more(old @ledger.instructions, @ledger.instructions)
   claim none_came_in(old @ledger.units, @ledger.units)
@@ -586,7 +600,7 @@ fn Tracker.latest_scan(self, label: Text) -> Date? {
 }
 
 fn Tracker.authorize_items(edit self, request: Request) {
-  proved require not @returns.has(request.return_id)
+  proved require not @returns.has(request.return_id) and request.date == @today
 
   claim before Ledger.apply(books, id, _, change) {
     if books.units.get(id) is some(unit) {
@@ -597,17 +611,21 @@ fn Tracker.authorize_items(edit self, request: Request) {
   claim files_just(old @returns, @returns, request.return_id)
   claim sends_back_no_more(old @ledger.instructions, @ledger.instructions)
   claim are_kept_or_authorized(old @ledger.units, @ledger.units, request.return_id, @today)
+  claim passes_over_none_dearer(request, @ledger.units)
 
   @returns[request.return_id] = []
 
   // Items that name a unit go first, so that the others can't take it.
   for item in request.items.sorted_by(item => item.unit is none) {
     invariant are_kept_or_authorized(old @ledger.units, @ledger.units, request.return_id, @today)
+    invariant passes_over_none_dearer(request, @ledger.units)
 
+    spec before = @ledger.units
     chosen = @choose_units(request.order, item)
     @returns[request.return_id].extend(chosen)
     @give_turns(chosen)
-    for id in chosen {
+    for at, id in chosen {
+      invariant has_authorized_just(chosen[..at], before, @ledger.units)
       invariant are_kept_or_authorized(old @ledger.units, @ledger.units, request.return_id, @today)
       invariant has_deadlines(@ledger.units, @policies, @deadlines.items(), @today)
 
@@ -647,12 +665,21 @@ fn is_meant(item: RequestItem, unit: Unit) -> Bool {
   unit.sku == item.sku and (item.unit is none or item.unit == unit.number)
 }
 
-// Of several alike, takes those whose windows close last, so that the customer has the most time.
+// Of several alike, takes those whose windows close last, so that the customer has the most time,
+// and then the dearest. They're listed by window and number, whatever their prices.
 fn Tracker.choose_units(self, order: Str, item: RequestItem) -> List<UnitId> {
   claim every id in result {
     id < @ledger.units.size
       and @ledger.units[id].order == order
       and is_meant(item, @ledger.units[id])
+  }
+
+  claim if item.unit is none {
+    every id in result {
+      every other, left in @ledger.units {
+        result.has(other) or not is_better_choice(left, @ledger.units[id], @today)
+      }
+    }
   }
 
   ids = @orders.get(order) else return []
@@ -661,8 +688,40 @@ fn Tracker.choose_units(self, order: Str, item: RequestItem) -> List<UnitId> {
     is_meant(item, unit) and unit.is_free_to_return() and unit.window.covers(@today)
   })
 
-  chosen.sort_by(id => @ledger.units[id].window.days_since_closing(@today))
+  chosen.sort_by(
+    id => (@ledger.units[id].window.days_since_closing(@today), -@ledger.units[id].price.units)
+  )
+  spec ranked = chosen
+  prove every id in ranked {
+    id < @ledger.units.size
+      and @ledger.units[id].order == order
+      and is_meant(item, @ledger.units[id])
+  }
+
+  prove every other, left in @ledger.units {
+    if left.order == order
+        and is_meant(item, left)
+        and left.is_free_to_return()
+        and left.window.covers(@today) {
+      ranked.has(other)
+    }
+  }
+
+  prove every i in 0..ranked.size {
+    every j in i..ranked.size {
+      not is_better_choice(@ledger.units[ranked[j]], @ledger.units[ranked[i]], @today)
+    }
+  }
+
   chosen.truncate(min(chosen.size, item.quantity))
+  spec best = chosen
+  prove every id in best {
+    every other in ranked {
+      best.has(other) or not is_better_choice(@ledger.units[other], @ledger.units[id], @today)
+    }
+  }
+
+  chosen.sort_by(id => (@ledger.units[id].window.days_since_closing(@today), id))
   chosen
 }
 
@@ -812,6 +871,8 @@ fn Tracker.hand_over(edit self, return_id: Str, dates: [Date]) {
       == (was.is_timely() or was.is_on(return_id) and was.window.covers_any(dates))
   }
 
+  claim every id, was in old @ledger.units { was.is_on(return_id) or @ledger.units[id] == was }
+
   @timely_to_come = Map()
   ids = copy @returns[return_id]
   for at, id in ids {
@@ -824,6 +885,9 @@ fn Tracker.hand_over(edit self, return_id: Str, dates: [Date]) {
 
     invariant @ledger.instructions == old @ledger.instructions
     invariant is_unmoved(old @ledger.units, @ledger.units)
+    invariant every other, was in old @ledger.units {
+      was.is_on(return_id) or @ledger.units[other] == was
+    }
 
     if not @ledger.units[id].is_on(return_id) { continue }
     date = @ledger.units[id].window.first_since_opening(dates) else continue

@@ -451,13 +451,14 @@ fn two_hats_taken_for_replacements() -> Tracker {
   var tracker = Tracker.new(store_policy())
   tracker.record(order_of_hats("A", [1.00, 1.00, 9.00, 5.00, 8.00]))
   tracker.record(request_for(1, "R", [
-    RequestItem { sku: "hat", quantity: 2, exchange_for: "hat" },
+    RequestItem { sku: "hat", unit: 1, exchange_for: "hat" },
+    RequestItem { sku: "hat", unit: 2, exchange_for: "hat" },
   ]))
   tracker.record(box(9, "B", "R", "hat", 2))
   tracker.record(inspection(9, "B", "hat", "new", 2))
   items: List<RequestItem> = [
     RequestItem { sku: "hat", quantity: 4 },
-    RequestItem { sku: "hat", exchange_for: "cap" },
+    RequestItem { sku: "hat", unit: 5, exchange_for: "cap" },
   ]
   tracker.record(:request(Request {
     date: day(10),

@@ -43,6 +43,20 @@ spec fn are_kept_or_authorized(
   }
 }
 
+// These units are no longer free to return, and the others are as they were.
+spec fn has_authorized_just(ids: [UnitId], before: [Unit], after: [Unit]) -> Bool {
+  after.size == before.size and every id, was in before {
+    if ids.has(id) {
+      is_same_purchase(after[id], was)
+        and after[id].sku == was.sku
+        and after[id].window == was.window
+        and not after[id].is_free_to_return()
+    } else {
+      after[id] == was
+    }
+  }
+}
+
 spec fn are_on_same_returns(before: [Unit], after: [Unit]) -> Bool {
   after.size == before.size and every id, was in before {
     after[id].sku == was.sku
