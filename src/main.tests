@@ -1,7 +1,7 @@
 // These tests run the real main on a simulated machine.
 import json
 import server/scenarios { CommandResult, run_command, start_command }
-import ./events { Event, Order, OrderItem, Request, RequestItem }
+import ./events { Event, Order, OrderItem, Quantity, Request, RequestItem }
 import ./helpers {
   box, change, day, early_request, exchange, hat_request, holding_policy, match_box, mixed_box,
   inspection, order_of_hats, purchase, release, request, request_for, scan, store_policy,
@@ -590,6 +590,45 @@ test "a scan of a declined label reopens a unit for the goods in its box" with s
       "2 | 2026-02-03 | box X1 | hold 1 x hat | not expected on R2",
       "3 | 2026-02-04 | A/1 | refund 20.00 | graded new",
     ]
+    expect rows_of(ran, "Notices")
+      == ["2026-01-10 | R2 | declined 1 x hat: there are no more to return"]
+  })
+}
+
+// The hats on R1 are sent back as late, and then one that came in time is matched to it.
+fn late_hats_and_a_timely_one(count: Quantity) -> List<Event> {
+  [
+    order_of_hats("A", List.filled(count, 20.00)),
+    request(4, "R1", "hat", count),
+    box(29, "X0", none, "hat"),
+    box(32, "X1", "R1", "hat", count),
+    inspection(32, "X0", "hat", "new"),
+    inspection(32, "X1", "hat", "new", count),
+    match_box(33, "X0", "R1"),
+  ]
+}
+
+test "a match that reopens a unit and gives it goods asks for no new box" with scenarios {
+  with_tool(() => {
+    ran = run_holding("2026-02-03", late_hats_and_a_timely_one(1))
+    expect rows_of(ran, "Instructions")[1..] == [
+      "2 | 2026-02-02 | A/1 | send back hat | handed over late",
+      "3 | 2026-02-03 | A/1 | refund 20.00 | graded new",
+    ]
+    expect rows_of(ran, "Notices") == []
+  })
+}
+
+test "a match asks for a new box for the unit that it reopens and leaves without goods"
+    with scenarios {
+  with_tool(() => {
+    ran = run_holding("2026-02-03", late_hats_and_a_timely_one(2))
+    expect rows_of(ran, "Units") == [
+      "A/1 | hat | refunded | 20.00 of 20.00",
+      "A/2 | hat | reopened | R1 for a refund, timely after all, but was sent back",
+    ]
+    expect rows_of(ran, "Notices")
+      == ["2026-02-03 | R1 | hat was sent back as late, but was timely: take it in as a new box"]
   })
 }
 
