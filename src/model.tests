@@ -210,11 +210,8 @@ fn Model.scan(edit self, return_id: Str, on: Int) {
 
 fn Model.hand_over(edit self, return_id: Str, days: [Int]) {
   for on in days { @handovers.push((return_id, on)) }
-  for at in @positions().sorted_by(each => @items[each].turn) {
-    if @items[at].place is :returned_late and @is_timely(at) {
-      @items[at].place = :reopened
-      @notify(return_id, :reopened(@items[at].sku))
-    }
+  for at in 0..@items.size {
+    if @items[at].place is :returned_late and @is_timely(at) { @items[at].place = :reopened }
   }
 }
 
@@ -385,6 +382,7 @@ fn Model.settle(edit self, at: Int, grade: Str) {
 }
 
 fn Model.record(edit self, event: Event) {
+  were_late = @positions().filter(at => @items[at].place is :returned_late)
   match event {
     :order(order) => @order(order)
     :request(request) => @request(request)
@@ -400,6 +398,12 @@ fn Model.record(edit self, event: Event) {
     }
     :release(freed) => @send_back_held(stray => stray.box == freed.box, "released")
     :match(found) => @match_box(found.box, found.return_id)
+  }
+
+  // Whatever the line was, a new box is asked for just if one is needed once it's been dealt with.
+  for at in were_late.sorted_by(each => @items[each].turn) {
+    item = @items[at]
+    if item.place is :reopened { @notify(item.return_id, :reopened(item.sku)) }
   }
 }
 
@@ -854,6 +858,10 @@ fn Model.kinds_of_match(self, before: Model, box: Str) -> List<Text> {
   }
 
   for at, was in before.items {
+    if was.place is :returned_late and @items[at].place is :warehouse(_) | :finished {
+      kinds.push("reopened and given goods")
+    }
+
     if was.paid > 0 and @items[at].place == :customer("exchanged") {
       kinds.push("replaced after an early refund")
     }
@@ -873,6 +881,7 @@ test "the generated matches reach the rare cases" {
     "grade dropped",
     "late",
     "reopened",
+    "reopened and given goods",
     "replaced",
     "replaced after an early refund",
     "two orders in a box",
