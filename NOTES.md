@@ -64,7 +64,8 @@
   charges for goods that never came, and before its log lines. A hold that outlasts the calendar never ends.
 - Only a `match` line matches held goods, and a later request doesn't. The day that the box came, and
   its label's scans up to then, count like scans that are reported late, but with no notice about a
-  window that hadn't opened. If that reopens a unit, the same match can give it goods.
+  window that hadn't opened. If that reopens a unit, the same match can give it goods. It gives the
+  notice that asks for a new box only for each unit that it reopens and leaves without goods.
 - Nothing else carries over from a box's label: not another box's arrival, and not a scan that the
   label's return itself only gained by a match.
 - A match chooses units as for a short box, but never one whose window opened after the box came. The

@@ -582,7 +582,7 @@ fn Tracker.authorize(edit self, request: Request) {
   @authorize_items(request)
 
   // The latest scan is enough: a request is only authorized in the window, so none is too late.
-  if @latest_scan(request.return_id) is some(date) { @hand_over(request.return_id, [date]) }
+  if @latest_scan(request.return_id) is some(date) { _ = @hand_over(request.return_id, [date]) }
 }
 
 fn Tracker.latest_scan(self, label: Text) -> Date? {
@@ -795,11 +795,22 @@ fn Tracker.apply_scan(edit self, return_id: Str, date: Date) {
     @notify(return_id, :scan_before_window(date))
   }
 
-  @note_past_handovers(return_id, [date])
+  reopened = @note_past_handovers(return_id, [date])
+  @ask_for_new_boxes(return_id, reopened)
 }
 
-// A handover from before today may make a unit timely that's already waiting in a box.
-fn Tracker.note_past_handovers(edit self, return_id: Str, dates: [Date]) {
+// A reopened unit needs a box, unless the line that reopened it has also given it goods.
+fn Tracker.ask_for_new_boxes(edit self, return_id: Str, reopened: [UnitId]) {
+  for id in reopened {
+    if @ledger.units[id].is_expected_on(return_id) {
+      @notify(return_id, :reopened(@ledger.units[id].sku))
+    }
+  }
+}
+
+// A handover from before today may make a unit timely that's already waiting in a box. Returns the
+// units that were reopened.
+fn Tracker.note_past_handovers(edit self, return_id: Str, dates: [Date]) -> List<UnitId> {
   claim before Ledger.apply(_, _, _, change) {
     change is :hand_over(its_return, _) and its_return == return_id
   }
@@ -824,8 +835,9 @@ fn Tracker.note_past_handovers(edit self, return_id: Str, dates: [Date]) {
     }
   }
 
-  @hand_over(return_id, dates)
+  reopened = @hand_over(return_id, dates)
   for box in affected { @queue_for_grades(box, @empty_queues(box)) }
+  reopened
 }
 
 fn Tracker.any_unit_on(self, return_id: Str, is_wanted: fn(Unit) -> Bool) -> Bool {
@@ -854,7 +866,8 @@ fn Tracker.queue_for_grades(edit self, box: Text, waiting: [UnitId]) {
   }
 }
 
-fn Tracker.hand_over(edit self, return_id: Str, dates: [Date]) {
+// Returns the units that were reopened. A new request has none, and nor does a box's arrival.
+fn Tracker.hand_over(edit self, return_id: Str, dates: [Date]) -> List<UnitId> {
   claim before Ledger.apply(_, _, _, change) {
     change is :hand_over(its_return, _) and its_return == return_id
   }
@@ -874,6 +887,7 @@ fn Tracker.hand_over(edit self, return_id: Str, dates: [Date]) {
   claim every id, was in old @ledger.units { was.is_on(return_id) or @ledger.units[id] == was }
 
   @timely_to_come = Map()
+  var reopened = List<UnitId>()
   ids = copy @returns[return_id]
   for at, id in ids {
     invariant every other, was in old @ledger.units {
@@ -891,12 +905,12 @@ fn Tracker.hand_over(edit self, return_id: Str, dates: [Date]) {
 
     if not @ledger.units[id].is_on(return_id) { continue }
     date = @ledger.units[id].window.first_since_opening(dates) else continue
-    was_expected = @ledger.units[id].is_expected_on(return_id)
+    was_late = @ledger.units[id].is_sent_back_late()
     @ledger.apply(id, @today, :hand_over(return_id, date))
-    if not was_expected and @ledger.units[id].is_expected_on(return_id) {
-      @notify(return_id, :reopened(@ledger.units[id].sku))
-    }
+    if was_late and not @ledger.units[id].is_sent_back_late() { reopened.push(id) }
   }
+
+  reopened
 }
 
 // Matches a box's contents to the return on its label. Whatever is left over is held or sent back.
@@ -925,7 +939,7 @@ fn Tracker.receive(edit self, parcel: Parcel) {
   var contents = unpack(parcel)
   if parcel.return_id is some(return_id) and @returns.has(return_id) {
     // A box that's here has been handed over, whether or not anyone scanned it.
-    @hand_over(return_id, [@today])
+    _ = @hand_over(return_id, [@today])
     @match_units(parcel, return_id, edit contents)
   }
 
@@ -1080,7 +1094,7 @@ fn Tracker.match_box(edit self, found: Match) {
 
   Match { date, box, return_id } = found
   came = @holds.by_box[box].period.opened
-  @note_past_handovers(return_id, @handovers_of(@holds.by_box[box]))
+  reopened = @note_past_handovers(return_id, @handovers_of(@holds.by_box[box]))
 
   var waiting = @empty_queues(box)
   taken = @take_held_goods(found, came)
@@ -1099,6 +1113,7 @@ fn Tracker.match_box(edit self, found: Match) {
   }
 
   @queue_for_grades(box, waiting)
+  @ask_for_new_boxes(return_id, reopened)
 }
 
 // Receives the units that the held goods are taken for. The return's others are missing.
