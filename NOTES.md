@@ -1,9 +1,9 @@
 # Notes
 
 ## Open questions about the spec
-- What should a change to an exchange do to a unit that was refunded early? The ticket doesn't say, and
-  rule 2 forbids leaving the customer with both. For now the change is taken and the refund stands. It's
-  charged again when the replacement is ordered. The store could instead charge at once, or decline.
+- Should a rule that's mended apply to lines that are already in a store's log? For now it does, since a
+  log doesn't say which rules it was written under. So a new version can change or renumber instructions
+  that staff have carried out, as when a request now takes a dearer unit. Rule 6 holds within a version.
 
 ## Rules that must always hold
 1. Every unit that was bought is in exactly one state, and none is ever lost from the books.
@@ -81,8 +81,9 @@
   them that day. If a unit's terms lack its item's grade, that grade is dropped, and the unit waits for
   a new one. The next item's grade still goes to the next unit.
 - `early_refund` doesn't apply to an item that the request exchanges, even if it's changed to a refund.
-- A change moves no money. An early refund stands through it, and is charged again in full if an accepted
-  grade then gives a replacement. Until then the unit still counts as refunded early in a short box.
+- A unit that was refunded early can be changed to an exchange. The change is never declined for that,
+  and moves no money. The refund stands, and is charged again in full when an accepted grade orders the
+  replacement. Until then the unit still counts as refunded early in a short box.
 - If an early refund's goods are sent back, or earn only a share, the difference is charged again.
   Goods that are waiting to be inspected are never charged for.
 - A lost parcel's early refund is charged again. If the goods do come, the refund is due again.
