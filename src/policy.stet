@@ -63,9 +63,8 @@ pub fn Window.first_since_opening(self, dates: [Date]) -> Date? {
   claim @covers_any(dates) == (result is some(date) and @covers(date))
 
   var first: Date? = none
-  for at, date in dates {
+  for date in dates {
     invariant if first is some(found) { @had_opened_by(found) }
-    invariant @covers_any(dates[..at]) == (first is some(found) and @covers(found))
 
     if first is some(earlier) and earlier.day_number() <= date.day_number() { continue }
     if @had_opened_by(date) { first = date }

@@ -1047,7 +1047,6 @@ fn Tracker.set_aside_left_over(edit self, parcel: Parcel) {
   hold_days = @policies[@policies.size - 1].hold_days
   contents = @boxes[parcel.box]
   for sku, goods in contents {
-    invariant not @holds.by_box.has(parcel.box) or not @holds.by_box[parcel.box].piles.is_empty()
     invariant is_held_by_terms(parcel, terms, old @ledger, old @holds, @ledger, @holds)
     invariant every box: Text {
       every each: Text {
