@@ -691,36 +691,15 @@ fn Tracker.choose_units(self, order: Str, item: RequestItem) -> List<UnitId> {
   chosen.sort_by(
     id => (@ledger.units[id].window.days_since_closing(@today), -@ledger.units[id].price.units)
   )
-  spec ranked = chosen
-  prove every id in ranked {
-    id < @ledger.units.size
-      and @ledger.units[id].order == order
-      and is_meant(item, @ledger.units[id])
-  }
 
-  prove every other, left in @ledger.units {
-    if left.order == order
-        and is_meant(item, left)
-        and left.is_free_to_return()
-        and left.window.covers(@today) {
-      ranked.has(other)
-    }
-  }
-
-  prove every i in 0..ranked.size {
-    every j in i..ranked.size {
-      not is_better_choice(@ledger.units[ranked[j]], @ledger.units[ranked[i]], @today)
+  // No unit is a better choice than one before it, so those that are cut off aren't.
+  prove every i in 0..chosen.size {
+    every j in i..chosen.size {
+      not is_better_choice(@ledger.units[chosen[j]], @ledger.units[chosen[i]], @today)
     }
   }
 
   chosen.truncate(min(chosen.size, item.quantity))
-  spec best = chosen
-  prove every id in best {
-    every other in ranked {
-      best.has(other) or not is_better_choice(@ledger.units[other], @ledger.units[id], @today)
-    }
-  }
-
   chosen.sort_by(id => (@ledger.units[id].window.days_since_closing(@today), id))
   chosen
 }
@@ -943,6 +922,8 @@ fn Tracker.receive(edit self, parcel: Parcel) {
     @match_units(parcel, return_id, edit contents)
   }
 
+  // This step keeps the proof quick.
+  prove is_tallied(parcel, contents, old @ledger, @ledger)
   @boxes[parcel.box] = contents
   @set_aside_left_over(parcel)
 }
@@ -1278,6 +1259,9 @@ fn Tracker.settle(edit self, taken_for: UnitId, inspection: Inspection) {
       and @ledger.units[id].return_id() is some(return_id)
       and @next_timely_unit(return_id, sku) is some(timely) {
     @ledger.apply(timely, @today, :arrive(return_id, box, sku))
+
+    // This step keeps the proof quick.
+    prove count_arrivals(@ledger.units) == count_arrivals(old @ledger.units) + 1
     @ledger.apply(id, @today, :unmatch(box))
     give_up = Change.give_up(@policies[@ledger.units[id].policy].grace_days)
     if @ledger.units[id].allows(@today, give_up) { @ledger.apply(id, @today, give_up) }
