@@ -43,30 +43,29 @@ pub fn order_of_hats(order: Str, prices: [Money], on: Int = 0) -> Event {
   })
 }
 
-pub fn request_for(on: Int, return_id: Str, items: [RequestItem]) -> Event {
-  :request(Request { date: day(on), return_id, order: "A", items })
+pub fn request_for(
+  on: Int,
+  return_id: Str,
+  items: [RequestItem],
+  order: Str = "A",
+  early_refund: Bool = false,
+) -> Event {
+  :request(Request { date: day(on), return_id, order, items, early_refund })
 }
 
-pub fn request(on: Int, return_id: Str, sku: Str, quantity: Quantity = 1) -> Event {
-  request_for(on, return_id, [RequestItem { sku, quantity }])
-}
-
-pub fn hat_request(on: Int, return_id: Str, order: Str) -> Event {
-  :request(Request { date: day(on), return_id, order, items: [RequestItem { sku: "hat" }] })
-}
-
-pub fn early_request(on: Int, return_id: Str, sku: Str, quantity: Quantity = 1) -> Event {
-  :request(Request {
-    date: day(on),
-    return_id,
-    order: "A",
-    items: [RequestItem { sku, quantity }],
-    early_refund: true,
-  })
-}
-
-pub fn exchange(on: Int, return_id: Str, sku: Str, wanted: Str) -> Event {
-  request_for(on, return_id, [RequestItem { sku, exchange_for: wanted }])
+// A request with one item.
+pub fn request(
+  on: Int,
+  return_id: Str,
+  sku: Str,
+  quantity: Quantity = 1,
+  unit: Int? = none,
+  exchange_for: Name? = none,
+  order: Str = "A",
+  early_refund: Bool = false,
+) -> Event {
+  item = RequestItem { sku, quantity, unit, exchange_for }
+  request_for(on, return_id, [item], order, early_refund)
 }
 
 // With nothing wanted, it asks for a refund.

@@ -1,10 +1,10 @@
 // These tests run the real main on a simulated machine.
 import json
 import server/scenarios { CommandResult, run_command, start_command }
-import ./events { Event, Order, OrderItem, Quantity, Request, RequestItem }
+import ./events { Event, Order, OrderItem, Quantity }
 import ./helpers {
-  box, change, day, early_request, exchange, hat_request, holding_policy, match_box, mixed_box,
-  inspection, order_of_hats, purchase, release, request, request_for, scan, store_policy,
+  box, change, day, holding_policy, match_box, mixed_box, inspection, order_of_hats, purchase,
+  release, request, scan, store_policy,
 }
 import ./policy { Policy }
 
@@ -66,10 +66,10 @@ test "the report has the instructions, each unit's standing and the notices" wit
 
 test "the report shows what a unit was exchanged for" with scenarios {
   log = log_of([
-    exchange(1, "R", "radio", "clock"),
+    request(1, "R", "radio", exchange_for: "clock"),
     box(2, "B", "R", "radio"),
     inspection(3, "B", "radio", "new"),
-    exchange(4, "S", "clock", "lamp"),
+    request(4, "S", "clock", exchange_for: "lamp"),
   ])
   with_tool(() => {
     printed = run_command("policy --today 2026-01-10", input: log).stdout
@@ -81,7 +81,7 @@ test "the report shows what a unit was exchanged for" with scenarios {
 }
 
 test "an early refund is charged again by the date alone" with scenarios {
-  log = log_of([early_request(1, "R", "radio")])
+  log = log_of([request(1, "R", "radio", early_refund: true)])
   with_tool(() => {
     expect run_command("policy --today 2026-01-25", input: log).stdout
       .contains("authorized  R refunded early")
@@ -130,7 +130,7 @@ test "the report says what was sent back, and why" with scenarios {
 test "the report shows a live replacement, and goods that are waiting to be inspected"
     with scenarios {
   log = log_of([
-    exchange(1, "R", "radio", "clock"),
+    request(1, "R", "radio", exchange_for: "clock"),
     request(1, "S", "shirt"),
     box(2, "B", "R", "radio"),
     box(2, "C", "S", "shirt"),
@@ -176,7 +176,7 @@ test "a scan with a mistyped year doesn't count, and gives a notice" with scenar
 test "of two like items, the cheaper is charged again when only one comes" with scenarios {
   log = lines_of([
     order_of_hats("A", [5.00, 50.00]),
-    early_request(4, "R1", "hat", 2),
+    request(4, "R1", "hat", 2, early_refund: true),
     box(8, "X1", "R1", "hat"),
     inspection(8, "X1", "hat", "new"),
   ])
@@ -213,7 +213,7 @@ test "a request for a hat takes the paid one and not the free one, unless it nam
   )
   entries: List<Event> = [
     order_of_hats("A", [0.00, 20.00]),
-    request_for(4, "R1", [RequestItem { sku: "hat", unit }]),
+    request(4, "R1", "hat", unit: unit),
     box(8, "X1", "R1", "hat"),
     inspection(8, "X1", "hat", "new"),
   ]
@@ -227,7 +227,7 @@ test "a request for a hat takes the paid one and not the free one, unless it nam
 test "an item takes the dearest units, and its instructions go by their numbers" with scenarios {
   entries: List<Event> = [
     order_of_hats("A", [5.00, 20.00, 50.00]),
-    early_request(4, "R1", "hat", 2),
+    request(4, "R1", "hat", 2, early_refund: true),
   ]
   with_tool(() => {
     ran = run_holding("2026-01-05", entries)
@@ -243,15 +243,14 @@ test "an item takes the dearest units, and its instructions go by their numbers"
 fn log_with_new_terms() -> Text {
   outcomes = `{"new":"accept","worn":{"refund_percent":50},"stained":"send_back"}`
   terms = `{"window_days":60,"grace_days":0,"outcomes":` + outcomes + "}"
-  :request(second) = early_request(4, "R2", "hat") else panic("that's a request")
   lines_of([order_of_hats("A", [20.00])])
     + `{"type":"policy","date":"2026-01-01","terms":`
     + terms
     + "}\n"
     + lines_of([
       order_of_hats("B", [20.00]),
-      early_request(4, "R1", "hat"),
-      :request(Request { ..second, order: "B" }),
+      request(4, "R1", "hat", early_refund: true),
+      request(4, "R2", "hat", order: "B", early_refund: true),
     ])
 }
 
@@ -303,7 +302,7 @@ test "each order has the grades and the outcomes of its own terms" with scenario
 fn original_and_replacement(both: Event) -> List<Event> {
   [
     order_of_hats("A", [20.00, 20.00]),
-    exchange(4, "R1", "hat", "hat"),
+    request(4, "R1", "hat", exchange_for: "hat"),
     box(9, "X1", "R1", "hat"),
     inspection(9, "X1", "hat", "new"),
     both,
@@ -336,11 +335,12 @@ test "timely goods are refunded, whether their box or their scan is logged first
 }
 
 test "a unit that loses its goods after its grace is charged again that day" with scenarios {
-  log = lines_of(original_and_replacement(early_request(11, "R2", "hat", 2))) + lines_of([
-    box(45, "X2", "R2", "hat"),
-    scan(45, "R2", scanned: 7),
-    inspection(51, "X2", "hat", "new"),
-  ])
+  log = lines_of(original_and_replacement(request(11, "R2", "hat", 2, early_refund: true)))
+    + lines_of([
+      box(45, "X2", "R2", "hat"),
+      scan(45, "R2", scanned: 7),
+      inspection(51, "X2", "hat", "new"),
+    ])
   expected = """
     Instructions
     1  2026-01-10  A/1  replace with hat    graded new
@@ -377,7 +377,7 @@ fn rows_of(ran: CommandResult, title: Str) -> List<Text> {
 fn hat_with_no_label() -> List<Event> {
   [
     order_of_hats("A", [20.00]),
-    early_request(4, "R1", "hat"),
+    request(4, "R1", "hat", early_refund: true),
     box(29, "X1", none, "hat"),
     inspection(29, "X1", "hat", "worn"),
   ]
@@ -399,7 +399,7 @@ test "unmatched goods are held to the hold's last day, and the grace runs on" wi
 test "holds end after that day's charges, and before its log lines" with scenarios {
   entries = [
     order_of_hats("A", [20.00]),
-    early_request(4, "R1", "hat"),
+    request(4, "R1", "hat", early_refund: true),
     box(25, "X1", none, "brick"),
     mixed_box(26, "X2", none, [("sock", 2), ("brick", 1)]),
     box(41, "X3", none, "sock"),
@@ -455,8 +455,8 @@ fn box_of_two_returns() -> List<Event> {
   [
     order_of_hats("A", [20.00]),
     order_of_hats("B", [50.00]),
-    hat_request(4, "R1", "A"),
-    hat_request(4, "R2", "B"),
+    request(4, "R1", "hat"),
+    request(4, "R2", "hat", order: "B"),
     mixed_box(8, "X1", "R1", [("hat", 2), ("brick", 1)]),
   ]
 }
@@ -488,7 +488,7 @@ fn box_before_six_requests() -> List<Event> {
   orders: List<Text> = ["A", "B", "C", "D", "E", "F"]
   var entries = orders[..5].map(order => order_of_hats(order, [20.00]))
   entries.extend([box(2, "X1", "R1", "hat"), order_of_hats("F", [20.00], on: 3)])
-  for at, order in orders { entries.push(hat_request(4, "R{at + 1}", order)) }
+  for at, order in orders { entries.push(request(4, "R{at + 1}", "hat", order: order)) }
   entries
 }
 
@@ -528,8 +528,8 @@ fn late_box_of_two_returns(before_it_came: [Event]) -> List<Event> {
   var entries: List<Event> = [
     order_of_hats("A", [20.00]),
     order_of_hats("B", [20.00]),
-    hat_request(4, "R1", "A"),
-    hat_request(4, "R2", "B"),
+    request(4, "R1", "hat"),
+    request(4, "R2", "hat", order: "B"),
   ]
   entries.extend(before_it_came)
   entries.extend([
@@ -749,7 +749,7 @@ fn boots_on_their_way(rest: [Event]) -> List<Event> {
   boots = OrderItem { sku: "boots-8", price: 90.00 }
   first: List<Event> = [
     :order(Order { date: day(0), order: "A", items: [boots] }),
-    exchange(4, "R1", "boots-8", "boots-9"),
+    request(4, "R1", "boots-8", exchange_for: "boots-9"),
     scan(5, "R1"),
   ]
   first + rest
@@ -826,7 +826,7 @@ test "a change leaves a settled unit alone, and gives a notice if there's no oth
   )
   entries: List<Event> = [
     order_of_hats("A", [20.00, 20.00]),
-    request_for(4, "R1", [RequestItem { sku: "hat", quantity: 2, exchange_for: "cap" }]),
+    request(4, "R1", "hat", 2, exchange_for: "cap"),
     box(8, "X1", "R1", "hat"),
     inspection(8, "X1", "hat", "new"),
     asked,
@@ -846,7 +846,7 @@ test "a change leaves a settled unit alone, and gives a notice if there's no oth
 test "a unit that was sent back as late can be changed, in case it's reopened" with scenarios {
   entries: List<Event> = [
     order_of_hats("A", [20.00]),
-    exchange(4, "R1", "hat", "cap"),
+    request(4, "R1", "hat", exchange_for: "cap"),
     box(32, "X1", "R1", "hat"),
     inspection(32, "X1", "hat", "new"),
     change(33, "R1", "hat", none),
@@ -884,7 +884,7 @@ test "a match gives what was asked for last, though the grade came first" with s
 test "a change after a match leaves the box with as much to grade" with scenarios {
   entries: List<Event> = [
     order_of_hats("A", [20.00]),
-    exchange(4, "R1", "hat", "cap"),
+    request(4, "R1", "hat", exchange_for: "cap"),
     box(8, "X1", none, "hat", 2),
     match_box(9, "X1", "R1"),
     change(9, "R1", "hat", none),
@@ -926,7 +926,7 @@ test "an early refund that's changed to an exchange is charged again with the re
     with scenarios {
   entries: List<Event> = [
     order_of_hats("A", [20.00]),
-    early_request(4, "R1", "hat"),
+    request(4, "R1", "hat", early_refund: true),
     box(8, "X1", "R1", "hat"),
     change(9, "R1", "hat", "cap"),
     inspection(10, "X1", "hat", "new"),
@@ -980,7 +980,7 @@ test "an empty log has nothing to report" with scenarios {
 test "a report for a future date is marked as a forecast, even in an unknown time zone"
     with scenarios {
   setting = each("", "TZ=Nowhere/Land ")
-  log = lines_of([order_of_hats("A", [20.00]), early_request(4, "R1", "hat")])
+  log = lines_of([order_of_hats("A", [20.00]), request(4, "R1", "hat", early_refund: true)])
   expected = """
     Forecast for 2099-12-01: carry nothing out
 

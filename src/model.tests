@@ -6,7 +6,8 @@ import ./events {
   Event, Inspection, NewTerms, NewWish, Order, OrderItem, Parcel, Quantity, Request, RequestItem,
 }
 import ./helpers {
-  box, change, day, inspection, match_box, release, request_for, scan, holding_policy, store_policy,
+  box, change, day, inspection, match_box, release, request, request_for, scan, holding_policy,
+  store_policy,
 }
 import ./ledger { Instruction, Unmatched }
 import ./names { Name, Trimmed }
@@ -547,22 +548,17 @@ fn Model.any_event(self, edit rng: random.Rng, step: Int) -> Event {
       order: "A{orders}",
       items: List.filled_by(2, _ => any_order_item(edit rng)),
     })
-    1..=2 if @items.last_where(item => item.place is :customer(_)) is some(item) => :request(
-      Request {
-        date,
-        return_id: "R{returns}",
-        order: item.order,
-        early_refund: rng.below(2) == 0,
-        items: [RequestItem { ..any_request_item(edit rng), sku: item.sku }],
-      }
-    )
-    1..=3 => :request(Request {
-      date,
-      return_id: "R{returns}",
-      order: recent(edit rng, "A", orders),
-      early_refund: rng.below(2) == 0,
-      items: List.filled_by(1 + rng.below(2), _ => any_request_item(edit rng)),
-    })
+    1..=2 if @items.last_where(item => item.place is :customer(_)) is some(item) => {
+      early_refund = rng.below(2) == 0
+      wanted = RequestItem { ..any_request_item(edit rng), sku: item.sku }
+      request_for(@today, "R{returns}", [wanted], item.order, early_refund)
+    }
+    1..=3 => {
+      order = recent(edit rng, "A", orders)
+      early_refund = rng.below(2) == 0
+      items = List.filled_by(1 + rng.below(2), _ => any_request_item(edit rng))
+      request_for(@today, "R{returns}", items, order, early_refund)
+    }
     4 if @items.last_where(item => item.place is :returned_late) is some(item) =>
       scan(@today, item.return_id, scanned: item.last_day + rng.below(2))
     4..=5 => scan(@today, recent(edit rng, "R", returns), scanned: @today - rng.below(20))
@@ -723,16 +719,10 @@ fn late_return_of_hats(edit rng: random.Rng) -> List<Event> {
 
   var log: List<Event> = [
     :order(Order { date: day(0), order: "A", items: hats }),
-    request_for(1, "first", [RequestItem { sku: "hat", quantity: exchanged, exchange_for: "hat" }]),
+    request(1, "first", "hat", exchanged, exchange_for: "hat"),
     box(9, "first", "first", "hat", exchanged),
     inspection(9, "first", "hat", "new", exchanged),
-    :request(Request {
-      date: day(10),
-      return_id: "R",
-      order: "A",
-      items: wanted,
-      early_refund: rng.below(3) > 0,
-    }),
+    request_for(10, "R", wanted, early_refund: rng.below(3) > 0),
   ]
 
   var today = 15 + rng.below(35), waiting = List<Text>()
@@ -792,13 +782,12 @@ fn Model.any_sorting_event(self, edit rng: random.Rng, step: Int) -> Event {
         price: Amount.units(500 * rng.below(3)),
       }),
     })
-    _ if step < 10 => :request(Request {
-      date,
-      return_id: "R{returns}",
-      order: "A{rng.below(4)}",
-      early_refund: rng.below(2) == 0,
-      items: List.filled_by(3, _ => any_request_item(edit rng)),
-    })
+    _ if step < 10 => {
+      order = "A{rng.below(4)}"
+      early_refund = rng.below(2) == 0
+      items = List.filled_by(3, _ => any_request_item(edit rng))
+      request_for(@today, "R{returns}", items, order, early_refund)
+    }
     0..=1 => {
       var items = Map<Name, Quantity>()
       for _ in 0..2 { items.put(any_sku(edit rng), 1 + rng.below(5)) }
@@ -899,12 +888,7 @@ fn Model.any_mislabeled_event(self, edit rng: random.Rng, step: Int) -> Event {
       order: "A{step / 2}",
       items: List.filled_by(3, _ => OrderItem { ..any_order_item(edit rng), sku: "hat" }),
     })
-    _ if step < 7 => :request(Request {
-      date,
-      return_id: "R{step / 2}",
-      order: "A{step / 2}",
-      items: [RequestItem { sku: "hat", quantity: 3 }],
-    })
+    _ if step < 7 => request(@today, "R{step / 2}", "hat", 3, order: "A{step / 2}")
     0 => scan(@today, label, scanned: rng.below(@today + 1))
     1..=2 if not @held.is_empty() =>
       match_box(@today, @any_held_box(edit rng, step), "R{rng.below(3)}")

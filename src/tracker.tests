@@ -3,8 +3,8 @@ import ./events { NewTerms, OrderItem }
 import ./ledger { Instruction, Task }
 import ./policy { Amount, Money }
 import ./helpers {
-  box, change, day, early_request, exchange, hat_request, holding_policy, inspection, match_box,
-  order_of_hats, purchase, request, request_for, scan, store_policy,
+  box, change, day, holding_policy, inspection, match_box, order_of_hats, purchase, request,
+  request_for, scan, store_policy,
 }
 
 // Follows a log that begins with `purchase`.
@@ -43,13 +43,12 @@ test "a unit can't be on two returns" {
 }
 
 test "a request for an unknown order is declined" {
-  items: List<RequestItem> = [RequestItem { sku: "shirt" }]
-  tracker = track([:request(Request { date: day(1), return_id: "R", order: "Z", items })])
+  tracker = track([request(1, "R", "shirt", order: "Z")])
   expect tracker.oddities() == [:declined("shirt", 1, :unknown_order)]
 }
 
 test "a request can name its unit" {
-  expect track([request_for(1, "R", [RequestItem { sku: "shirt", unit: 2 }])]).unit(2).is_on("R")
+  expect track([request(1, "R", "shirt", unit: 2)]).unit(2).is_on("R")
   both = [RequestItem { sku: "shirt" }, RequestItem { sku: "shirt", unit: 1 }]
   expect track([request_for(1, "R", both)]).notices == []
 }
@@ -160,11 +159,11 @@ test "an inspection has to be of something that's waiting for one" {
 
 test "exchanges are followed into further returns, and end in one refund of the first price" {
   tracker = track([
-    exchange(10, "R", "radio", "clock"),
+    request(10, "R", "radio", exchange_for: "clock"),
     box(12, "B", "R", "radio"),
     inspection(13, "B", "radio", "new"),
     request(14, "again", "radio"),
-    exchange(27, "S", "clock", "lamp"),
+    request(27, "S", "clock", exchange_for: "lamp"),
     box(27, "C", "S", "clock"),
     inspection(28, "C", "clock", "new"),
     request(42, "T", "lamp"),
@@ -182,7 +181,7 @@ test "exchanges are followed into further returns, and end in one refund of the 
 
 test "an exchange whose grade earns a share is refunded that share, and not replaced" {
   tracker = track([
-    exchange(1, "R", "radio", "clock"),
+    request(1, "R", "radio", exchange_for: "clock"),
     box(2, "B", "R", "radio"),
     inspection(3, "B", "radio", "worn"),
   ])
@@ -191,7 +190,7 @@ test "an exchange whose grade earns a share is refunded that share, and not repl
 
 test "of an original and a replacement that are alike, the one with more time is returned" {
   tracker = track([
-    request_for(1, "R", [RequestItem { sku: "shirt", unit: 2, exchange_for: "shirt" }]),
+    request(1, "R", "shirt", unit: 2, exchange_for: "shirt"),
     box(9, "B", "R", "shirt"),
     inspection(10, "B", "shirt", "new"),
     request(29, "S", "shirt"),
@@ -203,19 +202,19 @@ test "an exchange takes the dearest too, but a cheaper unit with more time comes
   var tracker = Tracker.new(store_policy())
   log = [
     order_of_hats("A", [5.00, 20.00, 20.00, 50.00]),
-    request_for(1, "R", [RequestItem { sku: "hat", unit: 1, exchange_for: "hat" }]),
+    request(1, "R", "hat", unit: 1, exchange_for: "hat"),
     box(9, "B", "R", "hat"),
     inspection(9, "B", "hat", "new"),
-    exchange(10, "S", "hat", "cap"),
-    exchange(10, "T", "hat", "cap"),
-    exchange(10, "U", "hat", "cap"),
+    request(10, "S", "hat", exchange_for: "cap"),
+    request(10, "T", "hat", exchange_for: "cap"),
+    request(10, "U", "hat", exchange_for: "cap"),
   ]
   for event in log { tracker.record(event) }
   expect tracker.ledger.units.map(unit => unit.return_id() else "kept") == ["S", "U", "kept", "T"]
 }
 
 test "an early refund is charged again once, after the grace, and is due again if the goods come" {
-  var tracker = track([early_request(1, "R", "shirt"), scan(30, "R")])
+  var tracker = track([request(1, "R", "shirt", early_refund: true), scan(30, "R")])
   tracker.advance_to(day(40))
   expect tracker.tasks() == [:for_unit(0, :refund(20.00, :early))]
 
@@ -248,7 +247,7 @@ test "an inspection takes back what an early refund gave too much" {
 
   // The customer isn't charged for the warehouse's delay.
   tracker = track([
-    early_request(1, "R", "shirt"),
+    request(1, "R", "shirt", early_refund: true),
     box(arrival, "B", "R", "shirt"),
     inspection(90, "B", "shirt", grade),
   ])
@@ -257,7 +256,7 @@ test "an inspection takes back what an early refund gave too much" {
 
 test "a box with the wrong thing doesn't cover an early refund" {
   var tracker = track([
-    early_request(1, "R", "radio"),
+    request(1, "R", "radio", early_refund: true),
     box(3, "B", "R", "brick"),
     inspection(4, "B", "brick", "new"),
   ])
@@ -267,10 +266,10 @@ test "a box with the wrong thing doesn't cover an early refund" {
 
 test "an earlier return's deadline doesn't cut short the replacement's" {
   var tracker = track([
-    exchange(10, "R", "radio", "clock"),
+    request(10, "R", "radio", exchange_for: "clock"),
     box(12, "B", "R", "radio"),
     inspection(13, "B", "radio", "new"),
-    early_request(20, "S", "clock"),
+    request(20, "S", "clock", early_refund: true),
   ])
   tracker.advance_to(day(37))
   expect tracker.unit(3).has_early_refund()
@@ -295,8 +294,9 @@ test "staff are told when goods that they sent back as late turn out to be timel
 
 test "an early refund is charged again on the day after the policy's own grace" {
   grace_days = each(0, 3, 400)
-  var tracker =
-    track_under(Policy { ..store_policy(), grace_days }, [early_request(1, "R", "shirt")])
+  var tracker = track_under(Policy { ..store_policy(), grace_days }, [
+    request(1, "R", "shirt", early_refund: true),
+  ])
   tracker.advance_to(day(30 + grace_days))
   expect tracker.unit(1).has_early_refund()
   tracker.advance_to(day(31 + grace_days))
@@ -306,7 +306,7 @@ test "an early refund is charged again on the day after the policy's own grace" 
 test "a category's window can be longer than the store's, and a replacement's is as long" {
   rules = Policy { ..store_policy(), category_window_days: Map.of_pairs([("electronics", 500)]) }
   tracker = track_under(rules, [
-    exchange(500, "R", "radio", "clock"),
+    request(500, "R", "radio", exchange_for: "clock"),
     box(500, "B", "R", "radio"),
     inspection(501, "B", "radio", "new"),
   ])
@@ -323,10 +323,10 @@ fn strict_policy() -> Policy {
 test "a replacement keeps its order's window, grace and outcomes" {
   var tracker = track([
     new_terms(0, strict_policy()),
-    exchange(1, "R", "radio", "clock"),
+    request(1, "R", "radio", exchange_for: "clock"),
     box(2, "B", "R", "radio"),
     inspection(3, "B", "radio", "new"),
-    early_request(17, "S", "clock"),
+    request(17, "S", "clock", early_refund: true),
     scan(17, "S"),
     box(27, "C", "S", "clock"),
   ])
@@ -352,7 +352,7 @@ test "a window or a grace that outlasts the calendar never runs out" {
     Policy { ..store_policy(), window_days: Int.max_value() },
     Policy { ..store_policy(), grace_days: Int.max_value() },
   )
-  var tracker = track_under(rules, [early_request(1, "R", "shirt")])
+  var tracker = track_under(rules, [request(1, "R", "shirt", early_refund: true)])
   tracker.advance_to(Date { year: 9999, month: 12, day: 31 })
   expect tracker.tasks() == [:for_unit(0, :refund(20.00, :early))]
 }
@@ -361,7 +361,7 @@ test "a short box holds the unit that was refunded early, and not a free one tha
   hats = [OrderItem { sku: "hat", price: 0.00 }, OrderItem { sku: "hat", price: 8.00 }]
   var tracker = Tracker.new(store_policy())
   tracker.record(:order(Order { date: day(0), order: "A", items: hats }))
-  tracker.record(early_request(1, "R", "hat", 2))
+  tracker.record(request(1, "R", "hat", 2, early_refund: true))
   tracker.record(box(2, "B", "R", "hat"))
   tracker.advance_to(day(90))
   expect tracker.tasks() == [:for_unit(1, :refund(8.00, :early))]
@@ -379,7 +379,7 @@ test "a scan from before the order doesn't make a late return timely" {
 
 test "a stray scan from before a replacement was sent isn't its handover" {
   tracker = track([
-    exchange(1, "R", "radio", "clock"),
+    request(1, "R", "radio", exchange_for: "clock"),
     scan(2, "S"),
     box(3, "B", "R", "radio"),
     inspection(3, "B", "radio", "new"),
@@ -398,7 +398,7 @@ test "a scan from before the order doesn't hide one in the window, whichever is 
 test "a short box isn't sent back as late because its scan was logged after it" {
   both = [RequestItem { sku: "shirt", unit: 1 }, RequestItem { sku: "shirt", unit: 2 }]
   tracker = track([
-    request_for(1, "R", [RequestItem { sku: "shirt", unit: 2, exchange_for: "shirt" }]),
+    request(1, "R", "shirt", unit: 2, exchange_for: "shirt"),
     box(9, "B", "R", "shirt"),
     inspection(9, "B", "shirt", "new"),  // Unit 2's window now ends on day 39.
     request_for(19, "S", both),
@@ -411,10 +411,10 @@ test "a short box isn't sent back as late because its scan was logged after it" 
 
 test "a unit that loses its goods within its grace is missing until the grace runs out" {
   var tracker = track([
-    exchange(1, "R", "shirt", "shirt"),
+    request(1, "R", "shirt", exchange_for: "shirt"),
     box(9, "B", "R", "shirt"),
     inspection(9, "B", "shirt", "new"),  // Unit 1's window now ends on day 39.
-    early_request(10, "S", "shirt", 2),
+    request(10, "S", "shirt", 2, early_refund: true),
     box(40, "C", "S", "shirt"),
     scan(40, "S", scanned: 8),
     inspection(49, "C", "shirt", "new"),
@@ -432,7 +432,7 @@ test "a unit that loses its goods within its grace is missing until the grace ru
 
 test "the first grade goes to the timely unit in a box, though its scan was logged after the box" {
   tracker = track([
-    exchange(1, "R", "shirt", "shirt"),
+    request(1, "R", "shirt", exchange_for: "shirt"),
     box(9, "B", "R", "shirt"),
     inspection(9, "B", "shirt", "new"),
     request(10, "S", "shirt", 2),
@@ -460,14 +460,7 @@ fn two_hats_taken_for_replacements() -> Tracker {
     RequestItem { sku: "hat", quantity: 4 },
     RequestItem { sku: "hat", unit: 5, exchange_for: "cap" },
   ]
-  tracker.record(:request(Request {
-    date: day(10),
-    return_id: "S",
-    order: "A",
-    items,
-    early_refund: true,
-  }))
-
+  tracker.record(request_for(10, "S", items, early_refund: true))
   tracker.record(box(40, "C", "S", "hat", 2))
   tracker
 }
@@ -519,15 +512,7 @@ fn like_hats_on_a_return(edit rng: random.Rng) -> Tracker {
   }
 
   rng.shuffle(edit wanted)
-  early_refund = rng.below(2) == 0
-  tracker.record(:request(Request {
-    date: day(10),
-    return_id: "R",
-    order: "A",
-    items: wanted,
-    early_refund,
-  }))
-
+  tracker.record(request_for(10, "R", wanted, early_refund: rng.below(2) == 0))
   tracker
 }
 
@@ -579,7 +564,10 @@ test "of like items, the customer is refunded for the dearest that could have co
   var tracker = Tracker.new(store_policy())
   tracker.record(order_of_hats("A", prices))
   tracker.record(
-    each(request(1, "R", "hat", prices.size), early_request(1, "R", "hat", prices.size))
+    each(
+      request(1, "R", "hat", prices.size),
+      request(1, "R", "hat", prices.size, early_refund: true),
+    )
   )
   tracker.record(box(2, "B", "R", "hat", in_box))
   tracker.record(inspection(3, "B", "hat", "new", as_new))
@@ -686,7 +674,7 @@ test "held goods never go to a replacement that was sent after they came, timely
   var tracker = track_under(holding_policy(), [
     box(8, "X", none, "shirt", 2),
     inspection(8, "X", "shirt", "new", 2),
-    exchange(8, "R", "shirt", "shirt"),
+    request(8, "R", "shirt", exchange_for: "shirt"),
     box(9, "B", "R", "shirt"),
     inspection(9, "B", "shirt", "new"),  // Unit 1's window now opens on day 9.
     request(10, "S", "shirt", 2),
@@ -703,7 +691,7 @@ test "held goods never go to a replacement that was sent after they came, timely
 test "a match that makes a unit timely in another box puts it first for that box's grades" {
   all = [RequestItem { sku: "shirt", quantity: 2 }, RequestItem { sku: "radio" }]
   tracker = track_under(Policy { ..store_policy(), hold_days: 60 }, [
-    exchange(1, "R", "shirt", "shirt"),
+    request(1, "R", "shirt", exchange_for: "shirt"),
     box(8, "X", none, "radio"),
     box(9, "B", "R", "shirt"),
     inspection(9, "B", "shirt", "new"),
@@ -722,8 +710,8 @@ test "an inspection is refused if any unit that it reaches has terms that lack t
     order_of_hats("B", [50.00]),
     new_terms(0, Policy { ..strict_policy(), hold_days: 1 }),
     order_of_hats("C", [20.00]),
-    hat_request(0, "R", "B"),
-    hat_request(0, "S", "C"),
+    request(0, "R", "hat", order: "B"),
+    request(0, "S", "hat", order: "C"),
     box(0, "X", "S", "hat", 2),
     match_box(0, "X", "R"),
   ])
@@ -737,7 +725,7 @@ test "an inspection is refused if any unit that it reaches has terms that lack t
 
 test "a change doesn't reach a unit that its return settled, even once it's on another" {
   var tracker = track([
-    exchange(1, "R", "radio", "radio"),
+    request(1, "R", "radio", exchange_for: "radio"),
     box(2, "B", "R", "radio"),
     inspection(2, "B", "radio", each("new", "worn", "broken")),
   ])
@@ -758,8 +746,10 @@ test "a return is known to a change once it's requested, even if that was declin
 }
 
 test "a change doesn't put off the charge for an early refund whose goods never came" {
-  var tracker =
-    track([early_request(1, "R", "radio"), change(each(2, 24, 25, 90), "R", "radio", "clock")])
+  var tracker = track([
+    request(1, "R", "radio", early_refund: true),
+    change(each(2, 24, 25, 90), "R", "radio", "clock"),
+  ])
   tracker.record(change(90, "R", "radio", none))
   expect tracker.ledger.instructions[1..]
     == [Instruction { date: day(25), task: :for_unit(2, :charge_again(50.00, :never_came)) }]
@@ -769,7 +759,10 @@ test "a change doesn't put off the charge for an early refund whose goods never 
 test "returns that a label's scan would reopen take their place among those that goods could be" {
   var tracker = Tracker.new(holding_policy())
   for number in 1..=5 { tracker.record(order_of_hats("A{number}", [20.00])) }
-  for number in 1..=5 { tracker.record(hat_request(4, "R{number}", "A{number}")) }
+  for number in 1..=5 {
+    tracker.record(request(4, "R{number}", "hat", order: "A{number}"))
+  }
+
   tracker.record(scan(29, "unknown"))
   for number in [2, 4] {
     tracker.record(box(32, "X{number}", "R{number}", "hat"))
@@ -784,7 +777,7 @@ test "returns that a label's scan would reopen take their place among those that
 test "a scan that a match carried over to a return doesn't carry on by that return's label" {
   var tracker = Tracker.new(holding_policy())
   for name in ["A", "B"] { tracker.record(order_of_hats(name, [20.00])) }
-  for name in ["A", "B"] { tracker.record(hat_request(4, name, name)) }
+  for name in ["A", "B"] { tracker.record(request(4, name, "hat", order: name)) }
   log = [
     scan(29, "unknown"),
     box(33, "X", "unknown", "hat"),
