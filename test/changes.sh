@@ -2,18 +2,9 @@
 # Changes a return of the largest quantity that a line can have, as a whole and then by unit. Then
 # changes each of 50,000 returns, which would take minutes if each change searched every unit.
 set -eu
+. "$(dirname "$0")/helpers.sh"
 
 echo '{"window_days": 30, "grace_days": 10, "outcomes": {"new": "accept"}}' > policy.json
-
-# Prints a line so many times, with its number in place of every #.
-repeat() {
-  seq "$1" | sed "s|.*|$(printf '%s' "$2" | tr '#' '&')|"
-}
-
-expect_count() {
-  count=$(grep -cF -- "$2" out || true)
-  [ "$count" = "$1" ] || { echo "expected $1 lines with '$2', but got $count"; exit 1; }
-}
 
 {
   cat <<'END'

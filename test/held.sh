@@ -3,18 +3,9 @@
 # each row searched every return. Does so again with late returns that the boxes' own labels' scans
 # would reopen. Then matches the largest quantity that a line can have.
 set -eu
+. "$(dirname "$0")/helpers.sh"
 
 echo '{"window_days": 30, "grace_days": 10, "hold_days": 14, "outcomes": {"new": "accept"}}' > policy.json
-
-# Prints a line so many times, with its number in place of every #.
-repeat() {
-  seq "$1" | sed "s|.*|$(printf '%s' "$2" | tr '#' '&')|"
-}
-
-expect_count() {
-  count=$(grep -cF -- "$2" out || true)
-  [ "$count" = "$1" ] || { echo "expected $1 lines with '$2', but got $count"; exit 1; }
-}
 
 {
   repeat 50000 '{"date":"2026-01-01","type":"order","order":"A#","items":[{"sku":"hat","price":5}]}'

@@ -3,6 +3,7 @@
 # box is taken to hold those, until a scan shows that the originals were timely. Each hat is graded
 # on its own line, which would take minutes if every grade searched the whole return.
 set -eu
+. "$(dirname "$0")/helpers.sh"
 
 echo '{"window_days": 30, "grace_days": 10, "outcomes": {"new": "accept"}}' > policy.json
 
@@ -16,13 +17,8 @@ echo '{"window_days": 30, "grace_days": 10, "outcomes": {"new": "accept"}}' > po
 {"date":"2026-02-15","type":"box","box":"X2","return":"R2","items":{"hat":60000}}
 {"date":"2026-02-15","type":"scan","return":"R2","scanned":"2026-01-08"}
 END
-  seq 60000 | sed 's|.*|{"date":"2026-02-15","type":"inspection","box":"X2","sku":"hat","grade":"new"}|'
+  repeat 60000 '{"date":"2026-02-15","type":"inspection","box":"X2","sku":"hat","grade":"new"}'
 } | "$PROGRAM" policy.json --today 2026-02-15 > out
-
-expect_count() {
-  count=$(grep -cF -- "$2" out || true)
-  [ "$count" = "$1" ] || { echo "expected $1 lines with '$2', but got $count"; exit 1; }
-}
 
 expect_count 40000 'refund 5.00'
 expect_count 40000 'not in box X2'
