@@ -1,4 +1,4 @@
-import ./helpers { day }
+import ./helpers { day, later_policy, new_policy }
 
 test "each kind of line is read" {
   expect parse(
@@ -25,6 +25,11 @@ test "each kind of line is read" {
     == :box(Parcel { date: day(4), box: "B", items: Map.of_pairs([("hat", 2)]) })
   expect parse(`{"date":"2026-01-06","type":"inspection","box":"B","sku":"hat","grade":"new"}`)
     == :inspection(Inspection { date: day(5), box: "B", sku: "hat", grade: "new" })
+  expect parse("""
+    \{"type":"policy","date":"2026-01-06","terms":\{"window_days":60,"grace_days":0,"hold_days":5,
+     "outcomes":\{"new":"accept","worn":\{"refund_percent":50},"stained":"send_back"}}}
+    """)
+    == new_policy(5, Policy { ..later_policy(), hold_days: 5 })
   expect parse(`{"date":"2026-01-07","type":"match","box":"B","return":"R"}`)
     == :match(Match { date: day(6), box: "B", return_id: "R" })
   expect parse(`{"date":"2026-01-07","type":"release","box":"B"}`)

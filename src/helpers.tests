@@ -1,6 +1,6 @@
 import time { Date }
 import ./events {
-  Event, Inspection, Match, NewWish, Order, OrderItem, Parcel, Quantity, Release, Request,
+  Event, Inspection, Match, NewTerms, NewWish, Order, OrderItem, Parcel, Quantity, Release, Request,
   RequestItem, Scan,
 }
 import ./names { Name }
@@ -26,6 +26,19 @@ pub fn store_policy() -> Policy {
 }
 
 pub fn holding_policy() -> Policy { Policy { ..store_policy(), hold_days: 14 } }
+
+// A policy with a longer window, no grace, and other grades.
+pub fn later_policy() -> Policy {
+  Policy {
+    window_days: 60,
+    grace_days: 0,
+    outcomes: Map.of_pairs([
+      ("new", :accept),
+      ("worn", :refund_percent(50)),
+      ("stained", :send_back),
+    ]),
+  }
+}
 
 // Order A, on day 0. Units 1 and 2 are shirts, and unit 3 is a radio, which has a shorter window.
 pub fn purchase() -> Event {
@@ -89,6 +102,10 @@ pub fn mixed_box(on: Int, name: Str, return_id: Text?, items: List<(Name, Quanti
 
 pub fn inspection(on: Int, box_name: Str, sku: Str, grade: Str, quantity: Quantity = 1) -> Event {
   :inspection(Inspection { date: day(on), box: box_name, sku, grade, quantity })
+}
+
+pub fn new_policy(on: Int, policy: Policy) -> Event {
+  :policy(NewTerms { date: day(on), terms: policy })
 }
 
 pub fn match_box(on: Int, box_name: Str, return_id: Str) -> Event {

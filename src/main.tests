@@ -3,8 +3,8 @@ import json
 import server/scenarios { CommandResult, run_command, start_command }
 import ./events { Event, Order, OrderItem, Quantity }
 import ./helpers {
-  box, change, day, holding_policy, match_box, mixed_box, inspection, order_of_hats, purchase,
-  release, request, scan, store_policy,
+  box, change, day, holding_policy, match_box, later_policy, mixed_box, new_policy, inspection,
+  order_of_hats, purchase, release, request, scan, store_policy,
 }
 import ./policy { Policy }
 
@@ -27,6 +27,20 @@ fn lines_of(entries: [Event]) -> Text { entries.map(event => "{json.encode(event
 
 // A log that begins with `purchase`.
 fn log_of(entries: [Event]) -> Text { lines_of([purchase()]) + lines_of(entries) }
+
+// Runs a log under the policy that holds goods for 14 days.
+fn run_holding(today: Str, entries: [Event]) -> CommandResult {
+  run_command("holding --today {today}", input: lines_of(entries))
+}
+
+// The rows of one section of a report, with a bar between columns.
+fn rows_of(ran: CommandResult, title: Str) -> List<Text> {
+  expect ran.exit_code == 0
+  (_, some(rest)) = ran.stdout.cut_text("\n{title}\n") else return []
+  rest.cut_text("\n\n").0.lines().map(row => {
+    row.split_text("  ").filter(cell => not cell.is_empty()).map(cell => cell.trim()).join(" | ")
+  })
+}
 
 fn refusal(message: Str) -> CommandResult {
   CommandResult { exit_code: 1, stderr: "returns: {message}\n" }
@@ -239,23 +253,19 @@ test "an item takes the dearest units, and its instructions go by their numbers"
   })
 }
 
-// Orders A and B, of a hat each, with new terms between them. Both are refunded early.
-fn log_with_new_terms() -> Text {
-  outcomes = `{"new":"accept","worn":{"refund_percent":50},"stained":"send_back"}`
-  terms = `{"window_days":60,"grace_days":0,"outcomes":` + outcomes + "}"
-  lines_of([order_of_hats("A", [20.00])])
-    + `{"type":"policy","date":"2026-01-01","terms":`
-    + terms
-    + "}\n"
-    + lines_of([
-      order_of_hats("B", [20.00]),
-      request(4, "R1", "hat", early_refund: true),
-      request(4, "R2", "hat", order: "B", early_refund: true),
-    ])
+// Orders A and B, of a hat each, with a new policy between them. Both are refunded early.
+fn log_with_new_policy() -> Text {
+  lines_of([
+    order_of_hats("A", [20.00]),
+    new_policy(0, later_policy()),
+    order_of_hats("B", [20.00]),
+    request(4, "R1", "hat", early_refund: true),
+    request(4, "R2", "hat", order: "B", early_refund: true),
+  ])
 }
 
 test "each order has the window and the grace of its own terms" with scenarios {
-  log = log_with_new_terms()
+  log = log_with_new_policy()
   expected = """
     Instructions
     1  2026-01-05  A/1  refund 20.00        early, before the goods came
@@ -273,7 +283,7 @@ test "each order has the window and the grace of its own terms" with scenarios {
 }
 
 fn log_with_grades(first: Str, second: Str) -> Text {
-  log_with_new_terms() + lines_of([
+  log_with_new_policy() + lines_of([
     box(8, "X1", "R1", "hat"),
     box(8, "X2", "R2", "hat"),
     inspection(8, "X1", "hat", first),
@@ -356,20 +366,6 @@ test "a unit that loses its goods after its grace is charged again that day" wit
     """
   with_tool(() => {
     expect run_command("policy --today 2026-02-21", input: log).stdout.contains(expected)
-  })
-}
-
-// Runs a log under the policy that holds goods for 14 days.
-fn run_holding(today: Str, entries: [Event]) -> CommandResult {
-  run_command("holding --today {today}", input: lines_of(entries))
-}
-
-// The rows of one section of a report, with a bar between columns.
-fn rows_of(ran: CommandResult, title: Str) -> List<Text> {
-  expect ran.exit_code == 0
-  (_, some(rest)) = ran.stdout.cut_text("\n{title}\n") else return []
-  rest.cut_text("\n\n").0.lines().map(row => {
-    row.split_text("  ").filter(cell => not cell.is_empty()).map(cell => cell.trim()).join(" | ")
   })
 }
 
@@ -632,16 +628,17 @@ test "a match asks for a new box for the unit that it reopens and leaves without
   })
 }
 
-// Box X1 is logged before terms that hold goods, and X2 after them.
+// Box X1 is logged before a policy that holds goods, and X2 after it.
 fn log_that_starts_holding(rest: [Event]) -> Text {
-  outcomes = `{"new":"accept","worn":{"refund_percent":50},"stained":"send_back"}`
-  lines_of([order_of_hats("A", [20.00]), request(4, "R1", "hat"), box(7, "X1", none, "hat")])
-    + `{"type":"policy","date":"2026-01-08","terms":`
-    + `{"window_days":60,"grace_days":0,"hold_days":5,"outcomes":`
-    + outcomes
-    + "}}\n"
-    + lines_of([box(7, "X2", none, "hat"), inspection(7, "X2", "hat", "stained")])
-    + lines_of(rest)
+  first: List<Event> = [
+    order_of_hats("A", [20.00]),
+    request(4, "R1", "hat"),
+    box(7, "X1", none, "hat"),
+    new_policy(7, Policy { ..later_policy(), hold_days: 5 }),
+    box(7, "X2", none, "hat"),
+    inspection(7, "X2", "hat", "stained"),
+  ]
+  lines_of(first + rest)
 }
 
 test "new terms hold goods for an earlier order, whose own terms then grade them" with scenarios {
@@ -1184,9 +1181,8 @@ test "the example gives its report" with scenarios {
 }
 
 test "a longer grace doesn't repeat or renumber the example's charge" with scenarios {
-  terms = json.encode(Policy { ..store_policy(), grace_days: 40 })
   var lines = example_log.utf8_lossy().lines().map(line => "{line}")
-  lines.insert(2, `{"type":"policy","date":"2026-01-06","terms":` + terms + "}")
+  lines.insert(2, json.encode(new_policy(5, Policy { ..store_policy(), grace_days: 40 })))
   with_tool(() => {
     expect run_command("policy --today 2026-02-22", input: lines.join("\n")).stdout.bytes
       == example_report

@@ -3,11 +3,11 @@
 import random
 import time
 import ./events {
-  Event, Inspection, NewTerms, NewWish, Order, OrderItem, Parcel, Quantity, Request, RequestItem,
+  Event, Inspection, NewWish, Order, OrderItem, Parcel, Quantity, Request, RequestItem,
 }
 import ./helpers {
-  box, change, day, inspection, match_box, release, request, request_for, scan, holding_policy,
-  store_policy,
+  box, change, day, inspection, match_box, new_policy, release, request, request_for, scan,
+  holding_policy, store_policy,
 }
 import ./ledger { Instruction, Unmatched }
 import ./names { Name, Trimmed }
@@ -529,7 +529,7 @@ fn Model.any_event(self, edit rng: random.Rng, step: Int) -> Event {
   if rng.below(25) == 0 {
     var terms = any_policy(edit rng)
     terms.outcomes.swap_remove(grades[rng.below(grades.size)])
-    return :policy(NewTerms { date, terms })
+    return new_policy(@today, terms)
   }
 
   if not @held.is_empty() and rng.below(20) == 0 {
@@ -770,10 +770,8 @@ fn Model.any_sorting_event(self, edit rng: random.Rng, step: Int) -> Event {
   date = day(@today)
   returns = @known_returns.size
   match rng.below(15) {
-    _ if step == 2 => :policy(NewTerms {
-      date,
-      terms: Policy { ..any_policy(edit rng), hold_days: @policy.hold_days },
-    })
+    _ if step == 2 =>
+      new_policy(@today, Policy { ..any_policy(edit rng), hold_days: @policy.hold_days })
     _ if step < 5 => :order(Order {
       date,
       order: "A{@items.count(item => item.number == 1)}",
@@ -1012,7 +1010,7 @@ test "new terms change nothing for the orders that were logged before them" (see
   for at, event in log {
     if at == change_at {
       earlier = changed.ledger.units.size
-      changed.record(:policy(NewTerms { date: event.date(), terms }))
+      changed.record(new_policy(time.days_between(day(0), event.date()), terms))
     }
 
     unchanged.record(event)

@@ -1,10 +1,10 @@
 import random
-import ./events { NewTerms, OrderItem }
+import ./events { OrderItem }
 import ./ledger { Instruction, Task }
 import ./policy { Amount, Money }
 import ./helpers {
-  box, change, day, holding_policy, inspection, match_box, order_of_hats, purchase, request,
-  request_for, scan, store_policy,
+  box, change, day, holding_policy, inspection, match_box, new_policy, order_of_hats, purchase,
+  request, request_for, scan, store_policy,
 }
 
 // Follows a log that begins with `purchase`.
@@ -314,15 +314,13 @@ test "a category's window can be longer than the store's, and a replacement's is
   expect tracker.unit(3).window.last_day() == day(1001)
 }
 
-fn new_terms(on: Int, terms: Policy) -> Event { :policy(NewTerms { date: day(on), terms }) }
-
 fn strict_policy() -> Policy {
   Policy { window_days: 0, grace_days: 0, outcomes: Map.of_pairs([("stained", :send_back)]) }
 }
 
 test "a replacement keeps its order's window, grace and outcomes" {
   var tracker = track([
-    new_terms(0, strict_policy()),
+    new_policy(0, strict_policy()),
     request(1, "R", "radio", exchange_for: "clock"),
     box(2, "B", "R", "radio"),
     inspection(3, "B", "radio", "new"),
@@ -341,7 +339,7 @@ test "a replacement keeps its order's window, grace and outcomes" {
 test "unmatched goods may have any grade that's been named so far" {
   var tracker = track([request(1, "R", "shirt"), box(2, "B", "R", "shirt", 3)])
   expect tracker.record(inspection(2, "B", "shirt", "stained")) fails :unknown_grade("stained")
-  tracker.record(new_terms(2, strict_policy()))
+  tracker.record(new_policy(2, strict_policy()))
   expect tracker.record(inspection(2, "B", "shirt", "stained", 2)) fails :grade_not_in_terms(_, _)
   for grade in ["new", "stained", "worn"] { tracker.record(inspection(2, "B", "shirt", grade)) }
   expect tracker.tasks()[1..] == [:for_unit(0, :refund(20.00, :graded("new")))]
@@ -639,10 +637,10 @@ test "a full box is graded alike, whether it or its scan is logged first" (seed:
 test "a box keeps the hold of its own day's terms, and holds that end together go in the order held" {
   var tracker = track_under(holding_policy(), [
     box(1, "Z", none, "hat"),
-    new_terms(2, Policy { ..store_policy(), hold_days: 1 }),
+    new_policy(2, Policy { ..store_policy(), hold_days: 1 }),
     box(2, "Y", none, "hat"),
     box(14, "X", none, "hat"),
-    new_terms(14, store_policy()),
+    new_policy(14, store_policy()),
   ])
   tracker.advance_to(day(90))
   ended = tracker.ledger.instructions.filter_map(each => if each.task is :send_back_held(goods, _) {
@@ -708,7 +706,7 @@ test "a match that makes a unit timely in another box puts it first for that box
 test "an inspection is refused if any unit that it reaches has terms that lack the grade" {
   var tracker = track_under(holding_policy(), [
     order_of_hats("B", [50.00]),
-    new_terms(0, Policy { ..strict_policy(), hold_days: 1 }),
+    new_policy(0, Policy { ..strict_policy(), hold_days: 1 }),
     order_of_hats("C", [20.00]),
     request(0, "R", "hat", order: "B"),
     request(0, "S", "hat", order: "C"),
