@@ -1,14 +1,15 @@
-// These tests run the real main on a simulated machine.
+// These tests run the real main on a simulated machine. Those here are about the command itself,
+// and those in cases/ use the same helpers for the store's rules, with a file for each topic.
 import json
 import server/scenarios { CommandResult, run_command, start_command }
-import ./events { Event, Order, OrderItem, Quantity }
+import ./events { Event, Order, OrderItem }
 import ./helpers {
-  box, change, day, holding_policy, match_box, later_policy, mixed_box, new_policy, inspection,
-  order_of_hats, purchase, release, request, scan, store_policy,
+  box, change, day, holding_policy, inspection, later_policy, match_box, new_policy, order_of_hats,
+  purchase, request, scan, store_policy,
 }
 import ./policy { Policy }
 
-fn with_tool(scene: fn()) {
+pub fn with_tool(scene: fn()) {
   rules = json.encode(store_policy())
   scenarios.run(
     main,
@@ -23,18 +24,20 @@ fn with_tool(scene: fn()) {
   )
 }
 
-fn lines_of(entries: [Event]) -> Text { entries.map(event => "{json.encode(event)}\n").join("") }
+pub fn lines_of(entries: [Event]) -> Text {
+  entries.map(event => "{json.encode(event)}\n").join("")
+}
 
 // A log that begins with `purchase`.
-fn log_of(entries: [Event]) -> Text { lines_of([purchase()]) + lines_of(entries) }
+pub fn log_of(entries: [Event]) -> Text { lines_of([purchase()]) + lines_of(entries) }
 
 // Runs a log under the policy that holds goods for 14 days.
-fn run_holding(today: Str, entries: [Event]) -> CommandResult {
+pub fn run_holding(today: Str, entries: [Event]) -> CommandResult {
   run_command("holding --today {today}", input: lines_of(entries))
 }
 
 // The rows of one section of a report, with a bar between columns.
-fn rows_of(ran: CommandResult, title: Str) -> List<Text> {
+pub fn rows_of(ran: CommandResult, title: Str) -> List<Text> {
   expect ran.exit_code == 0
   (_, some(rest)) = ran.stdout.cut_text("\n{title}\n") else return []
   rest.cut_text("\n\n").0.lines().map(row => {
@@ -42,7 +45,7 @@ fn rows_of(ran: CommandResult, title: Str) -> List<Text> {
   })
 }
 
-fn refusal(message: Str) -> CommandResult {
+pub fn refusal(message: Str) -> CommandResult {
   CommandResult { exit_code: 1, stderr: "returns: {message}\n" }
 }
 
@@ -369,265 +372,6 @@ test "a unit that loses its goods after its grace is charged again that day" wit
   })
 }
 
-// A hat is refunded early, and comes back worn on Jan 30, with no label.
-fn hat_with_no_label() -> List<Event> {
-  [
-    order_of_hats("A", [20.00]),
-    request(4, "R1", "hat", early_refund: true),
-    box(29, "X1", none, "hat"),
-    inspection(29, "X1", "hat", "worn"),
-  ]
-}
-
-test "unmatched goods are held to the hold's last day, and the grace runs on" with scenarios {
-  expected: List<Text> = [
-    "1 | 2026-01-05 | A/1 | refund 20.00 | early, before the goods came",
-    "2 | 2026-01-30 | box X1 | hold 1 x hat | no return label",
-    "3 | 2026-02-11 | A/1 | charge again 20.00 | the goods never came",
-    "4 | 2026-02-14 | box X1 | send back 1 x hat | the hold ended",
-  ]
-  (today, count) = each(("2026-01-30", 2), ("2026-02-13", 3), ("2026-02-14", 4))
-  with_tool(() => {
-    expect rows_of(run_holding(today, hat_with_no_label()), "Instructions") == expected[..count]
-  })
-}
-
-test "holds end after that day's charges, and before its log lines" with scenarios {
-  entries = [
-    order_of_hats("A", [20.00]),
-    request(4, "R1", "hat", early_refund: true),
-    box(25, "X1", none, "brick"),
-    mixed_box(26, "X2", none, [("sock", 2), ("brick", 1)]),
-    box(41, "X3", none, "sock"),
-  ]
-  with_tool(() => {
-    ran = run_holding("2026-02-11", entries)
-    expect rows_of(ran, "Instructions")[4..] == [
-      "5 | 2026-02-10 | box X1 | send back 1 x brick | the hold ended",
-      "6 | 2026-02-11 | A/1 | charge again 20.00 | the goods never came",
-      "7 | 2026-02-11 | box X2 | send back 2 x sock | the hold ended",
-      "8 | 2026-02-11 | box X2 | send back 1 x brick | the hold ended",
-      "9 | 2026-02-11 | box X3 | hold 1 x sock | no return label",
-    ]
-    expect rows_of(ran, "Held") == ["X3 | 1 x sock | until 2026-02-25 | no return expects it"]
-  })
-}
-
-test "a release sends back all that's held from a box, once" with scenarios {
-  entries = [mixed_box(0, "X1", "R1", [("sock", 2), ("brick", 1)]), box(0, "X2", none, "hat")]
-  with_tool(() => {
-    expect rows_of(run_holding("2026-01-16", entries + [release(14, "X1")]), "Instructions")[3..]
-      == [
-        "4 | 2026-01-15 | box X1 | send back 2 x sock | released",
-        "5 | 2026-01-15 | box X1 | send back 1 x brick | released",
-        "6 | 2026-01-16 | box X2 | send back 1 x hat | the hold ended",
-      ]
-    expect run_holding("2026-01-16", entries + [release(1, "X1"), release(1, "X1")])
-      == refusal("line 4: nothing is held from box X1")
-    expect run_holding("2026-01-16", entries + [release(15, "X1")])
-      == refusal("line 3: nothing is held from box X1")
-  })
-}
-
-test "a match settles graded goods that day, up to the hold's last" with scenarios {
-  with_tool(() => {
-    early = run_holding("2026-02-03", hat_with_no_label() + [match_box(33, "X1", "R1")])
-    expect rows_of(early, "Instructions")[2..]
-      == ["3 | 2026-02-03 | A/1 | charge again 6.00 | graded worn"]
-    expect rows_of(early, "Units") == ["A/1 | hat | refunded | 14.00 of 20.00"]
-    expect not early.stdout.contains("Held")
-
-    last = run_holding("2026-02-14", hat_with_no_label() + [match_box(43, "X1", "R1")])
-    expect rows_of(last, "Instructions")[2..] == [
-      "3 | 2026-02-11 | A/1 | charge again 20.00 | the goods never came",
-      "4 | 2026-02-13 | A/1 | refund 14.00 | graded worn",
-    ]
-    expect run_holding("2026-02-14", hat_with_no_label() + [match_box(44, "X1", "R1")])
-      == refusal("line 5: nothing is held from box X1")
-  })
-}
-
-fn box_of_two_returns() -> List<Event> {
-  [
-    order_of_hats("A", [20.00]),
-    order_of_hats("B", [50.00]),
-    request(4, "R1", "hat"),
-    request(4, "R2", "hat", order: "B"),
-    mixed_box(8, "X1", "R1", [("hat", 2), ("brick", 1)]),
-  ]
-}
-
-test "a box's grades go to its units in the usual order, whatever their return" with scenarios {
-  entries = box_of_two_returns() + [
-    match_box(9, "X1", "R2"),
-    inspection(10, "X1", "hat", "new"),
-    inspection(10, "X1", "hat", "worn"),
-    release(11, "X1"),
-  ]
-  with_tool(() => {
-    expect rows_of(run_holding("2026-01-12", entries), "Instructions") == [
-      "1 | 2026-01-09 | box X1 | hold 1 x hat | not expected on R1",
-      "2 | 2026-01-09 | box X1 | hold 1 x brick | not expected on R1",
-      "3 | 2026-01-11 | B/1 | refund 50.00 | graded new",
-      "4 | 2026-01-11 | A/1 | refund 14.00 | graded worn",
-      "5 | 2026-01-12 | box X1 | send back 1 x brick | released",
-    ]
-    expect run_holding("2026-01-12", entries + [release(11, "X1")])
-      == refusal("line 10: nothing is held from box X1")
-    expect run_holding("2026-01-12", box_of_two_returns() + [match_box(9, "X1", "R1")])
-      == refusal("line 6: return R1 expects nothing that's held from box X1")
-  })
-}
-
-// A box for R1 comes before any request, and before order F.
-fn box_before_six_requests() -> List<Event> {
-  orders: List<Text> = ["A", "B", "C", "D", "E", "F"]
-  var entries = orders[..5].map(order => order_of_hats(order, [20.00]))
-  entries.extend([box(2, "X1", "R1", "hat"), order_of_hats("F", [20.00], on: 3)])
-  for at, order in orders { entries.push(request(4, "R{at + 1}", "hat", order: order)) }
-  entries
-}
-
-test "a later request takes no held goods, and a later order can't be matched" with scenarios {
-  entries = box_before_six_requests()
-  with_tool(() => {
-    expect run_holding("2026-01-05", entries).stdout.count("authorized") == 6
-    expect run_holding("2026-01-05", entries + [match_box(4, "X1", "R6")])
-      == refusal("line 14: return R6 expects nothing that's held from box X1")
-    expect run_holding("2026-01-05", entries + [match_box(4, "X1", "R9")])
-      == refusal("line 14: return R9 hasn't been requested")
-  })
-}
-
-test "a matched box is late by the day that it came, unless a scan says otherwise" with scenarios {
-  (scans, instruction, timing): (List<Event>, Text, Text) = each(
-    ([], "send back hat | handed over late", "late"),
-    ([scan(29, "R1")], "refund 20.00 | graded new", "timely"),
-  )
-  var entries: List<Event> = [order_of_hats("A", [20.00, 20.00]), request(4, "R1", "hat", 2)]
-  entries.extend(scans)
-  entries.extend([
-    box(32, "X1", none, "hat"),
-    inspection(32, "X1", "hat", "new"),
-    match_box(34, "X1", "R1"),
-  ])
-  with_tool(() => {
-    ran = run_holding("2026-02-04", entries)
-    expect rows_of(ran, "Instructions")[1..] == ["2 | 2026-02-04 | A/1 | {instruction}"]
-    expect rows_of(ran, "Units")[1]
-      == "A/2 | hat | missing | R1 for a refund, {timing}, not in box X1"
-  })
-}
-
-// Two returns come in one box with R1's label, after their windows, and it's matched to R2.
-fn late_box_of_two_returns(before_it_came: [Event]) -> List<Event> {
-  var entries: List<Event> = [
-    order_of_hats("A", [20.00]),
-    order_of_hats("B", [20.00]),
-    request(4, "R1", "hat"),
-    request(4, "R2", "hat", order: "B"),
-  ]
-  entries.extend(before_it_came)
-  entries.extend([
-    box(33, "X1", "R1", "hat", 2),
-    inspection(33, "X1", "hat", "new", 2),
-    match_box(34, "X1", "R2"),
-  ])
-  entries
-}
-
-test "a scan of a box's label counts for the return that the box is matched to" with scenarios {
-  with_tool(() => {
-    ran = run_holding("2026-02-04", late_box_of_two_returns([scan(29, "R1")]))
-    expect rows_of(ran, "Instructions")[2..] == ["3 | 2026-02-04 | B/1 | refund 20.00 | graded new"]
-    expect rows_of(ran, "Notices") == []
-  })
-}
-
-test "a label's scan doesn't carry over if it's logged after the match" with scenarios {
-  with_tool(() => {
-    ran = run_holding("2026-02-04", late_box_of_two_returns([]) + [scan(34, "R1", scanned: 29)])
-    expect rows_of(ran, "Instructions")[2..]
-      == ["3 | 2026-02-04 | B/1 | send back hat | handed over late"]
-    expect rows_of(ran, "Units") == [
-      "A/1 | hat | reopened | R1 for a refund, timely after all, but was sent back",
-      "B/1 | hat | sent back | R2 for a refund, late",
-    ]
-    expect rows_of(ran, "Notices")
-      == ["2026-02-04 | R1 | hat was sent back as late, but was timely: take it in as a new box"]
-  })
-}
-
-test "the arrival of another box with the same label doesn't carry over" with scenarios {
-  with_tool(() => {
-    ran = run_holding("2026-02-04", late_box_of_two_returns([mixed_box(8, "X0", "R1", [])]))
-    expect rows_of(ran, "Instructions")[2..]
-      == ["3 | 2026-02-04 | B/1 | send back hat | handed over late"]
-  })
-}
-
-test "a scan of a declined label reopens a unit for the goods in its box" with scenarios {
-  entries: List<Event> = [
-    order_of_hats("A", [20.00]),
-    request(4, "R1", "hat"),
-    request(9, "R2", "hat"),
-    scan(29, "R2"),
-    box(32, "X0", "R1", "hat"),
-    inspection(32, "X0", "hat", "new"),
-    box(33, "X1", "R2", "hat"),
-    inspection(33, "X1", "hat", "new"),
-  ]
-  with_tool(() => {
-    expect rows_of(run_holding("2026-02-03", entries), "Held")
-      == ["X1 | 1 x hat | until 2026-02-17 | could be R1"]
-    ran = run_holding("2026-02-04", entries + [match_box(34, "X1", "R1")])
-    expect rows_of(ran, "Instructions") == [
-      "1 | 2026-02-02 | A/1 | send back hat | handed over late",
-      "2 | 2026-02-03 | box X1 | hold 1 x hat | not expected on R2",
-      "3 | 2026-02-04 | A/1 | refund 20.00 | graded new",
-    ]
-    expect rows_of(ran, "Notices")
-      == ["2026-01-10 | R2 | declined 1 x hat: there are no more to return"]
-  })
-}
-
-// The hats on R1 are sent back as late, and then one that came in time is matched to it.
-fn late_hats_and_a_timely_one(count: Quantity) -> List<Event> {
-  [
-    order_of_hats("A", List.filled(count, 20.00)),
-    request(4, "R1", "hat", count),
-    box(29, "X0", none, "hat"),
-    box(32, "X1", "R1", "hat", count),
-    inspection(32, "X0", "hat", "new"),
-    inspection(32, "X1", "hat", "new", count),
-    match_box(33, "X0", "R1"),
-  ]
-}
-
-test "a match that reopens a unit and gives it goods asks for no new box" with scenarios {
-  with_tool(() => {
-    ran = run_holding("2026-02-03", late_hats_and_a_timely_one(1))
-    expect rows_of(ran, "Instructions")[1..] == [
-      "2 | 2026-02-02 | A/1 | send back hat | handed over late",
-      "3 | 2026-02-03 | A/1 | refund 20.00 | graded new",
-    ]
-    expect rows_of(ran, "Notices") == []
-  })
-}
-
-test "a match asks for a new box for the unit that it reopens and leaves without goods"
-    with scenarios {
-  with_tool(() => {
-    ran = run_holding("2026-02-03", late_hats_and_a_timely_one(2))
-    expect rows_of(ran, "Units") == [
-      "A/1 | hat | refunded | 20.00 of 20.00",
-      "A/2 | hat | reopened | R1 for a refund, timely after all, but was sent back",
-    ]
-    expect rows_of(ran, "Notices")
-      == ["2026-02-03 | R1 | hat was sent back as late, but was timely: take it in as a new box"]
-  })
-}
-
 // Box X1 is logged before a policy that holds goods, and X2 after it.
 fn log_that_starts_holding(rest: [Event]) -> Text {
   first: List<Event> = [
@@ -661,84 +405,6 @@ test "new terms hold goods for an earlier order, whose own terms then grade them
       expect run_command(command, input: log.replace(`"hold_days":5`, `"hold_days":` + "{days}"))
         == refusal(`line 4: "terms.hold_days": must be 1 to 365`)
     }
-  })
-}
-
-fn three_hats_matched_to_two() -> List<Event> {
-  [
-    order_of_hats("A", [5.00, 50.00]),
-    request(4, "R1", "hat", 2),
-    box(8, "X1", none, "hat", 3),
-    inspection(8, "X1", "hat", "worn"),
-    match_box(9, "X1", "R1"),
-  ]
-}
-
-test "a match takes graded goods first, and the next grade goes to its other unit" with scenarios {
-  with_tool(() => {
-    matched = run_holding("2026-01-10", three_hats_matched_to_two())
-    expect rows_of(matched, "Instructions")[1..]
-      == ["2 | 2026-01-10 | A/2 | refund 35.00 | graded worn"]
-    expect rows_of(matched, "Units")[0]
-      == "A/1 | hat | received | R1 for a refund, timely, in box X1"
-
-    graded =
-      run_holding("2026-01-11", three_hats_matched_to_two() + [inspection(10, "X1", "hat", "new")])
-    expect rows_of(graded, "Instructions")[2..]
-      == ["3 | 2026-01-11 | A/1 | refund 5.00 | graded new"]
-    for ran in [matched, graded] {
-      expect rows_of(ran, "Held") == ["X1 | 1 x hat | until 2026-01-23 | no return expects it"]
-    }
-  })
-}
-
-test "held goods are listed between the units and the notices" with scenarios {
-  expected = """
-    As of 2026-01-30
-
-    Instructions
-    1  2026-01-05  A/1     refund 20.00  early, before the goods came
-    2  2026-01-30  box X1  hold 1 x hat  no return label
-
-    Units
-    A/1  hat  authorized  R1 refunded early, not handed over, window ends 2026-01-31
-
-    Held
-    X1  1 x hat  until 2026-02-13  could be R1
-
-    Notices: none
-
-    """
-  with_tool(() => {
-    expect run_holding("2026-01-30", hat_with_no_label()) == CommandResult { stdout: expected }
-  })
-}
-
-test "each SKU that's held names the returns that could take it" with scenarios {
-  with_tool(() => {
-    expect rows_of(run_holding("2026-01-09", box_of_two_returns()), "Held") == [
-      "X1 | 1 x hat | until 2026-01-23 | could be R2",
-      "X1 | 1 x brick | until 2026-01-23 | no return expects it",
-    ]
-  })
-}
-
-test "a row names three returns at most: the label's, and then the latest" with scenarios {
-  (requests, owners) =
-    each((6, "R1, R5, R4 and 2 more"), (4, "R1, R4, R3 and 1 more"), (3, "R1, R3, R2"))
-  entries = box_before_six_requests()
-  with_tool(() => {
-    expect rows_of(run_holding("2026-01-05", entries[..7 + requests]), "Held")
-      == ["X1 | 1 x hat | until 2026-01-17 | could be {owners}"]
-  })
-}
-
-test "a hold that outlasts the calendar never ends" with scenarios {
-  (came, until) = each(("9999-12-17", "until 9999-12-31"), ("9999-12-18", "hold never ends"))
-  log = `{"type":"box","box":"X1","items":{"hat":1},"date":` + json.quote(came) + "}"
-  with_tool(() => {
-    expect rows_of(run_command("holding --today 9999-12-31", input: log), "Held")
-      == ["X1 | 1 x hat | {until} | no return expects it"]
   })
 }
 
