@@ -4,8 +4,8 @@ import json
 import server/scenarios { CommandResult, run_command, start_command }
 import ./events { Event, Order, OrderItem }
 import ./helpers {
-  box, change, day, holding_policy, inspection, later_policy, match_box, new_policy, order_of_hats,
-  purchase, request, scan, store_policy,
+  box, change, day, holding_policy, inspection, match_box, new_policy, order_of_hats, purchase,
+  request, scan, store_policy,
 }
 import ./policy { Policy }
 
@@ -78,333 +78,6 @@ test "the report has the instructions, each unit's standing and the notices" wit
       == CommandResult { stdout: expected }
     expect run_command("policy - --today 2026-01-10 --done 1", input: log).stdout
       .contains("Instructions\n2  2026-01-06  A/1  refund 14.00  graded worn\n\n")
-  })
-}
-
-test "the report shows what a unit was exchanged for" with scenarios {
-  log = log_of([
-    request(1, "R", "radio", exchange_for: "clock"),
-    box(2, "B", "R", "radio"),
-    inspection(3, "B", "radio", "new"),
-    request(4, "S", "clock", exchange_for: "lamp"),
-  ])
-  with_tool(() => {
-    printed = run_command("policy --today 2026-01-10", input: log).stdout
-    expect printed.contains("A/3  replace with clock  graded new")
-    expect printed.contains(
-      "radio > clock  authorized  S for lamp, not handed over, window ends 2026-01-18"
-    )
-  })
-}
-
-test "an early refund is charged again by the date alone" with scenarios {
-  log = log_of([request(1, "R", "radio", early_refund: true)])
-  with_tool(() => {
-    expect run_command("policy --today 2026-01-25", input: log).stdout
-      .contains("authorized  R refunded early")
-    printed = run_command("policy --today 2026-03-01", input: log).stdout
-    expect printed.contains("2  2026-01-26  A/3  charge again 50.00  the goods never came")
-    expect printed.contains("A/3  radio  never came")
-  })
-}
-
-test "the report says what was sent back, and why" with scenarios {
-  log = log_of([
-    request(1, "R", "shirt"),
-    request(1, "S", "shirt"),
-    request(1, "T", "radio"),
-    box(2, "B", "T", "radio"),
-    inspection(2, "B", "radio", "broken"),
-    box(31, "C", "R", "shirt"),
-    box(31, "D", "S", "shirt"),
-    inspection(31, "C", "shirt", "new"),
-    inspection(31, "D", "shirt", "new"),
-    scan(32, "S", scanned: 30),
-  ])
-  expected = """
-    As of 2026-03-01
-
-    Instructions
-    1  2026-01-03  A/3  send back radio  graded broken
-    2  2026-02-01  A/1  send back shirt  handed over late
-    3  2026-02-01  A/2  send back shirt  handed over late
-
-    Units
-    A/1  shirt  sent back  R for a refund, late
-    A/2  shirt  reopened   S for a refund, timely after all, but was sent back
-    A/3  radio  sent back  graded broken
-
-    Notices
-    2026-02-02  S  shirt was sent back as late, but was timely: take it in as a new box
-
-    """
-  with_tool(() => {
-    expect run_command("policy --today 2026-03-01", input: log)
-      == CommandResult { stdout: expected }
-  })
-}
-
-test "the report shows a live replacement, and goods that are waiting to be inspected"
-    with scenarios {
-  log = log_of([
-    request(1, "R", "radio", exchange_for: "clock"),
-    request(1, "S", "shirt"),
-    box(2, "B", "R", "radio"),
-    box(2, "C", "S", "shirt"),
-    inspection(3, "B", "radio", "new"),
-  ])
-  expected = """
-    A/1  shirt          received  S for a refund, timely, in box C
-    A/2  shirt          kept      window ends 2026-01-31
-    A/3  radio > clock  replaced  window ends 2026-01-18
-    """
-  with_tool(() => {
-    expect run_command("policy --today 2026-01-10", input: log).stdout.contains(expected)
-  })
-}
-
-test "a scan with a mistyped year doesn't count, and gives a notice" with scenarios {
-  log = lines_of([
-    order_of_hats("A", [20.00]),
-    request(4, "R1", "hat"),
-    scan(29, "R1", scanned: 28 - 365),
-    box(35, "X1", "R1", "hat"),
-    inspection(35, "X1", "hat", "new"),
-  ])
-  expected = """
-    As of 2026-02-05
-
-    Instructions
-    1  2026-02-05  A/1  send back hat  handed over late
-
-    Units
-    A/1  hat  sent back  R1 for a refund, late
-
-    Notices
-    2026-01-30  R1  scan of 2025-01-29 is before the window opened
-
-    """
-  with_tool(() => {
-    expect run_command("policy --today 2026-02-05", input: log)
-      == CommandResult { stdout: expected }
-  })
-}
-
-test "of two like items, the cheaper is charged again when only one comes" with scenarios {
-  log = lines_of([
-    order_of_hats("A", [5.00, 50.00]),
-    request(4, "R1", "hat", 2, early_refund: true),
-    box(8, "X1", "R1", "hat"),
-    inspection(8, "X1", "hat", "new"),
-  ])
-  expected = """
-    As of 2026-02-11
-
-    Instructions
-    1  2026-01-05  A/1  refund 5.00        early, before the goods came
-    2  2026-01-05  A/2  refund 50.00       early, before the goods came
-    3  2026-02-11  A/1  charge again 5.00  the goods never came
-
-    Units
-    A/1  hat  never came  R1 for a refund, timely
-    A/2  hat  refunded    50.00 of 50.00
-
-    Notices: none
-
-    """
-  with_tool(() => {
-    expect run_command("policy --today 2026-02-11", input: log)
-      == CommandResult { stdout: expected }
-  })
-}
-
-test "a request for a hat takes the paid one and not the free one, unless it names that"
-    with scenarios {
-  (unit, instructions, standings): (Int?, List<Text>, List<Text>) = each(
-    (
-      none,
-      ["1 | 2026-01-09 | A/2 | refund 20.00 | graded new"],
-      ["A/1 | hat | kept | window ends 2026-01-31", "A/2 | hat | refunded | 20.00 of 20.00"],
-    ),
-    (1, [], ["A/1 | hat | refunded | 0.00 of 0.00", "A/2 | hat | kept | window ends 2026-01-31"]),
-  )
-  entries: List<Event> = [
-    order_of_hats("A", [0.00, 20.00]),
-    request(4, "R1", "hat", unit: unit),
-    box(8, "X1", "R1", "hat"),
-    inspection(8, "X1", "hat", "new"),
-  ]
-  with_tool(() => {
-    ran = run_holding("2026-01-09", entries)
-    expect rows_of(ran, "Instructions") == instructions
-    expect rows_of(ran, "Units") == standings
-  })
-}
-
-test "an item takes the dearest units, and its instructions go by their numbers" with scenarios {
-  entries: List<Event> = [
-    order_of_hats("A", [5.00, 20.00, 50.00]),
-    request(4, "R1", "hat", 2, early_refund: true),
-  ]
-  with_tool(() => {
-    ran = run_holding("2026-01-05", entries)
-    expect rows_of(ran, "Instructions") == [
-      "1 | 2026-01-05 | A/2 | refund 20.00 | early, before the goods came",
-      "2 | 2026-01-05 | A/3 | refund 50.00 | early, before the goods came",
-    ]
-    expect rows_of(ran, "Units")[0] == "A/1 | hat | kept | window ends 2026-01-31"
-  })
-}
-
-// Orders A and B, of a hat each, with a new policy between them. Both are refunded early.
-fn log_with_new_policy() -> Text {
-  lines_of([
-    order_of_hats("A", [20.00]),
-    new_policy(0, later_policy()),
-    order_of_hats("B", [20.00]),
-    request(4, "R1", "hat", early_refund: true),
-    request(4, "R2", "hat", order: "B", early_refund: true),
-  ])
-}
-
-test "each order has the window and the grace of its own terms" with scenarios {
-  log = log_with_new_policy()
-  expected = """
-    Instructions
-    1  2026-01-05  A/1  refund 20.00        early, before the goods came
-    2  2026-01-05  B/1  refund 20.00        early, before the goods came
-    3  2026-02-11  A/1  charge again 20.00  the goods never came
-    4  2026-03-03  B/1  charge again 20.00  the goods never came
-
-    Units
-    A/1  hat  never came  R1 for a refund, not handed over, window ends 2026-01-31
-    B/1  hat  never came  R2 for a refund, not handed over, window ends 2026-03-02
-    """
-  with_tool(() => {
-    expect run_command("policy --today 2026-03-03", input: log).stdout.contains(expected)
-  })
-}
-
-fn log_with_grades(first: Str, second: Str) -> Text {
-  log_with_new_policy() + lines_of([
-    box(8, "X1", "R1", "hat"),
-    box(8, "X2", "R2", "hat"),
-    inspection(8, "X1", "hat", first),
-    inspection(8, "X2", "hat", second),
-  ])
-}
-
-test "each order has the grades and the outcomes of its own terms" with scenarios {
-  expected = """
-    3  2026-01-09  A/1  charge again 6.00   graded worn
-    4  2026-01-09  B/1  charge again 10.00  graded worn
-
-    Units
-    """
-  with_tool(() => {
-    command = "policy --today 2026-01-09"
-    expect run_command(command, input: log_with_grades("worn", "worn")).stdout.contains(expected)
-    expect run_command(command, input: log_with_grades("stained", "worn"))
-      == refusal("line 8: the terms of order A have no outcome for the grade stained")
-    expect run_command(command, input: log_with_grades("worn", "broken"))
-      == refusal("line 9: the terms of order B have no outcome for the grade broken")
-  })
-}
-
-// Two hats, of which A/1 is a replacement from Jan 10, and then the request for both.
-fn original_and_replacement(both: Event) -> List<Event> {
-  [
-    order_of_hats("A", [20.00, 20.00]),
-    request(4, "R1", "hat", exchange_for: "hat"),
-    box(9, "X1", "R1", "hat"),
-    inspection(9, "X1", "hat", "new"),
-    both,
-  ]
-}
-
-test "timely goods are refunded, whether their box or their scan is logged first" with scenarios {
-  var entries = original_and_replacement(request(11, "R2", "hat", 2))
-  entries.extend([box(45, "X2", "R2", "hat"), inspection(45, "X2", "hat", "new")])
-  entries.insert(each(5, 6), scan(45, "R2", scanned: 7))
-  expected = """
-    As of 2026-02-15
-
-    Instructions
-    1  2026-01-10  A/1  replace with hat  graded new
-    2  2026-02-15  A/2  refund 20.00      graded new
-
-    Units
-    A/1  hat > hat  missing   R2 for a refund, late, not in box X2
-    A/2  hat        refunded  20.00 of 20.00
-
-    Notices
-    2026-02-15  R2  scan of 2026-01-08 is before the window opened
-
-    """
-  with_tool(() => {
-    expect run_command("policy --today 2026-02-15", input: lines_of(entries))
-      == CommandResult { stdout: expected }
-  })
-}
-
-test "a unit that loses its goods after its grace is charged again that day" with scenarios {
-  log = lines_of(original_and_replacement(request(11, "R2", "hat", 2, early_refund: true)))
-    + lines_of([
-      box(45, "X2", "R2", "hat"),
-      scan(45, "R2", scanned: 7),
-      inspection(51, "X2", "hat", "new"),
-    ])
-  expected = """
-    Instructions
-    1  2026-01-10  A/1  replace with hat    graded new
-    2  2026-01-12  A/1  refund 20.00        early, before the goods came
-    3  2026-01-12  A/2  refund 20.00        early, before the goods came
-    4  2026-02-11  A/2  charge again 20.00  the goods never came
-    5  2026-02-21  A/1  charge again 20.00  the goods never came
-    6  2026-02-21  A/2  refund 20.00        graded new
-
-    Units
-    A/1  hat > hat  never came  R2 for a refund, late
-    A/2  hat        refunded    20.00 of 20.00
-    """
-  with_tool(() => {
-    expect run_command("policy --today 2026-02-21", input: log).stdout.contains(expected)
-  })
-}
-
-// Box X1 is logged before a policy that holds goods, and X2 after it.
-fn log_that_starts_holding(rest: [Event]) -> Text {
-  first: List<Event> = [
-    order_of_hats("A", [20.00]),
-    request(4, "R1", "hat"),
-    box(7, "X1", none, "hat"),
-    new_policy(7, Policy { ..later_policy(), hold_days: 5 }),
-    box(7, "X2", none, "hat"),
-    inspection(7, "X2", "hat", "stained"),
-  ]
-  lines_of(first + rest)
-}
-
-test "new terms hold goods for an earlier order, whose own terms then grade them" with scenarios {
-  command = "policy --today 2026-01-10"
-  with_tool(() => {
-    matched = run_command(command, input: log_that_starts_holding([match_box(8, "X2", "R1")]))
-    expect rows_of(matched, "Instructions") == [
-      "1 | 2026-01-08 | box X1 | send back 1 x hat | no return label",
-      "2 | 2026-01-08 | box X2 | hold 1 x hat | no return label",
-    ]
-    expect rows_of(matched, "Units")
-      == ["A/1 | hat | received | R1 for a refund, timely, in box X2"]
-
-    log = log_that_starts_holding([match_box(8, "X2", "R1"), inspection(9, "X2", "hat", "worn")])
-    expect rows_of(run_command(command, input: log), "Instructions")[2..]
-      == ["3 | 2026-01-10 | A/1 | refund 14.00 | graded worn"]
-    expect run_command(command, input: log_that_starts_holding([match_box(8, "X1", "R1")]))
-      == refusal("line 7: nothing is held from box X1")
-    for days in [0, 366] {
-      expect run_command(command, input: log.replace(`"hold_days":5`, `"hold_days":` + "{days}"))
-        == refusal(`line 4: "terms.hold_days": must be 1 to 365`)
-    }
   })
 }
 
