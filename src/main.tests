@@ -173,6 +173,16 @@ test "the example gives its report" with scenarios {
   })
 }
 
+test "--done can leave out all of the example's instructions, and no more" with scenarios {
+  rest = example_report.utf8_lossy().cut_text("\nUnits\n").1 else panic("it has units")
+  scenarios.run(main, autostart: false, files: [("policy", example_policy)], () => {
+    expect run_command("policy --today 2026-02-22 --done 5", input: example_log)
+      == CommandResult { stdout: "As of 2026-02-22\n\nInstructions: none\n\nUnits\n{rest}" }
+    expect run_command("policy --today 2026-02-22 --done 6", input: example_log)
+      == refusal("--done is 6, but the instructions only go up to 5")
+  })
+}
+
 test "a longer grace doesn't repeat or renumber the example's charge" with scenarios {
   var lines = example_log.utf8_lossy().lines().map(line => "{line}")
   lines.insert(2, json.encode(new_policy(5, Policy { ..store_policy(), grace_days: 40 })))

@@ -20,5 +20,12 @@ expect_text err 'line 5'
 expect_exit 2 "$PROGRAM" missing
 expect_text err 'no such file or folder'
 
+example="$(dirname "$0")/../example"
+report_to_full_disk() {
+  "$PROGRAM" "$example/policy.json" "$example/log.jsonl" --today 2026-02-22 > /dev/full
+}
+expect_exit 3 report_to_full_disk
+expect_text err 'the output is incomplete'
+
 expect_exit 0 "$PROGRAM" --help
 expect_text out usage

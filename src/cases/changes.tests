@@ -166,6 +166,21 @@ test "an early refund that's changed to an exchange is charged again with the re
   })
 }
 
+test "an exchange that's changed to a refund isn't refunded early" with scenarios {
+  entries: List<Event> = [
+    order_of_hats("A", [20.00]),
+    request(4, "R1", "hat", exchange_for: "cap", early_refund: true),
+    change(5, "R1", "hat", none),
+  ]
+  with_tool(() => {
+    expect rows_of(run_holding("2026-01-06", entries), "Instructions") == []
+    ran = run_holding("2026-02-11", entries)
+    expect rows_of(ran, "Instructions") == []
+    expect rows_of(ran, "Units")
+      == ["A/1 | hat | never came | R1 for a refund, not handed over, window ends 2026-01-31"]
+  })
+}
+
 test "a match gives what was asked for last, though the grade came first" with scenarios {
   entries: List<Event> = [
     order_of_hats("A", [20.00]),

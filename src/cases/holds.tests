@@ -74,6 +74,23 @@ test "a release sends back all that's held from a box, once" with scenarios {
   })
 }
 
+test "released goods that had no grade can be given one, which earns nothing" with scenarios {
+  entries: List<Event> = [
+    order_of_hats("A", [20.00]),
+    request(4, "R1", "hat"),
+    box(8, "X1", none, "hat", 2),
+    inspection(8, "X1", "hat", "new"),
+    release(9, "X1"),
+    inspection(10, "X1", "hat", "new"),
+  ]
+  with_tool(() => {
+    expect rows_of(run_holding("2026-01-11", entries), "Instructions")[1..]
+      == ["2 | 2026-01-10 | box X1 | send back 2 x hat | released"]
+    expect run_holding("2026-01-11", entries + [inspection(10, "X1", "hat", "new")])
+      == refusal("line 7: box X1 has 0 of hat left to inspect")
+  })
+}
+
 test "held goods are listed between the units and the notices" with scenarios {
   expected = """
     As of 2026-01-30

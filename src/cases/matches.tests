@@ -51,6 +51,30 @@ test "a match takes graded goods first, and the next grade goes to its other uni
   })
 }
 
+test "each match takes the next grade, and what's left is held to the same last day"
+    with scenarios {
+  entries: List<Event> = [
+    order_of_hats("A", [20.00]),
+    order_of_hats("B", [20.00]),
+    request(4, "R1", "hat"),
+    request(4, "R2", "hat", order: "B"),
+    box(8, "X1", none, "hat", 3),
+    inspection(8, "X1", "hat", "worn"),
+    inspection(8, "X1", "hat", "new"),
+    match_box(9, "X1", "R2"),
+    match_box(11, "X1", "R1"),
+  ]
+  with_tool(() => {
+    expect rows_of(run_holding("2026-01-12", entries), "Held")
+      == ["X1 | 1 x hat | until 2026-01-23 | no return expects it"]
+    expect rows_of(run_holding("2026-01-24", entries), "Instructions")[1..] == [
+      "2 | 2026-01-10 | B/1 | refund 14.00 | graded worn",
+      "3 | 2026-01-12 | A/1 | refund 20.00 | graded new",
+      "4 | 2026-01-24 | box X1 | send back 1 x hat | the hold ended",
+    ]
+  })
+}
+
 test "a box's grades go to its units in the usual order, whatever their return" with scenarios {
   entries = box_of_two_returns() + [
     match_box(9, "X1", "R2"),

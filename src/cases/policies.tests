@@ -1,8 +1,11 @@
-// Worked cases of `policy` lines.
+// Worked cases of the policy file, and of `policy` lines.
+import json
 import server/scenarios { run_command }
 import ../events { Event }
-import ../helpers { box, inspection, later_policy, match_box, new_policy, order_of_hats, request }
-import ../main { lines_of, refusal, rows_of, with_tool }
+import ../helpers {
+  box, holding_policy, inspection, later_policy, match_box, new_policy, order_of_hats, request,
+}
+import ../main { lines_of, refusal, rows_of, run_holding, with_tool }
 import ../policy { Policy }
 
 // Orders A and B, of a hat each, with a new policy between them. Both are refunded early.
@@ -93,5 +96,17 @@ test "new terms hold goods for an earlier order, whose own terms then grade them
       expect run_command(command, input: log.replace(`"hold_days":5`, `"hold_days":` + "{days}"))
         == refusal(`line 4: "terms.hold_days": must be 1 to 365`)
     }
+  })
+}
+
+test "a window that outlasts the calendar never ends" with scenarios {
+  with_tool(() => {
+    scenarios.write_file("holding", json.encode(Policy {
+      ..holding_policy(),
+      window_days: 3_000_000,
+    }))
+
+    expect rows_of(run_holding("2026-01-01", [order_of_hats("A", [20.00])]), "Units")
+      == ["A/1 | hat | kept | window never ends"]
   })
 }

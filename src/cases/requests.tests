@@ -1,8 +1,28 @@
 // Worked cases of requests, early refunds and exchanges.
 import server/scenarios { CommandResult, run_command }
 import ../events { Event }
-import ../helpers { box, inspection, order_of_hats, request }
+import ../helpers { box, inspection, order_of_hats, request, scan }
 import ../main { lines_of, log_of, rows_of, run_holding, with_tool }
+
+test "an early scan, an unknown order and an unknown item give one notice each" with scenarios {
+  entries: List<Event> = [
+    order_of_hats("A", [20.00]),
+    scan(3, "R1", scanned: -1),
+    request(4, "R1", "hat"),
+    request(4, "R2", "hat", order: "Z"),
+    request(4, "R3", "cap"),
+  ]
+  with_tool(() => {
+    ran = run_holding("2026-01-05", entries)
+    expect rows_of(ran, "Units")
+      == ["A/1 | hat | authorized | R1 for a refund, not handed over, window ends 2026-01-31"]
+    expect rows_of(ran, "Notices") == [
+      "2026-01-04 | R1 | scanned before any request",
+      "2026-01-05 | R2 | declined 1 x hat: there's no such order",
+      "2026-01-05 | R3 | declined 1 x cap: the order has no such item, or it was exchanged",
+    ]
+  })
+}
 
 test "a request for a hat takes the paid one and not the free one, unless it names that"
     with scenarios {
@@ -50,6 +70,44 @@ test "an early refund is charged again by the date alone" with scenarios {
     printed = run_command("policy --today 2026-03-01", input: log).stdout
     expect printed.contains("2  2026-01-26  A/3  charge again 50.00  the goods never came")
     expect printed.contains("A/3  radio  never came")
+  })
+}
+
+test "an early refund is charged again for the part that a share leaves, rounded down"
+    with scenarios {
+  entries: List<Event> = [
+    order_of_hats("A", [19.95]),
+    request(4, "R1", "hat", early_refund: true),
+    box(8, "X1", "R1", "hat"),
+    inspection(8, "X1", "hat", "worn"),
+  ]
+  with_tool(() => {
+    ran = run_holding("2026-01-09", entries)
+    expect rows_of(ran, "Instructions")[1..]
+      == ["2 | 2026-01-09 | A/1 | charge again 5.98 | graded worn"]
+    expect rows_of(ran, "Units") == ["A/1 | hat | refunded | 13.97 of 19.95"]
+  })
+}
+
+test "a unit whose early refund was taken back for its grade can be returned again" with scenarios {
+  entries: List<Event> = [
+    order_of_hats("A", [20.00]),
+    request(4, "R1", "hat", early_refund: true),
+    box(8, "X1", "R1", "hat"),
+    inspection(8, "X1", "hat", "broken"),
+    request(19, "R2", "hat"),
+    box(21, "X2", "R2", "hat"),
+    inspection(21, "X2", "hat", "worn"),
+  ]
+  with_tool(() => {
+    ran = run_holding("2026-01-22", entries)
+    expect rows_of(ran, "Instructions") == [
+      "1 | 2026-01-05 | A/1 | refund 20.00 | early, before the goods came",
+      "2 | 2026-01-09 | A/1 | send back hat | graded broken",
+      "3 | 2026-01-09 | A/1 | charge again 20.00 | graded broken",
+      "4 | 2026-01-22 | A/1 | refund 14.00 | graded worn",
+    ]
+    expect rows_of(ran, "Units") == ["A/1 | hat | refunded | 14.00 of 20.00"]
   })
 }
 
