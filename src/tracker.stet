@@ -18,7 +18,7 @@ import ./rules {
 }
 import ./units { Change, Unit, Wish, is_same_purchase }
 
-part tracker_held, tracker_proofs
+part tracker/deadlines, tracker/held, tracker/mistakes, tracker/notices, tracker/proofs
 
 pub type Tracker {
   policies: List<Policy>,  // by PolicyId
@@ -94,58 +94,6 @@ type Uninspected { matched: Deque<UnitId>, unmatched: Size }
 
 // A held item that a match has given to a unit.
 type Taken { id: UnitId, sku: Text, grade: Text? }
-
-// Something that staff should know about a return, though there's nothing to pay or ship.
-pub data Notice { date: Date, return_id: Text, about: Oddity }
-
-pub type Oddity =
-  | declined(sku: Text, quantity: Int, why: Decline)
-  | nothing_to_change(sku: Text)
-  | scan_without_request
-  | scan_before_window(scanned: Date)
-  | reopened(sku: Text)
-
-pub table Decline | message: Str {
-  unknown_order   | "there's no such order"
-  not_in_order    | "the order has no such item, or it was exchanged"
-  window_closed   | "the window has closed"
-  none_left       | "there are no more to return"
-}
-
-// A mistake in the log itself. What a customer or a carrier does is never one.
-pub type Mistake =
-  | out_of_order(latest: Date)
-  | repeated_order(Text)
-  | repeated_return(Text)
-  | repeated_box(Text)
-  | scanned_in_future
-  | unknown_box(Text)
-  | unknown_grade(Text)
-  | grade_not_in_terms(order: Text, grade: Text)
-  | not_in_box(box: Text, sku: Text, left: Int)
-  | nothing_held(box: Text)
-  | unknown_return(Text)
-  | nothing_to_match(box: Text, return_id: Text)
-
-Mistake is Shown {
-  fn text(self) -> Text {
-    match self {
-      :out_of_order(latest) => "dates can't go back, and the log has reached {latest}"
-      :repeated_order(id) => "order {id} is already in the log"
-      :repeated_return(id) => "return {id} is already in the log"
-      :repeated_box(id) => "box {id} is already in the log"
-      :scanned_in_future => "a scan can't be logged before it's made"
-      :unknown_box(id) => "box {id} hasn't been received"
-      :unknown_grade(grade) => "the policy has no outcome for the grade {grade}"
-      :grade_not_in_terms(order, grade) =>
-        "the terms of order {order} have no outcome for the grade {grade}"
-      :not_in_box(box, sku, left) => "box {box} has {left} of {sku} left to inspect"
-      :nothing_held(box) => "nothing is held from box {box}"
-      :unknown_return(id) => "return {id} hasn't been requested"
-      :nothing_to_match(box, id) => "return {id} expects nothing that's held from box {box}"
-    }
-  }
-}
 
 pub fn Tracker.new(take policy: Policy) -> Tracker {
   claim identical(result.policies, [policy])
@@ -348,162 +296,6 @@ pub fn Tracker.record(edit self, event: Event) fails Mistake {
     :match(found) => @match_box(found)
     :release(release) => @holds.send_back(edit @ledger, release.box, @today, :released)
   }
-}
-
-// Lets time pass. Gives up on the goods that are overdue by then, and ends the holds that run out.
-pub fn Tracker.advance_to(edit self, date: Date) fails Mistake {
-  claim fails == (date < old @today)
-  claim if fails { identical(self, old self) }
-
-  // It gives up on all that's past its grace, and touches no other unit.
-  claim identical(@policies, old @policies)
-  claim identical((@orders, @returns, @boxes), old (@orders, @returns, @boxes))
-  claim @ledger.units.size == old @ledger.units.size
-  claim count_arrivals(@ledger.units) == count_arrivals(old @ledger.units)
-  claim if succeeds {
-    @today == date and only_time_has_passed(@policies, old @ledger.units, @ledger.units, date)
-  }
-
-  claim every sku: Text {
-    count_received(@ledger.units, sku) == count_received(old @ledger.units, sku)
-  }
-
-  // It sends back what's left of each hold that has run out, and touches no other.
-  claim are_still_unmatched(old @ledger, old @holds, @ledger, @holds)
-  claim holds_no_more(old @holds, @holds) and has_no_new_grades(old @holds, @holds)
-  claim keeps_those_running(old @holds, @holds, date)
-  claim if succeeds { @holds.has_none_overdue(date) }
-
-  // It gives up as of the day after the grace, however much later the report is asked for.
-  claim before Ledger.apply(books, id, on, change) {
-    change is :give_up(grace)
-      and if books.units.get(id) is some(unit) {
-        grace == grace_for(old @policies, unit) and on.day_number() == unit.window.deadline(grace)
-      }
-  }
-
-  if date < @today { fail :out_of_order(@today) }
-  while @holds.first_end_by(date) is some(due) {
-    invariant only_time_has_passed(@policies, old @ledger.units, @ledger.units, @today)
-
-    @give_up_through(due)  // A day's charges come before the holds that end on it.
-    @holds.end_first(edit @ledger)
-  }
-
-  @give_up_through(date)
-}
-
-fn Tracker.give_up_through(edit self, date: Date) {
-  require @today.day_number() <= date.day_number()
-
-  claim @today == date and only_time_has_passed(@policies, old @ledger.units, @ledger.units, date)
-  claim count_arrivals(@ledger.units) == count_arrivals(old @ledger.units)
-  claim every sku: Text {
-    count_received(@ledger.units, sku) == count_received(old @ledger.units, sku)
-  }
-
-  claim sends_back_no_more(old @ledger.instructions, @ledger.instructions)
-  claim before Ledger.apply(books, id, on, change) {
-    change is :give_up(grace)
-      and if books.units.get(id) is some(unit) {
-        grace == grace_for(old @policies, unit) and on.day_number() == unit.window.deadline(grace)
-      }
-  }
-
-  while @deadlines.peek() is some((due, id)) and due <= date {
-    invariant sends_back_no_more(old @ledger.instructions, @ledger.instructions)
-    invariant is_heap(@deadlines.items(), is_earlier)
-    invariant has_deadlines(@ledger.units, @policies, @deadlines.items(), date)
-    invariant every at, unit in old @ledger.units {
-      @ledger.units[at] == unit
-        or unit.is_overdue(grace_for(@policies, unit), date)
-          and @ledger.units[at] == unit.given_up()
-    }
-
-    proof first_deadline_is_earliest(@deadlines.items())
-    proof time.epoch_day_is_monotonic(date, due)
-    grace = @policies[@ledger.units[id].policy].grace_days
-    change = Change.give_up(grace)
-    if @ledger.units[id].allows(due, change) {
-      @ledger.apply(id, due, change)
-      @timely_to_come = Map()
-    }
-
-    // The one deadline that's dropped has been dealt with.
-    spec pending = @deadlines.items()
-    prove has_deadlines(@ledger.units, @policies, pending, date)
-    prove not @ledger.units[id].is_overdue(grace, due)
-    @deadlines.pop(is_earlier)
-    prove every deadline in pending { deadline == (due, id) or @deadlines.items().has(deadline) }
-  }
-
-  // The earliest deadline that's left is after `date`, so they all are, and nothing is overdue.
-  proof first_deadline_is_earliest(@deadlines.items())
-  prove every deadline in @deadlines.items() { deadline.0.day_number() > date.day_number() } by {
-    if @deadlines.size > 0 { time.epoch_day_is_monotonic(date, @deadlines.items()[0].0) }
-  }
-
-  @today = date
-}
-
-// Ties go by unit, so that instructions get the same numbers in every run.
-fn is_earlier(a: (Date, UnitId), b: (Date, UnitId)) -> Bool { a < b }
-
-fn Tracker.find_mistake(self, event: Event) -> Mistake? {
-  match event {
-    :order(order) => if @orders.has(order.order) { return :repeated_order(order.order) }
-    :request(request) => if @returns.has(request.return_id) {
-      return :repeated_return(request.return_id)
-    }
-    :change(asked) => if not @returns.has(asked.return_id) {
-      return :unknown_return(asked.return_id)
-    }
-    :scan(scan) => if scan.scanned is some(date) and date > scan.date { return :scanned_in_future }
-    :box(parcel) => if @boxes.has(parcel.box) { return :repeated_box(parcel.box) }
-    :inspection(inspection) => return @find_inspection_mistake(inspection)
-    :policy(_) => {}
-    :match(found) => return @find_match_mistake(found)
-    :release(Release { date, box }) => if not @holds.has_goods(box, date) {
-      return :nothing_held(box)
-    }
-  }
-
-  none
-}
-
-fn Tracker.find_inspection_mistake(self, inspection: Inspection) -> Mistake? {
-  Inspection { box, sku, grade, quantity, .. } = inspection
-  contents = @boxes.get(box) else return :unknown_box(box)
-  if not @policies.any(each => each.outcomes.has(grade)) { return :unknown_grade(grade) }
-  goods = contents.get(sku) else return :not_in_box(box, sku, 0)
-  left = goods.matched.size + goods.unmatched
-  if quantity > left { return :not_in_box(box, sku, left) }
-
-  for at in 0..min(quantity, goods.matched.size) {
-    unit = @ledger.units[goods.matched[at]]
-    if not @policies[unit.policy].outcomes.has(grade) {
-      return :grade_not_in_terms(unit.order, grade)
-    }
-  }
-
-  none
-}
-
-fn Tracker.find_match_mistake(self, found: Match) -> Mistake? {
-  claim (result is none)
-    == (@holds.has_goods(found.box, found.date)
-      and takes_something(@ledger.units, @scans, @holds, found))
-
-  Match { date, box, return_id } = found
-  if not @holds.has_goods(box, date) { return :nothing_held(box) }
-  if not @returns.has(return_id) { return :unknown_return(return_id) }
-  came = @holds.by_box[box].period.opened
-  handovers = @handovers_of(@holds.by_box[box])
-  is_of_use = @any_unit_on(
-    return_id,
-    unit => unit.could_have_come(return_id, came, handovers) and @holds.count(box, unit.sku) > 0,
-  )
-  if is_of_use { none } else { :nothing_to_match(box, return_id) }
 }
 
 // The days on which a match counts a held box as handed over: the day that it came, and those on
@@ -1300,8 +1092,4 @@ fn Tracker.next_timely_unit(edit self, return_id: Text, sku: Text) -> UnitId? {
 
 fn is_timely_to_come(unit: Unit, return_id: Text, sku: Text) -> Bool {
   unit.is_timely() and unit.sku == sku and unit.is_expected_on(return_id)
-}
-
-fn Tracker.notify(edit self, return_id: Str, take about: Oddity) {
-  @notices.push(Notice { date: @today, return_id, about })
 }

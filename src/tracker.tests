@@ -1,11 +1,10 @@
 import random
-import ./events { OrderItem }
-import ./ledger { Instruction, Task }
-import ./policy { Amount, Money }
 import ./helpers {
   box, change, day, holding_policy, inspection, match_box, new_policy, order_of_hats, purchase,
   request, request_for, scan, store_policy,
 }
+import ./ledger { Instruction, Task }
+import ./policy { Amount, Money }
 
 // Follows a log that begins with `purchase`.
 fn track(log: [Event]) -> Tracker { track_under(store_policy(), log) }
@@ -63,16 +62,6 @@ test "a scan that's logged before its request still counts" {
   tracker = track([scan(30, "R"), scan(30, "R"), request(30, "R", "shirt")])
   expect tracker.unit(1).is_timely()
   expect tracker.oddities() == [:scan_without_request]
-}
-
-test "a mistake in the log is refused" {
-  var tracker = track([])
-  expect tracker.record(purchase()) fails :repeated_order("A")
-  tracker.record(request(5, "R", "shirt"))
-  expect tracker.record(request(6, "R", "radio")) fails :repeated_return("R")
-  expect tracker.record(scan(4, "R")) fails :out_of_order(_)
-  expect tracker.record(scan(6, "R", scanned: 7)) fails :scanned_in_future
-  expect tracker.today == day(5)
 }
 
 test "a box that arrives in the window needs no scan" {
@@ -146,17 +135,6 @@ test "a rejected unit can be returned again, but only under its new label" {
   expect tracker.unit(3).is_expected_on("S") and not tracker.unit(3).is_timely()
 }
 
-test "an inspection has to be of something that's waiting for one" {
-  var tracker = track([request(1, "R", "shirt"), box(5, "B", "R", "shirt")])
-  expect tracker.record(box(6, "B", "R", "shirt")) fails :repeated_box("B")
-  expect tracker.record(inspection(6, "C", "shirt", "new")) fails :unknown_box("C")
-  expect tracker.record(inspection(6, "B", "shirt", "mint")) fails :unknown_grade("mint")
-  expect tracker.record(inspection(6, "B", "radio", "new")) fails :not_in_box("B", "radio", 0)
-  expect tracker.record(inspection(6, "B", "shirt", "new", 2)) fails :not_in_box("B", "shirt", 1)
-  tracker.record(inspection(6, "B", "shirt", "new"))
-  expect tracker.record(inspection(6, "B", "shirt", "new")) fails :not_in_box("B", "shirt", 0)
-}
-
 test "exchanges are followed into further returns, and end in one refund of the first price" {
   tracker = track([
     request(10, "R", "radio", exchange_for: "clock"),
@@ -213,19 +191,6 @@ test "an exchange takes the dearest too, but a cheaper unit with more time comes
   expect tracker.ledger.units.map(unit => unit.return_id() else "kept") == ["S", "U", "kept", "T"]
 }
 
-test "an early refund is charged again once, after the grace, and is due again if the goods come" {
-  var tracker = track([request(1, "R", "shirt", early_refund: true), scan(30, "R")])
-  tracker.advance_to(day(40))
-  expect tracker.tasks() == [:for_unit(0, :refund(20.00, :early))]
-
-  tracker.advance_to(day(41))
-  expect tracker.tasks()[1..] == [:for_unit(0, :charge_again(20.00, :never_came))]
-
-  tracker.record(box(400, "B", "R", "shirt"))
-  tracker.record(inspection(401, "B", "shirt", "new"))
-  expect tracker.tasks()[2..] == [:for_unit(0, :refund(20.00, :graded("new")))]
-}
-
 test "an inspection takes back what an early refund gave too much" {
   (arrival, grade, tasks): (Int, Text, List<Task>) = each(
     (5, "new", []),
@@ -254,29 +219,6 @@ test "an inspection takes back what an early refund gave too much" {
   expect tracker.tasks()[1..] == tasks
 }
 
-test "a box with the wrong thing doesn't cover an early refund" {
-  var tracker = track([
-    request(1, "R", "radio", early_refund: true),
-    box(3, "B", "R", "brick"),
-    inspection(4, "B", "brick", "new"),
-  ])
-  tracker.advance_to(day(25))
-  expect tracker.tasks()[2..] == [:for_unit(2, :charge_again(50.00, :never_came))]
-}
-
-test "an earlier return's deadline doesn't cut short the replacement's" {
-  var tracker = track([
-    request(10, "R", "radio", exchange_for: "clock"),
-    box(12, "B", "R", "radio"),
-    inspection(13, "B", "radio", "new"),
-    request(20, "S", "clock", early_refund: true),
-  ])
-  tracker.advance_to(day(37))
-  expect tracker.unit(3).has_early_refund()
-  tracker.advance_to(day(38))
-  expect tracker.tasks()[2..] == [:for_unit(2, :charge_again(50.00, :never_came))]
-}
-
 test "staff are told when goods that they sent back as late turn out to be timely" {
   tracker = track([
     request(1, "R", "shirt"),
@@ -290,17 +232,6 @@ test "staff are told when goods that they sent back as late turn out to be timel
   expect tracker.notices == [Notice { date: day(42), return_id: "R", about: :reopened("shirt") }]
   expect tracker.tasks()
     == [:for_unit(0, :send_back("shirt", :late)), :for_unit(0, :refund(20.00, :graded("new")))]
-}
-
-test "an early refund is charged again on the day after the policy's own grace" {
-  grace_days = each(0, 3, 400)
-  var tracker = track_under(Policy { ..store_policy(), grace_days }, [
-    request(1, "R", "shirt", early_refund: true),
-  ])
-  tracker.advance_to(day(30 + grace_days))
-  expect tracker.unit(1).has_early_refund()
-  tracker.advance_to(day(31 + grace_days))
-  expect tracker.tasks()[1..] == [:for_unit(0, :charge_again(20.00, :never_came))]
 }
 
 test "a category's window can be longer than the store's, and a replacement's is as long" {
@@ -334,25 +265,6 @@ test "a replacement keeps its order's window, grace and outcomes" {
   )
   tracker.record(inspection(28, "C", "clock", "worn"))
   expect tracker.tasks()[2..] == [:for_unit(2, :charge_again(15.00, :graded("worn")))]
-}
-
-test "unmatched goods may have any grade that's been named so far" {
-  var tracker = track([request(1, "R", "shirt"), box(2, "B", "R", "shirt", 3)])
-  expect tracker.record(inspection(2, "B", "shirt", "stained")) fails :unknown_grade("stained")
-  tracker.record(new_policy(2, strict_policy()))
-  expect tracker.record(inspection(2, "B", "shirt", "stained", 2)) fails :grade_not_in_terms(_, _)
-  for grade in ["new", "stained", "worn"] { tracker.record(inspection(2, "B", "shirt", grade)) }
-  expect tracker.tasks()[1..] == [:for_unit(0, :refund(20.00, :graded("new")))]
-}
-
-test "a window or a grace that outlasts the calendar never runs out" {
-  rules = each(
-    Policy { ..store_policy(), window_days: Int.max_value() },
-    Policy { ..store_policy(), grace_days: Int.max_value() },
-  )
-  var tracker = track_under(rules, [request(1, "R", "shirt", early_refund: true)])
-  tracker.advance_to(Date { year: 9999, month: 12, day: 31 })
-  expect tracker.tasks() == [:for_unit(0, :refund(20.00, :early))]
 }
 
 test "a short box holds the unit that was refunded early, and not a free one that's alike" {
@@ -634,24 +546,6 @@ test "a full box is graded alike, whether it or its scan is logged first" (seed:
   expect box_first.tasks() == scan_first.tasks()
 }
 
-test "a box keeps the hold of its own day's terms, and holds that end together go in the order held" {
-  var tracker = track_under(holding_policy(), [
-    box(1, "Z", none, "hat"),
-    new_policy(2, Policy { ..store_policy(), hold_days: 1 }),
-    box(2, "Y", none, "hat"),
-    box(14, "X", none, "hat"),
-    new_policy(14, store_policy()),
-  ])
-  tracker.advance_to(day(90))
-  ended = tracker.ledger.instructions.filter_map(each => if each.task is :send_back_held(goods, _) {
-    (each.date, goods.box)
-  } else {
-    none
-  })
-
-  expect ended == [(day(4), "Y"), (day(16), "Z"), (day(16), "X")]
-}
-
 test "held goods keep the grades that the box's units leave over, in the order graded" {
   var tracker = track_under(holding_policy(), [
     request(1, "R", "shirt"),
@@ -703,24 +597,6 @@ test "a match that makes a unit timely in another box puts it first for that box
     == [:for_unit(1, :refund(20.00, :graded("new"))), :for_unit(0, :send_back("shirt", :late))]
 }
 
-test "an inspection is refused if any unit that it reaches has terms that lack the grade" {
-  var tracker = track_under(holding_policy(), [
-    order_of_hats("B", [50.00]),
-    new_policy(0, Policy { ..strict_policy(), hold_days: 1 }),
-    order_of_hats("C", [20.00]),
-    request(0, "R", "hat", order: "B"),
-    request(0, "S", "hat", order: "C"),
-    box(0, "X", "S", "hat", 2),
-    match_box(0, "X", "R"),
-  ])
-  expect tracker.record(inspection(0, "X", "hat", "new", 2)) fails :grade_not_in_terms("C", "new")
-  for grade in ["new", "stained"] { tracker.record(inspection(0, "X", "hat", grade)) }
-  expect tracker.tasks()[1..] == [
-    :for_unit(3, :refund(50.00, :graded("new"))),
-    :for_unit(4, :send_back("hat", :graded("stained"))),
-  ]
-}
-
 test "a change doesn't reach a unit that its return settled, even once it's on another" {
   var tracker = track([
     request(1, "R", "radio", exchange_for: "radio"),
@@ -752,24 +628,6 @@ test "a change doesn't put off the charge for an early refund whose goods never 
   expect tracker.ledger.instructions[1..]
     == [Instruction { date: day(25), task: :for_unit(2, :charge_again(50.00, :never_came)) }]
   expect tracker.unit(3).wish() == :refund
-}
-
-test "returns that a label's scan would reopen take their place among those that goods could be" {
-  var tracker = Tracker.new(holding_policy())
-  for number in 1..=5 { tracker.record(order_of_hats("A{number}", [20.00])) }
-  for number in 1..=5 {
-    tracker.record(request(4, "R{number}", "hat", order: "A{number}"))
-  }
-
-  tracker.record(scan(29, "unknown"))
-  for number in [2, 4] {
-    tracker.record(box(32, "X{number}", "R{number}", "hat"))
-    tracker.record(inspection(32, "X{number}", "hat", "new"))
-  }
-
-  for event in [box(33, "Y", "unknown", "hat"), box(33, "Z", none, "hat")] { tracker.record(event) }
-  expect tracker.held(3).map(row => (row.could_be.join(" "), row.more_returns))
-    == [("R5 R4 R3", 2), ("R5 R3 R1", 0)]
 }
 
 test "a scan that a match carried over to a return doesn't carry on by that return's label" {
