@@ -18,7 +18,8 @@ import ./rules {
 }
 import ./units { Change, Unit, Wish, is_same_purchase }
 
-part tracker/deadlines, tracker/held, tracker/mistakes, tracker/notices, tracker/proofs
+part tracker/changes, tracker/deadlines, tracker/held, tracker/mistakes, tracker/notices
+part tracker/orders, tracker/proofs, tracker/requests
 
 pub type Tracker {
   policies: List<Policy>,  // by PolicyId
@@ -312,71 +313,6 @@ fn Tracker.handovers_of(self, hold: Hold) -> List<Date> {
   scanned.keys().filter(date => date.day_number() <= came.day_number()) + [came]
 }
 
-fn Tracker.add_order(edit self, order: Order) {
-  proved require not @orders.has(order.order)
-
-  claim files_just(old @orders, @orders, order.order)
-  claim @ledger.instructions == old @ledger.instructions
-
-  spec first = old @ledger.units.size
-  claim terms_of(@ledger.units[first..]) == terms_sold(@policies, order, order.items)
-  claim every id, unit in @ledger.units {
-    if id < first { unit == (old @ledger.units)[id] } else { unit.state is :kept }
-  }
-
-  latest = @policies.size - 1
-  var ids = List<UnitId>()
-  for line, item in order.items {
-    invariant every id in ids {
-      id < @ledger.units.size and @ledger.units[id].order == order.order
-    }
-
-    invariant every id in first..@ledger.units.size {
-      ids.has(id) and @ledger.units[id].order == order.order
-    }
-
-    invariant terms_of(@ledger.units[first..]) == terms_sold(@policies, order, order.items[..line])
-
-    window = Window { opened: order.date, days: @policies[latest].window_days_for(item.category) }
-    for added in 0..item.quantity {
-      invariant every id in first..@ledger.units.size {
-        ids.has(id) and @ledger.units[id].order == order.order
-      }
-
-      invariant terms_of(@ledger.units[first..])
-        == terms_sold(@policies, order, order.items[..line])
-          + copies(line_terms(@policies, order, item), added)
-
-      unit = Unit.new(order.order, ids.size + 1, item.sku, item.price, window, latest)
-      ids.push(@ledger.add(unit))
-    }
-  }
-
-  @orders[order.order] = ids
-}
-
-// Authorizes as much of the request as it can, and declines the rest.
-fn Tracker.authorize(edit self, request: Request) {
-  proved require not @returns.has(request.return_id) and request.date == @today
-
-  claim passes_over_none_dearer(request, @ledger.units)
-  claim files_just(old @returns, @returns, request.return_id)
-  claim sends_back_no_more(old @ledger.instructions, @ledger.instructions)
-  claim none_came_in(old @ledger.units, @ledger.units)
-  claim @ledger.units.size == old @ledger.units.size
-  claim every id, was in old @ledger.units {
-    @ledger.units[id].is_timely()
-      == (was.is_timely()
-        or @ledger.units[id].is_on(request.return_id)
-          and any scan in @scans { is_scanned_in(scan, request.return_id, was.window) })
-  }
-
-  @authorize_items(request)
-
-  // The latest scan is enough: a request is only authorized in the window, so none is too late.
-  if @latest_scan(request.return_id) is some(date) { _ = @hand_over(request.return_id, [date]) }
-}
-
 fn Tracker.latest_scan(self, label: Text) -> Date? {
   claim if result is some(date) {
     any scan in @scans { scan.return_id == label and made_on(scan) == date }
@@ -391,151 +327,11 @@ fn Tracker.latest_scan(self, label: Text) -> Date? {
   (try @scan_dates.get(label)).keys().max_by(date => date.day_number())
 }
 
-fn Tracker.authorize_items(edit self, request: Request) {
-  proved require not @returns.has(request.return_id) and request.date == @today
-
-  claim before Ledger.apply(books, id, _, change) {
-    if books.units.get(id) is some(unit) {
-      is_called_for(old @policies, :request(request), unit, change)
-    }
-  }
-
-  claim files_just(old @returns, @returns, request.return_id)
-  claim sends_back_no_more(old @ledger.instructions, @ledger.instructions)
-  claim are_kept_or_authorized(old @ledger.units, @ledger.units, request.return_id, @today)
-  claim passes_over_none_dearer(request, @ledger.units)
-
-  @returns[request.return_id] = []
-
-  // Items that name a unit go first, so that the others can't take it.
-  for item in request.items.sorted_by(item => item.unit is none) {
-    invariant are_kept_or_authorized(old @ledger.units, @ledger.units, request.return_id, @today)
-    invariant passes_over_none_dearer(request, @ledger.units)
-
-    spec before = @ledger.units
-    chosen = @choose_units(request.order, item)
-    @returns[request.return_id].extend(chosen)
-    @give_turns(chosen)
-    for at, id in chosen {
-      invariant has_authorized_just(chosen[..at], before, @ledger.units)
-      invariant are_kept_or_authorized(old @ledger.units, @ledger.units, request.return_id, @today)
-      invariant has_deadlines(@ledger.units, @policies, @deadlines.items(), @today)
-
-      spec pending = @deadlines.items()
-      @ledger.apply(id, @today, :authorize(request.return_id, wish_for(request, item)))
-      unit = @ledger.units[id]
-      if unit.window.first_day_past_grace(@policies[unit.policy].grace_days) is some(date) {
-        @deadlines.push((date, id), is_earlier)
-        prove @deadlines.items().has((date, id))
-      }
-
-      // No other unit has lost its deadline. This step keeps the proof quick.
-      prove every deadline in pending { @deadlines.items().has(deadline) }
-    }
-
-    if chosen.size < item.quantity {
-      why = @why_declined(request.order, item)
-      @notify(request.return_id, :declined(item.sku, item.quantity - chosen.size, why))
-    }
-  }
-}
-
 fn Tracker.give_turns(edit self, ids: [UnitId]) {
   @turns.grow_to(@ledger.units.size, 0)
   for id in ids {
     @turns[id] = @next_turn
     @next_turn += 1
-  }
-}
-
-fn wish_for(request: Request, item: RequestItem) -> Wish {
-  if item.exchange_for is some(sku) { return :exchange(sku) }
-  if request.early_refund { :early_refund } else { :refund }
-}
-
-fn is_meant(item: RequestItem, unit: Unit) -> Bool {
-  unit.sku == item.sku and (item.unit is none or item.unit == unit.number)
-}
-
-// Of several alike, takes those whose windows close last, so that the customer has the most time,
-// and then the dearest. They're listed by window and number, whatever their prices.
-fn Tracker.choose_units(self, order: Str, item: RequestItem) -> List<UnitId> {
-  claim every id in result {
-    id < @ledger.units.size
-      and @ledger.units[id].order == order
-      and is_meant(item, @ledger.units[id])
-  }
-
-  claim if item.unit is none {
-    every id in result {
-      every other, left in @ledger.units {
-        result.has(other) or not is_better_choice(left, @ledger.units[id], @today)
-      }
-    }
-  }
-
-  ids = @orders.get(order) else return []
-  var chosen = ids.filter(id => {
-    unit = @ledger.units[id]
-    is_meant(item, unit) and unit.is_free_to_return() and unit.window.covers(@today)
-  })
-
-  chosen.sort_by(
-    id => (@ledger.units[id].window.days_since_closing(@today), -@ledger.units[id].price.units)
-  )
-
-  // No unit is a better choice than one before it, so those that are cut off aren't.
-  prove every i in 0..chosen.size {
-    every j in i..chosen.size {
-      not is_better_choice(@ledger.units[chosen[j]], @ledger.units[chosen[i]], @today)
-    }
-  }
-
-  chosen.truncate(min(chosen.size, item.quantity))
-  chosen.sort_by(id => (@ledger.units[id].window.days_since_closing(@today), id))
-  chosen
-}
-
-// Says why there are no more units to choose.
-fn Tracker.why_declined(self, order: Str, item: RequestItem) -> Decline {
-  ids = @orders.get(order) else return :unknown_order
-  meant = ids.filter(id => is_meant(item, @ledger.units[id]))
-  if meant.is_empty() { return :not_in_order }
-  if meant.any(id => @ledger.units[id].is_free_to_return()) { :window_closed } else { :none_left }
-}
-
-// This leaves each unit's `rank` as it was, so no queue needs reordering.
-fn Tracker.change_wishes(edit self, asked: NewWish) {
-  claim before Ledger.apply(books, id, _, change) {
-    if books.units.get(id) is some(unit) {
-      is_called_for(old @policies, :change(asked), unit, change)
-    }
-  }
-
-  claim @ledger.instructions == old @ledger.instructions
-  claim @ledger.units.size == old @ledger.units.size
-  claim every id, was in old @ledger.units {
-    @ledger.units[id]
-      == if is_named_by(asked, was) { was.asking_for(asked.exchange_for) } else { was }
-  }
-
-  named = @returns[asked.return_id].filter(id => {
-    unit = @ledger.units[id]
-    (asked.unit is none or asked.unit == unit.number)
-      and unit.sku == asked.sku
-      and unit.is_on(asked.return_id)
-  })
-
-  if named.is_empty() { @notify(asked.return_id, :nothing_to_change(asked.sku)) }
-  change = Change.ask_for(asked.return_id, asked.exchange_for)
-  for at, id in named {
-    invariant @ledger.units.size == old @ledger.units.size
-    invariant every other, was in old @ledger.units {
-      @ledger.units[other]
-        == if named[..at].has(other) { was.asking_for(asked.exchange_for) } else { was }
-    }
-
-    @ledger.apply(id, @today, change)
   }
 }
 

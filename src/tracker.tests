@@ -1,7 +1,7 @@
 import random
 import ./helpers {
-  box, change, day, holding_policy, inspection, match_box, new_policy, order_of_hats, purchase,
-  request, request_for, scan, store_policy,
+  box, day, holding_policy, inspection, match_box, order_of_hats, purchase, request, request_for,
+  scan, store_policy,
 }
 import ./ledger { Instruction, Task }
 import ./policy { Amount, Money }
@@ -19,38 +19,6 @@ fn track_under(rules: Policy, log: [Event]) -> Tracker {
 fn Tracker.unit(self, number: Int) -> Unit { @ledger.units[number - 1] }
 fn Tracker.tasks(self) -> List<Task> { @ledger.instructions.map(each => each.task) }
 fn Tracker.oddities(self) -> List<Oddity> { @notices.map(notice => notice.about) }
-
-test "a request is authorized as far as the order and its windows allow" {
-  wanted = [
-    RequestItem { sku: "shirt", quantity: 3 },
-    RequestItem { sku: "radio" },
-    RequestItem { sku: "hat" },
-  ]
-  tracker = track([request_for(15, "R", wanted)])
-  expect tracker.ledger.units.map(unit => unit.is_on("R")) == [true, true, false]
-  expect tracker.oddities() == [
-    :declined("shirt", 1, :none_left),
-    :declined("radio", 1, :window_closed),
-    :declined("hat", 1, :not_in_order),
-  ]
-}
-
-test "a unit can't be on two returns" {
-  tracker = track([request(14, "R", "radio"), request(14, "S", "radio")])
-  expect tracker.unit(3).is_on("R")
-  expect tracker.oddities() == [:declined("radio", 1, :none_left)]
-}
-
-test "a request for an unknown order is declined" {
-  tracker = track([request(1, "R", "shirt", order: "Z")])
-  expect tracker.oddities() == [:declined("shirt", 1, :unknown_order)]
-}
-
-test "a request can name its unit" {
-  expect track([request(1, "R", "shirt", unit: 2)]).unit(2).is_on("R")
-  both = [RequestItem { sku: "shirt" }, RequestItem { sku: "shirt", unit: 1 }]
-  expect track([request_for(1, "R", both)]).notices == []
-}
 
 test "each unit of a return is timely by its own window" {
   both = [RequestItem { sku: "shirt" }, RequestItem { sku: "radio" }]
@@ -122,19 +90,6 @@ test "a box with more than was authorized earns one refund, and the label can't 
   ]
 }
 
-test "a rejected unit can be returned again, but only under its new label" {
-  tracker = track([
-    request(1, "R", "radio"),
-    box(2, "B", "R", "radio"),
-    inspection(3, "B", "radio", "broken"),
-    request(9, "S", "radio"),
-    box(10, "C", "R", "radio"),
-  ])
-  expect tracker.tasks()[0] == :for_unit(2, :send_back("radio", :graded("broken")))
-  expect tracker.tasks()[1] is :send_back_unmatched(_)
-  expect tracker.unit(3).is_expected_on("S") and not tracker.unit(3).is_timely()
-}
-
 test "exchanges are followed into further returns, and end in one refund of the first price" {
   tracker = track([
     request(10, "R", "radio", exchange_for: "clock"),
@@ -164,31 +119,6 @@ test "an exchange whose grade earns a share is refunded that share, and not repl
     inspection(3, "B", "radio", "worn"),
   ])
   expect tracker.tasks() == [:for_unit(2, :refund(35.00, :graded("worn")))]
-}
-
-test "of an original and a replacement that are alike, the one with more time is returned" {
-  tracker = track([
-    request(1, "R", "shirt", unit: 2, exchange_for: "shirt"),
-    box(9, "B", "R", "shirt"),
-    inspection(10, "B", "shirt", "new"),
-    request(29, "S", "shirt"),
-  ])
-  expect tracker.unit(1).state == :kept and tracker.unit(2).is_on("S")
-}
-
-test "an exchange takes the dearest too, but a cheaper unit with more time comes first" {
-  var tracker = Tracker.new(store_policy())
-  log = [
-    order_of_hats("A", [5.00, 20.00, 20.00, 50.00]),
-    request(1, "R", "hat", unit: 1, exchange_for: "hat"),
-    box(9, "B", "R", "hat"),
-    inspection(9, "B", "hat", "new"),
-    request(10, "S", "hat", exchange_for: "cap"),
-    request(10, "T", "hat", exchange_for: "cap"),
-    request(10, "U", "hat", exchange_for: "cap"),
-  ]
-  for event in log { tracker.record(event) }
-  expect tracker.ledger.units.map(unit => unit.return_id() else "kept") == ["S", "U", "kept", "T"]
 }
 
 test "an inspection takes back what an early refund gave too much" {
@@ -234,37 +164,8 @@ test "staff are told when goods that they sent back as late turn out to be timel
     == [:for_unit(0, :send_back("shirt", :late)), :for_unit(0, :refund(20.00, :graded("new")))]
 }
 
-test "a category's window can be longer than the store's, and a replacement's is as long" {
-  rules = Policy { ..store_policy(), category_window_days: Map.of_pairs([("electronics", 500)]) }
-  tracker = track_under(rules, [
-    request(500, "R", "radio", exchange_for: "clock"),
-    box(500, "B", "R", "radio"),
-    inspection(501, "B", "radio", "new"),
-  ])
-  expect tracker.tasks() == [:for_unit(2, :replace("clock", :graded("new")))]
-  expect tracker.unit(3).window.last_day() == day(1001)
-}
-
 fn strict_policy() -> Policy {
   Policy { window_days: 0, grace_days: 0, outcomes: Map.of_pairs([("stained", :send_back)]) }
-}
-
-test "a replacement keeps its order's window, grace and outcomes" {
-  var tracker = track([
-    new_policy(0, strict_policy()),
-    request(1, "R", "radio", exchange_for: "clock"),
-    box(2, "B", "R", "radio"),
-    inspection(3, "B", "radio", "new"),
-    request(17, "S", "clock", early_refund: true),
-    scan(17, "S"),
-    box(27, "C", "S", "clock"),
-  ])
-  expect tracker.record(inspection(28, "C", "clock", "stained")) fails :grade_not_in_terms(
-    "A",
-    "stained",
-  )
-  tracker.record(inspection(28, "C", "clock", "worn"))
-  expect tracker.tasks()[2..] == [:for_unit(2, :charge_again(15.00, :graded("worn")))]
 }
 
 test "a short box holds the unit that was refunded early, and not a free one that's alike" {
@@ -595,39 +496,6 @@ test "a match that makes a unit timely in another box puts it first for that box
   ])
   expect tracker.tasks()[2..]
     == [:for_unit(1, :refund(20.00, :graded("new"))), :for_unit(0, :send_back("shirt", :late))]
-}
-
-test "a change doesn't reach a unit that its return settled, even once it's on another" {
-  var tracker = track([
-    request(1, "R", "radio", exchange_for: "radio"),
-    box(2, "B", "R", "radio"),
-    inspection(2, "B", "radio", each("new", "worn", "broken")),
-  ])
-  if each(false, true) and tracker.unit(3).is_free_to_return() {
-    tracker.record(request(3, "S", "radio"))
-  }
-
-  before = copy tracker.ledger
-  tracker.record(change(4, "R", "radio", "clock"))
-  expect tracker.ledger == before and tracker.oddities() == [:nothing_to_change("radio")]
-}
-
-test "a return is known to a change once it's requested, even if that was declined" {
-  var tracker = track([scan(1, "R")])
-  expect tracker.record(change(1, "R", "hat", none)) fails :unknown_return("R")
-  for event in [request(1, "R", "hat"), change(1, "R", "hat", none)] { tracker.record(event) }
-  expect tracker.oddities()[2..] == [:nothing_to_change("hat")]
-}
-
-test "a change doesn't put off the charge for an early refund whose goods never came" {
-  var tracker = track([
-    request(1, "R", "radio", early_refund: true),
-    change(each(2, 24, 25, 90), "R", "radio", "clock"),
-  ])
-  tracker.record(change(90, "R", "radio", none))
-  expect tracker.ledger.instructions[1..]
-    == [Instruction { date: day(25), task: :for_unit(2, :charge_again(50.00, :never_came)) }]
-  expect tracker.unit(3).wish() == :refund
 }
 
 test "a scan that a match carried over to a return doesn't carry on by that return's label" {
