@@ -18,8 +18,8 @@ import ./rules {
 }
 import ./units { Change, Unit, Wish, is_same_purchase }
 
-part tracker/changes, tracker/deadlines, tracker/held, tracker/mistakes, tracker/notices
-part tracker/orders, tracker/proofs, tracker/requests
+part tracker/changes, tracker/deadlines, tracker/handovers, tracker/held, tracker/mistakes
+part tracker/notices, tracker/orders, tracker/proofs, tracker/queues, tracker/requests
 
 pub type Tracker {
   policies: List<Policy>,  // by PolicyId
@@ -299,185 +299,8 @@ pub fn Tracker.record(edit self, event: Event) fails Mistake {
   }
 }
 
-// The days on which a match counts a held box as handed over: the day that it came, and those on
-// which its label had been scanned by then.
-fn Tracker.handovers_of(self, hold: Hold) -> List<Date> {
-  claim every date in result { date.day_number() <= hold.period.opened.day_number() }
-  claim every window: Window {
-    window.covers_any(result) == is_handed_over_in(hold, @scans, window)
-  }
-
-  came = hold.period.opened
-  label = hold.label else return [came]
-  scanned = @scan_dates.get(label) else return [came]
-  scanned.keys().filter(date => date.day_number() <= came.day_number()) + [came]
-}
-
-fn Tracker.latest_scan(self, label: Text) -> Date? {
-  claim if result is some(date) {
-    any scan in @scans { scan.return_id == label and made_on(scan) == date }
-  }
-
-  claim every scan in @scans {
-    if scan.return_id == label {
-      result is some(date) and made_on(scan).day_number() <= date.day_number()
-    }
-  }
-
-  (try @scan_dates.get(label)).keys().max_by(date => date.day_number())
-}
-
-fn Tracker.give_turns(edit self, ids: [UnitId]) {
-  @turns.grow_to(@ledger.units.size, 0)
-  for id in ids {
-    @turns[id] = @next_turn
-    @next_turn += 1
-  }
-}
-
-fn Tracker.note_scan(edit self, scan: Scan) {
-  proved require made_on(scan).day_number() <= @today.day_number()
-
-  claim @scans == old @scans + [scan]
-  claim files_just(old @boxes, @boxes, none)
-  claim is_unmoved(old @ledger.units, @ledger.units)
-  claim @ledger.instructions == old @ledger.instructions
-  claim every id, was in old @ledger.units {
-    @ledger.units[id].is_timely()
-      == (was.is_timely() or was.is_on(scan.return_id) and was.window.covers(made_on(scan)))
-  }
-
-  date = scan.scanned else scan.date
-  @scans = proof_only(@scans + [scan])
-
-  // The scan counts again at a later request for its return, or a match of a box with its label.
-  is_first = not @scan_dates.has(scan.return_id)
-  @scan_dates.get_or_insert(scan.return_id, Set()).add(date)
-  if @returns.has(scan.return_id) { return @apply_scan(scan.return_id, date) }
-  if is_first { @notify(scan.return_id, :scan_without_request) }
-}
-
-fn Tracker.apply_scan(edit self, return_id: Str, date: Date) {
-  if @any_unit_on(return_id, unit => date < unit.window.opened) {
-    @notify(return_id, :scan_before_window(date))
-  }
-
-  reopened = @note_past_handovers(return_id, [date])
-  @ask_for_new_boxes(return_id, reopened)
-}
-
-// A reopened unit needs a box, unless the line that reopened it has also given it goods.
-fn Tracker.ask_for_new_boxes(edit self, return_id: Str, reopened: [UnitId]) {
-  for id in reopened {
-    if @ledger.units[id].is_expected_on(return_id) {
-      @notify(return_id, :reopened(@ledger.units[id].sku))
-    }
-  }
-}
-
-// A handover from before today may make a unit timely that's already waiting in a box. Returns the
-// units that were reopened.
-fn Tracker.note_past_handovers(edit self, return_id: Str, dates: [Date]) -> List<UnitId> {
-  claim before Ledger.apply(_, _, _, change) {
-    change is :hand_over(its_return, _) and its_return == return_id
-  }
-
-  claim files_just(old @boxes, @boxes, none)
-  claim @ledger.instructions == old @ledger.instructions
-  claim is_unmoved(old @ledger.units, @ledger.units)
-  claim count_arrivals(@ledger.units) == count_arrivals(old @ledger.units)
-  claim every id, was in old @ledger.units {
-    @ledger.units[id].is_timely()
-      == (was.is_timely() or was.is_on(return_id) and was.window.covers_any(dates))
-  }
-
-  var affected = Set<Text>()
-  for id in @returns[return_id] {
-    unit = @ledger.units[id]
-    if not unit.is_timely()
-        and unit.window.covers_any(dates)
-        and unit.is_on(return_id)
-        and unit.box() is some(box) {
-      affected.add(box)
-    }
-  }
-
-  reopened = @hand_over(return_id, dates)
-  for box in affected { @queue_for_grades(box, @empty_queues(box)) }
-  reopened
-}
-
 fn Tracker.any_unit_on(self, return_id: Str, is_wanted: fn(Unit) -> Bool) -> Bool {
   @returns[return_id].any(id => is_wanted(@ledger.units[id]) and @ledger.units[id].is_on(return_id))
-}
-
-// Returns the units that were waiting for a grade in this box.
-fn Tracker.empty_queues(edit self, box: Text) -> List<UnitId> {
-  claim files_just(old @boxes, @boxes, none)
-  claim has_empty_queues(@boxes, box)
-
-  var waiting = List<UnitId>()
-  for _, edit goods in @boxes[box] {
-    waiting.append(replace(edit goods.matched, Deque()).into_list())
-  }
-
-  waiting
-}
-
-// Lines up a box's units in the order that grades go in, whatever their return.
-fn Tracker.queue_for_grades(edit self, box: Text, waiting: [UnitId]) {
-  claim files_just(old @boxes, @boxes, none)
-
-  for id in waiting.sorted_by(each => (@rank(each), @turns[each])) {
-    @boxes[box][@ledger.units[id].sku].matched.push_back(id)
-  }
-}
-
-// Returns the units that were reopened. A new request has none, and nor does a box's arrival.
-fn Tracker.hand_over(edit self, return_id: Str, dates: [Date]) -> List<UnitId> {
-  claim before Ledger.apply(_, _, _, change) {
-    change is :hand_over(its_return, _) and its_return == return_id
-  }
-
-  claim @ledger.instructions == old @ledger.instructions
-  claim is_unmoved(old @ledger.units, @ledger.units)
-  claim count_arrivals(@ledger.units) == count_arrivals(old @ledger.units)
-  claim every sku: Text {
-    count_received(@ledger.units, sku) == count_received(old @ledger.units, sku)
-  }
-
-  claim every id, was in old @ledger.units {
-    @ledger.units[id].is_timely()
-      == (was.is_timely() or was.is_on(return_id) and was.window.covers_any(dates))
-  }
-
-  claim every id, was in old @ledger.units { was.is_on(return_id) or @ledger.units[id] == was }
-
-  @timely_to_come = Map()
-  var reopened = List<UnitId>()
-  ids = copy @returns[return_id]
-  for at, id in ids {
-    invariant every other, was in old @ledger.units {
-      @ledger.units.get(other) is some(unit)
-        and unit.is_timely()
-          == (was.is_timely()
-            or ids[..at].has(other) and was.is_on(return_id) and was.window.covers_any(dates))
-    }
-
-    invariant @ledger.instructions == old @ledger.instructions
-    invariant is_unmoved(old @ledger.units, @ledger.units)
-    invariant every other, was in old @ledger.units {
-      was.is_on(return_id) or @ledger.units[other] == was
-    }
-
-    if not @ledger.units[id].is_on(return_id) { continue }
-    date = @ledger.units[id].window.first_since_opening(dates) else continue
-    was_late = @ledger.units[id].is_sent_back_late()
-    @ledger.apply(id, @today, :hand_over(return_id, date))
-    if was_late and not @ledger.units[id].is_sent_back_late() { reopened.push(id) }
-  }
-
-  reopened
 }
 
 // Matches a box's contents to the return on its label. Whatever is left over is held or sent back.
@@ -755,30 +578,6 @@ fn Tracker.take_held_goods(edit self, found: Match, came: Date) -> List<Taken> {
   taken
 }
 
-fn Tracker.expected_units(self, return_id: Str) -> List<UnitId> {
-  claim every id, unit in @ledger.units {
-    if unit.is_expected_on(return_id) { result.has(id) }
-  }
-
-  @line_up(return_id, unit => unit.is_expected_on(return_id))
-}
-
-// Some of a return's units, in the order that a short box is taken to hold them. Ties go to the
-// first authorized.
-fn Tracker.line_up(self, return_id: Str, is_wanted: fn(Unit) -> Bool) -> List<UnitId> {
-  wanted = @returns[return_id].filter(id => is_wanted(@ledger.units[id]))
-  wanted.sorted_by(id => @rank(id))
-}
-
-// After the timely units come those whose windows closed last, since a scan that's still to be
-// logged may fall in those windows alone. Ties go to a unit that was refunded early, which spares
-// the customer a charge, and then to the dearest.
-fn Tracker.rank(self, id: UnitId) -> (Int, Bool, Int) {
-  unit = @ledger.units[id]
-  days_late = if unit.is_timely() { 0 } else { unit.window.days_since_closing(@today) }
-  (days_late, unit.refunded() == 0.00, -unit.price.units)
-}
-
 // Grades go to the matched units first. A grade for unmatched goods earns nothing now, though held
 // goods keep it.
 fn Tracker.inspect(edit self, inspection: Inspection) {
@@ -858,34 +657,4 @@ fn Tracker.settle(edit self, taken_for: UnitId, inspection: Inspection) {
 
   outcome = @policies[@ledger.units[id].policy].outcomes[grade]
   @ledger.apply(id, @today, :inspect(box, grade, outcome))
-}
-
-// The first timely unit that has yet to come. The queue is kept, so that a large return isn't
-// searched for each late item. A handover can add to it, and giving up on a unit can reorder it, so
-// those clear the cache.
-fn Tracker.next_timely_unit(edit self, return_id: Text, sku: Text) -> UnitId? {
-  claim match result {
-    some(id) => id < @ledger.units.size and is_timely_to_come(@ledger.units[id], return_id, sku)
-    none => every unit in @ledger.units { not is_timely_to_come(unit, return_id, sku) }
-  }
-
-  key = (return_id, sku)
-  if not @timely_to_come.has(key) {
-    ids = @line_up(return_id, unit => is_timely_to_come(unit, return_id, sku))
-    @timely_to_come[key] = Deque.of(ids)
-  }
-
-  edit queue = @timely_to_come[key]
-  while queue.first() is some(id) {
-    invariant has_every_timely_unit(queue.items(), return_id, sku, @ledger.units)
-
-    if is_timely_to_come(@ledger.units[id], return_id, sku) { return id }
-    queue.pop_front()
-  }
-
-  none
-}
-
-fn is_timely_to_come(unit: Unit, return_id: Text, sku: Text) -> Bool {
-  unit.is_timely() and unit.sku == sku and unit.is_expected_on(return_id)
 }
