@@ -1,0 +1,83 @@
+// An `inspection` line grades the goods in a box, and settles their units.
+part of tracker
+
+// Grades go to the matched units first. A grade for unmatched goods earns nothing now, though held
+// goods keep it.
+fn Tracker.inspect(edit self, inspection: Inspection) {
+  claim holds_no_more(old @holds, @holds)
+    and are_still_unmatched(old @ledger, old @holds, @ledger, @holds)
+  claim has_only_gained(old @holds, @holds, inspection.box, inspection.sku, inspection.grade)
+  claim are_kept_or_settled(old @ledger.units, @ledger.units)
+  claim sends_back_no_more(old @ledger.instructions, @ledger.instructions)
+  claim files_just(old @boxes, @boxes, none)
+  claim none_came_in(old @ledger.units, @ledger.units)
+  claim count_arrivals(@ledger.units) == count_arrivals(old @ledger.units)
+  claim before Ledger.apply(books, id, on, change) {
+    is_graded_fairly(old @policies, inspection, books.units, id, on, change)
+  }
+
+  var left: Int = inspection.quantity
+  while left > 0 {
+    invariant are_kept_or_settled(old @ledger.units, @ledger.units)
+
+    id = @boxes[inspection.box][inspection.sku].matched.pop_front() else break
+    @settle(id, inspection)
+    left -= 1
+  }
+
+  @use_unmatched(inspection.box, inspection.sku, left)
+  @holds.grade(inspection.box, inspection.sku, inspection.grade, left)
+}
+
+// These items no longer wait for a grade as unmatched goods.
+fn Tracker.use_unmatched(edit self, box: Text, sku: Text, count: Int) {
+  claim files_just(old @boxes, @boxes, none)
+
+  @boxes[box][sku].unmatched -= count
+}
+
+// Grades one item. If the unit that it was taken for is late, it settles a timely one instead, so
+// long as one has yet to come.
+fn Tracker.settle(edit self, taken_for: UnitId, inspection: Inspection) {
+  proved require taken_for < @ledger.units.size
+  proved require @ledger.units[taken_for].box() != inspection.box
+    or @ledger.units[taken_for].sku == inspection.sku
+
+  claim are_kept_or_settled(old @ledger.units, @ledger.units)
+  claim sends_back_no_more(old @ledger.instructions, @ledger.instructions)
+  claim count_arrivals(@ledger.units) == count_arrivals(old @ledger.units)
+  claim before Ledger.apply(books, id, on, change) {
+    is_graded_fairly(old @policies, inspection, books.units, id, on, change)
+  }
+
+  // Any other unit that it touches is on the return of a late one that was in the box.
+  claim before Ledger.apply(books, id, on, change) {
+    first = (old @ledger.units)[taken_for]
+    if books.units.get(id) is some(unit) and unit.allows(on, change) {
+      first.box() == inspection.box
+        and unit.return_id() == first.return_id()
+        and (change is not :arrive(_, _, _)
+          or not first.is_timely()
+            and unit.window.opened.day_number()
+              <= first.window.opened.day_number() + first.window.days)
+    }
+  }
+
+  Inspection { box, sku, grade, .. } = inspection
+  var id = taken_for
+  if @ledger.units[id].allows(@today, :unmatch(box))
+      and @ledger.units[id].return_id() is some(return_id)
+      and @next_timely_unit(return_id, sku) is some(timely) {
+    @ledger.apply(timely, @today, :arrive(return_id, box, sku))
+
+    // This step keeps the proof quick.
+    prove count_arrivals(@ledger.units) == count_arrivals(old @ledger.units) + 1
+    @ledger.apply(id, @today, :unmatch(box))
+    give_up = Change.give_up(@policies[@ledger.units[id].policy].grace_days)
+    if @ledger.units[id].allows(@today, give_up) { @ledger.apply(id, @today, give_up) }
+    id = timely
+  }
+
+  outcome = @policies[@ledger.units[id].policy].outcomes[grade]
+  @ledger.apply(id, @today, :inspect(box, grade, outcome))
+}
