@@ -13,7 +13,8 @@ import ./src/units
 pub fn parse_policy(source: [u8]) -> Policy fails json.Error { policy.parse(source) }
 pub fn parse_event(line: [u8]) -> Event fails json.Error { events.parse(line) }
 
-// Leaves out the first `done` instructions, which staff have already carried out.
+// Leaves out the first `done` instructions, which staff have already carried out. `books` is the
+// whole tracker, and not just its ledger. Callers may pass it by that name, so the name stays.
 pub fn format_report(books: Tracker, done: Size = 0) -> Text { report.format(books, done) }
 
 pub type Days = policy.Days

@@ -49,20 +49,21 @@ pub spec fn Holds.has_grade(self, box: Text, sku: Text, grade: Text) -> Bool {
 }
 
 // A box's items of one SKU that no unit has, since they're held or were sent back.
-pub spec fn count_unmatched(books: Ledger, kept: Holds, box: Text, sku: Text) -> Int {
-  kept.count(box, sku) + count_sent_back(books.instructions, box, sku)
+pub spec fn count_unmatched(ledger: Ledger, holds: Holds, box: Text, sku: Text) -> Int {
+  holds.count(box, sku) + count_sent_back(ledger.instructions, box, sku)
 }
 
 // Whatever has left a hold has been sent back, and nothing else has.
 pub spec fn are_still_unmatched(
   before: Ledger,
-  kept_before: Holds,
+  holds_before: Holds,
   after: Ledger,
-  kept_after: Holds,
+  holds_after: Holds,
 ) -> Bool {
   every box: Text {
     every sku: Text {
-      count_unmatched(after, kept_after, box, sku) == count_unmatched(before, kept_before, box, sku)
+      count_unmatched(after, holds_after, box, sku)
+        == count_unmatched(before, holds_before, box, sku)
     }
   }
 }
@@ -140,13 +141,13 @@ pub fn Holds.has_goods(self, box: Text, date: Date) -> Bool {
   not hold.period.is_past_grace(0, date) and hold.piles.any((_, pile) => pile.quantity > 0)
 }
 
-pub fn Holds.add(edit self, edit books: Ledger, period: Window, goods: Unmatched) {
+pub fn Holds.add(edit self, edit ledger: Ledger, period: Window, goods: Unmatched) {
   proved require goods.quantity >= 0
   proved require not @by_box.has(goods.box) or not @by_box[goods.box].piles.is_empty()
 
-  claim books.units == old books.units
+  claim ledger.units == old ledger.units
   claim @by_box.get(goods.box) is some(hold) and not hold.piles.is_empty()
-  claim sends_back_no_more(old books.instructions, books.instructions)
+  claim sends_back_no_more(old ledger.instructions, ledger.instructions)
   claim has_no_new_grades(old self, self)
   claim every box: Text {
     @period(box)
@@ -177,7 +178,7 @@ pub fn Holds.add(edit self, edit books: Ledger, period: Window, goods: Unmatched
   }
 
   @by_box[goods.box].piles.get_or_insert(goods.sku, Pile {}).quantity += goods.quantity
-  books.hold(period.opened, goods)
+  ledger.hold(period.opened, goods)
 }
 
 // Has held items keep a grade. Goods that were sent back keep none.
@@ -230,22 +231,22 @@ pub spec fn Holds.ends_first_by(self, date: Date) -> Bool {
 }
 
 // Sends back what's left of the hold that ends first.
-pub fn Holds.end_first(edit self, edit books: Ledger) {
-  claim books.units == old books.units
-  claim are_still_unmatched(old books, old self, books, self)
+pub fn Holds.end_first(edit self, edit ledger: Ledger) {
+  claim ledger.units == old ledger.units
+  claim are_still_unmatched(old ledger, old self, ledger, self)
   claim holds_no_more(old self, self) and has_no_new_grades(old self, self)
   claim every date: Date {
     if (old self).ends_first_by(date) { keeps_those_running(old self, self, date) }
   }
 
   (due, _, box) = copy @endings.peek() else panic("a hold has ended")
-  @send_back(edit books, box, due, :ran_out)
+  @send_back(edit ledger, box, due, :ran_out)
   @endings.pop(is_earlier)
 }
 
-pub fn Holds.send_back(edit self, edit books: Ledger, box: Text, today: Date, why: HoldEnd) {
-  claim books.units == old books.units
-  claim are_still_unmatched(old books, old self, books, self)
+pub fn Holds.send_back(edit self, edit ledger: Ledger, box: Text, today: Date, why: HoldEnd) {
+  claim ledger.units == old ledger.units
+  claim are_still_unmatched(old ledger, old self, ledger, self)
   claim holds_no_more(old self, self) and has_no_new_grades(old self, self)
   claim @by_box.get(box) is some(hold) and hold.piles.is_empty()
   claim every other, was in old @by_box {
@@ -256,15 +257,15 @@ pub fn Holds.send_back(edit self, edit books: Ledger, box: Text, today: Date, wh
   for sku, pile in piles {
     invariant every its_box: Text {
       every its_sku: Text {
-        count_sent_back(books.instructions, its_box, its_sku)
-          == count_sent_back(old books.instructions, its_box, its_sku)
+        count_sent_back(ledger.instructions, its_box, its_sku)
+          == count_sent_back(old ledger.instructions, its_box, its_sku)
             + if its_box != box or _rest.has(its_sku) { 0 } else { (old self).count(box, its_sku) }
       }
     }
 
     if pile.quantity == 0 { continue }
     goods = Unmatched { box, return_id: @by_box[box].label, sku, quantity: pile.quantity }
-    books.send_back_held(today, goods, why)
+    ledger.send_back_held(today, goods, why)
   }
 }
 

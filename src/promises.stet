@@ -6,12 +6,12 @@ import ./units { Unit }
 
 // Whatever has happened to a unit, and through any number of exchanges, carrying out its
 // instructions never leaves the customer with more than they bought.
-pub proof fn nobody_is_made_whole_twice(books: Ledger, id: UnitId) {
-  require id < books.units.size
+pub proof fn nobody_is_made_whole_twice(ledger: Ledger, id: UnitId) {
+  require id < ledger.units.size
 
-  spec unit = books.units[id]
-  spec cents = cents_paid(books.instructions, id)
-  spec items_held = 1 + items_shipped(books.instructions, id) - unit.times_received
+  spec unit = ledger.units[id]
+  spec cents = cents_paid(ledger.instructions, id)
+  spec items_held = 1 + items_shipped(ledger.instructions, id) - unit.times_received
 
   claim 0 <= cents <= unit.price.units
   claim 0 <= items_held <= 1

@@ -1,5 +1,5 @@
-// What each line of the log should do to the books. The tracker's claims are stated in these terms,
-// and none of this is ever run.
+// What each line of the log should do to the ledger. The tracker's claims are stated in these
+// terms, and none of this is ever run.
 import time { Date }
 import ./events { Event, Match, NewWish, Order, OrderItem, Parcel, Request, Scan }
 import ./holds { Hold, Holds, count_unmatched }
@@ -87,15 +87,15 @@ pub spec fn count_received(all_units: [Unit], sku: Text) -> Int {
 pub spec fn is_accounted_for(
   parcel: Parcel,
   before: Ledger,
-  kept_before: Holds,
+  holds_before: Holds,
   after: Ledger,
-  kept_after: Holds,
+  holds_after: Holds,
 ) -> Bool {
   every box: Text {
     every sku: Text {
       received = count_received(after.units, sku) - count_received(before.units, sku)
-      unmatched = count_unmatched(after, kept_after, box, sku)
-        - count_unmatched(before, kept_before, box, sku)
+      unmatched = count_unmatched(after, holds_after, box, sku)
+        - count_unmatched(before, holds_before, box, sku)
       is_short = parcel.return_id is some(label)
         and after.units.any(unit => unit.sku == sku and unit.is_expected_on(label))
       if box == parcel.box {
@@ -110,10 +110,10 @@ pub spec fn is_accounted_for(
 
 // Whether the match's return has a unit that some of the box's held goods could be. One that was
 // sent back as late only counts if the match would reopen it.
-pub spec fn takes_something(all_units: [Unit], scans: [Scan], kept: Holds, found: Match) -> Bool {
-  kept.by_box.get(found.box) is some(hold) and any unit in all_units {
+pub spec fn takes_something(all_units: [Unit], scans: [Scan], holds: Holds, found: Match) -> Bool {
+  holds.by_box.get(found.box) is some(hold) and any unit in all_units {
     unit.is_on(found.return_id)
-      and kept.count(found.box, unit.sku) > 0
+      and holds.count(found.box, unit.sku) > 0
       and if unit.is_sent_back_late() {
         is_handed_over_in(hold, scans, unit.window)
       } else {
@@ -129,23 +129,23 @@ pub spec fn is_held_by_terms(
   parcel: Parcel,
   terms: Policy,
   before: Ledger,
-  kept_before: Holds,
+  holds_before: Holds,
   after: Ledger,
-  kept_after: Holds,
+  holds_after: Holds,
 ) -> Bool {
   every box: Text {
     if box == parcel.box and terms.hold_days is some(days) {
-      (kept_after.period(box) is none
-          or kept_after.period(box) == Window { opened: parcel.date, days }
-            and kept_after.label(box) == parcel.return_id)
+      (holds_after.period(box) is none
+          or holds_after.period(box) == Window { opened: parcel.date, days }
+            and holds_after.label(box) == parcel.return_id)
         and every sku: Text {
           count_sent_back(after.instructions, box, sku)
             == count_sent_back(before.instructions, box, sku)
         }
     } else {
-      kept_after.period(box) == kept_before.period(box)
-        and kept_after.label(box) == kept_before.label(box)
-        and every sku: Text { kept_after.count(box, sku) <= kept_before.count(box, sku) }
+      holds_after.period(box) == holds_before.period(box)
+        and holds_after.label(box) == holds_before.label(box)
+        and every sku: Text { holds_after.count(box, sku) <= holds_before.count(box, sku) }
     }
   }
 }
@@ -155,20 +155,20 @@ pub spec fn is_held_by_terms(
 pub spec fn is_taken_from_hold(
   box: Text,
   before: Ledger,
-  kept_before: Holds,
+  holds_before: Holds,
   after: Ledger,
-  kept_after: Holds,
+  holds_after: Holds,
 ) -> Bool {
   count_arrivals(after.units) - count_arrivals(before.units)
-      == kept_before.total(box) - kept_after.total(box)
+      == holds_before.total(box) - holds_after.total(box)
     and every its_box: Text {
       every sku: Text {
         if its_box == box {
           count_sent_back(after.instructions, box, sku)
             == count_sent_back(before.instructions, box, sku)
         } else {
-          count_unmatched(after, kept_after, its_box, sku)
-            == count_unmatched(before, kept_before, its_box, sku)
+          count_unmatched(after, holds_after, its_box, sku)
+            == count_unmatched(before, holds_before, its_box, sku)
         }
       }
     }
@@ -177,7 +177,7 @@ pub spec fn is_taken_from_hold(
 // A match only touches its own return. It gives a unit goods if they're of a SKU that was held from
 // its box, and came after the unit's window opened. It settles one by a grade that those goods had.
 pub spec fn draws_on_hold(
-  kept: Holds,
+  holds: Holds,
   found: Match,
   all_units: [Unit],
   id: Int,
@@ -186,10 +186,10 @@ pub spec fn draws_on_hold(
 ) -> Bool {
   if all_units.get(id) is some(unit) and unit.allows(today, change) and change is not :give_up(_) {
     unit.is_on(found.return_id) and match change {
-      :arrive(_, _, _) => kept.count(found.box, unit.sku) > 0
-        and kept.period(found.box) is some(period)
+      :arrive(_, _, _) => holds.count(found.box, unit.sku) > 0
+        and holds.period(found.box) is some(period)
         and unit.window.opened.day_number() <= period.opened.day_number()
-      :inspect(_, grade, _) => kept.has_grade(found.box, unit.sku, grade)
+      :inspect(_, grade, _) => holds.has_grade(found.box, unit.sku, grade)
       else => true
     }
   } else {
@@ -257,7 +257,7 @@ pub spec fn is_handed_over_in(hold: Hold, scans: [Scan], window: Window) -> Bool
 pub spec fn shows_handover(
   event: Event,
   earlier: [Scan],
-  kept: Holds,
+  holds: Holds,
   return_id: Text,
   window: Window,
 ) -> Bool {
@@ -268,7 +268,7 @@ pub spec fn shows_handover(
     :request(request) => request.return_id == return_id
       and any scan in earlier { is_scanned_in(scan, return_id, window) }
     :match(found) => found.return_id == return_id
-      and kept.by_box.get(found.box) is some(hold)
+      and holds.by_box.get(found.box) is some(hold)
       and is_handed_over_in(hold, earlier, window)
     :order(_) | :change(_) | :inspection(_) | :policy(_) | :release(_) => false
   }

@@ -172,23 +172,23 @@ pub fn Tracker.record(edit self, event: Event) fails Mistake {
   // A unit is only authorized as a request asks, settled by its policy's outcome for a grade of its
   // own box and SKU, and given up on by its policy's grace. The ledger makes no change that a unit
   // doesn't allow.
-  claim before Ledger.apply(books, id, on, change) {
-    if books.units.get(id) is some(unit) and unit.allows(on, change) {
+  claim before Ledger.apply(ledger, id, on, change) {
+    if ledger.units.get(id) is some(unit) and unit.allows(on, change) {
       is_called_for(old @policies, event, unit, change)
     }
   }
 
   // No goods are sent back as late while a timely unit that they could be has yet to come.
-  claim before Ledger.apply(books, id, on, change) {
+  claim before Ledger.apply(ledger, id, on, change) {
     if event is :inspection(_) or change is :inspect(_, _, _) {
-      is_rematched_fairly(books.units, id, on, change)
+      is_rematched_fairly(ledger.units, id, on, change)
     }
   }
 
   // Goods that were sent back can't be matched, and a match makes up no grade.
-  claim before Ledger.apply(books, id, on, change) {
+  claim before Ledger.apply(ledger, id, on, change) {
     if event is :match(found) {
-      draws_on_hold(old @holds, found, books.units, id, on, change)
+      draws_on_hold(old @holds, found, ledger.units, id, on, change)
     }
   }
 

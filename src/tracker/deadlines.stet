@@ -26,9 +26,9 @@ pub fn Tracker.advance_to(edit self, date: Date) fails Mistake {
   claim if succeeds { @holds.has_none_overdue(date) }
 
   // It gives up as of the day after the grace, however much later the report is asked for.
-  claim before Ledger.apply(books, id, on, change) {
+  claim before Ledger.apply(ledger, id, on, change) {
     change is :give_up(grace)
-      and if books.units.get(id) is some(unit) {
+      and if ledger.units.get(id) is some(unit) {
         grace == grace_for(old @policies, unit) and on.day_number() == unit.window.deadline(grace)
       }
   }
@@ -54,9 +54,9 @@ fn Tracker.give_up_through(edit self, date: Date) {
   }
 
   claim sends_back_no_more(old @ledger.instructions, @ledger.instructions)
-  claim before Ledger.apply(books, id, on, change) {
+  claim before Ledger.apply(ledger, id, on, change) {
     change is :give_up(grace)
-      and if books.units.get(id) is some(unit) {
+      and if ledger.units.get(id) is some(unit) {
         grace == grace_for(old @policies, unit) and on.day_number() == unit.window.deadline(grace)
       }
   }

@@ -7,18 +7,18 @@ fn Tracker.inspect(edit self, inspection: Inspection) {
   claim holds_no_more(old @holds, @holds)
     and are_still_unmatched(old @ledger, old @holds, @ledger, @holds)
   claim has_only_gained(old @holds, @holds, inspection.box, inspection.sku, inspection.grade)
-  claim are_kept_or_settled(old @ledger.units, @ledger.units)
+  claim are_untouched_or_settled(old @ledger.units, @ledger.units)
   claim sends_back_no_more(old @ledger.instructions, @ledger.instructions)
   claim files_just(old @boxes, @boxes, none)
   claim none_came_in(old @ledger.units, @ledger.units)
   claim count_arrivals(@ledger.units) == count_arrivals(old @ledger.units)
-  claim before Ledger.apply(books, id, on, change) {
-    is_graded_fairly(old @policies, inspection, books.units, id, on, change)
+  claim before Ledger.apply(ledger, id, on, change) {
+    is_graded_fairly(old @policies, inspection, ledger.units, id, on, change)
   }
 
   var left: Int = inspection.quantity
   while left > 0 {
-    invariant are_kept_or_settled(old @ledger.units, @ledger.units)
+    invariant are_untouched_or_settled(old @ledger.units, @ledger.units)
 
     id = @boxes[inspection.box][inspection.sku].matched.pop_front() else break
     @settle(id, inspection)
@@ -43,17 +43,17 @@ fn Tracker.settle(edit self, taken_for: UnitId, inspection: Inspection) {
   proved require @ledger.units[taken_for].box() != inspection.box
     or @ledger.units[taken_for].sku == inspection.sku
 
-  claim are_kept_or_settled(old @ledger.units, @ledger.units)
+  claim are_untouched_or_settled(old @ledger.units, @ledger.units)
   claim sends_back_no_more(old @ledger.instructions, @ledger.instructions)
   claim count_arrivals(@ledger.units) == count_arrivals(old @ledger.units)
-  claim before Ledger.apply(books, id, on, change) {
-    is_graded_fairly(old @policies, inspection, books.units, id, on, change)
+  claim before Ledger.apply(ledger, id, on, change) {
+    is_graded_fairly(old @policies, inspection, ledger.units, id, on, change)
   }
 
   // Any other unit that it touches is on the return of a late one that was in the box.
-  claim before Ledger.apply(books, id, on, change) {
+  claim before Ledger.apply(ledger, id, on, change) {
     first = (old @ledger.units)[taken_for]
-    if books.units.get(id) is some(unit) and unit.allows(on, change) {
+    if ledger.units.get(id) is some(unit) and unit.allows(on, change) {
       first.box() == inspection.box
         and unit.return_id() == first.return_id()
         and (change is not :arrive(_, _, _)

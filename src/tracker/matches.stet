@@ -9,8 +9,8 @@ fn Tracker.match_box(edit self, found: Match) {
   claim files_just(old @boxes, @boxes, none)
   claim holds_no_more(old @holds, @holds) and has_no_new_grades(old @holds, @holds)
   claim is_taken_from_hold(found.box, old @ledger, old @holds, @ledger, @holds)
-  claim before Ledger.apply(books, id, on, change) {
-    is_matched_fairly(old @policies, old @holds, found, books.units, id, on, change)
+  claim before Ledger.apply(ledger, id, on, change) {
+    is_matched_fairly(old @policies, old @holds, found, ledger.units, id, on, change)
   }
 
   claim @ledger.units.size == old @ledger.units.size
@@ -34,7 +34,7 @@ fn Tracker.match_box(edit self, found: Match) {
   for item in taken.sorted_by(
     each => @boxes[box].position(each.sku) else panic("it's in the box")
   ) {
-    invariant are_kept_or_settled(received.units, @ledger.units)
+    invariant are_untouched_or_settled(received.units, @ledger.units)
 
     if item.grade is none { @use_unmatched(box, item.sku, 1) }
     if item.grade is some(grade) and @policies[@ledger.units[item.id].policy].outcomes.has(grade) {
@@ -53,9 +53,9 @@ fn Tracker.take_held_goods(edit self, found: Match, came: Date) -> List<Taken> {
   proved require has_empty_queues(@boxes, found.box)
   proved require @holds.period(found.box) is some(period) and period.opened == came
 
-  claim before Ledger.apply(books, id, on, change) {
+  claim before Ledger.apply(ledger, id, on, change) {
     (change is :miss(_, _) or change is :arrive(_, its_box, _) and its_box == found.box)
-      and draws_on_hold(old @holds, found, books.units, id, on, change)
+      and draws_on_hold(old @holds, found, ledger.units, id, on, change)
   }
 
   claim @ledger.instructions == old @ledger.instructions

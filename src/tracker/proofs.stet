@@ -25,7 +25,7 @@ proof fn first_deadline_is_earliest(deadlines: [(Date, UnitId)]) {
 }
 
 // Each unit is as it was, or has just been put on this return, in its window.
-spec fn are_kept_or_authorized(
+spec fn are_untouched_or_authorized(
   before: [Unit],
   after: [Unit],
   return_id: Text,
@@ -114,7 +114,7 @@ spec fn is_tallied(
   }
 }
 
-spec fn are_kept_or_settled(before: [Unit], after: [Unit]) -> Bool {
+spec fn are_untouched_or_settled(before: [Unit], after: [Unit]) -> Bool {
   after.size == before.size and every id, was in before {
     after[id] == was
       or ((was.box() is not none or was.is_timely())
@@ -155,14 +155,14 @@ spec fn is_graded_fairly(
 // All that `record` claims of a change that a match makes.
 spec fn is_matched_fairly(
   policies: [Policy],
-  kept: Holds,
+  holds: Holds,
   found: Match,
   all_units: [Unit],
   id: Int,
   today: Date,
   change: Change,
 ) -> Bool {
-  draws_on_hold(kept, found, all_units, id, today, change)
+  draws_on_hold(holds, found, all_units, id, today, change)
     and (change is not :inspect(_, _, _) or is_rematched_fairly(all_units, id, today, change))
     and if all_units.get(id) is some(unit) and unit.allows(today, change) {
       is_called_for(policies, :match(found), unit, change)
@@ -175,11 +175,11 @@ spec fn has_empty_queues(boxes: Map<Text, Map<Text, Uninspected>>, box: Text) ->
   boxes.get(box) is some(contents) and every _, goods in contents { goods.matched.size == 0 }
 }
 
-spec fn Taken.was_held(self, kept: Holds, found: Match, came: Date, all_units: [Unit]) -> Bool {
+spec fn Taken.was_held(self, holds: Holds, found: Match, came: Date, all_units: [Unit]) -> Bool {
   @id < all_units.size
     and all_units[@id].sku == @sku
     and all_units[@id].is_on(found.return_id)
     and all_units[@id].window.had_opened_by(came)
-    and kept.count(found.box, @sku) > 0
-    and if @grade is some(grade) { kept.has_grade(found.box, @sku, grade) } else { true }
+    and holds.count(found.box, @sku) > 0
+    and if @grade is some(grade) { holds.has_grade(found.box, @sku, grade) } else { true }
 }

@@ -26,22 +26,27 @@ fn Tracker.authorize(edit self, request: Request) {
 fn Tracker.authorize_items(edit self, request: Request) {
   proved require not @returns.has(request.return_id) and request.date == @today
 
-  claim before Ledger.apply(books, id, _, change) {
-    if books.units.get(id) is some(unit) {
+  claim before Ledger.apply(ledger, id, _, change) {
+    if ledger.units.get(id) is some(unit) {
       is_called_for(old @policies, :request(request), unit, change)
     }
   }
 
   claim files_just(old @returns, @returns, request.return_id)
   claim sends_back_no_more(old @ledger.instructions, @ledger.instructions)
-  claim are_kept_or_authorized(old @ledger.units, @ledger.units, request.return_id, @today)
+  claim are_untouched_or_authorized(old @ledger.units, @ledger.units, request.return_id, @today)
   claim passes_over_none_dearer(request, @ledger.units)
 
   @returns[request.return_id] = []
 
   // Items that name a unit go first, so that the others can't take it.
   for item in request.items.sorted_by(item => item.unit is none) {
-    invariant are_kept_or_authorized(old @ledger.units, @ledger.units, request.return_id, @today)
+    invariant are_untouched_or_authorized(
+      old @ledger.units,
+      @ledger.units,
+      request.return_id,
+      @today,
+    )
     invariant passes_over_none_dearer(request, @ledger.units)
 
     spec before = @ledger.units
@@ -50,7 +55,12 @@ fn Tracker.authorize_items(edit self, request: Request) {
     @give_turns(chosen)
     for at, id in chosen {
       invariant has_authorized_just(chosen[..at], before, @ledger.units)
-      invariant are_kept_or_authorized(old @ledger.units, @ledger.units, request.return_id, @today)
+      invariant are_untouched_or_authorized(
+        old @ledger.units,
+        @ledger.units,
+        request.return_id,
+        @today,
+      )
       invariant has_deadlines(@ledger.units, @policies, @deadlines.items(), @today)
 
       spec pending = @deadlines.items()
