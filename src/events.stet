@@ -41,7 +41,8 @@ pub data RequestItem {
   exchange_for: Name? = none,  // the SKU that the customer wants in place of a refund
 }
 
-// Asks for something else in place of what was asked for the units that are still on a return.
+// A `change` line, which isn't the same as a unit's Change. It asks for something else in place of
+// what was asked for the units that are still on a return.
 pub data NewWish {
   date: Date,
   return_id: Name,
@@ -57,14 +58,15 @@ pub data Scan { date: Date, return_id: Name, scanned: Date? = none }
 
 pub Scan is Json { return_id as "return" }
 
-// A box that was received. It has no return if it came without a label.
+// A `box` line, for a box that was received. It has no return if it came without a label.
 pub data Parcel { date: Date, box: Name, return_id: Name? = none, items: Map<Name, Quantity> }
 
 pub Parcel is Json { return_id as "return" }
 
 pub data Inspection { date: Date, box: Name, sku: Name, grade: Name, quantity: Quantity = 1 }
 
-// The terms govern the orders that are logged after this.
+// A `policy` line. Its policy governs the orders that are logged after it. The log calls that the
+// line's `terms`, and the word means a Policy wherever a caller or a user meets it.
 pub data NewTerms { date: Date, terms: Policy }
 
 // Says whose a box is, so that its held goods go to that return.

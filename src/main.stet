@@ -57,9 +57,9 @@ fn is_in_future(date: Date) -> Bool {
 
 fn make_report(options: Options) -> Text {
   source = io.read(options.policy.path())
-  rules = policy.parse(source) catch e { fail BadInput { message: "policy: {e}" } }
+  policy = policy.parse(source) catch e { fail BadInput { message: "policy: {e}" } }
   is_forecast = options.today is some(date) and is_in_future(date)
-  var tracker = Tracker.new(rules)
+  var tracker = Tracker.new(policy)
   follow_log(edit tracker, options.log?.path(), options.today else local_date())
 
   // Staff who work from a wrong count would skip the next instructions without ever seeing them.

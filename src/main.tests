@@ -9,12 +9,11 @@ import ./helpers {
 import ./policy { Policy }
 
 pub fn with_tool(scene: fn()) {
-  rules = json.encode(store_policy())
   scenarios.run(
     main,
     autostart: false,
     files: [
-      ("policy", rules),
+      ("policy", json.encode(store_policy())),
       ("holding", json.encode(holding_policy())),
       ("bad", "\{}"),
       ("empty", ""),

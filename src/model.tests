@@ -29,7 +29,7 @@ data Item {
   number: Int,
   sku: Text,
   cents: Int,
-  terms: Policy,
+  policy: Policy,
   days: Int,
   last_day: Int,
   place: Place = :customer("bought"),
@@ -96,7 +96,7 @@ fn Model.send_back_held(edit self, is_due: fn(Stray) -> Bool, why: Str) {
 
 fn Model.write_off_if_overdue(edit self, at: Int) {
   if @items[at].place is :expected(_)
-      and @today > @items[at].last_day + @items[at].terms.grace_days {
+      and @today > @items[at].last_day + @items[at].policy.grace_days {
     @items[at].place = :written_off
     @set_paid(at, 0, "never came")
   }
@@ -119,7 +119,7 @@ fn Model.order(edit self, order: Order) {
         number,
         sku: line.sku,
         cents,
-        terms: @policy,
+        policy: @policy,
         days,
         last_day: @today + days,
       })
@@ -290,7 +290,7 @@ fn Model.match_box(edit self, box: Str, return_id: Str) {
       )
     }
 
-    if stray.grade is some(grade) and @items[at].terms.outcomes.has(grade) {
+    if stray.grade is some(grade) and @items[at].policy.outcomes.has(grade) {
       graded.push((at, grade))
     } else {
       @uninspected.push(Thing { box, sku: stray.sku, item: at })
@@ -359,7 +359,7 @@ fn Model.inspect_one(edit self, box: Str, sku: Str, grade: Str) {
 
 fn Model.settle(edit self, at: Int, grade: Str) {
   item = @items[at]
-  outcome = item.terms.outcomes[grade]
+  outcome = item.policy.outcomes[grade]
   why: Text = if @is_timely(at) { "graded {grade}" } else { "late" }
   if not @is_timely(at) or outcome is :send_back {
     @items[at].place = if @is_timely(at) { :customer(why) } else { :returned_late }
@@ -425,7 +425,7 @@ fn Model.lacks_grade(self, graded: Inspection) -> Bool {
   var trial = copy self
   for _ in 0..graded.quantity {
     is_known = match trial.next_to_grade(graded.box, graded.sku) {
-      some(at) => @items[at].terms.outcomes.has(graded.grade)
+      some(at) => @items[at].policy.outcomes.has(graded.grade)
       none => @policy.outcomes.has(graded.grade) or @former_grades.has(graded.grade)
     }
 
@@ -527,9 +527,9 @@ fn Model.any_event(self, edit rng: random.Rng, step: Int) -> Event {
   orders = @items.count(item => item.number == 1)
   returns = @known_returns.size
   if rng.below(25) == 0 {
-    var terms = any_policy(edit rng)
-    terms.outcomes.swap_remove(grades[rng.below(grades.size)])
-    return new_policy(@today, terms)
+    var policy = any_policy(edit rng)
+    policy.outcomes.swap_remove(grades[rng.below(grades.size)])
+    return new_policy(@today, policy)
   }
 
   if not @held.is_empty() and rng.below(20) == 0 {
@@ -765,7 +765,7 @@ test "the tracker agrees with the model when scans are logged after their boxes"
 }
 
 // Several orders go on returns around the ends of their windows, while large boxes with no label
-// are held, graded and matched. Some of the orders have other terms, or replacements.
+// are held, graded and matched. Some of the orders have another policy, or replacements.
 fn Model.any_sorting_event(self, edit rng: random.Rng, step: Int) -> Event {
   date = day(@today)
   returns = @known_returns.size
@@ -941,7 +941,7 @@ test "the generated logs reach the rare cases" {
     tracker = compare(store_policy(), u64(seed))
     for unit in tracker.ledger.units {
       if unit.earlier_skus.size >= 2 { reached.add("exchanged twice") }
-      if unit.policy > 0 and unit.state is :refunded(_) { reached.add("under new terms") }
+      if unit.policy > 0 and unit.state is :refunded(_) { reached.add("under a new policy") }
       if unit.price == 0.00 and unit.state is :refunded(_) { reached.add("free") }
       if place_of(unit) is :expected(some(_)) { reached.add("missing") }
     }
@@ -975,13 +975,13 @@ test "the generated logs reach the rare cases" {
     "reopened",
     "scanned first",
     "scanned too early",
-    "under new terms",
+    "under a new policy",
     "unknown_order",
     "window_closed",
   ]
 }
 
-// Staff leave held goods alone in this log, so that it's free of mistakes under other terms too.
+// Staff leave held goods alone in this log, so that it's free of mistakes under another policy too.
 fn any_log(policy: Policy, seed: u64) -> List<Event> {
   var rng = random.new(seed), model = Model { policy }, log = List<Event>()
   for step in 0..90 {
@@ -999,10 +999,10 @@ fn instructions_for_first(count: Int, tracker: Tracker) -> List<Instruction> {
   tracker.ledger.instructions.filter(each => each.task is :for_unit(id, _) and id < count)
 }
 
-test "new terms change nothing for the orders that were logged before them" (seed: u64) {
+test "a new policy changes nothing for the orders that were logged before it" (seed: u64) {
   var rng = random.new(seed)
   opening = any_policy(edit rng)
-  terms = any_policy(edit rng)
+  later = any_policy(edit rng)
   log = any_log(opening, seed)
   change_at = rng.below(log.size)
 
@@ -1010,7 +1010,7 @@ test "new terms change nothing for the orders that were logged before them" (see
   for at, event in log {
     if at == change_at {
       earlier = changed.ledger.units.size
-      changed.record(new_policy(time.days_between(day(0), event.date()), terms))
+      changed.record(new_policy(time.days_between(day(0), event.date()), later))
     }
 
     unchanged.record(event)

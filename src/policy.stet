@@ -1,4 +1,4 @@
-// The store's rules: how long a customer has to return something, and what each condition earns.
+// The store's policy: how long a customer has to return something, and what each condition earns.
 import json { Json }
 import time { Date }
 import ./names { Trimmed }

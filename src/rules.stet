@@ -1,5 +1,5 @@
-// What each line of the log should do to the ledger. The tracker's claims are stated in these
-// terms, and none of this is ever run.
+// What each line of the log should do to the ledger. This is the specification that the tracker's
+// claims refer to, and none of it is ever run.
 import time { Date }
 import ./events { Event, Match, NewWish, Order, OrderItem, Parcel, Request, Scan }
 import ./holds { Hold, Holds, count_unmatched }
@@ -7,11 +7,11 @@ import ./ledger { Ledger, count_sent_back }
 import ./policy { Days, Policy, Window }
 import ./units { Change, Unit }
 
-// The terms on which one unit was sold.
-pub spec data Terms { order: Text, sku: Text, cents: Int, opened: Date, days: Int, policy: Int }
+// The facts of one unit's sale.
+pub spec data Sale { order: Text, sku: Text, cents: Int, opened: Date, days: Int, policy: Int }
 
-pub spec fn terms_of(bought: [Unit]) -> [Terms] {
-  bought.map(unit => Terms {
+pub spec fn sales_of(bought: [Unit]) -> [Sale] {
+  bought.map(unit => Sale {
     order: unit.order,
     sku: unit.sku,
     cents: unit.price.units,
@@ -21,13 +21,13 @@ pub spec fn terms_of(bought: [Unit]) -> [Terms] {
   })
 }
 
-pub spec fn terms_sold(policies: [Policy], order: Order, items: [OrderItem]) -> [Terms] {
-  items.flat_map(item => copies(line_terms(policies, order, item), item.quantity))
+pub spec fn sales_in(policies: [Policy], order: Order, items: [OrderItem]) -> [Sale] {
+  items.flat_map(item => copies(sale_of_item(policies, order, item), item.quantity))
 }
 
 // An order is sold under the latest policy.
-pub spec fn line_terms(policies: [Policy], order: Order, item: OrderItem) -> Terms {
-  Terms {
+pub spec fn sale_of_item(policies: [Policy], order: Order, item: OrderItem) -> Sale {
+  Sale {
     order: order.order,
     sku: item.sku,
     cents: item.price.units,
@@ -37,7 +37,7 @@ pub spec fn line_terms(policies: [Policy], order: Order, item: OrderItem) -> Ter
   }
 }
 
-pub spec fn copies(terms: Terms, count: Int) -> [Terms] { range_list(0, count).map(_ => terms) }
+pub spec fn copies(sale: Sale, count: Int) -> [Sale] { range_list(0, count).map(_ => sale) }
 
 // The ids on file afterward are those that were, and the one that was logged, if there is one.
 pub spec fn files_just<T>(before: Map<Text, T>, after: Map<Text, T>, logged: Text?) -> Bool {
@@ -122,19 +122,19 @@ pub spec fn takes_something(all_units: [Unit], scans: [Scan], holds: Holds, foun
   }
 }
 
-// A box's unmatched goods are all held if the terms give a hold, which runs from the day that it
+// A box's unmatched goods are all held if the policy gives a hold, which runs from the day that it
 // came and keeps its label, and otherwise none are. No other box's hold grows, or has other dates
 // or another label.
-pub spec fn is_held_by_terms(
+pub spec fn is_held_by_policy(
   parcel: Parcel,
-  terms: Policy,
+  policy: Policy,
   before: Ledger,
   holds_before: Holds,
   after: Ledger,
   holds_after: Holds,
 ) -> Bool {
   every box: Text {
-    if box == parcel.box and terms.hold_days is some(days) {
+    if box == parcel.box and policy.hold_days is some(days) {
       (holds_after.period(box) is none
           or holds_after.period(box) == Window { opened: parcel.date, days }
             and holds_after.label(box) == parcel.return_id)

@@ -10,11 +10,11 @@ import ./holds {
 import ./ledger { Ledger, UnitId, Unmatched, sends_back_no_more }
 import ./policy { Policy, Window, last_day_number }
 import ./rules {
-  are_from, copies, draws_on_hold, is_held_by_terms, is_taken_from_hold, count_arrivals,
+  are_from, copies, draws_on_hold, is_held_by_policy, is_taken_from_hold, count_arrivals,
   count_received, files_just, grace_for, is_accounted_for, is_called_for, is_rematched_fairly,
-  is_scanned_in, line_terms, made_on, none_came_in, only_time_has_passed, shows_handover,
+  is_scanned_in, sale_of_item, made_on, none_came_in, only_time_has_passed, shows_handover,
   has_changed_just_those_named, is_handed_over_in, is_better_choice, is_named_by,
-  passes_over_none_dearer, takes_something, terms_of, terms_sold,
+  passes_over_none_dearer, takes_something, sales_of, sales_in,
 }
 import ./units { Change, Unit, Wish, is_same_purchase }
 
@@ -104,7 +104,7 @@ pub fn Tracker.new(take policy: Policy) -> Tracker {
 pub fn Tracker.record(edit self, event: Event) fails Mistake {
   claim if fails { identical(self, old self) }
 
-  // Only these mistakes refuse an order, a request, a change, a scan, a box, new terms, a match or
+  // Only these mistakes refuse an order, a request, a change, a scan, a box, a policy, a match or
   // a release. Being late isn't one.
   claim if event is not :inspection(_) {
     fails
@@ -140,7 +140,7 @@ pub fn Tracker.record(edit self, event: Event) fails Mistake {
 
   claim if succeeds { @today == event.date() and @holds.has_none_overdue(@today) }
 
-  // New terms are filed after the earlier ones, which never change, and they touch no unit.
+  // A new policy is filed after the earlier ones, which never change, and it touches no unit.
   claim identical(
     @policies,
     if succeeds and event is :policy(new) { old @policies + [new.terms] } else { old @policies },
@@ -200,7 +200,7 @@ pub fn Tracker.record(edit self, event: Event) fails Mistake {
   // An order adds just the units that were bought, each with its price, the latest policy and that
   // policy's window. No other event adds any.
   claim if succeeds and event is :order(order) {
-    terms_of(@ledger.units[old @ledger.units.size..]) == terms_sold(@policies, order, order.items)
+    sales_of(@ledger.units[old @ledger.units.size..]) == sales_in(@policies, order, order.items)
   } else {
     @ledger.units.size == old @ledger.units.size
   }
@@ -214,9 +214,9 @@ pub fn Tracker.record(edit self, event: Event) fails Mistake {
     none_came_in(old @ledger.units, @ledger.units)
   }
 
-  // Only a box adds to what's held, by the latest terms, and only an inspection grades it.
+  // Only a box adds to what's held, by the latest policy, and only an inspection grades it.
   claim if succeeds and event is :box(parcel) {
-    is_held_by_terms(
+    is_held_by_policy(
       parcel,
       @policies[@policies.size - 1],
       old @ledger,

@@ -7,8 +7,8 @@ import ./policy { Money }
 // Follows a log that begins with `purchase`.
 fn track(log: [Event]) -> Tracker { track_under(store_policy(), log) }
 
-fn track_under(rules: Policy, log: [Event]) -> Tracker {
-  var tracker = Tracker.new(rules)
+fn track_under(policy: Policy, log: [Event]) -> Tracker {
+  var tracker = Tracker.new(policy)
   tracker.record(purchase())
   for event in log { tracker.record(event) }
   tracker
@@ -23,12 +23,12 @@ fn strict_policy() -> Policy {
 }
 
 // An order of like hats, each with its own window, which all go on return R on day 10. Some are
-// free, some are replacements, and they're asked for in any order and on any terms.
+// free, some are replacements, and they're asked for in any order and with any wish.
 fn like_hats_on_a_return(edit rng: random.Rng) -> Tracker {
-  var rules = store_policy(), hats = List<OrderItem>(), wanted = List<RequestItem>()
+  var policy = store_policy(), hats = List<OrderItem>(), wanted = List<RequestItem>()
   var exchanged = List<RequestItem>()
   for unit in 1..=2 + rng.below(3) {
-    rules.category_window_days["{unit}"] = 10 + rng.below(30)
+    policy.category_window_days["{unit}"] = 10 + rng.below(30)
     price: Money = if rng.below(4) == 0 { 0.00 } else { 8.00 }
     hats.push(OrderItem { sku: "hat", price, category: "{unit}" })
     if rng.below(3) == 0 {
@@ -42,7 +42,7 @@ fn like_hats_on_a_return(edit rng: random.Rng) -> Tracker {
     })
   }
 
-  var tracker = Tracker.new(rules)
+  var tracker = Tracker.new(policy)
   tracker.record(:order(Order { date: day(0), order: "A", items: hats }))
   if not exchanged.is_empty() {
     tracker.record(request_for(5, "first", exchanged))

@@ -31,7 +31,8 @@ pub type Stage =
   | sent_back_late
   | reopened  // sent back as late, before a scan showed that it wasn't
 
-// Something that happens to a unit.
+// Any one step in a unit's life. A `change` line in the log is a NewWish, and only leads to
+// `ask_for`.
 pub type Change =
   | authorize(return_id: Text, Wish)
   | ask_for(return_id: Text, exchange_for: Text?)  // or with none, a refund
@@ -55,7 +56,7 @@ pub type Unit {
   pub readonly order: Text,
   pub readonly number: Int,  // counts from 1 within its order
   pub readonly price: Money,
-  pub readonly policy: PolicyId,               // the one in force when its order was logged
+  pub readonly policy: PolicyId,               // names the one in force at its order
   pub readonly sku: Text,                      // of its latest replacement, if it has had one
   pub readonly earlier_skus: List<Text> = [],  // what it was before each exchange
   pub readonly window: Window,

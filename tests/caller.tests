@@ -19,9 +19,9 @@ test "a caller gets the example's report, and can read its data and its mistakes
 }
 
 test "a caller gets what's held as data, with every return that could take it" {
-  var terms = returns.parse_policy(example_policy)
-  terms.hold_days = 14
-  var tracker = Tracker.new(terms)
+  var policy = returns.parse_policy(example_policy)
+  policy.hold_days = 14
+  var tracker = Tracker.new(policy)
   var log: List<Text> = [
     `"type":"order","order":"A","items":[{"sku":"hat","price":20,"quantity":5}]`,
     `"type":"box","box":"X1","return":"R2","items":{"hat":2}`,

@@ -19,7 +19,7 @@ fn log_with_new_policy() -> Text {
   ])
 }
 
-test "each order has the window and the grace of its own terms" with scenarios {
+test "each order has the window and the grace of its own policy" with scenarios {
   log = log_with_new_policy()
   expected = """
     Instructions
@@ -46,7 +46,7 @@ fn log_with_grades(first: Str, second: Str) -> Text {
   ])
 }
 
-test "each order has the grades and the outcomes of its own terms" with scenarios {
+test "each order has the grades and the outcomes of its own policy" with scenarios {
   expected = """
     3  2026-01-09  A/1  charge again 6.00   graded worn
     4  2026-01-09  B/1  charge again 10.00  graded worn
@@ -76,7 +76,8 @@ fn log_that_starts_holding(rest: [Event]) -> Text {
   lines_of(first + rest)
 }
 
-test "new terms hold goods for an earlier order, whose own terms then grade them" with scenarios {
+test "a new policy holds goods for an earlier order, whose own policy then grades them"
+    with scenarios {
   command = "policy --today 2026-01-10"
   with_tool(() => {
     matched = run_command(command, input: log_that_starts_holding([match_box(8, "X2", "R1")]))

@@ -11,7 +11,7 @@ fn Tracker.receive(edit self, parcel: Parcel) {
   claim files_just(old @boxes, @boxes, parcel.box)
   claim are_from(parcel, old @ledger.units, @ledger.units)
   claim is_accounted_for(parcel, old @ledger, old @holds, @ledger, @holds)
-  claim is_held_by_terms(
+  claim is_held_by_policy(
     parcel,
     @policies[@policies.size - 1],
     old @ledger,
@@ -125,9 +125,9 @@ fn Tracker.set_aside_left_over(edit self, parcel: Parcel) {
   proved require @boxes.has(parcel.box) and not @holds.by_box.has(parcel.box)
   proved require parcel.date == @today
 
-  spec terms = (old @policies)[old @policies.size - 1]
+  spec policy = (old @policies)[old @policies.size - 1]
   claim @ledger.units == old @ledger.units
-  claim is_held_by_terms(parcel, terms, old @ledger, old @holds, @ledger, @holds)
+  claim is_held_by_policy(parcel, policy, old @ledger, old @holds, @ledger, @holds)
   claim has_no_new_grades(old @holds, @holds)
   claim every box: Text {
     every sku: Text {
@@ -140,7 +140,7 @@ fn Tracker.set_aside_left_over(edit self, parcel: Parcel) {
   hold_days = @policies[@policies.size - 1].hold_days
   contents = @boxes[parcel.box]
   for sku, goods in contents {
-    invariant is_held_by_terms(parcel, terms, old @ledger, old @holds, @ledger, @holds)
+    invariant is_held_by_policy(parcel, policy, old @ledger, old @holds, @ledger, @holds)
     invariant every box: Text {
       every each: Text {
         count_unmatched(@ledger, @holds, box, each)

@@ -48,16 +48,16 @@ test "an earlier return's deadline doesn't cut short the replacement's" {
 }
 
 test "a window or a grace that outlasts the calendar never runs out" {
-  rules = each(
+  policy = each(
     Policy { ..store_policy(), window_days: Int.max_value() },
     Policy { ..store_policy(), grace_days: Int.max_value() },
   )
-  var tracker = track_under(rules, [request(1, "R", "shirt", early_refund: true)])
+  var tracker = track_under(policy, [request(1, "R", "shirt", early_refund: true)])
   tracker.advance_to(Date { year: 9999, month: 12, day: 31 })
   expect tracker.tasks() == [:for_unit(0, :refund(20.00, :early))]
 }
 
-test "a box keeps the hold of its own day's terms, and holds that end together go in the order held" {
+test "a box keeps the hold of its own day's policy, and holds that end together go in the order held" {
   var tracker = track_under(holding_policy(), [
     box(1, "Z", none, "hat"),
     new_policy(2, Policy { ..store_policy(), hold_days: 1 }),

@@ -10,7 +10,7 @@ pub type Mistake =
   | scanned_in_future
   | unknown_box(Text)
   | unknown_grade(Text)
-  | grade_not_in_terms(order: Text, grade: Text)
+  | grade_not_in_terms(order: Text, grade: Text)  // the order's own policy lacks the grade
   | not_in_box(box: Text, sku: Text, left: Int)
   | nothing_held(box: Text)
   | unknown_return(Text)

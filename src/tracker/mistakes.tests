@@ -33,7 +33,7 @@ test "unmatched goods may have any grade that's been named so far" {
   expect tracker.tasks()[1..] == [:for_unit(0, :refund(20.00, :graded("new")))]
 }
 
-test "an inspection is refused if any unit that it reaches has terms that lack the grade" {
+test "an inspection is refused if any unit that it reaches has a policy that lacks the grade" {
   var tracker = track_under(holding_policy(), [
     order_of_hats("B", [50.00]),
     new_policy(0, Policy { ..strict_policy(), hold_days: 1 }),

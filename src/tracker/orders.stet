@@ -8,7 +8,7 @@ fn Tracker.add_order(edit self, order: Order) {
   claim @ledger.instructions == old @ledger.instructions
 
   spec first = old @ledger.units.size
-  claim terms_of(@ledger.units[first..]) == terms_sold(@policies, order, order.items)
+  claim sales_of(@ledger.units[first..]) == sales_in(@policies, order, order.items)
   claim every id, unit in @ledger.units {
     if id < first { unit == (old @ledger.units)[id] } else { unit.state is :kept }
   }
@@ -24,7 +24,7 @@ fn Tracker.add_order(edit self, order: Order) {
       ids.has(id) and @ledger.units[id].order == order.order
     }
 
-    invariant terms_of(@ledger.units[first..]) == terms_sold(@policies, order, order.items[..line])
+    invariant sales_of(@ledger.units[first..]) == sales_in(@policies, order, order.items[..line])
 
     window = Window { opened: order.date, days: @policies[latest].window_days_for(item.category) }
     for added in 0..item.quantity {
@@ -32,9 +32,9 @@ fn Tracker.add_order(edit self, order: Order) {
         ids.has(id) and @ledger.units[id].order == order.order
       }
 
-      invariant terms_of(@ledger.units[first..])
-        == terms_sold(@policies, order, order.items[..line])
-          + copies(line_terms(@policies, order, item), added)
+      invariant sales_of(@ledger.units[first..])
+        == sales_in(@policies, order, order.items[..line])
+          + copies(sale_of_item(@policies, order, item), added)
 
       unit = Unit.new(order.order, ids.size + 1, item.sku, item.price, window, latest)
       ids.push(@ledger.add(unit))

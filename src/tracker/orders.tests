@@ -1,8 +1,8 @@
 import ../helpers { box, day, inspection, new_policy, request, scan, store_policy }
 
 test "a category's window can be longer than the store's, and a replacement's is as long" {
-  rules = Policy { ..store_policy(), category_window_days: Map.of_pairs([("electronics", 500)]) }
-  tracker = track_under(rules, [
+  policy = Policy { ..store_policy(), category_window_days: Map.of_pairs([("electronics", 500)]) }
+  tracker = track_under(policy, [
     request(500, "R", "radio", exchange_for: "clock"),
     box(500, "B", "R", "radio"),
     inspection(501, "B", "radio", "new"),

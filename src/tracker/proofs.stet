@@ -1,4 +1,5 @@
-// The terms and the lemma that the tracker's proofs use for its private indexes and its steps.
+// The definitions and the lemma that the tracker's proofs use for its private indexes and its
+// steps.
 part of tracker
 
 // Each unit that's awaited, or may be again after `date`, has a deadline, unless its grace outlasts
