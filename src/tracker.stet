@@ -282,14 +282,14 @@ pub fn Tracker.record(edit self, event: Event) fails Mistake {
   if @find_mistake(event) is some(mistake) { fail mistake }
   @advance_to(event.date())
   match event {
-    :order(order) => @add_order(order)
-    :request(request) => @authorize(request)
-    :change(asked) => @change_wishes(asked)
-    :scan(scan) => @note_scan(scan)
-    :box(parcel) => @receive(parcel)
-    :inspection(inspection) => @inspect(inspection)
+    :order(order) => @record_order(order)
+    :request(request) => @record_request(request)
+    :change(asked) => @record_change(asked)
+    :scan(scan) => @record_scan(scan)
+    :box(parcel) => @record_box(parcel)
+    :inspection(inspection) => @record_inspection(inspection)
     :policy(new) => @policies.push(new.terms)
-    :match(found) => @match_box(found)
+    :match(found) => @record_match(found)
     :release(release) => @holds.send_back(edit @ledger, release.box, @today, :released)
   }
 }

@@ -5,7 +5,7 @@ part of tracker
 type Uninspected { matched: Deque<UnitId>, unmatched: Size }
 
 // Matches a box's contents to the return on its label. Whatever is left over is held or sent back.
-fn Tracker.receive(edit self, parcel: Parcel) {
+fn Tracker.record_box(edit self, parcel: Parcel) {
   proved require not @boxes.has(parcel.box) and parcel.date == @today
 
   claim files_just(old @boxes, @boxes, parcel.box)

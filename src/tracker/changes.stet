@@ -2,7 +2,7 @@
 part of tracker
 
 // This leaves each unit's `rank` as it was, so no queue needs reordering.
-fn Tracker.change_wishes(edit self, asked: NewWish) {
+fn Tracker.record_change(edit self, asked: NewWish) {
   claim before Ledger.apply(ledger, id, _, change) {
     if ledger.units.get(id) is some(unit) {
       is_called_for(old @policies, :change(asked), unit, change)

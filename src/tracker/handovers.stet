@@ -1,7 +1,7 @@
 // A `scan` line, and the other handovers that make a return timely.
 part of tracker
 
-fn Tracker.note_scan(edit self, scan: Scan) {
+fn Tracker.record_scan(edit self, scan: Scan) {
   proved require made_on(scan).day_number() <= @today.day_number()
 
   claim @scans == old @scans + [scan]

@@ -3,7 +3,7 @@ part of tracker
 
 // Grades go to the matched units first. A grade for unmatched goods earns nothing now, though held
 // goods keep it.
-fn Tracker.inspect(edit self, inspection: Inspection) {
+fn Tracker.record_inspection(edit self, inspection: Inspection) {
   claim holds_no_more(old @holds, @holds)
     and are_still_unmatched(old @ledger, old @holds, @ledger, @holds)
   claim has_only_gained(old @holds, @holds, inspection.box, inspection.sku, inspection.grade)

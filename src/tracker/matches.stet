@@ -5,7 +5,7 @@ part of tracker
 type Taken { id: UnitId, sku: Text, grade: Text? }
 
 // Gives a box's held goods to a return, and settles those that have been graded.
-fn Tracker.match_box(edit self, found: Match) {
+fn Tracker.record_match(edit self, found: Match) {
   claim files_just(old @boxes, @boxes, none)
   claim holds_no_more(old @holds, @holds) and has_no_new_grades(old @holds, @holds)
   claim is_taken_from_hold(found.box, old @ledger, old @holds, @ledger, @holds)

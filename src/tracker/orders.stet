@@ -1,7 +1,7 @@
 // An `order` line adds the units that were bought.
 part of tracker
 
-fn Tracker.add_order(edit self, order: Order) {
+fn Tracker.record_order(edit self, order: Order) {
   proved require not @orders.has(order.order)
 
   claim files_just(old @orders, @orders, order.order)

@@ -2,7 +2,7 @@
 part of tracker
 
 // Authorizes as much of the request as it can, and declines the rest.
-fn Tracker.authorize(edit self, request: Request) {
+fn Tracker.record_request(edit self, request: Request) {
   proved require not @returns.has(request.return_id) and request.date == @today
 
   claim passes_over_none_dearer(request, @ledger.units)
