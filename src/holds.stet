@@ -1,13 +1,22 @@
 // The unmatched goods that the store is keeping, in case staff can tell whose they are.
 import time { Date }
 import ./ledger { HoldEnd, Ledger, Unmatched, count_sent_back, sends_back_no_more }
-import ./policy { Window, last_day_number }
+import ./policy { HoldDays, last_day_number }
 
 // What's held of one SKU from one box. Some of the items may have grades, in the order graded.
 pub data Pile { quantity: Size = 0, grades: Deque<Text> = Deque() }
 
-// The period opens on the day that the box came. The piles are by SKU, in the box's order.
-pub data Hold { label: Text?, period: Window, piles: Map<Text, Pile> = Map() }
+// A box's goods are held on the day that it came, and for so many days after. There's no grace.
+pub data Period { came: Date, days: HoldDays }
+
+// Returns none if the hold outlasts the calendar.
+pub fn Period.last_day(self) -> Date? { @came.plus_days(@days) }
+
+// The number of the day on which the goods go back, which is the one after the last.
+pub spec fn Period.end(self) -> Int { @came.day_number() + @days + 1 }
+
+// The piles are by SKU, in the box's order.
+pub data Hold { label: Text?, period: Period, piles: Map<Text, Pile> = Map() }
 
 // The day on which a box's goods go back, and its place in the order held.
 type Ending = (Date, Size, Text)
@@ -20,7 +29,7 @@ pub type Holds {
 
   // Each ending is on the day after its hold's last, and no goods are held without one.
   claim every ending in @endings.items() {
-    @by_box.get(ending.2) is some(hold) and ending.0.day_number() == hold.period.deadline(0)
+    @by_box.get(ending.2) is some(hold) and ending.0.day_number() == hold.period.end()
   }
   claim every box, hold in @by_box {
     hold.is_open_ended()
@@ -28,9 +37,9 @@ pub type Holds {
       or any ending in @endings.items() { ending.2 == box }
   }
 
-spec fn Hold.is_open_ended(self) -> Bool { @period.deadline(0) > last_day_number }
+spec fn Hold.is_open_ended(self) -> Bool { @period.end() > last_day_number }
 
-pub spec fn Holds.period(self, box: Text) -> Window? {
+pub spec fn Holds.period(self, box: Text) -> Period? {
   if @by_box.get(box) is some(hold) { hold.period } else { none }
 }
 
@@ -110,14 +119,14 @@ pub spec fn has_only_gained(
 // Each hold that lasts to this date is as it was.
 pub spec fn keeps_those_running(before: Holds, after: Holds, date: Date) -> Bool {
   every box, hold in before.by_box {
-    hold.period.deadline(0) <= date.day_number()
+    hold.period.end() <= date.day_number()
       or (after.by_box.get(box) is some(now) and identical(now, hold))
   }
 }
 
 pub spec fn Holds.has_none_overdue(self, date: Date) -> Bool {
   every box: Text {
-    if @period(box) is some(period) and period.deadline(0) <= date.day_number() {
+    if @period(box) is some(period) and period.end() <= date.day_number() {
       every sku: Text { @count(box, sku) == 0 }
     }
   }
@@ -134,14 +143,15 @@ pub fn Holds.count(self, box: Text, sku: Text) -> Size {
 pub fn Holds.has_goods(self, box: Text, date: Date) -> Bool {
   claim result
     == (@period(box) is some(period)
-      and date.day_number() < period.deadline(0)
+      and date.day_number() < period.end()
       and any sku: Text { @count(box, sku) > 0 })
 
   hold = @by_box.get(box) else return false
-  not hold.period.is_past_grace(0, date) and hold.piles.any((_, pile) => pile.quantity > 0)
+  time.days_between(hold.period.came, date) <= hold.period.days
+    and hold.piles.any((_, pile) => pile.quantity > 0)
 }
 
-pub fn Holds.add(edit self, edit ledger: Ledger, period: Window, goods: Unmatched) {
+pub fn Holds.add(edit self, edit ledger: Ledger, period: Period, goods: Unmatched) {
   proved require goods.quantity >= 0
   proved require not @by_box.has(goods.box) or not @by_box[goods.box].piles.is_empty()
 
@@ -170,7 +180,7 @@ pub fn Holds.add(edit self, edit ledger: Ledger, period: Window, goods: Unmatche
   }
 
   if not @by_box.has(goods.box) {
-    if period.first_day_past_grace(0) is some(due) {
+    if period.came.plus_days(period.days + 1) is some(due) {
       @endings.push((due, @by_box.size, goods.box), is_earlier)
     }
 
@@ -178,7 +188,7 @@ pub fn Holds.add(edit self, edit ledger: Ledger, period: Window, goods: Unmatche
   }
 
   @by_box[goods.box].piles.get_or_insert(goods.sku, Pile {}).quantity += goods.quantity
-  ledger.hold(period.opened, goods)
+  ledger.hold(period.came, goods)
 }
 
 // Has held items keep a grade. Goods that were sent back keep none.

@@ -78,6 +78,9 @@ pub fn Window.had_opened_by(self, date: Date) -> Bool { @opened.day_number() <= 
 // Returns none if the window outlasts the calendar.
 pub fn Window.last_day(self) -> Date? { @opened.plus_days(@days) }
 
+// The number of the window's last day.
+pub spec fn Window.closing_day(self) -> Int { @opened.day_number() + @days }
+
 // This is 0 on the window's last day, and negative before it.
 pub fn Window.days_since_closing(self, date: Date) -> Int {
   time.days_between(@opened, date) - @days

@@ -2,7 +2,7 @@
 // claims refer to, and none of it is ever run.
 import time { Date }
 import ./events { Event, Match, NewWish, Order, OrderItem, Parcel, Request, Scan }
-import ./holds { Hold, Holds, count_unmatched }
+import ./holds { Hold, Holds, Period, count_unmatched }
 import ./ledger { Ledger, count_sent_back }
 import ./policy { Days, Policy, Window }
 import ./units { Change, Unit }
@@ -117,7 +117,7 @@ pub spec fn takes_something(all_units: [Unit], scans: [Scan], holds: Holds, foun
       and if unit.is_sent_back_late() {
         is_handed_over_in(hold, scans, unit.window)
       } else {
-        unit.is_expected_on(found.return_id) and unit.window.had_opened_by(hold.period.opened)
+        unit.is_expected_on(found.return_id) and unit.window.had_opened_by(hold.period.came)
       }
   }
 }
@@ -136,7 +136,7 @@ pub spec fn is_held_by_policy(
   every box: Text {
     if box == parcel.box and policy.hold_days is some(days) {
       (holds_after.period(box) is none
-          or holds_after.period(box) == Window { opened: parcel.date, days }
+          or holds_after.period(box) == Period { came: parcel.date, days }
             and holds_after.label(box) == parcel.return_id)
         and every sku: Text {
           count_sent_back(after.instructions, box, sku)
@@ -188,7 +188,7 @@ pub spec fn draws_on_hold(
     unit.is_on(found.return_id) and match change {
       :arrive(_, _, _) => holds.count(found.box, unit.sku) > 0
         and holds.period(found.box) is some(period)
-        and unit.window.opened.day_number() <= period.opened.day_number()
+        and unit.window.opened.day_number() <= period.came.day_number()
       :inspect(_, grade, _) => holds.has_grade(found.box, unit.sku, grade)
       else => true
     }
@@ -213,7 +213,7 @@ pub spec fn is_better_choice(left: Unit, taken: Unit, today: Date) -> Bool {
     and left.sku == taken.sku
     and left.is_free_to_return()
     and left.window.covers(today)
-    and left.window.deadline(0) == taken.window.deadline(0)
+    and left.window.closing_day() == taken.window.closing_day()
     and left.price > taken.price
 }
 
@@ -245,7 +245,7 @@ pub spec fn is_scanned_in(scan: Scan, return_id: Text, window: Window) -> Bool {
 
 // Whether a held box came in the window, or its label was scanned in it by the day that it came.
 pub spec fn is_handed_over_in(hold: Hold, scans: [Scan], window: Window) -> Bool {
-  came = hold.period.opened
+  came = hold.period.came
   window.covers(came)
     or hold.label is some(label) and any scan in scans {
       is_scanned_in(scan, label, window) and made_on(scan).day_number() <= came.day_number()

@@ -4,7 +4,7 @@ import ./events {
   Event, Inspection, Match, NewWish, Order, OrderItem, Parcel, Release, Request, RequestItem, Scan,
 }
 import ./holds {
-  Hold, Holds, are_still_unmatched, count_unmatched, has_no_new_grades, has_only_gained,
+  Hold, Holds, Period, are_still_unmatched, count_unmatched, has_no_new_grades, has_only_gained,
   holds_no_more, keeps_those_running,
 }
 import ./ledger { Ledger, UnitId, Unmatched, sends_back_no_more }
@@ -262,7 +262,7 @@ pub fn Tracker.record(edit self, event: Event) fails Mistake {
       and (old @holds).by_box.get(found.box) is some(hold) {
     every id, was in old @ledger.units {
       if @ledger.units[id].is_on(found.return_id)
-          and was.window.had_opened_by(hold.period.opened)
+          and was.window.had_opened_by(hold.period.came)
           and hold.label is some(label)
           and any scan in old @scans { is_scanned_in(scan, label, was.window) } {
         @ledger.units[id].is_timely()

@@ -158,7 +158,7 @@ fn Tracker.set_aside_left_over(edit self, parcel: Parcel) {
     }
 
     match hold_days {
-      some(days) => @holds.add(edit @ledger, Window { opened: @today, days }, unmatched)
+      some(days) => @holds.add(edit @ledger, Period { came: @today, days }, unmatched)
       none => @ledger.send_back_unmatched(@today, unmatched)
     }
   }

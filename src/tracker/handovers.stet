@@ -128,12 +128,12 @@ fn Tracker.latest_scan(self, label: Text) -> Date? {
 // The days on which a match counts a held box as handed over: the day that it came, and those on
 // which its label had been scanned by then.
 fn Tracker.handovers_of(self, hold: Hold) -> List<Date> {
-  claim every date in result { date.day_number() <= hold.period.opened.day_number() }
+  claim every date in result { date.day_number() <= hold.period.came.day_number() }
   claim every window: Window {
     window.covers_any(result) == is_handed_over_in(hold, @scans, window)
   }
 
-  came = hold.period.opened
+  came = hold.period.came
   label = hold.label else return [came]
   scanned = @scan_dates.get(label) else return [came]
   scanned.keys().filter(date => date.day_number() <= came.day_number()) + [came]

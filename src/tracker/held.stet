@@ -30,8 +30,8 @@ pub fn Tracker.held(self, max_returns: Size? = none) -> List<HeldGoods> {
   // The boxes of one day have the same takers for a SKU, so many boxes don't mean many searches.
   var rows = List<HeldGoods>(), takers_by_sku = Map<Text, Takers>(), came = @today
   for box, hold in @holds.by_box {
-    if hold.period.opened != came { takers_by_sku = Map() }
-    came = hold.period.opened
+    if hold.period.came != came { takers_by_sku = Map() }
+    came = hold.period.came
     for sku, pile in hold.piles {
       if pile.quantity == 0 { continue }
       takers = takers_by_sku.get_or_insert_by(sku, () => @takers(open_units.get(sku) else [], came))

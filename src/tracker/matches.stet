@@ -25,7 +25,7 @@ fn Tracker.record_match(edit self, found: Match) {
   }
 
   Match { date, box, return_id } = found
-  came = @holds.by_box[box].period.opened
+  came = @holds.by_box[box].period.came
   reopened = @note_past_handovers(return_id, @handovers_of(@holds.by_box[box]))
 
   var waiting = @empty_queues(box)
@@ -51,7 +51,7 @@ fn Tracker.record_match(edit self, found: Match) {
 // Receives the units that the held goods are taken for. The return's others are missing.
 fn Tracker.take_held_goods(edit self, found: Match, came: Date) -> List<Taken> {
   proved require has_empty_queues(@boxes, found.box)
-  proved require @holds.period(found.box) is some(period) and period.opened == came
+  proved require @holds.period(found.box) is some(period) and period.came == came
 
   claim before Ledger.apply(ledger, id, on, change) {
     (change is :miss(_, _) or change is :arrive(_, its_box, _) and its_box == found.box)

@@ -84,7 +84,7 @@ fn Tracker.find_match_mistake(self, found: Match) -> Mistake? {
   Match { date, box, return_id } = found
   if not @holds.has_goods(box, date) { return :nothing_held(box) }
   if not @returns.has(return_id) { return :unknown_return(return_id) }
-  came = @holds.by_box[box].period.opened
+  came = @holds.by_box[box].period.came
   handovers = @handovers_of(@holds.by_box[box])
   is_of_use = @any_unit_on(
     return_id,
