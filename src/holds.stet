@@ -1,10 +1,10 @@
 // The unmatched goods that the store is keeping, in case staff can tell whose they are.
 import time { Date }
-import ./ledger { HoldEnd, Ledger, Unmatched, count_sent_back, sends_back_no_more }
+import ./ledger {
+  HoldEnd, Ledger, UnitId, Unmatched, count_received, count_sent_back, sends_back_no_more,
+}
+import ./piles { Offer, Pile, Piles, Taken, give_out, has_grade_in, total_in }
 import ./policy { HoldDays, last_day_number }
-
-// What's held of one SKU from one box. Some of the items may have grades, in the order graded.
-pub data Pile { quantity: Size = 0, grades: Deque<Text> = Deque() }
 
 // A box's goods are held on the day that it came, and for so many days after. There's no grace.
 pub data Period { came: Date, days: HoldDays }
@@ -15,8 +15,7 @@ pub fn Period.last_day(self) -> Date? { @came.plus_days(@days) }
 // The number of the day on which the goods go back, which is the one after the last.
 pub spec fn Period.end(self) -> Int { @came.day_number() + @days + 1 }
 
-// The piles are by SKU, in the box's order.
-pub data Hold { label: Text?, period: Period, piles: Map<Text, Pile> = Map() }
+pub data Hold { label: Text?, period: Period, piles: Piles = Map() }
 
 // The day on which a box's goods go back, and its place in the order held.
 type Ending = (Date, Size, Text)
@@ -48,13 +47,11 @@ pub spec fn Holds.label(self, box: Text) -> Text? {
 }
 
 pub spec fn Holds.total(self, box: Text) -> Int {
-  if @by_box.get(box) is some(hold) { hold.piles.values().sum(pile => pile.quantity) } else { 0 }
+  if @by_box.get(box) is some(hold) { total_in(hold.piles) } else { 0 }
 }
 
 pub spec fn Holds.has_grade(self, box: Text, sku: Text, grade: Text) -> Bool {
-  @by_box.get(box) is some(hold)
-    and hold.piles.get(sku) is some(pile)
-    and pile.grades.items().has(grade)
+  @by_box.get(box) is some(hold) and has_grade_in(hold.piles, sku, grade)
 }
 
 // A box's items of one SKU that no unit has, since they're held or were sent back.
@@ -208,21 +205,23 @@ pub fn Holds.grade(edit self, box: Text, sku: Text, grade: Text, count: Int) {
   for _ in 0..count { pile.grades.push_back(grade) }
 }
 
-// Takes one item out of a hold, graded goods first. Returns its grade, if it has one.
-pub fn Holds.take_one(edit self, box: Text, sku: Text) -> Text? {
+// Gives a box's held goods to the units that a return expects.
+pub fn Holds.give_to(
+  edit self,
+  edit ledger: Ledger,
+  expected: [UnitId],
+  offer: Offer,
+  today: Date,
+) -> List<Taken> {
   claim holds_no_more(old self, self) and has_no_new_grades(old self, self)
-  claim if result is some(grade) { (old self).has_grade(box, sku, grade) }
-  claim @total(box) == (old self).total(box) - 1
-  claim every its_box: Text {
-    every its_sku: Text {
-      @count(its_box, its_sku)
-        == (old self).count(its_box, its_sku) - Int(its_box == box and its_sku == sku)
-    }
+
+  // Each unit that comes in takes one item of its own SKU.
+  claim every sku: Text {
+    count_received(ledger.units, sku) + @count(offer.box, sku)
+      == count_received(old ledger.units, sku) + (old self).count(offer.box, sku)
   }
 
-  edit pile = @by_box[box].piles[sku]
-  pile.quantity -= 1
-  pile.grades.pop_front()
+  give_out(edit @by_box[offer.box].piles, edit ledger, expected, offer, today)
 }
 
 // The day on which the first hold ends, unless that's after this date.

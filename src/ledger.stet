@@ -57,6 +57,14 @@ pub spec fn items_shipped(instructions: [Instruction], id: Int) -> Int {
   })
 }
 
+// How many units of one SKU are waiting in boxes to be inspected.
+pub spec fn count_received(all_units: [Unit], sku: Text) -> Int {
+  all_units.count(unit => unit.sku == sku and unit.box() is not none)
+}
+
+// How many items have been received for these units, through all of their returns.
+pub spec fn count_arrivals(all_units: [Unit]) -> Int { all_units.sum(unit => unit.times_received) }
+
 // How many items of one SKU went back from one box as unmatched, at once or after a hold.
 pub spec fn count_sent_back(instructions: [Instruction], box: Text, sku: Text) -> Int {
   instructions.sum(each => match each.task {

@@ -3,7 +3,7 @@
 import time { Date }
 import ./events { Event, Match, NewWish, Order, OrderItem, Parcel, Request, Scan }
 import ./holds { Hold, Holds, Period, count_unmatched }
-import ./ledger { Ledger, count_sent_back }
+import ./ledger { Ledger, count_arrivals, count_received, count_sent_back }
 import ./policy { Days, Policy, Window }
 import ./units { Change, Unit }
 
@@ -76,10 +76,6 @@ pub spec fn are_from(parcel: Parcel, before: [Unit], after: [Unit]) -> Bool {
         and was.is_on(label)
         and was.box() is none)
   }
-}
-
-pub spec fn count_received(all_units: [Unit], sku: Text) -> Int {
-  all_units.count(unit => unit.sku == sku and unit.box() is not none)
 }
 
 // For each SKU, those received, held and sent back add up to what the box had in it, and none is
@@ -273,9 +269,6 @@ pub spec fn shows_handover(
     :order(_) | :change(_) | :inspection(_) | :policy(_) | :release(_) => false
   }
 }
-
-// How many items have been received for these units, through all of their returns.
-pub spec fn count_arrivals(all_units: [Unit]) -> Int { all_units.sum(unit => unit.times_received) }
 
 // At an inspection, a late unit is only settled if no timely one of its SKU and return has yet to
 // come, and a unit only comes in where the box holds a late one of its SKU and return.

@@ -7,14 +7,15 @@ import ./holds {
   Hold, Holds, Period, are_still_unmatched, count_unmatched, has_no_new_grades, has_only_gained,
   holds_no_more, keeps_those_running,
 }
-import ./ledger { Ledger, UnitId, Unmatched, sends_back_no_more }
+import ./ledger { Ledger, UnitId, Unmatched, count_arrivals, count_received, sends_back_no_more }
+import ./piles { Offer, Pile, Piles, Taken, count_in, give_out }
 import ./policy { Policy, Window, last_day_number }
 import ./rules {
-  are_from, copies, draws_on_hold, is_held_by_policy, is_taken_from_hold, count_arrivals,
-  count_received, files_just, grace_for, is_accounted_for, is_called_for, is_rematched_fairly,
-  is_scanned_in, sale_of_item, made_on, none_came_in, only_time_has_passed, shows_handover,
-  has_changed_just_those_named, is_handed_over_in, is_better_choice, is_named_by,
-  passes_over_none_dearer, takes_something, sales_of, sales_in,
+  are_from, copies, draws_on_hold, is_held_by_policy, is_taken_from_hold, files_just, grace_for,
+  is_accounted_for, is_called_for, is_rematched_fairly, is_scanned_in, sale_of_item, made_on,
+  none_came_in, only_time_has_passed, shows_handover, has_changed_just_those_named,
+  is_handed_over_in, is_better_choice, is_named_by, passes_over_none_dearer, takes_something,
+  sales_of, sales_in,
 }
 import ./units { Change, Unit, Wish, is_same_purchase }
 

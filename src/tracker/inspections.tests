@@ -129,8 +129,9 @@ test "held goods keep the grades that the box's units leave over, in the order g
   expect tracker.tasks()[1..] == [:for_unit(0, :refund(14.00, :graded("worn")))]
   expect tracker.record(inspection(3, "B", "shirt", "new", 2)) fails :not_in_box("B", "shirt", 1)
 
-  expect tracker.holds.take_one("B", "shirt") == "worn"
-  expect tracker.holds.take_one("B", "shirt") == "new"
-  expect tracker.holds.take_one("B", "shirt") is none
-  expect tracker.holds.count("B", "shirt") == 0
+  var pile = copy tracker.holds.by_box["B"].piles["shirt"]
+  expect pile.take_one() == "worn"
+  expect pile.take_one() == "new"
+  expect pile.take_one() is none
+  expect pile.quantity == 0
 }

@@ -95,26 +95,6 @@ spec fn is_filed_by_sku(box: Text, contents: Map<Text, Uninspected>, all_units: 
   }
 }
 
-spec fn left_over(contents: Map<Text, Uninspected>, sku: Text) -> Int {
-  if contents.get(sku) is some(goods) { goods.unmatched } else { 0 }
-}
-
-// All that the box held has been received or is left over, and none has been sent back yet.
-spec fn is_tallied(
-  parcel: Parcel,
-  contents: Map<Text, Uninspected>,
-  before: Ledger,
-  now: Ledger,
-) -> Bool {
-  sends_back_no_more(before.instructions, now.instructions) and every sku: Text {
-    left_over(contents, sku) >= 0
-      and count_received(now.units, sku)
-          - count_received(before.units, sku)
-          + left_over(contents, sku)
-        == (parcel.items.get(sku) else 0)
-  }
-}
-
 spec fn are_untouched_or_settled(before: [Unit], after: [Unit]) -> Bool {
   after.size == before.size and every id, was in before {
     after[id] == was
@@ -174,13 +154,4 @@ spec fn is_matched_fairly(
 
 spec fn has_empty_queues(boxes: Map<Text, Map<Text, Uninspected>>, box: Text) -> Bool {
   boxes.get(box) is some(contents) and every _, goods in contents { goods.matched.size == 0 }
-}
-
-spec fn Taken.was_held(self, holds: Holds, found: Match, came: Date, all_units: [Unit]) -> Bool {
-  @id < all_units.size
-    and all_units[@id].sku == @sku
-    and all_units[@id].is_on(found.return_id)
-    and all_units[@id].window.had_opened_by(came)
-    and holds.count(found.box, @sku) > 0
-    and if @grade is some(grade) { holds.has_grade(found.box, @sku, grade) } else { true }
 }
