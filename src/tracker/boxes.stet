@@ -1,9 +1,6 @@
 // A `box` line gives its goods to the return on its label, and sets the rest aside.
 part of tracker
 
-// What's left to inspect of one SKU in one box. The unmatched goods are held, or were sent back.
-type Uninspected { matched: Deque<UnitId>, unmatched: Size }
-
 fn Tracker.record_box(edit self, parcel: Parcel) {
   proved require not @boxes.has(parcel.box) and parcel.date == @today
 
@@ -34,7 +31,7 @@ fn Tracker.record_box(edit self, parcel: Parcel) {
     taken = give_out(edit left_over, edit @ledger, @expected_units(return_id), offer, @today)
   }
 
-  @boxes[parcel.box] = list_uninspected(parcel, left_over, taken, @ledger.units)
+  @boxes[parcel.box] = list_uninspected(parcel, taken, @ledger.units)
   @set_aside(parcel, left_over)
 }
 
@@ -54,20 +51,12 @@ fn unpack(parcel: Parcel) -> Piles {
 }
 
 // Grades go to the units in the order that they were taken.
-fn list_uninspected(
-  parcel: Parcel,
-  left_over: Piles,
-  taken: [Taken],
-  all_units: [Unit],
-) -> Map<Text, Uninspected> {
+fn list_uninspected(parcel: Parcel, taken: [Taken], all_units: [Unit]) -> Map<Text, Uninspected> {
   claim is_filed_by_sku(parcel.box, result, all_units)
 
   var contents = Map<Text, Uninspected>()
-  for sku, pile in left_over {
-    contents[sku] = Uninspected { matched: Deque(), unmatched: pile.quantity }
-  }
-
-  for item in taken { contents[all_units[item.id].sku].matched.push_back(item.id) }
+  for sku, count in parcel.items { contents[sku] = Uninspected { count } }
+  for item in taken { contents[all_units[item.id].sku].units.push_back(item.id) }
   contents
 }
 

@@ -1,7 +1,16 @@
 // An `inspection` line grades the goods in a box, and settles their units.
 part of tracker
 
-// Grades go to the matched units first. A grade for unmatched goods earns nothing now, though held
+// What's left to inspect of one SKU in one box. `count` is all of the items that need a grade,
+// whether a unit has them, or they're held, or they were sent back. So it stays the same when an
+// item goes from one of those to another, and only a hold's Pile counts the unmatched ones.
+type Uninspected {
+  count: Size,
+  // the units that have some of them, in the order that grades go in
+  units: Deque<UnitId> = Deque(),
+}
+
+// Grades go to units first. A grade for unmatched goods earns nothing now, though held
 // goods keep it.
 fn Tracker.record_inspection(edit self, inspection: Inspection) {
   claim holds_no_more(old @holds, @holds)
@@ -16,24 +25,17 @@ fn Tracker.record_inspection(edit self, inspection: Inspection) {
     is_graded_fairly(old @policies, inspection, ledger.units, id, on, change)
   }
 
+  @boxes[inspection.box][inspection.sku].count -= inspection.quantity
   var left: Int = inspection.quantity
   while left > 0 {
     invariant are_untouched_or_settled(old @ledger.units, @ledger.units)
 
-    id = @boxes[inspection.box][inspection.sku].matched.pop_front() else break
+    id = @boxes[inspection.box][inspection.sku].units.pop_front() else break
     @settle(id, inspection)
     left -= 1
   }
 
-  @use_unmatched(inspection.box, inspection.sku, left)
   @holds.grade(inspection.box, inspection.sku, inspection.grade, left)
-}
-
-// These items no longer wait for a grade as unmatched goods.
-fn Tracker.use_unmatched(edit self, box: Text, sku: Text, count: Int) {
-  claim files_just(old @boxes, @boxes, none)
-
-  @boxes[box][sku].unmatched -= count
 }
 
 // Grades one item. If the unit that it was taken for is late, it settles a timely one instead, so

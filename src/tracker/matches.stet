@@ -35,11 +35,15 @@ fn Tracker.record_match(edit self, found: Match) {
     invariant are_untouched_or_settled(received.units, @ledger.units)
 
     sku = copy @ledger.units[item.id].sku
-    if item.grade is none { @use_unmatched(box, sku, 1) }
-    if item.grade is some(grade) and @policies[@ledger.units[item.id].policy].outcomes.has(grade) {
-      @settle(item.id, Inspection { date, box, sku, grade })
-    } else {
-      waiting.push(item.id)
+    match item.grade {
+      none => waiting.push(item.id)
+      some(grade) if @policies[@ledger.units[item.id].policy].outcomes.has(grade) =>
+        @settle(item.id, Inspection { date, box, sku, grade })
+      some(_) => {
+        // The unit's policy lacks that grade, so the item needs a new one.
+        @boxes[box][sku].count += 1
+        waiting.push(item.id)
+      }
     }
   }
 

@@ -63,11 +63,10 @@ fn Tracker.find_inspection_mistake(self, inspection: Inspection) -> Mistake? {
   contents = @boxes.get(box) else return :unknown_box(box)
   if not @policies.any(each => each.outcomes.has(grade)) { return :unknown_grade(grade) }
   goods = contents.get(sku) else return :not_in_box(box, sku, 0)
-  left = goods.matched.size + goods.unmatched
-  if quantity > left { return :not_in_box(box, sku, left) }
+  if quantity > goods.count { return :not_in_box(box, sku, goods.count) }
 
-  for at in 0..min(quantity, goods.matched.size) {
-    unit = @ledger.units[goods.matched[at]]
+  for at in 0..min(quantity, goods.units.size) {
+    unit = @ledger.units[goods.units[at]]
     if not @policies[unit.policy].outcomes.has(grade) {
       return :grade_not_in_terms(unit.order, grade)
     }

@@ -89,7 +89,7 @@ spec fn windows_overlap(all_units: [Unit]) -> Bool {
 
 spec fn is_filed_by_sku(box: Text, contents: Map<Text, Uninspected>, all_units: [Unit]) -> Bool {
   every sku, goods in contents {
-    every id in goods.matched.items() {
+    every id in goods.units.items() {
       id < all_units.size and (all_units[id].box() != box or all_units[id].sku == sku)
     }
   }
@@ -153,5 +153,5 @@ spec fn is_matched_fairly(
 }
 
 spec fn has_empty_queues(boxes: Map<Text, Map<Text, Uninspected>>, box: Text) -> Bool {
-  boxes.get(box) is some(contents) and every _, goods in contents { goods.matched.size == 0 }
+  boxes.get(box) is some(contents) and every _, goods in contents { goods.units.size == 0 }
 }

@@ -38,7 +38,7 @@ fn Tracker.queue_for_grades(edit self, box: Text, waiting: [UnitId]) {
   claim files_just(old @boxes, @boxes, none)
 
   for id in waiting.sorted_by(each => (@rank(each), @turns[each])) {
-    @boxes[box][@ledger.units[id].sku].matched.push_back(id)
+    @boxes[box][@ledger.units[id].sku].units.push_back(id)
   }
 }
 
@@ -49,7 +49,7 @@ fn Tracker.empty_queues(edit self, box: Text) -> List<UnitId> {
 
   var waiting = List<UnitId>()
   for _, edit goods in @boxes[box] {
-    waiting.append(replace(edit goods.matched, Deque()).into_list())
+    waiting.append(replace(edit goods.units, Deque()).into_list())
   }
 
   waiting
