@@ -26,7 +26,7 @@ fn Tracker.record_box(edit self, parcel: Parcel) {
   var left_over = unpack(parcel), taken = List<Taken>()
   if parcel.return_id is some(return_id) and @returns.has(return_id) {
     // A box that's here has been handed over, whether or not anyone scanned it.
-    _ = @hand_over(return_id, [@today])
+    @hand_over(return_id, [@today])
     offer = Offer { box: parcel.box, return_id }
     taken = give_out(edit left_over, edit @ledger, @expected_units(return_id), offer, @today)
   }

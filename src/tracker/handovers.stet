@@ -19,57 +19,28 @@ fn Tracker.record_scan(edit self, scan: Scan) {
   // The scan counts again at a later request for its return, or a match of a box with its label.
   is_first = not @scan_dates.has(scan.return_id)
   @scan_dates.get_or_insert(scan.return_id, Set()).add(date)
-  if @returns.has(scan.return_id) { return @apply_scan(scan.return_id, date) }
-  if is_first { @notify(scan.return_id, :scan_without_request) }
-}
-
-fn Tracker.apply_scan(edit self, return_id: Str, date: Date) {
-  if @any_unit_on(return_id, unit => date < unit.window.opened) {
-    @notify(return_id, :scan_before_window(date))
+  if not @returns.has(scan.return_id) {
+    if is_first { @notify(scan.return_id, :scan_without_request) }
+    return
   }
 
-  reopened = @note_past_handovers(return_id, [date])
-  @ask_for_new_boxes(return_id, reopened)
+  if @any_unit_on(scan.return_id, unit => date < unit.window.opened) {
+    @notify(scan.return_id, :scan_before_window(date))
+  }
+
+  were_late = @units_sent_back_late(scan.return_id)
+  @hand_over(scan.return_id, [date])
+  @ask_for_new_boxes(scan.return_id, were_late)
 }
 
-// A handover from before today may make a unit timely that's already waiting in a box. Returns the
-// units that were reopened.
-fn Tracker.note_past_handovers(edit self, return_id: Str, dates: [Date]) -> List<UnitId> {
+// Counts the return as handed over on each of these dates. A scan, a request, a box and a match all
+// do that here.
+fn Tracker.hand_over(edit self, return_id: Str, dates: [Date]) {
   claim before Ledger.apply(_, _, _, change) {
     change is :hand_over(its_return, _) and its_return == return_id
   }
 
   claim files_just(old @boxes, @boxes, none)
-  claim @ledger.instructions == old @ledger.instructions
-  claim is_unmoved(old @ledger.units, @ledger.units)
-  claim count_arrivals(@ledger.units) == count_arrivals(old @ledger.units)
-  claim every id, was in old @ledger.units {
-    @ledger.units[id].is_timely()
-      == (was.is_timely() or was.is_on(return_id) and was.window.covers_any(dates))
-  }
-
-  var affected = Set<Text>()
-  for id in @returns[return_id] {
-    unit = @ledger.units[id]
-    if not unit.is_timely()
-        and unit.window.covers_any(dates)
-        and unit.is_on(return_id)
-        and unit.box() is some(box) {
-      affected.add(box)
-    }
-  }
-
-  reopened = @hand_over(return_id, dates)
-  for box in affected { @queue_for_grades(box, @empty_queues(box)) }
-  reopened
-}
-
-// Returns the units that were reopened. A new request has none, and nor does a box's arrival.
-fn Tracker.hand_over(edit self, return_id: Str, dates: [Date]) -> List<UnitId> {
-  claim before Ledger.apply(_, _, _, change) {
-    change is :hand_over(its_return, _) and its_return == return_id
-  }
-
   claim @ledger.instructions == old @ledger.instructions
   claim is_unmoved(old @ledger.units, @ledger.units)
   claim count_arrivals(@ledger.units) == count_arrivals(old @ledger.units)
@@ -85,7 +56,7 @@ fn Tracker.hand_over(edit self, return_id: Str, dates: [Date]) -> List<UnitId> {
   claim every id, was in old @ledger.units { was.is_on(return_id) or @ledger.units[id] == was }
 
   @timely_to_come = Map()
-  var reopened = List<UnitId>()
+  var boxes_to_reorder = Set<Text>()
   ids = copy @returns[return_id]
   for at, id in ids {
     invariant every other, was in old @ledger.units {
@@ -103,14 +74,19 @@ fn Tracker.hand_over(edit self, return_id: Str, dates: [Date]) -> List<UnitId> {
 
     if not @ledger.units[id].is_on(return_id) { continue }
     date = @ledger.units[id].window.first_since_opening(dates) else continue
-    was_late = @ledger.units[id].is_sent_back_late()
+    was_in_as_late = @ledger.units[id].is_in_store() and not @ledger.units[id].is_timely()
     @ledger.apply(id, @today, :hand_over(return_id, date))
-    if was_late and not @ledger.units[id].is_sent_back_late() { reopened.push(id) }
+    if was_in_as_late and @ledger.units[id].is_timely() and @ledger.units[id].box() is some(box) {
+      boxes_to_reorder.add(box)
+    }
   }
 
-  reopened
+  // A unit that has become timely while it waits in a box moves up for that box's grades.
+  for box in boxes_to_reorder { @queue_for_grades(box, @empty_queues(box)) }
 }
 
+// A request counts the scans that were logged before it. The latest is enough: a request is only
+// authorized in the window, so none is too late.
 fn Tracker.latest_scan(self, label: Text) -> Date? {
   claim if result is some(date) {
     any scan in @scans { scan.return_id == label and made_on(scan) == date }
@@ -139,9 +115,14 @@ fn Tracker.handovers_of(self, hold: Hold) -> List<Date> {
   scanned.keys().filter(date => date.day_number() <= came.day_number()) + [came]
 }
 
-// A reopened unit needs a box, unless the line that reopened it has also given it goods.
-fn Tracker.ask_for_new_boxes(edit self, return_id: Str, reopened: [UnitId]) {
-  for id in reopened {
+// Only a scan or a match can reopen these, since only they bring news of an earlier day.
+fn Tracker.units_sent_back_late(self, return_id: Str) -> List<UnitId> {
+  @returns[return_id].filter(id => @ledger.units[id].is_sent_back_late())
+}
+
+// A unit that a line has reopened needs a box, unless that line has also given it goods.
+fn Tracker.ask_for_new_boxes(edit self, return_id: Str, were_late: [UnitId]) {
+  for id in were_late {
     if @ledger.units[id].is_expected_on(return_id) {
       @notify(return_id, :reopened(@ledger.units[id].sku))
     }

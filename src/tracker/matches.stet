@@ -23,7 +23,8 @@ fn Tracker.record_match(edit self, found: Match) {
 
   Match { date, box, return_id } = found
   came = @holds.by_box[box].period.came
-  reopened = @note_past_handovers(return_id, @handovers_of(@holds.by_box[box]))
+  were_late = @units_sent_back_late(return_id)
+  @hand_over(return_id, @handovers_of(@holds.by_box[box]))
 
   var waiting = @empty_queues(box)
   offer = Offer { box, return_id, held_since: came }
@@ -48,5 +49,5 @@ fn Tracker.record_match(edit self, found: Match) {
   }
 
   @queue_for_grades(box, waiting)
-  @ask_for_new_boxes(return_id, reopened)
+  @ask_for_new_boxes(return_id, were_late)
 }

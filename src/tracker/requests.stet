@@ -7,6 +7,7 @@ fn Tracker.record_request(edit self, request: Request) {
 
   claim passes_over_none_dearer(request, @ledger.units)
   claim files_just(old @returns, @returns, request.return_id)
+  claim files_just(old @boxes, @boxes, none)
   claim sends_back_no_more(old @ledger.instructions, @ledger.instructions)
   claim none_came_in(old @ledger.units, @ledger.units)
   claim @ledger.units.size == old @ledger.units.size
@@ -18,9 +19,7 @@ fn Tracker.record_request(edit self, request: Request) {
   }
 
   @authorize_items(request)
-
-  // The latest scan is enough: a request is only authorized in the window, so none is too late.
-  if @latest_scan(request.return_id) is some(date) { _ = @hand_over(request.return_id, [date]) }
+  if @latest_scan(request.return_id) is some(date) { @hand_over(request.return_id, [date]) }
 }
 
 fn Tracker.authorize_items(edit self, request: Request) {
