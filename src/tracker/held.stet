@@ -15,27 +15,32 @@ pub data HeldGoods {
 // A return's position among those requested.
 type ReturnNumber = Size
 
-// The returns that could take one SKU from the boxes of one day. Each list has the latest first.
-type Takers {
-  of_any_box: Set<ReturnNumber> = Set(),
-  // The rest that have units that were sent back as late, by those units' windows.
-  if_scanned_in: Map<List<Window>, List<ReturnNumber>> = Map(),
-}
+// A return could take goods from a box that has a handover on one of these days.
+type Span { first: Date, last: Date }
+
+fn Span.has(self, date: Date) -> Bool { @first <= date <= @last }
+
+// The returns that could take one SKU, with the latest first.
+type Takers = Map<ReturnNumber, Span>
+
+// The same returns by span, so that a box tries each span once. Each list has the latest first.
+type TakersBySpan = Map<Span, List<ReturnNumber>>
 
 // In the order held.
 pub fn Tracker.held(self, max_returns: Size? = none) -> List<HeldGoods> {
   if not @holds.by_box.any((box, _) => @holds.has_goods(box, @today)) { return [] }
-  open_units = @open_units_by_sku()
+  takers_by_sku = @takers_of_held_skus()
 
-  // The boxes of one day have the same takers for a SKU, so many boxes don't mean many searches.
-  var rows = List<HeldGoods>(), takers_by_sku = Map<Text, Takers>(), came = @today
+  // The boxes of one day share a SKU's groups, so many boxes don't mean many searches.
+  var rows = List<HeldGoods>(), groups_by_sku = Map<Text, TakersBySpan>(), came = @today
   for box, hold in @holds.by_box {
-    if hold.period.came != came { takers_by_sku = Map() }
+    if hold.period.came != came { groups_by_sku = Map() }
     came = hold.period.came
     for sku, pile in hold.piles {
       if pile.quantity == 0 { continue }
-      takers = takers_by_sku.get_or_insert_by(sku, () => @takers(open_units.get(sku) else [], came))
-      (could_be, more_returns) = @name_takers(takers, hold, max_returns else @returns.size)
+      takers = takers_by_sku[sku]
+      groups = groups_by_sku.get_or_insert_by(sku, () => group_by_span(takers, came))
+      (could_be, more_returns) = @name_takers(takers, groups, hold, max_returns else @returns.size)
       rows.push(HeldGoods {
         box,
         sku,
@@ -50,61 +55,79 @@ pub fn Tracker.held(self, max_returns: Size? = none) -> List<HeldGoods> {
   rows
 }
 
-// The units that are on a return and aren't in the store, with the latest return's first.
-fn Tracker.open_units_by_sku(self) -> Map<Text, List<(ReturnNumber, UnitId)>> {
-  var by_sku = Map<Text, List<(ReturnNumber, UnitId)>>()
+fn Tracker.takers_of_held_skus(self) -> Map<Text, Takers> {
+  var by_sku = Map<Text, Takers>()
+  for _, hold in @holds.by_box {
+    for sku, pile in hold.piles {
+      if pile.quantity > 0 { _ = by_sku.get_or_insert(sku, Map()) }
+    }
+  }
+
   for number in reverse 0..@returns.size {
     for id in @returns.value_at(number) {
       unit = @ledger.units[id]
-      if unit.is_on(@returns.key_at(number)) and not unit.is_in_store() {
-        by_sku.get_or_insert(unit.sku, []).push((number, id))
-      }
+      if not unit.is_on(@returns.key_at(number)) or unit.is_in_store() { continue }
+      edit takers = by_sku.get(unit.sku) else continue
+
+      // A return's windows all include the day of its request, so their spans join with no gap.
+      own = @span_of(unit)
+      edit span = takers.get_or_insert(number, own)
+      span = Span { first: min(span.first, own.first), last: max(span.last, own.last) }
     }
   }
 
   by_sku
 }
 
-// Sorts out the returns of these units, for goods that came on this day.
-fn Tracker.takers(self, candidates: [(ReturnNumber, UnitId)], came: Date) -> Takers {
-  var takers = Takers {}, late_windows = Map<ReturnNumber, List<Window>>()
-  for (number, id) in candidates {
-    unit = @ledger.units[id]
-    if unit.could_have_come(@returns.key_at(number), came, [came]) {
-      takers.of_any_box.add(number)
-    } else if unit.is_sent_back_late() {
-      late_windows.get_or_insert(number, []).push_unique(unit.window)
-    }
+// This is `could_have_come` as a span. A unit that was sent back as late needs a handover in its
+// window. Any other only needs the box to have come since its window opened.
+fn Tracker.span_of(self, unit: Unit) -> Span {
+  if not unit.is_sent_back_late() { return Span { first: unit.window.opened, last: @today } }
+  Span {
+    first: unit.window.opened,
+    last: unit.window.last_day() else panic("its window has closed"),
+  }
+}
+
+// The day that a box came is its last handover. So the spans that have that day can all be one
+// group, and those that begin after it are of no use.
+fn group_by_span(takers: Takers, came: Date) -> TakersBySpan {
+  var groups: TakersBySpan = Map()
+  for number, span in takers {
+    if came < span.first { continue }
+    groups.get_or_insert(
+      if came <= span.last { Span { first: came, last: came } } else { span },
+      [],
+    ).push(number)
   }
 
-  for number, windows in late_windows {
-    if not takers.of_any_box.has(number) {
-      takers.if_scanned_in.get_or_insert(windows, []).push(number)
-    }
-  }
-
-  takers
+  groups
 }
 
 // Names up to `limit` of the returns that could take goods from this box, and counts the rest.
-fn Tracker.name_takers(self, takers: Takers, hold: Hold, limit: Size) -> (List<Text>, Size) {
-  var count = takers.of_any_box.size
-  var latest = List.filled_by(min(limit, count), at => takers.of_any_box.key_at(at))
+fn Tracker.name_takers(
+  self,
+  takers: Takers,
+  groups: TakersBySpan,
+  hold: Hold,
+  limit: Size,
+) -> (List<Text>, Size) {
   handovers = @handovers_of(hold)
-  for windows, numbers in takers.if_scanned_in {
-    if windows.any(window => window.covers_any(handovers)) {
+  var count = 0, latest = List<ReturnNumber>()
+  for span, numbers in groups {
+    if handovers.any(date => span.has(date)) {
       count += numbers.size
       latest.extend(numbers.first_items(limit))
     }
   }
 
-  // The label's own return has had its scans, so they can't reopen any of its units now.
   var names = List<Text>()
   if limit > 0
-      and hold.label is some(id)
-      and @returns.position(id) is some(number)
-      and takers.of_any_box.has(number) {
-    names.push(id)
+      and hold.label is some(label)
+      and @returns.position(label) is some(number)
+      and takers.get(number) is some(span)
+      and handovers.any(date => span.has(date)) {
+    names.push(label)
   }
 
   for number in latest.sorted_by(each => -each) {
