@@ -55,7 +55,7 @@ fn Tracker.hand_over(edit self, return_id: Str, dates: [Date]) {
 
   claim every id, was in old @ledger.units { was.is_on(return_id) or @ledger.units[id] == was }
 
-  @timely_to_come = Map()
+  @forget_timely_queues()
   var boxes_to_reorder = Set<Text>()
   ids = copy @returns[return_id]
   for at, id in ids {

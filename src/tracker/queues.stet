@@ -1,4 +1,4 @@
-// The order in which like units get goods and grades, and the queues that are kept in that order.
+// The order in which like units get goods and grades, and the queues that are in that order.
 part of tracker
 
 // After the timely units come those whose windows closed last, since a scan that's still to be
@@ -55,9 +55,8 @@ fn Tracker.empty_queues(edit self, box: Text) -> List<UnitId> {
   waiting
 }
 
-// The first timely unit that has yet to come. The queue is kept, so that a large return isn't
-// searched for each late item. A handover can add to it, and giving up on a unit can reorder it, so
-// those clear the cache.
+// The first timely unit that has yet to come. Its queue is cached, so that a large return isn't
+// searched for each late item.
 fn Tracker.next_timely_unit(edit self, return_id: Text, sku: Text) -> UnitId? {
   claim match result {
     some(id) => id < @ledger.units.size and is_timely_to_come(@ledger.units[id], return_id, sku)
@@ -65,12 +64,12 @@ fn Tracker.next_timely_unit(edit self, return_id: Text, sku: Text) -> UnitId? {
   }
 
   key = (return_id, sku)
-  if not @timely_to_come.has(key) {
+  if not @timely_queues.has(key) {
     ids = @line_up(return_id, unit => is_timely_to_come(unit, return_id, sku))
-    @timely_to_come[key] = Deque.of(ids)
+    @timely_queues[key] = Deque.of(ids)
   }
 
-  edit queue = @timely_to_come[key]
+  edit queue = @timely_queues[key]
   while queue.first() is some(id) {
     invariant has_every_timely_unit(queue.items(), return_id, sku, @ledger.units)
 
@@ -80,6 +79,10 @@ fn Tracker.next_timely_unit(edit self, return_id: Text, sku: Text) -> UnitId? {
 
   none
 }
+
+// A handover can add a unit to one of those queues, and giving up on a timely unit can reorder one,
+// so both call this. A unit that has come only needs skipping, which `next_timely_unit` does.
+fn Tracker.forget_timely_queues(edit self) { @timely_queues = Map() }
 
 fn is_timely_to_come(unit: Unit, return_id: Text, sku: Text) -> Bool {
   unit.is_timely() and unit.sku == sku and unit.is_expected_on(return_id)
