@@ -330,3 +330,65 @@ pub spec fn is_called_for(policies: [Policy], event: Event, unit: Unit, change: 
     :hand_over(_, _) => event is :scan(_) | :box(_) | :request(_) | :match(_)
   }
 }
+
+pub spec fn new_order(event: Event) -> Text? {
+  if event is :order(order) { order.order } else { none }
+}
+
+pub spec fn new_return(event: Event) -> Text? {
+  if event is :request(request) { request.return_id } else { none }
+}
+
+pub spec fn new_box(event: Event) -> Text? {
+  if event is :box(parcel) { parcel.box } else { none }
+}
+
+// No settled unit is touched, no window moves, and no unit becomes timely or late.
+pub spec fn spares_settled_units_and_timing(before: [Unit], after: [Unit]) -> Bool {
+  after.size == before.size and every id, was in before {
+    (was.state is :returning(_) or after[id] == was)
+      and after[id].window == was.window
+      and after[id].is_timely() == was.is_timely()
+  }
+}
+
+// A unit on a return is timely just if it already was, or the event shows a handover in its window.
+pub spec fn are_timely_as_shown(
+  event: Event,
+  earlier: [Scan],
+  holds: Holds,
+  before: [Unit],
+  after: [Unit],
+) -> Bool {
+  after.size >= before.size and every id, was in before {
+    after[id].is_timely()
+      == (after[id].return_id() is some(return_id)
+        and (was.is_timely() or shows_handover(event, earlier, holds, return_id, was.window)))
+  }
+}
+
+// No unit that a match could give goods to is left late if the box's label has a scan in its
+// window, whenever that was made.
+pub spec fn counts_label_scans(
+  found: Match,
+  scans: [Scan],
+  holds: Holds,
+  before: [Unit],
+  after: [Unit],
+) -> Bool {
+  hold = holds.by_box.get(found.box) else return true
+  after.size == before.size and every id, was in before {
+    if after[id].is_on(found.return_id)
+        and was.window.had_opened_by(hold.period.came)
+        and hold.label is some(label)
+        and any scan in scans { is_scanned_in(scan, label, was.window) } {
+      after[id].is_timely()
+    }
+  }
+}
+
+pub spec fn stay_timely(before: [Unit], after: [Unit]) -> Bool {
+  after.size >= before.size and every id, was in before {
+    if was.is_timely() { after[id].is_timely() }
+  }
+}

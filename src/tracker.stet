@@ -1,4 +1,6 @@
-// Follows a store's log, and works out which units each event is about.
+// Follows a store's log, and works out which units each event is about. This file has the tracker's
+// state and what it promises of every line. Each job is a part in tracker/, with its tests beside
+// it.
 import time { Date }
 import ./events {
   Event, Inspection, Match, NewWish, Order, OrderItem, Parcel, Release, Request, RequestItem, Scan,
@@ -11,11 +13,12 @@ import ./ledger { Ledger, UnitId, Unmatched, count_arrivals, count_received, sen
 import ./piles { Offer, Pile, Piles, Taken, count_in, give_out }
 import ./policy { Policy, Window, last_day_number }
 import ./rules {
-  are_from, copies, draws_on_hold, is_held_by_policy, is_taken_from_hold, files_just, grace_for,
-  is_accounted_for, is_called_for, is_rematched_fairly, is_scanned_in, sale_of_item, made_on,
-  none_came_in, only_time_has_passed, shows_handover, has_changed_just_those_named,
-  is_handed_over_in, is_better_choice, is_named_by, passes_over_none_dearer, takes_something,
-  sales_of, sales_in,
+  are_from, are_timely_as_shown, copies, counts_label_scans, draws_on_hold, files_just, grace_for,
+  has_changed_just_those_named, is_accounted_for, is_better_choice, is_called_for,
+  is_handed_over_in, is_held_by_policy, is_named_by, is_rematched_fairly, is_scanned_in,
+  is_taken_from_hold, made_on, new_box, new_order, new_return, none_came_in, only_time_has_passed,
+  passes_over_none_dearer, sale_of_item, sales_in, sales_of, shows_handover,
+  spares_settled_units_and_timing, stay_timely, takes_something,
 }
 import ./units { Change, Unit, Wish, is_same_purchase }
 
@@ -50,37 +53,23 @@ pub type Tracker {
     }
   }
 
+  // Every unit's policy is on file.
   claim @policies.size > 0
   claim every unit in @ledger.units { unit.policy < @policies.size }
 
-  // The store never waits for goods beyond their own grace.
-  claim every unit in @ledger.units { not unit.is_overdue(grace_for(@policies, unit), @today) }
-  claim has_deadlines(@ledger.units, @policies, @deadlines.items(), @today)
-  claim is_heap(@deadlines.items(), is_earlier)
+  // A request can reach every unit of its order, and no other order's.
+  claim every id, unit in @ledger.units { @orders.get(unit.order) is some(ids) and ids.has(id) }
+  claim every order, ids in @orders {
+    every id in ids { id < @ledger.units.size and @ledger.units[id].order == order }
+  }
 
   // No unit of a return can be overlooked by its scans or its boxes.
   claim lists_every_unit(@returns, @ledger.units)
 
-  // So goods that were late for one unit can't have come before another's window opened.
+  // Goods that were late for one unit of a return can't have come before another's window opened.
   claim windows_overlap(@ledger.units)
 
-  // No unit of an order can be overlooked by a request.
-  claim every id, unit in @ledger.units { @orders.get(unit.order) is some(ids) and ids.has(id) }
-
-  // A request can't reach another order's units, nor a grade a unit of another SKU.
-  claim every order, ids in @orders {
-    every id in ids { id < @ledger.units.size and @ledger.units[id].order == order }
-  }
-  claim every box, contents in @boxes { is_filed_by_sku(box, contents, @ledger.units) }
-
-  claim every box, _ in @holds.by_box { @boxes.has(box) }
-
-  // The cache never hides a timely unit that has yet to come.
-  claim every key, queue in @timely_queues {
-    has_every_timely_unit(queue.items(), key.0, key.1, @ledger.units)
-  }
-
-  // The dates that are kept for a label are just those of its scans.
+  // The dates that are on file for a label are just those of its scans.
   claim every label, dates in @scan_dates {
     every date in dates {
       any scan in @scans { scan.return_id == label and made_on(scan) == date }
@@ -90,6 +79,20 @@ pub type Tracker {
     made_on(scan).day_number() <= @today.day_number()
       and @scan_dates.get(scan.return_id) is some(dates)
       and dates.has(made_on(scan))
+  }
+
+  // The store never waits for goods beyond their own grace.
+  claim every unit in @ledger.units { not unit.is_overdue(grace_for(@policies, unit), @today) }
+  claim has_deadlines(@ledger.units, @policies, @deadlines.items(), @today)
+  claim is_heap(@deadlines.items(), is_earlier)
+
+  // A grade can't reach a unit of another SKU, and goods are only held from a box that's on file.
+  claim every box, contents in @boxes { is_filed_by_sku(box, contents, @ledger.units) }
+  claim every box, _ in @holds.by_box { @boxes.has(box) }
+
+  // The cache never hides a timely unit that has yet to come.
+  claim every key, queue in @timely_queues {
+    has_every_timely_unit(queue.items(), key.0, key.1, @ledger.units)
   }
 
 pub fn Tracker.new(take policy: Policy) -> Tracker {
@@ -103,10 +106,11 @@ pub fn Tracker.new(take policy: Policy) -> Tracker {
 // Takes the log's next event. Events have to come in order of date, since one that's slipped in
 // earlier could change an instruction that staff have carried out.
 pub fn Tracker.record(edit self, event: Event) fails Mistake {
+  // --- Mistakes ---
+  // A refused line changes nothing.
   claim if fails { identical(self, old self) }
 
-  // Only these mistakes refuse an order, a request, a change, a scan, a box, a policy, a match or
-  // a release. Being late isn't one.
+  // Only these mistakes refuse a line other than an inspection. Being late isn't one.
   claim if event is not :inspection(_) {
     fails
       == (event.date() < old @today or match event {
@@ -123,55 +127,16 @@ pub fn Tracker.record(edit self, event: Event) fails Mistake {
   }
 
   // The ids on file are just those of the orders, returns and boxes that were logged.
-  claim if succeeds {
-    files_just(old @orders, @orders, if event is :order(order) { order.order } else { none })
-  }
+  claim if succeeds { files_just(old @orders, @orders, new_order(event)) }
+  claim if succeeds { files_just(old @returns, @returns, new_return(event)) }
+  claim if succeeds { files_just(old @boxes, @boxes, new_box(event)) }
 
-  claim if succeeds {
-    files_just(
-      old @returns,
-      @returns,
-      if event is :request(request) { request.return_id } else { none },
-    )
-  }
-
-  claim if succeeds {
-    files_just(old @boxes, @boxes, if event is :box(parcel) { parcel.box } else { none })
-  }
-
+  // --- Every line ---
+  // Time passes to its date, and nothing is held past its last day.
   claim if succeeds { @today == event.date() and @holds.has_none_overdue(@today) }
 
-  // A new policy is filed after the earlier ones, which never change, and it touches no unit.
-  claim identical(
-    @policies,
-    if succeeds and event is :policy(new) { old @policies + [new.terms] } else { old @policies },
-  )
-  claim if succeeds and event is :policy(_) {
-    only_time_has_passed(old @policies, old @ledger.units, @ledger.units, @today)
-  }
-
-  // Without `unit`, a request never passes over a dearer, like unit with the same last day.
-  claim if succeeds and event is :request(request) {
-    passes_over_none_dearer(request, @ledger.units)
-  }
-
-  // A change reaches every unit that it names, and no other.
-  claim if succeeds and event is :change(asked) {
-    has_changed_just_those_named(old @policies, asked, old @ledger.units, @ledger.units)
-  }
-
-  // It never touches a settled unit, moves a window, or makes a unit timely or late.
-  claim if event is :change(_) {
-    every id, was in old @ledger.units {
-      unit = @ledger.units[id]
-      (was.state is :returning(_) or unit == was)
-        and unit.window == was.window
-        and unit.is_timely() == was.is_timely()
-    }
-  }
-
   // A unit is only authorized as a request asks, settled by its policy's outcome for a grade of its
-  // own box and SKU, and given up on by its policy's grace. The ledger makes no change that a unit
+  // own box and SKU, and given up on by its policy's grace. The ledger makes no Change that a unit
   // doesn't allow.
   claim before Ledger.apply(ledger, id, on, change) {
     if ledger.units.get(id) is some(unit) and unit.allows(on, change) {
@@ -179,23 +144,15 @@ pub fn Tracker.record(edit self, event: Event) fails Mistake {
     }
   }
 
-  // No goods are sent back as late while a timely unit that they could be has yet to come.
-  claim before Ledger.apply(ledger, id, on, change) {
-    if event is :inspection(_) or change is :inspect(_, _, _) {
-      is_rematched_fairly(ledger.units, id, on, change)
-    }
-  }
-
-  // Goods that were sent back can't be matched, and a match makes up no grade.
-  claim before Ledger.apply(ledger, id, on, change) {
-    if event is :match(found) {
-      draws_on_hold(old @holds, found, ledger.units, id, on, change)
-    }
-  }
-
-  // An inspection only moves an item from one unit to another, so none is counted twice.
-  claim if event is :inspection(_) {
-    count_arrivals(@ledger.units) == count_arrivals(old @ledger.units)
+  // --- Policies and orders ---
+  // A new policy is filed after the earlier ones, which never change, and it
+  // touches no unit.
+  claim identical(
+    @policies,
+    if succeeds and event is :policy(new) { old @policies + [new.terms] } else { old @policies },
+  )
+  claim if succeeds and event is :policy(_) {
+    only_time_has_passed(old @policies, old @ledger.units, @ledger.units, @today)
   }
 
   // An order adds just the units that were bought, each with its price, the latest policy and that
@@ -206,8 +163,58 @@ pub fn Tracker.record(edit self, event: Event) fails Mistake {
     @ledger.units.size == old @ledger.units.size
   }
 
-  // Only a box or a match brings a unit in, and all that a box holds is received, held or sent
-  // back.
+  // --- Requests and changes ---
+  // Without `unit`, a request never passes over a dearer, like unit.
+  claim if succeeds and event is :request(request) {
+    passes_over_none_dearer(request, @ledger.units)
+  }
+
+  // A `change` line reaches every unit that it names, and no other.
+  claim if succeeds and event is :change(asked) {
+    has_changed_just_those_named(old @policies, asked, old @ledger.units, @ledger.units)
+  }
+
+  claim if event is :change(_) {
+    spares_settled_units_and_timing(old @ledger.units, @ledger.units)
+  }
+
+  // --- Being on time ---
+  // A unit is timely if the log shows a handover in its window, and only then.
+  claim @scans == if succeeds and event is :scan(scan) { old @scans + [scan] } else { old @scans }
+  claim if succeeds {
+    are_timely_as_shown(event, old @scans, old @holds, old @ledger.units, @ledger.units)
+  }
+
+  claim if succeeds and event is :match(found) {
+    counts_label_scans(found, old @scans, old @holds, old @ledger.units, @ledger.units)
+  }
+
+  // It stays timely until it's inspected, however much time passes.
+  claim if event is not :inspection(_) | :match(_) { stay_timely(old @ledger.units, @ledger.units) }
+
+  // --- Grades ---
+  // No goods are sent back as late while a timely unit that they could be has yet to come.
+  claim before Ledger.apply(ledger, id, on, change) {
+    if event is :inspection(_) or change is :inspect(_, _, _) {
+      is_rematched_fairly(ledger.units, id, on, change)
+    }
+  }
+
+  // An inspection only moves an item from one unit to another, so none is counted twice.
+  claim if event is :inspection(_) {
+    count_arrivals(@ledger.units) == count_arrivals(old @ledger.units)
+  }
+
+  // Only an inspection gives held goods a grade.
+  claim if event is :inspection(Inspection { box, sku, grade, .. }) {
+    has_only_gained(old @holds, @holds, box, sku, grade)
+  } else {
+    has_no_new_grades(old @holds, @holds)
+  }
+
+  // --- Boxes ---
+  // Only a box or a match brings a unit in, and all that a box holds is received, held or
+  // sent back.
   claim if succeeds and event is :box(parcel) {
     are_from(parcel, old @ledger.units, @ledger.units)
       and is_accounted_for(parcel, old @ledger, old @holds, @ledger, @holds)
@@ -215,7 +222,8 @@ pub fn Tracker.record(edit self, event: Event) fails Mistake {
     none_came_in(old @ledger.units, @ledger.units)
   }
 
-  // Only a box adds to what's held, by the latest policy, and only an inspection grades it.
+  // --- Holds and matches ---
+  // Only a box adds to what's held, by the latest policy.
   claim if succeeds and event is :box(parcel) {
     is_held_by_policy(
       parcel,
@@ -229,13 +237,7 @@ pub fn Tracker.record(edit self, event: Event) fails Mistake {
     holds_no_more(old @holds, @holds)
   }
 
-  claim if event is :inspection(Inspection { box, sku, grade, .. }) {
-    has_only_gained(old @holds, @holds, box, sku, grade)
-  } else {
-    has_no_new_grades(old @holds, @holds)
-  }
-
-  // What leaves a hold goes to a unit by a match, or else is sent back.
+  // What leaves a hold goes to a unit by a match, or else is sent back. A release leaves nothing.
   claim if succeeds and event is :match(found) {
     is_taken_from_hold(found.box, old @ledger, old @holds, @ledger, @holds)
   } else if event is not :box(_) {
@@ -246,37 +248,10 @@ pub fn Tracker.record(edit self, event: Event) fails Mistake {
     every sku: Text { @holds.count(release.box, sku) == 0 }
   }
 
-  // A unit on a return is timely if the log shows a handover in its window, and only then.
-  claim if succeeds {
-    every id, was in old @ledger.units {
-      @ledger.units[id].is_timely()
-        == (@ledger.units[id].return_id() is some(return_id)
-          and (was.is_timely()
-            or shows_handover(event, old @scans, old @holds, return_id, was.window)))
-    }
-  }
-
-  // No unit that a match could give goods to is left late if the box's label has a scan in its
-  // window, whenever that was made.
-  claim if succeeds
-      and event is :match(found)
-      and (old @holds).by_box.get(found.box) is some(hold) {
-    every id, was in old @ledger.units {
-      if @ledger.units[id].is_on(found.return_id)
-          and was.window.had_opened_by(hold.period.came)
-          and hold.label is some(label)
-          and any scan in old @scans { is_scanned_in(scan, label, was.window) } {
-        @ledger.units[id].is_timely()
-      }
-    }
-  }
-
-  claim @scans == if succeeds and event is :scan(scan) { old @scans + [scan] } else { old @scans }
-
-  // It stays timely until it's inspected, however much time passes.
-  claim if event is not :inspection(_) | :match(_) {
-    every id, was in old @ledger.units {
-      if was.is_timely() { @ledger.units[id].is_timely() }
+  // Goods that were sent back can't be matched, and a match makes up no grade.
+  claim before Ledger.apply(ledger, id, on, change) {
+    if event is :match(found) {
+      draws_on_hold(old @holds, found, ledger.units, id, on, change)
     }
   }
 
