@@ -2,6 +2,8 @@
 // steps.
 part of tracker
 
+// --- Deadlines ---
+
 // Each unit that's awaited, or may be again after `date`, has a deadline, unless its grace outlasts
 // the calendar.
 spec fn has_deadlines(
@@ -23,6 +25,25 @@ proof fn first_deadline_is_earliest(deadlines: [(Date, UnitId)]) {
   require is_heap(deadlines, is_earlier)
 
   claim every deadline in deadlines { deadlines[0].0.day_number() <= deadline.0.day_number() }
+}
+
+// --- Requests ---
+
+spec fn lists_every_unit(returns: Map<Text, List<UnitId>>, all_units: [Unit]) -> Bool {
+  every id, unit in all_units {
+    if unit.return_id() is some(return_id) { returns.get(return_id) is some(ids) and ids.has(id) }
+  }
+}
+
+// A return's units were all in their windows on the day of its request.
+spec fn windows_overlap(all_units: [Unit]) -> Bool {
+  every a in all_units {
+    every b in all_units {
+      if a.return_id() is not none and a.return_id() == b.return_id() {
+        a.window.opened.day_number() <= b.window.opened.day_number() + b.window.days
+      }
+    }
+  }
 }
 
 // Each unit is as it was, or has just been put on this return, in its window.
@@ -58,6 +79,8 @@ spec fn has_authorized_just(ids: [UnitId], before: [Unit], after: [Unit]) -> Boo
   }
 }
 
+// --- Handovers ---
+
 spec fn are_on_same_returns(before: [Unit], after: [Unit]) -> Bool {
   after.size == before.size and every id, was in before {
     after[id].sku == was.sku
@@ -70,22 +93,7 @@ spec fn is_unmoved(before: [Unit], after: [Unit]) -> Bool {
   are_on_same_returns(before, after) and every id, was in before { after[id].box() == was.box() }
 }
 
-spec fn lists_every_unit(returns: Map<Text, List<UnitId>>, all_units: [Unit]) -> Bool {
-  every id, unit in all_units {
-    if unit.return_id() is some(return_id) { returns.get(return_id) is some(ids) and ids.has(id) }
-  }
-}
-
-// A return's units were all in their windows on the day of its request.
-spec fn windows_overlap(all_units: [Unit]) -> Bool {
-  every a in all_units {
-    every b in all_units {
-      if a.return_id() is not none and a.return_id() == b.return_id() {
-        a.window.opened.day_number() <= b.window.opened.day_number() + b.window.days
-      }
-    }
-  }
-}
+// --- Queues ---
 
 spec fn is_filed_by_sku(box: Text, contents: Map<Text, Uninspected>, all_units: [Unit]) -> Bool {
   every sku, goods in contents {
@@ -95,14 +103,8 @@ spec fn is_filed_by_sku(box: Text, contents: Map<Text, Uninspected>, all_units: 
   }
 }
 
-spec fn are_untouched_or_settled(before: [Unit], after: [Unit]) -> Bool {
-  after.size == before.size and every id, was in before {
-    after[id] == was
-      or ((was.box() is not none or was.is_timely())
-        and after[id].box() is none
-        and not after[id].is_timely()
-        and after[id].return_id() == if was.is_timely() { none } else { was.return_id() })
-  }
+spec fn has_empty_queues(boxes: Map<Text, Map<Text, Uninspected>>, box: Text) -> Bool {
+  boxes.get(box) is some(contents) and every _, goods in contents { goods.units.size == 0 }
 }
 
 spec fn has_every_timely_unit(
@@ -116,7 +118,19 @@ spec fn has_every_timely_unit(
   }
 }
 
-// All that `record` claims of a change that an inspection makes.
+// --- Inspections and matches ---
+
+spec fn are_untouched_or_settled(before: [Unit], after: [Unit]) -> Bool {
+  after.size == before.size and every id, was in before {
+    after[id] == was
+      or ((was.box() is not none or was.is_timely())
+        and after[id].box() is none
+        and not after[id].is_timely()
+        and after[id].return_id() == if was.is_timely() { none } else { was.return_id() })
+  }
+}
+
+// All that `record` claims of a Change that an inspection makes.
 spec fn is_graded_fairly(
   policies: [Policy],
   inspection: Inspection,
@@ -133,7 +147,7 @@ spec fn is_graded_fairly(
     }
 }
 
-// All that `record` claims of a change that a match makes.
+// All that `record` claims of a Change that a match makes.
 spec fn is_matched_fairly(
   policies: [Policy],
   holds: Holds,
@@ -150,8 +164,4 @@ spec fn is_matched_fairly(
     } else {
       true
     }
-}
-
-spec fn has_empty_queues(boxes: Map<Text, Map<Text, Uninspected>>, box: Text) -> Bool {
-  boxes.get(box) is some(contents) and every _, goods in contents { goods.units.size == 0 }
 }
