@@ -148,7 +148,7 @@ pub fn Holds.has_goods(self, box: Text, date: Date) -> Bool {
     and hold.piles.any((_, pile) => pile.quantity > 0)
 }
 
-pub fn Holds.add(edit self, edit ledger: Ledger, period: Period, goods: Unmatched) {
+pub fn Holds.add(edit self, edit ledger: Ledger, period: Period, take goods: Unmatched) {
   proved require goods.quantity >= 0
   proved require not @by_box.has(goods.box) or not @by_box[goods.box].piles.is_empty()
 

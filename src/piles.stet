@@ -40,6 +40,10 @@ pub fn give_out(
   claim are_received_or_missed(old piles, offer, old ledger.units, ledger.units)
   claim has_only_shrunk(old piles, piles)
   claim is_conserved(old piles, old ledger.units, piles, ledger.units)
+  claim every sku: Text {
+    count_taken(result, old ledger.units, sku) == count_in(old piles, sku) - count_in(piles, sku)
+  }
+
   claim every item in result { item.is_from(old piles, offer, ledger.units) }
 
   // No unit goes without while there's an item that it could be.
@@ -51,16 +55,20 @@ pub fn give_out(
     invariant are_received_or_missed(old piles, offer, old ledger.units, ledger.units)
     invariant has_only_shrunk(old piles, piles)
     invariant is_conserved(old piles, old ledger.units, piles, ledger.units)
+    invariant every each: Text {
+      count_taken(taken, old ledger.units, each)
+        == count_in(old piles, each) - count_in(piles, each)
+    }
+
     invariant every item in taken { item.is_from(old piles, offer, ledger.units) }
     invariant every earlier in expected[..at] { is_served(piles, offer, ledger.units, earlier) }
 
     spec before = ledger.units
-    sku = copy ledger.units[id].sku
     if offer.is_open_to(ledger.units[id])
-        and edit piles.get(sku) is some(pile)
+        and edit piles.get(ledger.units[id].sku) is some(pile)
         and pile.quantity > 0 {
       taken.push(Taken { id, grade: pile.take_one() })
-      ledger.apply(id, today, :arrive(offer.return_id, offer.box, sku))
+      ledger.apply(id, today, :arrive(offer.return_id, offer.box, ledger.units[id].sku))
       prove before[id].box() is none
       prove ledger.units == before.with_item_at(id, ledger.units[id])
       prove count_arrivals(ledger.units) == count_arrivals(before) + 1
@@ -100,6 +108,10 @@ pub spec fn total_in(piles: Piles) -> Int { piles.values().sum(pile => pile.quan
 
 pub spec fn has_grade_in(piles: Piles, sku: Text, grade: Text) -> Bool {
   piles.get(sku) is some(pile) and pile.grades.items().has(grade)
+}
+
+pub spec fn count_taken(taken: [Taken], all_units: [Unit], sku: Text) -> Int {
+  taken.count(item => all_units.get(item.id) is some(unit) and unit.sku == sku)
 }
 
 pub spec fn has_only_shrunk(before: Piles, after: Piles) -> Bool {

@@ -10,7 +10,7 @@ import ./holds {
   holds_no_more, keeps_those_running,
 }
 import ./ledger { Ledger, UnitId, Unmatched, count_arrivals, count_received, sends_back_no_more }
-import ./piles { Offer, Pile, Piles, Taken, count_in, give_out }
+import ./piles { Offer, Pile, Piles, Taken, count_in, count_taken, give_out }
 import ./policy { Policy, Window, last_day_number }
 import ./rules {
   are_from, are_timely_as_shown, copies, counts_label_scans, draws_on_hold, files_just, grace_for,

@@ -23,16 +23,18 @@ fn Tracker.record_box(edit self, parcel: Parcel) {
           or parcel.return_id is some(label) and was.is_on(label) and was.window.covers(@today))
   }
 
-  var left_over = unpack(parcel), taken = List<Taken>()
+  var taken = List<Taken>()
   if parcel.return_id is some(return_id) and @returns.has(return_id) {
     // A box that's here has been handed over, whether or not anyone scanned it.
     @hand_over(return_id, [@today])
-    offer = Offer { box: parcel.box, return_id }
-    taken = give_out(edit left_over, edit @ledger, @expected_units(return_id), offer, @today)
+    expected = @expected_units(return_id)
+    var piles = unpack(parcel)
+    taken =
+      give_out(edit piles, edit @ledger, expected, Offer { box: parcel.box, return_id }, @today)
   }
 
   @boxes[parcel.box] = list_uninspected(parcel, taken, @ledger.units)
-  @set_aside(parcel, left_over)
+  @set_aside_left_over(parcel)
 }
 
 fn unpack(parcel: Parcel) -> Piles {
@@ -53,6 +55,9 @@ fn unpack(parcel: Parcel) -> Piles {
 // Grades go to the units in the order that they were taken.
 fn list_uninspected(parcel: Parcel, taken: [Taken], all_units: [Unit]) -> Map<Text, Uninspected> {
   claim is_filed_by_sku(parcel.box, result, all_units)
+  claim every sku: Text {
+    left_over(result, sku) == (parcel.items.get(sku) else 0) - count_taken(taken, all_units, sku)
+  }
 
   var contents = Map<Text, Uninspected>()
   for sku, count in parcel.items { contents[sku] = Uninspected { count } }
@@ -61,9 +66,10 @@ fn list_uninspected(parcel: Parcel, taken: [Taken], all_units: [Unit]) -> Map<Te
 }
 
 // Holds what no unit has taken if the latest policy says to, and otherwise sends it back.
-fn Tracker.set_aside(edit self, parcel: Parcel, left_over: Piles) {
+fn Tracker.set_aside_left_over(edit self, parcel: Parcel) {
   proved require @boxes.has(parcel.box) and not @holds.by_box.has(parcel.box)
   proved require parcel.date == @today
+  proved require every sku: Text { left_over(@boxes[parcel.box], sku) >= 0 }
 
   spec policy = (old @policies)[old @policies.size - 1]
   claim @ledger.units == old @ledger.units
@@ -73,29 +79,25 @@ fn Tracker.set_aside(edit self, parcel: Parcel, left_over: Piles) {
     every sku: Text {
       count_unmatched(@ledger, @holds, box, sku)
         == count_unmatched(old @ledger, old @holds, box, sku)
-          + if box == parcel.box { count_in(left_over, sku) } else { 0 }
+          + if box == parcel.box { left_over(@boxes[box], sku) } else { 0 }
     }
   }
 
   hold_days = @policies[@policies.size - 1].hold_days
-  for sku, pile in left_over {
+  contents = @boxes[parcel.box]
+  for sku, goods in contents {
     invariant is_held_by_policy(parcel, policy, old @ledger, old @holds, @ledger, @holds)
     invariant every box: Text {
       every each: Text {
         count_unmatched(@ledger, @holds, box, each)
           == count_unmatched(old @ledger, old @holds, box, each)
-            + if box != parcel.box or _rest.has(each) { 0 } else { count_in(left_over, each) }
+            + if box != parcel.box or _rest.has(each) { 0 } else { left_over(contents, each) }
       }
     }
 
-    if pile.quantity == 0 { continue }
-    unmatched = Unmatched {
-      box: parcel.box,
-      return_id: parcel.return_id,
-      sku,
-      quantity: pile.quantity,
-    }
-
+    quantity = goods.count - goods.units.size
+    if quantity == 0 { continue }
+    unmatched = Unmatched { box: parcel.box, return_id: parcel.return_id, sku, quantity }
     match hold_days {
       some(days) => @holds.add(edit @ledger, Period { came: @today, days }, unmatched)
       none => @ledger.send_back_unmatched(@today, unmatched)

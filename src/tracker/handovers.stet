@@ -35,7 +35,11 @@ fn Tracker.record_scan(edit self, scan: Scan) {
 
 // Counts the return as handed over on each of these dates. A scan, a request, a box and a match all
 // do that here.
-fn Tracker.hand_over(edit self, return_id: Str, dates: [Date]) {
+fn Tracker.hand_over(
+  edit self,
+  return_id: Text,  // a Str would be copied for each unit
+  dates: [Date],
+) {
   claim before Ledger.apply(_, _, _, change) {
     change is :hand_over(its_return, _) and its_return == return_id
   }
@@ -57,7 +61,7 @@ fn Tracker.hand_over(edit self, return_id: Str, dates: [Date]) {
 
   @forget_timely_queues()
   var boxes_to_reorder = Set<Text>()
-  ids = copy @returns[return_id]
+  ids = @returns[return_id]
   for at, id in ids {
     invariant every other, was in old @ledger.units {
       @ledger.units.get(other) is some(unit)

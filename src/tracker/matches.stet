@@ -28,11 +28,12 @@ fn Tracker.record_match(edit self, found: Match) {
 
   var waiting = @empty_queues(box)
   offer = Offer { box, return_id, held_since: came }
-  taken = @holds.give_to(edit @ledger, @expected_units(return_id), offer, @today)
+  var taken = @holds.give_to(edit @ledger, @expected_units(return_id), offer, @today)
+  taken.sort_by(
+    item => @boxes[box].position(@ledger.units[item.id].sku) else panic("it's in the box")
+  )
   spec received = @ledger
-  for item in taken.sorted_by(
-    each => @boxes[box].position(@ledger.units[each.id].sku) else panic("it's in the box")
-  ) {
+  for item in taken {
     invariant are_untouched_or_settled(received.units, @ledger.units)
 
     sku = copy @ledger.units[item.id].sku

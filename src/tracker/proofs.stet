@@ -93,6 +93,13 @@ spec fn is_unmoved(before: [Unit], after: [Unit]) -> Bool {
   are_on_same_returns(before, after) and every id, was in before { after[id].box() == was.box() }
 }
 
+// --- Boxes ---
+
+// The items that no unit has, of a box that has just come.
+spec fn left_over(contents: Map<Text, Uninspected>, sku: Text) -> Int {
+  if contents.get(sku) is some(goods) { goods.count - goods.units.size } else { 0 }
+}
+
 // --- Queues ---
 
 spec fn is_filed_by_sku(box: Text, contents: Map<Text, Uninspected>, all_units: [Unit]) -> Bool {

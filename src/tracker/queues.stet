@@ -21,8 +21,9 @@ fn Tracker.give_turns(edit self, ids: [UnitId]) {
 // Some of a return's units, in the order that a short box is taken to hold them. Ties go to the
 // first authorized.
 fn Tracker.line_up(self, return_id: Str, is_wanted: fn(Unit) -> Bool) -> List<UnitId> {
-  wanted = @returns[return_id].filter(id => is_wanted(@ledger.units[id]))
-  wanted.sorted_by(id => @rank(id))
+  var wanted = @returns[return_id].filter(id => is_wanted(@ledger.units[id]))
+  wanted.sort_by(id => @rank(id))
+  wanted
 }
 
 fn Tracker.expected_units(self, return_id: Str) -> List<UnitId> {
