@@ -664,33 +664,53 @@ fn expect_refused(edit tracker: Tracker, event: Event) {
   }
 }
 
+// A tracker and the model, which are given the same lines. Only the model knows of quiet days, so
+// the tracker has to catch up at the next line.
+data Comparison { model: Model, tracker: Tracker }
+
+fn Comparison.new(policy: Policy) -> Comparison {
+  Comparison { model: Model { policy }, tracker: Tracker.new(policy) }
+}
+
+fn Comparison.wait(edit self, days: Int) {
+  for _ in 0..days { @model.next_day() }
+}
+
+// Expects both to refuse the line, or else to agree once they've taken it. Returns whether they did
+// take it.
+fn Comparison.record(edit self, event: Event) -> Bool {
+  if @model.refuses(event) {
+    expect_refused(edit @tracker, event)
+    return false
+  }
+
+  @model.record(event)
+  @tracker.record(event)
+  @model.expect_agreement(@tracker)
+  true
+}
+
+// This is slow, since the model tries every match.
+fn Comparison.expect_same_held_goods(self) { expect @tracker.held() == @model.held_goods() }
+
 // Returns the tracker, after checking it against the model at every step.
 fn compare(policy: Policy, seed: u64) -> Tracker {
-  var rng = random.new(seed), model = Model { policy }
-  var tracker = Tracker.new(policy), daily = Tracker.new(policy)
+  var rng = random.new(seed), both = Comparison.new(policy), daily = Tracker.new(policy)
   for step in 0..90 {
     for _ in 0..any_quiet_days(edit rng) {
-      model.next_day()
-      daily.advance_to(day(model.today))
+      both.wait(1)
+      daily.advance_to(day(both.model.today))
     }
 
-    event = model.any_event(edit rng, step)
-    if model.refuses(event) {
-      expect_refused(edit tracker, event)
-      continue
-    }
-
-    model.record(event)
-    tracker.record(event)
-    daily.record(event)
-    model.expect_agreement(tracker)
+    event = both.model.any_event(edit rng, step)
+    if both.record(event) { daily.record(event) }
   }
 
   // Asking for a report between events changes no instruction, and no instruction's number.
-  tracker.advance_to(day(model.today))
-  expect daily.ledger.instructions == tracker.ledger.instructions
-  expect tracker.held() == model.held_goods()
-  tracker
+  both.tracker.advance_to(day(both.model.today))
+  expect daily.ledger.instructions == both.tracker.ledger.instructions
+  both.expect_same_held_goods()
+  both.tracker
 }
 
 test "the tracker agrees with a plain model" (seed: u64) {
@@ -754,13 +774,10 @@ fn late_return_of_hats(edit rng: random.Rng) -> List<Event> {
 }
 
 test "the tracker agrees with the model when scans are logged after their boxes" (seed: u64) {
-  var rng = random.new(seed)
-  var model = Model { policy: store_policy() }, tracker = Tracker.new(store_policy())
+  var rng = random.new(seed), both = Comparison.new(store_policy())
   for event in late_return_of_hats(edit rng) {
-    while day(model.today) < event.date() { model.next_day() }
-    model.record(event)
-    tracker.record(event)
-    model.expect_agreement(tracker)
+    both.wait(time.days_between(day(both.model.today), event.date()))
+    expect both.record(event)
   }
 }
 
@@ -813,21 +830,14 @@ fn compare_sorting(seed: u64) -> Set<Text> {
     hold_days: 1 + rng.below(40),
   }
 
-  var model = Model { policy }, tracker = Tracker.new(policy)
+  var both = Comparison.new(policy)
   for step in 0..65 {
-    for _ in 0..rng.below(3) { model.next_day() }
-    event = model.any_sorting_event(edit rng, step)
-    if model.refuses(event) {
-      expect_refused(edit tracker, event)
-      continue
-    }
-
-    before = copy model
-    model.record(event)
-    tracker.record(event)
-    model.expect_agreement(tracker)
-    if step % 4 == 0 { expect tracker.held() == model.held_goods() }
-    if event is :match(found) { reached.extend(model.kinds_of_match(before, found.box)) }
+    both.wait(rng.below(3))
+    before = copy both.model
+    event = before.any_sorting_event(edit rng, step)
+    if not both.record(event) { continue }
+    if step % 4 == 0 { both.expect_same_held_goods() }
+    if event is :match(found) { reached.extend(both.model.kinds_of_match(before, found.box)) }
   }
 
   reached
@@ -900,24 +910,17 @@ fn Model.any_mislabeled_event(self, edit rng: random.Rng, step: Int) -> Event {
 // Returns how many units were reopened by a match, though its box came after their windows.
 fn compare_mislabeled(seed: u64) -> Int {
   policy = Policy { ..holding_policy(), window_days: 18 }
-  var rng = random.new(seed), model = Model { policy }, tracker = Tracker.new(policy), reopened = 0
+  var rng = random.new(seed), both = Comparison.new(policy), reopened = 0
   for step in 0..45 {
-    for _ in 0..rng.below(4) { model.next_day() }
-    event = model.any_mislabeled_event(edit rng, step)
-    if model.refuses(event) {
-      expect_refused(edit tracker, event)
-      continue
-    }
-
-    before = copy model
-    model.record(event)
-    tracker.record(event)
-    model.expect_agreement(tracker)
-    expect tracker.held() == model.held_goods()
+    both.wait(rng.below(4))
+    before = copy both.model
+    event = before.any_mislabeled_event(edit rng, step)
+    if not both.record(event) { continue }
+    both.expect_same_held_goods()
     if event is :match(found)
         and before.held.first_where(each => each.box == found.box) is some(stray) {
       for at, was in before.items {
-        if was.place is :returned_late and model.is_timely(at) and was.last_day < stray.came {
+        if was.place is :returned_late and both.model.is_timely(at) and was.last_day < stray.came {
           reopened += 1
         }
       }
