@@ -190,3 +190,16 @@ test "a longer grace doesn't repeat or renumber the example's charge" with scena
       == example_report
   })
 }
+
+const readme: [u8] = embed "../README.md"
+
+test "the README's example runs as shown" with scenarios {
+  page = readme.utf8_lossy()
+  (_, some(rest)) = page.cut_text("tmp/main example/policy.json --today 2026-02-01 <<'END'\n")
+    else panic("it has the command")
+  expect page.contains("```json\n{example_policy.utf8_lossy()}```")
+  scenarios.run(main, autostart: false, files: [("policy", example_policy)], () => {
+    ran = run_command("policy --today 2026-02-01", input: rest.cut_text("END\n").0)
+    expect ran.exit_code == 0 and page.contains("```text\n{ran.stdout}```")
+  })
+}
