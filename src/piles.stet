@@ -44,6 +44,10 @@ pub fn give_out(
     count_taken(result, old ledger.units, sku) == count_in(old piles, sku) - count_in(piles, sku)
   }
 
+  claim every sku: Text {
+    count_taken(result, ledger.units, sku) == count_taken(result, old ledger.units, sku)
+  }
+
   claim every item in result { item.is_from(old piles, offer, ledger.units) }
 
   // No unit goes without while there's an item that it could be.

@@ -39,7 +39,7 @@ pub type Tracker {
   boxes: Map<Text, Map<Text, Uninspected>> = Map(),  // by box, and then by SKU
   holds: Holds = Holds.new(),
   deadlines: Heap<(Date, UnitId)> = Heap(),  // when to give up on each unit, if it's still awaited
-  timely_queues: Map<(Text, Text), Deque<UnitId>> = Map(),  // a cache, by return and SKU
+  timely_queues: TimelyQueues = TimelyQueues {},
   scans: ProofOnly<List<Scan>> = proof_only([]),  // all that have been logged
 }
   // No event, and no passing of time, drops a unit or changes an instruction.
@@ -91,7 +91,7 @@ pub type Tracker {
   claim every box, _ in @holds.by_box { @boxes.has(box) }
 
   // The cache never hides a timely unit that has yet to come.
-  claim every key, queue in @timely_queues {
+  claim every key, queue in @timely_queues.cached {
     has_every_timely_unit(queue.items(), key.0, key.1, @ledger.units)
   }
 

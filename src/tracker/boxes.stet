@@ -27,14 +27,29 @@ fn Tracker.record_box(edit self, parcel: Parcel) {
   if parcel.return_id is some(return_id) and @returns.has(return_id) {
     // A box that's here has been handed over, whether or not anyone scanned it.
     @hand_over(return_id, [@today])
-    expected = @expected_units(return_id)
-    var piles = unpack(parcel)
-    taken =
-      give_out(edit piles, edit @ledger, expected, Offer { box: parcel.box, return_id }, @today)
+    taken = @take_from_parcel(parcel, return_id)
   }
 
+  prove is_tallied(parcel, taken, old @ledger.units, @ledger.units)
   @boxes[parcel.box] = list_uninspected(parcel, taken, @ledger.units)
   @set_aside_left_over(parcel)
+}
+
+// Receives the units that the box's goods are taken for.
+fn Tracker.take_from_parcel(edit self, parcel: Parcel, return_id: Text) -> List<Taken> {
+  proved require parcel.return_id is some(label) and label == return_id
+  proved require not @boxes.has(parcel.box)
+
+  claim before Ledger.apply(_, _, _, change) { change is :arrive(_, _, _) | :miss(_, _) }
+  claim @ledger.instructions == old @ledger.instructions
+  claim are_from(parcel, old @ledger.units, @ledger.units)
+  claim are_on_same_returns(old @ledger.units, @ledger.units)
+  claim every id, was in old @ledger.units { @ledger.units[id].is_timely() == was.is_timely() }
+  claim is_tallied(parcel, result, old @ledger.units, @ledger.units)
+
+  var piles = unpack(parcel)
+  offer = Offer { box: parcel.box, return_id }
+  give_out(edit piles, edit @ledger, @expected_units(return_id), offer, @today)
 }
 
 fn unpack(parcel: Parcel) -> Piles {

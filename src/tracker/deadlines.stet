@@ -77,7 +77,7 @@ fn Tracker.give_up_through(edit self, date: Date) {
     change = Change.give_up(grace)
     if @ledger.units[id].allows(due, change) {
       @ledger.apply(id, due, change)
-      @forget_timely_queues()
+      @timely_queues.forget()
     }
 
     // The one deadline that's dropped has been dealt with.

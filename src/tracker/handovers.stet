@@ -59,7 +59,7 @@ fn Tracker.hand_over(
 
   claim every id, was in old @ledger.units { was.is_on(return_id) or @ledger.units[id] == was }
 
-  @forget_timely_queues()
+  @timely_queues.forget()
   var boxes_to_reorder = Set<Text>()
   ids = @returns[return_id]
   for at, id in ids {

@@ -72,12 +72,24 @@ fn Tracker.settle(edit self, taken_for: UnitId, inspection: Inspection) {
       and @next_timely_unit(return_id, sku) is some(timely) {
     @ledger.apply(timely, @today, :arrive(return_id, box, sku))
 
-    // This step keeps the proof quick.
+    // The steps from here on keep the proof quick.
     prove count_arrivals(@ledger.units) == count_arrivals(old @ledger.units) + 1
+    spec with_both = @ledger.units
     @ledger.apply(id, @today, :unmatch(box))
+    prove @ledger.units == with_both.with_item_at(id, @ledger.units[id])
+    prove count_arrivals(@ledger.units) == count_arrivals(old @ledger.units)
     give_up = Change.give_up(@policies[@ledger.units[id].policy].grace_days)
     if @ledger.units[id].allows(@today, give_up) { @ledger.apply(id, @today, give_up) }
     id = timely
+  }
+
+  // The tracker's claims still hold, and no item has been counted twice.
+  prove are_on_same_returns(old @ledger.units, @ledger.units)
+  prove count_arrivals(@ledger.units) == count_arrivals(old @ledger.units)
+  prove lists_every_unit(@returns, @ledger.units)
+  prove every unit in @ledger.units { not unit.is_overdue(grace_for(@policies, unit), @today) }
+  prove every key, queue in @timely_queues.cached {
+    has_every_timely_unit(queue.items(), key.0, key.1, @ledger.units)
   }
 
   outcome = @policies[@ledger.units[id].policy].outcomes[grade]

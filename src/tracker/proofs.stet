@@ -100,6 +100,19 @@ spec fn left_over(contents: Map<Text, Uninspected>, sku: Text) -> Int {
   if contents.get(sku) is some(goods) { goods.count - goods.units.size } else { 0 }
 }
 
+// Each unit that has come in took one of the box's items, and all of a SKU were taken if the
+// label's return still expects one.
+spec fn is_tallied(parcel: Parcel, taken: [Taken], before: [Unit], after: [Unit]) -> Bool {
+  every sku: Text {
+    count = count_taken(taken, after, sku)
+    is_short = parcel.return_id is some(label)
+      and after.any(unit => unit.sku == sku and unit.is_expected_on(label))
+    count == count_received(after, sku) - count_received(before, sku)
+      and count <= (parcel.items.get(sku) else 0)
+      and if is_short { count == (parcel.items.get(sku) else 0) } else { true }
+  }
+}
+
 // --- Queues ---
 
 spec fn is_filed_by_sku(box: Text, contents: Map<Text, Uninspected>, all_units: [Unit]) -> Bool {
@@ -171,4 +184,12 @@ spec fn is_matched_fairly(
     } else {
       true
     }
+}
+
+spec fn was_held(item: Taken, holds: Holds, found: Match, came: Date, all_units: [Unit]) -> Bool {
+  all_units.get(item.id) is some(unit)
+    and unit.is_on(found.return_id)
+    and unit.window.had_opened_by(came)
+    and holds.count(found.box, unit.sku) > 0
+    and if item.grade is some(grade) { holds.has_grade(found.box, unit.sku, grade) } else { true }
 }

@@ -56,8 +56,16 @@ fn Tracker.empty_queues(edit self, box: Text) -> List<UnitId> {
   waiting
 }
 
-// The first timely unit that has yet to come. Its queue is cached, so that a large return isn't
-// searched for each late item.
+// The timely units that have yet to come, by return and SKU. They're cached so that a large return
+// isn't searched for each late item. A unit that has come since is skipped when it reaches the
+// front.
+type TimelyQueues { cached: Map<(Text, Text), Deque<UnitId>> = Map() }
+
+// A handover can add a unit to a queue, and giving up on a timely unit can reorder one, so both
+// call this.
+fn TimelyQueues.forget(edit self) { @cached = Map() }
+
+// The first timely unit that has yet to come.
 fn Tracker.next_timely_unit(edit self, return_id: Text, sku: Text) -> UnitId? {
   claim match result {
     some(id) => id < @ledger.units.size and is_timely_to_come(@ledger.units[id], return_id, sku)
@@ -65,12 +73,12 @@ fn Tracker.next_timely_unit(edit self, return_id: Text, sku: Text) -> UnitId? {
   }
 
   key = (return_id, sku)
-  if not @timely_queues.has(key) {
+  if not @timely_queues.cached.has(key) {
     ids = @line_up(return_id, unit => is_timely_to_come(unit, return_id, sku))
-    @timely_queues[key] = Deque.of(ids)
+    @timely_queues.cached[key] = Deque.of(ids)
   }
 
-  edit queue = @timely_queues[key]
+  edit queue = @timely_queues.cached[key]
   while queue.first() is some(id) {
     invariant has_every_timely_unit(queue.items(), return_id, sku, @ledger.units)
 
@@ -80,10 +88,6 @@ fn Tracker.next_timely_unit(edit self, return_id: Text, sku: Text) -> UnitId? {
 
   none
 }
-
-// A handover can add a unit to one of those queues, and giving up on a timely unit can reorder one,
-// so both call this. A unit that has come only needs skipping, which `next_timely_unit` does.
-fn Tracker.forget_timely_queues(edit self) { @timely_queues = Map() }
 
 fn is_timely_to_come(unit: Unit, return_id: Text, sku: Text) -> Bool {
   unit.is_timely() and unit.sku == sku and unit.is_expected_on(return_id)
