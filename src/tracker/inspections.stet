@@ -80,6 +80,13 @@ fn Tracker.settle(edit self, taken_for: UnitId, inspection: Inspection) {
     prove count_arrivals(@ledger.units) == count_arrivals(old @ledger.units)
     give_up = Change.give_up(@policies[@ledger.units[id].policy].grace_days)
     if @ledger.units[id].allows(@today, give_up) { @ledger.apply(id, @today, give_up) }
+
+    // Of the two units that have changed, one has come and the other is late.
+    prove @ledger.units[timely].is_in_store() and not @ledger.units[id].is_timely()
+    prove every other, unit in @ledger.units {
+      other == id or other == timely or unit == (old @ledger.units)[other]
+    }
+
     id = timely
   }
 
