@@ -1,6 +1,5 @@
 // Follows a store's log, and works out which units each event is about. This file has the tracker's
-// state and what it promises of every line. Each job is a part in tracker/, with its tests beside
-// it.
+// state and what it promises of every line. Each job is a part in tracker/, beside its tests.
 import time { Date }
 import ./events {
   Event, Inspection, Match, NewWish, Order, OrderItem, Parcel, Release, Request, RequestItem, Scan,
@@ -145,8 +144,7 @@ pub fn Tracker.record(edit self, event: Event) fails Mistake {
   }
 
   // --- Policies and orders ---
-  // A new policy is filed after the earlier ones, which never change, and it
-  // touches no unit.
+  // A new policy is filed after the earlier ones, which never change, and it touches no unit.
   claim identical(
     @policies,
     if succeeds and event is :policy(new) { old @policies + [new.terms] } else { old @policies },
@@ -213,8 +211,8 @@ pub fn Tracker.record(edit self, event: Event) fails Mistake {
   }
 
   // --- Boxes ---
-  // Only a box or a match brings a unit in, and all that a box holds is received, held or
-  // sent back.
+  // Only a box or a match brings a unit in, and all that a box holds is received, held or sent
+  // back.
   claim if succeeds and event is :box(parcel) {
     are_from(parcel, old @ledger.units, @ledger.units)
       and is_accounted_for(parcel, old @ledger, old @holds, @ledger, @holds)

@@ -80,13 +80,10 @@ fn Tracker.takers_of_held_skus(self) -> Map<Text, Takers> {
 }
 
 // This is `could_have_come` as a span. A unit that was sent back as late needs a handover in its
-// window. Any other only needs the box to have come since its window opened.
+// window. Any other only needs the box to have come between its window's opening and today.
 fn Tracker.span_of(self, unit: Unit) -> Span {
-  if not unit.is_sent_back_late() { return Span { first: unit.window.opened, last: @today } }
-  Span {
-    first: unit.window.opened,
-    last: unit.window.last_day() else panic("its window has closed"),
-  }
+  last: Date? = if unit.is_sent_back_late() { unit.window.last_day() } else { none }
+  Span { first: unit.window.opened, last: last else @today }
 }
 
 // The day that a box came is its last handover. So the spans that have that day can all be one
@@ -95,10 +92,8 @@ fn group_by_span(takers: Takers, came: Date) -> TakersBySpan {
   var groups: TakersBySpan = Map()
   for number, span in takers {
     if came < span.first { continue }
-    groups.get_or_insert(
-      if came <= span.last { Span { first: came, last: came } } else { span },
-      [],
-    ).push(number)
+    key = if came <= span.last { Span { first: came, last: came } } else { span }
+    groups.get_or_insert(key, []).push(number)
   }
 
   groups
