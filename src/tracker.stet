@@ -16,8 +16,8 @@ import ./rules {
   has_changed_just_those_named, is_accounted_for, is_better_choice, is_called_for,
   is_handed_over_in, is_held_by_policy, is_named_by, is_rematched_fairly, is_scanned_in,
   is_taken_from_hold, made_on, new_box, new_order, new_return, none_came_in, only_time_has_passed,
-  passes_over_none_dearer, sale_of_item, sales_in, sales_of, shows_handover,
-  spares_settled_units_and_timing, stay_timely, takes_something,
+  passes_over_none_dearer, sale_of_item, sales_in, sales_of, spares_settled_units_and_timing,
+  stay_timely, takes_something,
 }
 import ./units { Change, Unit, Wish, is_same_purchase }
 

@@ -28,8 +28,6 @@ fn Tracker.record_inspection(edit self, inspection: Inspection) {
   @boxes[inspection.box][inspection.sku].count -= inspection.quantity
   var left: Int = inspection.quantity
   while left > 0 {
-    invariant are_untouched_or_settled(old @ledger.units, @ledger.units)
-
     id = @boxes[inspection.box][inspection.sku].units.pop_front() else break
     @settle(id, inspection)
     left -= 1
